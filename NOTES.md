@@ -1,0 +1,38 @@
+# Notes
+
+## Open questions for the owner
+- **May a pool say which country it's from?** It does: unnamed farms are pooled by country, with no count of farms or lots. A buyer who knows that you have only one farm in a country can guess which it is.
+- **May buyers see what you call a blend?** They don't, since a name such as "Esperanza single estate" would give a farm away. They see its product, number and date.
+- **Which batches may a buyer open?** Only the blends that staff have released to that buyer.
+- **Do weights include sugar, milk or roasting losses?** No. They're grams of cocoa as it was received, so a blend weighs exactly what went into it.
+- **Who vouches for a farmer?** Staff do, by inviting an address. So staff could invite one of their own and choose for a farm. The farm's page shows everyone who can sign in for it, and who made each choice.
+
+## Rules that must always hold
+Weights
+- The weights in every buyer's view add up exactly to the batch's total.
+- No lot supplies more than it weighs, even across many batches and after rounding. Every gram of a lot is in exactly one place: still in the lot, or in one blend.
+- No blend supplies more than it weighs.
+- What went into a blend never changes once it's recorded.
+
+Names
+- A farm's name and lot labels never reach a buyer it hasn't approved, even in older batches. Nor do its region and its story.
+- A farm is unnamed to every buyer until one of its own farmers says otherwise. Staff can't choose for it.
+- Each of those choices is recorded, and the record is never changed.
+
+Who may see and do what
+- **A visitor** can only sign in. Everyone is invited.
+- **A buyer** opens the batches that were released to their company, and changes nothing.
+- **A farmer** sees their own farm and its lots, every buyer's name, and how many of each buyer's batches have their cocoa. They choose who sees the farm's name, and write its story.
+- **Staff** see everything. Only they record farms, buyers, lots and blends, release batches, and invite farmers and buyers. They can preview any blend as any buyer.
+- **An admin** is staff who can also invite staff and give roles.
+
+## Other rules
+- A buyer is a company. Several people can sign in for one buyer or one farm, but an account is for only one, and can't be moved to another or made staff.
+- A buyer's details can't be changed while a farm approves it, so that an approval can't be handed to another company.
+- No two buyers share a name and a town, no two farms a name and a region, and no two lots a label. Capitals don't count.
+- Taking part of a blend takes from everything that's left in it in proportion, in whole grams. Each share is less than a gram from exact, so a tiny share can be left behind.
+- Once a lot is in a blend, its farm and date are fixed and it can't be deleted. Its label can be corrected, and so can its weight, down to what has been used.
+- A blend can be deleted, which puts its cocoa back, unless it's released or is in another blend. Its number is never used again.
+- A date can't be after today in Zurich, and a blend can't be older than what went into it.
+- A lot or a blend weighs from 1 g to 1,000 tonnes. A blend has up to 100 ingredients. Its cocoa can have come by up to 2,000 routes, each through up to 24 blends.
+- Percentages are rounded to a tenth, so they may not add up to 100. Grams always add up.
