@@ -1,0 +1,58 @@
+// The staff's list of the companies that buy chocolate.
+import calls { Edit }
+import fields
+import unicode
+import server/backend { Staff, Tx }
+import ./access
+import ./state { Buyer, Name, Place, State }
+
+pub data BuyerDetails { name: Name, town: Place }
+pub data ListedBuyer { key id: Text, details: BuyerDetails }
+
+pub BuyerDetails is fields.Fields
+pub ListedBuyer is fields.Fields
+
+pub fn BuyerDetails.new(buyer: Buyer) -> BuyerDetails {
+  BuyerDetails { name: buyer.name, town: buyer.town }
+}
+
+export query list(_: Staff, db: State) -> List<ListedBuyer> {
+  listed =
+    db.buyers.all().map(row => ListedBuyer { id: row.key(), details: BuyerDetails(row.value()) })
+  listed.sorted_by(buyer => unicode.name_key(buyer.details.name))
+}
+
+export mutation add(_: Staff, edit db: State, edit tx: Tx, details: BuyerDetails) -> Text {
+  id = tx.new_id()
+  save(edit db, id, details)
+  id
+}
+
+export mutation update(
+  staff: Staff,
+  edit db: State,
+  id: Text,
+  change: Edit<BuyerDetails>,
+) -> BuyerDetails {
+  saved = BuyerDetails(access.buyer(db, staff, id))
+  details = change.over(saved)
+  if details != saved { save(edit db, id, details) }
+  details
+}
+
+fn save(edit db: State, id: Str, details: BuyerDetails) {
+  buyer = Buyer { name: details.name, town: details.town }
+  for other in db.buyers.all() {
+    if other.key() != id and look_alike(other.value(), buyer) {
+      fail calls.invalid("That town already has a buyer with this name.", field: "name")
+    }
+  }
+
+  db.buyers.put(id, buyer)
+}
+
+// A farmer has only the name and the town to tell buyers apart by.
+fn look_alike(a: Buyer, b: Buyer) -> Bool {
+  unicode.name_key(a.name) == unicode.name_key(b.name)
+    and unicode.name_key(a.town) == unicode.name_key(b.town)
+}

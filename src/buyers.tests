@@ -1,0 +1,28 @@
+import test_tabs { css }
+import server/scenarios { TestClient }
+import ./account { signed_in }
+import ./main { play }
+
+pub fn add_buyer(staff: TestClient, name: Str, town: Str = "Bern") -> Text {
+  staff.send(Server.buyers.add(BuyerDetails { name, town }))
+}
+
+test "staff add a buyer and correct it, but can't add it twice" with scenarios, test_tabs {
+  play(() => {
+    tab = signed_in("admin").open_tab("/buyers")
+    tab.click("Add a buyer")
+    tab.type("Company", "Confiserie Are")
+    tab.type("Town", "Bern")
+    tab.click("Add buyer")
+    tab.click("Edit Confiserie Are")
+    tab.type("Company", "Confiserie Aare")
+    tab.click("Save")
+    expect tab.texts(css("tbody strong")) == ["Confiserie Aare"]
+
+    tab.click("Add a buyer")
+    tab.type("Company", "confiserie AARE ")
+    tab.type("Town", "Bern")
+    tab.click("Add buyer")
+    expect tab.is_visible("That town already has a buyer with this name.")
+  })
+}
