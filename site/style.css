@@ -17,3 +17,11 @@
 .sign-in-again > .row { order: -1 }
 .sign-in-again::backdrop { background: var(--background) }
 fieldset[name=code] { display: contents }
+
+/* An element that sets --hue gets its country's colors. */
+.tinted {
+  --ink: light-dark(oklch(.6 .12 var(--hue)), oklch(.72 .11 var(--hue)));
+  --wash: light-dark(oklch(.96 .025 var(--hue)), oklch(.28 .035 var(--hue)));
+}
+.country { display: inline-flex; align-items: center; gap: .4em; white-space: nowrap }
+.country::before { content: ""; width: .65em; height: .65em; border-radius: 50%; background: var(--ink) }

@@ -2,8 +2,26 @@
 // test the user themselves.
 import calls
 import server/backend { Staff }
-import ./state { Buyer, State }
+import server/private_rows { Private }
+import ./state { Buyer, Farm, FarmIdentity, State }
+
+// Opens what's private to a farm.
+pub fn unseal<T>(_: Staff, stored: Private<T>) -> read T? {
+  from stored
+
+  stored.read(private_rows.read_as(stored.owner))
+}
 
 pub fn buyer(db: State, _: Staff, id: Str) -> Buyer {
   db.buyers.get(id) else fail calls.not_found("There's no such buyer.")
+}
+
+pub fn farm(db: State, staff: Staff, id: Str) -> (Farm, FarmIdentity) {
+  if db.farms.get(id) is some(found)
+      and db.identities.get(id) is some(stored)
+      and unseal(staff, stored) is some(identity) {
+    return (found, identity)
+  }
+
+  fail calls.not_found("There's no such farm.")
 }

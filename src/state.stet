@@ -1,8 +1,10 @@
 // What the server saves, and the rules that it follows. Rows are held in memory, and each change is
 // synced to a log on disk before the reply is sent.
 import server/members
+import server/private_rows { Private }
 import server/saved_state
 import server/store
+import ../share/countries { Country }
 import ./roles { Role }
 
 // A form shows the message that follows each `where`.
@@ -18,10 +20,19 @@ pub type Place = Text
 // A company that buys chocolate.
 pub data Buyer { name: Name, town: Place }
 
+// All that a buyer may learn about a farm that hasn't approved them.
+pub data Farm { country: Country }
+
+pub data FarmIdentity { name: Name, region: Place }
+
+// Whatever could name a farm is in a `Private` row, whose owner is that farm. Only `access.unseal`
+// can look inside one.
 pub type State {
   // By user id. Show these to others, and not email addresses.
   pub names: store.Table<Text, UserName> = store.Table(),
-  pub buyers: store.Table<Text, Buyer> = store.Table(),  // by id
+  pub buyers: store.Table<Text, Buyer> = store.Table(),                      // by id
+  pub farms: store.Table<Text, Farm> = store.Table(),                        // by id
+  pub identities: store.Table<Text, Private<FarmIdentity>> = store.Table(),  // by farm id
 }
 
 pub State is store.Tables
@@ -47,14 +58,26 @@ pub State is saved_state.Stored {
   // This runs after every change, whichever mutation, job or sign-up made it. If a rule is broken,
   // nothing is saved.
   fn rules(before: State, after: State, edit tx: saved_state.Tx) {
-    State { names, buyers } = after
+    State { names, buyers, farms, identities } = after
     is_staff = tx.role >= Role.staff.rank()
 
     only_own_name = names.all_changes(before.names, (member_id, _, _) => member_id == tx.user_id)
     tx.guard_rule("only staff can set someone else's name", only_own_name or is_staff)
 
     same_records = buyers.all_changes(before.buyers, (_, _, _) => false)
+      and farms.all_changes(before.farms, (_, _, _) => false)
+      and identities.all_changes(before.identities, (_, _, _) => false)
     kept_records = tx.keeps_rule("only staff keep the records", is_staff or same_records)
     proved require kept_records
+  }
+
+  // These hold of all the rows, and a release that changes them tests the rows that it starts with.
+  fn invariants(before: State, after: State, edit checks: saved_state.Checks) {
+    State { identities, .. } = after
+
+    owns_identity =
+      identities.all_changes(before.identities, (id, _, row) => row is none or row?.owner == id)
+    kept_owners = checks.keeps_rule("what names a farm is private to that farm", owns_identity)
+    proved require kept_owners
   }
 }

@@ -23,3 +23,9 @@ test "only staff keep the records" {
   buyer = Buyer { name: "Aare", town: "Bern" }
   expect is_allowed("ann", role, db => db.buyers.put("aare", buyer)) == (role == staff)
 }
+
+test "what names a farm is private to that farm" {
+  owner = each("luz", "kofi")
+  identity = Private(owner, FarmIdentity { name: "Finca Luz", region: "Piura" })
+  expect is_allowed("ann", staff, db => db.identities.put("luz", identity)) == (owner == "luz")
+}

@@ -5,6 +5,7 @@ import site
 import ./layout { Layout }
 import ./account_screen
 import ./buyers_screen
+import ./farms_screen
 import ./home_screen
 import ./people_screen
 import ./reset_screens

@@ -1,0 +1,102 @@
+// The staff's list of farms.
+import editing { Draft }
+import icons { Icon }
+import extra/data_table { DataTable }
+import ../../share/countries { Country }
+import ../../src/farms { FarmDetails, ListedFarm }
+import ./figures { CountryName }
+import ./forms { Field, FormButtons, FormDialog }
+import ./layout { Shell }
+
+view FarmsScreen() at "/farms" in Shell {
+  live listed = await Server.farms.list()
+  live columns = [
+    data_table.column("details.name", "Farm"),
+    data_table.column("details.region", "Region"),
+    data_table.column("details.country", "Country"),
+    data_table.actions_column("Actions", width: 100),
+  ]
+  live table = data_table.table(@listed, farm => farm.id, @columns)
+  var is_adding = false
+  var edited_id: Text? = none
+
+  <title>"Farms"</title>
+  <header>
+    <hgroup>
+      <h1>"Farms"</h1><p>"Each stays unnamed until its own farmer approves a buyer."</p>
+    </hgroup>
+    <button class="primary" on.click={@is_adding = true}>
+      <Icon name={icons.plus}/>"Add a farm"
+    </button>
+  </header>
+  <DataTable table={@table} label="Farms" empty="No farms yet. Add the first one.">
+    view cell(farm, field) {
+      name = farm.details.name
+      match field {
+        "details.name" => <strong>{name}</strong>
+        "details.country" => <CountryName country={farm.details.country}/>
+        "actions" => {
+          <button class="ghost icon small" aria-label="Edit {name}" on.click={@edited_id = farm.id}>
+            <Icon name={icons.pencil}/>
+          </button>
+        }
+        else => "{@table.cell_text(farm, field)}"
+      }
+    }
+  </DataTable>
+  if @is_adding { <NewFarm on.close={@is_adding = false}/> }
+  if @listed.first_where(it => it.id == @edited_id) is some(farm) {
+    <FarmEditor farm={farm} on.close={@edited_id = none}/>
+  }
+}
+
+view NewFarm(on.close) {
+  var draft = Draft<FarmDetails>.blank()
+
+  <FormDialog title="New farm" on.close={on.close()}>
+    <form
+      edits={edit @draft}
+      key={1}
+      on.submit={
+        _ = await Server.farms.add(form)
+        on.close()
+      }
+    >
+      <FarmFields farm={edit @draft}/>
+      <FormButtons submit="Add farm" on.cancel={on.close()}/>
+    </form>
+  </FormDialog>
+}
+
+view FarmEditor(farm: ListedFarm, on.close) {
+  var draft = Draft.of(farm.details)
+
+  <FormDialog title="Edit farm" on.close={on.close()}>
+    <form
+      edits={edit @draft}
+      key={farm.id}
+      on.submit={
+        await Server.farms.update(farm.id, form)
+        on.close()
+      }
+    >
+      <FarmFields farm={edit @draft}/>
+      <FormButtons submit="Save" on.cancel={on.close()}/>
+    </form>
+  </FormDialog>
+}
+
+view FarmFields(edit farm: Draft<FarmDetails>) {
+  <Field label="Farm's name" value={edit @farm.name} required autofocus/>
+  <Field label="Region or district" value={edit @farm.region} required/>
+  <div>
+    <label>
+      "Country of origin"
+      <select value={edit @farm.country} required>
+        <option value="">"Choose…"</option>
+        for country in Country.all { <option value={country.name}>{country.label}</option> }
+      </select>
+    </label>
+    <small class="muted">"Every buyer sees the country, even if the farm stays unnamed."</small>
+  </div>
+}

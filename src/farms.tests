@@ -1,0 +1,33 @@
+import test_tabs { css }
+import server/scenarios { TestClient }
+import ./account { signed_in }
+import ./main { play }
+
+pub fn add_farm(staff: TestClient, name: Str, country: Country, region: Str = "Lowlands") -> Text {
+  staff.send(Server.farms.add(FarmDetails { name, region, country }))
+}
+
+test "staff add a farm and correct it" with scenarios, test_tabs {
+  play(() => {
+    tab = signed_in("admin").open_tab("/farms")
+    tab.click("Add a farm")
+    tab.type("Farm's name", "Finca Luz")
+    tab.type("Region or district", "Piura")
+    tab.type("Country of origin", "Ecuador")
+    tab.click("Add farm")
+    tab.click("Edit Finca Luz")
+    tab.type("Country of origin", "Peru")
+    tab.click("Save")
+    expect tab.texts(css("tbody td"))[..3] == ["Finca Luz", "Piura", "Peru"]
+  })
+}
+
+test "two farms may share a name, but not in one region" with scenarios {
+  play(() => {
+    staff = signed_in("admin")
+    _ = add_farm(staff, "Finca Luz", :peru, "Piura")
+    _ = add_farm(staff, "Finca Luz", :peru, "Cusco")
+    expect add_farm(staff, "FINCA LUZ", :peru, "Piura") fails e
+      and e.message.contains("already has")
+  })
+}
