@@ -25,3 +25,8 @@ pub fn farm(db: State, staff: Staff, id: Str) -> (Farm, FarmIdentity) {
 
   fail calls.not_found("There's no such farm.")
 }
+
+// The names of those who sign in for a farm or a buyer.
+pub fn people_of(db: State, _: Staff, id: Str) -> List<Text> {
+  db.seats.all_with_key(it => it.party, id).keys().filter_map(user_id => db.names.get(user_id))
+}

@@ -7,7 +7,7 @@ import ./access
 import ./state { Buyer, Name, Place, State }
 
 pub data BuyerDetails { name: Name, town: Place }
-pub data ListedBuyer { key id: Text, details: BuyerDetails }
+pub data ListedBuyer { key id: Text, details: BuyerDetails, people: Text }
 
 pub BuyerDetails is fields.Fields
 pub ListedBuyer is fields.Fields
@@ -16,9 +16,13 @@ pub fn BuyerDetails.new(buyer: Buyer) -> BuyerDetails {
   BuyerDetails { name: buyer.name, town: buyer.town }
 }
 
-export query list(_: Staff, db: State) -> List<ListedBuyer> {
-  listed =
-    db.buyers.all().map(row => ListedBuyer { id: row.key(), details: BuyerDetails(row.value()) })
+export query list(staff: Staff, db: State) -> List<ListedBuyer> {
+  listed = db.buyers.all().keys().map(id => ListedBuyer {
+    id,
+    details: BuyerDetails(access.buyer(db, staff, id)),
+    people: access.people_of(db, staff, id).join(", "),
+  })
+
   listed.sorted_by(buyer => unicode.name_key(buyer.details.name))
 }
 

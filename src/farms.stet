@@ -9,7 +9,7 @@ import ./access
 import ./state { Farm, FarmIdentity, Name, Place, State }
 
 pub data FarmDetails { name: Name, region: Place, country: Country }
-pub data ListedFarm { key id: Text, details: FarmDetails }
+pub data ListedFarm { key id: Text, details: FarmDetails, people: Text }
 
 pub FarmDetails is fields.Fields
 pub ListedFarm is fields.Fields
@@ -20,7 +20,12 @@ pub fn details_of(db: State, staff: Staff, id: Str) -> FarmDetails {
 }
 
 export query list(staff: Staff, db: State) -> List<ListedFarm> {
-  listed = db.farms.all().keys().map(id => ListedFarm { id, details: details_of(db, staff, id) })
+  listed = db.farms.all().keys().map(id => ListedFarm {
+    id,
+    details: details_of(db, staff, id),
+    people: access.people_of(db, staff, id).join(", "),
+  })
+
   listed.sorted_by(farm => unicode.name_key(farm.details.name))
 }
 

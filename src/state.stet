@@ -25,14 +25,28 @@ pub data Farm { country: Country }
 
 pub data FarmIdentity { name: Name, region: Place }
 
+// The farm or the buyer that an account signs in for, by its id. Staff have no seat.
+pub type Seat = farm(Text) | buyer(Text)
+
+pub data SeatIndexes { party: store.Index<Text> }
+
+pub SeatIndexes is store.Indexes<Text, Seat> {
+  fn add_keys(edit self, _user_id: Text, seat: Seat) {
+    match seat {
+      :farm(id) | :buyer(id) => @party.add(id)
+    }
+  }
+}
+
 // Whatever could name a farm is in a `Private` row, whose owner is that farm. Only `access.unseal`
 // can look inside one.
 pub type State {
   // By user id. Show these to others, and not email addresses.
   pub names: store.Table<Text, UserName> = store.Table(),
-  pub buyers: store.Table<Text, Buyer> = store.Table(),                      // by id
-  pub farms: store.Table<Text, Farm> = store.Table(),                        // by id
-  pub identities: store.Table<Text, Private<FarmIdentity>> = store.Table(),  // by farm id
+  pub seats: store.Table<Text, Seat, store.InMemory, SeatIndexes> = store.Table(),  // by user id
+  pub buyers: store.Table<Text, Buyer> = store.Table(),                             // by id
+  pub farms: store.Table<Text, Farm> = store.Table(),                               // by id
+  pub identities: store.Table<Text, Private<FarmIdentity>> = store.Table(),         // by farm id
 }
 
 pub State is store.Tables
@@ -58,17 +72,29 @@ pub State is saved_state.Stored {
   // This runs after every change, whichever mutation, job or sign-up made it. If a rule is broken,
   // nothing is saved.
   fn rules(before: State, after: State, edit tx: saved_state.Tx) {
-    State { names, buyers, farms, identities } = after
+    State { names, seats, buyers, farms, identities } = after
     is_staff = tx.role >= Role.staff.rank()
 
     only_own_name = names.all_changes(before.names, (member_id, _, _) => member_id == tx.user_id)
     tx.guard_rule("only staff can set someone else's name", only_own_name or is_staff)
 
     same_records = buyers.all_changes(before.buyers, (_, _, _) => false)
+      and seats.all_changes(before.seats, (_, _, _) => false)
       and farms.all_changes(before.farms, (_, _, _) => false)
       and identities.all_changes(before.identities, (_, _, _) => false)
     kept_records = tx.keeps_rule("only staff keep the records", is_staff or same_records)
     proved require kept_records
+
+    seats_stay = seats.all_changes(
+      before.seats,
+      (_, old_seat, new_seat) => old_seat is none or new_seat is none,
+    )
+    kept_seats = tx.keeps_rule("an account never moves to another farm or buyer", seats_stay)
+    proved require kept_seats
+
+    nobody_promoted =
+      tx.members.new_roles().all(it => it.role < Role.staff.rank() or not seats.has(it.id))
+    tx.guard_rule("a farmer or a buyer is never made staff", nobody_promoted)
   }
 
   // These hold of all the rows, and a release that changes them tests the rows that it starts with.

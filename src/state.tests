@@ -3,9 +3,16 @@
 
 const staff = Role.staff.rank()
 
+// Rosa farms at Finca Luz.
+fn sample_state() -> State {
+  var db = State {}
+  db.seats.put("rosa", :farm("luz"))
+  db
+}
+
 // Returns whether the rules let `user_id` make this edit.
 fn is_allowed(user_id: Str, role: Int = 0, make_edit: fn(edit State)) -> Bool {
-  before = State {}
+  before = sample_state()
   var after = copy before, tx = saved_state.fake_tx(user_id, Moment.epoch(), role)
   make_edit(edit after)
   saved_state.run_rules(before, after, edit tx)
@@ -28,4 +35,10 @@ test "what names a farm is private to that farm" {
   owner = each("luz", "kofi")
   identity = Private(owner, FarmIdentity { name: "Finca Luz", region: "Piura" })
   expect is_allowed("ann", staff, db => db.identities.put("luz", identity)) == (owner == "luz")
+}
+
+test "an account never moves to another farm or buyer" {
+  expect is_allowed("ann", staff, db => db.seats.put("new", :farm("luz")))
+  expect not is_allowed("new", db => db.seats.put("new", :farm("luz")))
+  expect not is_allowed("ann", staff, db => db.seats.put("rosa", :farm("kofi")))
 }

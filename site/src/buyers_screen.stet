@@ -4,6 +4,7 @@ import icons { Icon }
 import extra/data_table { DataTable }
 import ../../src/buyers { BuyerDetails, ListedBuyer }
 import ./forms { Field, FormButtons, FormDialog }
+import ./invitations { Invitee, InviteDialog, PeopleCell }
 import ./layout { Shell }
 
 view BuyersScreen() at "/buyers" in Shell {
@@ -11,11 +12,13 @@ view BuyersScreen() at "/buyers" in Shell {
   live columns = [
     data_table.column("details.name", "Buyer"),
     data_table.column("details.town", "Based in"),
-    data_table.actions_column("Actions", width: 100),
+    data_table.column("people", "Who signs in", cell_class: "wrap"),
+    data_table.actions_column("Actions"),
   ]
   live table = data_table.table(@listed, buyer => buyer.id, @columns)
   var is_adding = false
   var edited_id: Text? = none
+  var inviting: Invitee? = none
 
   <title>"Buyers"</title>
   <header>
@@ -29,6 +32,11 @@ view BuyersScreen() at "/buyers" in Shell {
       name = buyer.details.name
       match field {
         "details.name" => <strong>{name}</strong>
+        "people" => <PeopleCell
+          people={buyer.people}
+          company={name}
+          on.invite={@inviting = Invitee { seat: :buyer(buyer.id), company: name }}
+        />
         "actions" => {
           <button
             class="ghost icon small"
@@ -42,6 +50,9 @@ view BuyersScreen() at "/buyers" in Shell {
       }
     }
   </DataTable>
+  if @inviting is some(invitee) {
+    <InviteDialog invitee={invitee} on.close={@inviting = none}/>
+  }
   if @is_adding { <NewBuyer on.close={@is_adding = false}/> }
   if @listed.first_where(it => it.id == @edited_id) is some(buyer) {
     <BuyerEditor buyer={buyer} on.close={@edited_id = none}/>

@@ -6,6 +6,7 @@ import ../../share/countries { Country }
 import ../../src/farms { FarmDetails, ListedFarm }
 import ./figures { CountryName }
 import ./forms { Field, FormButtons, FormDialog }
+import ./invitations { Invitee, InviteDialog, PeopleCell }
 import ./layout { Shell }
 
 view FarmsScreen() at "/farms" in Shell {
@@ -14,11 +15,13 @@ view FarmsScreen() at "/farms" in Shell {
     data_table.column("details.name", "Farm"),
     data_table.column("details.region", "Region"),
     data_table.column("details.country", "Country"),
-    data_table.actions_column("Actions", width: 100),
+    data_table.column("people", "Who signs in", cell_class: "wrap"),
+    data_table.actions_column("Actions"),
   ]
   live table = data_table.table(@listed, farm => farm.id, @columns)
   var is_adding = false
   var edited_id: Text? = none
+  var inviting: Invitee? = none
 
   <title>"Farms"</title>
   <header>
@@ -35,6 +38,11 @@ view FarmsScreen() at "/farms" in Shell {
       match field {
         "details.name" => <strong>{name}</strong>
         "details.country" => <CountryName country={farm.details.country}/>
+        "people" => <PeopleCell
+          people={farm.people}
+          company={name}
+          on.invite={@inviting = Invitee { seat: :farm(farm.id), company: name }}
+        />
         "actions" => {
           <button class="ghost icon small" aria-label="Edit {name}" on.click={@edited_id = farm.id}>
             <Icon name={icons.pencil}/>
@@ -44,6 +52,9 @@ view FarmsScreen() at "/farms" in Shell {
       }
     }
   </DataTable>
+  if @inviting is some(invitee) {
+    <InviteDialog invitee={invitee} on.close={@inviting = none}/>
+  }
   if @is_adding { <NewFarm on.close={@is_adding = false}/> }
   if @listed.first_where(it => it.id == @edited_id) is some(farm) {
     <FarmEditor farm={farm} on.close={@edited_id = none}/>

@@ -4,13 +4,15 @@ import ./layout { Shell }
 import ../../src/account
 
 view HomeScreen() at "/" in Shell {
-  live is_staff = await Server.account.is_staff()
+  live me = await Server.account.me()
 
   task move_on {
-    if @is_staff { router.replace("/buyers") }
+    restart on @me.kind
+
+    if @me.kind is :staff | :admin { router.replace("/buyers") }
   }
 
-  if not @is_staff {
-    <p class="empty">"There's nothing here for your account yet."</p>
+  if @me.kind is :unassigned {
+    <p class="empty">"Your account isn't for a farm, a buyer or the staff. Please ask an admin."</p>
   }
 }

@@ -26,19 +26,18 @@ pub view Narrow(children: view()) in Layout { <main class="flow narrow">children
 
 // Goes around the screens that need an account.
 pub view Shell(children: view()) in Layout {
-  live name = await Server.account.my_name()
-  live is_staff = await Server.account.is_staff()
+  live me = await Server.account.me()
 
   task live { await Server.follow_changes() }
 
   <div class="shell">
     <header>
       <a class="brand" href="/"><Icon name={icons.bean}/>"Cocoa Origin"</a>
-      if @is_staff { <StaffNav/> }
+      if @me.kind is :staff | :admin { <StaffNav/> }
       <div class="row end">
         <a class="account" href="/account" aria-label="Your account">
-          <Avatar name={@name}/>
-          <span class="wide-only">{@name}</span>
+          <Avatar name={@me.name}/>
+          <span class="wide-only">{@me.name}</span>
         </a>
         <button class="ghost small" on.click={Server.sign_out("/")}>"Sign out"</button>
       </div>

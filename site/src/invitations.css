@@ -1,0 +1,1 @@
+.people { display: inline-flex; align-items: center; gap: .25rem }
