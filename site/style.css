@@ -7,6 +7,9 @@
 .brand { font-family: var(--font-heading); font-size: 1.15rem }
 .account { display: flex; align-items: center; gap: .5rem; color: inherit; text-decoration: none }
 .short-form { max-width: 28rem }
+.stock { display: inline-flex; align-items: center; gap: .6rem; white-space: nowrap }
+.stock progress { width: 3.5rem }
+.field-pair { display: grid; grid-template-columns: 1fr 1fr; gap: 1rem }
 .form-dialog { width: 30rem }
 .form-dialog h2 { margin-block-end: 1rem }
 

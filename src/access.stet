@@ -3,7 +3,7 @@
 import calls
 import server/backend { Staff }
 import server/private_rows { Private }
-import ./state { Buyer, Farm, FarmIdentity, State }
+import ./state { Buyer, Farm, FarmIdentity, Lot, LotLabel, State }
 
 // Opens what's private to a farm.
 pub fn unseal<T>(_: Staff, stored: Private<T>) -> read T? {
@@ -24,6 +24,16 @@ pub fn farm(db: State, staff: Staff, id: Str) -> (Farm, FarmIdentity) {
   }
 
   fail calls.not_found("There's no such farm.")
+}
+
+pub fn lot(db: State, staff: Staff, id: Str) -> (Lot, LotLabel) {
+  if db.lots.get(id) is some(found)
+      and db.labels.get(id) is some(stored)
+      and unseal(staff, stored) is some(label) {
+    return (found, label)
+  }
+
+  fail calls.not_found("That lot has been deleted.")
 }
 
 // The names of those who sign in for a farm or a buyer.

@@ -5,6 +5,7 @@ import ./account
 import ./account_mail
 import ./buyers
 import ./farms
+import ./lots
 import ./people
 import ./reset
 import ./state { database }
@@ -21,6 +22,7 @@ pub fn add(edit router: backend.Router) {
   account.add_routes(edit router)
   buyers.add_routes(edit router)
   farms.add_routes(edit router)
+  lots.add_routes(edit router)
   people.add_routes(edit router)
   reset.add_routes(edit router)
   backend.add_sign_out(edit router, database)

@@ -1,10 +1,12 @@
 // What the server saves, and the rules that it follows. Rows are held in memory, and each change is
 // synced to a log on disk before the reply is sent.
+import time
 import server/members
 import server/private_rows { Private }
 import server/saved_state
 import server/store
 import ../share/countries { Country }
+import ../share/weights { Grams, Part }
 import ./roles { Role }
 
 // A form shows the message that follows each `where`.
@@ -24,6 +26,15 @@ pub data Buyer { name: Name, town: Place }
 pub data Farm { country: Country }
 
 pub data FarmIdentity { name: Name, region: Place }
+
+pub type LotLabel = Text
+  where not it.is_blank() and it.char_count() <= 30, "Enter a label of up to 30 characters."
+
+// One delivery from a farm. `used` is how much of it has gone into blends.
+pub data Lot { farm_id: Text, received_on: time.Date, grams: Grams, used: Part = 0 }
+  where used <= grams
+
+pub fn Lot.left(self) -> Part { @grams - @used }
 
 // The farm or the buyer that an account signs in for, by its id. Staff have no seat.
 pub type Seat = farm(Text) | buyer(Text)
@@ -47,6 +58,8 @@ pub type State {
   pub buyers: store.Table<Text, Buyer> = store.Table(),                             // by id
   pub farms: store.Table<Text, Farm> = store.Table(),                               // by id
   pub identities: store.Table<Text, Private<FarmIdentity>> = store.Table(),         // by farm id
+  pub lots: store.Table<Text, Lot> = store.Table(),                                 // by id
+  pub labels: store.Table<Text, Private<LotLabel>> = store.Table(),                 // by lot id
 }
 
 pub State is store.Tables
@@ -72,7 +85,7 @@ pub State is saved_state.Stored {
   // This runs after every change, whichever mutation, job or sign-up made it. If a rule is broken,
   // nothing is saved.
   fn rules(before: State, after: State, edit tx: saved_state.Tx) {
-    State { names, seats, buyers, farms, identities } = after
+    State { names, seats, buyers, farms, identities, lots, labels } = after
     is_staff = tx.role >= Role.staff.rank()
 
     only_own_name = names.all_changes(before.names, (member_id, _, _) => member_id == tx.user_id)
@@ -82,6 +95,8 @@ pub State is saved_state.Stored {
       and seats.all_changes(before.seats, (_, _, _) => false)
       and farms.all_changes(before.farms, (_, _, _) => false)
       and identities.all_changes(before.identities, (_, _, _) => false)
+      and lots.all_changes(before.lots, (_, _, _) => false)
+      and labels.all_changes(before.labels, (_, _, _) => false)
     kept_records = tx.keeps_rule("only staff keep the records", is_staff or same_records)
     proved require kept_records
 
@@ -99,11 +114,17 @@ pub State is saved_state.Stored {
 
   // These hold of all the rows, and a release that changes them tests the rows that it starts with.
   fn invariants(before: State, after: State, edit checks: saved_state.Checks) {
-    State { identities, .. } = after
+    State { identities, lots, labels, .. } = after
 
     owns_identity =
       identities.all_changes(before.identities, (id, _, row) => row is none or row?.owner == id)
     kept_owners = checks.keeps_rule("what names a farm is private to that farm", owns_identity)
     proved require kept_owners
+
+    owns_labels = labels.all_changes(
+      before.labels,
+      (id, _, row) => row?.owner == lots.get(id)?.farm_id,
+    ) and lots.all_changes(before.lots, (id, _, lot) => lot?.farm_id == labels.get(id)?.owner)
+    checks.guard_rule("a lot's label is private to its farm", owns_labels)
   }
 }

@@ -1,12 +1,15 @@
 // These tests break each rule in `State.rules` on purpose. The mutations never do, so nothing else
 // would notice if a rule were weakened or removed.
+import ./lots { day }
 
 const staff = Role.staff.rank()
 
-// Rosa farms at Finca Luz.
+// Rosa farms at Finca Luz, which has delivered a lot of 100 g.
 fn sample_state() -> State {
   var db = State {}
   db.seats.put("rosa", :farm("luz"))
+  db.lots.put("lot", Lot { farm_id: "luz", received_on: day("2027-02-01"), grams: 100 })
+  db.labels.put("lot", Private("luz", LotLabel("LUZ-1")))
   db
 }
 
@@ -41,4 +44,16 @@ test "an account never moves to another farm or buyer" {
   expect is_allowed("ann", staff, db => db.seats.put("new", :farm("luz")))
   expect not is_allowed("new", db => db.seats.put("new", :farm("luz")))
   expect not is_allowed("ann", staff, db => db.seats.put("rosa", :farm("kofi")))
+}
+
+test "a lot's label is private to its farm" {
+  expect is_allowed("ann", staff, db => db.labels.put("lot", Private("luz", LotLabel("LUZ-2"))))
+  expect not is_allowed(
+    "ann",
+    staff,
+    db => db.labels.put("lot", Private("kofi", LotLabel("LUZ-1"))),
+  )
+  expect not is_allowed("ann", staff, db => {
+    _ = db.lots.update("lot", lot => { lot.farm_id = "kofi" })
+  })
 }

@@ -7,6 +7,7 @@ import ./account_screen
 import ./buyers_screen
 import ./farms_screen
 import ./home_screen
+import ./lots_screen
 import ./people_screen
 import ./reset_screens
 import ./welcome { Welcome }

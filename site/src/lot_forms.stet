@@ -1,0 +1,84 @@
+// The forms that record a lot and correct one.
+import editing { Draft }
+import locale
+import text_search
+import widgets/combobox { Option }
+import ../../share/weights { in_kilos }
+import ../../src/farms { ListedFarm }
+import ../../src/lots { ListedLot, LotDetails }
+import ./forms { Field, FormButtons, FormDialog }
+
+pub view NewLot(all_farms: [ListedFarm], on.close) {
+  var today = locale.local_date(Clock.now())
+  var draft = Draft<LotDetails>.blank()
+    .preset((edit lot) => if @today is some(date) { lot.received_on.set(date) })
+
+  <FormDialog title="New lot" on.close={on.close()}>
+    <form
+      edits={edit @draft}
+      key={1}
+      on.submit={
+        _ = await Server.lots.add(form)
+        on.close()
+      }
+    >
+      <LotFields lot={edit @draft} all_farms={all_farms}/>
+      <FormButtons submit="Record lot" on.cancel={on.close()}/>
+    </form>
+  </FormDialog>
+}
+
+pub view LotEditor(lot: ListedLot, all_farms: [ListedFarm], on.close) {
+  var draft = Draft.of(lot.details)
+
+  <FormDialog title="Edit lot" on.close={on.close()}>
+    <form
+      edits={edit @draft}
+      key={lot.id}
+      on.submit={
+        await Server.lots.update(lot.id, form)
+        on.close()
+      }
+    >
+      if lot.left < lot.details.grams {
+        <p class="muted">"This lot is in a blend, so only its label and its weight can change."</p>
+      }
+      <LotFields lot={edit @draft} all_farms={all_farms}/>
+      <FormButtons submit="Save" on.cancel={on.close()}/>
+    </form>
+  </FormDialog>
+}
+
+view LotFields(edit lot: Draft<LotDetails>, all_farms: [ListedFarm]) {
+  var search = ""
+  live options = all_farms.map(farm => Option {
+    value: farm.id,
+    label: "{farm.details.name}, {farm.details.region}",
+  })
+
+  <div>
+    <label>
+      "From farm"
+      <combobox.SelectField
+        value={edit @lot.farm_id}
+        options={@options.filter(it => text_search.contains(it.label, @search))}
+        saved={@options.first_where(it => it.value == @lot.farm_id.value())}
+        mode={:auto_highlight}
+        no_options="No farm matches. Add it under Farms."
+        on.search={@search = value}
+        required
+      />
+    </label>
+  </div>
+  <Field label="Lot label" value={edit @lot.label} required/>
+  <div class="field-pair">
+    <Field
+      label="Weight in grams"
+      hint={@lot.grams.value().map(in_kilos) else ""}
+      inputmode="numeric"
+      value={edit @lot.grams}
+      required
+    />
+    <Field label="Received on" type="date" value={edit @lot.received_on} required/>
+  </div>
+}

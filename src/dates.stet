@@ -1,0 +1,17 @@
+// Lots and blends are dated by the factory's calendar.
+import calls
+import time
+import tzdata
+
+pub fn today(now: Moment) -> time.Date {
+  tzdata.load("Europe/Zurich")?.to_local(now).date else panic("the zone is built in")
+}
+
+pub fn check_has_come(date: time.Date, now: Moment) {
+  if date > today(now) {
+    fail calls.invalid("That date is still in the future in Zurich.")
+  }
+}
+
+// Zurich's day begins an hour before UTC's in winter.
+expect "{today(time.parse("2027-01-08T23:30:00Z") else never)}" == "2027-01-09"

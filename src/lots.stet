@@ -1,0 +1,110 @@
+// The staff's record of the cocoa that farms have delivered.
+import calls { Edit, Seen }
+import fields
+import time
+import unicode
+import server/backend { Staff, Tx }
+import server/private_rows { Private }
+import ../share/countries { Country }
+import ../share/weights { Grams, Part, in_grams }
+import ./access
+import ./dates
+import ./state { Lot, LotLabel, State }
+
+pub data LotDetails { farm_id: Text, label: LotLabel, grams: Grams, received_on: time.Date }
+
+pub data ListedLot {
+  key id: Text,
+  details: LotDetails,
+  farm_name: Text,
+  country: Country,
+  left: Int,
+}
+
+pub LotDetails is fields.Fields
+pub ListedLot is fields.Fields
+
+pub fn details_of(db: State, staff: Staff, id: Str) -> LotDetails {
+  (lot, label) = access.lot(db, staff, id)
+  LotDetails { farm_id: lot.farm_id, label, grams: lot.grams, received_on: lot.received_on }
+}
+
+pub fn listed(db: State, staff: Staff, id: Str) -> ListedLot {
+  (lot, _) = access.lot(db, staff, id)
+  (farm, identity) = access.farm(db, staff, lot.farm_id)
+  ListedLot {
+    id,
+    details: details_of(db, staff, id),
+    farm_name: identity.name,
+    country: farm.country,
+    left: lot.left(),
+  }
+}
+
+// Gives the lots that were recorded last first.
+export query list(staff: Staff, db: State) -> List<ListedLot> {
+  db.lots.all().reversed().keys().map(id => listed(db, staff, id))
+}
+
+export mutation add(staff: Staff, edit db: State, edit tx: Tx, details: LotDetails) -> Text {
+  id = tx.new_id()
+  check_details(db, staff, id, details, tx.now)
+  save(edit db, id, details, 0)
+  id
+}
+
+export mutation update(
+  staff: Staff,
+  edit db: State,
+  edit tx: Tx,
+  id: Text,
+  change: Edit<LotDetails>,
+) -> LotDetails {
+  (saved, _) = access.lot(db, staff, id)
+  details = change.over(details_of(db, staff, id))
+  check_details(db, staff, id, details, tx.now)
+  if saved.used > 0
+      and (details.farm_id != saved.farm_id or details.received_on != saved.received_on) {
+    fail calls.invalid("This lot is in a blend, so its farm and its date can't change.")
+  }
+
+  if details.grams < saved.used {
+    fail calls.invalid(
+      "Blends have already taken {in_grams(saved.used)} of this lot.",
+      field: "grams",
+    )
+  }
+
+  save(edit db, id, details, saved.used)
+  details
+}
+
+export mutation delete(staff: Staff, edit db: State, id: Text, seen: Seen<LotDetails>) {
+  (saved, _) = access.lot(db, staff, id)
+  seen.check_unchanged(details_of(db, staff, id))
+  if saved.used > 0 {
+    fail calls.invalid("This lot is in a blend, so it can't be deleted.")
+  }
+
+  db.lots.remove(id)
+  db.labels.remove(id)
+}
+
+fn check_details(db: State, staff: Staff, id: Str, details: LotDetails, now: Moment) {
+  if not db.farms.has(details.farm_id) { fail calls.invalid("Choose a farm.", field: "farm_id") }
+  dates.check_has_come(details.received_on, now)
+
+  // An index would be quicker, but its keys wouldn't be private.
+  wanted = unicode.name_key(details.label)
+  for other_id in db.lots.all().keys() {
+    if other_id != id and unicode.name_key(access.lot(db, staff, other_id).1) == wanted {
+      fail calls.invalid("Another lot has that label.", field: "label")
+    }
+  }
+}
+
+fn save(edit db: State, id: Str, details: LotDetails, used: Part) {
+  LotDetails { farm_id, label, grams, received_on } = details
+  db.lots.put(id, Lot { farm_id, received_on, grams, used })
+  db.labels.put(id, Private(farm_id, label))
+}
