@@ -3,7 +3,7 @@
 import calls
 import server/backend { Staff }
 import server/private_rows { Private }
-import ./state { Buyer, Farm, FarmIdentity, Lot, LotLabel, State }
+import ./state { Blend, Buyer, Farm, FarmIdentity, Lot, LotLabel, State }
 
 // Opens what's private to a farm.
 pub fn unseal<T>(_: Staff, stored: Private<T>) -> read T? {
@@ -34,6 +34,11 @@ pub fn lot(db: State, staff: Staff, id: Str) -> (Lot, LotLabel) {
   }
 
   fail calls.not_found("That lot has been deleted.")
+}
+
+pub fn blend(db: State, _: Staff, number: Int) -> Blend {
+  db.blends.get(number)
+    else fail calls.not_found("There's no such blend. It may have been deleted.")
 }
 
 // The names of those who sign in for a farm or a buyer.

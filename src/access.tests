@@ -46,7 +46,10 @@ fn set_up_users(name: Str) -> Customer {
   Customer {
     people: [user],
     staff: [copy admin, copy clerk],  // They may see every user's data.
-    staff_only: ["/_calls/people/*", "/_calls/buyers/*", "/_calls/farms/*", "/_calls/lots/*"],
+    staff_only: [
+      "/_calls/people/*", "/_calls/buyers/*", "/_calls/farms/*", "/_calls/lots/*",
+      "/_calls/blends/*",
+    ],
     refused: [(signed_out, "/_calls/account/me"), (clerk, only_for_admins)],
     leavers: [(leaver, admin.new_call(Server.people.set_disabled(leaver_id, true)))],
   }

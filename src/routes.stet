@@ -3,6 +3,7 @@ import server/backend
 import server/http
 import ./account
 import ./account_mail
+import ./blends
 import ./buyers
 import ./farms
 import ./lots
@@ -20,6 +21,7 @@ pub fn config() -> http.Config {
 // A file's add_routes serves its queries and mutations.
 pub fn add(edit router: backend.Router) {
   account.add_routes(edit router)
+  blends.add_routes(edit router)
   buyers.add_routes(edit router)
   farms.add_routes(edit router)
   lots.add_routes(edit router)

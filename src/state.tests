@@ -4,13 +4,25 @@ import ./lots { day }
 
 const staff = Role.staff.rank()
 
-// Rosa farms at Finca Luz, which has delivered a lot of 100 g.
+// Rosa farms at Finca Luz, which has delivered a lot of 100 g. Blend 1 has 60 g of that.
 fn sample_state() -> State {
   var db = State {}
   db.seats.put("rosa", :farm("luz"))
-  db.lots.put("lot", Lot { farm_id: "luz", received_on: day("2027-02-01"), grams: 100 })
+  db.lots.put("lot", Lot { farm_id: "luz", received_on: day("2027-02-01"), grams: 100, used: 60 })
   db.labels.put("lot", Private("luz", LotLabel("LUZ-1")))
+  db.blends.put(1, blend_of(:lot("lot"), 60))
+  db.portions.put("first", Portion { blend: 1, lot_id: "lot", grams: 60, left: 60 })
   db
+}
+
+fn blend_of(source: Source, grams: Grams) -> Blend {
+  Blend {
+    name: "House",
+    product: :beans,
+    made_on: day("2027-02-02"),
+    recipe: [Ingredient { source, grams }],
+    grams,
+  }
 }
 
 // Returns whether the rules let `user_id` make this edit.
@@ -55,5 +67,39 @@ test "a lot's label is private to its farm" {
   )
   expect not is_allowed("ann", staff, db => {
     _ = db.lots.update("lot", lot => { lot.farm_id = "kofi" })
+  })
+}
+
+test "a recipe never changes, and nor does the farm of a lot that's in one" {
+  expect not is_allowed("ann", staff, db => db.blends.put(1, blend_of(:lot("another"), 60)))
+  expect not is_allowed("ann", staff, db => {
+    _ = db.lots.update("lot", lot => { lot.farm_id = "kofi" })
+    db.labels.put("lot", Private("kofi", LotLabel("LUZ-1")))
+  })
+}
+
+test "a blend holds just what it weighs, and what its lot has lost" {
+  (weight, lost) = (each(9, 10, 11), each(9, 10, 11))
+  expect (weight == 10 and lost == 10) == is_allowed("ann", staff, db => {
+    db.blends.put(2, blend_of(:lot("lot"), weight))
+    db.portions.put("second", Portion { blend: 2, lot_id: "lot", grams: 10, left: 10 })
+    _ = db.lots.update("lot", lot => { lot.used += lost })
+  })
+}
+
+test "a blend has lost just what later blends took" {
+  parent_id: Text = each("first", "nowhere")
+  expect (parent_id == "first") == is_allowed("ann", staff, db => {
+    db.blends.put(2, blend_of(:blend(1), 10))
+    db.portions.put("second", Portion {
+      blend: 2,
+      lot_id: "lot",
+      parent_id,
+      route: [1],
+      grams: 10,
+      left: 10,
+    })
+
+    _ = db.portions.update("first", portion => { portion.left -= 10 })
   })
 }

@@ -1,0 +1,153 @@
+// The staff's record of the blends that are made from lots, and from earlier blends.
+import calls { Edit }
+import fields
+import time
+import server/backend { Staff, Tx }
+import ../share/products { Product, blend_code }
+import ../share/weights { Grams, in_grams }
+import ./access
+import ./dates
+import ./ledger
+import ./lots
+import ./state { Blend, Name, Recipe, State }
+
+pub type Source = state.Source
+pub type Ingredient = state.Ingredient
+
+// What can still be corrected once a blend is recorded.
+pub data BlendDetails { name: Name, product: Product }
+
+pub data ListedBlend {
+  key number: Int,
+  code: Text,
+  details: BlendDetails,
+  made_on: time.Date,
+  grams: Int,
+  left: Int,
+}
+
+pub BlendDetails is fields.Fields
+pub ListedBlend is fields.Fields
+
+// A lot or a blend, as something to make a blend from.
+pub data Stock { source: Source, code: Text, name: Text, since: time.Date, left: Int }
+
+// Blending the same cocoa again and again can double its routes each time, so they're limited.
+const max_routes = 2_000
+
+fn listed(db: State, staff: Staff, number: Int) -> ListedBlend {
+  Blend { name, product, made_on, grams, .. } = access.blend(db, staff, number)
+  ListedBlend {
+    number,
+    code: blend_code(number),
+    details: BlendDetails { name, product },
+    made_on,
+    grams,
+    left: db.left_of_blend(number),
+  }
+}
+
+fn stock_of(db: State, staff: Staff, source: Source) -> Stock {
+  match source {
+    :lot(id) => {
+      lot = lots.listed(db, staff, id)
+      Stock {
+        source,
+        code: lot.details.label,
+        name: lot.farm_name,
+        since: lot.details.received_on,
+        left: lot.left,
+      }
+    }
+    :blend(number) => {
+      blend = listed(db, staff, number)
+      Stock {
+        source,
+        code: blend.code,
+        name: blend.details.name,
+        since: blend.made_on,
+        left: blend.left,
+      }
+    }
+  }
+}
+
+// Gives the newest first.
+export query list(staff: Staff, db: State) -> List<ListedBlend> {
+  db.blends.all().reversed().keys().map(number => listed(db, staff, number))
+}
+
+// Returns the new blend's number.
+export mutation add(
+  staff: Staff,
+  edit db: State,
+  edit tx: Tx,
+  recipe: Recipe,
+  details: BlendDetails,
+  made_on: time.Date,
+) -> Int {
+  dates.check_has_come(made_on, tx.now)
+  check_recipe(db, staff, recipe, made_on)
+  grams = Grams.of(recipe.sum(ingredient => Int(ingredient.grams)))
+    else fail calls.invalid("A blend can weigh at most a billion grams.")
+
+  db.last_blend_number += 1
+  number = db.last_blend_number
+  db.blends.insert(number, Blend {
+    name: details.name,
+    product: details.product,
+    made_on,
+    recipe,
+    grams,
+  })
+
+  for ingredient in recipe {
+    ledger.pour(edit db, edit tx, number, ingredient)
+    if db.portions.count_by(it => it.blend, number) > max_routes {
+      fail calls.invalid("This blend's cocoa would have come by too many routes to trace.")
+    }
+  }
+
+  number
+}
+
+fn check_recipe(db: State, staff: Staff, recipe: [Ingredient], made_on: time.Date) {
+  for ingredient in recipe {
+    stock = stock_of(db, staff, ingredient.source)
+    if recipe.count(other => other.source == ingredient.source) > 1 {
+      fail calls.invalid("{stock.code} is listed twice.")
+    }
+
+    if ingredient.grams > stock.left {
+      fail calls.invalid("Only {in_grams(stock.left)} of {stock.code} is left.")
+    }
+
+    if made_on < stock.since {
+      fail calls.invalid(
+        "This blend can't be older than {stock.code}, which is from {stock.since}."
+      )
+    }
+  }
+}
+
+export mutation update(
+  staff: Staff,
+  edit db: State,
+  number: Int,
+  change: Edit<BlendDetails>,
+) -> BlendDetails {
+  saved = access.blend(db, staff, number)
+  details = change.over(BlendDetails { name: saved.name, product: saved.product })
+  db.blends.put(number, Blend { ..saved, name: details.name, product: details.product })
+  details
+}
+
+// A recipe never changes and a number is never reused, so the number says just what will go.
+export mutation delete(staff: Staff, edit db: State, number: Int) {
+  if db.left_of_blend(number) < access.blend(db, staff, number).grams {
+    fail calls.invalid("This blend is in a later one, so it can't be deleted.")
+  }
+
+  ledger.empty(edit db, number)
+  db.blends.remove(number)
+}

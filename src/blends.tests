@@ -1,0 +1,138 @@
+import calls { ExportCall, Seen }
+import tasks
+import server/scenarios { TestClient, kill, start }
+import ./account { signed_in }
+import ./farms { add_farm }
+import ./lots { LotDetails, add_lot, day, listed_lot }
+import ./main { play }
+
+with scenarios
+
+pub fn of_lot(id: Str, grams: Int) -> Ingredient { Ingredient { source: :lot(id), grams } }
+
+pub fn of_blend(number: Int, grams: Int) -> Ingredient {
+  Ingredient { source: :blend(number), grams }
+}
+
+pub fn blending(
+  recipe: List<Ingredient>,
+  name: Str = "House blend",
+  product: Product = :beans,
+  on: Str = "2027-02-10",
+) -> ExportCall<Int> {
+  Server.blends.add(recipe, BlendDetails { name, product }, day(on))
+}
+
+// Returns a member of staff, and the id of the lot LUZ-1, which weighs 1,000 g.
+fn staff_and_lot() -> (TestClient, Text) {
+  staff = signed_in("admin")
+  lot = add_lot(staff, add_farm(staff, "Finca Luz", :peru), "LUZ-1", 1_000)
+  (staff, lot)
+}
+
+test "a lot or a blend supplies all that it weighs, and not a gram more" {
+  play(() => {
+    (staff, lot) = staff_and_lot()
+    first = staff.send(blending([of_lot(lot, 600)]))
+    expect staff.send(blending([of_lot(lot, 401)])) fails e
+      and e.message == "Only 400 g of LUZ-1 is left."
+    expect staff.send(blending([of_lot(lot, 300), of_lot(lot, 300)])) fails e
+      and e.message == "LUZ-1 is listed twice."
+    _ = staff.send(blending([of_lot(lot, 400), of_blend(first, 599)]))
+    expect staff.send(blending([of_blend(first, 2)])) fails e
+      and e.message == "Only 1 g of B-0001 is left."
+    expect staff.send(Server.blends.list()).map(it => (it.grams, it.left)) == [(999, 999), (600, 1)]
+  })
+}
+
+test "a blend is dated between its ingredients and today" {
+  play(() => {
+    (staff, lot) = staff_and_lot()
+    expect staff.send(blending([of_lot(lot, 1)], on: "2027-01-31")) fails e
+      and e.message.contains("older than LUZ-1")
+    expect staff.send(blending([of_lot(lot, 1)], on: "2027-03-02")) fails e
+      and e.message.contains("future")
+    _ = staff.send(blending([of_lot(lot, 1)], on: "2027-02-01"))
+  })
+}
+
+test "deleting a blend puts its cocoa back, and its number isn't reused" {
+  play(() => {
+    (staff, lot) = staff_and_lot()
+    first = staff.send(blending([of_lot(lot, 600)]))
+    second = staff.send(blending([of_blend(first, 1)]))
+    expect staff.send(Server.blends.delete(first)) fails e and e.message.contains("in a later one")
+    staff.send(Server.blends.delete(second))
+    staff.send(Server.blends.delete(first))
+    expect staff.send(blending([of_blend(first, 1)])) fails e and e.kind is :not_found
+    expect staff.send(blending([of_lot(lot, 1_000)])) == 3
+  })
+}
+
+test "a lot that's in a blend keeps its farm, and can't shrink below what was taken" {
+  play(() => {
+    (staff, lot) = staff_and_lot()
+    _ = staff.send(blending([of_lot(lot, 600)]))
+    (seen, kofi) = (listed_lot(staff, lot).details, add_farm(staff, "Kofi", :ghana))
+    for changed in [
+      LotDetails { ..seen, grams: 599 },
+      LotDetails { ..seen, farm_id: kofi },
+      LotDetails { ..seen, received_on: day("2027-02-20") },
+    ] {
+      expect staff.send(Server.lots.update(lot, Edit.of(seen, changed))) fails e
+        and e.kind is :invalid
+    }
+
+    expect staff.send(Server.lots.delete(lot, Seen.of(seen))) fails e and e.kind is :invalid
+    _ = staff.send(Server.lots.update(lot, Edit.of(seen, LotDetails { ..seen, grams: 600 })))
+    expect listed_lot(staff, lot).left == 0
+  })
+}
+
+test "a blend that's too heavy, too deep or too tangled is refused in words" {
+  set_time_limit(2m)
+  play(() => {
+    (staff, lot) = staff_and_lot()
+    huge = add_lot(staff, listed_lot(staff, lot).details.farm_id, "LUZ-2", 1_000_000_000)
+    expect staff.send(blending([of_lot(lot, 1), of_lot(huge, 1_000_000_000)])) fails e
+      and e.message.contains("at most")
+
+    var deepest = staff.send(blending([of_lot(lot, 1)]))
+    for _ in 0..24 { deepest = staff.send(blending([of_blend(deepest, 1)])) }
+    expect staff.send(blending([of_blend(deepest, 1)])) fails e
+      and e.message.contains("too many blends")
+
+    var tangled = staff.send(blending([of_lot(huge, 1 << 20)]))
+    for _ in 0..10 { tangled = double_routes(staff, tangled) }
+    expect double_routes(staff, tangled) fails e and e.message.contains("too many routes")
+  })
+}
+
+fn double_routes(staff: TestClient, number: Int) -> Int {
+  half = staff.send(blending([of_blend(number, 1 << 19)]))
+  staff.send(blending([of_blend(number, 1 << 19), of_blend(half, 1 << 19)]))
+}
+
+test "five blends race for a lot that's enough for three, and three are made" {
+  play(() => {
+    simulate(only: [], () => {
+      (staff, lot) = staff_and_lot()
+      replies = tasks.map_index(5, _ => staff.post_call(blending([of_lot(lot, 300)])))
+      expect replies.count(reply => reply.status() == 200) == 3
+      expect listed_lot(staff, lot).left == 100
+    })
+  })
+}
+
+test "a blend takes its cocoa once, through crashes, disk faults and a restart" {
+  play(() => {
+    (staff, lot) = staff_and_lot()
+    same_call = staff.with_header("idempotency-key", "first-blend")
+    _ = simulate(() => same_call.post_call(blending([of_lot(lot, 300)])))
+    _ = same_call.send(blending([of_lot(lot, 300)]))
+    kill()
+    start([])
+    expect listed_lot(staff, lot).left == 700
+    expect staff.send(Server.blends.list()).map(blend => blend.left) == [300]
+  })
+}

@@ -1,0 +1,76 @@
+// The rows that the server saves.
+part of state
+
+// A form shows the message that follows each `where`.
+pub type UserName = Text
+  where not it.is_blank() and it.char_count() <= 100, "Enter a name of up to 100 characters."
+
+pub type Name = Text
+  where not it.is_blank() and it.char_count() <= 60, "Enter a name of up to 60 characters."
+
+pub type Place = Text
+  where not it.is_blank() and it.char_count() <= 60, "Enter a place of up to 60 characters."
+
+// A company that buys chocolate.
+pub data Buyer { name: Name, town: Place }
+
+// All that a buyer may learn about a farm that hasn't approved them.
+pub data Farm { country: Country }
+
+pub data FarmIdentity { name: Name, region: Place }
+
+pub type LotLabel = Text
+  where not it.is_blank() and it.char_count() <= 30, "Enter a label of up to 30 characters."
+
+// One delivery from a farm. `used` is how much of it has gone into blends.
+pub data Lot { farm_id: Text, received_on: time.Date, grams: Grams, used: Part = 0 }
+  where used <= grams
+
+pub fn Lot.left(self) -> Part { @grams - @used }
+
+// The farm or the buyer that an account signs in for, by its id. Staff have no seat.
+pub type Seat = farm(Text) | buyer(Text)
+
+pub data SeatIndexes { party: store.Index<Text> }
+
+pub SeatIndexes is store.Indexes<Text, Seat> {
+  fn add_keys(edit self, _user_id: Text, seat: Seat) {
+    match seat {
+      :farm(id) | :buyer(id) => @party.add(id)
+    }
+  }
+}
+
+// A lot goes by its id, and a blend by its number.
+pub type Source = lot(Text) | blend(Int)
+
+pub data Ingredient { source: Source, grams: Grams }
+
+pub type Recipe = List<Ingredient>
+  where 1 <= it.size <= 100, "A blend takes from 1 to 100 ingredients."
+
+// Only staff see `name`.
+pub data Blend { name: Name, product: Product, made_on: time.Date, recipe: Recipe, grams: Grams }
+  where grams == recipe.sum(ingredient => Int(ingredient.grams))
+
+// The numbers of the blends that some cocoa has been through, with the latest first.
+pub type Route = List<Int> where it.size <= 24
+
+// The cocoa that a blend got from one lot by one route. It was taken from the portion `parent_id`
+// of an earlier blend, or else straight from the lot. `left` is what later blends haven't taken.
+pub data Portion {
+  blend: Int,
+  lot_id: Text,
+  parent_id: Text? = none,
+  route: Route = [],
+  grams: Grams,
+  left: Part,
+} where left <= grams
+
+pub data PortionIndexes { blend: store.Index<Int> }
+
+pub PortionIndexes is store.Indexes<Text, Portion> {
+  fn add_keys(edit self, _id: Text, portion: Portion) {
+    @blend.add_amount(portion.blend, portion.left)
+  }
+}
