@@ -9,10 +9,11 @@ import ./access
 import ./dates
 import ./ledger
 import ./lots
-import ./state { Blend, Name, Recipe, State }
+import ./state { Blend, Name, State }
 
 pub type Source = state.Source
 pub type Ingredient = state.Ingredient
+pub type Recipe = state.Recipe
 
 // What can still be corrected once a blend is recorded.
 pub data BlendDetails { name: Name, product: Product }
@@ -75,6 +76,42 @@ fn stock_of(db: State, staff: Staff, source: Source) -> Stock {
 // Gives the newest first.
 export query list(staff: Staff, db: State) -> List<ListedBlend> {
   db.blends.all().reversed().keys().map(number => listed(db, staff, number))
+}
+
+// Gives all that has cocoa left, with the oldest lots first.
+export query in_stock(staff: Staff, db: State) -> List<Stock> {
+  sources = db.lots.all().keys().map(id => Source.lot(id))
+    + db.blends.all().keys().map(number => Source.blend(number))
+  sources.map(source => stock_of(db, staff, source)).filter(it => it.left > 0)
+}
+
+// So many grams that came from, or went to, `other`.
+pub data Transfer { other: Stock, grams: Int }
+
+pub data BlendRecord { blend: ListedBlend, made_from: List<Transfer>, used_in: List<Transfer> }
+
+export query one(staff: Staff, db: State, number: Int) -> BlendRecord {
+  recipe = access.blend(db, staff, number).recipe
+  BlendRecord {
+    blend: listed(db, staff, number),
+    made_from: recipe.map(it => Transfer {
+      other: stock_of(db, staff, it.source),
+      grams: it.grams,
+    }),
+    used_in: uses_of(db, staff, number),
+  }
+}
+
+fn uses_of(db: State, staff: Staff, number: Int) -> List<Transfer> {
+  var found = List<Transfer>()
+  for later in db.blends.all().after(number).keys() {
+    for ingredient in access.blend(db, staff, later).recipe {
+      if ingredient.source != :blend(number) { continue }
+      found.push(Transfer { other: stock_of(db, staff, :blend(later)), grams: ingredient.grams })
+    }
+  }
+
+  found
 }
 
 // Returns the new blend's number.

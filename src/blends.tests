@@ -1,6 +1,7 @@
 import calls { ExportCall, Seen }
 import tasks
-import server/scenarios { TestClient, kill, start }
+import test_tabs { css }
+import server/scenarios { TestClient, kill, start, wait }
 import ./account { signed_in }
 import ./farms { add_farm }
 import ./lots { LotDetails, add_lot, day, listed_lot }
@@ -134,5 +135,68 @@ test "a blend takes its cocoa once, through crashes, disk faults and a restart" 
     start([])
     expect listed_lot(staff, lot).left == 700
     expect staff.send(Server.blends.list()).map(blend => blend.left) == [300]
+  })
+}
+
+// ## Through the page
+
+test "staff record a blend, rename it and delete it" with test_tabs {
+  play(() => {
+    (staff, lot) = staff_and_lot()
+    _ = staff.send(blending([of_lot(lot, 600)]))
+    tab = staff.open_tab("/")
+    tab.click("Record a blend")
+    tab.type("Name", "Grand cru")
+    tab.click("Record blend")
+    expect tab.is_visible("A blend takes from 1 to 100 ingredients.")
+    for search in ["luz", "house"] {
+      tab.type("Add a lot or a blend", search)
+      tab.press("enter")
+    }
+
+    tab.click("Use all of LUZ-1")
+    tab.type("Grams of B-0001", "601")
+    expect tab.is_visible("Only 600 g is left.")
+    tab.type("Grams of B-0001", "150")
+    expect tab.texts(css("output")) == ["550 g"]
+    tab.click("Record blend")
+    expect tab.address() == "/blends/2"
+    expect tab.texts(css("#made-from .number")) == ["400 g", "150 g"]
+
+    tab.click("B-0001")
+    expect tab.texts(css("#used-in a")) == ["B-0002"]
+      and tab.texts(css("#used-in .number")) == ["150 g"]
+    tab.click("Blends")
+    expect tab.texts(css("tbody .stock")) == ["550 g", "450 g"]
+    tab.click("B-0002")
+    tab.click("Edit")
+    tab.type("Name", "Premier cru")
+    tab.click("Save")
+    expect tab.texts(css("h1")) == ["Premier cru"]
+    tab.click("Delete")
+    tab.click("Delete blend")
+    expect tab.texts(css("tbody .stock")) == ["600 g"]
+  })
+}
+
+test "whoever is overtaken for a lot is told what's left of it" with test_tabs {
+  play(() => {
+    (staff, lot) = staff_and_lot()
+    tab = staff.open_tab("/blends/new")
+    tab.type("Name", "Grand cru")
+    tab.type("Add a lot or a blend", "luz")
+    tab.press("enter")
+    tab.click("Use all of LUZ-1")
+    tab.set_network(:late_request(2s))
+    tab.click("Record blend")
+    _ = staff.send(blending([of_lot(lot, 600)]))
+    wait(10s)
+    expect tab.is_visible("Only 400 g of LUZ-1 is left.")
+
+    tab.type("Grams of LUZ-1", "100")
+    tab.set_network(:lost_reply(1))
+    tab.click("Record blend")
+    wait(45s)
+    expect tab.address() == "/blends/2" and listed_lot(staff, lot).left == 300
   })
 }

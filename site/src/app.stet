@@ -4,10 +4,13 @@ import calls { CallError }
 import site
 import ./layout { Layout }
 import ./account_screen
+import ./blend_screen
+import ./blends_screen
 import ./buyers_screen
 import ./farms_screen
 import ./home_screen
 import ./lots_screen
+import ./new_blend_screen
 import ./people_screen
 import ./reset_screens
 import ./welcome { Welcome }

@@ -9,7 +9,7 @@ view HomeScreen() at "/" in Shell {
   task move_on {
     restart on @me.kind
 
-    if @me.kind is :staff | :admin { router.replace("/buyers") }
+    if @me.kind is :staff | :admin { router.replace("/blends") }
   }
 
   if @me.kind is :unassigned {

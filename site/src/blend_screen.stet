@@ -1,0 +1,97 @@
+// One blend, as staff see it.
+import editing { Draft }
+import icons { Icon }
+import locale
+import router
+import widgets/dialog
+import ../../share/weights { in_grams }
+import ../../src/blends { ListedBlend, Transfer }
+import ./forms { Field, FormButtons, FormDialog }
+import ./layout { Shell }
+import ./new_blend_screen { ProductOptions }
+
+view BlendScreen(number: Int) at "/blends/{number}" in Shell {
+  live record = await Server.blends.one(number)
+  live blend = @record.blend
+  var is_editing = false
+
+  <title>"{@blend.code} {@blend.details.name}"</title>
+  <header>
+    <hgroup>
+      <h1>{@blend.details.name}</h1>
+      <p>"{@blend.code} · {@blend.details.product.label} · made {locale.date(@blend.made_on)}"</p>
+    </hgroup>
+    <button class="ghost" on.click={@is_editing = true}><Icon name={icons.pencil}/>"Edit"</button>
+    if @record.used_in.is_empty() { <DeleteButton blend={@blend}/> }
+  </header>
+  <div class="columns">
+    <Transfers id="made-from" heading="Made from" transfers={@record.made_from}/>
+    <Transfers id="used-in" heading="Used in" transfers={@record.used_in}/>
+  </div>
+  if @is_editing {
+    <BlendEditor blend={@blend} on.close={@is_editing = false}/>
+  }
+}
+
+view Transfers(heading: Str, transfers: [Transfer], ...section) {
+  <section ...>
+    <h2>{heading}</h2>
+    if transfers.is_empty() { <p class="muted">"Nothing yet."</p> }
+    <ul class="list">
+      for transfer in transfers key transfer.other.source {
+        other = transfer.other
+        <li>
+          <div>
+            if other.source is :blend(number) {
+              <a href="/blends/{number}">{other.code}</a>
+            } else {
+              {other.code}
+            }
+            <small>{other.name}</small>
+          </div>
+          <span class="number">{in_grams(transfer.grams)}</span>
+        </li>
+      }
+    </ul>
+  </section>
+}
+
+view DeleteButton(blend: ListedBlend) {
+  <button
+    class="ghost"
+    on.click={
+      detail = "Its {in_grams(blend.grams)} will go back to the lots and blends that it came from."
+      if await dialog.confirm(
+        "Delete {blend.code}?",
+        detail,
+        accept: "Delete blend",
+        is_destructive: true,
+      ) {
+        await Server.blends.delete(blend.number)
+        router.replace("/blends")
+      }
+    }
+  >
+    <Icon name={icons.trash}/>"Delete"
+  </button>
+}
+
+view BlendEditor(blend: ListedBlend, on.close) {
+  var draft = Draft.of(blend.details)
+
+  <FormDialog title="Edit {blend.code}" on.close={on.close()}>
+    <form
+      edits={edit @draft}
+      key={blend.number}
+      on.submit={
+        await Server.blends.update(blend.number, form)
+        on.close()
+      }
+    >
+      <Field label="Name" value={edit @draft.name} required autofocus/>
+      <label>"Product" <select value={edit @draft.product}><ProductOptions/></select></label>
+      <p class="muted">"To change what went in, delete the blend and record it again."</p>
+      <FormButtons submit="Save" on.cancel={on.close()}/>
+    </form>
+  </FormDialog>
+}

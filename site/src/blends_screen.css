@@ -1,0 +1,1 @@
+.steps { display: grid; gap: .5rem }
