@@ -1,39 +1,88 @@
-// Who may see and do what. Queries and mutations get their rows from these functions, and don't
-// test the user themselves.
+// Who may see what. Queries and mutations get their rows from these functions, and don't test the
+// user themselves.
 import calls
-import server/backend { Staff }
+import server/backend { Staff, User }
 import server/private_rows { Private }
-import ./state { Blend, Buyer, Farm, FarmIdentity, Lot, LotLabel, State }
+import ./state { Blend, Buyer, Farm, FarmIdentity, Lot, LotLabel, State, Story }
 
-// Opens what's private to a farm.
-pub fn unseal<T>(_: Staff, stored: Private<T>) -> read T? {
+// ## Who is looking
+
+pub type Audience = staff | farm(Text) | buyer(Text)
+
+// Only this module can make a Viewer, so a query can't look through someone else's eyes.
+pub check Viewer { pub readonly audience: Audience }
+
+pub fn as_staff(_: Staff) -> Viewer { Viewer { audience: :staff } }
+
+// Returns the id of the farm that the user signs in for.
+pub fn own_farm_id(db: State, user: User) -> Text {
+  claim if succeeds { db.seats.row(user.id) is some(:farm(id)) and id == result }
+
+  some(:farm(farm_id)) =
+    db.seats.get(user.id) else fail calls.forbidden("Only a farm's own farmers can do that.")
+  farm_id
+}
+
+pub fn as_farmer(db: State, user: User) -> Viewer {
+  Viewer { audience: :farm(own_farm_id(db, user)) }
+}
+
+// ## What's private to a farm
+
+pub spec fn may_know(db: State, audience: Audience, farm_id: Text) -> Bool {
+  match audience {
+    :staff => true
+    :farm(id) => id == farm_id
+    :buyer(id) => db.approvals.row((farm_id, id)) is not none
+  }
+}
+
+// This goes by the approvals as they are now, so one that's withdrawn covers older batches too.
+pub fn unseal<T>(db: State, viewer: Viewer, stored: Private<T>) -> read T? {
   from stored
 
-  stored.read(private_rows.read_as(stored.owner))
+  claim (result is not none) == may_know(db, viewer.audience, stored.owner)
+
+  is_allowed = match viewer.audience {
+    :staff => true
+    :farm(farm_id) => farm_id == stored.owner
+    :buyer(buyer_id) => db.approvals.has((stored.owner, buyer_id))
+  }
+
+  if is_allowed { stored.read(private_rows.read_as(stored.owner)) } else { none }
 }
+
+pub fn identity(db: State, viewer: Viewer, farm_id: Str) -> FarmIdentity? {
+  stored = try db.identities.get(farm_id)
+  unseal(db, viewer, stored)
+}
+
+pub fn story(db: State, viewer: Viewer, farm_id: Str) -> Story? {
+  stored = try db.stories.get(farm_id)
+  unseal(db, viewer, stored)
+}
+
+pub fn label(db: State, viewer: Viewer, lot_id: Str) -> LotLabel? {
+  stored = try db.labels.get(lot_id)
+  unseal(db, viewer, stored)
+}
+
+// ## Rows for staff, who may see them all
 
 pub fn buyer(db: State, _: Staff, id: Str) -> Buyer {
   db.buyers.get(id) else fail calls.not_found("There's no such buyer.")
 }
 
 pub fn farm(db: State, staff: Staff, id: Str) -> (Farm, FarmIdentity) {
-  if db.farms.get(id) is some(found)
-      and db.identities.get(id) is some(stored)
-      and unseal(staff, stored) is some(identity) {
-    return (found, identity)
-  }
-
-  fail calls.not_found("There's no such farm.")
+  (some(found), some(named)) = (db.farms.get(id), identity(db, as_staff(staff), id))
+    else fail calls.not_found("There's no such farm.")
+  (found, named)
 }
 
 pub fn lot(db: State, staff: Staff, id: Str) -> (Lot, LotLabel) {
-  if db.lots.get(id) is some(found)
-      and db.labels.get(id) is some(stored)
-      and unseal(staff, stored) is some(label) {
-    return (found, label)
-  }
-
-  fail calls.not_found("That lot has been deleted.")
+  (some(found), some(text)) = (db.lots.get(id), label(db, as_staff(staff), id))
+    else fail calls.not_found("That lot has been deleted.")
+  (found, text)
 }
 
 pub fn blend(db: State, _: Staff, number: Int) -> Blend {
@@ -41,7 +90,8 @@ pub fn blend(db: State, _: Staff, number: Int) -> Blend {
     else fail calls.not_found("There's no such blend. It may have been deleted.")
 }
 
-// The names of those who sign in for a farm or a buyer.
-pub fn people_of(db: State, _: Staff, id: Str) -> List<Text> {
+// The names of those who sign in for a farm or a buyer. A farmer sees only their own farm's.
+pub fn people_of(db: State, viewer: Viewer, id: Str) -> List<Text> {
+  if viewer.audience != :staff and viewer.audience != :farm(id) { return [] }
   db.seats.all_with_key(it => it.party, id).keys().filter_map(user_id => db.names.get(user_id))
 }

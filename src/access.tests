@@ -1,9 +1,14 @@
 import server/access_test { Customer }
 import server/scenarios { anonymous }
 import server/two_worlds
-import ./account { joined, signed_in }
+import ./account { signed_in }
+import ./blends { blending, of_blend, of_lot }
+import ./buyers { add_buyer }
+import ./consent { approve_buyer }
+import ./farms { add_farm }
+import ./lots { add_lot }
 import ./main { play }
-import ./people { invited }
+import ./people { invited, seated }
 
 // This fails if a user can see or change what's another's, or use what's only for staff. It finds
 // each export by itself.
@@ -12,6 +17,10 @@ test "each route keeps users apart" with scenarios {
   access_test.run(play, set_up_users, [
     :shared("/_calls/account/join"),
     :shared("/_calls/reset/*"),
+    // Every farmer chooses from the whole list of buyers.
+    :shared_reply("POST /_calls/consent/offered"),
+    :shared_input("POST /_calls/consent/approve", "buyer_id"),
+    :shared_input("POST /_calls/consent/withdraw", "buyer_id"),
   ])
 }
 
@@ -36,21 +45,35 @@ const only_for_admins = """
   /_calls/people/set_disabled
   """
 
-// This is called for each of two users, on one server. If the test can't make an export work, it
-// prints a line to add here, and a release waits for that.
+const for_everyone = "/_calls/account/* /_calls/reset/* /_calls/session /_calls/sign_out"
+
+// This is called twice on one server. Each customer is a farmer and the buyer that they approve.
 fn set_up_users(name: Str) -> Customer {
-  (user, signed_out, admin) = (joined(name), joined("old-{name}"), signed_in("admin"))
+  admin = signed_in("admin")
+  (farm_id, buyer_id) = (add_farm(admin, "{name} farm", :peru), add_buyer(admin, "{name} shop"))
+  farmer = seated(admin, name, :farm(farm_id))
+  buyer = seated(admin, "buyer-{name}", :buyer(buyer_id))
+  approve_buyer(farmer, buyer_id)
+  lot_id = add_lot(admin, farm_id, "{name} lot", 9)
+  first = admin.send(blending([of_lot(lot_id, 4)], "{name} blend"))
+  _ = admin.send(blending([of_lot(lot_id, 1), of_blend(first, 2)], "{name} batch"))
+
+  (signed_out, _) = invited("old-{name}")
   expect signed_out.post("/_calls/sign_out", "").status() == 204
-  ((clerk, _), (leaver, leaver_id)) =
-    (invited("clerk-{name}", :staff), invited("left-{name}", :staff))
+  (clerk, _) = invited("clerk-{name}", :staff)
+  (leaver, leaver_id) = invited("left-{name}", :staff)
   Customer {
-    people: [user],
+    people: [farmer, copy buyer],
     staff: [copy admin, copy clerk],  // They may see every user's data.
     staff_only: [
       "/_calls/people/*", "/_calls/buyers/*", "/_calls/farms/*", "/_calls/lots/*",
       "/_calls/blends/*",
     ],
-    refused: [(signed_out, "/_calls/account/me"), (clerk, only_for_admins)],
+    refused: [
+      (signed_out, "/_calls/account/me"),
+      (clerk, only_for_admins),
+      (buyer, "/_calls/* except {for_everyone}"),
+    ],
     leavers: [(leaver, admin.new_call(Server.people.set_disabled(leaver_id, true)))],
   }
 }

@@ -20,7 +20,7 @@ export query list(staff: Staff, db: State) -> List<ListedBuyer> {
   listed = db.buyers.all().keys().map(id => ListedBuyer {
     id,
     details: BuyerDetails(access.buyer(db, staff, id)),
-    people: access.people_of(db, staff, id).join(", "),
+    people: access.people_of(db, access.as_staff(staff), id).join(", "),
   })
 
   listed.sorted_by(buyer => unicode.name_key(buyer.details.name))
@@ -40,7 +40,12 @@ export mutation update(
 ) -> BuyerDetails {
   saved = BuyerDetails(access.buyer(db, staff, id))
   details = change.over(saved)
-  if details != saved { save(edit db, id, details) }
+  if details == saved { return saved }
+  if db.approvals.count_by(it => it.buyer, id) > 0 {
+    fail calls.invalid("A farm has approved this buyer as it's written, so it can't be changed.")
+  }
+
+  save(edit db, id, details)
   details
 }
 

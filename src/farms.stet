@@ -23,7 +23,7 @@ export query list(staff: Staff, db: State) -> List<ListedFarm> {
   listed = db.farms.all().keys().map(id => ListedFarm {
     id,
     details: details_of(db, staff, id),
-    people: access.people_of(db, staff, id).join(", "),
+    people: access.people_of(db, access.as_staff(staff), id).join(", "),
   })
 
   listed.sorted_by(farm => unicode.name_key(farm.details.name))

@@ -19,6 +19,27 @@ pub data Farm { country: Country }
 
 pub data FarmIdentity { name: Name, region: Place }
 
+// What a farmer tells the buyers that they've approved.
+pub type Story = Text where it.char_count() <= 600, "Keep your story to 600 characters."
+
+// A farm has approved a buyer for as long as this row is there.
+pub data Approval {}
+
+pub data ApprovalIndexes { buyer: store.Index<Text> }
+
+pub ApprovalIndexes is store.Indexes<(Text, Text), Approval> {
+  fn add_keys(edit self, farm_and_buyer: (Text, Text), _: Approval) { @buyer.add(farm_and_buyer.1) }
+}
+
+// The record of an approval being given or withdrawn. It has the buyer's name as it was then.
+pub data Choice {
+  buyer_id: Text,
+  buyer_name: Text,
+  is_approved: Bool,
+  user_id: Text,
+  made_at: Moment,
+}
+
 pub type LotLabel = Text
   where not it.is_blank() and it.char_count() <= 30, "Enter a label of up to 30 characters."
 

@@ -5,6 +5,7 @@ import ./account
 import ./account_mail
 import ./blends
 import ./buyers
+import ./consent
 import ./farms
 import ./lots
 import ./people
@@ -23,6 +24,7 @@ pub fn add(edit router: backend.Router) {
   account.add_routes(edit router)
   blends.add_routes(edit router)
   buyers.add_routes(edit router)
+  consent.add_routes(edit router)
   farms.add_routes(edit router)
   lots.add_routes(edit router)
   people.add_routes(edit router)

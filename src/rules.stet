@@ -33,6 +33,9 @@ fn rules_for_records(before: State, after: State, edit tx: saved_state.Tx) {
     portions,
     last_blend_number,
     names: _,
+    stories: _,
+    approvals: _,
+    choices: _,
   } = after
 
   same_records = seats.all_changes(before.seats, (_, _, _) => false)
@@ -61,6 +64,30 @@ fn rules_for_records(before: State, after: State, edit tx: saved_state.Tx) {
   )
   kept_farms = tx.keeps_rule("a lot that's in a blend stays with its farm", farms_stay)
   proved require kept_farms
+}
+
+fn rules_for_consent(before: State, after: State, edit tx: saved_state.Tx) {
+  State { approvals, stories, choices, buyers, .. } = after
+  seat = before.seats.get(tx.user_id)
+
+  is_own_farm = approvals.all_changes(before.approvals, (key, _, _) => seat == Seat.farm(key.0))
+    and stories.all_changes(before.stories, (farm_id, _, _) => seat == Seat.farm(farm_id))
+  kept_own_farm = tx.keeps_rule("only a farm's own farmers speak for it", is_own_farm)
+  proved require kept_own_farm
+
+  is_recorded = approvals.all_changes(
+    before.approvals,
+    (key, _, _) => choices.count_under(key.0) > before.choices.count_under(key.0),
+  ) and choices.all_old_rows(before.choices, _ => false)
+  kept_recorded = tx.keeps_rule("each choice is recorded for good", is_recorded)
+  proved require kept_recorded
+
+  approved_stay = buyers.all_changes(
+    before.buyers,
+    (id, was, _) => was is none or approvals.count_by(it => it.buyer, id) == 0,
+  )
+  kept_approved = tx.keeps_rule("an approved buyer stays the same company", approved_stay)
+  proved require kept_approved
 }
 
 fn check_weights(before: State, after: State, edit checks: saved_state.Checks) {
@@ -100,10 +127,12 @@ fn check_weights(before: State, after: State, edit checks: saved_state.Checks) {
 
 // A private row with the wrong owner would be shown to another farm's buyers.
 fn check_owners(before: State, after: State, edit checks: saved_state.Checks) {
-  State { identities, lots, labels, .. } = after
+  State { identities, stories, lots, labels, .. } = after
 
-  owns_identity =
-    identities.all_changes(before.identities, (id, _, row) => row is none or row?.owner == id)
+  owns_identity = identities.all_changes(
+    before.identities,
+    (id, _, row) => row is none or row?.owner == id,
+  ) and stories.all_changes(before.stories, (id, _, row) => row is none or row?.owner == id)
   kept_owners = checks.keeps_rule("what names a farm is private to that farm", owns_identity)
   proved require kept_owners
 

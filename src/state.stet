@@ -22,9 +22,14 @@ pub type State {
   pub buyers: store.Table<Text, Buyer> = store.Table(),                             // by id
   pub farms: store.Table<Text, Farm> = store.Table(),                               // by id
   pub identities: store.Table<Text, Private<FarmIdentity>> = store.Table(),         // by farm id
-  pub lots: store.Table<Text, Lot> = store.Table(),                                 // by id
-  pub labels: store.Table<Text, Private<LotLabel>> = store.Table(),                 // by lot id
-  pub blends: store.Table<Int, Blend> = store.Table(),                              // by number
+  pub stories: store.Table<Text, Private<Story>> = store.Table(),                   // by farm id
+  // By farm id and buyer id.
+  pub approvals: store.Table<(Text, Text), Approval, store.InMemory, ApprovalIndexes> =
+    store.Table(),
+  pub choices: store.Table<(Text, Text), Choice> = store.Table(),    // by farm id and id
+  pub lots: store.Table<Text, Lot> = store.Table(),                  // by id
+  pub labels: store.Table<Text, Private<LotLabel>> = store.Table(),  // by lot id
+  pub blends: store.Table<Int, Blend> = store.Table(),               // by number
   pub portions: store.Table<Text, Portion, store.InMemory, PortionIndexes> = store.Table(),
   pub last_blend_number: Int = 0,
 }
@@ -57,6 +62,7 @@ pub State is saved_state.Stored {
   fn rules(before: State, after: State, edit tx: saved_state.Tx) {
     rules_for_people(before, after, edit tx)
     rules_for_records(before, after, edit tx)
+    rules_for_consent(before, after, edit tx)
   }
 
   // These hold of all the rows, and a release that changes them tests the rows that it starts with.

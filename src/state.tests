@@ -5,6 +5,7 @@ import ./lots { day }
 const staff = Role.staff.rank()
 
 // Rosa farms at Finca Luz, which has delivered a lot of 100 g. Blend 1 has 60 g of that.
+// She has approved the buyer Aare.
 fn sample_state() -> State {
   var db = State {}
   db.seats.put("rosa", :farm("luz"))
@@ -12,6 +13,9 @@ fn sample_state() -> State {
   db.labels.put("lot", Private("luz", LotLabel("LUZ-1")))
   db.blends.put(1, blend_of(:lot("lot"), 60))
   db.portions.put("first", Portion { blend: 1, lot_id: "lot", grams: 60, left: 60 })
+  db.buyers.put("aare", Buyer { name: "Aare", town: "Bern" })
+  db.approvals.put(("luz", "aare"), Approval {})
+  record_choice(edit db)
   db
 }
 
@@ -43,7 +47,7 @@ test "only staff can set someone else's name" {
 test "only staff keep the records" {
   role = each(0, staff)
   buyer = Buyer { name: "Aare", town: "Bern" }
-  expect is_allowed("ann", role, db => db.buyers.put("aare", buyer)) == (role == staff)
+  expect is_allowed("ann", role, db => db.buyers.put("new", buyer)) == (role == staff)
 }
 
 test "what names a farm is private to that farm" {
@@ -102,4 +106,39 @@ test "a blend has lost just what later blends took" {
 
     _ = db.portions.update("first", portion => { portion.left -= 10 })
   })
+}
+
+fn record_choice(edit db: State) {
+  choice = Choice {
+    buyer_id: "aare",
+    buyer_name: "Aare",
+    is_approved: true,
+    user_id: "rosa",
+    made_at: Moment.epoch(),
+  }
+
+  db.choices.put(("luz", "{db.choices.size()}"), choice)
+}
+
+test "only a farm's own farmers speak for it" {
+  (user_id, role) = each(("rosa", 0), ("urs", 0), ("ann", staff))
+  expect (user_id == "rosa") == is_allowed(user_id, role, db => {
+    db.approvals.put(("luz", "rival"), Approval {})
+    record_choice(edit db)
+  })
+
+  story = Private("luz", Story("Since 1962"))
+  expect (user_id == "rosa") == is_allowed(user_id, role, db => db.stories.put("luz", story))
+}
+
+test "each choice is recorded for good" {
+  expect not is_allowed("rosa", db => db.approvals.remove(("luz", "aare")))
+  expect not is_allowed("rosa", db => db.choices.remove(("luz", "0")))
+}
+
+test "an approved buyer stays the same company" {
+  expect not is_allowed("ann", staff, db => db.buyers.put("aare", Buyer {
+    name: "Rival",
+    town: "Zug",
+  }))
 }

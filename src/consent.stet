@@ -1,0 +1,74 @@
+// A farmer's choice of the buyers that may see their farm's name.
+import calls { Seen }
+import unicode
+import server/backend { Tx, User }
+import ./access
+import ./account
+import ./buyers { BuyerDetails }
+import ./state { Approval, Choice, State }
+
+pub data OfferedBuyer { key id: Text, details: BuyerDetails, is_approved: Bool }
+
+pub data PastChoice {
+  key id: Text,
+  buyer_name: Text,
+  is_approved: Bool,
+  made_by: Text,
+  made_at: Moment,
+}
+
+export query offered(user: User, db: State) -> List<OfferedBuyer> {
+  farm_id = access.own_farm_id(db, user)
+  everyone = db.buyers.all().map(row => OfferedBuyer {
+    id: row.key(),
+    details: BuyerDetails(row.value()),
+    is_approved: db.approvals.has((farm_id, row.key())),
+  })
+
+  everyone.sorted_by(buyer => unicode.name_key(buyer.details.name))
+}
+
+// Gives the latest choices first.
+export query history(user: User, db: State) -> List<PastChoice> {
+  rows = db.choices.all().under(access.own_farm_id(db, user)).reversed().to_list()
+  rows.map((((_, id), choice)) => PastChoice {
+    id,
+    buyer_name: choice.buyer_name,
+    is_approved: choice.is_approved,
+    made_by: account.name_of(db, choice.user_id),
+    made_at: choice.made_at,
+  })
+}
+
+// `seen` is the company that the farmer was shown, in case staff have changed it since.
+export mutation approve(
+  user: User,
+  edit db: State,
+  edit tx: Tx,
+  buyer_id: Text,
+  seen: Seen<BuyerDetails>,
+) {
+  farm_id = access.own_farm_id(db, user)
+  seen.check_unchanged(details_of(db, buyer_id))
+  if db.approvals.has((farm_id, buyer_id)) { return }
+  db.approvals.insert((farm_id, buyer_id), Approval {})
+  record(edit db, edit tx, farm_id, buyer_id, is_approved: true)
+}
+
+// This takes no Seen, since a screen that's out of date must never stop a farm from hiding.
+export mutation withdraw(user: User, edit db: State, edit tx: Tx, buyer_id: Text) {
+  farm_id = access.own_farm_id(db, user)
+  if not db.approvals.has((farm_id, buyer_id)) { return }
+  db.approvals.remove((farm_id, buyer_id))
+  record(edit db, edit tx, farm_id, buyer_id, is_approved: false)
+}
+
+fn details_of(db: State, buyer_id: Str) -> BuyerDetails {
+  BuyerDetails(db.buyers.get(buyer_id) else fail calls.not_found("There's no such buyer."))
+}
+
+fn record(edit db: State, edit tx: Tx, farm_id: Str, buyer_id: Str, is_approved: Bool) {
+  buyer_name = details_of(db, buyer_id).name
+  choice = Choice { buyer_id, buyer_name, is_approved, user_id: tx.user_id, made_at: tx.now }
+  db.choices.insert((farm_id, tx.new_id()), choice)
+}

@@ -1,0 +1,62 @@
+import calls { Edit }
+import server/scenarios { TestClient }
+import ./account { signed_in }
+import ./buyers { add_buyer }
+import ./farms { add_farm }
+import ./main { play }
+import ./people { seated }
+
+with scenarios
+
+pub fn approve_buyer(farmer: TestClient, buyer_id: Str) {
+  everyone = farmer.send(Server.consent.offered())
+  seen = everyone.first_where(it => it.id == buyer_id) else panic("not offered")
+  farmer.send(Server.consent.approve(buyer_id, Seen.of(seen.details)))
+}
+
+const aare = BuyerDetails { name: "Aare", town: "Bern" }
+
+// Returns a member of staff, Finca Luz's farmer, and the buyer Aare's id.
+fn set_up() -> (TestClient, TestClient, Text) {
+  staff = signed_in("admin")
+  rosa = seated(staff, "rosa", :farm(add_farm(staff, "Finca Luz", :peru)))
+  buyer_id = add_buyer(staff, "Aare")
+  (staff, rosa, buyer_id)
+}
+
+test "nobody but a farm's own farmer chooses for it" {
+  play(() => {
+    (staff, rosa, id) = set_up()
+    for other in [seated(staff, "urs", :buyer(id)), copy staff] {
+      expect other.send(Server.consent.approve(id, Seen.of(aare))) fails e and e.kind is :forbidden
+      expect other.send(Server.consent.withdraw(id)) fails e and e.kind is :forbidden
+    }
+
+    approve_buyer(seated(staff, "kofi", :farm(add_farm(staff, "Kofi's", :ghana))), id)
+    expect not rosa.send(Server.consent.offered())[0].is_approved
+    expect rosa.send(Server.consent.history()).is_empty()
+  })
+}
+
+test "an approval can't be handed to another company, before it's given or after" {
+  play(() => {
+    (staff, rosa, id) = set_up()
+    rival = BuyerDetails { name: "Rival", town: "Zug" }
+    _ = staff.send(Server.buyers.update(id, Edit.of(aare, rival)))
+    expect rosa.send(Server.consent.approve(id, Seen.of(aare))) fails e
+      and e.code == "changed_elsewhere"
+
+    approve_buyer(rosa, id)
+    expect staff.send(Server.buyers.update(id, Edit.of(rival, aare))) fails e
+      and e.message.contains("has approved")
+  })
+}
+
+test "each choice is recorded once, however often it's sent" {
+  play(() => {
+    (_, rosa, id) = set_up()
+    for _ in 0..2 { approve_buyer(rosa, id) }
+    for _ in 0..2 { rosa.send(Server.consent.withdraw(id)) }
+    expect rosa.send(Server.consent.history()).map(it => it.is_approved) == [false, true]
+  })
+}
