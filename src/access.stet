@@ -27,6 +27,29 @@ pub fn as_farmer(db: State, user: User) -> Viewer {
   Viewer { audience: :farm(own_farm_id(db, user)) }
 }
 
+// Returns the id of the buyer that the user signs in for.
+pub fn own_buyer_id(db: State, user: User) -> Text {
+  claim if succeeds { db.seats.row(user.id) is some(:buyer(id)) and id == result }
+
+  some(:buyer(buyer_id)) =
+    db.seats.get(user.id) else fail calls.forbidden("Only a buyer can open batches.")
+  buyer_id
+}
+
+pub fn as_buyer_of(db: State, user: User, number: Int) -> Viewer {
+  buyer_id = own_buyer_id(db, user)
+  if not db.releases.has((number, buyer_id)) {
+    fail calls.not_found("You have no batch with that number.")
+  }
+
+  Viewer { audience: :buyer(buyer_id) }
+}
+
+pub fn in_place_of_buyer(db: State, staff: Staff, buyer_id: Str) -> Viewer {
+  _ = buyer(db, staff, buyer_id)
+  Viewer { audience: :buyer(buyer_id) }
+}
+
 // ## What's private to a farm
 
 pub spec fn may_know(db: State, audience: Audience, farm_id: Text) -> Bool {

@@ -9,6 +9,8 @@ import ./farms { add_farm }
 import ./lots { add_lot }
 import ./main { play }
 import ./people { invited, seated }
+import ./releases
+import ./batches
 
 // This fails if a user can see or change what's another's, or use what's only for staff. It finds
 // each export by itself.
@@ -56,7 +58,9 @@ fn set_up_users(name: Str) -> Customer {
   approve_buyer(farmer, buyer_id)
   lot_id = add_lot(admin, farm_id, "{name} lot", 9)
   first = admin.send(blending([of_lot(lot_id, 4)], "{name} blend"))
-  _ = admin.send(blending([of_lot(lot_id, 1), of_blend(first, 2)], "{name} batch"))
+  batch = admin.send(blending([of_lot(lot_id, 1), of_blend(first, 2)], "{name} batch"))
+  admin.send(Server.releases.release(batch, buyer_id))
+  _ = buyer.send(Server.batches.open(batch))
 
   (signed_out, _) = invited("old-{name}")
   expect signed_out.post("/_calls/sign_out", "").status() == 204
@@ -67,12 +71,12 @@ fn set_up_users(name: Str) -> Customer {
     staff: [copy admin, copy clerk],  // They may see every user's data.
     staff_only: [
       "/_calls/people/*", "/_calls/buyers/*", "/_calls/farms/*", "/_calls/lots/*",
-      "/_calls/blends/*",
+      "/_calls/blends/*", "/_calls/releases/*",
     ],
     refused: [
       (signed_out, "/_calls/account/me"),
       (clerk, only_for_admins),
-      (buyer, "/_calls/* except {for_everyone}"),
+      (buyer, "/_calls/* except /_calls/batches/* {for_everyone}"),
     ],
     leavers: [(leaver, admin.new_call(Server.people.set_disabled(leaver_id, true)))],
   }

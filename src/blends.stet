@@ -185,6 +185,10 @@ export mutation delete(staff: Staff, edit db: State, number: Int) {
     fail calls.invalid("This blend is in a later one, so it can't be deleted.")
   }
 
+  if db.releases.count_under(number) > 0 {
+    fail calls.invalid("This blend is released to a buyer. Take it back before you delete it.")
+  }
+
   ledger.empty(edit db, number)
   db.blends.remove(number)
 }

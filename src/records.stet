@@ -95,3 +95,12 @@ pub PortionIndexes is store.Indexes<Text, Portion> {
     @blend.add_amount(portion.blend, portion.left)
   }
 }
+
+// A buyer can open a blend for as long as this row is there.
+pub data Release {}
+
+pub data ReleaseIndexes { buyer: store.Index<Text> }
+
+pub ReleaseIndexes is store.Indexes<(Int, Text), Release> {
+  fn add_keys(edit self, blend_and_buyer: (Int, Text), _: Release) { @buyer.add(blend_and_buyer.1) }
+}

@@ -3,12 +3,14 @@ import server/backend
 import server/http
 import ./account
 import ./account_mail
+import ./batches
 import ./blends
 import ./buyers
 import ./consent
 import ./farms
 import ./lots
 import ./people
+import ./releases
 import ./reset
 import ./state { database }
 
@@ -22,12 +24,14 @@ pub fn config() -> http.Config {
 // A file's add_routes serves its queries and mutations.
 pub fn add(edit router: backend.Router) {
   account.add_routes(edit router)
+  batches.add_routes(edit router)
   blends.add_routes(edit router)
   buyers.add_routes(edit router)
   consent.add_routes(edit router)
   farms.add_routes(edit router)
   lots.add_routes(edit router)
   people.add_routes(edit router)
+  releases.add_routes(edit router)
   reset.add_routes(edit router)
   backend.add_sign_out(edit router, database)
   router.background(() => account_mail.send_codes(database))

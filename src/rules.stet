@@ -31,6 +31,7 @@ fn rules_for_records(before: State, after: State, edit tx: saved_state.Tx) {
     labels,
     blends,
     portions,
+    releases,
     last_blend_number,
     names: _,
     stories: _,
@@ -46,6 +47,7 @@ fn rules_for_records(before: State, after: State, edit tx: saved_state.Tx) {
     and labels.all_changes(before.labels, (_, _, _) => false)
     and blends.all_changes(before.blends, (_, _, _) => false)
     and portions.all_changes(before.portions, (_, _, _) => false)
+    and releases.all_changes(before.releases, (_, _, _) => false)
     and last_blend_number == before.last_blend_number
   kept_records =
     tx.keeps_rule("only staff keep the records", tx.role >= Role.staff.rank() or same_records)

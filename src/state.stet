@@ -31,6 +31,8 @@ pub type State {
   pub labels: store.Table<Text, Private<LotLabel>> = store.Table(),  // by lot id
   pub blends: store.Table<Int, Blend> = store.Table(),               // by number
   pub portions: store.Table<Text, Portion, store.InMemory, PortionIndexes> = store.Table(),
+  // By blend number and buyer id.
+  pub releases: store.Table<(Int, Text), Release, store.InMemory, ReleaseIndexes> = store.Table(),
   pub last_blend_number: Int = 0,
 }
 
@@ -38,6 +40,10 @@ pub State is store.Tables
 
 // How much of a blend hasn't gone into later ones.
 pub fn State.left_of_blend(self, number: Int) -> Int { @portions.sum_by(it => it.blend, number) }
+
+pub fn State.recipients_of(self, number: Int) -> List<Text> {
+  @releases.all().under(number).keys().map(((_, buyer_id)) => buyer_id)
+}
 
 pub const database = saved_state.Database<State>.new()
 

@@ -1,0 +1,82 @@
+import server/scenarios { anonymous, kill, start }
+import ../share/traces { Strand }
+import ./account { signed_in }
+import ./blends { blending, of_blend, of_lot }
+import ./consent
+import ./factory { small_factory }
+import ./farms { add_farm }
+import ./lots { add_lot }
+import ./main { play }
+import ./people { seated }
+import ./releases
+
+with scenarios
+
+fn describe(strand: Strand) -> Text {
+  origin = strand.origin.lot?.label else "{strand.origin.country.label} pool"
+  "{origin} {strand.grams}" + strand.route.map(number => " via {number}").join("")
+}
+
+test "a buyer sees the farms that approved them, and one pool for each country's others" {
+  play(() => {
+    batch = small_factory().urs.send(Server.batches.open(2))
+    expect batch.grams == 800 and batch.farms.map(farm => farm.name) == ["Finca Luz"]
+    expect batch.strands.map(describe)
+      == ["LUZ-2 300", "LUZ-1 200 via 1", "Peru pool 200 via 1", "Ghana pool 100 via 1"]
+  })
+}
+
+test "withdrawing an approval hides the farm in older batches, and lasts through a restart" {
+  play(() => {
+    it = small_factory()
+    it.rosa.send(Server.consent.withdraw(it.aare))
+    kill()
+    start([])
+    batch = it.urs.send(Server.batches.open(2))
+    expect batch.farms.is_empty()
+    expect batch.strands.map(describe)
+      == ["Peru pool 400 via 1", "Peru pool 300", "Ghana pool 100 via 1"]
+  })
+}
+
+test "a preview is just what that buyer is sent" {
+  play(() => {
+    it = small_factory()
+    zoe = seated(it.staff, "zoe", :buyer(it.zeller))
+    expect it.staff.send(Server.releases.preview(2, it.aare)) == it.urs.send(Server.batches.open(2))
+    expect it.staff.send(Server.releases.preview(2, it.zeller)) == zoe.send(Server.batches.open(2))
+    expect zoe.send(Server.batches.open(2)).farms.is_empty()
+    expect it.staff.send(Server.releases.preview(2, none)).farms.size == 4
+    expect zoe.send(Server.releases.preview(2, it.aare)) fails e and e.kind is :forbidden
+  })
+}
+
+test "only a buyer opens a batch, and only while it's released to them" {
+  play(() => {
+    it = small_factory()
+    expect anonymous().send(Server.batches.open(2)) fails e and e.kind is :signed_out
+    expect it.rosa.send(Server.batches.open(2)) fails e and e.kind is :forbidden
+    expect it.urs.send(Server.releases.release(1, it.aare)) fails e and e.kind is :forbidden
+    it.staff.send(Server.releases.take_back(2, it.aare))
+    for number in 1..=3 {
+      expect it.urs.send(Server.batches.open(number)) fails e and e.kind is :not_found
+    }
+
+    expect it.staff.send(Server.blends.delete(2)) fails e and e.message.contains("released")
+  })
+}
+
+test "batches that share a blend don't round the same lot up twice" {
+  play(() => {
+    staff = signed_in("admin")
+    farm = add_farm(staff, "Finca Luz", :peru)
+    mixed = staff.send(
+      blending(["A", "B", "C"].map(label => of_lot(add_lot(staff, farm, label, 100), 100)))
+    )
+    thirds = List.filled_by(3, _ => staff.send(blending([of_blend(mixed, 100)])))
+    shown = thirds.flat_map(number => staff.send(Server.releases.preview(number, none)).strands)
+    for label in ["A", "B", "C"] {
+      expect shown.filter(strand => strand.origin.lot?.label == label).sum(it => it.grams) == 100
+    }
+  })
+}
