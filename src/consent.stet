@@ -7,7 +7,8 @@ import ./account
 import ./buyers { BuyerDetails }
 import ./state { Approval, Choice, State }
 
-pub data OfferedBuyer { key id: Text, details: BuyerDetails, is_approved: Bool }
+// `batch_count` is how many of this buyer's batches have the farm's cocoa in them.
+pub data OfferedBuyer { key id: Text, details: BuyerDetails, is_approved: Bool, batch_count: Int }
 
 pub data PastChoice {
   key id: Text,
@@ -19,13 +20,28 @@ pub data PastChoice {
 
 export query offered(user: User, db: State) -> List<OfferedBuyer> {
   farm_id = access.own_farm_id(db, user)
+  counts = batch_counts(db, farm_id)
   everyone = db.buyers.all().map(row => OfferedBuyer {
     id: row.key(),
     details: BuyerDetails(row.value()),
     is_approved: db.approvals.has((farm_id, row.key())),
+    batch_count: counts.get(row.key()) else 0,
   })
 
   everyone.sorted_by(buyer => unicode.name_key(buyer.details.name))
+}
+
+fn batch_counts(db: State, farm_id: Str) -> Map<Text, Int> {
+  var numbers = Set<Int>(), counts = Map<Text, Int>()
+  for lot_id in db.lots.all_with_key(it => it.farm, farm_id).keys() {
+    for row in db.portions.all_with_key(it => it.lot, lot_id) { numbers.add(row.value().blend) }
+  }
+
+  for number in numbers {
+    for buyer_id in db.recipients_of(number) { counts.get_or_insert(buyer_id, 0) += 1 }
+  }
+
+  counts
 }
 
 // Gives the latest choices first.

@@ -47,6 +47,12 @@ pub type LotLabel = Text
 pub data Lot { farm_id: Text, received_on: time.Date, grams: Grams, used: Part = 0 }
   where used <= grams
 
+pub data LotIndexes { farm: store.Index<Text> }
+
+pub LotIndexes is store.Indexes<Text, Lot> {
+  fn add_keys(edit self, _id: Text, lot: Lot) { @farm.add(lot.farm_id) }
+}
+
 pub fn Lot.left(self) -> Part { @grams - @used }
 
 // The farm or the buyer that an account signs in for, by its id. Staff have no seat.
@@ -88,11 +94,12 @@ pub data Portion {
   left: Part,
 } where left <= grams
 
-pub data PortionIndexes { blend: store.Index<Int> }
+pub data PortionIndexes { blend: store.Index<Int>, lot: store.Index<Text> }
 
 pub PortionIndexes is store.Indexes<Text, Portion> {
   fn add_keys(edit self, _id: Text, portion: Portion) {
     @blend.add_amount(portion.blend, portion.left)
+    @lot.add(portion.lot_id)
   }
 }
 

@@ -9,6 +9,7 @@ import ./buyers
 import ./consent
 import ./farms
 import ./lots
+import ./my_farm
 import ./people
 import ./releases
 import ./reset
@@ -30,6 +31,7 @@ pub fn add(edit router: backend.Router) {
   consent.add_routes(edit router)
   farms.add_routes(edit router)
   lots.add_routes(edit router)
+  my_farm.add_routes(edit router)
   people.add_routes(edit router)
   releases.add_routes(edit router)
   reset.add_routes(edit router)

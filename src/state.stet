@@ -26,10 +26,10 @@ pub type State {
   // By farm id and buyer id.
   pub approvals: store.Table<(Text, Text), Approval, store.InMemory, ApprovalIndexes> =
     store.Table(),
-  pub choices: store.Table<(Text, Text), Choice> = store.Table(),    // by farm id and id
-  pub lots: store.Table<Text, Lot> = store.Table(),                  // by id
+  pub choices: store.Table<(Text, Text), Choice> = store.Table(),  // by farm id and id
+  pub lots: store.Table<Text, Lot, store.InMemory, LotIndexes> = store.Table(),  // by id
   pub labels: store.Table<Text, Private<LotLabel>> = store.Table(),  // by lot id
-  pub blends: store.Table<Int, Blend> = store.Table(),               // by number
+  pub blends: store.Table<Int, Blend> = store.Table(),  // by number
   pub portions: store.Table<Text, Portion, store.InMemory, PortionIndexes> = store.Table(),
   // By blend number and buyer id.
   pub releases: store.Table<(Int, Text), Release, store.InMemory, ReleaseIndexes> = store.Table(),

@@ -10,6 +10,7 @@ import ./buyers_screen
 import ./farms_screen
 import ./home_screen
 import ./lots_screen
+import ./my_farm_screen
 import ./new_blend_screen
 import ./people_screen
 import ./reset_screens

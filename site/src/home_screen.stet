@@ -9,7 +9,11 @@ view HomeScreen() at "/" in Shell {
   task move_on {
     restart on @me.kind
 
-    if @me.kind is :staff | :admin { router.replace("/blends") }
+    match @me.kind {
+      :staff | :admin => router.replace("/blends")
+      :farmer => router.replace("/my-farm")
+      :buyer | :unassigned => {}
+    }
   }
 
   if @me.kind is :unassigned {

@@ -1,0 +1,1 @@
+.story { min-height: 8rem }

@@ -1,0 +1,56 @@
+import test_tabs { css }
+import server/scenarios { wait }
+import ./batches
+import ./blends { blending, of_lot }
+import ./factory { small_factory }
+import ./farms { add_farm }
+import ./lots { add_lot }
+import ./main { play }
+import ./releases
+
+with scenarios, test_tabs
+
+test "a farmer sees their own lots, and which buyers have their cocoa" {
+  play(() => {
+    it = small_factory()
+    it.staff.send(Server.releases.release(1, it.zeller))
+    others_lot = add_lot(it.staff, add_farm(it.staff, "Elsewhere", :togo), "ELS-1", 5)
+    it.staff.send(
+      Server.releases.release(it.staff.send(blending([of_lot(others_lot, 5)])), it.aare)
+    )
+
+    tab = it.rosa.open_tab("/")
+    expect tab.texts(css("h1")) == ["Finca Luz"]
+    expect tab.texts(css("tbody td"))
+      == ["LUZ-1", "Feb 1, 2027", "1’000 g", "400 g", "LUZ-2", "Feb 1, 2027", "300 g", "300 g"]
+    expect tab.texts(css("#buyers small"))
+      == ["Bern · has your cocoa in 1 batch", "Bern · has your cocoa in 2 batches"]
+    expect not tab.received_text().contains("El Sol")
+  })
+}
+
+test "a farmer shows their name to one buyer and hides it from another" {
+  play(() => {
+    it = small_factory()
+    tab = it.rosa.open_tab("/")
+    expect tab.texts(css("#buyers .badge")) == ["Sees your name", "Sees only a pool"]
+    tab.click("Show my name to Zeller")
+    tab.click("Yes, show it")
+    tab.set_network(each(:ok, :lost_reply(1), :lost_request(1)))
+    tab.click("Hide my name from Aare")
+    wait(45s)
+    expect tab.texts(css("#buyers .badge")) == ["Sees only a pool", "Sees your name"]
+    expect tab.texts(css("#history p")) == ["Hidden from Aare", "Shown to Zeller", "Shown to Aare"]
+    expect it.urs.send(Server.batches.open(2)).farms.is_empty()
+  })
+}
+
+test "a farmer's story goes to the buyers that they've approved" {
+  play(() => {
+    it = small_factory()
+    tab = it.rosa.open_tab("/")
+    tab.type("A few words about your farm", "Shade-grown since 1962.")
+    tab.click("Save story")
+    expect it.urs.send(Server.batches.open(2)).farms[0].story == "Shade-grown since 1962."
+  })
+}
