@@ -22,3 +22,16 @@ pub fn in_kilos(grams: Grams) -> Text {
 
 expect in_kilos(1_250_000) == "1’250 kg"
 expect in_kilos(62_050) == "62.050 kg"
+
+// Rounds to a tenth of a percent, but never shows some of a whole as none of it, or as all.
+pub fn percent(part: Int, whole: Int) -> Text {
+  require 0 <= part <= whole and whole > 0
+
+  tenths = (part * 2000 + whole) / (2 * whole)
+  if tenths == 0 and part > 0 { return "<0.1%" }
+  if tenths == 1000 and part < whole { return ">99.9%" }
+  if tenths % 10 == 0 { "{tenths / 10}%" } else { "{tenths / 10}.{tenths % 10}%" }
+}
+
+expect [0, 1, 2, 3].map(part => percent(part, 3)) == ["0%", "33.3%", "66.7%", "100%"]
+expect percent(1, 10_000) == "<0.1%" and percent(9_999, 10_000) == ">99.9%"

@@ -1,0 +1,114 @@
+// Adds up a Trace in the ways that the page shows it: by country, by farm or pool, and as a tree.
+// Each is proved to come to the batch's total.
+import ../../share/countries { Country }
+import ../../share/traces { BlendTag, Strand, Trace, weight_of }
+
+// A named farm, or with no `farm_id`, a country's pool.
+pub data Supplier { country: Country, farm_id: Text? }
+
+pub fn Supplier.is_pool(self) -> Bool { @farm_id is none }
+
+pub fn Supplier.id(self) -> Text { @farm_id else @country.name }
+
+pub data LotShare { key label: Text, grams: Int }
+
+// What one supplier gave. A pool has no `lots`.
+pub data Supply { supplier: Supplier, name: Text, place: Text, lots: List<LotShare>, grams: Int }
+
+pub data CountryShare { key country: Country, grams: Int, named_grams: Int }
+
+pub type Node = blend(BlendTag) | supply(Supply)
+
+// `grams` is how much reached the batch through this node.
+pub type Branch {
+  pub readonly node: Node,
+  pub readonly grams: Int,
+  pub readonly children: List<Branch>,
+}
+  claim if @node is :blend(_) { @children.sum(child => child.grams) == @grams }
+
+pub fn by_country(batch: Trace) -> List<CountryShare> {
+  claim result.sum(share => share.grams) == batch.grams
+
+  group_by(batch.strands, strand => strand.origin.country).map(group => CountryShare {
+    country: group[0].origin.country,
+    grams: weight_of(group),
+    named_grams: weight_of(group.filter(strand => strand.origin.lot is not none)),
+  })
+}
+
+pub fn by_supplier(batch: Trace) -> List<Supply> {
+  claim result.sum(supply => supply.grams) == batch.grams
+
+  group_by(batch.strands, supplier_of).map(group => supply_of(batch, group))
+}
+
+pub fn tree_of(batch: Trace) -> Branch {
+  claim result.grams == batch.grams
+
+  blend_branch(batch, batch.batch, batch.strands, 0)
+}
+
+// `strands` all went through the blend `tag`, which is `depth` steps back from the batch.
+fn blend_branch(batch: Trace, tag: BlendTag, strands: [Strand], depth: Int) -> Branch {
+  claim result.grams == strands.sum(strand => strand.grams)
+
+  children = group_by(strands, strand => step_back(strand, depth)).map(group => {
+    match step_back(group[0], depth) {
+      :blend(number) => blend_branch(batch, tag_of(batch, number), group, depth + 1)
+      :supplier(_) => Branch {
+        node: :supply(supply_of(batch, group)),
+        grams: weight_of(group),
+        children: [],
+      }
+    }
+  })
+
+  Branch { node: :blend(tag), grams: weight_of(strands), children }
+}
+
+type Step = blend(Int) | supplier(Supplier)
+
+fn step_back(strand: Strand, depth: Int) -> Step {
+  if strand.route.get(depth) is some(number) {
+    :blend(number)
+  } else {
+    :supplier(supplier_of(strand))
+  }
+}
+
+fn supplier_of(strand: Strand) -> Supplier {
+  Supplier { country: strand.origin.country, farm_id: strand.origin.lot?.farm_id }
+}
+
+// `strands` are all from one supplier.
+fn supply_of(batch: Trace, strands: [Strand]) -> Supply {
+  claim result.grams == strands.sum(strand => strand.grams)
+
+  (supplier, grams) = (supplier_of(strands[0]), weight_of(strands))
+  country = supplier.country.label
+  farm = batch.farms.first_where(it => it.id == supplier.farm_id)
+    else return Supply { supplier, name: "Unnamed farms", place: country, lots: [], grams }
+  lots = group_by(strands, label_of)
+    .map(group => LotShare { label: label_of(group[0]), grams: weight_of(group) })
+  Supply { supplier, name: farm.name, place: "{farm.region}, {country}", lots, grams }
+}
+
+fn label_of(strand: Strand) -> Text { strand.origin.lot?.label else "" }
+
+fn tag_of(batch: Trace, number: Int) -> BlendTag {
+  batch.blends.first_where(it => it.number == number) else panic("a Trace has each of its blends")
+}
+
+// Puts the strands that have the same key together, with the heaviest group first.
+fn group_by<K: Key + Copy + Owned>(
+  strands: [Strand],
+  key_of: fn(Strand) -> K,
+) -> List<List<Strand>> {
+  claim result.sum(group => group.sum(strand => strand.grams))
+    == strands.sum(strand => strand.grams)
+
+  var groups = Map<K, List<Strand>>()
+  for strand in strands { groups.get_or_insert(key_of(strand), []).push(strand) }
+  groups.values().sorted_by(group => -weight_of(group))
+}
