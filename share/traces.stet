@@ -36,8 +36,8 @@ pub fn fold(strands: [Strand]) -> List<Strand> {
     weights.get_or_insert((copy strand.origin, copy strand.route), 0) += strand.grams
   }
 
-  var folded = List<Strand>()
-  for (origin, route), grams in weights { folded.push(Strand { origin, route, grams }) }
-  folded.sort_by(strand => -strand.grams)
-  folded
+  folded = weights.map(((origin, route), grams) => Strand { origin, route, grams })
+  prove weights.values().sum() == strands.sum(strand => strand.grams)
+  prove folded.sum(strand => strand.grams) == weights.values().sum()
+  folded.sorted_by(strand => -strand.grams)
 }

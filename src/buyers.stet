@@ -28,7 +28,7 @@ export query list(staff: Staff, db: State) -> List<ListedBuyer> {
 
 export mutation add(_: Staff, edit db: State, edit tx: Tx, details: BuyerDetails) -> Text {
   id = tx.new_id()
-  save(edit db, id, details)
+  db.buyers.insert(id, checked_row(db, id, details))
   id
 }
 
@@ -45,11 +45,11 @@ export mutation update(
     fail calls.invalid("A farm has approved this buyer as it's written, so it can't be changed.")
   }
 
-  save(edit db, id, details)
+  db.buyers.put(id, checked_row(db, id, details))
   details
 }
 
-fn save(edit db: State, id: Str, details: BuyerDetails) {
+fn checked_row(db: State, id: Str, details: BuyerDetails) -> Buyer {
   buyer = Buyer { name: details.name, town: details.town }
   for other in db.buyers.all() {
     if other.key() != id and look_alike(other.value(), buyer) {
@@ -57,7 +57,7 @@ fn save(edit db: State, id: Str, details: BuyerDetails) {
     }
   }
 
-  db.buyers.put(id, buyer)
+  buyer
 }
 
 // A farmer has only the name and the town to tell buyers apart by.

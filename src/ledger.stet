@@ -22,6 +22,8 @@ pub fn pour(edit db: State, edit tx: Tx, number: Int, ingredient: Ingredient) {
 
 // Returns the portions that the blend `number` gets by taking `wanted` grams of the blend `source`.
 fn draw(db: State, source: Int, wanted: Grams, number: Int) -> List<Portion> {
+  claim if succeeds { result.sum(portion => Int(portion.grams)) == wanted }
+
   held = db.portions.all_with_key(it => it.blend, source).to_list()
   stocks: List<Part> = held.map(row => row.1.left)
   var drawn = List<Portion>()
@@ -44,30 +46,31 @@ fn draw(db: State, source: Int, wanted: Grams, number: Int) -> List<Portion> {
 }
 
 fn add_portion(edit db: State, id: Str, portion: Portion) {
-  grams = portion.grams
-  has_source = match portion.parent_id {
-    some(parent_id) => db.portions.update(parent_id, parent => { parent.left -= grams })
-    none => db.lots.update(portion.lot_id, lot => { lot.used += grams })
-  }
+  require portion.left == portion.grams
 
-  if not has_source { panic("every portion comes from somewhere") }
+  take_from_source(edit db, portion, portion.grams)
   db.portions.insert(id, portion)
 }
 
 // Puts all of a blend's cocoa back where it came from. None of it may be in another blend.
 pub fn empty(edit db: State, number: Int) {
-  for id in db.portions.all_with_key(it => it.blend, number).keys() { remove_portion(edit db, id) }
+  for id in db.portions.all_with_key(it => it.blend, number).keys() {
+    portion = db.portions.get(id) else panic("the index has just given its id")
+    if portion.left != portion.grams { panic("part of it is in another blend") }
+    db.portions.remove(id)
+    take_from_source(edit db, portion, -portion.grams)
+  }
 }
 
-fn remove_portion(edit db: State, id: Str) {
-  portion = db.portions.get(id) else return
-  grams = portion.grams
-  if portion.left != grams { panic("part of it is in another blend") }
-  db.portions.remove(id)
-  has_source = match portion.parent_id {
-    some(parent_id) => db.portions.update(parent_id, parent => { parent.left += grams })
-    none => db.lots.update(portion.lot_id, lot => { lot.used -= grams })
+// Takes from the lot or the earlier portion that this one came from. Negative grams go back to it.
+fn take_from_source(edit db: State, portion: Portion, grams: Int) {
+  is_found = match portion.parent_id {
+    none => db.lots.update(portion.lot_id, lot => { lot.used += grams })
+    some(parent_id) => db.portions.update(parent_id, parent => {
+      if parent.lot_id != portion.lot_id { panic("cocoa never changes its lot") }
+      parent.left -= grams
+    })
   }
 
-  if not has_source { panic("every portion comes from somewhere") }
+  if not is_found { panic("every portion comes from somewhere") }
 }

@@ -49,7 +49,8 @@ export query list(staff: Staff, db: State) -> List<ListedLot> {
 export mutation add(staff: Staff, edit db: State, edit tx: Tx, details: LotDetails) -> Text {
   id = tx.new_id()
   check_details(db, staff, id, details, tx.now)
-  save(edit db, id, details, 0)
+  db.lots.insert(id, row_of(details, 0))
+  db.labels.insert(id, Private(details.farm_id, details.label))
   id
 }
 
@@ -75,7 +76,8 @@ export mutation update(
     )
   }
 
-  save(edit db, id, details, saved.used)
+  db.lots.put(id, row_of(details, saved.used))
+  db.labels.put(id, Private(details.farm_id, details.label))
   details
 }
 
@@ -103,8 +105,6 @@ fn check_details(db: State, staff: Staff, id: Str, details: LotDetails, now: Mom
   }
 }
 
-fn save(edit db: State, id: Str, details: LotDetails, used: Part) {
-  LotDetails { farm_id, label, grams, received_on } = details
-  db.lots.put(id, Lot { farm_id, received_on, grams, used })
-  db.labels.put(id, Private(farm_id, label))
+fn row_of(details: LotDetails, used: Part) -> Lot {
+  Lot { farm_id: details.farm_id, received_on: details.received_on, grams: details.grams, used }
 }

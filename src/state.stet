@@ -64,16 +64,72 @@ pub State is saved_state.Stored {
   staff_role = Role.staff.rank()  // The lowest rank for an export that takes `Staff`.
 
   // This runs after every change, whichever mutation, job or sign-up made it. If a rule is broken,
-  // nothing is saved.
+  // nothing is saved. One with a `proved require` is also proved of every mutation.
   fn rules(before: State, after: State, edit tx: saved_state.Tx) {
-    rules_for_people(before, after, edit tx)
-    rules_for_records(before, after, edit tx)
-    rules_for_consent(before, after, edit tx)
+    is_staff = tx.role >= Role.staff.rank()
+
+    only_own_name = after.names.all_changes(before.names, (id, _, _) => id == tx.user_id)
+    tx.guard_rule("only staff can set someone else's name", only_own_name or is_staff)
+
+    promotes_seat =
+      tx.members.new_roles().any(it => it.role >= Role.staff.rank() and after.seats.has(it.id))
+    tx.guard_rule("a farmer or a buyer is never made staff", not promotes_seat)
+
+    kept_seats =
+      tx.keeps_rule("an account never moves to another farm or buyer", seats_stay(before, after))
+    proved require kept_seats
+
+    kept_records =
+      tx.keeps_rule("only staff keep the records", is_staff or records_stay(before, after))
+    proved require kept_records
+
+    kept_recipes =
+      tx.keeps_rule("what went into a blend never changes", recipes_stay(before, after))
+    proved require kept_recipes
+
+    kept_lots =
+      tx.keeps_rule("a lot that's in a blend stays with its farm", used_lots_stay(before, after))
+    proved require kept_lots
+
+    kept_voice = tx.keeps_rule(
+      "only a farm's own farmers speak for it",
+      speaks_for_own_farm(before, after, tx.user_id),
+    )
+    proved require kept_voice
+
+    kept_choices =
+      tx.keeps_rule("each choice is recorded for good", choices_are_recorded(before, after))
+    proved require kept_choices
+
+    kept_buyers =
+      tx.keeps_rule("an approved buyer stays the same company", approved_buyers_stay(before, after))
+    proved require kept_buyers
   }
 
   // These hold of all the rows, and a release that changes them tests the rows that it starts with.
   fn invariants(before: State, after: State, edit checks: saved_state.Checks) {
-    check_weights(before, after, edit checks)
-    check_owners(before, after, edit checks)
+    kept_names = checks.keeps_rule(
+      "what names a farm is private to that farm",
+      farms_own_their_names(before, after),
+    )
+    proved require kept_names
+
+    kept_labels = checks.keeps_rule(
+      "a lot's label is private to its farm",
+      farms_own_their_labels(before, after),
+    )
+    proved require kept_labels
+
+    kept_lots = checks.keeps_rule(
+      "each gram that has left a lot is in exactly one blend",
+      lots_add_up(before, after),
+    )
+    proved require kept_lots
+
+    kept_draws =
+      checks.keeps_rule("a blend has lost just what later blends took", draws_add_up(before, after))
+    proved require kept_draws
+
+    checks.guard_rule("a blend's portions add up to its weight", blends_add_up(before, after))
   }
 }

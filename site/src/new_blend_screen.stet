@@ -12,11 +12,11 @@ import ./forms { Field, FormButtons }
 import ./layout { Shell }
 
 // An ingredient as it's being typed.
-data Line { stock: Stock, grams: Grams? = none }
+data Line { key source: Source, stock: Stock, grams: Grams? = none }
 
 fn recipe_of(lines: [Line]) -> Recipe {
   ingredients = lines.map(line => Ingredient {
-    source: line.stock.source,
+    source: line.source,
     grams: line.grams else fail calls.invalid("Enter how many grams of {line.stock.code} went in."),
   })
 
@@ -27,10 +27,12 @@ view NewBlendScreen() at "/blends/new" in Shell {
   live in_stock = await Server.blends.in_stock()
   var today = locale.local_date(Clock.now())
   var lines = List<Line>()
-  live unused = @in_stock.filter(stock => not @lines.any(line => line.stock.source == stock.source))
+  live unused = @in_stock.filter(stock => not @lines.any(line => line.source == stock.source))
 
   <title>"New blend"</title>
   <h1>"New blend"</h1>
+
+  // allow(unchecked-edit): the form only suggests today's date.
   <form
     class="card new-blend"
     on.submit={
@@ -50,14 +52,16 @@ view NewBlendScreen() at "/blends/new" in Shell {
       <Field label="Made on" name="made_on" type="date" value={@today} required/>
     </div>
     <h2>"What went in"</h2>
-    <StockPicker offered={@unused} on.pick={@lines.push(Line { stock: value })}/>
-    for i, line in @lines key line.stock.source {
-      source = line.stock.source
+    <StockPicker
+      offered={@unused}
+      on.pick={@lines.push(Line { source: value.source, stock: value })}
+    />
+    for i, line in @lines {
       <LineFields
         stock={line.stock}
-        left={@in_stock.first_where(it => it.source == source)?.left else 0}
+        left={@in_stock.first_where(it => it.source == line.source)?.left else 0}
         grams={edit @lines[i].grams}
-        on.remove={@lines.retain(it => it.stock.source != source)}
+        on.remove={@lines.retain(it => it.source != line.source)}
       />
     }
     <p class="total">

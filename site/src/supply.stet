@@ -53,18 +53,23 @@ pub fn tree_of(batch: Trace) -> Branch {
 fn blend_branch(batch: Trace, tag: BlendTag, strands: [Strand], depth: Int) -> Branch {
   claim result.grams == strands.sum(strand => strand.grams)
 
-  children = group_by(strands, strand => step_back(strand, depth)).map(group => {
-    match step_back(group[0], depth) {
+  groups = group_by(strands, strand => step_back(strand, depth))
+  var children = List<Branch>()
+  for at, group in groups {
+    invariant children.sum(child => child.grams)
+      == groups[..at].sum(done => done.sum(it => it.grams))
+
+    children.push(match step_back(group[0], depth) {
       :blend(number) => blend_branch(batch, tag_of(batch, number), group, depth + 1)
-      :supplier(_) => Branch {
-        node: :supply(supply_of(batch, group)),
-        grams: weight_of(group),
-        children: [],
-      }
-    }
-  })
+      :supplier(_) => leaf(supply_of(batch, group))
+    })
+  }
 
   Branch { node: :blend(tag), grams: weight_of(strands), children }
+}
+
+fn leaf(supply: Supply) -> Branch {
+  Branch { node: :supply(supply), grams: supply.grams, children: [] }
 }
 
 type Step = blend(Int) | supplier(Supplier)
@@ -109,6 +114,12 @@ fn group_by<K: Key + Copy + Owned>(
     == strands.sum(strand => strand.grams)
 
   var groups = Map<K, List<Strand>>()
-  for strand in strands { groups.get_or_insert(key_of(strand), []).push(strand) }
+  for at, strand in strands {
+    invariant groups.values().sum(group => group.sum(it => it.grams))
+      == strands[..at].sum(it => it.grams)
+
+    groups.get_or_insert(key_of(strand), []).push(strand)
+  }
+
   groups.values().sorted_by(group => -weight_of(group))
 }
