@@ -7,8 +7,6 @@
 .brand { font-family: var(--font-heading); font-size: 1.15rem }
 .account { display: flex; align-items: center; gap: .5rem; color: inherit; text-decoration: none }
 .short-form { max-width: 28rem }
-.stock { display: inline-flex; align-items: center; gap: .6rem; white-space: nowrap }
-.stock progress { width: 3.5rem }
 .field-pair { display: grid; grid-template-columns: 1fr 1fr; gap: 1rem }
 .form-dialog { width: 30rem }
 .form-dialog h2 { margin-block-end: 1rem }
@@ -26,5 +24,3 @@ fieldset[name=code] { display: contents }
   --ink: light-dark(oklch(.6 .12 var(--hue)), oklch(.72 .11 var(--hue)));
   --wash: light-dark(oklch(.96 .025 var(--hue)), oklch(.28 .035 var(--hue)));
 }
-.country { display: inline-flex; align-items: center; gap: .4em; white-space: nowrap }
-.country::before { content: ""; width: .65em; height: .65em; border-radius: 50%; background: var(--ink) }

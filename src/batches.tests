@@ -1,4 +1,5 @@
-import server/scenarios { anonymous, kill, start }
+import test_tabs { css }
+import server/scenarios { anonymous, becomes_true, kill, start }
 import ../share/traces { Strand }
 import ./account { signed_in }
 import ./blends { blending, of_blend, of_lot }
@@ -77,6 +78,54 @@ test "batches that share a blend don't round the same lot up twice" {
     shown = thirds.flat_map(number => staff.send(Server.releases.preview(number, none)).strands)
     for label in ["A", "B", "C"] {
       expect shown.filter(strand => strand.origin.lot?.label == label).sum(it => it.grams) == 100
+    }
+  })
+}
+
+// ## Through the page
+
+test "a buyer's figures, diagram, outline and table all match the batch" with test_tabs {
+  play(() => {
+    tab = small_factory().urs.open_tab("/batches/2")
+    expect tab.texts(css("h1")) == ["Dark couverture B-0002"]
+    expect tab.texts(css(".stats dd")) == ["800 g", "62.5%", "1", "2"]
+    expect tab.texts(css(".origins li")) == ["Peru 87.5%", "Ghana 12.5%"]
+    expect tab.texts(css(".supply text")).join("|")
+      == "Finca Luz|200 g|Piura, Peru|25%|"
+        + "Unnamed farms|200 g|Peru|25%|Unnamed farms|100 g|Ghana|12.5%|"
+        + "Finca Luz|300 g|Piura, Peru|37.5%"
+    expect tab.texts(css(".blend text"))
+      == ["Bean blend", "B-0001 · 500 g", "Dark couverture", "B-0002 · 800 g"]
+    expect tab.count(css(".ribbon")) == 7 and tab.count(css(".ribbon.pooled")) == 4
+    expect tab.texts(css("tbody td")).join("|")
+      == "Finca Luz|Peru|LUZ-2 (300 g), LUZ-1 (200 g)|500 g|62.5%|"
+        + "Unnamed farms|Peru|Not shared|200 g|25%|Unnamed farms|Ghana|Not shared|100 g|12.5%"
+    expect tab.texts(css("output")) == ["800 g"]
+
+    tab.hover(css(".supply", showing: "37.5%"))
+    expect tab.count(css(".ribbon.followed")) == 3 and tab.count(css(".supply.followed")) == 2
+
+    tab.click("Outline")
+    expect tab.texts(css("[role=treeitem]")) == [
+      "Dark couverture B-0002 800 g",
+      "Bean blend B-0001 500 g",
+      "Finca Luz, Peru 200 g",
+      "Unnamed farms, Peru 200 g",
+      "Unnamed farms, Ghana 100 g",
+      "Finca Luz, Peru 300 g",
+    ]
+  })
+}
+
+test "a name leaves a buyer's open screen when the farm withdraws it" with test_tabs {
+  play(() => {
+    it = small_factory()
+    tab = it.urs.open_tab("/batches/2")
+    it.rosa.send(Server.consent.withdraw(it.aare))
+    expect becomes_true(10s, () => not tab.screen().lower_ascii().contains("luz"))
+    expect tab.texts(css(".stats dd")) == ["800 g", "0%", "0", "2"]
+    for secret in ["El Sol", "SOL-1", "Rio Verde", "RIO-1", "Kofi", "KOF-1", "70%"] {
+      expect not tab.received_text().contains(secret)
     }
   })
 }

@@ -4,6 +4,7 @@ import calls { CallError }
 import site
 import ./layout { Layout }
 import ./account_screen
+import ./batch_screens
 import ./blend_screen
 import ./blends_screen
 import ./buyers_screen

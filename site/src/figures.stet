@@ -1,6 +1,7 @@
 // Small things that several screens show.
 import ../../share/countries { Country }
-import ../../share/weights { in_grams }
+import ../../share/weights { in_grams, percent }
+import ./supply { CountryShare }
 
 pub view CountryName(country: Country) {
   <span class="country tinted" style.--hue="{country.hue}">{country.label}</span>
@@ -12,4 +13,29 @@ pub view StockLeft(left: Int, whole: Int) {
     {in_grams(left)}
     <progress aria-hidden="true" max={whole} value={left}></progress>
   </span>
+}
+
+// A batch's countries, as one bar and its key.
+pub view OriginBar(countries: [CountryShare]) {
+  whole = countries.sum(share => share.grams)
+
+  <div class="origins">
+    <div class="bar" aria-hidden="true">
+      for share in countries {
+        <span
+          class="tinted"
+          style.--hue="{share.country.hue}"
+          style.flex-grow="{share.grams}"
+        ></span>
+      }
+    </div>
+    <ul class="key">
+      for share in countries {
+        <li>
+          <CountryName country={share.country}/>
+          <span class="muted">" {percent(share.grams, whole)}"</span>
+        </li>
+      }
+    </ul>
+  </div>
 }

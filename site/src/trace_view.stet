@@ -1,0 +1,115 @@
+// All that's shown of a Trace. A buyer's screen and the staff's preview both draw this.
+import fields
+import extra/data_table
+import widgets/tabs
+import ../../share/countries { Country }
+import ../../share/traces { NamedFarm, Trace }
+import ../../share/weights { in_grams, percent }
+import ./diagram { Diagram, Outline }
+import ./figures { CountryName, OriginBar }
+import ./supply { Supply }
+
+table Form | label: Str {
+  diagram  | "Diagram"
+  outline  | "Outline"
+}
+
+pub view TraceView(batch: Trace) {
+  live tree = supply.tree_of(batch)
+  live countries = supply.by_country(batch)
+  var shown = Form.diagram
+
+  <dl class="stats">
+    <div><dt>"Cocoa in this batch"</dt><dd>{in_grams(batch.grams)}</dd></div>
+    <div>
+      <dt>"From named farms"</dt>
+      <dd>{percent(@countries.sum(it => it.named_grams), batch.grams)}</dd>
+    </div>
+    <div><dt>"Named farms"</dt><dd>"{batch.farms.size}"</dd></div>
+    <div><dt>"Countries"</dt><dd>"{@countries.size}"</dd></div>
+  </dl>
+  <OriginBar countries={@countries}/>
+  <div class="card stack">
+    <tabs.Tabs
+      id="tree"
+      aria-label="Supply tree"
+      items={Form.all}
+      selected={@shown}
+      on.select={@shown = value}
+    >
+      view label(choice) { {choice.label} }
+    </tabs.Tabs>
+    <tabs.Panel id="tree">
+      match @shown {
+        :diagram => <Diagram tree={@tree}/>
+        :outline => <Outline tree={@tree}/>
+      }
+    </tabs.Panel>
+    <small class="muted">
+      "Each weight is what reached this batch. Farms choose who sees their name, and the rest are pooled by country."
+    </small>
+  </div>
+  <section>
+    <h2>"Farms and pools"</h2>
+    <SupplierTable batch={batch}/>
+  </section>
+  <Stories farms={batch.farms.filter(farm => not farm.story.is_blank())}/>
+}
+
+data SupplierRow { id: Text, name: Text, is_pool: Bool, country: Country, lots: Text, grams: Int }
+
+SupplierRow is fields.Fields
+
+fn SupplierRow.new(given: Supply) -> SupplierRow {
+  SupplierRow {
+    id: given.supplier.id(),
+    name: given.name,
+    is_pool: given.supplier.is_pool(),
+    country: given.supplier.country,
+    lots: given.lots.map(lot => "{lot.label} ({in_grams(lot.grams)})").join(", "),
+    grams: given.grams,
+  }
+}
+
+view SupplierTable(batch: Trace) {
+  live rows = supply.by_supplier(batch).map(it => SupplierRow(it))
+  live columns = [
+    data_table.column("name", "Farm"),
+    data_table.column("country", "Country"),
+    data_table.column("lots", "Lots", sortable: false, cell_class: "wrap"),
+    data_table.column("grams", "Weight"),
+    data_table.column("share", "Share", numeric: true, has_data: false),
+  ]
+  live table = data_table.table(@rows, row => row.id, @columns, is_paged: false)
+
+  <data_table.Table table={@table} label="Farms and pools">
+    view cell(row, field) {
+      match field {
+        "name" => if row.is_pool { <em>{row.name}</em> } else { <strong>{row.name}</strong> }
+        "country" => <CountryName country={row.country}/>
+        "grams" => "{in_grams(row.grams)}"
+        "share" => "{percent(row.grams, batch.grams)}"
+        else => <span class="muted">
+          if row.is_pool { "Not shared" } else { {row.lots} }
+        </span>
+      }
+    }
+  </data_table.Table>
+  <p class="total">"Total " <output>{in_grams(@rows.sum(row => row.grams))}</output></p>
+}
+
+view Stories(farms: [NamedFarm]) {
+  if not farms.is_empty() {
+    <section>
+      <h2>"In the farmers' words"</h2>
+      <div class="stories">
+        for farm in farms {
+          <figure class="card">
+            <p>{farm.story}</p>
+            <figcaption class="muted">"{farm.name}, {farm.region}"</figcaption>
+          </figure>
+        }
+      </div>
+    </section>
+  }
+}
