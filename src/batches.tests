@@ -129,3 +129,27 @@ test "a name leaves a buyer's open screen when the farm withdraws it" with test_
     }
   })
 }
+
+test "a buyer's list has just their own batches, and searches only what they may see"
+    with test_tabs {
+  play(() => {
+    it = small_factory()
+    it.staff.send(
+      Server.releases.release(it.staff.send(blending([of_lot(it.luz_1, 5)])), it.zeller)
+    )
+    it.staff.send(Server.releases.release(1, it.aare))
+    tab = it.urs.open_tab("/")
+    expect tab.texts(css("article h2")) == ["Dark couverture B-0002", "Bean blend B-0001"]
+    expect tab.texts(css("article p"))
+      == ["800 g · made Feb 10, 2027", "1’000 g · made Feb 10, 2027"]
+    expect tab.texts(css("article li")) == ["Peru 87.5%", "Ghana 12.5%", "Peru 80%", "Ghana 20%"]
+    expect tab.texts(css("article small")) == ["62.5% from Finca Luz", "40% from Finca Luz"]
+
+    tab.type("Find a batch", "El Sol")
+    expect tab.is_visible("No batch matches that.")
+    tab.type("Find a batch", "0001")
+    expect tab.count(css("article")) == 1
+    tab.click("Bean blend B-0001")
+    expect tab.address() == "/batches/1"
+  })
+}

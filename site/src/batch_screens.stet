@@ -1,10 +1,64 @@
 // A buyer's screens.
+import icons { Icon }
 import locale
+import text_search
 import ../../share/products { blend_code }
-import ../../share/traces { BlendTag }
+import ../../share/traces { BlendTag, Trace }
+import ../../share/weights { in_grams, percent }
 import ../../src/batches
+import ./figures { OriginBar }
 import ./layout { Shell }
+import ./supply
 import ./trace_view { TraceView }
+
+view BatchesScreen(edit search: Text = "") at "/batches" in Shell {
+  live released = await Server.batches.list()
+  live found = @released.filter(it => text_search.contains(words_of(it), @search))
+
+  <title>"Your batches"</title>
+  <header>
+    <hgroup><h1>"Your batches"</h1><p>"Open one to see the blends and farms behind it."</p></hgroup>
+    <input
+      type="search"
+      aria-label="Find a batch"
+      placeholder="Number, farm or country"
+      value={edit @search}
+    />
+  </header>
+  if @released.is_empty() {
+    <p class="empty">"No batches have been released to you yet."</p>
+  } else if @found.is_empty() {
+    <p class="empty">"No batch matches that."</p>
+  }
+  <div class="batches">
+    for brief in @found key brief.batch.number { <BatchCard brief={brief}/> }
+  </div>
+}
+
+fn words_of(brief: Trace) -> Text {
+  countries = supply.by_country(brief).map(share => Text(share.country.label))
+  "{title_of(brief.batch)} {brief.farms.map(farm => farm.name).join(" ")} {countries.join(" ")}"
+}
+
+view BatchCard(brief: Trace) {
+  live countries = supply.by_country(brief)
+
+  <article class="card stack batch-card">
+    <hgroup>
+      <h2><a href="/batches/{brief.batch.number}">{title_of(brief.batch)}</a></h2>
+      <p>"{in_grams(brief.grams)} · made {locale.date(brief.batch.made_on)}"</p>
+    </hgroup>
+    <OriginBar countries={@countries}/>
+    <small class="muted">
+      if brief.farms.is_empty() {
+        "All from farms that stay unnamed"
+      } else {
+        named = percent(@countries.sum(share => share.named_grams), brief.grams)
+        "{named} from {brief.farms.map(farm => farm.name).join(", ")}"
+      }
+    </small>
+  </article>
+}
 
 view BatchScreen(number: Int) at "/batches/{number}" in Shell {
   live opened = await Server.batches.open(number)
@@ -14,6 +68,7 @@ view BatchScreen(number: Int) at "/batches/{number}" in Shell {
     <hgroup>
       <h1>{title_of(@opened.batch)}</h1><p>"Made {locale.date(@opened.batch.made_on, :long)}"</p>
     </hgroup>
+    <a class="button ghost" href="/batches"><Icon name={icons.arrow_left}/>"All batches"</a>
   </header>
   <TraceView batch={@opened}/>
 }

@@ -12,7 +12,8 @@ view HomeScreen() at "/" in Shell {
     match @me.kind {
       :staff | :admin => router.replace("/blends")
       :farmer => router.replace("/my-farm")
-      :buyer | :unassigned => {}
+      :buyer => router.replace("/batches")
+      :unassigned => {}
     }
   }
 
