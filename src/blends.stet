@@ -6,6 +6,7 @@ import server/backend { Staff, Tx }
 import ../share/products { Product, blend_code }
 import ../share/weights { Grams, in_grams }
 import ./access
+import ./buyers
 import ./dates
 import ./ledger
 import ./lots
@@ -25,6 +26,7 @@ pub data ListedBlend {
   made_on: time.Date,
   grams: Int,
   left: Int,
+  released_to: Text,
 }
 
 pub BlendDetails is fields.Fields
@@ -45,6 +47,7 @@ fn listed(db: State, staff: Staff, number: Int) -> ListedBlend {
     made_on,
     grams,
     left: db.left_of_blend(number),
+    released_to: buyers.names_of(db, staff, db.recipients_of(number)),
   }
 }
 

@@ -7,7 +7,14 @@ import ./access
 import ./state { Buyer, Name, Place, State }
 
 pub data BuyerDetails { name: Name, town: Place }
-pub data ListedBuyer { key id: Text, details: BuyerDetails, people: Text }
+
+pub data ListedBuyer {
+  key id: Text,
+  details: BuyerDetails,
+  people: Text,
+  batch_count: Int,
+  approval_count: Int,
+}
 
 pub BuyerDetails is fields.Fields
 pub ListedBuyer is fields.Fields
@@ -16,11 +23,17 @@ pub fn BuyerDetails.new(buyer: Buyer) -> BuyerDetails {
   BuyerDetails { name: buyer.name, town: buyer.town }
 }
 
+pub fn names_of(db: State, staff: Staff, ids: [Text]) -> Text {
+  ids.map(id => Text(access.buyer(db, staff, id).name)).join(", ")
+}
+
 export query list(staff: Staff, db: State) -> List<ListedBuyer> {
   listed = db.buyers.all().keys().map(id => ListedBuyer {
     id,
     details: BuyerDetails(access.buyer(db, staff, id)),
     people: access.people_of(db, access.as_staff(staff), id).join(", "),
+    batch_count: db.releases.count_by(it => it.buyer, id),
+    approval_count: db.approvals.count_by(it => it.buyer, id),
   })
 
   listed.sorted_by(buyer => unicode.name_key(buyer.details.name))

@@ -6,10 +6,11 @@ import server/backend { Staff, Tx }
 import server/private_rows { Private }
 import ../share/countries { Country }
 import ./access
+import ./buyers
 import ./state { Farm, FarmIdentity, Name, Place, State }
 
 pub data FarmDetails { name: Name, region: Place, country: Country }
-pub data ListedFarm { key id: Text, details: FarmDetails, people: Text }
+pub data ListedFarm { key id: Text, details: FarmDetails, people: Text, named_to: Text }
 
 pub FarmDetails is fields.Fields
 pub ListedFarm is fields.Fields
@@ -24,6 +25,7 @@ export query list(staff: Staff, db: State) -> List<ListedFarm> {
     id,
     details: details_of(db, staff, id),
     people: access.people_of(db, access.as_staff(staff), id).join(", "),
+    named_to: buyers.names_of(db, staff, db.approvals.all().under(id).keys().map(key => key.1)),
   })
 
   listed.sorted_by(farm => unicode.name_key(farm.details.name))

@@ -63,14 +63,16 @@ view BatchCard(brief: Trace) {
 view BatchScreen(number: Int) at "/batches/{number}" in Shell {
   live opened = await Server.batches.open(number)
 
-  <title>{title_of(@opened.batch)}</title>
   <header>
-    <hgroup>
-      <h1>{title_of(@opened.batch)}</h1><p>"Made {locale.date(@opened.batch.made_on, :long)}"</p>
-    </hgroup>
+    <BatchHeading batch={@opened.batch}/>
     <a class="button ghost" href="/batches"><Icon name={icons.arrow_left}/>"All batches"</a>
   </header>
   <TraceView batch={@opened}/>
 }
 
-pub fn title_of(batch: BlendTag) -> Text { "{batch.product.label} {blend_code(batch.number)}" }
+pub view BatchHeading(batch: BlendTag) {
+  <title>{title_of(batch)}</title>
+  <hgroup><h1>{title_of(batch)}</h1><p>"Made {locale.date(batch.made_on, :long)}"</p></hgroup>
+}
+
+fn title_of(batch: BlendTag) -> Text { "{batch.product.label} {blend_code(batch.number)}" }

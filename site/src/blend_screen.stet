@@ -1,4 +1,5 @@
-// One blend, as staff see it.
+// One blend, as staff see it. While they preview it as a buyer, the screen leaves out all that's
+// only for staff, so that it's safe to print for that buyer.
 import editing { Draft }
 import icons { Icon }
 import locale
@@ -6,30 +7,54 @@ import router
 import widgets/dialog
 import ../../share/weights { in_grams }
 import ../../src/blends { ListedBlend, Transfer }
+import ../../src/buyers
+import ../../src/releases
+import ./batch_screens { BatchHeading }
 import ./forms { Field, FormButtons, FormDialog }
 import ./layout { Shell }
 import ./new_blend_screen { ProductOptions }
+import ./releasing { PreviewBar, Recipients }
+import ./trace_view { TraceView }
 
-view BlendScreen(number: Int) at "/blends/{number}" in Shell {
+view BlendScreen(number: Int, buyer: Text? = none) at "/blends/{number}" in Shell {
   live record = await Server.blends.one(number)
-  live blend = @record.blend
+  live shown = await Server.releases.preview(number, buyer)
+  live recipients = await Server.releases.recipients(number)
+  live all_buyers = await Server.buyers.list()
+
+  if buyer is none {
+    <StaffHeader
+      blend={@record.blend}
+      may_delete={@record.used_in.is_empty() and @recipients.is_empty()}
+    />
+  } else {
+    <header><BatchHeading batch={@shown.batch}/></header>
+  }
+  <PreviewBar number={number} all_buyers={@all_buyers} shown_id={buyer} recipients={@recipients}/>
+  <TraceView batch={@shown}/>
+  if buyer is none {
+    <div class="columns">
+      <Transfers id="made-from" heading="Made from" transfers={@record.made_from}/>
+      <Transfers id="used-in" heading="Used in" transfers={@record.used_in}/>
+      <Recipients number={number} recipients={@all_buyers.filter(it => @recipients.has(it.id))}/>
+    </div>
+  }
+}
+
+view StaffHeader(blend: ListedBlend, may_delete: Bool) {
   var is_editing = false
 
-  <title>"{@blend.code} {@blend.details.name}"</title>
+  <title>"{blend.code} {blend.details.name}"</title>
   <header>
     <hgroup>
-      <h1>{@blend.details.name}</h1>
-      <p>"{@blend.code} · {@blend.details.product.label} · made {locale.date(@blend.made_on)}"</p>
+      <h1>{blend.details.name}</h1>
+      <p>"{blend.code} · {blend.details.product.label} · made {locale.date(blend.made_on)}"</p>
     </hgroup>
     <button class="ghost" on.click={@is_editing = true}><Icon name={icons.pencil}/>"Edit"</button>
-    if @record.used_in.is_empty() { <DeleteButton blend={@blend}/> }
+    if may_delete { <DeleteButton blend={blend}/> }
   </header>
-  <div class="columns">
-    <Transfers id="made-from" heading="Made from" transfers={@record.made_from}/>
-    <Transfers id="used-in" heading="Used in" transfers={@record.used_in}/>
-  </div>
   if @is_editing {
-    <BlendEditor blend={@blend} on.close={@is_editing = false}/>
+    <BlendEditor blend={blend} on.close={@is_editing = false}/>
   }
 }
 

@@ -15,7 +15,8 @@ view BlendsScreen() at "/blends" in Shell {
     data_table.column("details.product", "Product"),
     data_table.column("made_on", "Made"),
     data_table.column("grams", "Weight"),
-    data_table.column("left", "Not blended on"),
+    data_table.column("left", "Left to blend"),
+    data_table.column("released_to", "Released to", cell_class: "wrap recipients"),
   ]
   live table = data_table.table(@listed, blend => blend.code, @columns)
 

@@ -13,6 +13,8 @@ view BuyersScreen() at "/buyers" in Shell {
     data_table.column("details.name", "Buyer"),
     data_table.column("details.town", "Based in"),
     data_table.column("people", "Who signs in", cell_class: "wrap"),
+    data_table.column("batch_count", "Batches", cell_class: "count"),
+    data_table.column("approval_count", "Farms that approve", cell_class: "count"),
     data_table.actions_column("Actions"),
   ]
   live table = data_table.table(@listed, buyer => buyer.id, @columns)

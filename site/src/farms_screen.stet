@@ -16,6 +16,7 @@ view FarmsScreen() at "/farms" in Shell {
     data_table.column("details.region", "Region"),
     data_table.column("details.country", "Country"),
     data_table.column("people", "Who signs in", cell_class: "wrap"),
+    data_table.column("named_to", "Named to", cell_class: "wrap"),
     data_table.actions_column("Actions"),
   ]
   live table = data_table.table(@listed, farm => farm.id, @columns)
@@ -43,6 +44,9 @@ view FarmsScreen() at "/farms" in Shell {
           company={name}
           on.invite={@inviting = Invitee { seat: :farm(farm.id), company: name }}
         />
+        "named_to" => <span class="named-to" class.muted={farm.named_to.is_empty()}>
+          if farm.named_to.is_empty() { "Nobody" } else { {farm.named_to} }
+        </span>
         "actions" => {
           <button class="ghost icon small" aria-label="Edit {name}" on.click={@edited_id = farm.id}>
             <Icon name={icons.pencil}/>
