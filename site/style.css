@@ -6,9 +6,11 @@
 
 .brand { font-family: var(--font-heading); font-size: 1.15rem }
 .account { display: flex; align-items: center; gap: .5rem; color: inherit; text-decoration: none }
+.total { display: flex; justify-content: space-between; font-size: 1.05rem; font-weight: 600 }
 .short-form { max-width: 28rem }
 .field-pair { display: grid; grid-template-columns: 1fr 1fr; gap: 1rem }
 .form-dialog { width: 30rem }
+.form-dialog [role=combobox] { width: 100% }
 .form-dialog h2 { margin-block-end: 1rem }
 
 .sign-in { width: 100%; max-width: 24rem; margin-inline: auto }

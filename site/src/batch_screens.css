@@ -1,4 +1,4 @@
-input[type=search] { width: 17rem }
+input[type=search] { flex: 0 1 20rem }
 .batches { display: grid; grid-template-columns: repeat(auto-fill, minmax(min(20rem, 100%), 1fr)); gap: 1rem }
 .batch-card { position: relative; align-content: start }
 .batch-card:hover { border-color: var(--primary) }
@@ -7,3 +7,5 @@ input[type=search] { width: 17rem }
 
 /* The link covers its whole card. */
 .batch-card a::after { content: ""; position: absolute; inset: 0 }
+
+@media print { .ghost { display: none } }

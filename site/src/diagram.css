@@ -1,4 +1,5 @@
-svg { display: block; width: 100%; height: auto }
+/* The padding keeps the zoom buttons off the batch. */
+svg { display: block; width: 100%; height: auto; padding-block-end: 2.5rem }
 text { font-size: 13px; fill: var(--foreground); font-variant-numeric: tabular-nums }
 .lead { font-weight: 600 }
 .minor { font-size: 11.5px; fill: var(--muted-foreground) }

@@ -63,6 +63,7 @@ view LotFields(edit lot: Draft<LotDetails>, all_farms: [ListedFarm]) {
         value={edit @lot.farm_id}
         options={@options.filter(it => text_search.contains(it.label, @search))}
         saved={@options.first_where(it => it.value == @lot.farm_id.value())}
+        placeholder="Type a farm's name"
         mode={:auto_highlight}
         no_options="No farm matches. Add it under Farms."
         on.search={@search = value}

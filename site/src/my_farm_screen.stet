@@ -72,8 +72,7 @@ view LotTable(lots: List<OwnLot>) {
     data_table.column("grams", "Weight"),
     data_table.column("used", "Blended so far"),
   ]
-  live table =
-    data_table.table(lots, lot => lot.label, @columns, default_sort: "-received_on,label")
+  live table = data_table.table(lots, lot => lot.label, @columns, default_sort: "-received_on")
 
   <data_table.Table table={@table} label="Lots" empty="No lots have been recorded yet.">
     view cell(lot, field) {
@@ -85,5 +84,5 @@ view LotTable(lots: List<OwnLot>) {
       }
     }
   </data_table.Table>
-  if @table.page_count > 1 { <data_table.Footer table={@table}/> }
+  if lots.size > 10 { <data_table.Footer table={@table}/> }
 }

@@ -64,9 +64,9 @@ view NewBlendScreen() at "/blends/new" in Shell {
         on.remove={@lines.retain(it => it.source != line.source)}
       />
     }
-    <p class="total">
+    <div class="total">
       "Total" <output>{in_grams(@lines.sum(line => Int(line.grams else 0)))}</output>
-    </p>
+    </div>
     <FormButtons submit="Record blend" on.cancel={router.push("/blends")}/>
   </form>
 }
@@ -121,7 +121,7 @@ view LineFields(stock: Stock, left: Int, edit grams: Grams?, on.remove) {
     <div class="amount">
       <span class="input">
         <input aria-label="Grams of {stock.code}" inputmode="numeric" value={edit @grams} required/>
-        "g"
+        <span>"g"</span>
       </span>
     </div>
     <button

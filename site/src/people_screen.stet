@@ -18,7 +18,7 @@ view PeopleScreen() at "/people" in Shell {
     data_table.column("company", "Signs in for"),
     data_table.actions_column("Actions"),
   ]
-  live table = data_table.table(@everyone, person => person.id, @columns, default_sort: "kind,name")
+  live table = data_table.table(@everyone, person => person.id, @columns, default_sort: "kind")
   var is_inviting = false
 
   <title>"People"</title>

@@ -17,7 +17,9 @@ table Form | label: Str {
 pub view TraceView(batch: Trace) {
   live tree = supply.tree_of(batch)
   live countries = supply.by_country(batch)
-  var shown = Form.diagram
+
+  // On a phone, the diagram is too small to read without zooming.
+  var shown: Form = if Window.matches_media("(max-width: 640px)") { :outline } else { :diagram }
 
   <dl class="stats">
     <div><dt>"Cocoa in this batch"</dt><dd>{in_grams(batch.grams)}</dd></div>
@@ -56,7 +58,14 @@ pub view TraceView(batch: Trace) {
   <Stories farms={batch.farms.filter(farm => not farm.story.is_blank())}/>
 }
 
-data SupplierRow { id: Text, name: Text, is_pool: Bool, country: Country, lots: Text, grams: Int }
+data SupplierRow {
+  id: Text,
+  name: Text,
+  is_pool: Bool,
+  country: Country,
+  lots: List<Text>,
+  grams: Int,
+}
 
 SupplierRow is fields.Fields
 
@@ -66,7 +75,7 @@ fn SupplierRow.new(given: Supply) -> SupplierRow {
     name: given.name,
     is_pool: given.supplier.is_pool(),
     country: given.supplier.country,
-    lots: given.lots.map(lot => "{lot.label} ({in_grams(lot.grams)})").join(", "),
+    lots: given.lots.map(lot => "{lot.label} ({in_grams(lot.grams)})"),
     grams: given.grams,
   }
 }
@@ -76,11 +85,14 @@ view SupplierTable(batch: Trace) {
   live columns = [
     data_table.column("name", "Farm"),
     data_table.column("country", "Country"),
-    data_table.column("lots", "Lots", sortable: false, cell_class: "wrap"),
+    data_table.column("lots", "Lots", has_data: false),
     data_table.column("grams", "Weight"),
     data_table.column("share", "Share", numeric: true, has_data: false),
   ]
-  live table = data_table.table(@rows, row => row.id, @columns, is_paged: false)
+
+  // The rows are all on one page, so that those in view add up to the total, even on paper.
+  var query = data_table.Query { page_size: 10_000 }
+  live table = data_table.table(@rows, row => row.id, @columns, @query, on.query: @query = value)
 
   <data_table.Table table={@table} label="Farms and pools">
     view cell(row, field) {
@@ -89,13 +101,14 @@ view SupplierTable(batch: Trace) {
         "country" => <CountryName country={row.country}/>
         "grams" => "{in_grams(row.grams)}"
         "share" => "{percent(row.grams, batch.grams)}"
-        else => <span class="muted">
-          if row.is_pool { "Not shared" } else { {row.lots} }
-        </span>
+        else => {
+          if row.is_pool { <span class="muted">"Not shared"</span> }
+          for lot in row.lots { <div class="muted">{lot}</div> }
+        }
       }
     }
   </data_table.Table>
-  <p class="total">"Total " <output>{in_grams(@rows.sum(row => row.grams))}</output></p>
+  <div class="total">"Total" <output>{in_grams(@rows.sum(row => row.grams))}</output></div>
 }
 
 view Stories(farms: [NamedFarm]) {
