@@ -1,0 +1,46 @@
+// The proofs cover opening a batch. These cover every route, by playing a scene twice with a
+// different secret, and comparing all that an outsider is then sent.
+import calls { Edit }
+import server/scenarios { Reply, anonymous }
+import server/two_worlds
+import ./blends { BlendDetails }
+import ./consent
+import ./factory { Factory, small_factory }
+import ./farms { FarmDetails }
+import ./lots { LotDetails, listed_lot }
+import ./main { play }
+import ./my_farm
+import ./people { seated }
+
+// Puts `text` in each place where someone could type Finca Luz's name.
+fn write_secrets(it: Factory, text: Str) -> Reply {
+  farm = FarmDetails { name: "Finca Luz", region: "Piura", country: :peru }
+  renamed = FarmDetails { ..farm, name: text, region: text }
+  _ = it.staff.send(Server.farms.update(it.luz, Edit.of(farm, renamed)))
+  _ = it.rosa.send(Server.my_farm.set_story(Edit.of(Story(""), Story(text))))
+
+  lot = listed_lot(it.staff, it.luz_1).details
+  _ = it.staff.send(Server.lots.update(it.luz_1, Edit.of(lot, LotDetails { ..lot, label: text })))
+
+  blend = BlendDetails { name: "Finca Luz 70%", product: :dark }
+  it.staff.post_call(Server.blends.update(2, Edit.of(blend, BlendDetails { ..blend, name: text })))
+}
+
+test "nothing that names a farm reaches a buyer who was never approved, or no longer is"
+    with scenarios {
+  set_time_limit(5m)
+  two_worlds.run(play, worlds => {
+    it = small_factory()
+    zoe = seated(it.staff, "zoe", :buyer(it.zeller))
+    it.rosa.send(Server.consent.withdraw(it.aare))
+    reply = worlds.secretly_either(
+      owner: it.staff,
+      outsiders: [it.urs, zoe, anonymous()],
+      () => write_secrets(it, "Alba"),
+      () => write_secrets(it, "Zarzamora"),
+    )
+
+    expect reply.status() == 200
+    for buyer in [it.urs, zoe] { expect buyer.send(Server.batches.open(2)).grams == 800 }
+  })
+}
