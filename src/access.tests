@@ -1,4 +1,6 @@
+import calls { Seen }
 import server/access_test { Customer }
+import server/request_search
 import server/scenarios { anonymous }
 import server/two_worlds
 import ./account { signed_in }
@@ -6,9 +8,9 @@ import ./blends { blending, of_blend, of_lot }
 import ./buyers { add_buyer }
 import ./consent { approve_buyer }
 import ./farms { add_farm }
-import ./lots { add_lot }
+import ./lots { add_lot, listed_lot }
 import ./main { play }
-import ./people { invited, seated }
+import ./people { id_of, invited, seated }
 import ./releases
 import ./batches
 
@@ -41,6 +43,11 @@ test "only staff can tell what a member's email address is" with scenarios {
   })
 }
 
+test "no request breaks a rule, or gets a 500" (seed: request_search.Seed) with scenarios {
+  set_time_limit(10m)
+  request_search.run(play, seed, set_up_users)
+}
+
 // List what a lower role may use after `except`, so that a route that's added later is refused too.
 const only_for_admins = """
   /_calls/people/* except /_calls/people/list /_calls/people/invite_to /_calls/people/withdraw
@@ -62,9 +69,15 @@ fn set_up_users(name: Str) -> Customer {
   admin.send(Server.releases.release(batch, buyer_id))
   _ = buyer.send(Server.batches.open(batch))
 
+  spare = listed_lot(admin, add_lot(admin, farm_id, "{name} spare", 1))
+  admin.send(Server.lots.delete(spare.id, Seen.of(spare.details)))
+  admin.send(Server.people.invite_to(:farm(farm_id), name, "typo-{name}@example.com"))
+  admin.send(Server.people.withdraw(id_of(admin, "typo-{name}")))
+
   (signed_out, _) = invited("old-{name}")
   expect signed_out.post("/_calls/sign_out", "").status() == 204
-  (clerk, _) = invited("clerk-{name}", :staff)
+  (clerk, clerk_id) = invited("clerk-{name}", :admin)
+  admin.send(Server.people.set_role(clerk_id, :staff))
   (leaver, leaver_id) = invited("left-{name}", :staff)
   Customer {
     people: [farmer, copy buyer],

@@ -1,4 +1,5 @@
 import calls { Edit }
+import tasks
 import server/scenarios { TestClient }
 import ./account { signed_in }
 import ./buyers { add_buyer }
@@ -58,5 +59,21 @@ test "each choice is recorded once, however often it's sent" {
     for _ in 0..2 { approve_buyer(rosa, id) }
     for _ in 0..2 { rosa.send(Server.consent.withdraw(id)) }
     expect rosa.send(Server.consent.history()).map(it => it.is_approved) == [false, true]
+  })
+}
+
+test "if staff rename a buyer just as a farmer approves it, only one of them succeeds" {
+  play(() => {
+    simulate(only: [], () => {
+      (staff, rosa, id) = set_up()
+      rival = BuyerDetails { name: "Rival", town: "Zug" }
+      replies = tasks.map_index(2, i => if i == 0 {
+        staff.post_call(Server.buyers.update(id, Edit.of(aare, rival)))
+      } else {
+        rosa.post_call(Server.consent.approve(id, Seen.of(aare)))
+      })
+
+      expect replies.count(reply => reply.status() == 200) == 1
+    })
   })
 }
