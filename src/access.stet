@@ -116,5 +116,7 @@ pub fn blend(db: State, _: Staff, number: Int) -> Blend {
 // The names of those who sign in for a farm or a buyer. A farmer sees only their own farm's.
 pub fn people_of(db: State, viewer: Viewer, id: Str) -> List<Text> {
   if viewer.audience != :staff and viewer.audience != :farm(id) { return [] }
-  db.seats.all_with_key(it => it.party, id).keys().filter_map(user_id => db.names.get(user_id))
+  user_ids = db.seats.all_with_key(it => it.party, id).keys()
+  enabled = user_ids.filter(user_id => not db.disabled_at.has(user_id))
+  enabled.filter_map(user_id => db.names.get(user_id))
 }

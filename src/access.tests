@@ -69,16 +69,18 @@ fn set_up_users(name: Str) -> Customer {
   admin.send(Server.releases.release(batch, buyer_id))
   _ = buyer.send(Server.batches.open(batch))
 
-  spare = listed_lot(admin, add_lot(admin, farm_id, "{name} spare", 1))
-  admin.send(Server.lots.delete(spare.id, Seen.of(spare.details)))
-  admin.send(Server.people.invite_to(:farm(farm_id), name, "typo-{name}@example.com"))
-  admin.send(Server.people.withdraw(id_of(admin, "typo-{name}")))
-
   (signed_out, _) = invited("old-{name}")
   expect signed_out.post("/_calls/sign_out", "").status() == 204
   (clerk, clerk_id) = invited("clerk-{name}", :admin)
   admin.send(Server.people.set_role(clerk_id, :staff))
   (leaver, leaver_id) = invited("left-{name}", :staff)
+
+  // These only work once, so they come last.
+  spare = listed_lot(admin, add_lot(admin, farm_id, "{name} spare", 1))
+  admin.send(Server.lots.delete(spare.id, Seen.of(spare.details)))
+  admin.send(Server.people.invite_to(:farm(farm_id), name, "typo-{name}@example.com"))
+  admin.send(Server.people.withdraw(id_of(admin, "typo-{name}")))
+
   Customer {
     people: [farmer, copy buyer],
     staff: [copy admin, copy clerk],  // They may see every user's data.

@@ -6,7 +6,9 @@ import ./factory { small_factory }
 import ./farms { add_farm }
 import ./lots { add_lot }
 import ./main { play }
+import ./people { id_of, seated }
 import ./releases
+import ./consent
 
 with scenarios, test_tabs
 
@@ -52,5 +54,18 @@ test "a farmer's story goes to the buyers that they've approved" {
     tab.type("A few words about your farm", "Shade-grown since 1962.")
     tab.click("Save story")
     expect it.urs.send(Server.batches.open(2)).farms[0].story == "Shade-grown since 1962."
+  })
+}
+
+test "a farmer sees who else can choose for the farm, until that account is disabled" {
+  play(() => {
+    it = small_factory()
+    ivo = seated(it.staff, "ivo", :farm(it.luz))
+    tab = it.rosa.open_tab("/")
+    expect tab.is_visible("Who can choose: rosa, ivo.")
+    it.staff.send(Server.people.set_disabled(id_of(it.staff, "ivo"), true))
+    wait(10s)
+    expect tab.is_visible("Who can choose: rosa.")
+    expect ivo.send(Server.consent.withdraw(it.aare)) fails e and e.kind is :signed_out
   })
 }

@@ -130,6 +130,7 @@ export mutation withdraw(staff: Staff, edit db: State, edit tx: Tx, id: Text) {
   members.withdraw_invitation(edit tx, id, members.as_staff(staff), database)
   db.names.remove(id)
   db.seats.remove(id)
+  db.disabled_at.remove(id)
 }
 
 export mutation set_role(staff: Staff, edit db: State, edit tx: Tx, id: Text, role: Role) {
@@ -141,14 +142,16 @@ export mutation set_role(staff: Staff, edit db: State, edit tx: Tx, id: Text, ro
 // For someone who has left. They're signed out and can't sign in, and their rows stay.
 export mutation set_disabled(
   staff: Staff,
-  edit _db: State,
+  edit db: State,
   edit tx: Tx,
   id: Text,
   is_disabled: Bool,
 ) {
   if is_disabled {
     members.disable(edit tx, id, members.as_staff(staff), database)
+    db.disabled_at.put(id, tx.now)
   } else {
     members.enable(edit tx, id, members.as_staff(staff), database)
+    db.disabled_at.remove(id)
   }
 }

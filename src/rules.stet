@@ -12,6 +12,7 @@ inline fn records_stay(before: State, after: State) -> Bool {
   // A new table won't compile until it's listed here.
   State {
     seats,
+    disabled_at,
     buyers,
     farms,
     identities,
@@ -28,6 +29,7 @@ inline fn records_stay(before: State, after: State) -> Bool {
   } = after
 
   seats.all_changes(before.seats, (_, _, _) => false)
+    and disabled_at.all_changes(before.disabled_at, (_, _, _) => false)
     and buyers.all_changes(before.buyers, (_, _, _) => false)
     and farms.all_changes(before.farms, (_, _, _) => false)
     and identities.all_changes(before.identities, (_, _, _) => false)

@@ -19,10 +19,12 @@ pub type State {
   // By user id. Show these to others, and not email addresses.
   pub names: store.Table<Text, UserName> = store.Table(),
   pub seats: store.Table<Text, Seat, store.InMemory, SeatIndexes> = store.Table(),  // by user id
-  pub buyers: store.Table<Text, Buyer> = store.Table(),                             // by id
-  pub farms: store.Table<Text, Farm> = store.Table(),                               // by id
-  pub identities: store.Table<Text, Private<FarmIdentity>> = store.Table(),         // by farm id
-  pub stories: store.Table<Text, Private<Story>> = store.Table(),                   // by farm id
+  // By user id. The accounts know this too, but a query that reads the State can't ask them.
+  pub disabled_at: store.Table<Text, Moment> = store.Table(),
+  pub buyers: store.Table<Text, Buyer> = store.Table(),                      // by id
+  pub farms: store.Table<Text, Farm> = store.Table(),                        // by id
+  pub identities: store.Table<Text, Private<FarmIdentity>> = store.Table(),  // by farm id
+  pub stories: store.Table<Text, Private<Story>> = store.Table(),            // by farm id
   // By farm id and buyer id.
   pub approvals: store.Table<(Text, Text), Approval, store.InMemory, ApprovalIndexes> =
     store.Table(),
