@@ -1,0 +1,80 @@
+#!/usr/bin/env python3
+"""Runs the built server with years of records, and traces the largest blend that it allows."""
+import http.client
+import json
+import os
+import subprocess
+import time
+
+ADMIN = {"email": "admin@example.com", "password": "a long enough password"}
+headers = {"content-type": "application/json", "origin": os.environ["URL"]}
+slowest = {}
+
+
+def call(export, **arguments):
+    start = time.monotonic()
+    connection = http.client.HTTPConnection("127.0.0.1", int(os.environ["PORT"]), timeout=60)
+    connection.request("POST", f"/_calls/{export}", json.dumps(arguments), headers)
+    reply = connection.getresponse()
+    body = reply.read()
+    connection.close()
+    assert reply.status == 200, (export, reply.status, body)
+    if cookie := reply.getheader("set-cookie"):
+        headers["cookie"] = cookie.split(";")[0]
+    slowest[export] = max(slowest.get(export, 0), time.monotonic() - start)
+    return json.loads(body)
+
+
+def sign_in():
+    for _ in range(300):
+        try:
+            return call("account/sign_in", **ADMIN)
+        except ConnectionError:
+            time.sleep(0.1)
+    raise SystemExit("The server didn't start.")
+
+
+def add_lot(farm_id, label):
+    details = {"farm_id": farm_id, "label": label, "grams": 640_000, "received_on": "2020-01-01"}
+    return call("lots/add", details=details)
+
+
+def add_blend(kind, sources, grams):
+    recipe = [{"source": {kind: source}, "grams": grams} for source in sources]
+    details = {"name": "House", "product": "mass"}
+    return call("blends/add", recipe=recipe, details=details, made_on="2020-01-02")
+
+
+def check():
+    sign_in()
+    farms = [
+        call("farms/add", details={"name": f"Farm {n}", "region": "Piura", "country": "peru"})
+        for n in range(200)
+    ]
+    lots = [add_lot(farms[n % 200], f"L-{n}") for n in range(2000)]
+    for n in range(500):
+        add_blend("lot", lots[n * 4 : n * 4 + 4], 1000)
+
+    bases = [add_blend("lot", lots[n : n + 100], 600_001) for n in range(0, 2000, 100)]
+    largest = add_blend("blend", bases, 50_000_000)
+    buyer = call("buyers/add", details={"name": "Aare", "town": "Bern"})
+    for buyer_id, count in [(None, 2000), (buyer, 20)]:
+        strands = call("releases/preview", number=largest, buyer_id=buyer_id)["strands"]
+        assert len(strands) == count
+        assert sum(strand["grams"] for strand in strands) == 1_000_000_000
+
+    for export, count in [("farms/list", 200), ("lots/list", 2000), ("blends/list", 521)]:
+        assert len(call(export)) == count
+
+
+settings = {"ADMIN_EMAIL": ADMIN["email"], "ADMIN_PASSWORD": ADMIN["password"]}
+with open("server.log", "w") as log:
+    server = subprocess.Popen([os.environ["PROGRAM"]], env=os.environ | settings, stderr=log)
+try:
+    check()
+finally:
+    server.terminate()
+    server.wait()
+
+for export, seconds in slowest.items():
+    print(f"{export}: at most {seconds * 1000:.0f} ms")
