@@ -7,6 +7,7 @@
 .brand { font-family: var(--font-heading); font-size: 1.15rem }
 .account { display: flex; align-items: center; gap: .5rem; color: inherit; text-decoration: none }
 .total { display: flex; justify-content: space-between; font-size: 1.05rem; font-weight: 600 }
+.problem { display: grid; justify-items: center; gap: 1rem; padding: 4rem 1rem; text-align: center }
 .short-form { max-width: 28rem }
 .field-pair { display: grid; grid-template-columns: 1fr 1fr; gap: 1rem }
 .form-dialog { width: 30rem }

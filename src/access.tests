@@ -1,4 +1,5 @@
 import calls { Seen }
+import test_tabs { css }
 import server/access_test { Customer }
 import server/request_search
 import server/scenarios { anonymous }
@@ -7,6 +8,7 @@ import ./account { signed_in }
 import ./blends { blending, of_blend, of_lot }
 import ./buyers { add_buyer }
 import ./consent { approve_buyer }
+import ./factory { small_factory }
 import ./farms { add_farm }
 import ./lots { add_lot, listed_lot }
 import ./main { play }
@@ -46,6 +48,21 @@ test "only staff can tell what a member's email address is" with scenarios {
 test "no request breaks a rule, or gets a 500" (seed: request_search.Seed) with scenarios {
   set_time_limit(10m)
   request_search.run(play, seed, set_up_users)
+}
+
+test "a farmer or a buyer who goes to a staff screen is told so, and can't act there"
+    with scenarios, test_tabs {
+  play(() => {
+    it = small_factory()
+    unused = listed_lot(it.staff, add_lot(it.staff, it.luz, "LUZ-3", 5))
+    for outsider in [it.rosa, it.urs] {
+      tab = outsider.open_tab("/blends/2")
+      expect tab.texts(css("h1")) == ["You don't have permission to do that."]
+      expect not tab.received_text().contains("El Sol")
+      expect outsider.send(Server.lots.delete(unused.id, Seen.of(unused.details))) fails e
+        and e.kind is :forbidden
+    }
+  })
 }
 
 // List what a lower role may use after `except`, so that a route that's added later is refused too.

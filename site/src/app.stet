@@ -27,9 +27,9 @@ view ErrorPage(error: CallError) at else in Layout {
   if error.kind is :signed_out and not Server.session_ended {
     <Welcome/>
   } else {
-    <main class="flow narrow">
+    <div class="problem">
       <h1>{error.message}</h1>
       <a href="/">"Go to the start"</a>
-    </main>
+    </div>
   }
 }
