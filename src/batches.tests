@@ -27,6 +27,15 @@ test "a buyer sees the farms that approved them, and one pool for each country's
   })
 }
 
+test "a route lists the blends from the batch back to the farm" {
+  play(() => {
+    it = small_factory()
+    third = it.staff.send(blending([of_blend(2, 80)]))
+    expect it.staff.send(Server.releases.preview(third, it.zeller)).strands.map(describe)
+      == ["Peru pool 40 via 2 via 1", "Peru pool 30 via 2", "Ghana pool 10 via 2 via 1"]
+  })
+}
+
 test "withdrawing an approval hides the farm in older batches, and lasts through a restart" {
   play(() => {
     it = small_factory()

@@ -3,6 +3,7 @@ import tasks
 import test_tabs { css }
 import server/scenarios { TestClient, kill, start, wait }
 import ./account { signed_in }
+import ./factory { small_factory }
 import ./farms { add_farm }
 import ./lots { LotDetails, add_lot, day, listed_lot }
 import ./main { play }
@@ -198,5 +199,17 @@ test "whoever is overtaken for a lot is told what's left of it" with test_tabs {
     tab.click("Record blend")
     wait(45s)
     expect tab.address() == "/blends/2" and listed_lot(staff, lot).left == 300
+  })
+}
+
+test "the list of lots and the blend's picker show only what's left" with test_tabs {
+  play(() => {
+    tab = small_factory().staff.open_tab("/lots")
+    expect tab.is_visible("600 g of cocoa is waiting to be blended.")
+    expect tab.texts(css("tbody .stock")) == ["0 g", "0 g", "0 g", "0 g", "600 g"]
+    tab.visit("/blends/new")
+    tab.type("Add a lot or a blend", "-")
+    expect tab.texts(css("[role=option] strong")) == ["LUZ-1", "B-0001", "B-0002"]
+    expect tab.texts(css("[role=option] .number")) == ["600 g", "500 g", "800 g"]
   })
 }

@@ -1,4 +1,5 @@
 // Compares the ledger with a plain model, which keeps each blend's mixture in fractions of a gram.
+import random
 import server/scenarios { TestClient }
 import ./account { signed_in }
 import ./blends { blending, of_blend }
@@ -66,6 +67,22 @@ test "the last batches show each lot in proportion, and together exactly what it
   is_tiny: Bool,
 ) with scenarios {
   set_time_limit(5m)
+  compare_with_model(steps, is_tiny)
+}
+
+// Generated steps are often too few to take from one blend twice, which is where rounding matters.
+test "the same holds after ten blends in a row" with scenarios {
+  set_time_limit(5m)
+  var dice = random.new(each(0..15)), steps = List<Step>()
+  for _ in 0..10 { steps.push(:mix(roll(edit dice), roll(edit dice))) }
+  compare_with_model(steps, each(true, false))
+}
+
+fn roll(edit dice: random.Rng) -> Scoop {
+  Scoop { vat: u8(dice.below(256)), sevenths: dice.below(6) + 1 }
+}
+
+fn compare_with_model(steps: [Step], is_tiny: Bool) {
   play(() => {
     staff = signed_in("admin")
     farm_id = add_farm(staff, "Finca Luz", :peru)

@@ -53,7 +53,7 @@ test "a farmer's story goes to the buyers that they've approved" {
     tab = it.rosa.open_tab("/")
     tab.type("A few words about your farm", "Shade-grown since 1962.")
     tab.click("Save story")
-    expect it.urs.send(Server.batches.open(2)).farms[0].story == "Shade-grown since 1962."
+    expect it.urs.open_tab("/batches/2").texts(css("figure p")) == ["Shade-grown since 1962."]
   })
 }
 

@@ -41,3 +41,18 @@ test "the cards are all in the picture, and none covers another" {
     }
   }
 }
+
+test "a ribbon is drawn equally thick at both ends" {
+  ribbon = Ribbon {
+    supplier: Supplier { country: :peru, farm_id: none },
+    thickness: 5.0,
+    from_x: 0.0,
+    from_y: 1.0,
+    bend_x: 2.0,
+    to_x: 8.0,
+    to_y: 4.0,
+  }
+
+  expect ribbon.outline()
+    == "M0.0,1.0 L2.0,1.0 C5.0,1.0 5.0,4.0 8.0,4.0 L8.0,9.0 C5.0,9.0 5.0,6.0 2.0,6.0 L0.0,6.0 Z"
+}
