@@ -3,7 +3,7 @@
 ## Open questions for the owner
 - **May a pool say which country it's from?** It does: unnamed farms are pooled by country, with no count of farms or lots. A buyer who knows that you have only one farm in a country can guess which it is.
 - **May buyers see what you call a blend?** They don't, since a name such as "Esperanza single estate" would give a farm away. They see its product, number and date.
-- **Which batches may a buyer open?** Only the blends that staff have released to that buyer.
+- **Which batches may a buyer open?** Only the blends that staff have released to that buyer. A release has no weight and uses no stock, so a blend can go to several buyers, and still be blended further.
 - **Do weights include sugar, milk or roasting losses?** No. They're grams of cocoa as it was received, so a blend weighs exactly what went into it.
 - **Who vouches for a farmer?** Staff do, by inviting an address. So staff could invite one of their own and choose for a farm. The farm's page shows everyone who can sign in for it, and who made each choice.
 
@@ -29,6 +29,7 @@ Who may see and do what
 ## Other rules
 - A buyer is a company. Several people can sign in for one buyer or one farm, but an account is for only one, and can't be moved to another or made staff.
 - A buyer's details can't be changed while a farm approves it, so that an approval can't be handed to another company.
+- A farm's approvals stand even if the farmer who gave them is disabled. Farms and buyers can't be deleted.
 - No two buyers share a name and a town, no two farms a name and a region, and no two lots a label. Capitals don't count.
 - Taking part of a blend takes from everything that's left in it in proportion, in whole grams. Each share is less than a gram from exact, so a tiny share can be left behind.
 - Once a lot is in a blend, its farm and date are fixed and it can't be deleted. Its label can be corrected, and so can its weight, down to what has been used.

@@ -16,26 +16,35 @@ import ./roles { Role }
 // Whatever could name a farm is in a `Private` row, whose owner is that farm. Only `access.unseal`
 // can look inside one.
 pub type State {
-  // By user id. Show these to others, and not email addresses.
+  // By user id. The accounts know who is disabled too, but a query on the State can't ask them.
   pub names: store.Table<Text, UserName> = store.Table(),
-  pub seats: store.Table<Text, Seat, store.InMemory, SeatIndexes> = store.Table(),  // by user id
-  // By user id. The accounts know this too, but a query that reads the State can't ask them.
+  pub seats: store.Table<Text, Seat, store.InMemory, SeatIndexes> = store.Table(),
   pub disabled_at: store.Table<Text, Moment> = store.Table(),
-  pub buyers: store.Table<Text, Buyer> = store.Table(),                      // by id
-  pub farms: store.Table<Text, Farm> = store.Table(),                        // by id
-  pub identities: store.Table<Text, Private<FarmIdentity>> = store.Table(),  // by farm id
-  pub stories: store.Table<Text, Private<Story>> = store.Table(),            // by farm id
-  // By farm id and buyer id.
+
+  // By buyer id.
+  pub buyers: store.Table<Text, Buyer> = store.Table(),
+
+  // By farm id.
+  pub farms: store.Table<Text, Farm> = store.Table(),
+  pub identities: store.Table<Text, Private<FarmIdentity>> = store.Table(),
+  pub stories: store.Table<Text, Private<Story>> = store.Table(),
+
+  // By farm id, and then the buyer's id or the choice's.
   pub approvals: store.Table<(Text, Text), Approval, store.InMemory, ApprovalIndexes> =
     store.Table(),
-  pub choices: store.Table<(Text, Text), Choice> = store.Table(),  // by farm id and id
-  pub lots: store.Table<Text, Lot, store.InMemory, LotIndexes> = store.Table(),  // by id
-  pub labels: store.Table<Text, Private<LotLabel>> = store.Table(),  // by lot id
-  pub blends: store.Table<Int, Blend> = store.Table(),  // by number
-  pub portions: store.Table<Text, Portion, store.InMemory, PortionIndexes> = store.Table(),
-  // By blend number and buyer id.
+  pub choices: store.Table<(Text, Text), Choice> = store.Table(),
+
+  // By lot id.
+  pub lots: store.Table<Text, Lot, store.InMemory, LotIndexes> = store.Table(),
+  pub labels: store.Table<Text, Private<LotLabel>> = store.Table(),
+
+  // By blend number, and for a release, the buyer's id.
+  pub blends: store.Table<Int, Blend> = store.Table(),
   pub releases: store.Table<(Int, Text), Release, store.InMemory, ReleaseIndexes> = store.Table(),
   pub last_blend_number: Int = 0,
+
+  // By portion id.
+  pub portions: store.Table<Text, Portion, store.InMemory, PortionIndexes> = store.Table(),
 }
 
 pub State is store.Tables
@@ -54,8 +63,7 @@ pub const store_options: saved_state.Options = saved_state.Options {
   members: members.Options {
     token_transport: :cookie,
     names: :confirmed_emails,
-    // So that an admin who leaves can be removed by another. Any admin can then demote or disable
-    // the rest, so say that in your README.
+    // So that an admin who leaves can be removed by another.
     top_role: Role.admin.rank(),
   },
 }

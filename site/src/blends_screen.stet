@@ -53,7 +53,7 @@ view FirstSteps() {
     <ol class="steps">
       <li><a href="/farms">"Add your farms"</a>", and invite each farmer."</li>
       <li><a href="/lots">"Record the lots"</a>" that they deliver."</li>
-      <li><a href="/blends/new">"Blend them"</a>", in as many stages as you like."</li>
+      <li><a href="/blends/new">"Blend them"</a>", in one stage or several."</li>
       <li><a href="/buyers">"Add your buyers"</a>", and release batches to them."</li>
     </ol>
   </div>
