@@ -1,6 +1,7 @@
 import random
 import test_tabs { css }
 import server/scenarios { TestClient }
+import ../share/traces { Strand }
 import ./account { signed_in }
 import ./blends { blending, of_blend, of_lot }
 import ./farms { add_farm }
@@ -11,10 +12,12 @@ import ./state { Lot, Source }
 
 // ## Answers that were worked out by hand
 
+fn label_of(strand: Strand) -> Text { strand.origin.lot?.label else panic("staff see every label") }
+
 // What staff see in a blend, with the heaviest share first.
 fn contents(staff: TestClient, number: Int) -> Text {
   strands = staff.send(Server.releases.preview(number, none)).strands
-  named = strands.map(it => (it.origin.lot?.label else panic("staff see every label"), it.grams))
+  named = strands.map(it => (label_of(it), it.grams))
   named.sorted().sorted_by(it => -it.1).map(((label, grams)) => "{label} {grams}").join(", ")
 }
 
@@ -54,6 +57,37 @@ test "equal lots take turns at the spare gram" with scenarios {
     expect take_part(staff, blend, 100) == "A 34, B 33, C 33"
     expect take_part(staff, blend, 100) == "B 34, A 33, C 33"
     expect take_part(staff, blend, 100) == "C 34, A 33, B 33"
+  })
+}
+
+test "a tie goes to fewer blends, then the lot recorded first, then the lower nearest blend"
+    with scenarios {
+  is_reversed = each(false, true)
+  play(() => {
+    staff = signed_in("admin")
+    farm_id = add_farm(staff, "Finca Luz", :peru)
+
+    // Z is recorded first, though A comes first by its label and by its date.
+    z = add_lot(staff, farm_id, "Z", 10, on: "2027-02-05")
+    a = add_lot(staff, farm_id, "A", 10, on: "2027-02-01")
+    for ingredient in [of_lot(a, 1), of_lot(z, 2), of_lot(z, 1), of_blend(3, 1), of_blend(2, 1)] {
+      _ = staff.send(blending([ingredient]))
+    }
+
+    recipe: List<Ingredient> = [
+      of_blend(5, 1),
+      of_blend(1, 1),
+      of_lot(a, 1),
+      of_blend(4, 1),
+      of_blend(2, 1),
+    ]
+    mixed = staff.send(blending(if is_reversed { recipe.reversed() } else { recipe }))
+    for expected in ["A via 6", "Z via 6 2", "A via 6 1", "Z via 6 4 3", "Z via 6 5 2"] {
+      gram = staff.send(blending([of_blend(mixed, 1)]))
+      strand = copy staff.send(Server.releases.preview(gram, none)).strands[0]
+      route = strand.route.map(number => "{number}").join(" ")
+      expect "{label_of(strand)} via {route}" == expected
+    }
   })
 }
 
@@ -108,12 +142,86 @@ fn portions_of(db: State, number: Int) -> List<Portion> {
   db.portions.all_with_key(it => it.blend, number).values()
 }
 
-// ## Against a plain model, which keeps each blend's mixture in fractions of a gram
+// ## The order of a recipe
+
+// Runs a line of 40 blends, each of a new lot and some of the two blends before it. `dice` picks
+// the weights, and `shuffler` each recipe's order. It stops if a blend is refused.
+fn run_line(take dice: random.Rng, take shuffler: random.Rng) -> List<List<(Text, Route, Grams)>> {
+  var db = State {}, tx = saved_state.fake_tx("ann", Moment.epoch())
+  var made = List<List<(Text, Route, Grams)>>()
+  for number in 1..=40 {
+    grams = dice.below(60) + 1
+    db.lots.insert("{number}", Lot { farm_id: "luz", received_on: day("2027-02-01"), grams })
+    var recipe: List<Ingredient> = [of_lot("{number}", grams)]
+    for earlier in [number - 1, number - 2] {
+      left = db.left_of_blend(earlier)
+      if left > 0 { recipe.push(of_blend(earlier, dice.below(left) + 1)) }
+    }
+
+    shuffler.shuffle(edit recipe)
+    for ingredient in recipe {
+      pour(edit db, edit tx, number, ingredient) catch _ { return made }
+    }
+
+    made.push(portions_of(db, number).map(it => (it.lot_id, it.route, it.grams)).sorted())
+  }
+
+  made
+}
+
+test "the order of ingredients never changes a weight, or whether a blend is accepted" (seed: u16) {
+  made = run_line(random.new(seed), random.new(1))
+  expect made == run_line(random.new(seed), random.new(2))
+  expect made.size >= 25  // No route can be too long before that.
+}
+
+// ## Against a plain model, which hands out the spare grams one at a time
 
 const labels: List<Text> = ["A", "B", "C"]
 
-// A lot or a blend. `mixture` is the fraction of it that's from each of the three lots.
-data Vat { source: Source, left: Int, mixture: List<F64>, recipe: List<Ingredient> = [] }
+// The cocoa from one lot by one route. The lots are numbered in the order that they're recorded.
+data Share { lot: Int, route: List<Int>, grams: Int }
+
+// A lot or a blend, with the shares that are left in it.
+data Vat { source: Source, shares: List<Share> }
+
+fn Vat.left(self) -> Int { @shares.sum(share => share.grams) }
+
+// Takes cocoa out, and returns it as the next blend holds it.
+fn Vat.take_out(edit self, wanted: Int) -> List<Share> {
+  whole = @left()
+  var taken = @shares.map(share => Share { ..share, grams: wanted * share.grams / whole })
+  var fractions = @shares.map(share => wanted * share.grams % whole)
+  while taken.sum(share => share.grams) < wanted {
+    var best = 0
+    for at, fraction in fractions {
+      if fraction > fractions[best]
+          or (fraction == fractions[best] and wins_tie(taken[at], taken[best])) {
+        best = at
+      }
+    }
+
+    taken[best].grams += 1
+    fractions[best] = 0
+  }
+
+  for at in 0..taken.size {
+    @shares[at].grams -= taken[at].grams
+    if @source is :blend(number) { taken[at].route.insert(0, number) }
+  }
+
+  taken.filter(share => share.grams > 0)
+}
+
+fn wins_tie(share: Share, other: Share) -> Bool {
+  if share.route.size != other.route.size { return share.route.size < other.route.size }
+  if share.lot != other.lot { return share.lot < other.lot }
+  for at, number in share.route {
+    if number != other.route[at] { return number < other.route[at] }
+  }
+
+  false
+}
 
 // How many sevenths to take of what's left in a vat. Eight is too many.
 type Sevenths = Int where 1 <= it <= 8
@@ -126,42 +234,49 @@ fn mix(staff: TestClient, edit vats: List<Vat>, scoops: [Scoop]) {
   chosen = scoops.map(scoop => Int(scoop.vat) % vats.size)
   recipe = List.filled_by(2, i => Ingredient {
     source: vats[chosen[i]].source,
-    grams: max(1, vats[chosen[i]].left * scoops[i].sevenths / 7),
+    grams: max(1, vats[chosen[i]].left() * scoops[i].sevenths / 7),
   })
 
-  if chosen[0] == chosen[1] or [0, 1].any(i => recipe[i].grams > vats[chosen[i]].left) {
+  if chosen[0] == chosen[1] or [0, 1].any(i => recipe[i].grams > vats[chosen[i]].left()) {
     expect staff.send(blending(recipe)) fails e and e.kind is :invalid
     return
   }
 
-  grams = recipe[0].grams + recipe[1].grams
-  var mixture = List.filled(3, 0.0)
-  for i, at in chosen {
-    vats[at].left -= recipe[i].grams
-    for lot in 0..3 {
-      mixture[lot] += vats[at].mixture[lot] * F64(recipe[i].grams) / F64(grams)
-    }
-  }
+  var mixture = List<Share>()
+  for i, at in chosen { mixture.append(vats[at].take_out(recipe[i].grams)) }
 
-  vats.push(Vat { source: :blend(staff.send(blending(recipe))), left: grams, mixture, recipe })
+  number = staff.send(blending(recipe))
+  expect in_order(shown_in(staff, number)) == in_order(mixture)
+  vats.push(Vat { source: :blend(number), shares: mixture })
 }
 
 fn delete_last(staff: TestClient, edit vats: List<Vat>) {
   some(:blend(number)) = vats.last()?.source else return
   staff.send(Server.blends.delete(number))
-  for ingredient in (vats.pop() else never).recipe {
-    for edit vat in vats {
-      if vat.source == ingredient.source { vat.left += ingredient.grams }
+  for returned in (vats.pop() else never).shares {
+    nearest = returned.route.first() else {
+      vats[returned.lot].shares[0].grams += returned.grams
+      continue
+    }
+
+    at = vats.find_where(vat => vat.source == :blend(nearest)) else panic("it's an earlier blend")
+    for edit share in vats[at].shares {
+      if share.lot == returned.lot and share.route == returned.route[1..] {
+        share.grams += returned.grams
+      }
     }
   }
 }
 
-// Makes a batch of all that's left in a blend, and returns how much of each lot it's shown to have.
-fn drain(staff: TestClient, number: Int, left: Int) -> List<Int> {
-  batch = staff.send(blending([of_blend(number, left)]))
-  strands = staff.send(Server.releases.preview(batch, none)).strands
-  labels.map(label => strands.filter(it => it.origin.lot?.label == label).sum(it => it.grams))
+fn shown_in(staff: TestClient, number: Int) -> List<Share> {
+  staff.send(Server.releases.preview(number, none)).strands.map(strand => Share {
+    lot: labels.find(label_of(strand)) else panic("no such lot"),
+    route: strand.route,
+    grams: strand.grams,
+  })
 }
+
+fn in_order(mixture: [Share]) -> List<Share> { mixture.sorted_by(it => (it.lot, it.route[..])) }
 
 test "the last batches show each lot in proportion, and together exactly what it gave" (
   steps: Steps,
@@ -191,8 +306,7 @@ fn compare_with_model(steps: [Step], is_tiny: Bool) {
     ids = labels.map(label => add_lot(staff, farm_id, label, weight))
     var vats = List.filled_by(3, lot => Vat {
       source: :lot(ids[lot]),
-      left: weight,
-      mixture: List.filled_by(3, other => if other == lot { 1.0 } else { 0.0 }),
+      shares: [Share { lot, route: [], grams: weight }],
     })
 
     for step in steps {
@@ -202,19 +316,19 @@ fn compare_with_model(steps: [Step], is_tiny: Bool) {
       }
     }
 
+    // Make a batch of all that's left in each blend.
     var shown = [0, 0, 0]
-    for vat in vats {
+    for edit vat in vats {
       :blend(number) = vat.source else continue
-      if vat.left == 0 { continue }
-      for lot, grams in drain(staff, number, vat.left) {
-        // Each route is rounded at each step.
-        expect (F64(grams) - vat.mixture[lot] * F64(vat.left)).abs() < 50.0
-        shown[lot] += grams
-      }
+      if vat.left() == 0 { continue }
+      batch = shown_in(staff, staff.send(blending([of_blend(number, vat.left())])))
+      expect in_order(batch) == in_order(vat.take_out(vat.left()))
+      for share in batch { shown[share.lot] += share.grams }
     }
 
     for lot, id in ids {
-      expect shown[lot] == weight - vats[lot].left and listed_lot(staff, id).left == vats[lot].left
+      left = vats[lot].left()
+      expect shown[lot] == weight - left and listed_lot(staff, id).left == left
     }
   })
 }

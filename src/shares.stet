@@ -14,6 +14,17 @@ pub fn split(wanted: Grams, stocks: [Part], whole: Grams) -> List<Part> {
   // Rounding up never takes more than there is.
   claim every i in 0..stocks.size { result[i] <= stocks[i] }
 
+  // No share is rounded up while one with a larger fraction, or an earlier one with the same
+  // fraction, is rounded down.
+  claim every up in 0..stocks.size {
+    every down in 0..stocks.size {
+      if result[up] * whole > wanted * stocks[up] and result[down] * whole < wanted * stocks[down] {
+        lead = wanted * stocks[up] % whole - wanted * stocks[down] % whole
+        lead > 0 or (lead == 0 and up < down)
+      }
+    }
+  }
+
   var shares = List<Part>(), carried = 0
   for at, stock in stocks {
     invariant 0 <= carried < whole
