@@ -12,7 +12,9 @@ Weights
 - The weights in every buyer's view add up exactly to the batch's total.
 - No lot supplies more than it weighs, even across many batches and after rounding. Every gram of a lot is in exactly one place: still in the lot, or in one blend.
 - No blend supplies more than it weighs.
-- What went into a blend never changes once it's recorded.
+- What went into a blend never changes once it's recorded, and nor do the weights of its shares, however they were rounded.
+- The order in which ingredients are listed never changes a weight, or whether a blend is accepted, then or later.
+- When part of a blend is taken, no share is rounded up while one with a larger fraction is rounded down.
 
 Names
 - A farm's name and lot labels never reach a buyer it hasn't approved, even in older batches. Nor do its region and its story.
@@ -31,7 +33,7 @@ Who may see and do what
 - A buyer's details can't be changed while a farm approves it, so that an approval can't be handed to another company.
 - A farm's approvals stand even if the farmer who gave them is disabled. Farms and buyers can't be deleted.
 - No two buyers share a name and a town, no two farms a name and a region, and no two lots a label. Capitals don't count.
-- Taking part of a blend takes from everything that's left in it in proportion, in whole grams. Each share is less than a gram from exact, so a tiny share can be left behind.
+- When part of a blend is taken, each share (one lot, by one route) gets the whole grams of its exact proportion of what's left. The spare grams go, one each, to the shares with the largest fractions, so a tiny share can be left behind. A tie goes to the cocoa that has been through fewer blends, then to the lot recorded first, then to the route with the lower blend numbers, nearest first.
 - Once a lot is in a blend, its farm and date are fixed and it can't be deleted. Its label can be corrected, and so can its weight, down to what has been used.
 - A blend can be deleted, which puts its cocoa back, unless it's released or is in another blend. Its number is never used again.
 - A date can't be after today in Zurich, and a blend can't be older than what went into it.

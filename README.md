@@ -9,7 +9,7 @@ Sign in as that admin, add farms and buyers, and invite their people from each r
 
 ## What's proved
 - **No lot supplies more than it weighs.** Every mutation keeps the grams that have left a lot equal to those of it that blends still hold, and what a blend has lost equal to what later ones took. That those stay within the lot's or the blend's weight is checked on every write.
-- **Dividing a weight loses nothing.** The shares add up to what was asked for, each is less than a gram from its proportion, and none is more than there was.
+- **Dividing a weight loses nothing.** The shares add up to what was asked for, each is less than a gram from its proportion, and none is more than there was. None is rounded up while one with a larger fraction is rounded down.
 - **The page's sums agree with the batch's total:** by country, by farm or pool, and at each blend in the tree. Pooling doesn't change the total either. That the saved portions add up to that total in the first place is checked on every change and every view.
 - **A buyer who opens a batch gets the same reply whatever an unapproving farm's name, region, story and lot labels are.** In the whole server, one function can read those, and it does so only for staff, that farm, or a buyer that the farm approves now. That the other queries ask it on behalf of the right person is only tested.
 - **Only an account that signs in for a farm changes its approvals or its story.** Each change of an approval adds to the farm's record, whose rows are never edited or removed. An approved buyer's details don't change.
@@ -18,7 +18,8 @@ Sign in as that admin, add farms and buyers, and invite their people from each r
 The proofs trust Stet's store and sign-in. They can't stop someone from typing one farm's name into another's label or story, or a buyer from remembering what they saw while approved.
 
 ## What's only tested
-- That a blend gets the right lots by the right routes. The lots are compared with a plain model, and the routes with answers worked out by hand.
+- That each share of a blend is saved under the right lot and route, and that the right one wins a tie. Both are compared to the gram with a plain model, and with answers worked out by hand.
+- That the order of a recipe changes no weight and no refusal, and that a blend's recorded shares stay as they are.
 - That no route tells an outsider a farm's secrets or a blend's name, by playing a scene twice with different ones.
 - That a preview is what the buyer gets, that a buyer opens only their own batches, and that approved farms do get named.
 - Everything that's drawn: the diagram, the tables, the percentages and the forms.

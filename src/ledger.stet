@@ -24,7 +24,11 @@ pub fn pour(edit db: State, edit tx: Tx, number: Int, ingredient: Ingredient) {
 fn draw(db: State, source: Int, wanted: Grams, number: Int) -> List<Portion> {
   claim if succeeds { result.sum(portion => Int(portion.grams)) == wanted }
 
-  held = db.portions.all_with_key(it => it.blend, source).to_list()
+  // This order settles ties. No two portions of a blend have the same lot and route, so it doesn't
+  // depend on how any recipe was listed. Lot ids sort in the order that the lots were recorded.
+  var held = db.portions.all_with_key(it => it.blend, source).to_list()
+  held.sort_by(((_, portion)) => (portion.route.size, portion.lot_id[..], portion.route[..]))
+
   stocks: List<Part> = held.map(row => row.1.left)
   var drawn = List<Portion>()
   for at, grams in shares.split(wanted, stocks, stocks.sum(stock => Int(stock))) {

@@ -1,8 +1,9 @@
 // Divides a weight into whole grams, without making or losing one.
 import ../share/weights { Grams, Part }
 
-// Returns how much to take from each of `stocks`, to get `wanted` grams of their mixture. What's
-// rounded off one share is carried on to the next.
+// Returns how much to take from each of `stocks`, to get `wanted` grams of their mixture. Each
+// share gets the whole grams of its proportion, and the spare grams go to the largest fractions. A
+// tie goes to the earlier stock.
 pub fn split(wanted: Grams, stocks: [Part], whole: Grams) -> List<Part> {
   require whole == stocks.sum(stock => Int(stock)) and wanted <= whole
   claim result.size == stocks.size
@@ -25,21 +26,60 @@ pub fn split(wanted: Grams, stocks: [Part], whole: Grams) -> List<Part> {
     }
   }
 
-  var shares = List<Part>(), carried = 0
+  // A fraction is counted in parts of a gram, of which `whole` make one.
+  var shares = List<Part>(), fractions = List<Int>()
   for at, stock in stocks {
-    invariant 0 <= carried < whole
-    invariant shares.sum(share => Int(share)) * whole + carried
+    invariant shares.sum(share => Int(share)) * whole + fractions.sum()
       == wanted * stocks[..at].sum(it => Int(it))
+    invariant every i in 0..at { fractions[i] == wanted * stocks[i] % whole }
+    invariant every i in 0..at { shares[i] * whole + fractions[i] == wanted * stocks[i] }
 
-    due = wanted * stock + carried
-    shares.push(due / whole)
-    carried = due % whole
+    shares.push(wanted * stock / whole)
+    fractions.push(wanted * stock % whole)
+  }
+
+  spare = wanted - shares.sum(share => Int(share))
+  ranked = List.filled_by(stocks.size, at => at).sorted_by(at => (-fractions[at], at))
+  spec floors = shares
+  prove fractions.sum() == spare * whole
+  prove every i in 0..ranked.size {
+    every j in 0..i { ranked[i] != ranked[j] }
+  }
+
+  prove every i in 0..stocks.size {
+    any k in 0..ranked.size { ranked[k] == i }
+  }
+
+  prove ranked.sum(at => fractions[at]) == spare * whole
+  for given, at in ranked[..spare] {
+    invariant every k in 0..ranked.size { shares[ranked[k]] == floors[ranked[k]] + Int(k < given) }
+    invariant ranked[given..].sum(it => fractions[it]) >= (spare - given) * whole
+    invariant every k in 0..given { fractions[ranked[k]] > 0 }
+
+    proof sum_bounds(ranked[given..], it => fractions[it], 0, fractions[at])
+    prove fractions[at] > 0
+    shares[at] += 1
+  }
+
+  prove every i in 0..stocks.size { floors[i] <= shares[i] <= floors[i] + 1 }
+  prove every i in 0..stocks.size { shares[i] == floors[i] or fractions[i] > 0 }
+  prove every i in 0..stocks.size {
+    shares[i] * whole - wanted * stocks[i]
+      == (if shares[i] > floors[i] { whole } else { 0 }) - fractions[i]
+  }
+
+  prove every up in 0..stocks.size {
+    every down in 0..stocks.size {
+      if shares[up] > floors[up] and shares[down] == floors[down] {
+        fractions[up] > fractions[down] or (fractions[up] == fractions[down] and up < down)
+      }
+    }
   }
 
   shares
 }
 
 expect split(50, [60, 40], 100) == [30, 20]
-expect split(100, [100, 100, 100], 300) == [33, 33, 34]
+expect split(100, [100, 100, 100], 300) == [34, 33, 33]
 expect split(3, [1, 0, 2], 3) == [1, 0, 2]
-expect split(999_999_999, [1, 999_999_999], 1_000_000_000) == [0, 999_999_999]
+expect split(999_999_999, [1, 999_999_999], 1_000_000_000) == [1, 999_999_998]

@@ -63,7 +63,13 @@ def check():
         assert len(strands) == count
         assert sum(strand["grams"] for strand in strands) == 1_000_000_000
 
-    for export, count in [("farms/list", 200), ("lots/list", 2000), ("blends/list", 521)]:
+    # Each of its 2,000 equal shares is due half a gram, so the lots recorded first get them all.
+    sample = add_blend("blend", [largest], 1000)
+    strands = call("releases/preview", number=sample, buyer_id=None)["strands"]
+    shown = {strand["origin"]["lot"]["label"]: strand["grams"] for strand in strands}
+    assert shown == {f"L-{n}": 1 for n in range(1000)}
+
+    for export, count in [("farms/list", 200), ("lots/list", 2000), ("blends/list", 522)]:
         assert len(call(export)) == count
 
 
