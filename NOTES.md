@@ -1,11 +1,7 @@
 # Notes
 
 ## Open questions for the owner
-- **May a pool say which country it's from?** It does: unnamed farms are pooled by country, with no count of farms or lots. A buyer who knows that you have only one farm in a country can guess which it is.
-- **May buyers see what you call a blend?** They don't, since a name such as "Esperanza single estate" would give a farm away. They see its product, number and date.
-- **Which batches may a buyer open?** Only the blends that staff have released to that buyer. A release has no weight and uses no stock, so a blend can go to several buyers, and still be blended further.
-- **Do weights include sugar, milk or roasting losses?** No. They're grams of cocoa as it was received, so a blend weighs exactly what went into it.
-- **Who vouches for a farmer?** Staff do, by inviting an address. So staff could invite one of their own and choose for a farm. The farm's page shows everyone who can sign in for it, and who made each choice.
+None.
 
 ## Rules that must always hold
 Weights
@@ -18,17 +14,22 @@ Weights
 
 Names
 - A farm's name and lot labels never reach a buyer it hasn't approved, even in older batches. Nor do its region and its story.
+- Buyers never see the name that staff typed for a blend, since it could give a farm away. They see its product, number and date.
 - A farm is unnamed to every buyer until one of its own farmers says otherwise. Staff can't choose for it.
 - Each of those choices is recorded, and the record is never changed.
 
 Who may see and do what
 - **A visitor** can only sign in. Everyone is invited.
-- **A buyer** opens the batches that were released to their company, and changes nothing.
+- **A buyer** opens only the batches that were released to their company, and changes nothing.
 - **A farmer** sees their own farm and its lots, every buyer's name, and how many of each buyer's batches have their cocoa. They choose who sees the farm's name, and write its story.
 - **Staff** see everything. Only they record farms, buyers, lots and blends, release batches, and invite farmers and buyers. They can preview any blend as any buyer.
 - **An admin** is staff who can also invite staff and give roles.
 
 ## Other rules
+- Unnamed farms are pooled by country. A pool shows its country, but no count of farms or lots.
+- A release has no weight and uses no stock, so a blend can go to several buyers, and still be blended further.
+- Weights are grams of cocoa as it was received, with no sugar, milk or roasting losses. So a blend weighs exactly what went into it.
+- Staff vouch for a farmer, by inviting an address. The farm's page shows everyone who can sign in for it, and who made each choice.
 - A buyer is a company. Several people can sign in for one buyer or one farm, but an account is for only one, and can't be moved to another or made staff.
 - A buyer's details can't be changed while a farm approves it, so that an approval can't be handed to another company.
 - A farm's approvals stand even if the farmer who gave them is disabled. Farms and buyers can't be deleted.
