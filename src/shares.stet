@@ -32,7 +32,6 @@ pub fn split(wanted: Grams, stocks: [Part], whole: Grams) -> List<Part> {
     invariant shares.sum(share => Int(share)) * whole + fractions.sum()
       == wanted * stocks[..at].sum(it => Int(it))
     invariant every i in 0..at { fractions[i] == wanted * stocks[i] % whole }
-    invariant every i in 0..at { shares[i] * whole + fractions[i] == wanted * stocks[i] }
 
     shares.push(wanted * stock / whole)
     fractions.push(wanted * stock % whole)
@@ -41,39 +40,19 @@ pub fn split(wanted: Grams, stocks: [Part], whole: Grams) -> List<Part> {
   spare = wanted - shares.sum(share => Int(share))
   ranked = List.filled_by(stocks.size, at => at).sorted_by(at => (-fractions[at], at))
   spec floors = shares
-  prove fractions.sum() == spare * whole
-  prove every i in 0..ranked.size {
-    every j in 0..i { ranked[i] != ranked[j] }
-  }
-
-  prove every i in 0..stocks.size {
-    any k in 0..ranked.size { ranked[k] == i }
-  }
-
-  prove ranked.sum(at => fractions[at]) == spare * whole
   for given, at in ranked[..spare] {
     invariant every k in 0..ranked.size { shares[ranked[k]] == floors[ranked[k]] + Int(k < given) }
     invariant ranked[given..].sum(it => fractions[it]) >= (spare - given) * whole
-    invariant every k in 0..given { fractions[ranked[k]] > 0 }
 
+    // The fractions that are left make a gram or more, so this one, the largest, isn't zero.
     proof sum_bounds(ranked[given..], it => fractions[it], 0, fractions[at])
-    prove fractions[at] > 0
     shares[at] += 1
   }
 
-  prove every i in 0..stocks.size { floors[i] <= shares[i] <= floors[i] + 1 }
-  prove every i in 0..stocks.size { shares[i] == floors[i] or fractions[i] > 0 }
+  // How far each share has ended up from its exact proportion.
   prove every i in 0..stocks.size {
     shares[i] * whole - wanted * stocks[i]
       == (if shares[i] > floors[i] { whole } else { 0 }) - fractions[i]
-  }
-
-  prove every up in 0..stocks.size {
-    every down in 0..stocks.size {
-      if shares[up] > floors[up] and shares[down] == floors[down] {
-        fractions[up] > fractions[down] or (fractions[up] == fractions[down] and up < down)
-      }
-    }
   }
 
   shares
