@@ -1,6 +1,6 @@
 # Cocoa Origin Views
 
-A chocolate maker's supply tree. Staff record cocoa lots and the blends made from them, preview a blend as any buyer, and release it as a batch. Each farmer chooses which buyers may see the farm's name. A buyer opens a batch and sees the blends and farms behind it, with the unnamed farms pooled by country. NOTES.md has the rules, and the questions that are still open.
+A chocolate maker's supply tree. Staff record cocoa lots and the blends made from them, preview a blend as any buyer, and release it as a batch. Each farmer chooses which buyers may see the farm's name. A buyer opens a batch and sees the blends and farms behind it, with the unnamed farms pooled by country. NOTES.md has the rules.
 
     ADMIN_EMAIL=you@example.com ADMIN_PASSWORD=… stet run   # then open http://127.0.0.1:8080
     stet prove --thorough && stet test --thorough --scripts  # needs Node 22.15, Python 3 and Chromium
