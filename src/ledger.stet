@@ -23,6 +23,9 @@ pub fn pour(edit db: State, edit tx: Tx, number: Int, ingredient: Ingredient) {
 // Returns the portions that the blend `number` gets by taking `wanted` grams of the blend `source`.
 fn draw(db: State, source: Int, wanted: Grams, number: Int) -> List<Portion> {
   claim if succeeds { result.sum(portion => Int(portion.grams)) == wanted }
+  claim if succeeds {
+    every portion in result { portion.blend == number }
+  }
 
   // This order settles ties. No two portions of a blend have the same lot and route, so it doesn't
   // depend on how any recipe was listed. Lot ids sort in the order that the lots were recorded.

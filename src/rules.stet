@@ -42,17 +42,35 @@ inline fn records_stay(before: State, after: State) -> Bool {
 }
 
 inline fn recipes_stay(before: State, after: State) -> Bool {
-  after.blends.all_changes(
-    before.blends,
-    (_, was, now) => was is none or now is none or was?.recipe == now?.recipe,
-  )
+  after.blends.all_changes(before.blends, (_, was, now) => {
+    was is none or now is none or (was?.recipe == now?.recipe and was?.made_on == now?.made_on)
+  })
+}
+
+// A portion comes and goes only with its whole blend. In between, all that changes is how much of
+// it is left.
+inline fn portions_stay(before: State, after: State) -> Bool {
+  after.portions.all_changes(before.portions, (_, was, now) => match (was, now) {
+    (none, some(added)) => not before.blends.has(added.blend)
+    (some(removed), none) => not after.blends.has(removed.blend)
+    (some(saved), some(edited)) => Portion { ..saved, left: 0 } == Portion { ..edited, left: 0 }
+    (none, none) => true
+  })
+}
+
+// Otherwise a blend could be changed by deleting it, and recording another under its number.
+inline fn numbers_are_new(before: State, after: State) -> Bool {
+  before.last_blend_number <= after.last_blend_number
+    and after.blends.all_changes(before.blends, (number, was, _) => {
+      was is not none or before.last_blend_number < number <= after.last_blend_number
+    })
 }
 
 inline fn used_lots_stay(before: State, after: State) -> Bool {
-  after.lots.all_changes(
-    before.lots,
-    (_, was, now) => (was?.used else 0) == 0 or was?.farm_id == now?.farm_id,
-  )
+  after.lots.all_changes(before.lots, (_, was, now) => {
+    (was?.used else 0) == 0
+      or (was?.farm_id == now?.farm_id and was?.received_on == now?.received_on)
+  })
 }
 
 // ## Consent

@@ -97,8 +97,18 @@ pub State is saved_state.Stored {
       tx.keeps_rule("what went into a blend never changes", recipes_stay(before, after))
     proved require kept_recipes
 
-    kept_lots =
-      tx.keeps_rule("a lot that's in a blend stays with its farm", used_lots_stay(before, after))
+    kept_portions =
+      tx.keeps_rule("a blend's recorded shares never change", portions_stay(before, after))
+    proved require kept_portions
+
+    kept_numbers =
+      tx.keeps_rule("a blend's number is never used again", numbers_are_new(before, after))
+    proved require kept_numbers
+
+    kept_lots = tx.keeps_rule(
+      "a lot that's in a blend keeps its farm and date",
+      used_lots_stay(before, after),
+    )
     proved require kept_lots
 
     kept_voice = tx.keeps_rule(

@@ -11,7 +11,7 @@ fn sample_state() -> State {
   db.seats.put("rosa", :farm("luz"))
   db.lots.put("lot", Lot { farm_id: "luz", received_on: day("2027-02-01"), grams: 100, used: 60 })
   db.labels.put("lot", Private("luz", LotLabel("LUZ-1")))
-  db.blends.put(1, blend_of(:lot("lot"), 60))
+  add_blend(edit db, :lot("lot"), 60)
   db.portions.put("first", Portion { blend: 1, lot_id: "lot", grams: 60, left: 60 })
   db.buyers.put("aare", Buyer { name: "Aare", town: "Bern" })
   db.approvals.put(("luz", "aare"), Approval {})
@@ -29,13 +29,22 @@ fn blend_of(source: Source, grams: Grams) -> Blend {
   }
 }
 
-// Returns whether the rules let `user_id` make this edit.
-fn is_allowed(user_id: Str, role: Int = 0, make_edit: fn(edit State)) -> Bool {
+fn add_blend(edit db: State, source: Source, grams: Grams) {
+  db.last_blend_number += 1
+  db.blends.put(db.last_blend_number, blend_of(source, grams))
+}
+
+// Returns the name of the first rule that `user_id` would break by this edit.
+fn broken_rule(user_id: Str, role: Int = 0, make_edit: fn(edit State)) -> Text? {
   before = sample_state()
   var after = copy before, tx = saved_state.fake_tx(user_id, Moment.epoch(), role)
   make_edit(edit after)
   saved_state.run_rules(before, after, edit tx)
-  tx.broken_rule is none  // It's an Error, whose text() is the rule's message, or else its name.
+  tx.broken_rule.map(error => "{error.text()}")
+}
+
+fn is_allowed(user_id: Str, role: Int = 0, make_edit: fn(edit State)) -> Bool {
+  broken_rule(user_id, role, make_edit) is none
 }
 
 test "only staff can set someone else's name" {
@@ -82,10 +91,53 @@ test "a recipe never changes, and nor does the farm of a lot that's in one" {
   })
 }
 
+test "a blend keeps its date, and so does a lot that's in one" {
+  expect "what went into a blend never changes" == broken_rule("ann", staff, db => {
+    _ = db.blends.update(1, blend => { blend.made_on = day("2027-02-03") })
+  })
+
+  expect "a lot that's in a blend keeps its farm and date" == broken_rule("ann", staff, db => {
+    _ = db.lots.update("lot", lot => { lot.received_on = day("2027-02-03") })
+  })
+}
+
+const shares_rule = "a blend's recorded shares never change"
+
+test "a recorded share keeps its blend, lot, parent, route and weight" {
+  saved = sample_state().portions.get("first") else panic("it's in the sample")
+  changed = each(
+    Portion { ..saved, blend: 2 },
+    Portion { ..saved, lot_id: "another" },
+    Portion { ..saved, parent_id: "first" },
+    Portion { ..saved, route: [7] },
+    Portion { ..saved, grams: 61 },
+  )
+  expect broken_rule("ann", staff, db => db.portions.put("first", changed)) == shares_rule
+}
+
+test "a share comes and goes only with its whole blend" {
+  extra = Portion { blend: 1, lot_id: "lot", grams: 1, left: 1 }
+  expect broken_rule("ann", staff, db => db.portions.put("extra", extra)) == shares_rule
+  expect broken_rule("ann", staff, db => db.portions.remove("first")) == shares_rule
+  expect is_allowed("ann", staff, db => {
+    db.portions.remove("first")
+    db.blends.remove(1)
+    _ = db.lots.update("lot", lot => { lot.used = 0 })
+  })
+}
+
+test "a blend's number is never used again" {
+  rule = "a blend's number is never used again"
+  expect broken_rule("ann", staff, db => { db.last_blend_number = 0 }) == rule
+  for number in [0, 2] {
+    expect broken_rule("ann", staff, db => db.blends.put(number, blend_of(:lot("lot"), 1))) == rule
+  }
+}
+
 test "a blend holds just what it weighs, and what its lot has lost" {
   (weight, lost) = (each(9, 10, 11), each(9, 10, 11))
   expect (weight == 10 and lost == 10) == is_allowed("ann", staff, db => {
-    db.blends.put(2, blend_of(:lot("lot"), weight))
+    add_blend(edit db, :lot("lot"), weight)
     db.portions.put("second", Portion { blend: 2, lot_id: "lot", grams: 10, left: 10 })
     _ = db.lots.update("lot", lot => { lot.used += lost })
   })
@@ -94,7 +146,7 @@ test "a blend holds just what it weighs, and what its lot has lost" {
 test "a blend has lost just what later blends took" {
   parent_id: Text = each("first", "nowhere")
   expect (parent_id == "first") == is_allowed("ann", staff, db => {
-    db.blends.put(2, blend_of(:blend(1), 10))
+    add_blend(edit db, :blend(1), 10)
     db.portions.put("second", Portion {
       blend: 2,
       lot_id: "lot",
