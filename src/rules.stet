@@ -78,15 +78,41 @@ inline fn used_lots_stay(before: State, after: State) -> Bool {
 inline fn speaks_for_own_farm(before: State, after: State, user_id: Str) -> Bool {
   seat = before.seats.get(user_id)
   after.approvals.all_changes(before.approvals, (key, _, _) => seat == Seat.farm(key.0))
+    and after.choices.all_changes(before.choices, (key, _, _) => seat == Seat.farm(key.0))
     and after.stories.all_changes(before.stories, (farm_id, _, _) => seat == Seat.farm(farm_id))
 }
 
 inline fn choices_are_recorded(before: State, after: State) -> Bool {
   after.choices.all_old_rows(before.choices, _ => false)
-    and after.approvals.all_changes(
-      before.approvals,
-      (key, _, _) => after.choices.count_under(key.0) > before.choices.count_under(key.0),
-    )
+    and after.approvals.all_changes(before.approvals, ((farm_id, buyer_id), _, _) => {
+      adds_choice(before, after, farm_id, buyer_id, other_than: none)
+    })
+}
+
+// Each new row says what did happen, who did it and when, and no second row says it again.
+inline fn choices_are_true(before: State, after: State, user_id: Str, now: Moment) -> Bool {
+  after.choices.all_changes(before.choices, ((farm_id, id), _, row) => {
+    choice = row else return true
+    choice.is_approved == after.approvals.has((farm_id, choice.buyer_id))
+      and choice.is_approved != before.approvals.has((farm_id, choice.buyer_id))
+      and choice.buyer_name == after.buyers.get(choice.buyer_id)?.name
+      and choice.user_id == user_id
+      and choice.made_at == now
+      and not adds_choice(before, after, farm_id, choice.buyer_id, other_than: id)
+  })
+}
+
+// Whether a change adds a row about this buyer to the farm's record. `other_than` is a row's id.
+inline fn adds_choice(
+  before: State,
+  after: State,
+  farm_id: Str,
+  buyer_id: Str,
+  other_than: Str?,
+) -> Bool {
+  not after.choices.all_changes(before.choices, (key, _, row) => {
+    key.0 != farm_id or row?.buyer_id != buyer_id or key.1 == other_than
+  })
 }
 
 inline fn approved_buyers_stay(before: State, after: State) -> Bool {

@@ -121,6 +121,12 @@ pub State is saved_state.Stored {
       tx.keeps_rule("each choice is recorded for good", choices_are_recorded(before, after))
     proved require kept_choices
 
+    kept_truth = tx.keeps_rule(
+      "a farm's record says just what happened",
+      choices_are_true(before, after, tx.user_id, tx.now),
+    )
+    proved require kept_truth
+
     kept_buyers =
       tx.keeps_rule("an approved buyer stays the same company", approved_buyers_stay(before, after))
     proved require kept_buyers

@@ -5,7 +5,7 @@ import ./lots { day }
 const staff = Role.staff.rank()
 
 // Rosa farms at Finca Luz, which has delivered a lot of 100 g. Blend 1 has 60 g of that.
-// She has approved the buyer Aare.
+// She has approved the buyer Aare, but not Zeller.
 fn sample_state() -> State {
   var db = State {}
   db.seats.put("rosa", :farm("luz"))
@@ -15,7 +15,8 @@ fn sample_state() -> State {
   db.portions.put("first", Portion { blend: 1, lot_id: "lot", grams: 60, left: 60 })
   db.buyers.put("aare", Buyer { name: "Aare", town: "Bern" })
   db.approvals.put(("luz", "aare"), Approval {})
-  record_choice(edit db)
+  db.buyers.put("zeller", Buyer { name: "Zeller", town: "Bern" })
+  db.choices.put(("luz", "0"), Choice { ..withdrawal, is_approved: true })
   db
 }
 
@@ -160,24 +161,37 @@ test "a blend has lost just what later blends took" {
   })
 }
 
-fn record_choice(edit db: State) {
-  choice = Choice {
-    buyer_id: "aare",
-    buyer_name: "Aare",
-    is_approved: true,
-    user_id: "rosa",
-    made_at: Moment.epoch(),
-  }
+// What the record should say when Rosa withdraws Aare's approval.
+const withdrawal = Choice {
+  buyer_id: "aare",
+  buyer_name: "Aare",
+  is_approved: false,
+  user_id: "rosa",
+  made_at: Moment.epoch(),
+}
 
-  db.choices.put(("luz", "{db.choices.size()}"), choice)
+fn withdraw(edit db: State, recorded: [Choice]) {
+  db.approvals.remove(("luz", "aare"))
+  for choice in recorded { db.choices.put(("luz", "{db.choices.size()}"), choice) }
 }
 
 test "only a farm's own farmers speak for it" {
   (user_id, role) = each(("rosa", 0), ("urs", 0), ("ann", staff))
   expect (user_id == "rosa") == is_allowed(user_id, role, db => {
-    db.approvals.put(("luz", "rival"), Approval {})
-    record_choice(edit db)
+    db.approvals.put(("luz", "zeller"), Approval {})
+    choice = Choice {
+      ..withdrawal,
+      buyer_id: "zeller",
+      buyer_name: "Zeller",
+      is_approved: true,
+      user_id,
+    }
+
+    db.choices.put(("luz", "1"), choice)
   })
+
+  expect broken_rule(user_id, role, db => db.choices.put(("kofi", "1"), withdrawal))
+    == "only a farm's own farmers speak for it"
 
   story = Private("luz", Story("Since 1962"))
   expect (user_id == "rosa") == is_allowed(user_id, role, db => db.stories.put("luz", story))
@@ -186,6 +200,30 @@ test "only a farm's own farmers speak for it" {
 test "each choice is recorded for good" {
   expect not is_allowed("rosa", db => db.approvals.remove(("luz", "aare")))
   expect not is_allowed("rosa", db => db.choices.remove(("luz", "0")))
+
+  of_another_buyer = Choice { ..withdrawal, buyer_id: "zeller", buyer_name: "Zeller" }
+  expect broken_rule("rosa", db => withdraw(edit db, [of_another_buyer]))
+    == "each choice is recorded for good"
+}
+
+test "a farm's record says just what happened" {
+  rule = "a farm's record says just what happened"
+  expect is_allowed("rosa", db => withdraw(edit db, [withdrawal]))
+  expect broken_rule("rosa", db => withdraw(edit db, [withdrawal, withdrawal])) == rule
+  for wrong in [
+    Choice { ..withdrawal, is_approved: true },
+    Choice { ..withdrawal, buyer_name: "Zeller" },
+    Choice { ..withdrawal, user_id: "ann" },
+    Choice { ..withdrawal, made_at: Moment.epoch() + 1s },
+  ] {
+    expect broken_rule("rosa", db => withdraw(edit db, [wrong])) == rule
+  }
+
+  // No approval changes here.
+  for is_approved in [false, true] {
+    invented = Choice { ..withdrawal, is_approved }
+    expect broken_rule("rosa", db => db.choices.put(("luz", "1"), invented)) == rule
+  }
 }
 
 test "an approved buyer stays the same company" {
