@@ -126,6 +126,8 @@ export mutation add(
   details: BlendDetails,
   made_on: time.Date,
 ) -> Int {
+  claim if succeeds { has_taken(old db, db, recipe, result) }
+
   dates.check_has_come(made_on, tx.now)
   check_recipe(db, staff, recipe, made_on)
   grams = Grams.of(recipe.sum(ingredient => Int(ingredient.grams)))
@@ -141,7 +143,10 @@ export mutation add(
     grams,
   })
 
-  for ingredient in recipe {
+  for at, ingredient in recipe {
+    invariant every i in at..recipe.size { recipe[i].grams <= db.left_in(recipe[i].source) }
+    invariant has_taken(old db, db, recipe[..at], number)
+
     ledger.pour(edit db, edit tx, number, ingredient)
     if db.portions.count_by(it => it.blend, number) > max_routes {
       fail calls.invalid("This blend's cocoa would have come by too many routes to trace.")
@@ -151,15 +156,29 @@ export mutation add(
   number
 }
 
+// Whether every lot, and every blend but `number`, has lost just what the recipe asks of it.
+spec fn has_taken(was: State, now: State, recipe: [Ingredient], number: Int) -> Bool {
+  every source: Source {
+    asked = recipe.sum(it => if it.source == source { Int(it.grams) } else { 0 })
+    source == :blend(number) or now.left_in(source) == was.left_in(source) - asked
+  }
+}
+
 fn check_recipe(db: State, staff: Staff, recipe: [Ingredient], made_on: time.Date) {
+  claim if succeeds { recipe.all_distinct(it => it.source) }
+  claim if succeeds {
+    every it in recipe { it.grams <= db.left_in(it.source) }
+  }
+
   for ingredient in recipe {
     stock = stock_of(db, staff, ingredient.source)
     if recipe.count(other => other.source == ingredient.source) > 1 {
       fail calls.invalid("{stock.code} is listed twice.")
     }
 
-    if ingredient.grams > stock.left {
-      fail calls.invalid("Only {in_grams(stock.left)} of {stock.code} is left.")
+    left = ledger.available(db, ingredient.source)
+    if ingredient.grams > left {
+      fail calls.invalid("Only {in_grams(left)} of {stock.code} is left.")
     }
 
     if made_on < stock.since {

@@ -6,35 +6,107 @@ import calls
 import server/saved_state { Tx }
 import ../share/weights { Grams, Part }
 import ./shares
-import ./state { Ingredient, Portion, Route, State }
+import ./state { Ingredient, Portion, Route, Source, State }
 
-// Adds an ingredient to the blend `number`. The caller checks that there's enough of it.
+// So it has to be proved that no write here breaks the `where` of a Lot or a Portion.
+must only panic explicitly
+
+// This adds up a blend's rows, since a proof can't follow the index that `left_of_blend` asks.
+pub fn available(db: State, source: Source) -> Int {
+  claim result == db.left_in(source)
+
+  match source {
+    :lot(id) => db.lots.get(id)?.left() else 0
+    :blend(number) => db.portions_of(number).sum(row => Int(row.1.left))
+  }
+}
+
+// Whether `grams` have gone from `source` to the blend `number`, and no other stock has changed.
+pub spec fn has_moved(was: State, now: State, source: Source, number: Int, grams: Int) -> Bool {
+  every other: Source {
+    gained = if other == :blend(number) { grams } else { 0 }
+    lost = if other == source { grams } else { 0 }
+    now.left_in(other) == was.left_in(other) + gained - lost
+  }
+}
+
+// Whether a new portion is really cocoa from `source`, and there's that much of it left.
+spec fn can_supply(db: State, source: Source, portion: Portion) -> Bool {
+  id = portion.parent_id
+    else return source == :lot(portion.lot_id)
+      and portion.route.is_empty()
+      and portion.grams <= db.left_in(source)
+
+  db.portions.row(id) is some(parent)
+    and source == :blend(parent.blend)
+    and portion.lot_id == parent.lot_id
+    and portion.route == [parent.blend] + parent.route
+    and portion.grams <= parent.left
+}
+
+spec fn source_of(portion: Portion) -> Source {
+  if portion.route.first() is some(number) { :blend(number) } else { :lot(portion.lot_id) }
+}
+
+// Adds an ingredient to the blend `number`.
 pub fn pour(edit db: State, edit tx: Tx, number: Int, ingredient: Ingredient) {
+  proved require ingredient.grams <= db.left_in(ingredient.source)
+  claim if succeeds {
+    has_moved(old db, db, ingredient.source, number, ingredient.grams)
+  }
+
   grams = ingredient.grams
   match ingredient.source {
     :lot(lot_id) =>
       add_portion(edit db, tx.new_id(), Portion { blend: number, lot_id, grams, left: grams })
     :blend(source) => {
-      for portion in draw(db, source, grams, number) { add_portion(edit db, tx.new_id(), portion) }
+      drawn = draw(db, source, grams, number)
+      for at, portion in drawn {
+        invariant every i in at..drawn.size { can_supply(db, :blend(source), drawn[i]) }
+        invariant has_moved(old db, db, :blend(source), number, weight_of(drawn[..at]))
+
+        add_portion(edit db, tx.new_id(), portion)
+      }
     }
   }
 }
 
+spec fn weight_of(portions: [Portion]) -> Int { portions.sum(portion => Int(portion.grams)) }
+
 // Returns the portions that the blend `number` gets by taking `wanted` grams of the blend `source`.
 fn draw(db: State, source: Int, wanted: Grams, number: Int) -> List<Portion> {
-  claim if succeeds { result.sum(portion => Int(portion.grams)) == wanted }
+  proved require wanted <= db.left_in(:blend(source))
+  claim if succeeds { weight_of(result) == wanted }
+  claim if succeeds { result.all_distinct(portion => portion.parent_id) }
   claim if succeeds {
-    every portion in result { portion.blend == number }
+    every it in result {
+      it.blend == number and it.left == it.grams and can_supply(db, :blend(source), it)
+    }
   }
 
   // This order settles ties. No two portions of a blend have the same lot and route, so it doesn't
   // depend on how any recipe was listed. Lot ids sort in the order that the lots were recorded.
-  var held = db.portions.all_with_key(it => it.blend, source).to_list()
+  var held = db.portions_of(source)
   held.sort_by(((_, portion)) => (portion.route.size, portion.lot_id[..], portion.route[..]))
 
   stocks: List<Part> = held.map(row => row.1.left)
+  prove held.all_distinct(row => row.0)
+  prove every (id, portion) in held {
+    identical(db.portions.row(id), some(portion)) and portion.blend == source
+  }
+
+  prove held.sum(row => Int(row.1.left)) == db.left_in(:blend(source))
   var drawn = List<Portion>()
   for at, grams in shares.split(wanted, stocks, stocks.sum(stock => Int(stock))) {
+    invariant every portion in drawn {
+      every i in at..held.size { portion.parent_id != held[i].0 }
+    }
+
+    invariant drawn.all_distinct(portion => portion.parent_id)
+    invariant every it in drawn {
+      it.blend == number and it.left == it.grams and can_supply(db, :blend(source), it)
+    }
+
     if grams == 0 { continue }
     (parent_id, parent) = held[at]
     route = Route.of([source] + parent.route)
@@ -54,28 +126,35 @@ fn draw(db: State, source: Int, wanted: Grams, number: Int) -> List<Portion> {
 
 fn add_portion(edit db: State, id: Str, portion: Portion) {
   require portion.left == portion.grams
+  proved require can_supply(db, source_of(portion), portion)
+  claim has_moved(old db, db, source_of(portion), portion.blend, portion.grams)
 
-  take_from_source(edit db, portion, portion.grams)
+  _ = match portion.parent_id {
+    none => db.lots.update(portion.lot_id, lot => { lot.used += portion.grams })
+    some(parent_id) => db.portions.update(parent_id, parent => { parent.left -= portion.grams })
+  }
+
   db.portions.insert(id, portion)
 }
 
 // Puts all of a blend's cocoa back where it came from. None of it may be in another blend.
 pub fn empty(edit db: State, number: Int) {
-  for id in db.portions.all_with_key(it => it.blend, number).keys() {
-    portion = db.portions.get(id) else panic("the index has just given its id")
-    if portion.left != portion.grams { panic("part of it is in another blend") }
-    db.portions.remove(id)
-    take_from_source(edit db, portion, -portion.grams)
-  }
+  for (id, _) in db.portions_of(number) { remove_portion(edit db, id) }
 }
 
-// Takes from the lot or the earlier portion that this one came from. Negative grams go back to it.
-fn take_from_source(edit db: State, portion: Portion, grams: Int) {
+fn remove_portion(edit db: State, id: Str) {
+  portion = db.portions.get(id) else panic("the index has just given its id")
+  if portion.left != portion.grams { panic("part of it is in another blend") }
+  db.portions.remove(id)
   is_found = match portion.parent_id {
-    none => db.lots.update(portion.lot_id, lot => { lot.used += grams })
+    none => db.lots.update(portion.lot_id, lot => {
+      if lot.used < portion.grams { panic("a lot gets back only what it gave") }
+      lot.used -= portion.grams
+    })
     some(parent_id) => db.portions.update(parent_id, parent => {
       if parent.lot_id != portion.lot_id { panic("cocoa never changes its lot") }
-      parent.left -= grams
+      if parent.grams - parent.left < portion.grams { panic("a blend gets back only what it gave") }
+      parent.left += portion.grams
     })
   }
 

@@ -11,6 +11,9 @@ import ./access
 import ./dates
 import ./state { Lot, LotLabel, State }
 
+// So it has to be proved that no correction leaves a lot weighing less than it has supplied.
+must only panic explicitly
+
 pub data LotDetails { farm_id: Text, label: LotLabel, grams: Grams, received_on: time.Date }
 
 pub data ListedLot {
@@ -106,5 +109,7 @@ fn check_details(db: State, staff: Staff, id: Str, details: LotDetails, now: Mom
 }
 
 fn row_of(details: LotDetails, used: Part) -> Lot {
+  require used <= details.grams
+
   Lot { farm_id: details.farm_id, received_on: details.received_on, grams: details.grams, used }
 }

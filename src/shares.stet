@@ -1,11 +1,14 @@
 // Divides a weight into whole grams, without making or losing one.
 import ../share/weights { Grams, Part }
 
+must only panic explicitly
+
 // Returns how much to take from each of `stocks`, to get `wanted` grams of their mixture. Each
 // share gets the whole grams of its proportion, and the spare grams go to the largest fractions. A
 // tie goes to the earlier stock.
-pub fn split(wanted: Grams, stocks: [Part], whole: Grams) -> List<Part> {
-  require whole == stocks.sum(stock => Int(stock)) and wanted <= whole
+pub fn split(wanted: Grams, stocks: [Part], whole: Int) -> List<Part> {
+  require wanted <= whole
+  proved require whole == stocks.sum(stock => Int(stock))
   claim result.size == stocks.size
   claim result.sum(share => Int(share)) == wanted
 
@@ -38,6 +41,11 @@ pub fn split(wanted: Grams, stocks: [Part], whole: Grams) -> List<Part> {
   }
 
   spare = wanted - shares.sum(share => Int(share))
+
+  // No fraction makes a gram, so there are enough shares for each spare gram to go to its own.
+  proof sum_bounds(fractions, fraction => fraction, 0, whole)
+  prove 0 <= spare <= stocks.size
+
   ranked = List.filled_by(stocks.size, at => at).sorted_by(at => (-fractions[at], at))
   spec floors = shares
   for given, at in ranked[..spare] {
