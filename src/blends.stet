@@ -127,6 +127,7 @@ export mutation add(
   made_on: time.Date,
 ) -> Int {
   claim if succeeds { has_taken(old db, db, recipe, result) }
+  claim if succeeds and (old db).is_balanced() { db.is_balanced() }
 
   dates.check_has_come(made_on, tx.now)
   check_recipe(db, staff, recipe, made_on)
@@ -146,6 +147,7 @@ export mutation add(
   for at, ingredient in recipe {
     invariant every i in at..recipe.size { recipe[i].grams <= db.left_in(recipe[i].source) }
     invariant has_taken(old db, db, recipe[..at], number)
+    invariant ledger.has_grown(old db, db, number, recipe[..at].sum(it => Int(it.grams)))
 
     ledger.pour(edit db, edit tx, number, ingredient)
     if db.portions.count_by(it => it.blend, number) > max_routes {
@@ -203,6 +205,8 @@ export mutation update(
 
 // A recipe never changes and a number is never reused, so the number says just what will go.
 export mutation delete(staff: Staff, edit db: State, number: Int) {
+  claim if (old db).is_balanced() { db.is_balanced() }
+
   if db.left_of_blend(number) < access.blend(db, staff, number).grams {
     fail calls.invalid("This blend is in a later one, so it can't be deleted.")
   }

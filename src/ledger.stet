@@ -23,10 +23,20 @@ pub fn available(db: State, source: Source) -> Int {
 
 // Whether `grams` have gone from `source` to the blend `number`, and no other stock has changed.
 pub spec fn has_moved(was: State, now: State, source: Source, number: Int, grams: Int) -> Bool {
-  every other: Source {
+  stocks_agree = every other: Source {
     gained = if other == :blend(number) { grams } else { 0 }
     lost = if other == source { grams } else { 0 }
     now.left_in(other) == was.left_in(other) + gained - lost
+  }
+
+  stocks_agree and has_grown(was, now, number, grams)
+}
+
+// Whether the portions of the blend `number` alone weigh `grams` more, which their sources have
+// lost.
+pub spec fn has_grown(was: State, now: State, number: Int, grams: Int) -> Bool {
+  (now.accounts_for_losses() or not was.accounts_for_losses()) and every other: Int {
+    now.poured_into(other) == was.poured_into(other) + if other == number { grams } else { 0 }
   }
 }
 
@@ -139,10 +149,23 @@ fn add_portion(edit db: State, id: Str, portion: Portion) {
 
 // Puts all of a blend's cocoa back where it came from. None of it may be in another blend.
 pub fn empty(edit db: State, number: Int) {
-  for (id, _) in db.portions_of(number) { remove_portion(edit db, id) }
+  claim has_grown(old db, db, number, -(old db).poured_into(number))
+
+  held = db.portions_of(number)
+  for at, (id, _) in held {
+    invariant every i in at..held.size {
+      db.portions.row(held[i].0) is some(it) and it.blend == number and it.grams == held[i].1.grams
+    }
+
+    invariant has_grown(old db, db, number, -held[..at].sum(row => Int(row.1.grams)))
+
+    remove_portion(edit db, id)
+  }
 }
 
 fn remove_portion(edit db: State, id: Str) {
+  claim (old db).portions.row(id) is some(it) and has_grown(old db, db, it.blend, -it.grams)
+
   portion = db.portions.get(id) else panic("the index has just given its id")
   if portion.left != portion.grams { panic("part of it is in another blend") }
   db.portions.remove(id)

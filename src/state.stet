@@ -131,6 +131,11 @@ pub State is saved_state.Stored {
     kept_buyers =
       tx.keeps_rule("an approved buyer stays the same company", approved_buyers_stay(before, after))
     proved require kept_buyers
+
+    // Every mutation keeps the weights right by itself, with no help from the invariants' guards.
+    if not tx.skips_proof {
+      proved require if before.is_balanced() { after.is_balanced() }
+    }
   }
 
   // These hold of all the rows, and a release that changes them tests the rows that it starts with.
@@ -157,6 +162,8 @@ pub State is saved_state.Stored {
       checks.keeps_rule("a blend has lost just what later blends took", draws_add_up(before, after))
     proved require kept_draws
 
+    // `rules` proves this one, as part of `is_balanced`, since a deletion only keeps it if it was
+    // true before.
     checks.guard_rule("a blend's portions add up to its weight", blends_add_up(before, after))
   }
 }

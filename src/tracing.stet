@@ -8,13 +8,7 @@ pub fn trace_of(db: State, viewer: Viewer, number: Int) -> Trace {
   claim db.blends.row(number) is some(batch) and result.strands.sum(it => it.grams) == batch.grams
 
   blend = db.blends.get(number) else panic("the caller has found it")
-  portions = db.portions.all_with_key(it => it.blend, number).values()
-  strands = traces.fold(portions.map(portion => Strand {
-    origin: origin_of(db, viewer, portion.lot_id),
-    route: portion.route,
-    grams: portion.grams,
-  }))
-
+  strands = strands_of(db, viewer, number)
   numbers = without_repeats(strands.flat_map(strand => strand.route))
   farm_ids = without_repeats(strands.filter_map(strand => strand.origin.lot?.farm_id))
   Trace {
@@ -24,6 +18,17 @@ pub fn trace_of(db: State, viewer: Viewer, number: Int) -> Trace {
     blends: numbers.map(earlier => tag_of(db, earlier)),
     farms: farm_ids.map(id => named_farm(db, viewer, id)),
   }
+}
+
+fn strands_of(db: State, viewer: Viewer, number: Int) -> List<Strand> {
+  // So the `where` on a Trace never has to stop a view.
+  claim if db.is_balanced() { result.sum(it => it.grams) == (db.blends.row(number)?.grams else 0) }
+
+  traces.fold(db.portions_of(number).map(((_, portion)) => Strand {
+    origin: origin_of(db, viewer, portion.lot_id),
+    route: portion.route,
+    grams: portion.grams,
+  }))
 }
 
 fn origin_of(db: State, viewer: Viewer, lot_id: Str) -> Origin {
