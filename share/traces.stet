@@ -26,18 +26,49 @@ pub data Trace {
 
 pub fn weight_of(strands: [Strand]) -> Int { strands.sum(strand => strand.grams) }
 
+pub spec fn country_weight(strands: [Strand], country: Country) -> Int {
+  strands.sum(it => if it.origin.country == country { it.grams } else { 0 })
+}
+
+// What one named lot, or one pool, gave by all routes.
+pub spec fn origin_weight(strands: [Strand], origin: Origin) -> Int {
+  strands.sum(it => if it.origin == origin { it.grams } else { 0 })
+}
+
+pub spec fn route_weight(strands: [Strand], origin: Origin, route: List<Int>) -> Int {
+  strands.sum(it => if it.origin == origin and it.route == route { it.grams } else { 0 })
+}
+
 // Joins the strands that have the same origin and route. A pool then doesn't show how many lots
 // are in it, or what each weighs.
 pub fn fold(strands: [Strand]) -> List<Strand> {
   claim result.sum(strand => strand.grams) == strands.sum(strand => strand.grams)
 
+  // No gram moves to another country, named lot, pool or route.
+  claim every country: Country { country_weight(result, country) == country_weight(strands, country) }
+  claim every origin: Origin { origin_weight(result, origin) == origin_weight(strands, origin) }
+  claim every way: (Origin, List<Int>) { route_weight(result, way.0, way.1) == route_weight(strands, way.0, way.1) }
+
+  // A pool is one strand for each route, and no empty strand is left over to count.
+  claim result.all_distinct(strand => (strand.origin, strand.route))
+  claim if strands.all(it => it.grams > 0) { result.all(it => it.grams > 0) }
+
   var weights = Map<(Origin, List<Int>), Int>()
-  for strand in strands {
+  for at, strand in strands {
+    invariant weights.values().sum() == strands[..at].sum(it => it.grams)
+    invariant every country: Country { weights.entry_list().sum(it => if it.key.0.country == country { it.value } else { 0 }) == country_weight(strands[..at], country) }
+    invariant every origin: Origin { weights.entry_list().sum(it => if it.key.0 == origin { it.value } else { 0 }) == origin_weight(strands[..at], origin) }
+    invariant every way: (Origin, List<Int>) { weights.entry_list().sum(it => if it.key == way { it.value } else { 0 }) == route_weight(strands[..at], way.0, way.1) }
+    invariant if strands.all(it => it.grams > 0) { every _, grams in weights { grams > 0 } }
+
     weights.get_or_insert((copy strand.origin, copy strand.route), 0) += strand.grams
   }
 
   folded = weights.map(((origin, route), grams) => Strand { origin, route, grams })
-  prove weights.values().sum() == strands.sum(strand => strand.grams)
   prove folded.sum(strand => strand.grams) == weights.values().sum()
+  prove every country: Country { country_weight(folded, country) == country_weight(strands, country) }
+  prove every origin: Origin { origin_weight(folded, origin) == origin_weight(strands, origin) }
+  prove every way: (Origin, List<Int>) { route_weight(folded, way.0, way.1) == route_weight(strands, way.0, way.1) }
+  prove folded.all_distinct(strand => (strand.origin, strand.route))
   folded.sorted_by(strand => -strand.grams)
 }

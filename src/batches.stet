@@ -1,6 +1,6 @@
 // What a buyer sees. A batch is a blend that staff have released to them.
 import server/backend { User }
-import ../share/traces { NamedFarm, Strand, Trace }
+import ../share/traces { NamedFarm, Origin, Strand, Trace }
 import ./access
 import ./state { State }
 import ./tracing
@@ -15,6 +15,11 @@ export query list(user: User, db: State) -> List<Trace> {
 
 // A list has no use for the routes and the stories, which are most of a Trace's size.
 fn in_brief(whole: Trace) -> Trace {
+  claim result.batch == whole.batch and result.grams == whole.grams
+  claim every origin: Origin {
+    traces.origin_weight(result.strands, origin) == traces.origin_weight(whole.strands, origin)
+  }
+
   Trace {
     batch: whole.batch,
     grams: whole.grams,

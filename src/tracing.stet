@@ -1,11 +1,46 @@
 // Traces a blend back to its farms. A buyer's view and the staff's preview both come from here.
+import server/private_rows
+import ../share/countries { Country }
 import ../share/traces { BlendTag, NamedFarm, NamedLot, Origin, Strand, Trace }
 import ./access { Viewer }
-import ./state { State }
+import ./state { Portion, State }
+
+spec fn country_of(db: State, lot_id: Text) -> Country? {
+  db.farms.row(try db.lots.row(lot_id)?.farm_id)?.country
+}
+
+// A lot is named to just those who may know its farm. Anyone else sees it in its country's pool.
+spec fn is_shown_as(db: State, viewer: Viewer, lot_id: Text, origin: Origin) -> Bool {
+  if country_of(db, lot_id) != origin.country { return false }
+  label = db.labels.row(lot_id) else return origin.lot is none
+  if not access.may_know(db, viewer.audience, label.owner) { return origin.lot is none }
+
+  origin.lot is some(named) and named.farm_id == db.lots.row(lot_id)?.farm_id
+    and label.read(private_rows.read_as(label.owner)) is some(text) and named.label == text
+}
+
+// Whether each country, named lot and pool has just the grams that a blend's portions, `held`, have
+// for it.
+spec fn shows(db: State, viewer: Viewer, held: [(Text, Portion)], strands: [Strand]) -> Bool {
+  countries_agree = every country: Country {
+    traces.country_weight(strands, country)
+      == held.sum(((_, it)) => if country_of(db, it.lot_id) == country { Int(it.grams) } else { 0 })
+  }
+
+  routes_agree = every way: (Origin, List<Int>) {
+    traces.route_weight(strands, way.0, way.1) == held.sum(((_, it)) => {
+      if is_shown_as(db, viewer, it.lot_id, way.0) and it.route == way.1 { Int(it.grams) } else { 0 }
+    })
+  }
+
+  countries_agree and routes_agree and strands.all(it => it.grams > 0)
+}
 
 // The caller has checked that there's such a blend, and that the viewer may open it.
 pub fn trace_of(db: State, viewer: Viewer, number: Int) -> Trace {
   claim db.blends.row(number) is some(batch) and result.strands.sum(it => it.grams) == batch.grams
+  claim shows(db, viewer, db.portions_of(number), result.strands)
+  claim result.strands.all_distinct(it => (it.origin, it.route))
 
   blend = db.blends.get(number) else panic("the caller has found it")
   strands = strands_of(db, viewer, number)
@@ -23,15 +58,32 @@ pub fn trace_of(db: State, viewer: Viewer, number: Int) -> Trace {
 fn strands_of(db: State, viewer: Viewer, number: Int) -> List<Strand> {
   // So the `where` on a Trace never has to stop a view.
   claim if db.is_balanced() { result.sum(it => it.grams) == (db.blends.row(number)?.grams else 0) }
+  claim shows(db, viewer, db.portions_of(number), result)
+  claim result.all_distinct(it => (it.origin, it.route))
 
-  traces.fold(db.portions_of(number).map(((_, portion)) => Strand {
+  traces.fold(as_strands(db, viewer, db.portions_of(number)))
+}
+
+fn as_strands(db: State, viewer: Viewer, held: [(Text, Portion)]) -> List<Strand> {
+  claim result.sum(it => it.grams) == held.sum(row => Int(row.1.grams))
+  claim shows(db, viewer, held, result)
+
+  strands = held.map(((_, portion)) => Strand {
     origin: origin_of(db, viewer, portion.lot_id),
     route: portion.route,
     grams: portion.grams,
-  }))
+  })
+
+  prove every i in 0..held.size { strands[i].grams == held[i].1.grams and strands[i].route == held[i].1.route }
+  prove every i in 0..held.size { country_of(db, held[i].1.lot_id) == strands[i].origin.country }
+  prove every i in 0..held.size { every origin: Origin { is_shown_as(db, viewer, held[i].1.lot_id, origin) == (strands[i].origin == origin) } }
+  strands
 }
 
-fn origin_of(db: State, viewer: Viewer, lot_id: Str) -> Origin {
+fn origin_of(db: State, viewer: Viewer, lot_id: Text) -> Origin {
+  claim country_of(db, lot_id) == result.country
+  claim every origin: Origin { is_shown_as(db, viewer, lot_id, origin) == (origin == result) }
+
   farm_id = db.lots.get(lot_id)?.farm_id else panic("a lot that's in a blend isn't deleted")
   country = db.farms.get(farm_id)?.country else panic("farms aren't deleted")
   label = access.label(db, viewer, lot_id) else return Origin { country }
