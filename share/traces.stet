@@ -45,9 +45,17 @@ pub fn fold(strands: [Strand]) -> List<Strand> {
   claim result.sum(strand => strand.grams) == strands.sum(strand => strand.grams)
 
   // No gram moves to another country, named lot, pool or route.
-  claim every country: Country { country_weight(result, country) == country_weight(strands, country) }
-  claim every origin: Origin { origin_weight(result, origin) == origin_weight(strands, origin) }
-  claim every way: (Origin, List<Int>) { route_weight(result, way.0, way.1) == route_weight(strands, way.0, way.1) }
+  claim every country: Country {
+    country_weight(result, country) == country_weight(strands, country)
+  }
+
+  claim every origin: Origin {
+    origin_weight(result, origin) == origin_weight(strands, origin)
+  }
+
+  claim every way: (Origin, List<Int>) {
+    route_weight(result, way.0, way.1) == route_weight(strands, way.0, way.1)
+  }
 
   // A pool is one strand for each route, and no empty strand is left over to count.
   claim result.all_distinct(strand => (strand.origin, strand.route))
@@ -56,19 +64,42 @@ pub fn fold(strands: [Strand]) -> List<Strand> {
   var weights = Map<(Origin, List<Int>), Int>()
   for at, strand in strands {
     invariant weights.values().sum() == strands[..at].sum(it => it.grams)
-    invariant every country: Country { weights.entry_list().sum(it => if it.key.0.country == country { it.value } else { 0 }) == country_weight(strands[..at], country) }
-    invariant every origin: Origin { weights.entry_list().sum(it => if it.key.0 == origin { it.value } else { 0 }) == origin_weight(strands[..at], origin) }
-    invariant every way: (Origin, List<Int>) { weights.entry_list().sum(it => if it.key == way { it.value } else { 0 }) == route_weight(strands[..at], way.0, way.1) }
-    invariant if strands.all(it => it.grams > 0) { every _, grams in weights { grams > 0 } }
+    invariant every country: Country {
+      weights.entry_list().sum(it => if it.key.0.country == country { it.value } else { 0 })
+        == country_weight(strands[..at], country)
+    }
+
+    invariant every origin: Origin {
+      weights.entry_list().sum(it => if it.key.0 == origin { it.value } else { 0 })
+        == origin_weight(strands[..at], origin)
+    }
+
+    invariant every way: (Origin, List<Int>) {
+      weights.entry_list().sum(it => if it.key == way { it.value } else { 0 })
+        == route_weight(strands[..at], way.0, way.1)
+    }
+
+    invariant if strands.all(it => it.grams > 0) {
+      every _, grams in weights { grams > 0 }
+    }
 
     weights.get_or_insert((copy strand.origin, copy strand.route), 0) += strand.grams
   }
 
   folded = weights.map(((origin, route), grams) => Strand { origin, route, grams })
   prove folded.sum(strand => strand.grams) == weights.values().sum()
-  prove every country: Country { country_weight(folded, country) == country_weight(strands, country) }
-  prove every origin: Origin { origin_weight(folded, origin) == origin_weight(strands, origin) }
-  prove every way: (Origin, List<Int>) { route_weight(folded, way.0, way.1) == route_weight(strands, way.0, way.1) }
+  prove every country: Country {
+    country_weight(folded, country) == country_weight(strands, country)
+  }
+
+  prove every origin: Origin {
+    origin_weight(folded, origin) == origin_weight(strands, origin)
+  }
+
+  prove every way: (Origin, List<Int>) {
+    route_weight(folded, way.0, way.1) == route_weight(strands, way.0, way.1)
+  }
+
   prove folded.all_distinct(strand => (strand.origin, strand.route))
   folded.sorted_by(strand => -strand.grams)
 }

@@ -45,6 +45,13 @@ pub fn as_buyer_of(db: State, user: User, number: Int) -> Viewer {
   Viewer { audience: :buyer(buyer_id) }
 }
 
+// Returns a buyer's Viewer, and the numbers of their batches with the newest first.
+pub fn batches_of(db: State, user: User) -> (Viewer, List<Int>) {
+  buyer_id = own_buyer_id(db, user)
+  released = db.releases.all_with_key(it => it.buyer, buyer_id).keys()
+  (Viewer { audience: :buyer(buyer_id) }, released.reversed().map(((number, _)) => number))
+}
+
 pub fn in_place_of_buyer(db: State, staff: Staff, buyer_id: Str) -> Viewer {
   _ = buyer(db, staff, buyer_id)
   Viewer { audience: :buyer(buyer_id) }

@@ -62,7 +62,10 @@ pub fn State.portions_of(self, number: Int) -> List<(Text, Portion)> {
     identical(@portions.row(id), some(portion)) and portion.blend == number
   }
 
-  claim every id, portion in @portions.contents() { portion.blend != number or any row in result { row.0 == id } }
+  claim every id, portion in @portions.contents() {
+    portion.blend != number or any row in result { row.0 == id }
+  }
+
   claim result.all_distinct(row => row.0)
   claim result.sum(row => Int(row.1.grams)) == @poured_into(number)
   claim result.sum(row => Int(row.1.left)) == @left_in(:blend(number))

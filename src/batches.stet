@@ -1,16 +1,35 @@
 // What a buyer sees. A batch is a blend that staff have released to them.
 import server/backend { User }
 import ../share/traces { NamedFarm, Origin, Strand, Trace }
-import ./access
+import ./access { Viewer }
 import ./state { State }
 import ./tracing
 
 // Gives the newest first.
 export query list(user: User, db: State) -> List<Trace> {
-  released = db.releases.all_with_key(it => it.buyer, access.own_buyer_id(db, user)).keys()
-  released.reversed().map(
-    ((number, _)) => in_brief(tracing.trace_of(db, access.as_buyer_of(db, user, number), number))
-  )
+  (viewer, numbers) = access.batches_of(db, user)
+  briefs_of(db, viewer, numbers)
+}
+
+fn briefs_of(db: State, viewer: Viewer, numbers: [Int]) -> List<Trace> {
+  claim result.size == numbers.size
+  claim every i in 0..numbers.size { is_brief_of(db, viewer, numbers[i], result[i]) }
+
+  var briefs = List<Trace>()
+  for at, number in numbers {
+    invariant briefs.size == at
+    invariant every i in 0..at { is_brief_of(db, viewer, numbers[i], briefs[i]) }
+
+    briefs.push(in_brief(tracing.trace_of(db, viewer, number)))
+  }
+
+  briefs
+}
+
+spec fn is_brief_of(db: State, viewer: Viewer, number: Int, brief: Trace) -> Bool {
+  tracing.trace_of(db, viewer, number) returns _
+    and in_brief(tracing.trace_of(db, viewer, number)) returns _
+    and identical(brief, in_brief(tracing.trace_of(db, viewer, number)))
 }
 
 // A list has no use for the routes and the stories, which are most of a Trace's size.

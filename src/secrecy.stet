@@ -1,63 +1,156 @@
-// Proofs that a buyer's reply doesn't depend on what's private to a farm that hasn't approved them.
-// Nothing calls these. Each opens a batch, replaces one secret with any other, and opens it again.
-import server/backend { User }
+// Proofs that what a buyer is sent doesn't depend on what's hidden from them. Nothing calls these.
+// Each makes the same call on two stores, which may differ in any number of secrets.
+import server/backend { Staff, User }
 import server/private_rows { Private }
+import ./access { Viewer }
 import ./batches
-import ./state { FarmIdentity, LotLabel, State, Story }
+import ./releases
+import ./state { Blend, FarmIdentity, LotLabel, Name, State, Story }
+import ./tracing
 
-pub fn hides_name(
-  edit db: State,
-  user: User,
-  number: Int,
-  farm_id: Text,
-  other: FarmIdentity,
-) -> ProofOnly<Bool> fails nothing {
-  claim result
+// ## What may differ
 
-  owner = db.identities.get(farm_id)?.owner else return proof_only(true)
-  if is_approved(db, user, owner) { return proof_only(true) }
-  before = outcome(() => batches.open(user, db, number))
-  db.identities.put(farm_id, Private(owner, other))
-  after = outcome(() => batches.open(user, db, number))
-  proof_only(identical(before, after))
+// Whether two stores differ only in what farms keep private, and in the names of blends.
+spec fn same_but_for_secrets(one: State, other: State) -> Bool {
+  State { identities, stories, labels, blends, .. } = other
+  identical(other, State { ..one, identities, stories, labels, blends }) and every number: Int {
+    identical(unnamed(one.blends.row(number)), unnamed(blends.row(number)))
+  }
 }
 
-pub fn hides_label(
+spec fn unnamed(blend: Blend?) -> Blend? { Blend { ..(try blend), name: "A blend" } }
+
+// Whether the farms that approve this buyer have the same private rows in both.
+spec fn same_for_buyer(one: State, other: State, buyer_id: Text) -> Bool {
+  every id: Text {
+    agree(one, buyer_id, one.identities.row(id), other.identities.row(id))
+      and agree(one, buyer_id, one.stories.row(id), other.stories.row(id))
+      and agree(one, buyer_id, one.labels.row(id), other.labels.row(id))
+  }
+}
+
+spec fn agree<T>(db: State, buyer_id: Text, row: Private<T>?, other: Private<T>?) -> Bool {
+  identical(row, other) or (is_hidden(db, buyer_id, row) and is_hidden(db, buyer_id, other))
+}
+
+// This doesn't ask `access.may_know`, or a mistake there would change the rule with the code.
+spec fn is_hidden<T>(db: State, buyer_id: Text, row: Private<T>?) -> Bool {
+  stored = row else return true
+  db.approvals.row((stored.owner, buyer_id)) is none
+}
+
+spec fn same_for_user(one: State, other: State, user: User) -> Bool {
+  if one.seats.row(user.id) is some(:buyer(id)) { same_for_buyer(one, other, id) } else { true }
+}
+
+// Those conditions do let all of an unapproving farm's secrets be anything, and any blend's name.
+pub fn secrets_may_differ(
   edit db: State,
-  user: User,
-  number: Int,
+  buyer_id: Text,
+  farm_id: Text,
+  identity: FarmIdentity,
+  story: Story,
   lot_id: Text,
-  other: LotLabel,
-) -> ProofOnly<Bool> fails nothing {
-  claim result
-
-  owner = db.labels.get(lot_id)?.owner else return proof_only(true)
-  if is_approved(db, user, owner) { return proof_only(true) }
-  before = outcome(() => batches.open(user, db, number))
-  db.labels.put(lot_id, Private(owner, other))
-  after = outcome(() => batches.open(user, db, number))
-  proof_only(identical(before, after))
-}
-
-pub fn hides_story(
-  edit db: State,
-  user: User,
+  label: LotLabel,
   number: Int,
-  farm_id: Text,
-  other: Story,
-) -> ProofOnly<Bool> fails nothing {
-  claim result
+  name: Name,
+) {
+  proved require db.approvals.row((farm_id, buyer_id)) is none
+  proved require is_hidden(db, buyer_id, db.identities.row(farm_id))
+  proved require is_hidden(db, buyer_id, db.stories.row(farm_id))
+  proved require is_hidden(db, buyer_id, db.labels.row(lot_id))
+  claim same_but_for_secrets(old db, db) and same_for_buyer(old db, db, buyer_id)
 
-  owner = db.stories.get(farm_id)?.owner else return proof_only(true)
-  if is_approved(db, user, owner) { return proof_only(true) }
-  before = outcome(() => batches.open(user, db, number))
-  db.stories.put(farm_id, Private(owner, other))
-  after = outcome(() => batches.open(user, db, number))
-  proof_only(identical(before, after))
+  db.identities.put(farm_id, Private(farm_id, identity))
+  db.stories.put(farm_id, Private(farm_id, story))
+  db.labels.put(lot_id, Private(farm_id, label))
+  _ = db.blends.update(number, blend => { blend.name = name })
 }
 
-fn is_approved(db: State, user: User, farm_id: Str) -> Bool {
-  db.seats.get(user.id) is some(:buyer(buyer_id)) and db.approvals.has((farm_id, buyer_id))
+// ## The three ways to a buyer's view
+
+pub fn a_batch_hides_secrets(one: State, other: State, user: User, number: Int) -> ProofOnly<Bool>
+    fails nothing {
+  proved require same_but_for_secrets(one, other) and same_for_user(one, other, user)
+  claim result
+
+  first = outcome(() => batches.open(user, one, number))
+  second = outcome(() => batches.open(user, other, number))
+  proof {
+    if access.as_buyer_of(one, user, number) returns viewer {
+      views_agree(one, other, viewer, number)
+    }
+  }
+
+  proof_only(identical(first, second))
+}
+
+pub fn the_list_hides_secrets(one: State, other: State, user: User) -> ProofOnly<Bool>
+    fails nothing {
+  proved require same_but_for_secrets(one, other) and same_for_user(one, other, user)
+  claim result
+
+  first = outcome(() => batches.list(user, one))
+  second = outcome(() => batches.list(user, other))
+  proof {
+    if access.batches_of(one, user) returns (viewer, numbers) {
+      prove access.batches_of(other, user) returns same and identical(same, (viewer, numbers))
+      prove every number in numbers {
+        if tracing.trace_of(one, viewer, number) returns shown
+            and tracing.trace_of(other, viewer, number) returns again {
+          identical(shown, again)
+        }
+      } by {
+        views_agree(one, other, viewer, number)
+      }
+    }
+  }
+
+  proof_only(identical(first, second))
+}
+
+pub fn a_preview_hides_secrets(
+  one: State,
+  other: State,
+  staff: Staff,
+  number: Int,
+  buyer_id: Text,
+) -> ProofOnly<Bool> fails nothing {
+  proved require same_but_for_secrets(one, other) and same_for_buyer(one, other, buyer_id)
+  claim result
+
+  first = outcome(() => releases.preview(staff, one, number, buyer_id))
+  second = outcome(() => releases.preview(staff, other, number, buyer_id))
+  proof {
+    if access.in_place_of_buyer(one, staff, buyer_id) returns viewer {
+      views_agree(one, other, viewer, number)
+    }
+  }
+
+  proof_only(identical(first, second))
+}
+
+proof fn views_agree(one: State, other: State, viewer: Viewer, number: Int) {
+  require same_but_for_secrets(one, other)
+  require viewer.audience is :buyer(id) and same_for_buyer(one, other, id)
+  claim if tracing.trace_of(one, viewer, number) returns first
+      and tracing.trace_of(other, viewer, number) returns second {
+    identical(first, second)
+  }
+
+  prove every id: Text {
+    identical(access.label(one, viewer, id), access.label(other, viewer, id))
+  }
+
+  prove every id: Text {
+    identical(access.identity(one, viewer, id), access.identity(other, viewer, id))
+  }
+
+  prove every id: Text {
+    identical(access.story(one, viewer, id), access.story(other, viewer, id))
+  }
+
+  tracing.traces_agree(one, other, viewer, number)
 }
 
 // A refusal could give a secret away too.

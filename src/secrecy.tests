@@ -1,4 +1,4 @@
-// The proofs cover opening a batch. These cover every route, by playing a scene twice with a
+// The proofs cover a buyer's views. These cover every route, by playing a scene twice with a
 // different secret, and comparing all that an outsider is then sent.
 import calls { Edit }
 import server/scenarios { Reply, anonymous }

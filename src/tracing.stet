@@ -1,4 +1,6 @@
 // Traces a blend back to its farms. A buyer's view and the staff's preview both come from here.
+part proofs/tracing
+
 import server/private_rows
 import ../share/countries { Country }
 import ../share/traces { BlendTag, NamedFarm, NamedLot, Origin, Strand, Trace }
@@ -15,8 +17,10 @@ spec fn is_shown_as(db: State, viewer: Viewer, lot_id: Text, origin: Origin) -> 
   label = db.labels.row(lot_id) else return origin.lot is none
   if not access.may_know(db, viewer.audience, label.owner) { return origin.lot is none }
 
-  origin.lot is some(named) and named.farm_id == db.lots.row(lot_id)?.farm_id
-    and label.read(private_rows.read_as(label.owner)) is some(text) and named.label == text
+  origin.lot is some(named)
+    and named.farm_id == db.lots.row(lot_id)?.farm_id
+    and label.read(private_rows.read_as(label.owner)) is some(text)
+    and named.label == text
 }
 
 // Whether each country, named lot and pool has just the grams that a blend's portions, `held`, have
@@ -29,7 +33,11 @@ spec fn shows(db: State, viewer: Viewer, held: [(Text, Portion)], strands: [Stra
 
   routes_agree = every way: (Origin, List<Int>) {
     traces.route_weight(strands, way.0, way.1) == held.sum(((_, it)) => {
-      if is_shown_as(db, viewer, it.lot_id, way.0) and it.route == way.1 { Int(it.grams) } else { 0 }
+      if is_shown_as(db, viewer, it.lot_id, way.0) and it.route == way.1 {
+        Int(it.grams)
+      } else {
+        0
+      }
     })
   }
 
@@ -57,7 +65,10 @@ pub fn trace_of(db: State, viewer: Viewer, number: Int) -> Trace {
 
 fn strands_of(db: State, viewer: Viewer, number: Int) -> List<Strand> {
   // So the `where` on a Trace never has to stop a view.
-  claim if db.is_balanced() { result.sum(it => it.grams) == (db.blends.row(number)?.grams else 0) }
+  claim if db.is_balanced() {
+    result.sum(it => it.grams) == (db.blends.row(number)?.grams else 0)
+  }
+
   claim shows(db, viewer, db.portions_of(number), result)
   claim result.all_distinct(it => (it.origin, it.route))
 
@@ -74,15 +85,28 @@ fn as_strands(db: State, viewer: Viewer, held: [(Text, Portion)]) -> List<Strand
     grams: portion.grams,
   })
 
-  prove every i in 0..held.size { strands[i].grams == held[i].1.grams and strands[i].route == held[i].1.route }
-  prove every i in 0..held.size { country_of(db, held[i].1.lot_id) == strands[i].origin.country }
-  prove every i in 0..held.size { every origin: Origin { is_shown_as(db, viewer, held[i].1.lot_id, origin) == (strands[i].origin == origin) } }
+  prove every i in 0..held.size {
+    strands[i].grams == held[i].1.grams and strands[i].route == held[i].1.route
+  }
+
+  prove every i in 0..held.size {
+    country_of(db, held[i].1.lot_id) == strands[i].origin.country
+  }
+
+  prove every i in 0..held.size {
+    every origin: Origin {
+      is_shown_as(db, viewer, held[i].1.lot_id, origin) == (strands[i].origin == origin)
+    }
+  }
+
   strands
 }
 
 fn origin_of(db: State, viewer: Viewer, lot_id: Text) -> Origin {
   claim country_of(db, lot_id) == result.country
-  claim every origin: Origin { is_shown_as(db, viewer, lot_id, origin) == (origin == result) }
+  claim every origin: Origin {
+    is_shown_as(db, viewer, lot_id, origin) == (origin == result)
+  }
 
   farm_id = db.lots.get(lot_id)?.farm_id else panic("a lot that's in a blend isn't deleted")
   country = db.farms.get(farm_id)?.country else panic("farms aren't deleted")
