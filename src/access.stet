@@ -36,6 +36,11 @@ pub fn own_buyer_id(db: State, user: User) -> Text {
   buyer_id
 }
 
+// Whether the user signs in for a buyer that this blend is released to.
+pub spec fn has_batch(db: State, user: User, number: Int) -> Bool {
+  db.seats.row(user.id) is some(:buyer(id)) and db.releases.row((number, id)) is not none
+}
+
 pub fn as_buyer_of(db: State, user: User, number: Int) -> Viewer {
   buyer_id = own_buyer_id(db, user)
   if not db.releases.has((number, buyer_id)) {
@@ -47,6 +52,21 @@ pub fn as_buyer_of(db: State, user: User, number: Int) -> Viewer {
 
 // Returns a buyer's Viewer, and the numbers of their batches with the newest first.
 pub fn batches_of(db: State, user: User) -> (Viewer, List<Int>) {
+  claim succeeds == (db.seats.row(user.id) is some(:buyer(_)))
+  claim if succeeds {
+    db.seats.row(user.id) is some(:buyer(id)) and result.0.audience == :buyer(id)
+  }
+
+  claim if succeeds {
+    every number in result.1 { has_batch(db, user, number) }
+  }
+
+  claim if succeeds {
+    every number: Int {
+      if has_batch(db, user, number) { result.1.has(number) }
+    }
+  }
+
   buyer_id = own_buyer_id(db, user)
   released = db.releases.all_with_key(it => it.buyer, buyer_id).keys()
   (Viewer { audience: :buyer(buyer_id) }, released.reversed().map(((number, _)) => number))

@@ -7,17 +7,32 @@ import ./tracing
 
 // Gives the newest first.
 export query list(user: User, db: State) -> List<Trace> {
+  claim succeeds == (db.seats.row(user.id) is some(:buyer(_)))
+  claim if succeeds {
+    every brief in result { access.has_batch(db, user, brief.batch.number) }
+  }
+
+  claim if succeeds {
+    every number: Int {
+      if access.has_batch(db, user, number) {
+        any brief in result { brief.batch.number == number }
+      }
+    }
+  }
+
   (viewer, numbers) = access.batches_of(db, user)
   briefs_of(db, viewer, numbers)
 }
 
 fn briefs_of(db: State, viewer: Viewer, numbers: [Int]) -> List<Trace> {
   claim result.size == numbers.size
+  claim every i in 0..numbers.size { result[i].batch.number == numbers[i] }
   claim every i in 0..numbers.size { is_brief_of(db, viewer, numbers[i], result[i]) }
 
   var briefs = List<Trace>()
   for at, number in numbers {
     invariant briefs.size == at
+    invariant every i in 0..at { briefs[i].batch.number == numbers[i] }
     invariant every i in 0..at { is_brief_of(db, viewer, numbers[i], briefs[i]) }
 
     briefs.push(in_brief(tracing.trace_of(db, viewer, number)))
@@ -49,5 +64,16 @@ fn in_brief(whole: Trace) -> Trace {
 }
 
 export query open(user: User, db: State, number: Int) -> Trace {
+  claim succeeds == access.has_batch(db, user, number)
+  claim if succeeds {
+    result.batch.number == number and result.grams == db.blends.row(number)?.grams
+  }
+
+  claim if succeeds { result.strands.all_distinct(it => (it.origin, it.route)) }
+  claim if succeeds {
+    db.seats.row(user.id) is some(:buyer(id))
+      and tracing.shows(db, :buyer(id), db.portions_of(number), result.strands)
+  }
+
   tracing.trace_of(db, access.as_buyer_of(db, user, number), number)
 }

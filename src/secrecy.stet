@@ -130,6 +130,24 @@ pub fn a_preview_hides_secrets(
   proof_only(identical(first, second))
 }
 
+// Whatever a buyer opens, staff get just that when they preview it as that buyer.
+pub fn a_preview_is_the_buyers_view(
+  db: State,
+  staff: Staff,
+  user: User,
+  number: Int,
+) -> ProofOnly<Bool> fails nothing {
+  claim result
+
+  some(:buyer(buyer_id)) = db.seats.get(user.id) else return proof_only(true)
+  if not db.buyers.has(buyer_id) { return proof_only(true) }
+  opened = batches.open(user, db, number) catch _ { return proof_only(true) }
+  previewed = releases.preview(staff, db, number, buyer_id) catch _ { return proof_only(false) }
+  proof_only(identical(opened, previewed))
+}
+
+// ## Helpers
+
 proof fn views_agree(one: State, other: State, viewer: Viewer, number: Int) {
   require same_but_for_secrets(one, other)
   require viewer.audience is :buyer(id) and same_for_buyer(one, other, id)

@@ -4,7 +4,7 @@ part proofs/tracing
 import server/private_rows
 import ../share/countries { Country }
 import ../share/traces { BlendTag, NamedFarm, NamedLot, Origin, Strand, Trace }
-import ./access { Viewer }
+import ./access { Audience, Viewer }
 import ./state { Portion, State }
 
 spec fn country_of(db: State, lot_id: Text) -> Country? {
@@ -12,10 +12,10 @@ spec fn country_of(db: State, lot_id: Text) -> Country? {
 }
 
 // A lot is named to just those who may know its farm. Anyone else sees it in its country's pool.
-spec fn is_shown_as(db: State, viewer: Viewer, lot_id: Text, origin: Origin) -> Bool {
+spec fn is_shown_as(db: State, audience: Audience, lot_id: Text, origin: Origin) -> Bool {
   if country_of(db, lot_id) != origin.country { return false }
   label = db.labels.row(lot_id) else return origin.lot is none
-  if not access.may_know(db, viewer.audience, label.owner) { return origin.lot is none }
+  if not access.may_know(db, audience, label.owner) { return origin.lot is none }
 
   origin.lot is some(named)
     and named.farm_id == db.lots.row(lot_id)?.farm_id
@@ -25,7 +25,12 @@ spec fn is_shown_as(db: State, viewer: Viewer, lot_id: Text, origin: Origin) -> 
 
 // Whether each country, named lot and pool has just the grams that a blend's portions, `held`, have
 // for it.
-spec fn shows(db: State, viewer: Viewer, held: [(Text, Portion)], strands: [Strand]) -> Bool {
+pub spec fn shows(
+  db: State,
+  audience: Audience,
+  held: [(Text, Portion)],
+  strands: [Strand],
+) -> Bool {
   countries_agree = every country: Country {
     traces.country_weight(strands, country)
       == held.sum(((_, it)) => if country_of(db, it.lot_id) == country { Int(it.grams) } else { 0 })
@@ -33,7 +38,7 @@ spec fn shows(db: State, viewer: Viewer, held: [(Text, Portion)], strands: [Stra
 
   routes_agree = every way: (Origin, List<Int>) {
     traces.route_weight(strands, way.0, way.1) == held.sum(((_, it)) => {
-      if is_shown_as(db, viewer, it.lot_id, way.0) and it.route == way.1 {
+      if is_shown_as(db, audience, it.lot_id, way.0) and it.route == way.1 {
         Int(it.grams)
       } else {
         0
@@ -46,8 +51,9 @@ spec fn shows(db: State, viewer: Viewer, held: [(Text, Portion)], strands: [Stra
 
 // The caller has checked that there's such a blend, and that the viewer may open it.
 pub fn trace_of(db: State, viewer: Viewer, number: Int) -> Trace {
+  claim result.batch.number == number
   claim db.blends.row(number) is some(batch) and result.strands.sum(it => it.grams) == batch.grams
-  claim shows(db, viewer, db.portions_of(number), result.strands)
+  claim shows(db, viewer.audience, db.portions_of(number), result.strands)
   claim result.strands.all_distinct(it => (it.origin, it.route))
 
   blend = db.blends.get(number) else panic("the caller has found it")
@@ -69,7 +75,7 @@ fn strands_of(db: State, viewer: Viewer, number: Int) -> List<Strand> {
     result.sum(it => it.grams) == (db.blends.row(number)?.grams else 0)
   }
 
-  claim shows(db, viewer, db.portions_of(number), result)
+  claim shows(db, viewer.audience, db.portions_of(number), result)
   claim result.all_distinct(it => (it.origin, it.route))
 
   traces.fold(as_strands(db, viewer, db.portions_of(number)))
@@ -77,7 +83,7 @@ fn strands_of(db: State, viewer: Viewer, number: Int) -> List<Strand> {
 
 fn as_strands(db: State, viewer: Viewer, held: [(Text, Portion)]) -> List<Strand> {
   claim result.sum(it => it.grams) == held.sum(row => Int(row.1.grams))
-  claim shows(db, viewer, held, result)
+  claim shows(db, viewer.audience, held, result)
 
   strands = held.map(((_, portion)) => Strand {
     origin: origin_of(db, viewer, portion.lot_id),
@@ -95,7 +101,7 @@ fn as_strands(db: State, viewer: Viewer, held: [(Text, Portion)]) -> List<Strand
 
   prove every i in 0..held.size {
     every origin: Origin {
-      is_shown_as(db, viewer, held[i].1.lot_id, origin) == (strands[i].origin == origin)
+      is_shown_as(db, viewer.audience, held[i].1.lot_id, origin) == (strands[i].origin == origin)
     }
   }
 
@@ -105,7 +111,7 @@ fn as_strands(db: State, viewer: Viewer, held: [(Text, Portion)]) -> List<Strand
 fn origin_of(db: State, viewer: Viewer, lot_id: Text) -> Origin {
   claim country_of(db, lot_id) == result.country
   claim every origin: Origin {
-    is_shown_as(db, viewer, lot_id, origin) == (origin == result)
+    is_shown_as(db, viewer.audience, lot_id, origin) == (origin == result)
   }
 
   farm_id = db.lots.get(lot_id)?.farm_id else panic("a lot that's in a blend isn't deleted")
