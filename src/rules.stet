@@ -41,6 +41,24 @@ inline fn records_stay(before: State, after: State) -> Bool {
     and last_blend_number == before.last_blend_number
 }
 
+inline fn companies_stay(before: State, after: State) -> Bool {
+  after.farms.all_changes(before.farms, (_, _, now) => now is not none)
+    and after.identities.all_changes(before.identities, (_, _, now) => now is not none)
+    and after.buyers.all_changes(before.buyers, (_, _, now) => now is not none)
+}
+
+// One release of a missing blend, or one lot with no farm, would stop a buyer's whole list.
+inline fn references_hold(before: State, after: State) -> Bool {
+  State { releases, blends, buyers, lots, farms, .. } = after
+  releases.all_changes(before.releases, ((number, buyer_id), _, now) => {
+    now is none or (blends.has(number) and buyers.has(buyer_id))
+  })
+    and blends.all_changes(before.blends, (number, _, now) => {
+      now is not none or releases.count_under(number) == 0
+    })
+    and lots.all_new_values(before.lots, lot => lot.farm_id, id => farms.has(id))
+}
+
 inline fn recipes_stay(before: State, after: State) -> Bool {
   after.blends.all_changes(before.blends, (_, was, now) => {
     was is none or now is none or (was?.recipe == now?.recipe and was?.made_on == now?.made_on)

@@ -94,6 +94,9 @@ pub State is saved_state.Stored {
       tx.keeps_rule("only staff keep the records", is_staff or records_stay(before, after))
     proved require kept_records
 
+    kept_companies = tx.keeps_rule("farms and buyers aren't deleted", companies_stay(before, after))
+    proved require kept_companies
+
     kept_recipes =
       tx.keeps_rule("what went into a blend never changes", recipes_stay(before, after))
     proved require kept_recipes
@@ -140,6 +143,12 @@ pub State is saved_state.Stored {
 
   // These hold of all the rows, and a release that changes them tests the rows that it starts with.
   fn invariants(before: State, after: State, edit checks: saved_state.Checks) {
+    kept_references = checks.keeps_rule(
+      "what a release or a lot refers to is there",
+      references_hold(before, after),
+    )
+    proved require kept_references
+
     kept_names = checks.keeps_rule(
       "what names a farm is private to that farm",
       farms_own_their_names(before, after),

@@ -5,15 +5,18 @@ import ./lots { day }
 const staff = Role.staff.rank()
 
 // Rosa farms at Finca Luz, which has delivered a lot of 100 g. Blend 1 has 60 g of that.
-// She has approved the buyer Aare, but not Zeller.
+// She has approved the buyer Aare, which has that blend, but not Zeller.
 fn sample_state() -> State {
   var db = State {}
   db.seats.put("rosa", :farm("luz"))
+  db.farms.put("luz", Farm { country: :peru })
+  db.identities.put("luz", Private("luz", FarmIdentity { name: "Luz", region: "Piura" }))
   db.lots.put("lot", Lot { farm_id: "luz", received_on: day("2027-02-01"), grams: 100, used: 60 })
   db.labels.put("lot", Private("luz", LotLabel("LUZ-1")))
   add_blend(edit db, :lot("lot"), 60)
   db.portions.put("first", Portion { blend: 1, lot_id: "lot", grams: 60, left: 60 })
   db.buyers.put("aare", Buyer { name: "Aare", town: "Bern" })
+  db.releases.put((1, "aare"), Release {})
   db.approvals.put(("luz", "aare"), Approval {})
   db.buyers.put("zeller", Buyer { name: "Zeller", town: "Bern" })
   db.choices.put(("luz", "0"), Choice { ..withdrawal, is_approved: true })
@@ -58,6 +61,22 @@ test "only staff keep the records" {
   role = each(0, staff)
   buyer = Buyer { name: "Aare", town: "Bern" }
   expect is_allowed("ann", role, db => db.buyers.put("new", buyer)) == (role == staff)
+}
+
+test "that covers each of the staff's tables" {
+  which = each(0..10)
+  expect "only staff keep the records" == broken_rule("rosa", db => match which {
+    0 => db.seats.remove("rosa")
+    1 => db.disabled_at.put("urs", Moment.epoch())
+    2 => db.farms.remove("luz")
+    3 => db.identities.remove("luz")
+    4 => db.lots.remove("lot")
+    5 => db.labels.remove("lot")
+    6 => db.blends.remove(1)
+    7 => db.portions.remove("first")
+    8 => db.releases.put((1, "zeller"), Release {})
+    else => db.last_blend_number += 1
+  })
 }
 
 test "what names a farm is private to that farm" {
@@ -120,11 +139,37 @@ test "a share comes and goes only with its whole blend" {
   extra = Portion { blend: 1, lot_id: "lot", grams: 1, left: 1 }
   expect broken_rule("ann", staff, db => db.portions.put("extra", extra)) == shares_rule
   expect broken_rule("ann", staff, db => db.portions.remove("first")) == shares_rule
-  expect is_allowed("ann", staff, db => {
-    db.portions.remove("first")
-    db.blends.remove(1)
-    _ = db.lots.update("lot", lot => { lot.used = 0 })
+  expect is_allowed("ann", staff, db => delete_blend(edit db))
+}
+
+fn delete_blend(edit db: State) {
+  db.portions.remove("first")
+  db.blends.remove(1)
+  db.releases.remove((1, "aare"))
+  _ = db.lots.update("lot", lot => { lot.used = 0 })
+}
+
+test "what a release or a lot refers to is there" {
+  rule = "what a release or a lot refers to is there"
+  expect is_allowed("ann", staff, db => db.releases.put((1, "zeller"), Release {}))
+  expect broken_rule("ann", staff, db => db.releases.put((2, "zeller"), Release {})) == rule
+  expect broken_rule("ann", staff, db => db.releases.put((1, "nobody"), Release {})) == rule
+  expect rule == broken_rule("ann", staff, db => {
+    delete_blend(edit db)
+    db.releases.put((1, "aare"), Release {})
   })
+
+  expect rule == broken_rule("ann", staff, db => {
+    db.lots.put("new", Lot { farm_id: "nowhere", received_on: day("2027-02-01"), grams: 1 })
+    db.labels.put("new", Private("nowhere", LotLabel("NEW-1")))
+  })
+}
+
+test "farms and buyers aren't deleted" {
+  rule = "farms and buyers aren't deleted"
+  expect broken_rule("ann", staff, db => db.farms.remove("luz")) == rule
+  expect broken_rule("ann", staff, db => db.identities.remove("luz")) == rule
+  expect broken_rule("ann", staff, db => db.buyers.remove("zeller")) == rule
 }
 
 test "a blend's number is never used again" {
