@@ -180,15 +180,15 @@ test "the order of ingredients never changes a weight, or whether a blend is acc
 const labels: List<Text> = ["A", "B", "C"]
 
 // The cocoa from one lot by one route. The lots are numbered in the order that they're recorded.
-data Share { lot: Int, route: List<Int>, grams: Int }
+pub data Share { lot: Int, route: List<Int>, grams: Int }
 
 // A lot or a blend, with the shares that are left in it.
-data Vat { source: Source, shares: List<Share> }
+pub data Vat { source: Source, shares: List<Share> }
 
-fn Vat.left(self) -> Int { @shares.sum(share => share.grams) }
+pub fn Vat.left(self) -> Int { @shares.sum(share => share.grams) }
 
 // Takes cocoa out, and returns it as the next blend holds it.
-fn Vat.take_out(edit self, wanted: Int) -> List<Share> {
+pub fn Vat.take_out(edit self, wanted: Int) -> List<Share> {
   whole = @left()
   var taken = @shares.map(share => Share { ..share, grams: wanted * share.grams / whole })
   var fractions = @shares.map(share => wanted * share.grams % whole)
@@ -224,9 +224,9 @@ fn wins_tie(share: Share, other: Share) -> Bool {
 }
 
 // How many sevenths to take of what's left in a vat. Eight is too many.
-type Sevenths = Int where 1 <= it <= 8
+pub type Sevenths = Int where 1 <= it <= 8
 
-data Scoop { vat: u8, sevenths: Sevenths }
+pub data Scoop { vat: u8, sevenths: Sevenths }
 type Step = mix(Scoop, Scoop) | delete_last
 type Steps = List<Step> where it.size <= 10
 
@@ -253,7 +253,13 @@ fn mix(staff: TestClient, edit vats: List<Vat>, scoops: [Scoop]) {
 fn delete_last(staff: TestClient, edit vats: List<Vat>) {
   some(:blend(number)) = vats.last()?.source else return
   staff.send(Server.blends.delete(number))
-  for returned in (vats.pop() else never).shares {
+  deleted = vats.pop() else never
+  put_back(edit vats, deleted.shares)
+}
+
+// The lots' vats have to come first.
+pub fn put_back(edit vats: List<Vat>, mixture: [Share]) {
+  for returned in mixture {
     nearest = returned.route.first() else {
       vats[returned.lot].shares[0].grams += returned.grams
       continue
@@ -294,7 +300,7 @@ test "the same holds after ten blends in a row" with scenarios {
   compare_with_model(steps, each(true, false))
 }
 
-fn roll(edit dice: random.Rng) -> Scoop {
+pub fn roll(edit dice: random.Rng) -> Scoop {
   Scoop { vat: u8(dice.below(256)), sevenths: dice.below(6) + 1 }
 }
 
