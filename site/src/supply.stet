@@ -29,6 +29,10 @@ pub type Branch {
 
 pub fn by_country(batch: Trace) -> List<CountryShare> {
   claim result.sum(share => share.grams) == batch.grams
+  claim result.all_distinct(share => share.country)
+  claim every share in result {
+    share.grams == traces.country_weight(batch.strands, share.country)
+  }
 
   group_by(batch.strands, strand => strand.origin.country).map(group => CountryShare {
     country: group[0].origin.country,
@@ -39,6 +43,17 @@ pub fn by_country(batch: Trace) -> List<CountryShare> {
 
 pub fn by_supplier(batch: Trace) -> List<Supply> {
   claim result.sum(supply => supply.grams) == batch.grams
+  claim result.all_distinct(supply => supply.supplier)
+  claim every supply in result {
+    supply.grams == batch.strands.sum(it => {
+      if it.origin.country == supply.supplier.country
+          and it.origin.lot?.farm_id == supply.supplier.farm_id {
+        it.grams
+      } else {
+        0
+      }
+    })
+  }
 
   group_by(batch.strands, supplier_of).map(group => supply_of(batch, group))
 }
@@ -88,6 +103,7 @@ fn supplier_of(strand: Strand) -> Supplier {
 
 // `strands` are all from one supplier.
 fn supply_of(batch: Trace, strands: [Strand]) -> Supply {
+  claim strands.size > 0 and result.supplier == supplier_of(strands[0])
   claim result.grams == strands.sum(strand => strand.grams)
 
   (supplier, grams) = (supplier_of(strands[0]), weight_of(strands))
@@ -112,14 +128,19 @@ fn group_by<K: Key + Copy + Owned>(
 ) -> List<List<Strand>> {
   claim result.sum(group => group.sum(strand => strand.grams))
     == strands.sum(strand => strand.grams)
-
-  var groups = Map<K, List<Strand>>()
-  for at, strand in strands {
-    invariant groups.values().sum(group => group.sum(it => it.grams))
-      == strands[..at].sum(it => it.grams)
-
-    groups.get_or_insert(key_of(strand), []).push(strand)
+  claim every group in result {
+    group.size > 0 and identical(group, strands.filter(it => key_of(it) == key_of(group[0])))
   }
 
-  groups.values().sorted_by(group => -weight_of(group))
+  claim result.all_distinct(group => group.first().map(it => key_of(it)))
+
+  groups = strands.group_by(key_of)
+  proof sum_by_groups(strands, key_of, groups, it => it.grams)
+  unsorted = groups.values()
+  prove every group in unsorted {
+    group.size > 0 and identical(group, strands.filter(it => key_of(it) == key_of(group[0])))
+  }
+
+  prove unsorted.all_distinct(group => group.first().map(it => key_of(it)))
+  unsorted.sorted_by(group => -weight_of(group))
 }
