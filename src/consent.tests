@@ -77,3 +77,24 @@ test "if staff rename a buyer just as a farmer approves it, only one of them suc
     })
   })
 }
+
+test "if two of a farm's people choose at once, the record ends with the choice that stands" {
+  play(() => {
+    staff = signed_in("admin")
+    (farm_id, id) = (add_farm(staff, "Finca Luz", :peru), add_buyer(staff, "Aare"))
+    (rosa, ines) = (seated(staff, "rosa", :farm(farm_id)), seated(staff, "ines", :farm(farm_id)))
+    replies = simulate(only: [], () => tasks.map_index(4, i => if i % 2 == 0 {
+      rosa.post_call(Server.consent.approve(id, Seen.of(aare)))
+    } else {
+      ines.post_call(Server.consent.withdraw(id))
+    }))
+
+    expect replies.all(reply => reply.status() == 200)
+    past = rosa.send(Server.consent.history())
+    expect past.first()?.is_approved == rosa.send(Server.consent.offered())[0].is_approved
+    for at, choice in past.reversed() {
+      expect (choice.is_approved, choice.made_by)
+        == if at % 2 == 0 { (true, "rosa") } else { (false, "ines") }
+    }
+  })
+}

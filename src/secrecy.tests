@@ -3,11 +3,11 @@
 import calls { Edit }
 import server/scenarios { Reply, anonymous }
 import server/two_worlds
-import ./blends { BlendDetails }
+import ./blends { BlendDetails, Ingredient, blending, of_blend, of_lot }
 import ./consent
 import ./factory { Factory, small_factory }
-import ./farms { FarmDetails }
-import ./lots { LotDetails, listed_lot }
+import ./farms { FarmDetails, add_farm }
+import ./lots { LotDetails, add_lot, listed_lot }
 import ./main { play }
 import ./my_farm
 import ./people { seated }
@@ -26,21 +26,43 @@ fn write_secrets(it: Factory, text: Str) -> Reply {
   it.staff.post_call(Server.blends.update(2, Edit.of(blend, BlendDetails { ..blend, name: text })))
 }
 
-test "nothing that names a farm reaches a buyer who was never approved, or no longer is"
+test "nothing that names a farm reaches another farmer, or a buyer who isn't approved now"
     with scenarios {
   set_time_limit(5m)
   two_worlds.run(play, worlds => {
     it = small_factory()
     zoe = seated(it.staff, "zoe", :buyer(it.zeller))
+    neighbor = seated(it.staff, "ines", :farm(add_farm(it.staff, "Las Lomas", :peru)))
     it.rosa.send(Server.consent.withdraw(it.aare))
     reply = worlds.secretly_either(
       owner: it.staff,
-      outsiders: [it.urs, zoe, anonymous()],
+      outsiders: [it.urs, zoe, neighbor, anonymous()],
       () => write_secrets(it, "Alba"),
       () => write_secrets(it, "Zarzamora"),
     )
 
     expect reply.status() == 200
     for buyer in [it.urs, zoe] { expect buyer.send(Server.batches.open(2)).grams == 800 }
+  })
+}
+
+test "a buyer can't tell how many farms or lots are in a pool" with scenarios {
+  set_time_limit(5m)
+  two_worlds.run(play, worlds => {
+    it = small_factory()
+    (alba, lomas) = (add_farm(it.staff, "Alba", :peru), add_farm(it.staff, "Las Lomas", :peru))
+    lots = [(copy alba, "A-1"), (alba, "A-2"), (lomas, "L-1")].map(
+      ((farm_id, label)) => add_lot(it.staff, farm_id, label, 90)
+    )
+    _ = worlds.secretly_either(
+      owner: it.staff,
+      outsiders: [it.urs],
+      () => it.staff.post_call(blending([of_lot(lots[0], 90)])),
+      () => it.staff.post_call(blending(lots.map(id => of_lot(id, 30)))),
+    )
+
+    batch = it.staff.send(blending([of_blend(3, 50), of_lot(it.luz_1, 20)]))
+    for number in [3, batch] { it.staff.send(Server.releases.release(number, it.aare)) }
+    expect it.urs.send(Server.batches.open(batch)).strands.map(strand => strand.grams) == [50, 20]
   })
 }
