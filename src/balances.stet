@@ -94,7 +94,5 @@ proof fn sum_of_listed(
 
   if listed.size > 0 {
     sum_of_listed(all.without(listed[listed.size - 1].0), listed[..listed.size - 1], amount)
-  } else {
-    sum_bounds(all.entry_list(), row => amount(row.value), 0, 0)
   }
 }

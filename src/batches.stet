@@ -24,6 +24,7 @@ export query list(user: User, db: State) -> List<Trace> {
   briefs_of(db, viewer, numbers)
 }
 
+// This is a loop since, with `map`, the proof of secrecy can't tell that each call has returned.
 fn briefs_of(db: State, viewer: Viewer, numbers: [Int]) -> List<Trace> {
   claim result.size == numbers.size
   claim every i in 0..numbers.size { result[i].batch.number == numbers[i] }
@@ -32,8 +33,6 @@ fn briefs_of(db: State, viewer: Viewer, numbers: [Int]) -> List<Trace> {
   var briefs = List<Trace>()
   for at, number in numbers {
     invariant briefs.size == at
-    invariant every i in 0..at { briefs[i].batch.number == numbers[i] }
-    invariant every i in 0..at { is_brief_of(db, viewer, numbers[i], briefs[i]) }
 
     briefs.push(in_brief(tracing.trace_of(db, viewer, number)))
   }

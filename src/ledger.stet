@@ -99,22 +99,13 @@ fn draw(db: State, source: Int, wanted: Grams, number: Int) -> List<Portion> {
   var held = db.portions_of(source)
   held.sort_by(((_, portion)) => (portion.route.size, portion.lot_id[..], portion.route[..]))
 
-  stocks: List<Part> = held.map(row => row.1.left)
-  prove held.all_distinct(row => row.0)
-  prove every (id, portion) in held {
-    identical(db.portions.row(id), some(portion)) and portion.blend == source
-  }
-
   prove held.sum(row => Int(row.1.left)) == db.left_in(:blend(source))
+  stocks: List<Part> = held.map(row => row.1.left)
   var drawn = List<Portion>()
   for at, grams in shares.split(wanted, stocks, stocks.sum(stock => Int(stock))) {
+    // No parent is drawn on twice.
     invariant every portion in drawn {
       every i in at..held.size { portion.parent_id != held[i].0 }
-    }
-
-    invariant drawn.all_distinct(portion => portion.parent_id)
-    invariant every it in drawn {
-      it.blend == number and it.left == it.grams and can_supply(db, :blend(source), it)
     }
 
     if grams == 0 { continue }

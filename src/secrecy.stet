@@ -156,18 +156,6 @@ proof fn views_agree(one: State, other: State, viewer: Viewer, number: Int) {
     identical(first, second)
   }
 
-  prove every id: Text {
-    identical(access.label(one, viewer, id), access.label(other, viewer, id))
-  }
-
-  prove every id: Text {
-    identical(access.identity(one, viewer, id), access.identity(other, viewer, id))
-  }
-
-  prove every id: Text {
-    identical(access.story(one, viewer, id), access.story(other, viewer, id))
-  }
-
   tracing.traces_agree(one, other, viewer, number)
 }
 

@@ -85,30 +85,14 @@ fn as_strands(db: State, viewer: Viewer, held: [(Text, Portion)]) -> List<Strand
   claim result.sum(it => it.grams) == held.sum(row => Int(row.1.grams))
   claim shows(db, viewer.audience, held, result)
 
-  strands = held.map(((_, portion)) => Strand {
+  held.map(((_, portion)) => Strand {
     origin: origin_of(db, viewer, portion.lot_id),
     route: portion.route,
     grams: portion.grams,
   })
-
-  prove every i in 0..held.size {
-    strands[i].grams == held[i].1.grams and strands[i].route == held[i].1.route
-  }
-
-  prove every i in 0..held.size {
-    country_of(db, held[i].1.lot_id) == strands[i].origin.country
-  }
-
-  prove every i in 0..held.size {
-    every origin: Origin {
-      is_shown_as(db, viewer.audience, held[i].1.lot_id, origin) == (strands[i].origin == origin)
-    }
-  }
-
-  strands
 }
 
-fn origin_of(db: State, viewer: Viewer, lot_id: Text) -> Origin {
+fn origin_of(db: State, viewer: Viewer, lot_id: Str) -> Origin {
   claim country_of(db, lot_id) == result.country
   claim every origin: Origin {
     is_shown_as(db, viewer.audience, lot_id, origin) == (origin == result)
