@@ -126,7 +126,10 @@ export mutation add(
   details: BlendDetails,
   made_on: time.Date,
 ) -> Int {
-  claim if succeeds { has_taken(old db, db, recipe, result) }
+  claim if succeeds {
+    has_taken(old db, db, recipe, result) and ledger.only_adds_to(old db, db, result)
+  }
+
   claim if succeeds and (old db).is_balanced() { db.is_balanced() }
 
   dates.check_has_come(made_on, tx.now)
@@ -145,8 +148,8 @@ export mutation add(
   })
 
   for at, ingredient in recipe {
-    invariant every i in at..recipe.size { recipe[i].grams <= db.left_in(recipe[i].source) }
     invariant has_taken(old db, db, recipe[..at], number)
+    invariant ledger.only_adds_to(old db, db, number)
     invariant ledger.has_grown(old db, db, number, recipe[..at].sum(it => Int(it.grams)))
 
     ledger.pour(edit db, edit tx, number, ingredient)
@@ -158,29 +161,26 @@ export mutation add(
   number
 }
 
-// Whether every lot, and every blend but `number`, has lost just what the recipe asks of it.
+// Whether every lot, and every blend but `number`, had what the recipe asks of it, and has lost
+// just that.
 spec fn has_taken(was: State, now: State, recipe: [Ingredient], number: Int) -> Bool {
   every source: Source {
     asked = recipe.sum(it => if it.source == source { Int(it.grams) } else { 0 })
-    source == :blend(number) or now.left_in(source) == was.left_in(source) - asked
+    source == :blend(number)
+      or (now.left_in(source) == was.left_in(source) - asked
+        and (asked == 0 or asked <= was.left_in(source)))
   }
 }
 
 fn check_recipe(db: State, staff: Staff, recipe: [Ingredient], made_on: time.Date) {
-  claim if succeeds { recipe.all_distinct(it => it.source) }
-  claim if succeeds {
-    every it in recipe { it.grams <= db.left_in(it.source) }
-  }
-
   for ingredient in recipe {
     stock = stock_of(db, staff, ingredient.source)
     if recipe.count(other => other.source == ingredient.source) > 1 {
       fail calls.invalid("{stock.code} is listed twice.")
     }
 
-    left = ledger.available(db, ingredient.source)
-    if ingredient.grams > left {
-      fail calls.invalid("Only {in_grams(left)} of {stock.code} is left.")
+    if ingredient.grams > stock.left {
+      fail calls.invalid("Only {in_grams(stock.left)} of {stock.code} is left.")
     }
 
     if made_on < stock.since {

@@ -11,16 +11,6 @@ import ./state { Ingredient, Portion, Route, Source, State }
 // So it has to be proved that no write here breaks the `where` of a Lot or a Portion.
 must only panic explicitly
 
-// This adds up a blend's rows, since a proof can't follow the index that `left_of_blend` asks.
-pub fn available(db: State, source: Source) -> Int {
-  claim result == db.left_in(source)
-
-  match source {
-    :lot(id) => db.lots.get(id)?.left() else 0
-    :blend(number) => db.portions_of(number).sum(row => Int(row.1.left))
-  }
-}
-
 // Whether `grams` have gone from `source` to the blend `number`, and no other stock has changed.
 pub spec fn has_moved(was: State, now: State, source: Source, number: Int, grams: Int) -> Bool {
   stocks_agree = every other: Source {
@@ -29,7 +19,19 @@ pub spec fn has_moved(was: State, now: State, source: Source, number: Int, grams
     now.left_in(other) == was.left_in(other) + gained - lost
   }
 
-  stocks_agree and has_grown(was, now, number, grams)
+  stocks_agree and has_grown(was, now, number, grams) and only_adds_to(was, now, number)
+}
+
+// Whether each portion is as it was, but for what's left of it, or is new in the blend `number`.
+pub spec fn only_adds_to(was: State, now: State, number: Int) -> Bool {
+  every id: Text {
+    match (was.portions.row(id), now.portions.row(id)) {
+      (some(saved), some(edited)) =>
+        identical(Portion { ..saved, left: 0 }, Portion { ..edited, left: 0 })
+      (none, some(added)) => added.blend == number
+      (saved, none) => saved is none
+    }
+  }
 }
 
 // Whether the portions of the blend `number` alone weigh `grams` more, which their sources have
@@ -58,17 +60,24 @@ spec fn source_of(portion: Portion) -> Source {
   if portion.route.first() is some(number) { :blend(number) } else { :lot(portion.lot_id) }
 }
 
-// Adds an ingredient to the blend `number`.
+const too_little = "There isn't that much of it left."
+
+// Adds an ingredient to the blend `number`. It refuses too much, whatever its caller has checked.
 pub fn pour(edit db: State, edit tx: Tx, number: Int, ingredient: Ingredient) {
-  proved require ingredient.grams <= db.left_in(ingredient.source)
+  claim if ingredient.grams > (old db).left_in(ingredient.source) {
+    fails and identical(db, old db)
+  }
+
   claim if succeeds {
     has_moved(old db, db, ingredient.source, number, ingredient.grams)
   }
 
   grams = ingredient.grams
   match ingredient.source {
-    :lot(lot_id) =>
+    :lot(lot_id) => {
+      if grams > (db.lots.get(lot_id)?.left() else 0) { fail calls.invalid(too_little) }
       add_portion(edit db, tx.new_id(), Portion { blend: number, lot_id, grams, left: grams })
+    }
     :blend(source) => {
       drawn = draw(db, source, grams, number)
       for at, portion in drawn {
@@ -85,8 +94,10 @@ spec fn weight_of(portions: [Portion]) -> Int { portions.sum(portion => Int(port
 
 // Returns the portions that the blend `number` gets by taking `wanted` grams of the blend `source`.
 fn draw(db: State, source: Int, wanted: Grams, number: Int) -> List<Portion> {
-  proved require wanted <= db.left_in(:blend(source))
-  claim if succeeds { weight_of(result) == wanted }
+  claim if succeeds {
+    weight_of(result) == wanted and wanted <= db.left_in(:blend(source))
+  }
+
   claim if succeeds { result.all_distinct(portion => portion.parent_id) }
   claim if succeeds {
     every it in result {
@@ -101,8 +112,11 @@ fn draw(db: State, source: Int, wanted: Grams, number: Int) -> List<Portion> {
 
   prove held.sum(row => Int(row.1.left)) == db.left_in(:blend(source))
   stocks: List<Part> = held.map(row => row.1.left)
+  whole = stocks.sum(stock => Int(stock))
+  if wanted > whole { fail calls.invalid(too_little) }
+
   var drawn = List<Portion>()
-  for at, grams in shares.split(wanted, stocks, stocks.sum(stock => Int(stock))) {
+  for at, grams in shares.split(wanted, stocks, whole) {
     // No parent is drawn on twice.
     invariant every portion in drawn {
       every i in at..held.size { portion.parent_id != held[i].0 }

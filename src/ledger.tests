@@ -138,6 +138,16 @@ test "a blend that was saved with other rounding keeps its weights, and its line
     == ["26 475000", "25 23750", "24 1188", "23 59", "22 3"]
 }
 
+test "the ledger itself gives all that's left of a lot or a blend, and refuses a gram more" {
+  var db = State {}, tx = saved_state.fake_tx("ann", Moment.epoch())
+  db.lots.insert("lot", Lot { farm_id: "luz", received_on: day("2027-02-01"), grams: 10, used: 3 })
+  expect pour(edit db, edit tx, 1, of_lot("lot", 8)) fails e and e.message == too_little
+  pour(edit db, edit tx, 1, of_lot("lot", 7))
+  expect pour(edit db, edit tx, 2, of_blend(1, 8)) fails e and e.message == too_little
+  pour(edit db, edit tx, 2, of_blend(1, 7))
+  expect db.left_of_blend(1) == 0 and db.left_of_blend(2) == 7
+}
+
 fn portions_of(db: State, number: Int) -> List<Portion> {
   db.portions.all_with_key(it => it.blend, number).values()
 }
