@@ -16,7 +16,7 @@ Names
 - A farm's name and lot labels never reach a buyer it hasn't approved, even in older batches. Nor do its region and its story.
 - Buyers never see the name that staff typed for a blend, since it could give a farm away. They see its product, number and date.
 - A farm is unnamed to every buyer until one of its own farmers says otherwise. Staff can't choose for it.
-- Each of those choices is recorded, and the record is never changed.
+- Each of those choices is recorded once, with its buyer, who made it and when. Nothing else is added to the record, and it's never changed.
 
 Who may see and do what
 - **A visitor** can only sign in. Everyone is invited.
