@@ -2,13 +2,14 @@ import test_tabs { css }
 import server/scenarios { wait }
 import ./batches
 import ./blends { blending, of_lot }
+import ./buyers { add_buyer }
 import ./factory { small_factory }
 import ./farms { add_farm }
 import ./lots { add_lot }
 import ./main { play }
 import ./people { id_of, seated }
 import ./releases
-import ./consent
+import ./consent { approve_buyer }
 
 with scenarios, test_tabs
 
@@ -67,5 +68,15 @@ test "a farmer sees who else can choose for the farm, until that account is disa
     wait(10s)
     expect tab.is_visible("Who can choose: rosa.")
     expect ivo.send(Server.consent.withdraw(it.aare)) fails e and e.kind is :signed_out
+  })
+}
+
+test "a farm's record says which of two buyers with one name each choice was about" {
+  play(() => {
+    it = small_factory()
+    approve_buyer(it.rosa, add_buyer(it.staff, "Aare", "Zug"))
+    it.rosa.send(Server.consent.withdraw(it.aare))
+    expect it.rosa.open_tab("/").texts(css("#history p"))
+      == ["Hidden from Aare (Bern)", "Shown to Aare (Zug)", "Shown to Aare (Bern)"]
   })
 }
