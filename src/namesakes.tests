@@ -1,0 +1,67 @@
+// Two buyers may share a name, and so may two farms. So wherever one is named, its town or its
+// region has to follow, or the reader can't tell which it is.
+import test_tabs { BrowserTab, css }
+import server/scenarios { TestClient }
+import ./account { signed_in }
+import ./blends { blending, of_lot }
+import ./buyers { add_buyer }
+import ./consent { approve_buyer }
+import ./farms { add_farm }
+import ./lots { add_lot }
+import ./main { play }
+import ./people { seated }
+import ./releases
+
+with scenarios, test_tabs
+
+const namesakes: List<(Text, List<Text>)> = [
+  ("Aare", ["Bern", "Zug"]),
+  ("El Sol", ["Cusco", "Piura"]),
+]
+
+fn check_screen(tab: BrowserTab) {
+  screen = tab.screen()
+  for (name, places) in namesakes {
+    for rest in screen.split_text(name).list()[1..] {
+      mention = "{name}{rest.first_bytes(8)}"
+      expect places.any(place => mention.contains(place))
+    }
+  }
+}
+
+test "no screen names a buyer or a farm without its place" {
+  set_time_limit(2m)
+  play(() => {
+    staff = signed_in("admin")
+    buyer_ids = ["Bern", "Zug"].map(town => add_buyer(staff, "Aare", town))
+    farm_ids = ["Cusco", "Piura"].map(region => add_farm(staff, "El Sol", :peru, region))
+    farmers = List.filled_by(2, at => seated(staff, "farmer-{at}", :farm(farm_ids[at])))
+    recipe = List.filled_by(2, at => of_lot(add_lot(staff, farm_ids[at], "L-{at}", 9), 5))
+    batch = staff.send(blending(recipe))
+    staff.send(Server.releases.release(batch, buyer_ids[0]))
+    for farmer in farmers { approve_buyer(farmer, buyer_ids[0]) }
+    buyer = seated(staff, "urs", :buyer(buyer_ids[0]))
+
+    // Each is a screen, and something to press there.
+    (person, address, control) = each<(TestClient, Text, Text?)>(
+      (copy staff, "/blends", none),
+      (copy staff, "/blends/1", "Outline"),
+      (copy staff, "/blends/1?buyer={buyer_ids[0]}", none),
+      (copy staff, "/blends/1?buyer={buyer_ids[1]}", css(".preview-bar button")),
+      (copy staff, "/blends/new", "Add a lot or a blend"),
+      (copy staff, "/lots", "Filter by Farm"),
+      (copy staff, "/farms", css("tbody tr:first-child .people button")),
+      (copy staff, "/buyers", css("tbody tr:first-child .people button")),
+      (copy staff, "/people", none),
+      (copy farmers[0], "/my-farm", css(".buyer:last-child button")),
+      (copy buyer, "/batches", none),
+      (copy buyer, "/batches/1", "Outline"),
+    )
+
+    tab = person.open_tab(address)
+    check_screen(tab)
+    if control is some(target) { tab.click(target) }
+    check_screen(tab)
+    expect namesakes.any(((name, _)) => tab.screen().contains(name))
+  })
+}
