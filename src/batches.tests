@@ -107,7 +107,7 @@ test "a buyer's figures, diagram, outline and table all match the batch" with te
       == ["Bean blend", "B-0001 · 500 g", "Dark couverture", "B-0002 · 800 g"]
     expect tab.count(css(".ribbon")) == 7 and tab.count(css(".ribbon.pooled")) == 4
     expect tab.texts(css("tbody td")).join("|")
-      == "Finca Luz|Peru|LUZ-2 (300 g) LUZ-1 (200 g)|500 g|62.5%|"
+      == "Finca Luz (Piura)|Peru|LUZ-2 (300 g) LUZ-1 (200 g)|500 g|62.5%|"
         + "Unnamed farms|Peru|Not shared|200 g|25%|Unnamed farms|Ghana|Not shared|100 g|12.5%"
     expect tab.texts(css("output")) == ["800 g"]
 
@@ -118,10 +118,10 @@ test "a buyer's figures, diagram, outline and table all match the batch" with te
     expect tab.texts(css("[role=treeitem]")) == [
       "Dark couverture B-0002 800 g",
       "Bean blend B-0001 500 g",
-      "Finca Luz, Peru 200 g",
+      "Finca Luz, Piura, Peru 200 g",
       "Unnamed farms, Peru 200 g",
       "Unnamed farms, Ghana 100 g",
-      "Finca Luz, Peru 300 g",
+      "Finca Luz, Piura, Peru 300 g",
     ]
   })
 }
@@ -152,7 +152,8 @@ test "a buyer's list has just their own batches, and searches only what they may
     expect tab.texts(css("article p"))
       == ["800 g · made Feb 10, 2027", "1’000 g · made Feb 10, 2027"]
     expect tab.texts(css("article li")) == ["Peru 87.5%", "Ghana 12.5%", "Peru 80%", "Ghana 20%"]
-    expect tab.texts(css("article small")) == ["62.5% from Finca Luz", "40% from Finca Luz"]
+    expect tab.texts(css("article small"))
+      == ["62.5% from Finca Luz (Piura)", "40% from Finca Luz (Piura)"]
 
     tab.type("Find a batch", "El Sol")
     expect tab.is_visible("No batch matches that.")

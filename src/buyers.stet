@@ -3,6 +3,7 @@ import calls { Edit }
 import fields
 import unicode
 import server/backend { Staff, Tx }
+import ../share/names { with_place }
 import ./access
 import ./state { Buyer, Name, Place, State }
 
@@ -23,8 +24,13 @@ pub fn BuyerDetails.new(buyer: Buyer) -> BuyerDetails {
   BuyerDetails { name: buyer.name, town: buyer.town }
 }
 
+pub fn name_of(db: State, staff: Staff, id: Str) -> Text {
+  buyer = access.buyer(db, staff, id)
+  with_place(buyer.name, buyer.town)
+}
+
 pub fn names_of(db: State, staff: Staff, ids: [Text]) -> Text {
-  ids.map(id => Text(access.buyer(db, staff, id).name)).join(", ")
+  ids.map(id => name_of(db, staff, id)).join(", ")
 }
 
 export query list(staff: Staff, db: State) -> List<ListedBuyer> {

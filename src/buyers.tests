@@ -14,7 +14,7 @@ test "staff add a buyer and correct it, but can't add it twice" with scenarios, 
     tab.type("Company", "Confiserie Are")
     tab.type("Town", "Bern")
     tab.click("Add buyer")
-    tab.click("Edit Confiserie Are")
+    tab.click("Edit Confiserie Are (Bern)")
     tab.type("Company", "Confiserie Aare")
     tab.click("Save")
     expect tab.texts(css("tbody strong")) == ["Confiserie Aare"]

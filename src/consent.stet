@@ -2,6 +2,7 @@
 import calls { Seen }
 import unicode
 import server/backend { Tx, User }
+import ../share/names { with_place }
 import ./access
 import ./account
 import ./buyers { BuyerDetails }
@@ -10,13 +11,7 @@ import ./state { Approval, Choice, State }
 // `batch_count` is how many of this buyer's batches have the farm's cocoa in them.
 pub data OfferedBuyer { key id: Text, details: BuyerDetails, is_approved: Bool, batch_count: Int }
 
-pub data PastChoice {
-  key id: Text,
-  buyer_name: Text,
-  is_approved: Bool,
-  made_by: Text,
-  made_at: Moment,
-}
+pub data PastChoice { key id: Text, buyer: Text, is_approved: Bool, made_by: Text, made_at: Moment }
 
 export query offered(user: User, db: State) -> List<OfferedBuyer> {
   farm_id = access.own_farm_id(db, user)
@@ -49,11 +44,16 @@ export query history(user: User, db: State) -> List<PastChoice> {
   rows = db.choices.all().under(access.own_farm_id(db, user)).reversed().to_list()
   rows.map((((_, id), choice)) => PastChoice {
     id,
-    buyer_name: choice.buyer_name,
+    buyer: buyer_in(choice),
     is_approved: choice.is_approved,
     made_by: account.name_of(db, choice.user_id),
     made_at: choice.made_at,
   })
+}
+
+fn buyer_in(choice: Choice) -> Text {
+  if choice.buyer_town.is_empty() { return choice.buyer_name }
+  with_place(choice.buyer_name, choice.buyer_town)
 }
 
 // `seen` is the company that the farmer was shown, in case staff have changed it since.
@@ -84,7 +84,15 @@ fn details_of(db: State, buyer_id: Str) -> BuyerDetails {
 }
 
 fn record(edit db: State, edit tx: Tx, farm_id: Str, buyer_id: Str, is_approved: Bool) {
-  buyer_name = details_of(db, buyer_id).name
-  choice = Choice { buyer_id, buyer_name, is_approved, user_id: tx.user_id, made_at: tx.now }
+  buyer = details_of(db, buyer_id)
+  choice = Choice {
+    buyer_id,
+    buyer_name: buyer.name,
+    buyer_town: buyer.town,
+    is_approved,
+    user_id: tx.user_id,
+    made_at: tx.now,
+  }
+
   db.choices.insert((farm_id, tx.new_id()), choice)
 }

@@ -98,3 +98,15 @@ test "if two of a farm's people choose at once, the record ends with the choice 
     }
   })
 }
+
+test "a choice that was saved without the buyer's town still has its name" {
+  old_row = Choice {
+    buyer_id: "1",
+    buyer_name: "Aare",
+    is_approved: true,
+    user_id: "2",
+    made_at: Moment.epoch(),
+  }
+
+  expect buyer_in(old_row) == "Aare"
+}

@@ -5,6 +5,7 @@ import unicode
 import server/backend { Staff, Tx }
 import server/private_rows { Private }
 import ../share/countries { Country }
+import ../share/names { with_place }
 import ./access
 import ./buyers
 import ./state { Farm, FarmIdentity, Name, Place, State }
@@ -18,6 +19,11 @@ pub ListedFarm is fields.Fields
 pub fn details_of(db: State, staff: Staff, id: Str) -> FarmDetails {
   (farm, identity) = access.farm(db, staff, id)
   FarmDetails { name: identity.name, region: identity.region, country: farm.country }
+}
+
+pub fn name_of(db: State, staff: Staff, id: Str) -> Text {
+  (_, identity) = access.farm(db, staff, id)
+  with_place(identity.name, identity.region)
 }
 
 export query list(staff: Staff, db: State) -> List<ListedFarm> {

@@ -15,7 +15,7 @@ test "staff add a farm and correct it" with scenarios, test_tabs {
     tab.type("Region or district", "Piura")
     tab.type("Country of origin", "Ecuador")
     tab.click("Add farm")
-    tab.click("Edit Finca Luz")
+    tab.click("Edit Finca Luz (Piura)")
     tab.type("Country of origin", "Peru")
     tab.click("Save")
     expect tab.texts(css("tbody td"))[..3] == ["Finca Luz", "Piura", "Peru"]

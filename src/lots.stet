@@ -9,6 +9,7 @@ import ../share/countries { Country }
 import ../share/weights { Grams, Part, in_grams }
 import ./access
 import ./dates
+import ./farms
 import ./state { Lot, LotLabel, State }
 
 // So it has to be proved that no correction leaves a lot weighing less than it has supplied.
@@ -34,11 +35,11 @@ pub fn details_of(db: State, staff: Staff, id: Str) -> LotDetails {
 
 pub fn listed(db: State, staff: Staff, id: Str) -> ListedLot {
   (lot, _) = access.lot(db, staff, id)
-  (farm, identity) = access.farm(db, staff, lot.farm_id)
+  (farm, _) = access.farm(db, staff, lot.farm_id)
   ListedLot {
     id,
     details: details_of(db, staff, id),
-    farm_name: identity.name,
+    farm_name: farms.name_of(db, staff, lot.farm_id),
     country: farm.country,
     left: lot.left(),
   }

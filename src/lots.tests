@@ -27,7 +27,7 @@ test "staff record a lot, correct its weight and delete it" with scenarios, test
     tab = staff.open_tab("/lots")
     tab.click("Record a lot")
     tab.type("From farm", "luz")
-    tab.click("Finca Luz, Piura")
+    tab.click("Finca Luz (Piura)")
     tab.type("Lot label", "LUZ-1")
     tab.type("Weight in grams", "0")
     tab.click("Record lot")
@@ -41,7 +41,7 @@ test "staff record a lot, correct its weight and delete it" with scenarios, test
     tab.type("Weight in grams", "64000")
     tab.click("Save")
     expect tab.texts(css("tbody td"))[..6]
-      == ["LUZ-1", "Finca Luz", "Peru", "Mar 1, 2027", "64’000 g", "64’000 g"]
+      == ["LUZ-1", "Finca Luz (Piura)", "Peru", "Mar 1, 2027", "64’000 g", "64’000 g"]
 
     tab.click("Manage LUZ-1")
     tab.click("Delete")

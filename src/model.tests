@@ -270,8 +270,8 @@ fn Model.check_farmer(self, at: Int) {
   overview = farm.farmer.send(Server.my_farm.overview())
   expect overview.name == farm.details.name and overview.story == farm.story
   expect overview.lots.map(it => (it.label, it.grams, it.used)) == own
-  expect farm.farmer.send(Server.consent.history()).map(it => (it.buyer_name, it.is_approved))
-    == farm.choices.reversed().map(it => (@buyers[it.0].name, it.1))
+  expect farm.farmer.send(Server.consent.history()).map(it => (it.buyer, it.is_approved))
+    == farm.choices.reversed().map(it => (Text("{@buyers[it.0].name} (Bern)"), it.1))
 
   offered = farm.farmer.send(Server.consent.offered())
   for i, buyer in @buyers {

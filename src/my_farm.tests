@@ -37,13 +37,14 @@ test "a farmer shows their name to one buyer and hides it from another" {
     it = small_factory()
     tab = it.rosa.open_tab("/")
     expect tab.texts(css("#buyers .badge")) == ["Sees your name", "Sees only a pool"]
-    tab.click("Show my name to Zeller")
+    tab.click("Show my name to Zeller (Bern)")
     tab.click("Yes, show it")
     tab.set_network(each(:ok, :lost_reply(1), :lost_request(1)))
-    tab.click("Hide my name from Aare")
+    tab.click("Hide my name from Aare (Bern)")
     wait(45s)
     expect tab.texts(css("#buyers .badge")) == ["Sees only a pool", "Sees your name"]
-    expect tab.texts(css("#history p")) == ["Hidden from Aare", "Shown to Zeller", "Shown to Aare"]
+    expect tab.texts(css("#history p"))
+      == ["Hidden from Aare (Bern)", "Shown to Zeller (Bern)", "Shown to Aare (Bern)"]
     expect it.urs.send(Server.batches.open(2)).farms.is_empty()
   })
 }

@@ -19,13 +19,12 @@ const namesakes: List<(Text, List<Text>)> = [
   ("El Sol", ["Cusco", "Piura"]),
 ]
 
+// In the diagram, a weight comes between the name and the place.
 fn check_screen(tab: BrowserTab) {
   screen = tab.screen()
   for (name, places) in namesakes {
-    for rest in screen.split_text(name).list()[1..] {
-      mention = "{name}{rest.first_bytes(8)}"
-      expect places.any(place => mention.contains(place))
-    }
+    mentions = screen.split_text(name).list()[1..].map(rest => Text("{name}{rest.first_bytes(12)}"))
+    expect mentions.filter(mention => not places.any(place => mention.contains(place))) == []
   }
 }
 

@@ -12,6 +12,8 @@ import server/password_reset
 import ./access
 import ./account { AccountKind, UserName }
 import ./account_mail
+import ./buyers
+import ./farms
 import ./roles { Role }
 import ./state { database, State }
 
@@ -63,8 +65,8 @@ fn company_of(db: State, staff: Staff, user_id: Str) -> Text {
 
 fn name_of_seat(db: State, staff: Staff, seat: Seat) -> Text {
   match seat {
-    :farm(id) => access.farm(db, staff, id).1.name
-    :buyer(id) => access.buyer(db, staff, id).name
+    :farm(id) => farms.name_of(db, staff, id)
+    :buyer(id) => buyers.name_of(db, staff, id)
   }
 }
 

@@ -77,7 +77,7 @@ test "staff invite a farmer from the farm's row" with scenarios, test_tabs {
     (staff, _) = invited("ann", :staff)
     _ = add_farm(staff, "Finca Luz", :peru)
     (tab, since) = (staff.open_tab("/farms"), checkpoint())
-    tab.click("Invite someone for Finca Luz")
+    tab.click("Invite someone for Finca Luz (Lowlands)")
     tab.type("Their name", "Rosa")
     tab.type("Their email", "rosa@example.com")
     tab.click("Send invitation")

@@ -31,10 +31,12 @@ pub ApprovalIndexes is store.Indexes<(Text, Text), Approval> {
   fn add_keys(edit self, farm_and_buyer: (Text, Text), _: Approval) { @buyer.add(farm_and_buyer.1) }
 }
 
-// The record of an approval being given or withdrawn. It has the buyer's name as it was then.
+// The record of an approval being given or withdrawn. It has the buyer's name and town as they were
+// then. The town is blank in rows that an earlier build saved.
 pub data Choice {
   buyer_id: Text,
   buyer_name: Text,
+  buyer_town: Text = "",
   is_approved: Bool,
   user_id: Text,
   made_at: Moment,

@@ -114,6 +114,7 @@ inline fn choices_are_true(before: State, after: State, user_id: Str, now: Momen
     choice.is_approved == after.approvals.has((farm_id, choice.buyer_id))
       and choice.is_approved != before.approvals.has((farm_id, choice.buyer_id))
       and choice.buyer_name == after.buyers.get(choice.buyer_id)?.name
+      and choice.buyer_town == after.buyers.get(choice.buyer_id)?.town
       and choice.user_id == user_id
       and choice.made_at == now
       and not adds_choice(before, after, farm_id, choice.buyer_id, other_than: id)

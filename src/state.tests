@@ -210,6 +210,7 @@ test "a blend has lost just what later blends took" {
 const withdrawal = Choice {
   buyer_id: "aare",
   buyer_name: "Aare",
+  buyer_town: "Bern",
   is_approved: false,
   user_id: "rosa",
   made_at: Moment.epoch(),
@@ -258,6 +259,7 @@ test "a farm's record says just what happened" {
   for wrong in [
     Choice { ..withdrawal, is_approved: true },
     Choice { ..withdrawal, buyer_name: "Zeller" },
+    Choice { ..withdrawal, buyer_town: "Zug" },
     Choice { ..withdrawal, user_id: "ann" },
     Choice { ..withdrawal, made_at: Moment.epoch() + 1s },
   ] {

@@ -2,6 +2,7 @@
 import icons { Icon }
 import locale
 import text_search
+import ../../share/names { with_place }
 import ../../share/products { blend_code }
 import ../../share/traces { BlendTag, Trace }
 import ../../share/weights { in_grams, percent }
@@ -37,7 +38,11 @@ view BatchesScreen(edit search: Text = "") at "/batches" in Shell {
 
 fn words_of(brief: Trace) -> Text {
   countries = supply.by_country(brief).map(share => Text(share.country.label))
-  "{title_of(brief.batch)} {brief.farms.map(farm => farm.name).join(" ")} {countries.join(" ")}"
+  "{title_of(brief.batch)} {farms_in(brief)} {countries.join(" ")}"
+}
+
+fn farms_in(brief: Trace) -> Text {
+  brief.farms.map(farm => with_place(farm.name, farm.region)).join(", ")
 }
 
 view BatchCard(brief: Trace) {
@@ -54,7 +59,7 @@ view BatchCard(brief: Trace) {
         "All from farms that stay unnamed"
       } else {
         named = percent(@countries.sum(share => share.named_grams), brief.grams)
-        "{named} from {brief.farms.map(farm => farm.name).join(", ")}"
+        "{named} from {farms_in(brief)}"
       }
     </small>
   </article>

@@ -2,6 +2,7 @@
 import editing { Draft }
 import icons { Icon }
 import extra/data_table { DataTable }
+import ../../share/names { with_place }
 import ../../src/buyers { BuyerDetails, ListedBuyer }
 import ./forms { Field, FormButtons, FormDialog }
 import ./invitations { Invitee, InviteDialog, PeopleCell }
@@ -31,9 +32,9 @@ view BuyersScreen() at "/buyers" in Shell {
   </header>
   <DataTable table={@table} label="Buyers" empty="No buyers yet. Add the first one.">
     view cell(buyer, field) {
-      name = buyer.details.name
+      name = with_place(buyer.details.name, buyer.details.town)
       match field {
-        "details.name" => <strong>{name}</strong>
+        "details.name" => <strong>{buyer.details.name}</strong>
         "people" => <PeopleCell
           people={buyer.people}
           company={name}

@@ -4,6 +4,7 @@ import icons { Icon }
 import locale
 import text_search
 import widgets/dialog
+import ../../share/names { with_place }
 import ../../src/consent { OfferedBuyer, PastChoice }
 
 const short_list = 8
@@ -24,12 +25,12 @@ pub view BuyerChoices(offered: [OfferedBuyer]) {
 
 // Showing a name asks first, since it can't be unseen. Hiding one doesn't.
 view BuyerRow(buyer: OfferedBuyer) {
-  live name = buyer.details.name
+  live name = with_place(buyer.details.name, buyer.details.town)
   live decision = calls.deciding_on(buyer.details)
 
   <li class="buyer">
     <div>
-      <strong>{@name}</strong>
+      <strong>{buyer.details.name}</strong>
       <small>
         "{buyer.details.town} · "
         if buyer.batch_count == 0 {
@@ -75,9 +76,9 @@ pub view ChoiceHistory(choices: [PastChoice]) {
         <div>
           <p>
             if choice.is_approved {
-              "Shown to {choice.buyer_name}"
+              "Shown to {choice.buyer}"
             } else {
-              "Hidden from {choice.buyer_name}"
+              "Hidden from {choice.buyer}"
             }
           </p>
           <small>"{choice.made_by} · {locale.date_time(choice.made_at)}"</small>

@@ -56,11 +56,11 @@ view SupplyCard(card: Card, supply: Supply, whole: Int, ...g) {
     style.--hue="{supply.supplier.country.hue}"
     ...
   >
-    <title>"{supply.name}, {supply.place}"</title>
+    <title>"{supply.name}, {supply.place()}"</title>
     <rect x={card.x} y={card.y} width={card.width} height={card.height} rx="5"/>
     <text class="lead" x="12" y={upper}>{shortened(supply.name, 22)}</text>
     <text class="weight" x={end} y={upper} text-anchor="end">{in_grams(supply.grams)}</text>
-    <text class="minor" x="12" y={lower}>{shortened(supply.place, 34)}</text>
+    <text class="minor" x="12" y={lower}>{shortened(supply.place(), 34)}</text>
     <text class="minor" x={end} y={lower} text-anchor="end">{percent(supply.grams, whole)}</text>
   </g>
 }
@@ -119,7 +119,7 @@ fn item_of(branch: Branch, parent_id: Str) -> Item {
         detail: in_grams(lot.grams),
       })
 
-      Item { id, label: "{supply.name}, {supply.supplier.country.label}", detail, children }
+      Item { id, label: "{supply.name}, {supply.place()}", detail, children }
     }
   }
 }

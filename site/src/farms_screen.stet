@@ -3,6 +3,7 @@ import editing { Draft }
 import icons { Icon }
 import extra/data_table { DataTable }
 import ../../share/countries { Country }
+import ../../share/names { with_place }
 import ../../src/farms { FarmDetails, ListedFarm }
 import ./figures { CountryName }
 import ./forms { Field, FormButtons, FormDialog }
@@ -35,9 +36,9 @@ view FarmsScreen() at "/farms" in Shell {
   </header>
   <DataTable table={@table} label="Farms" empty="No farms yet. Add the first one.">
     view cell(farm, field) {
-      name = farm.details.name
+      name = with_place(farm.details.name, farm.details.region)
       match field {
-        "details.name" => <strong>{name}</strong>
+        "details.name" => <strong>{farm.details.name}</strong>
         "details.country" => <CountryName country={farm.details.country}/>
         "people" => <PeopleCell
           people={farm.people}

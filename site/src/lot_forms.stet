@@ -3,6 +3,7 @@ import editing { Draft }
 import locale
 import text_search
 import widgets/combobox { Option }
+import ../../share/names { with_place }
 import ../../share/weights { in_kilos }
 import ../../src/farms { ListedFarm }
 import ../../src/lots { ListedLot, LotDetails }
@@ -53,7 +54,7 @@ view LotFields(edit lot: Draft<LotDetails>, all_farms: [ListedFarm]) {
   var search = ""
   live options = all_farms.map(farm => Option {
     value: farm.id,
-    label: "{farm.details.name}, {farm.details.region}",
+    label: with_place(farm.details.name, farm.details.region),
   })
 
   <div>

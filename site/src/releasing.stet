@@ -2,8 +2,11 @@
 import icons { Icon }
 import router
 import widgets/toasts
+import ../../share/names { with_place }
 import ../../src/buyers { ListedBuyer }
 import ../../src/releases
+
+fn name_of(buyer: ListedBuyer) -> Text { with_place(buyer.details.name, buyer.details.town) }
 
 // A blend is released from its preview, so that staff have seen what the buyer will.
 pub view PreviewBar(number: Int, all_buyers: [ListedBuyer], shown_id: Text?, recipients: [Text]) {
@@ -22,12 +25,12 @@ pub view PreviewBar(number: Int, all_buyers: [ListedBuyer], shown_id: Text?, rec
       <select value={shown_id else ""} on.change={show_as(value)}>
         <option value="">"Staff"</option>
         for buyer in all_buyers {
-          <option value={buyer.id}>"{buyer.details.name}, {buyer.details.town}"</option>
+          <option value={buyer.id}>{name_of(buyer)}</option>
         }
       </select>
     </label>
     if all_buyers.first_where(it => it.id == shown_id) is some(buyer) {
-      name = buyer.details.name
+      name = name_of(buyer)
       if recipients.has(buyer.id) {
         <p role="status">"This is what {name} sees."</p>
       } else {
@@ -63,7 +66,7 @@ pub view Recipients(number: Int, recipients: [ListedBuyer]) {
           </div>
           <button
             class="ghost small"
-            aria-label="Take back from {buyer.details.name}"
+            aria-label="Take back from {name_of(buyer)}"
             on.click={await Server.releases.take_back(number, buyer.id)}
           >
             "Take back"

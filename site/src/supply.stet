@@ -12,8 +12,13 @@ pub fn Supplier.id(self) -> Text { @farm_id else @country.name }
 
 pub data LotShare { key label: Text, grams: Int }
 
-// What one supplier gave. A pool has no `lots`.
-pub data Supply { supplier: Supplier, name: Text, place: Text, lots: List<LotShare>, grams: Int }
+// What one supplier gave. A pool has no `region` and no `lots`.
+pub data Supply { supplier: Supplier, name: Text, region: Text?, lots: List<LotShare>, grams: Int }
+
+pub fn Supply.place(self) -> Text {
+  country = @supplier.country.label
+  if @region is some(region) { "{region}, {country}" } else { country }
+}
 
 pub data CountryShare { key country: Country, grams: Int, named_grams: Int }
 
@@ -107,12 +112,11 @@ fn supply_of(batch: Trace, strands: [Strand]) -> Supply {
   claim result.grams == strands.sum(strand => strand.grams)
 
   (supplier, grams) = (supplier_of(strands[0]), weight_of(strands))
-  country = supplier.country.label
   farm = batch.farms.first_where(it => it.id == supplier.farm_id)
-    else return Supply { supplier, name: "Unnamed farms", place: country, lots: [], grams }
+    else return Supply { supplier, name: "Unnamed farms", region: none, lots: [], grams }
   lots = group_by(strands, label_of)
     .map(group => LotShare { label: label_of(group[0]), grams: weight_of(group) })
-  Supply { supplier, name: farm.name, place: "{farm.region}, {country}", lots, grams }
+  Supply { supplier, name: farm.name, region: farm.region, lots, grams }
 }
 
 fn label_of(strand: Strand) -> Text { strand.origin.lot?.label else "" }

@@ -42,7 +42,7 @@ expect describe(tree_of(sample_trace()))
 
 test "a farm's total has all its lots, by every route" {
   supplies = by_supplier(sample_trace())
-  expect supplies.map(it => "{it.name}, {it.place}: {it.grams}")
+  expect supplies.map(it => "{it.name}, {it.place()}: {it.grams}")
     == ["Finca Luz, Piura, Peru: 750", "Unnamed farms, Peru: 150", "Unnamed farms, Ghana: 100"]
   expect supplies[0].lots.map(lot => "{lot.label} {lot.grams}") == ["LUZ-1 450", "LUZ-2 300"]
 }

@@ -3,6 +3,7 @@ import fields
 import extra/data_table
 import widgets/tabs
 import ../../share/countries { Country }
+import ../../share/names { with_place }
 import ../../share/traces { NamedFarm, Trace }
 import ../../share/weights { in_grams, percent }
 import ./diagram { Diagram, Outline }
@@ -72,7 +73,7 @@ SupplierRow is fields.Fields
 fn SupplierRow.new(given: Supply) -> SupplierRow {
   SupplierRow {
     id: given.supplier.id(),
-    name: given.name,
+    name: if given.region is some(region) { with_place(given.name, region) } else { given.name },
     is_pool: given.supplier.is_pool(),
     country: given.supplier.country,
     lots: given.lots.map(lot => "{lot.label} ({in_grams(lot.grams)})"),
