@@ -213,3 +213,19 @@ test "the list of lots and the blend's picker show only what's left" with test_t
     expect tab.texts(css("[role=option] .number")) == ["600 g", "500 g", "800 g"]
   })
 }
+
+test "the form for a blend shows a lot as it is now, once a colleague has corrected it"
+    with test_tabs {
+  play(() => {
+    (staff, lot) = staff_and_lot()
+    tab = staff.open_tab("/blends/new")
+    tab.type("Add a lot or a blend", "luz")
+    tab.press("enter")
+
+    seen = listed_lot(staff, lot).details
+    corrected = LotDetails { ..seen, label: "KOF-1", farm_id: add_farm(staff, "Kofi", :ghana) }
+    _ = staff.send(Server.lots.update(lot, Edit.of(seen, corrected)))
+    wait(10s)
+    expect tab.texts(css(".line p")) == ["KOF-1 Kofi (Lowlands)"]
+  })
+}
