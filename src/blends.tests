@@ -1,10 +1,10 @@
 import calls { ExportCall, Seen }
 import tasks
-import test_tabs { css }
+import test_tabs { BrowserTab, css }
 import server/scenarios { TestClient, kill, start, wait }
 import ./account { signed_in }
 import ./factory { small_factory }
-import ./farms { add_farm }
+import ./farms { FarmDetails, add_farm }
 import ./lots { LotDetails, add_lot, day, listed_lot }
 import ./main { play }
 
@@ -228,4 +228,52 @@ test "the form for a blend shows a lot as it is now, once a colleague has correc
     wait(10s)
     expect tab.texts(css(".line p")) == ["KOF-1 Kofi (Lowlands)"]
   })
+}
+
+// Returns a tab whose form has LUZ-1, a new lot and B-0001.
+fn filled_form(staff: TestClient) -> BrowserTab {
+  tab = staff.open_tab("/blends/new")
+  for _ in 0..3 {
+    tab.type("Add a lot or a blend", "-")
+    tab.press("enter")
+  }
+
+  tab
+}
+
+test "after any correction, an open form for a blend reads just as a new one does" with test_tabs {
+  play(() => {
+    it = small_factory()
+    spare = add_lot(it.staff, it.luz, "LUZ-3", 70)
+    tab = filled_form(it.staff)
+    before = tab.texts(css(".line"))
+
+    lot = listed_lot(it.staff, spare).details
+    farm = FarmDetails { name: "Finca Luz", region: "Piura", country: :peru }
+    blend = BlendDetails { name: "El Sol and friends", product: :beans }
+    match each("weight", "label", "farm", "farm's name", "blend's name") {
+      "weight" => correct_lot(it.staff, spare, LotDetails { ..lot, grams: 60 })
+      "label" => correct_lot(it.staff, spare, LotDetails { ..lot, label: "LUZ-9" })
+      "farm" => correct_lot(it.staff, spare, LotDetails {
+        ..lot,
+        farm_id: add_farm(it.staff, "Alba", :peru),
+      })
+      "farm's name" => _ = it.staff.send(Server.farms.update(it.luz, Edit.of(farm, FarmDetails {
+        ..farm,
+        name: "Alba",
+      })))
+      else => _ = it.staff.send(Server.blends.update(1, Edit.of(blend, BlendDetails {
+        ..blend,
+        name: "Alba",
+      })))
+    }
+
+    wait(10s)
+    expect tab.texts(css(".line")) != before
+    expect tab.texts(css(".line")) == filled_form(signed_in("admin")).texts(css(".line"))
+  })
+}
+
+fn correct_lot(staff: TestClient, id: Str, details: LotDetails) {
+  _ = staff.send(Server.lots.update(id, Edit.of(listed_lot(staff, id).details, details)))
 }
