@@ -81,11 +81,11 @@ export query list(staff: Staff, db: State) -> List<ListedBlend> {
   db.blends.all().reversed().keys().map(number => listed(db, staff, number))
 }
 
-// Gives all that has cocoa left, with the oldest lots first.
-export query in_stock(staff: Staff, db: State) -> List<Stock> {
+// Gives the oldest lots first. Those that are used up come too, since an open form may list one.
+export query stocks(staff: Staff, db: State) -> List<Stock> {
   sources = db.lots.all().keys().map(id => Source.lot(id))
     + db.blends.all().keys().map(number => Source.blend(number))
-  sources.map(source => stock_of(db, staff, source)).filter(it => it.left > 0)
+  sources.map(source => stock_of(db, staff, source))
 }
 
 // So many grams that came from, or went to, `other`.

@@ -277,3 +277,16 @@ test "after any correction, an open form for a blend reads just as a new one doe
 fn correct_lot(staff: TestClient, id: Str, details: LotDetails) {
   _ = staff.send(Server.lots.update(id, Edit.of(listed_lot(staff, id).details, details)))
 }
+
+test "a line of the form says so if its lot is used up or deleted" with test_tabs {
+  play(() => {
+    it = small_factory()
+    spare = listed_lot(it.staff, add_lot(it.staff, it.luz, "LUZ-3", 70))
+    tab = filled_form(it.staff)
+    _ = it.staff.send(blending([of_lot(it.luz_1, 600)]))
+    it.staff.send(Server.lots.delete(spare.id, Seen.of(spare.details)))
+    wait(10s)
+    expect tab.texts(css(".line strong")) == ["LUZ-1", "Deleted ingredient", "B-0001"]
+    expect tab.texts(css(".line small")) == ["0 g in stock", "0 g in stock", "500 g in stock"]
+  })
+}

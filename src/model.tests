@@ -285,8 +285,8 @@ fn Model.check_staff(self) {
     @check_view(@staff.send(Server.releases.preview(number, none)), number, none)
   }
 
-  expect @staff.send(Server.blends.in_stock()).map(it => (it.source, it.left))
-    == @vats.filter(vat => vat.left() > 0).map(vat => (vat.source, vat.left()))
+  expect @staff.send(Server.blends.stocks()).map(it => (it.source, it.left))
+    == @vats.map(vat => (vat.source, vat.left()))
 }
 
 fn compare_with_model(steps: [Step]) {

@@ -11,23 +11,23 @@ import ../../src/blends { Ingredient, Recipe, Source, Stock }
 import ./forms { Field, FormButtons }
 import ./layout { Shell }
 
-// An ingredient as it's being typed.
-data Line { key source: Source, stock: Stock, grams: Grams? = none }
+// An ingredient as it's being typed. It has no label or farm, since a colleague may correct those.
+data Line { key source: Source, grams: Grams? = none }
 
 fn recipe_of(lines: [Line]) -> Recipe {
   ingredients = lines.map(line => Ingredient {
     source: line.source,
-    grams: line.grams else fail calls.invalid("Enter how many grams of {line.stock.code} went in."),
+    grams: line.grams else fail calls.invalid("Enter how many grams of each went in."),
   })
 
   Recipe.of(ingredients) else fail calls.invalid("A blend takes from 1 to 100 ingredients.")
 }
 
 view NewBlendScreen() at "/blends/new" in Shell {
-  live in_stock = await Server.blends.in_stock()
+  live stocks = await Server.blends.stocks()
   var today = locale.local_date(Clock.now())
   var lines = List<Line>()
-  live unused = @in_stock.filter(stock => not @lines.any(line => line.source == stock.source))
+  live unused = @stocks.filter(stock => stock.left > 0 and not @lines.any(line => line.source == stock.source))
 
   <title>"New blend"</title>
   <h1>"New blend"</h1>
@@ -54,12 +54,11 @@ view NewBlendScreen() at "/blends/new" in Shell {
     <h2>"What went in"</h2>
     <StockPicker
       offered={@unused}
-      on.pick={@lines.push(Line { source: value.source, stock: value })}
+      on.pick={@lines.push(Line { source: value.source })}
     />
     for i, line in @lines {
       <LineFields
-        stock={line.stock}
-        left={@in_stock.first_where(it => it.source == line.source)?.left else 0}
+        stock={@stocks.first_where(it => it.source == line.source)}
         grams={edit @lines[i].grams}
         on.remove={@lines.retain(it => it.source != line.source)}
       />
@@ -99,35 +98,38 @@ view StockPicker(offered: [Stock], on.pick: Stock) {
   </Combobox>
 }
 
-// `left` follows the server, so it drops if a colleague takes from the same lot meanwhile.
-view LineFields(stock: Stock, left: Int, edit grams: Grams?, on.remove) {
+// `stock` follows the server, and is none if a colleague has deleted it meanwhile.
+view LineFields(stock: Stock?, edit grams: Grams?, on.remove) {
+  live code = Text(stock?.code else "Deleted ingredient")
+  live left = stock?.left else 0
+
   <div class="line">
     <div class="grow">
-      <p><strong>{stock.code}</strong>" {stock.name}"</p>
-      if @grams is some(wanted) and wanted > left {
-        <small class="danger">"Only {in_grams(left)} is left."</small>
+      <p><strong>{@code}</strong>" {stock?.name else ""}"</p>
+      if @grams is some(wanted) and wanted > @left {
+        <small class="danger">"Only {in_grams(@left)} is left."</small>
       } else {
-        <small class="muted">"{in_grams(left)} in stock"</small>
+        <small class="muted">"{in_grams(@left)} in stock"</small>
       }
     </div>
     <button
       type="button"
       class="ghost"
-      aria-label="Use all of {stock.code}"
-      on.click={@grams = Grams.of(left)}
+      aria-label="Use all of {@code}"
+      on.click={@grams = Grams.of(@left)}
     >
       "Use all"
     </button>
     <div class="amount">
       <span class="input">
-        <input aria-label="Grams of {stock.code}" inputmode="numeric" value={edit @grams} required/>
+        <input aria-label="Grams of {@code}" inputmode="numeric" value={edit @grams} required/>
         <span>"g"</span>
       </span>
     </div>
     <button
       type="button"
       class="ghost icon"
-      aria-label="Remove {stock.code}"
+      aria-label="Remove {@code}"
       on.click={on.remove()}
     >
       <Icon name={icons.x}/>
