@@ -290,3 +290,16 @@ test "a line of the form says so if its lot is used up or deleted" with test_tab
     expect tab.texts(css(".line small")) == ["0 g in stock", "0 g in stock", "500 g in stock"]
   })
 }
+
+test "a recipe is still there after going to look at the lots" with test_tabs {
+  play(() => {
+    (staff, _) = staff_and_lot()
+    tab = staff.open_tab("/blends/new")
+    tab.type("Add a lot or a blend", "luz")
+    tab.press("enter")
+    tab.type("Grams of LUZ-1", "100")
+    tab.click("Lots")
+    tab.back()
+    expect tab.texts(css(".line strong")) == ["LUZ-1"] and tab.value("Grams of LUZ-1") == "100"
+  })
+}
