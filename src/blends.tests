@@ -230,7 +230,7 @@ test "the form for a blend shows a lot as it is now, once a colleague has correc
   })
 }
 
-// Returns a tab whose form has LUZ-1, a new lot and B-0001.
+// Returns a tab whose form has the first three things in stock.
 fn filled_form(staff: TestClient) -> BrowserTab {
   tab = staff.open_tab("/blends/new")
   for _ in 0..3 {
@@ -301,5 +301,51 @@ test "a recipe is still there after going to look at the lots" with test_tabs {
     tab.click("Lots")
     tab.back()
     expect tab.texts(css(".line strong")) == ["LUZ-1"] and tab.value("Grams of LUZ-1") == "100"
+  })
+}
+
+// Fills in every part of the form, and none with what it starts with.
+fn finished_form(staff: TestClient) -> BrowserTab {
+  tab = filled_form(staff)
+  tab.click("Remove B-0002")
+  tab.type("Name", "Grand cru")
+  tab.type("Product", "Cocoa mass")
+  tab.type("Made on", "2027-02-20")
+  tab.click("Use all of LUZ-1")
+  tab.type("Grams of B-0001", "150")
+  tab
+}
+
+test "however the form for a blend is left, it comes back whole and is recorded once"
+    with test_tabs {
+  play(() => {
+    staff = small_factory().staff
+    var tab = finished_form(staff)
+    match each("back", "link", "reload", "new tab") {
+      "back" => {
+        tab.click("Lots")
+        tab.back()
+      }
+      "link" => {
+        tab.click("Blends")
+        tab.click("Record a blend")
+      }
+      "reload" => tab.reload()
+      else => {
+        tab.close()
+        tab = staff.open_tab("/blends/new")
+      }
+    }
+
+    tab.click("Record blend")
+    expect tab.address() == "/blends/3"
+    record = staff.send(Server.blends.one(3))
+    expect record.blend.details == BlendDetails { name: "Grand cru", product: :mass }
+    expect record.blend.made_on == day("2027-02-20")
+    expect record.made_from.map(it => (it.other.code, it.grams))
+      == [("LUZ-1", 600), ("B-0001", 150)]
+
+    tab.visit("/blends/new")
+    expect tab.count(css(".line")) == 0 and tab.value("Name") == ""
   })
 }
