@@ -37,6 +37,7 @@ Who may see and do what
 - A buyer is shown with its town, and a farm with its region. The oldest choices in a farm's record may have just the buyer's name, since its town wasn't always saved.
 - When part of a blend is taken, each share (one lot, by one route) gets the whole grams of its exact proportion of what's left. The spare grams go, one each, to the shares with the largest fractions, so a tiny share can be left behind. A tie goes to the cocoa that has been through fewer blends, then to the lot recorded first, then to the route with the lower blend numbers, nearest first.
 - Once a lot is in a blend, its farm and date are fixed and it can't be deleted. Its label can be corrected, and so can its weight, down to what has been used.
+- A blend that's half filled in stays on that device, for that account and even through a sign-out, until it's recorded or canceled.
 - A blend can be deleted, which puts its cocoa back, unless it's released or is in another blend. Its number is never used again.
 - A date can't be after today in Zurich, and a blend can't be older than what went into it.
 - A lot or a blend weighs from 1 g to 1,000 tonnes. A blend has up to 100 ingredients. Its cocoa can have come by up to 2,000 routes, each through up to 24 blends.

@@ -117,21 +117,17 @@ fn uses_of(db: State, staff: Staff, number: Int) -> List<Transfer> {
   found
 }
 
+pub data NewBlend { details: BlendDetails, made_on: time.Date, recipe: Recipe }
+
 // Returns the new blend's number.
-export mutation add(
-  staff: Staff,
-  edit db: State,
-  edit tx: Tx,
-  recipe: Recipe,
-  details: BlendDetails,
-  made_on: time.Date,
-) -> Int {
+export mutation add(staff: Staff, edit db: State, edit tx: Tx, blend: NewBlend) -> Int {
   claim if succeeds {
-    has_taken(old db, db, recipe, result) and ledger.only_adds_to(old db, db, result)
+    has_taken(old db, db, blend.recipe, result) and ledger.only_adds_to(old db, db, result)
   }
 
   claim if succeeds and (old db).is_balanced() { db.is_balanced() }
 
+  NewBlend { details, made_on, recipe } = blend
   dates.check_has_come(made_on, tx.now)
   check_recipe(db, staff, recipe, made_on)
   grams = Grams.of(recipe.sum(ingredient => Int(ingredient.grams)))

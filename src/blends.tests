@@ -22,7 +22,7 @@ pub fn blending(
   product: Product = :beans,
   on: Str = "2027-02-10",
 ) -> ExportCall<Int> {
-  Server.blends.add(recipe, BlendDetails { name, product }, day(on))
+  Server.blends.add(NewBlend { details: BlendDetails { name, product }, made_on: day(on), recipe })
 }
 
 // Returns a member of staff, and the id of the lot LUZ-1, which weighs 1,000 g.
@@ -347,5 +347,30 @@ test "however the form for a blend is left, it comes back whole and is recorded 
 
     tab.visit("/blends/new")
     expect tab.count(css(".line")) == 0 and tab.value("Name") == ""
+  })
+}
+
+test "a blend that's canceled doesn't come back" with test_tabs {
+  play(() => {
+    tab = finished_form(small_factory().staff)
+    tab.click("Cancel")
+    tab.click("Record a blend")
+    expect tab.count(css(".line")) == 0 and tab.value("Name") == ""
+  })
+}
+
+test "a blend whose reply is lost isn't recorded again from its draft" with test_tabs {
+  play(() => {
+    staff = small_factory().staff
+    tab = finished_form(staff)
+    tab.type("Grams of LUZ-1", "100")
+    tab.set_network(:lost_reply(100))
+    tab.click("Record blend")
+    wait(1m)
+    tab.set_network(:ok)
+    tab.reload()
+    expect tab.count(css(".line")) == 0
+    tab.click("Record blend")
+    expect staff.send(Server.blends.list()).size == 3
   })
 }

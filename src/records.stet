@@ -73,7 +73,7 @@ pub SeatIndexes is store.Indexes<Text, Seat> {
 // A lot goes by its id, and a blend by its number.
 pub type Source = lot(Text) | blend(Int)
 
-pub data Ingredient { source: Source, grams: Grams }
+pub data Ingredient { key source: Source, grams: Grams }
 
 pub type Recipe = List<Ingredient>
   where 1 <= it.size <= 100, "A blend takes from 1 to 100 ingredients."

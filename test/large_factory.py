@@ -42,7 +42,8 @@ def add_lot(farm_id, label):
 def add_blend(kind, sources, grams):
     recipe = [{"source": {kind: source}, "grams": grams} for source in sources]
     details = {"name": "House", "product": "mass"}
-    return call("blends/add", recipe=recipe, details=details, made_on="2020-01-02")
+    blend = {"details": details, "made_on": "2020-01-02", "recipe": recipe}
+    return call("blends/add", blend=blend)
 
 
 def check():

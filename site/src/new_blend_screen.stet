@@ -1,5 +1,6 @@
 // The form that records a blend.
-import calls
+import drafts
+import editing { Draft }
 import icons { Icon }
 import locale
 import router
@@ -7,66 +8,66 @@ import text_search
 import widgets/combobox { Combobox }
 import ../../share/products { Product }
 import ../../share/weights { Grams, in_grams }
-import ../../src/blends { Ingredient, Recipe, Source, Stock }
-import ./forms { Field, FormButtons }
+import ../../src/blends { NewBlend, Stock }
+import ./forms { Field }
 import ./layout { Shell }
-
-// An ingredient as it's being typed. It has no label or farm, since a colleague may correct those.
-data Line { key source: Source, grams: Grams? = none }
-
-fn recipe_of(lines: [Line]) -> Recipe {
-  ingredients = lines.map(line => Ingredient {
-    source: line.source,
-    grams: line.grams else fail calls.invalid("Enter how many grams of each went in."),
-  })
-
-  Recipe.of(ingredients) else fail calls.invalid("A blend takes from 1 to 100 ingredients.")
-}
 
 view NewBlendScreen() at "/blends/new" in Shell {
   live stocks = await Server.blends.stocks()
   var today = locale.local_date(Clock.now())
-  var lines = List<Line>()
-  live unused = @stocks.filter(stock => stock.left > 0 and not @lines.any(line => line.source == stock.source))
+  var draft = Draft<NewBlend>.blank().preset((edit blend) => {
+    blend.details.product.set(:beans)
+    if @today is some(date) { blend.made_on.set(date) }
+  })
+
+  live chosen = @draft.recipe.filter_map(line => line.source.value())
+  live unused = @stocks.filter(stock => stock.left > 0 and not @chosen.has(stock.source))
 
   <title>"New blend"</title>
   <h1>"New blend"</h1>
-
-  // allow(unchecked-edit): the form only suggests today's date.
   <form
     class="card new-blend"
+    edits={edit @draft}
+    key={1}
     on.submit={
-      number = await Server.blends.add(recipe_of(@lines), form)
+      number = await Server.blends.add(form)
       router.push("/blends/{number}")
     }
   >
+    <drafts.Autosave name="new blend"/>
     <Field
       label="Name"
-      name="name"
+      value={edit @draft.details.name}
       hint="Only staff see this. Buyers see the product and a number."
       required
       autocomplete="off"
     />
     <div class="field-pair">
-      <div><label>"Product" <select name="product"><ProductOptions/></select></label></div>
-      <Field label="Made on" name="made_on" type="date" value={@today} required/>
+      <div><label>"Product" <select value={edit @draft.details.product}><ProductOptions/></select></label></div>
+      <Field label="Made on" type="date" value={edit @draft.made_on} required/>
     </div>
     <h2>"What went in"</h2>
-    <StockPicker
-      offered={@unused}
-      on.pick={@lines.push(Line { source: value.source })}
-    />
-    for i, line in @lines {
+    <div form-part={edit @draft.recipe}>
+      <StockPicker offered={@unused} on.pick={@draft.recipe.add().source.set(value.source)}/>
+    </div>
+    for i, line in @draft.recipe {
       <LineFields
-        stock={@stocks.first_where(it => it.source == line.source)}
-        grams={edit @lines[i].grams}
-        on.remove={@lines.retain(it => it.source != line.source)}
+        stock={@stocks.first_where(it => it.source == line.source.value())}
+        grams={edit @draft.recipe[i].grams}
+        on.remove={_ = @draft.recipe.remove(i)}
       />
     }
     <div class="total">
-      "Total" <output>{in_grams(@lines.sum(line => Int(line.grams else 0)))}</output>
+      "Total" <output>{in_grams(@draft.recipe.sum(line => Int(line.grams.value() else 0)))}</output>
     </div>
-    <FormButtons submit="Record blend" on.cancel={router.push("/blends")}/>
+    <footer>
+      // Without the reset, the draft would be back when the form next opens.
+      <button type="button" on.click={
+        form.reset()
+        router.push("/blends")
+      }>"Cancel"</button>
+      <button class="primary">"Record blend"</button>
+    </footer>
   </form>
 }
 
@@ -99,14 +100,14 @@ view StockPicker(offered: [Stock], on.pick: Stock) {
 }
 
 // `stock` follows the server, and is none if a colleague has deleted it meanwhile.
-view LineFields(stock: Stock?, edit grams: Grams?, on.remove) {
+view LineFields(stock: Stock?, edit grams: Draft<Grams>, on.remove) {
   live code = Text(stock?.code else "Deleted ingredient")
   live left = stock?.left else 0
 
   <div class="line">
     <div class="grow">
       <p><strong>{@code}</strong>" {stock?.name else ""}"</p>
-      if @grams is some(wanted) and wanted > @left {
+      if @grams.value() is some(wanted) and wanted > @left {
         <small class="danger">"Only {in_grams(@left)} is left."</small>
       } else {
         <small class="muted">"{in_grams(@left)} in stock"</small>
@@ -116,7 +117,7 @@ view LineFields(stock: Stock?, edit grams: Grams?, on.remove) {
       type="button"
       class="ghost"
       aria-label="Use all of {@code}"
-      on.click={@grams = Grams.of(@left)}
+      on.click={if Grams.of(@left) is some(all) { @grams.set(all) }}
     >
       "Use all"
     </button>
