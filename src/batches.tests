@@ -163,3 +163,20 @@ test "a buyer's list has just their own batches, and searches only what they may
     expect tab.address() == "/batches/1"
   })
 }
+
+test "where a pool comes in a view doesn't say when its lots were recorded" {
+  play(() => {
+    it = small_factory()
+    farm = add_farm(it.staff, "Alba", :peru)
+    earlier = add_lot(it.staff, farm, "ALB-1", 50)
+    named = add_lot(it.staff, it.luz, "LUZ-3", 100)
+    later = add_lot(it.staff, farm, "ALB-2", 50)
+    for hidden in [earlier, later] {
+      mixed = it.staff.send(blending([of_lot(named, 50), of_lot(hidden, 50)]))
+      batch = it.staff.send(blending([of_blend(mixed, 100)]))
+      it.staff.send(Server.releases.release(batch, it.aare))
+      expect it.urs.send(Server.batches.open(batch)).strands.map(describe)
+        == ["LUZ-3 50 via {mixed}", "Peru pool 50 via {mixed}"]
+    }
+  })
+}
