@@ -39,6 +39,18 @@ pub spec fn route_weight(strands: [Strand], origin: Origin, route: List<Int>) ->
   strands.sum(it => if it.origin == origin and it.route == route { it.grams } else { 0 })
 }
 
+// The heaviest come first, and a named lot comes before a pool.
+fn Strand.rank(self) -> (Int, Bool, Int, Text, Text, List<Int>) {
+  Origin { country, lot } = @origin
+  (-@grams, lot is none, Int(country), lot?.label else "", lot?.farm_id else "", @route)
+}
+
+// A rank comes from the strand alone, and no two tie. So there's just one way to list some strands
+// in order, and it tells a buyer nothing that they don't.
+pub spec fn are_in_order(strands: [Strand]) -> Bool {
+  every i in 1..strands.size { strands[i - 1].rank() < strands[i].rank() }
+}
+
 // Joins the strands that have the same origin and route. A pool then doesn't show how many lots
 // are in it, or what each weighs.
 pub fn fold(strands: [Strand]) -> List<Strand> {
@@ -60,6 +72,7 @@ pub fn fold(strands: [Strand]) -> List<Strand> {
   // A pool is one strand for each route, and no empty strand is left over to count.
   claim result.all_distinct(strand => (strand.origin, strand.route))
   claim if strands.all(it => it.grams > 0) { result.all(it => it.grams > 0) }
+  claim are_in_order(result)
 
   var weights = Map<(Origin, List<Int>), Int>()
   for at, strand in strands {

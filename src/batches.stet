@@ -49,6 +49,7 @@ spec fn is_brief_of(db: State, viewer: Viewer, number: Int, brief: Trace) -> Boo
 // A list has no use for the routes and the stories, which are most of a Trace's size.
 fn in_brief(whole: Trace) -> Trace {
   claim result.batch == whole.batch and result.grams == whole.grams
+  claim traces.are_in_order(result.strands)
   claim every origin: Origin {
     traces.origin_weight(result.strands, origin) == traces.origin_weight(whole.strands, origin)
   }
@@ -69,6 +70,7 @@ export query open(user: User, db: State, number: Int) -> Trace {
   }
 
   claim if succeeds { result.strands.all_distinct(it => (it.origin, it.route)) }
+  claim if succeeds { traces.are_in_order(result.strands) }
   claim if succeeds {
     db.seats.row(user.id) is some(:buyer(id))
       and tracing.shows(db, :buyer(id), db.portions_of(number), result.strands)

@@ -55,6 +55,7 @@ pub fn trace_of(db: State, viewer: Viewer, number: Int) -> Trace {
   claim db.blends.row(number) is some(batch) and result.strands.sum(it => it.grams) == batch.grams
   claim shows(db, viewer.audience, db.portions_of(number), result.strands)
   claim result.strands.all_distinct(it => (it.origin, it.route))
+  claim traces.are_in_order(result.strands)
 
   blend = db.blends.get(number) else panic("the caller has found it")
   strands = strands_of(db, viewer, number)
@@ -77,6 +78,7 @@ fn strands_of(db: State, viewer: Viewer, number: Int) -> List<Strand> {
 
   claim shows(db, viewer.audience, db.portions_of(number), result)
   claim result.all_distinct(it => (it.origin, it.route))
+  claim traces.are_in_order(result)
 
   traces.fold(as_strands(db, viewer, db.portions_of(number)))
 }
