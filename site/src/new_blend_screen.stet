@@ -43,7 +43,11 @@ view NewBlendScreen() at "/blends/new" in Shell {
       autocomplete="off"
     />
     <div class="field-pair">
-      <div><label>"Product" <select value={edit @draft.details.product}><ProductOptions/></select></label></div>
+      <div>
+        <label>
+          "Product" <select value={edit @draft.details.product}><ProductOptions/></select>
+        </label>
+      </div>
       <Field label="Made on" type="date" value={edit @draft.made_on} required/>
     </div>
     <h2>"What went in"</h2>
@@ -62,10 +66,15 @@ view NewBlendScreen() at "/blends/new" in Shell {
     </div>
     <footer>
       // Without the reset, the draft would be back when the form next opens.
-      <button type="button" on.click={
-        form.reset()
-        router.push("/blends")
-      }>"Cancel"</button>
+      <button
+        type="button"
+        on.click={
+          form.reset()
+          router.push("/blends")
+        }
+      >
+        "Cancel"
+      </button>
       <button class="primary">"Record blend"</button>
     </footer>
   </form>
@@ -127,12 +136,7 @@ view LineFields(stock: Stock?, edit grams: Draft<Grams>, on.remove) {
         <span>"g"</span>
       </span>
     </div>
-    <button
-      type="button"
-      class="ghost icon"
-      aria-label="Remove {@code}"
-      on.click={on.remove()}
-    >
+    <button type="button" class="ghost icon" aria-label="Remove {@code}" on.click={on.remove()}>
       <Icon name={icons.x}/>
     </button>
   </div>
