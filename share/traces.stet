@@ -114,5 +114,26 @@ pub fn fold(strands: [Strand]) -> List<Strand> {
   }
 
   prove folded.all_distinct(strand => (strand.origin, strand.route))
-  folded.sorted_by(strand => -strand.grams)
+  in_order(folded)
+}
+
+fn in_order(strands: [Strand]) -> List<Strand> {
+  proved require strands.all_distinct(strand => (strand.origin, strand.route))
+  claim is_permutation(result, strands)
+  claim are_in_order(result)
+
+  sorted = strands.sorted_by(strand => strand.rank())
+  prove every i in 1..sorted.size { sorted[i - 1].rank() <= sorted[i].rank() }
+  prove sorted.all_distinct(strand => (strand.origin, strand.route))
+  prove every i in 1..sorted.size { sorted[i - 1].rank() < sorted[i].rank() } by {
+    no_tie(sorted[i - 1], sorted[i])
+  }
+
+  sorted
+}
+
+proof fn no_tie(first: Strand, second: Strand) {
+  require first.rank() <= second.rank()
+  require (first.origin, first.route) != (second.origin, second.route)
+  claim first.rank() < second.rank()
 }
