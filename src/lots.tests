@@ -74,3 +74,12 @@ test "a lot isn't edited or deleted from a screen that's out of date" with scena
       and e.code == "changed_elsewhere"
   })
 }
+
+test "a label isn't recorded twice because of a doubled space" with scenarios {
+  play(() => {
+    staff = signed_in("admin")
+    luz = add_farm(staff, "Finca Luz", :peru)
+    _ = add_lot(staff, luz, "LUZ 1", 500)
+    expect add_lot(staff, luz, "LUZ  1", 500) fails e and e.message == "Another lot has that label."
+  })
+}
