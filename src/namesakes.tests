@@ -1,5 +1,5 @@
 // Two buyers may share a name, and so may two farms. So wherever one is named, its town or its
-// region has to follow, or the reader can't tell which it is.
+// region has to follow, and the two together have to look different from any other's.
 import test_tabs { BrowserTab, css }
 import server/scenarios { TestClient }
 import ./account { signed_in }
@@ -62,5 +62,40 @@ test "no screen names a buyer or a farm without its place" {
     if control is some(target) { tab.click(target) }
     check_screen(tab)
     expect namesakes.any(((name, _)) => tab.screen().contains(name))
+  })
+}
+
+// Each of these is drawn as one space, and as nothing.
+const gaps: List<Text> = [" ", "  ", "\t", "\n", "\u{a0}", " \u{200b} ", "\u{202f}"]
+const blanks: List<Text> = ["", "\u{ad}", "\u{200b}", "\u{200e}", "\u{2060}", "\u{feff}"]
+
+data Disguise { gap: u8, blank: u8, at: u8 }
+
+fn Disguise.of(self, first: Str, second: Str) -> Text {
+  (gap, blank) = (gaps[Int(@gap) % gaps.size], blanks[Int(@blank) % blanks.size])
+  at = Int(@at) % (first.size + 1)
+  "{first[..at]}{blank}{first[at..]}{gap}{second}"
+}
+
+test "whatever reads the same as another's name, place or label is refused" (
+  one: Disguise,
+  other: Disguise,
+) {
+  play(() => {
+    staff = signed_in("admin")
+    (name, place) = (one.of("El", "Sol"), one.of("San", "Juan"))
+    farm_id = add_farm(staff, name, :peru, place)
+    _ = (add_buyer(staff, name, place), add_lot(staff, farm_id, name, 1))
+
+    (same_name, same_place) = (other.of("El", "Sol"), other.of("San", "Juan"))
+    expect add_farm(staff, same_name, :peru, same_place) fails e and e.field == "name"
+    expect add_buyer(staff, same_name, same_place) fails e and e.field == "name"
+    expect add_lot(staff, farm_id, same_name, 1) fails e and e.field == "label"
+
+    // A difference that shows is enough.
+    for new_name in [Text("ElSol"), other.of("El", "Sól")] {
+      _ = add_farm(staff, new_name, :peru, same_place)
+      _ = (add_buyer(staff, new_name, same_place), add_lot(staff, farm_id, new_name, 1))
+    }
   })
 }
