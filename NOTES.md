@@ -33,7 +33,7 @@ Who may see and do what
 - A buyer is a company. Several people can sign in for one buyer or one farm, but an account is for only one, and can't be moved to another or made staff.
 - A buyer's details can't be changed while a farm approves it, so that an approval can't be handed to another company.
 - A farm's approvals stand even if the farmer who gave them is disabled. Farms and buyers can't be deleted.
-- No two buyers share a name and a town, no two farms a name and a region, and no two lots a label. Capitals don't count.
+- No two buyers share a name and a town, no two farms a name and a region, and no two lots a label. Capitals don't count, and nor do extra spaces or invisible characters.
 - A buyer is shown with its town, and a farm with its region. The oldest choices in a farm's record may have just the buyer's name, since its town wasn't always saved.
 - When part of a blend is taken, each share (one lot, by one route) gets the whole grams of its exact proportion of what's left. The spare grams go, one each, to the shares with the largest fractions, so a tiny share can be left behind. A tie goes to the cocoa that has been through fewer blends, then to the lot recorded first, then to the route with the lower blend numbers, nearest first.
 - Once a lot is in a blend, its farm and date are fixed and it can't be deleted. Its label can be corrected, and so can its weight, down to what has been used.

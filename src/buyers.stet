@@ -1,9 +1,8 @@
 // The staff's list of the companies that buy chocolate.
 import calls { Edit }
 import fields
-import unicode
 import server/backend { Staff, Tx }
-import ../share/names { with_place }
+import ../share/names { name_key, with_place }
 import ./access
 import ./state { Buyer, Name, Place, State }
 
@@ -42,7 +41,7 @@ export query list(staff: Staff, db: State) -> List<ListedBuyer> {
     approval_count: db.approvals.count_by(it => it.buyer, id),
   })
 
-  listed.sorted_by(buyer => unicode.name_key(buyer.details.name))
+  listed.sorted_by(buyer => name_key(buyer.details.name))
 }
 
 export mutation add(_: Staff, edit db: State, edit tx: Tx, details: BuyerDetails) -> Text {
@@ -81,6 +80,5 @@ fn checked_row(db: State, id: Str, details: BuyerDetails) -> Buyer {
 
 // A farmer has only the name and the town to tell buyers apart by.
 fn look_alike(a: Buyer, b: Buyer) -> Bool {
-  unicode.name_key(a.name) == unicode.name_key(b.name)
-    and unicode.name_key(a.town) == unicode.name_key(b.town)
+  name_key(a.name) == name_key(b.name) and name_key(a.town) == name_key(b.town)
 }

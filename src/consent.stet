@@ -1,8 +1,7 @@
 // A farmer's choice of the buyers that may see their farm's name.
 import calls { Seen }
-import unicode
 import server/backend { Tx, User }
-import ../share/names { with_place }
+import ../share/names { name_key, with_place }
 import ./access
 import ./account
 import ./buyers { BuyerDetails }
@@ -23,7 +22,7 @@ export query offered(user: User, db: State) -> List<OfferedBuyer> {
     batch_count: counts.get(row.key()) else 0,
   })
 
-  everyone.sorted_by(buyer => unicode.name_key(buyer.details.name))
+  everyone.sorted_by(buyer => name_key(buyer.details.name))
 }
 
 fn batch_counts(db: State, farm_id: Str) -> Map<Text, Int> {

@@ -1,11 +1,10 @@
 // The staff's list of the farms that supply cocoa.
 import calls { Edit }
 import fields
-import unicode
 import server/backend { Staff, Tx }
 import server/private_rows { Private }
 import ../share/countries { Country }
-import ../share/names { with_place }
+import ../share/names { name_key, with_place }
 import ./access
 import ./buyers
 import ./state { Farm, FarmIdentity, Name, Place, State }
@@ -34,7 +33,7 @@ export query list(staff: Staff, db: State) -> List<ListedFarm> {
     named_to: buyers.names_of(db, staff, db.approvals.all().under(id).keys().map(key => key.1)),
   })
 
-  listed.sorted_by(farm => unicode.name_key(farm.details.name))
+  listed.sorted_by(farm => name_key(farm.details.name))
 }
 
 export mutation add(staff: Staff, edit db: State, edit tx: Tx, details: FarmDetails) -> Text {
@@ -66,6 +65,5 @@ fn save(edit db: State, staff: Staff, id: Str, details: FarmDetails) {
 }
 
 fn look_alike(a: FarmDetails, b: FarmDetails) -> Bool {
-  unicode.name_key(a.name) == unicode.name_key(b.name)
-    and unicode.name_key(a.region) == unicode.name_key(b.region)
+  name_key(a.name) == name_key(b.name) and name_key(a.region) == name_key(b.region)
 }

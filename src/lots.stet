@@ -2,10 +2,10 @@
 import calls { Edit, Seen }
 import fields
 import time
-import unicode
 import server/backend { Staff, Tx }
 import server/private_rows { Private }
 import ../share/countries { Country }
+import ../share/names { name_key }
 import ../share/weights { Grams, Part, in_grams }
 import ./access
 import ./dates
@@ -101,9 +101,9 @@ fn check_details(db: State, staff: Staff, id: Str, details: LotDetails, now: Mom
   dates.check_has_come(details.received_on, now)
 
   // An index would be quicker, but its keys wouldn't be private.
-  wanted = unicode.name_key(details.label)
+  wanted = name_key(details.label)
   for other_id in db.lots.all().keys() {
-    if other_id != id and unicode.name_key(access.lot(db, staff, other_id).1) == wanted {
+    if other_id != id and name_key(access.lot(db, staff, other_id).1) == wanted {
       fail calls.invalid("Another lot has that label.", field: "label")
     }
   }
