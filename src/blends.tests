@@ -374,3 +374,12 @@ test "a blend whose reply is lost isn't recorded again from its draft" with test
     expect staff.send(Server.blends.list()).size == 3
   })
 }
+
+test "the list of blends can be searched for a product, as it's written there" with test_tabs {
+  play(() => {
+    tab = small_factory().staff.open_tab("/blends")
+    tab.type("Search", "couverture")
+    wait(1s)
+    expect tab.texts(css("tbody a")) == ["B-0002"]
+  })
+}
