@@ -5,6 +5,7 @@ import extra/data_table { DataTable }
 import ../../share/weights { in_grams }
 import ../../src/blends
 import ./figures { StockLeft }
+import ./labeled_columns { product_column }
 import ./layout { Shell }
 
 view BlendsScreen() at "/blends" in Shell {
@@ -12,7 +13,7 @@ view BlendsScreen() at "/blends" in Shell {
   live columns = [
     data_table.column("code", "Blend"),
     data_table.column("details.name", "Name"),
-    data_table.column("details.product", "Product"),
+    product_column("details.product"),
     data_table.column("made_on", "Made"),
     data_table.column("grams", "Weight"),
     data_table.column("left", "Left to blend"),

@@ -8,6 +8,7 @@ import ../../src/farms { FarmDetails, ListedFarm }
 import ./figures { CountryName }
 import ./forms { Field, FormButtons, FormDialog }
 import ./invitations { Invitee, InviteDialog, PeopleCell }
+import ./labeled_columns { country_column }
 import ./layout { Shell }
 
 view FarmsScreen() at "/farms" in Shell {
@@ -15,7 +16,7 @@ view FarmsScreen() at "/farms" in Shell {
   live columns = [
     data_table.column("details.name", "Farm"),
     data_table.column("details.region", "Region"),
-    data_table.column("details.country", "Country"),
+    country_column("details.country"),
     data_table.column("people", "Who signs in", cell_class: "wrap"),
     data_table.column("named_to", "Named to", cell_class: "wrap"),
     data_table.actions_column("Actions"),

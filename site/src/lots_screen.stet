@@ -9,6 +9,7 @@ import ../../share/weights { in_grams }
 import ../../src/farms
 import ../../src/lots { ListedLot }
 import ./figures { CountryName, StockLeft }
+import ./labeled_columns { country_column }
 import ./layout { Shell }
 import ./lot_forms { LotEditor, NewLot }
 
@@ -18,7 +19,7 @@ view LotsScreen() at "/lots" in Shell {
   live columns = [
     data_table.column("details.label", "Lot"),
     data_table.column("farm_name", "Farm", filter: true),
-    data_table.column("country", "Country"),
+    country_column("country"),
     data_table.column("details.received_on", "Received"),
     data_table.column("details.grams", "Weight"),
     data_table.column("left", "Left"),
