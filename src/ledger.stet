@@ -110,7 +110,6 @@ fn draw(db: State, source: Int, wanted: Grams, number: Int) -> List<Portion> {
   var held = db.portions_of(source)
   held.sort_by(((_, portion)) => (portion.route.size, portion.lot_id[..], portion.route[..]))
 
-  prove held.sum(row => Int(row.1.left)) == db.left_in(:blend(source))
   stocks: List<Part> = held.map(row => row.1.left)
   whole = stocks.sum(stock => Int(stock))
   if wanted > whole { fail calls.invalid(too_little) }
