@@ -1,7 +1,10 @@
 # Notes
 
 ## Open questions for the owner
-None.
+- **Should a farm's page show its people's email addresses?** It shows only the names that staff typed. So staff can invite their own address as a second "Rosa", approve a buyer and disable that account, and the record reads as if Rosa had chosen. Showing addresses would expose that, but today only staff see them.
+- **Should a part of a blend be rounded by country first?** Each lot is rounded by itself, as you asked, and in a pool of many lots that adds up. 50 g of a blend of 50 lots from Peru and 50 from Ghana, all equal, shows as all from Peru. A buyer who has both batches can also tell that the pool has many lots. It's under a gram for each lot and route, so it matters only for small samples.
+- **Should a correction reach batches that are already released?** It does, and the buyer isn't told. Staff can change a blend's product, a lot's label, or a farm's country or name, and a renamed farm keeps its approvals. The other way is to lock these at the first release, which would make a mistake permanent.
+- **Should staff be able to move a blended lot to its true farm?** They can't without deleting its blends. Until then, a lot that was put under the wrong farm shows, with its label, to the buyers that the wrong farm approves.
 
 ## Rules that must always hold
 Weights
@@ -27,6 +30,7 @@ Who may see and do what
 
 ## Other rules
 - Unnamed farms are pooled by country. A pool shows its country, but no count of farms or lots.
+- When a farm hides its name, it leaves a buyer's open screen within seconds. A tab that's offline keeps what it had, and for five minutes, Back shows a batch as it was until the server answers.
 - A release has no weight and uses no stock, so a blend can go to several buyers, and still be blended further.
 - Weights are grams of cocoa as it was received, with no sugar, milk or roasting losses. So a blend weighs exactly what went into it.
 - Staff vouch for a farmer, by inviting an address. The farm's page shows everyone who can sign in for it, and who made each choice.

@@ -11,12 +11,13 @@ Sign in as that admin, add farms and buyers, and invite their people from each r
 Weights
 - **The books balance,** in a new store and after every mutation. A blend's shares add up to its weight, each gram that has left a lot is in exactly one blend, and a blend has lost just what later ones took.
 - **No lot or blend supplies more than it weighs.** A blend is only recorded if each source has what the recipe asks of it. Each loses just that, and no other loses anything. A share keeps the lot that it came from, and adds one blend to its route. No correction takes a lot's weight below what it has supplied.
-- **A recorded blend never changes:** not its recipe or date, nor any share's lot, route or weight. Shares come and go only with their whole blend, and its number isn't used again. A lot that's in a blend keeps its farm and date.
+- **What went into a blend never changes:** not its recipe or date, nor any share's lot, route or weight. Shares come and go only with their whole blend, and its number isn't used again. A lot that's in a blend keeps its farm and date.
 - **Dividing a weight loses nothing.** The shares add up to what was asked for, each is less than a gram from its proportion, and none is more than there was. None is rounded up while one with a larger fraction is rounded down. That the ledger saves just these shares is only tested.
 
 Views
 - **Every view adds up to the batch's total,** as long as the books balance.
 - **In a batch that a buyer opens, each country, named lot and pool has just its own grams in the ledger.** A lot is named just when its farm approves that buyer, and a pool comes as one strand for each route. Shortening a view for the buyer's list moves no grams between named lots and pools.
+- **The order of a batch's lots and pools gives nothing away.** It follows only from the weights, countries, labels and routes that the buyer sees.
 - **The page's sums agree with the batch's total:** by country, by farm or pool, and at each blend in the tree. Each country, farm and pool is listed once, with its own grams. Which branch of the tree gets which grams is only tested.
 - **A buyer opens and lists all the batches that are released to their company, and no others.** Nobody else can do either.
 - **Whatever a buyer opens, staff get just that when they preview it as that buyer.**
@@ -24,7 +25,7 @@ Views
 Names
 - **A buyer's batch, their list and the staff's preview as that buyer are the same, refusals included,** whatever the unapproving farms' names, regions, stories and lot labels are, and whatever the blends are called. A farm's secrets are always in rows that it owns. In the whole server, one function can read those, and it does so only for staff, that farm, or a buyer that the farm approves now. That the other queries ask it on behalf of the right person is only tested.
 - **Only an account that signs in for a farm changes its approvals, its record or its story.** An approved buyer's details don't change.
-- **A farm's record says just what happened.** Each change of an approval adds one row, with that buyer, that choice, who made it and when. No other row is added, and none is edited or removed.
+- **A farm's record says just what happened.** Each change of an approval adds one row, with that buyer's name and town, that choice, who made it and when. No other row is added, and none is edited or removed.
 
 Records
 - **Only staff change farms, buyers, lots, blends and releases,** or who signs in for whom. Farms and buyers aren't deleted, every lot has its farm, and every release its blend and its buyer.
@@ -33,7 +34,9 @@ Where the proofs stop
 - They trust Stet's store and sign-in, and say nothing of how long a call takes, or of one that panics.
 - They don't show that a valid mutation is accepted. That's tested.
 - They can't stop someone from typing one farm's name into another's label or story, or a buyer from remembering what they saw while approved.
-- No claim covers the order of a view's strands. Those of equal weight come in the order that the blend's shares were saved.
+- They go by accounts, and staff choose whose address signs in for a farm.
+- A view has each farm's name and country, each label and each product as they are now. Staff can correct those after a release.
+- Each lot is rounded by itself, so a pool can be several grams from its proportion, which hints at how many lots it has.
 
 ## What's checked at run time
 - Rows that another build saved are tested when this one first starts, for the three sums that balance the books, the owners of private rows, and what lots and releases refer to.
@@ -44,9 +47,9 @@ Where the proofs stop
 ## What's only tested
 - What staff, buyers and farmers are sent, against a plain model of three farms and two buyers. It's compared after each blend, deletion, release, approval, withdrawal, correction and restart. That covers the names and stories that are shown, the farmers' figures, and which calls are accepted.
 - Which share wins a tie, against a model and answers worked out by hand, and that the order of a recipe changes no weight and no refusal.
-- That no other route tells a buyer, another farmer or a visitor a farm's secrets or a blend's name, and that none tells a buyer how many lots are in a pool. Each plays a scene twice with different secrets.
-- The limits, the dates, and that names and labels are unique.
-- Everything that's drawn: the diagram, the tables, the percentages and the forms.
+- That no other route tells a buyer, another farmer or a visitor a farm's secrets or a blend's name, and that none tells a pool of one lot from a pool of three that weighs the same. Each plays a scene twice with different secrets.
+- The limits and the dates, that no two names or labels read the same, and that each screen tells apart buyers or farms that share a name. Letters that look alike in two alphabets count as different.
+- Everything that's drawn: the diagram, the tables, the percentages, the searches and the forms, and that a half-filled blend is kept.
 - Accounts and roles, stale screens, races, lost replies, crashes and restarts.
 - A factory of 2,000 lots and 500 blends, on the built server. Each list is sent whole, so one many times larger would need paging.
 
@@ -56,7 +59,7 @@ Where the proofs stop
 - src/tracing.stet makes a buyer's view, src/secrecy.stet proves what that hides, and src/model.tests has the model of the factory.
 - site/src/supply.stet adds a view up, and diagram_layout.stet and diagram.stet draw it. share/ has what both sides use.
 
-The page uses Stet's look, data_table, tree_view, zoomable, combobox, dialog, menus, tabs, toasts and icons. Stet has no part for charts, so the diagram is SVG of its own.
+The page uses Stet's look, data_table, tree_view, zoomable, combobox, dialog, menus, tabs, toasts, drafts and icons. Stet has no part for charts, so the diagram is SVG of its own.
 
 ## Putting it online
 Stet's pages are experimental, and `stet doc KNOWN.pages` lists their known bugs.
