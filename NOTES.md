@@ -2,8 +2,6 @@
 
 ## Open questions for the owner
 - **Should a farm's page show its people's email addresses?** It shows only the names that staff typed. So staff can invite their own address as a second "Rosa", approve a buyer and disable that account, and the record reads as if Rosa had chosen. Showing addresses would expose that, but today only staff see them.
-- **Should a part of a blend be rounded by country first?** Each lot is rounded by itself, as you asked, and in a pool of many lots that adds up. 50 g of a blend of 50 lots from Peru and 50 from Ghana, all equal, shows as all from Peru. A buyer who has both batches can also tell that the pool has many lots. It's under a gram for each lot and route, so it matters only for small samples.
-- **Should a correction reach batches that are already released?** It does, and the buyer isn't told. Staff can change a blend's product, a lot's label, or a farm's country or name, and a renamed farm keeps its approvals. The other way is to lock these at the first release, which would make a mistake permanent.
 - **Should staff be able to move a blended lot to its true farm?** They can't without deleting its blends. Until then, a lot that was put under the wrong farm shows, with its label, to the buyers that the wrong farm approves.
 
 ## Rules that must always hold
@@ -40,6 +38,8 @@ Who may see and do what
 - No two buyers share a name and a town, no two farms a name and a region, and no two lots a label. Capitals don't count, and nor do extra spaces or invisible characters.
 - A buyer is shown with its town, and a farm with its region. The oldest choices in a farm's record may have just the buyer's name, since its town wasn't always saved.
 - When part of a blend is taken, each share (one lot, by one route) gets the whole grams of its exact proportion of what's left. The spare grams go, one each, to the shares with the largest fractions, so a tiny share can be left behind. A tie goes to the cocoa that has been through fewer blends, then to the lot recorded first, then to the route with the lower blend numbers, nearest first.
+- Each share is rounded by itself, and not by country first. In a pool of many lots that adds up: 50 g of a blend of 50 equal lots from Peru and 50 from Ghana shows as all from Peru.
+- A correction reaches released batches at once, with no lock, and the buyer isn't told. That goes for a blend's product, a lot's label, and a farm's name, region or country. A renamed farm keeps its approvals.
 - Once a lot is in a blend, its farm and date are fixed and it can't be deleted. Its label can be corrected, and so can its weight, down to what has been used.
 - A blend that's half filled in stays on that device, for that account and even through a sign-out, until it's recorded or canceled.
 - A blend can be deleted, which puts its cocoa back, unless it's released or is in another blend. Its number is never used again.
