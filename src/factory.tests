@@ -47,3 +47,40 @@ pub fn small_factory() -> Factory {
   approve_buyer(rosa, aare)
   Factory { staff, rosa, urs, aare, zeller, luz, luz_1 }
 }
+
+// A factory where Ama Farm's lot AMA-7 was recorded under Finca Luz by mistake:
+//
+//     B-0001, 100,000 g: AMA-7 60,000 and LUZ-1 40,000
+//     B-0002,  10,000 g: from B-0001
+//
+// Aare and Zeller both have B-0002. Rosa, of Finca Luz, approves only Aare, and Kofi, of Ama Farm,
+// only Zeller. Urs signs in for Aare, and Zoe for Zeller. The Texts are ids.
+pub data MixUp {
+  staff: TestClient,
+  rosa: TestClient,
+  kofi: TestClient,
+  urs: TestClient,
+  zoe: TestClient,
+  aare: Text,
+  luz: Text,
+  ama: Text,
+  ama_7: Text,
+}
+
+pub fn mix_up() -> MixUp {
+  staff = signed_in("admin")
+  (aare, zeller) = (add_buyer(staff, "Aare"), add_buyer(staff, "Zeller"))
+  luz = add_farm(staff, "Finca Luz", :peru, "Piura")
+  ama = add_farm(staff, "Ama Farm", :ghana, "Ashanti")
+  (ama_7, luz_1) = (add_lot(staff, luz, "AMA-7", 60_000), add_lot(staff, luz, "LUZ-1", 40_000))
+  beans = staff.send(blending([of_lot(ama_7, 60_000), of_lot(luz_1, 40_000)]))
+  batch = staff.send(blending([of_blend(beans, 10_000)]))
+  for buyer_id in [copy aare, copy zeller] { staff.send(Server.releases.release(batch, buyer_id)) }
+
+  rosa = seated(staff, "rosa", :farm(luz), called: "Rosa")
+  kofi = seated(staff, "kofi", :farm(ama), called: "Kofi")
+  approve_buyer(rosa, aare)
+  approve_buyer(kofi, zeller)
+  (urs, zoe) = (seated(staff, "urs", :buyer(aare)), seated(staff, "zoe", :buyer(zeller)))
+  MixUp { staff, rosa, kofi, urs, zoe, aare, luz, ama, ama_7 }
+}

@@ -16,10 +16,11 @@ pub fn invited(name: Str, role: Role = :member) -> (TestClient, Text) {
   (signed_in(name), id_of(admin, name))
 }
 
-// Returns someone whom staff have invited to sign in for a farm or a buyer.
-pub fn seated(staff: TestClient, name: Str, seat: Seat) -> TestClient {
+// Returns someone whom staff have invited to sign in for a farm or a buyer. `name` begins their
+// address, and is also what they're called unless `called` says otherwise.
+pub fn seated(staff: TestClient, name: Str, seat: Seat, called: Str? = none) -> TestClient {
   since = checkpoint()
-  staff.send(Server.people.invite_to(seat, name, "{name}@example.com"))
+  staff.send(Server.people.invite_to(seat, called else name, "{name}@example.com"))
   anonymous().send(Server.reset.set_password(mailed_code(name, since), "a-password"))
   signed_in(name)
 }

@@ -1,0 +1,96 @@
+// Moving a lot to its true farm, after it has been blended and released.
+import calls { Edit, ExportCall }
+import test_tabs { css }
+import server/scenarios { TestClient, becomes_true, kill, start }
+import ./factory { MixUp, mix_up }
+import ./lots { LotDetails, day, listed_lot }
+import ./main { play }
+import ./batches
+import ./blends
+
+with scenarios, test_tabs
+
+fn moving(staff: TestClient, lot_id: Str, farm_id: Str) -> ExportCall<LotDetails> {
+  seen = listed_lot(staff, lot_id).details
+  Server.lots.update(lot_id, Edit.of(seen, LotDetails { ..seen, farm_id }))
+}
+
+// Returns a line for each lot or pool that a buyer sees in B-0002.
+fn batch_of(buyer: TestClient) -> List<Text> {
+  batch = buyer.send(Server.batches.open(2))
+  batch.strands.map(strand => {
+    lot = strand.origin.lot else return Text("{strand.origin.country.label} pool {strand.grams}")
+    farm = batch.farms.first_where(it => it.id == lot.farm_id) else panic("not listed")
+    Text("{farm.name} {lot.label} {strand.grams}")
+  })
+}
+
+test "a released batch shows a moved lot as its true farm's, even after a restart" {
+  play(() => {
+    it = mix_up()
+    _ = it.staff.send(moving(it.staff, it.ama_7, it.ama))
+    if each(false, true) {
+      kill()
+      start([])
+    }
+
+    expect batch_of(it.urs) == ["Ghana pool 6000", "Finca Luz LUZ-1 4000"]
+    expect batch_of(it.zoe) == ["Ama Farm AMA-7 6000", "Peru pool 4000"]
+    expect it.staff.send(Server.blends.one(1)).blend.left == 90_000
+
+    tab = it.urs.open_tab("/batches")
+    tab.visit("/batches/2")
+    expect tab.received_text().contains("LUZ-1")
+    for secret in ["AMA-7", "Ama Farm"] { expect not tab.received_text().contains(secret) }
+  })
+}
+
+test "a buyer's open screen follows a move" {
+  play(() => {
+    it = mix_up()
+    tab = it.urs.open_tab("/batches/2")
+    expect tab.screen().contains("AMA-7") and not tab.screen().contains("Ghana")
+    _ = it.staff.send(moving(it.staff, it.ama_7, it.ama))
+    expect becomes_true(3s, () => tab.screen().contains("Ghana"))
+    expect not tab.screen().contains("AMA-7") and not tab.screen().contains("Ama Farm")
+  })
+}
+
+test "both farms' pages follow a move, and the lot can be moved back" {
+  play(() => {
+    it = mix_up()
+    (rosa, kofi) = (it.rosa.open_tab("/", browser: "rosa"), it.kofi.open_tab("/", browser: "kofi"))
+    expect kofi.texts(css("#buyers small")) == List.filled(2, "Bern · has none of your cocoa")
+
+    _ = it.staff.send(moving(it.staff, it.ama_7, it.ama))
+    expect becomes_true(3s, () => kofi.is_visible("AMA-7") and not rosa.is_visible("AMA-7"))
+    expect rosa.texts(css("tbody td")) == ["LUZ-1", "Feb 1, 2027", "40’000 g", "40’000 g"]
+    expect kofi.texts(css("tbody td")) == ["AMA-7", "Feb 1, 2027", "60’000 g", "60’000 g"]
+    expect kofi.texts(css("#buyers small")) == List.filled(2, "Bern · has your cocoa in 1 batch")
+    expect rosa.texts(css("#history p")) == ["Shown to Aare (Bern)"]
+    expect kofi.texts(css("#history p")) == ["Shown to Zeller (Bern)"]
+
+    _ = it.staff.send(moving(it.staff, it.ama_7, it.luz))
+    expect batch_of(it.urs) == ["Finca Luz AMA-7 6000", "Finca Luz LUZ-1 4000"]
+    expect batch_of(it.zoe) == ["Peru pool 10000"]
+  })
+}
+
+test "a move is refused whole with a new date or too low a weight, or if it isn't by staff" {
+  play(() => {
+    it = mix_up()
+    seen = listed_lot(it.staff, it.ama_7).details
+    moved = LotDetails { ..seen, farm_id: it.ama }
+    redated = LotDetails { ..moved, received_on: day("2027-01-31") }
+    expect it.staff.send(Server.lots.update(it.ama_7, Edit.of(seen, redated))) fails e
+      and e.message == "This lot is in a blend, so its date can't change."
+    lighter = LotDetails { ..moved, grams: 59_999 }
+    expect it.staff.send(Server.lots.update(it.ama_7, Edit.of(seen, lighter))) fails e
+      and e.message == "Blends have already taken 60’000 g of this lot."
+    for outsider in [it.rosa, it.kofi, it.urs] {
+      expect outsider.send(moving(it.staff, it.ama_7, it.ama)) fails e and e.kind is :forbidden
+    }
+
+    expect listed_lot(it.staff, it.ama_7).details == seen
+  })
+}
