@@ -180,13 +180,15 @@ fn Model.details_of(self, lot: ModelLot) -> LotDetails {
   }
 }
 
+// A lot can move at any time. The model keeps no trace of the farm that it had before, so all
+// that's sent afterwards has to read as if the lot had always been the new farm's.
 fn Model.correct_lot(edit self, at: Int, farm: FarmAt?, left: Left?, mark: Int) {
   was = copy @lots[at]
   used = was.grams - @vats[at].left()
   grams = if left is some(extra) { max(1, used + extra) } else { was.grams }
   now = ModelLot { id: was.id, farm: farm else was.farm, label: "L-{at}-{mark}", grams }
   call = Server.lots.update(was.id, Edit.of(@details_of(was), @details_of(now)))
-  if not @send_if(grams >= used and (used == 0 or now.farm == was.farm), call) { return }
+  if not @send_if(grams >= used, call) { return }
 
   @lots[at] = now
   @vats[at].shares[0].grams = grams - used
@@ -287,6 +289,13 @@ fn Model.check_staff(self) {
 
   expect @staff.send(Server.blends.stocks()).map(it => (it.source, it.left))
     == @vats.map(vat => (vat.source, vat.left()))
+
+  listed = @staff.send(Server.lots.list()).reversed()
+  expect listed.map(it => it.details) == @lots.map(lot => @details_of(lot))
+  for at, lot in @lots {
+    FarmDetails { name, region, country } = @farms[lot.farm].details
+    expect listed[at].farm_name == "{name} ({region})" and listed[at].country == country
+  }
 }
 
 fn compare_with_model(steps: [Step]) {
