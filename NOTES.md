@@ -2,7 +2,6 @@
 
 ## Open questions for the owner
 - **Should a farm's page show its people's email addresses?** It shows only the names that staff typed. So staff can invite their own address as a second "Rosa", approve a buyer and disable that account, and the record reads as if Rosa had chosen. Showing addresses would expose that, but today only staff see them.
-- **Should staff be able to move a blended lot to its true farm?** They can't without deleting its blends. Until then, a lot that was put under the wrong farm shows, with its label, to the buyers that the wrong farm approves.
 
 ## Rules that must always hold
 Weights
@@ -10,11 +9,13 @@ Weights
 - No lot supplies more than it weighs, even across many batches and after rounding. Every gram of a lot is in exactly one place: still in the lot, or in one blend.
 - No blend supplies more than it weighs.
 - What went into a blend never changes once it's recorded, and nor do the weights of its shares, however they were rounded.
+- Moving a lot to another farm changes no weight, and no blend number, release, approval or farm's record.
 - The order in which ingredients are listed never changes a weight, or whether a blend is accepted, then or later.
 - When part of a blend is taken, no share is rounded up while one with a larger fraction is rounded down.
 
 Names
 - A farm's name and lot labels never reach a buyer it hasn't approved, even in older batches. Nor do its region and its story.
+- Outside the staff, a lot's label reaches only its present farm and the buyers that this farm approves now, even in older batches.
 - Buyers never see the name that staff typed for a blend, since it could give a farm away. They see its product, number and date.
 - A farm is unnamed to every buyer until one of its own farmers says otherwise. Staff can't choose for it.
 - Each of those choices is recorded once, with its buyer, who made it and when. Nothing else is added to the record, and it's never changed.
@@ -40,7 +41,8 @@ Who may see and do what
 - When part of a blend is taken, each share (one lot, by one route) gets the whole grams of its exact proportion of what's left. The spare grams go, one each, to the shares with the largest fractions, so a tiny share can be left behind. A tie goes to the cocoa that has been through fewer blends, then to the lot recorded first, then to the route with the lower blend numbers, nearest first.
 - Each share is rounded by itself, and not by country first. In a pool of many lots that adds up: 50 g of a blend of 50 equal lots from Peru and 50 from Ghana shows as all from Peru.
 - A correction reaches released batches at once, with no lock, and the buyer isn't told. That goes for a blend's product, a lot's label, and a farm's name, region or country. A renamed farm keeps its approvals.
-- Once a lot is in a blend, its farm and date are fixed and it can't be deleted. Its label can be corrected, and so can its weight, down to what has been used.
+- Once a lot is in a blend, its date is fixed and it can't be deleted. Its label can be corrected, and so can its weight, down to what has been used.
+- Staff can move a lot to another farm at any time, and everything then reads as if it had always been that farm's. If it's in a blend, the page first asks them to confirm, naming both farms and saying that released batches will change too.
 - A blend that's half filled in stays on that device, for that account and even through a sign-out, until it's recorded or canceled.
 - A blend can be deleted, which puts its cocoa back, unless it's released or is in another blend. Its number is never used again.
 - A date can't be after today in Zurich, and a blend can't be older than what went into it.

@@ -11,7 +11,8 @@ Sign in as that admin, add farms and buyers, and invite their people from each r
 Weights
 - **The books balance,** in a new store and after every mutation. A blend's shares add up to its weight, each gram that has left a lot is in exactly one blend, and a blend has lost just what later ones took.
 - **No lot or blend supplies more than it weighs.** A blend is only recorded if each source has what the recipe asks of it. Each loses just that, and no other loses anything. A share keeps the lot that it came from, and adds one blend to its route. No correction takes a lot's weight below what it has supplied.
-- **What went into a blend never changes:** not its recipe or date, nor any share's lot, route or weight. Shares come and go only with their whole blend, and its number isn't used again. A lot that's in a blend keeps its farm and date.
+- **What went into a blend never changes:** not its recipe or date, nor any share's lot, route or weight. Shares come and go only with their whole blend, and its number isn't used again. A lot that's in a blend keeps its date, and isn't deleted.
+- **Moving a lot to another farm changes no weight.** A correction changes only that lot and its label, which then belongs to its new farm. The lot weighs what staff entered, and has supplied what it had before.
 - **Dividing a weight loses nothing.** The shares add up to what was asked for, each is less than a gram from its proportion, and none is more than there was. None is rounded up while one with a larger fraction is rounded down. That the ledger saves just these shares is only tested.
 
 Views
@@ -35,7 +36,7 @@ Where the proofs stop
 - They don't show that a valid mutation is accepted. That's tested.
 - They can't stop someone from typing one farm's name into another's label or story, or a buyer from remembering what they saw while approved.
 - They go by accounts, and staff choose whose address signs in for a farm.
-- A view has each farm's name and country, each label and each product as they are now. Staff can correct those after a release.
+- A view has each farm's name and country, each lot's farm and label, and each product as they are now. Staff can correct those after a release.
 - Each lot is rounded by itself, so a pool can be several grams from its proportion, which hints at how many lots it has.
 
 ## What's checked at run time
@@ -45,11 +46,11 @@ Where the proofs stop
 - The proved rules about saved rows are checked on every change too, and so is each view's total.
 
 ## What's only tested
-- What staff, buyers and farmers are sent, against a plain model of three farms and two buyers. It's compared after each blend, deletion, release, approval, withdrawal, correction and restart. That covers the names and stories that are shown, the farmers' figures, and which calls are accepted.
+- What staff, buyers and farmers are sent, against a plain model of three farms and two buyers. It's compared after each blend, deletion, release, approval, withdrawal, correction, move of a lot and restart. That covers the names and stories that are shown, the farmers' figures, and which calls are accepted.
 - Which share wins a tie, against a model and answers worked out by hand, and that the order of a recipe changes no weight and no refusal.
 - That no other route tells a buyer, another farmer or a visitor a farm's secrets or a blend's name, and that none tells a pool of one lot from a pool of three that weighs the same. Each plays a scene twice with different secrets.
 - The limits and the dates, that no two names or labels read the same, and that each screen tells apart buyers or farms that share a name. Letters that look alike in two alphabets count as different.
-- Everything that's drawn: the diagram, the tables, the percentages, the searches and the forms, and that a half-filled blend is kept.
+- Everything that's drawn: the diagram, the tables, the percentages, the searches and the forms, that a half-filled blend is kept, and that staff are asked before a blended lot moves.
 - Accounts and roles, stale screens, races, lost replies, crashes and restarts.
 - A factory of 2,000 lots and 500 blends, on the built server. Each list is sent whole, so one many times larger would need paging.
 

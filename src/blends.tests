@@ -71,14 +71,13 @@ test "deleting a blend puts its cocoa back, and its number isn't reused" {
   })
 }
 
-test "a lot that's in a blend keeps its farm, and can't shrink below what was taken" {
+test "a lot that's in a blend keeps its date, and can't shrink below what was taken" {
   play(() => {
     (staff, lot) = staff_and_lot()
     _ = staff.send(blending([of_lot(lot, 600)]))
-    (seen, kofi) = (listed_lot(staff, lot).details, add_farm(staff, "Kofi", :ghana))
+    seen = listed_lot(staff, lot).details
     for changed in [
       LotDetails { ..seen, grams: 599 },
-      LotDetails { ..seen, farm_id: kofi },
       LotDetails { ..seen, received_on: day("2027-02-20") },
     ] {
       expect staff.send(Server.lots.update(lot, Edit.of(seen, changed))) fails e

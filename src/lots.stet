@@ -58,6 +58,7 @@ export mutation add(staff: Staff, edit db: State, edit tx: Tx, details: LotDetai
   id
 }
 
+// Only these two rows say whose lot it is, so a new farm shows at once in every batch.
 export mutation update(
   staff: Staff,
   edit db: State,
@@ -65,12 +66,22 @@ export mutation update(
   id: Text,
   change: Edit<LotDetails>,
 ) -> LotDetails {
+  // No blend, share, release, approval or record changes, and no other lot.
+  claim identical(db, State { ..old db, lots: db.lots, labels: db.labels })
+  claim db.lots.differs_only_at((old db).lots, id)
+    and db.labels.differs_only_at((old db).labels, id)
+  claim if succeeds {
+    db.lots.row(id) is some(lot)
+      and lot.farm_id == result.farm_id
+      and lot.grams == result.grams
+      and lot.used == (old db).lots.row(id)?.used
+  }
+
   (saved, _) = access.lot(db, staff, id)
   details = change.over(details_of(db, staff, id))
   check_details(db, staff, id, details, tx.now)
-  if saved.used > 0
-      and (details.farm_id != saved.farm_id or details.received_on != saved.received_on) {
-    fail calls.invalid("This lot is in a blend, so its farm and its date can't change.")
+  if saved.used > 0 and details.received_on != saved.received_on {
+    fail calls.invalid("This lot is in a blend, so its date can't change.")
   }
 
   if details.grams < saved.used {

@@ -1,9 +1,10 @@
 // Moving a lot to its true farm, after it has been blended and released.
 import calls { Edit, ExportCall }
-import test_tabs { css }
-import server/scenarios { TestClient, becomes_true, kill, start }
+import test_tabs { BrowserTab, css }
+import server/scenarios { TestClient, becomes_true, kill, start, wait }
 import ./factory { MixUp, mix_up }
-import ./lots { LotDetails, day, listed_lot }
+import ./farms { add_farm }
+import ./lots { LotDetails, add_lot, day, listed_lot }
 import ./main { play }
 import ./batches
 import ./blends
@@ -92,5 +93,79 @@ test "a move is refused whole with a new date or too low a weight, or if it isn'
     }
 
     expect listed_lot(it.staff, it.ama_7).details == seen
+  })
+}
+
+// ## Through the page
+
+// Returns a tab with the form for this lot, where Ama Farm has been chosen.
+fn choosing_ama(staff: TestClient, label: Str) -> BrowserTab {
+  tab = staff.open_tab("/lots")
+  tab.click("Manage {label}")
+  tab.click("Edit")
+  tab.type("From farm", "ama")
+  tab.click("Ama Farm (Ashanti)")
+  tab
+}
+
+test "staff are asked before a blended lot moves, and nothing is saved unless they agree" {
+  play(() => {
+    it = mix_up()
+    seen = listed_lot(it.staff, it.ama_7).details
+    tab = choosing_ama(it.staff, "AMA-7")
+    tab.type("Lot label", "AMA-8")
+    tab.click("Save")
+    expect tab.is_visible("Move AMA-7 from Finca Luz (Piura) to Ama Farm (Ashanti)?")
+    expect tab.screen().contains("released batches will change too")
+    if each(true, false) { tab.click("Cancel") } else { tab.press("escape") }
+    expect listed_lot(it.staff, it.ama_7).details == seen
+
+    tab.click("Save")
+    tab.click("Move lot")
+    expect tab.texts(css("tbody tr:last-child td"))[..3] == ["AMA-8", "Ama Farm (Ashanti)", "Ghana"]
+    expect batch_of(it.zoe) == ["Ama Farm AMA-8 6000", "Peru pool 4000"]
+    expect not tab.is_visible("Edit lot")
+  })
+}
+
+test "they aren't asked if the lot is unused, or keeps its farm" {
+  play(() => {
+    it = mix_up()
+    spare = add_lot(it.staff, it.luz, "AMA-9", 500)
+    tab = choosing_ama(it.staff, "AMA-9")
+    tab.click("Save")
+    expect listed_lot(it.staff, spare).details.farm_id == it.ama
+
+    tab.click("Manage AMA-7")
+    tab.click("Edit")
+    tab.type("Lot label", "AMA-8")
+    tab.click("Save")
+    expect listed_lot(it.staff, it.ama_7).details.label == "AMA-8"
+  })
+}
+
+test "a move that's confirmed and then refused says why, and the form stays" {
+  play(() => {
+    it = mix_up()
+    tab = choosing_ama(it.staff, "AMA-7")
+    tab.type("Weight in grams", "59999")
+    tab.click("Save")
+    tab.click("Move lot")
+    expect tab.is_visible("Blends have already taken 60’000 g of this lot.")
+    expect tab.value("Weight in grams") == "59999"
+    expect listed_lot(it.staff, it.ama_7).details.farm_id == it.luz
+  })
+}
+
+test "a yes doesn't cover a lot that a colleague has moved since the question was asked" {
+  play(() => {
+    it = mix_up()
+    tab = choosing_ama(it.staff, "AMA-7")
+    tab.click("Save")
+    alba = add_farm(it.staff, "Alba", :togo)
+    _ = it.staff.send(moving(it.staff, it.ama_7, alba))
+    wait(5s)
+    tab.click("Move lot")
+    expect listed_lot(it.staff, it.ama_7).details.farm_id == alba
   })
 }

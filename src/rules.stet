@@ -86,8 +86,7 @@ inline fn numbers_are_new(before: State, after: State) -> Bool {
 
 inline fn used_lots_stay(before: State, after: State) -> Bool {
   after.lots.all_changes(before.lots, (_, was, now) => {
-    (was?.used else 0) == 0
-      or (was?.farm_id == now?.farm_id and was?.received_on == now?.received_on)
+    (was?.used else 0) == 0 or was?.received_on == now?.received_on
   })
 }
 

@@ -109,10 +109,8 @@ pub State is saved_state.Stored {
       tx.keeps_rule("a blend's number is never used again", numbers_are_new(before, after))
     proved require kept_numbers
 
-    kept_lots = tx.keeps_rule(
-      "a lot that's in a blend keeps its farm and date",
-      used_lots_stay(before, after),
-    )
+    kept_lots =
+      tx.keeps_rule("a lot that's in a blend keeps its date", used_lots_stay(before, after))
     proved require kept_lots
 
     kept_voice = tx.keeps_rule(

@@ -103,12 +103,23 @@ test "a lot's label is private to its farm" {
   })
 }
 
-test "a recipe never changes, and nor does the farm of a lot that's in one" {
+test "a recipe never changes" {
   expect not is_allowed("ann", staff, db => db.blends.put(1, blend_of(:lot("another"), 60)))
-  expect not is_allowed("ann", staff, db => {
+}
+
+test "a lot that's in a blend can move to another farm, but only with its label" {
+  owner = each("kofi", "luz")
+  broken = broken_rule("ann", staff, db => {
+    db.farms.put("kofi", Farm { country: :ghana })
     _ = db.lots.update("lot", lot => { lot.farm_id = "kofi" })
-    db.labels.put("lot", Private("kofi", LotLabel("LUZ-1")))
+    db.labels.put("lot", Private(owner, LotLabel("LUZ-1")))
   })
+
+  expect if owner == "kofi" {
+    broken is none
+  } else {
+    broken == "a lot's label is private to its farm"
+  }
 }
 
 test "a blend keeps its date, and so does a lot that's in one" {
@@ -116,9 +127,12 @@ test "a blend keeps its date, and so does a lot that's in one" {
     _ = db.blends.update(1, blend => { blend.made_on = day("2027-02-03") })
   })
 
-  expect "a lot that's in a blend keeps its farm and date" == broken_rule("ann", staff, db => {
+  expect "a lot that's in a blend keeps its date" == broken_rule("ann", staff, db => {
     _ = db.lots.update("lot", lot => { lot.received_on = day("2027-02-03") })
   })
+
+  expect "a lot that's in a blend keeps its date"
+    == broken_rule("ann", staff, db => db.lots.remove("lot"))
 }
 
 const shares_rule = "a blend's recorded shares never change"

@@ -1,13 +1,18 @@
 // The forms that record a lot and correct one.
+import calls { Edit }
 import editing { Draft }
+import form_state
 import locale
 import text_search
 import widgets/combobox { Option }
+import widgets/dialog
 import ../../share/names { with_place }
 import ../../share/weights { in_kilos }
 import ../../src/farms { ListedFarm }
 import ../../src/lots { ListedLot, LotDetails }
 import ./forms { Field, FormButtons, FormDialog }
+
+fn name_of(farm: ListedFarm) -> Text { with_place(farm.details.name, farm.details.region) }
 
 pub view NewLot(all_farms: [ListedFarm], on.close) {
   var today = locale.local_date(Clock.now())
@@ -31,18 +36,29 @@ pub view NewLot(all_farms: [ListedFarm], on.close) {
 
 pub view LotEditor(lot: ListedLot, all_farms: [ListedFarm], on.close) {
   var draft = Draft.of(lot.details)
+  live is_blended = lot.left < lot.details.grams
+
+  fn save(change: Edit<LotDetails>) {
+    farm_id = form_state.typed(change).farm_id
+    if @is_blended and farm_id != lot.details.farm_id {
+      farm = all_farms.first_where(it => it.id == farm_id) else fail calls.invalid("Choose a farm.")
+      question = "Move {lot.details.label} from {lot.farm_name} to {name_of(farm)}?"
+      detail = "This lot is in a blend, so released batches will change too. They'll read as if it had always come from {name_of(farm)}."
+      if not await dialog.confirm(question, detail, accept: "Move lot") { return }
+    }
+
+    await Server.lots.update(lot.id, change)
+    await on.close()
+  }
 
   <FormDialog title="Edit lot" on.close={on.close()}>
     <form
       edits={edit @draft}
       key={lot.id}
-      on.submit={
-        await Server.lots.update(lot.id, form)
-        on.close()
-      }
+      on.submit={await save(form)}
     >
-      if lot.left < lot.details.grams {
-        <p class="muted">"This lot is in a blend, so only its label and its weight can change."</p>
+      if @is_blended {
+        <p class="muted">"This lot is in a blend, so its date can't change."</p>
       }
       <LotFields lot={edit @draft} all_farms={all_farms}/>
       <FormButtons submit="Save" on.cancel={on.close()}/>
@@ -52,10 +68,7 @@ pub view LotEditor(lot: ListedLot, all_farms: [ListedFarm], on.close) {
 
 view LotFields(edit lot: Draft<LotDetails>, all_farms: [ListedFarm]) {
   var search = ""
-  live options = all_farms.map(farm => Option {
-    value: farm.id,
-    label: with_place(farm.details.name, farm.details.region),
-  })
+  live options = all_farms.map(farm => Option { value: farm.id, label: name_of(farm) })
 
   <div>
     <label>
