@@ -42,7 +42,7 @@ Who may see and do what
 - Each share is rounded by itself, and not by country first. In a pool of many lots that adds up: 50 g of a blend of 50 equal lots from Peru and 50 from Ghana shows as all from Peru.
 - A correction reaches released batches at once, with no lock, and the buyer isn't told. That goes for a blend's product, a lot's label, and a farm's name, region or country. A renamed farm keeps its approvals.
 - Once a lot is in a blend, its date is fixed and it can't be deleted. Its label can be corrected, and so can its weight, down to what has been used.
-- Staff can move a lot to another farm at any time, and everything then reads as if it had always been that farm's. If it's in a blend, the page first asks them to confirm, naming both farms and saying that released batches will change too.
+- Staff can move a lot to another farm at any time, and everything then reads as if it had always been that farm's. If it's in a blend, the page first asks them to confirm, naming both farms and saying that released batches will change too. If it went into one since their screen last showed it, the move is refused, and the next Save asks.
 - A blend that's half filled in stays on that device, for that account and even through a sign-out, until it's recorded or canceled.
 - A blend can be deleted, which puts its cocoa back, unless it's released or is in another blend. Its number is never used again.
 - A date can't be after today in Zurich, and a blend can't be older than what went into it.

@@ -58,13 +58,15 @@ export mutation add(staff: Staff, edit db: State, edit tx: Tx, details: LotDetai
   id
 }
 
-// Only these two rows say whose lot it is, so a new farm shows at once in every batch.
+// Only these two rows say whose lot it is, so a new farm shows at once in every batch. The page
+// asks before it moves a blended lot, and says `seems_unused` if it saw no need to.
 export mutation update(
   staff: Staff,
   edit db: State,
   edit tx: Tx,
   id: Text,
   change: Edit<LotDetails>,
+  seems_unused: Bool = false,
 ) -> LotDetails {
   // No blend, share, release, approval or record changes, and no other lot.
   claim identical(db, State { ..old db, lots: db.lots, labels: db.labels })
@@ -82,6 +84,10 @@ export mutation update(
   check_details(db, staff, id, details, tx.now)
   if saved.used > 0 and details.received_on != saved.received_on {
     fail calls.invalid("This lot is in a blend, so its date can't change.")
+  }
+
+  if saved.used > 0 and seems_unused and details.farm_id != saved.farm_id {
+    fail calls.invalid("This lot has just gone into a blend. Save again to confirm the move.")
   }
 
   if details.grams < saved.used {

@@ -1,5 +1,6 @@
 // Moving a lot to its true farm, after it has been blended and released.
 import calls { Edit, ExportCall }
+import tasks
 import test_tabs { BrowserTab, css }
 import server/scenarios { TestClient, becomes_true, kill, start, wait }
 import ./factory { MixUp, mix_up }
@@ -7,7 +8,7 @@ import ./farms { add_farm }
 import ./lots { LotDetails, add_lot, day, listed_lot }
 import ./main { play }
 import ./batches
-import ./blends
+import ./blends { blending, of_lot }
 
 with scenarios, test_tabs
 
@@ -96,6 +97,25 @@ test "a move is refused whole with a new date or too low a weight, or if it isn'
   })
 }
 
+test "if two staff move a lot while a third blends it, one move wins and the blend is made" {
+  play(() => {
+    it = mix_up()
+    (spare, alba) = (add_lot(it.staff, it.luz, "AMA-9", 500), add_farm(it.staff, "Alba", :togo))
+    _ = it.staff.send(blending([of_lot(spare, 100)]))
+    moves = [moving(it.staff, spare, it.ama), moving(it.staff, spare, alba)]
+    replies = simulate(only: [], () => tasks.map_index(3, i => if i < 2 {
+      it.staff.post_call(moves[i])
+    } else {
+      it.staff.post_call(blending([of_lot(spare, 300)]))
+    }))
+
+    expect replies.count(reply => reply.status() == 200) == 2 and replies[2].status() == 200
+    lot = listed_lot(it.staff, spare)
+    expect lot.details.farm_id == if replies[0].status() == 200 { it.ama } else { alba }
+    expect lot.left == 100
+  })
+}
+
 // ## Through the page
 
 // Returns a tab with the form for this lot, where Ama Farm has been chosen.
@@ -167,5 +187,24 @@ test "a yes doesn't cover a lot that a colleague has moved since the question wa
     wait(5s)
     tab.click("Move lot")
     expect listed_lot(it.staff, it.ama_7).details.farm_id == alba
+  })
+}
+
+test "if a colleague blends the lot just before it moves, staff are still asked first" {
+  play(() => {
+    it = mix_up()
+    spare = add_lot(it.staff, it.luz, "AMA-9", 500)
+    tab = choosing_ama(it.staff, "AMA-9")
+    tab.set_network(:late_request(2s))
+    tab.click("Save")
+    _ = it.staff.send(blending([of_lot(spare, 100)]))
+    wait(10s)
+    expect listed_lot(it.staff, spare).details.farm_id == it.luz
+    expect tab.is_visible("This lot has just gone into a blend. Save again to confirm the move.")
+
+    tab.set_network(:ok)
+    tab.click("Save")
+    tab.click("Move lot")
+    expect listed_lot(it.staff, spare).details.farm_id == it.ama
   })
 }

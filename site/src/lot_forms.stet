@@ -39,7 +39,7 @@ pub view LotEditor(lot: ListedLot, all_farms: [ListedFarm], on.close) {
   live is_blended = lot.left < lot.details.grams
 
   fn save(change: Edit<LotDetails>) {
-    farm_id = form_state.typed(change).farm_id
+    (farm_id, seems_unused) = (form_state.typed(change).farm_id, not @is_blended)
     if @is_blended and farm_id != lot.details.farm_id {
       farm = all_farms.first_where(it => it.id == farm_id) else fail calls.invalid("Choose a farm.")
       question = "Move {lot.details.label} from {lot.farm_name} to {name_of(farm)}?"
@@ -47,7 +47,7 @@ pub view LotEditor(lot: ListedLot, all_farms: [ListedFarm], on.close) {
       if not await dialog.confirm(question, detail, accept: "Move lot") { return }
     }
 
-    await Server.lots.update(lot.id, change)
+    await Server.lots.update(lot.id, change, seems_unused)
     await on.close()
   }
 
