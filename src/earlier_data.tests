@@ -1,0 +1,38 @@
+// Scenes on a store that the build at commit f8f6482 saved, through its own routes. It has:
+//
+// - Finca Luz's lots OLD-1 of 1,000 g and OLD-2 of 200 g, both received on 8 January 0027.
+// - B-0001, which is 500 g of OLD-1 with that same date, and is released to Aare.
+// - Two farmers called Rosa. The one at rosa@example.com approved Aare, and then the one at
+//   other@example.com hid the farm again, and was disabled.
+import test_tabs { css }
+import server/scenarios { TestClient, anonymous, checkpoint }
+import ./account { mailed_code, signed_in }
+import ./main { play_with_files }
+import ./reset
+
+with scenarios, test_tabs
+
+const first_file: [u8] = embed "earlier_data/state.0"
+const second_file: [u8] = embed "earlier_data/state.1"
+
+fn play_on_earlier_data(scene: fn()) {
+  play_with_files([("data/state.0", first_file), ("data/state.1", second_file)], scene)
+}
+
+// A scene can't check a password that was hashed outside it, so they choose a new one.
+fn returning(name: Str) -> TestClient {
+  since = checkpoint()
+  anonymous().send(Server.reset.send_link("{name}@example.com"))
+  anonymous().send(Server.reset.set_password(mailed_code(name, since), "a-password"))
+  signed_in(name)
+}
+
+test "lots and blends from the year 27 still open with that date" {
+  play_on_earlier_data(() => {
+    tab = returning("admin").open_tab("/lots")
+    expect tab.texts(css("tbody tr:last-child td"))[..6]
+      == ["OLD-1", "Finca Luz (Piura)", "Peru", "Jan 8, 27", "1’000 g", "500 g"]
+    tab.visit("/blends/1")
+    expect tab.is_visible("B-0001 · Bean blend · made Jan 8, 27")
+  })
+}
