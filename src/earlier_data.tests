@@ -8,6 +8,7 @@ import test_tabs { css }
 import server/scenarios { TestClient, anonymous, checkpoint }
 import ./account { mailed_code, signed_in }
 import ./main { play_with_files }
+import ./my_farm { choosers }
 import ./reset
 
 with scenarios, test_tabs
@@ -34,5 +35,13 @@ test "lots and blends from the year 27 still open with that date" {
       == ["OLD-1", "Finca Luz (Piura)", "Peru", "Jan 8, 27", "1’000 g", "500 g"]
     tab.visit("/blends/1")
     expect tab.is_visible("B-0001 · Bean blend · made Jan 8, 27")
+  })
+}
+
+test "choices that were saved with no address show it too" {
+  play_on_earlier_data(() => {
+    tab = returning("rosa").open_tab("/")
+    expect choosers(tab) == ["Rosa (other@example.com)", "Rosa (rosa@example.com)"]
+    expect tab.is_visible("Who can choose: Rosa (rosa@example.com).")
   })
 }

@@ -1,9 +1,9 @@
-import test_tabs { css }
+import test_tabs { BrowserTab, css }
 import server/scenarios { wait }
 import ./batches
 import ./blends { blending, of_lot }
 import ./buyers { add_buyer }
-import ./factory { small_factory }
+import ./factory { mix_up, small_factory }
 import ./farms { add_farm }
 import ./lots { add_lot }
 import ./main { play }
@@ -79,5 +79,41 @@ test "a farm's record says which of two buyers with one name each choice was abo
     it.rosa.send(Server.consent.withdraw(it.aare))
     expect it.rosa.open_tab("/").texts(css("#history p"))
       == ["Hidden from Aare (Bern)", "Shown to Aare (Zug)", "Shown to Aare (Bern)"]
+  })
+}
+
+// Returns who made each choice, without its time.
+pub fn choosers(tab: BrowserTab) -> List<Text> {
+  tab.texts(css("#history small")).map(line => Text(line.cut_text(" · ").0))
+}
+
+test "a farm's page tells two people with one name apart, even once one is disabled" {
+  play(() => {
+    it = mix_up()
+    other = seated(it.staff, "other", :farm(it.luz), called: "Rosa")
+    other.send(Server.consent.withdraw(it.aare))
+    tab = it.rosa.open_tab("/")
+    expect tab.is_visible("Who can choose: Rosa (rosa@example.com), Rosa (other@example.com).")
+    expect choosers(tab) == ["Rosa (other@example.com)", "Rosa (rosa@example.com)"]
+
+    it.staff.send(Server.people.set_disabled(id_of(it.staff, "other"), true))
+    wait(3s)
+    expect tab.is_visible("Who can choose: Rosa (rosa@example.com).")
+    expect choosers(tab) == ["Rosa (other@example.com)", "Rosa (rosa@example.com)"]
+
+    for i, outsider in [it.kofi, it.urs, it.zoe] {
+      theirs = outsider.open_tab("/", browser: "outsider {i}")
+      for address in ["/my-farm", "/batches/2", "/people", "/account"] { theirs.visit(address) }
+      for secret in ["rosa@", "other@"] { expect not theirs.received_text().contains(secret) }
+    }
+  })
+}
+
+test "a farmer sees where an invitation went, before it's accepted" {
+  play(() => {
+    it = mix_up()
+    it.staff.send(Server.people.invite_to(:farm(it.luz), "Ines", "stranger@example.com"))
+    tab = it.rosa.open_tab("/")
+    expect tab.is_visible("Who can choose: Rosa (rosa@example.com), Ines (stranger@example.com).")
   })
 }
