@@ -5,7 +5,7 @@ import server/scenarios { Reply, anonymous }
 import server/two_worlds
 import ./blends { BlendDetails, Ingredient, blending, of_blend, of_lot }
 import ./consent
-import ./factory { Factory, small_factory }
+import ./factory { Factory, MixUp, mix_up, small_factory }
 import ./farms { FarmDetails, add_farm }
 import ./lots { LotDetails, add_lot, listed_lot }
 import ./main { play }
@@ -43,6 +43,27 @@ test "nothing that names a farm reaches another farmer, or a buyer who isn't app
 
     expect reply.status() == 200
     for buyer in [it.urs, zoe] { expect buyer.send(Server.batches.open(2)).grams == 800 }
+  })
+}
+
+// A farmer at this address joins Finca Luz, and makes a choice.
+fn join_and_choose(it: MixUp, mailbox: Str) -> Reply {
+  farmer = seated(it.staff, mailbox, :farm(it.luz), called: "Rosa")
+  farmer.post_call(Server.consent.withdraw(it.aare))
+}
+
+test "a farmer's address reaches no buyer, visitor or other farm" with scenarios {
+  set_time_limit(5m)
+  two_worlds.run(play, worlds => {
+    it = mix_up()
+    reply = worlds.secretly_either(
+      owner: it.rosa,
+      outsiders: [it.kofi, it.urs, it.zoe, anonymous()],
+      () => join_and_choose(it, "ann"),
+      () => join_and_choose(it, "amy"),
+    )
+
+    expect reply.status() == 200
   })
 }
 
