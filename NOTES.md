@@ -1,7 +1,7 @@
 # Notes
 
 ## Open questions for the owner
-- **Should a farm's page show its people's email addresses?** It shows only the names that staff typed. So staff can invite their own address as a second "Rosa", approve a buyer and disable that account, and the record reads as if Rosa had chosen. Showing addresses would expose that, but today only staff see them.
+None.
 
 ## Rules that must always hold
 Weights
@@ -17,6 +17,7 @@ Names
 - A farm's name and lot labels never reach a buyer it hasn't approved, even in older batches. Nor do its region and its story.
 - Outside the staff, a lot's label reaches only its present farm and the buyers that this farm approves now, even in older batches.
 - Buyers never see the name that staff typed for a blend, since it could give a farm away. They see its product, number and date.
+- A farmer's email address reaches only staff and the farmers of the same farm.
 - A farm is unnamed to every buyer until one of its own farmers says otherwise. Staff can't choose for it.
 - Each of those choices is recorded once, with its buyer, who made it and when. Nothing else is added to the record, and it's never changed.
 
@@ -32,7 +33,7 @@ Who may see and do what
 - When a farm hides its name, it leaves a buyer's open screen within seconds. A tab that's offline keeps what it had, and for five minutes, Back shows a batch as it was until the server answers.
 - A release has no weight and uses no stock, so a blend can go to several buyers, and still be blended further.
 - Weights are grams of cocoa as it was received, with no sugar, milk or roasting losses. So a blend weighs exactly what went into it.
-- Staff vouch for a farmer, by inviting an address. The farm's page shows everyone who can sign in for it, and who made each choice.
+- Staff vouch for a farmer, by inviting an address. The farm's page shows everyone who can sign in for it or has been invited to, and who made each choice, each with their email address. A disabled account leaves the first list, and its choices keep their address.
 - A buyer is a company. Several people can sign in for one buyer or one farm, but an account is for only one, and can't be moved to another or made staff.
 - A buyer's details can't be changed while a farm approves it, so that an approval can't be handed to another company.
 - A farm's approvals stand even if the farmer who gave them is disabled. Farms and buyers can't be deleted.

@@ -27,6 +27,7 @@ Names
 - **A buyer's batch, their list and the staff's preview as that buyer are the same, refusals included,** whatever the unapproving farms' names, regions, stories and lot labels are, and whatever the blends are called. A farm's secrets are always in rows that it owns. In the whole server, one function can read those, and it does so only for staff, that farm, or a buyer that the farm approves now. That the other queries ask it on behalf of the right person is only tested.
 - **Only an account that signs in for a farm changes its approvals, its record or its story.** An approved buyer's details don't change.
 - **A farm's record says just what happened.** Each change of an approval adds one row, with that buyer's name and town, that choice, who made it and when. No other row is added, and none is edited or removed.
+- **The function that finds an email address for a farm's page gives one only to a farmer of the same farm.** That no other route sends one is only tested.
 
 Records
 - **Only staff change farms, buyers, lots, blends and releases,** or who signs in for whom. Farms and buyers aren't deleted, every lot has its farm, and every release its blend and its buyer.
@@ -35,7 +36,7 @@ Where the proofs stop
 - They trust Stet's store and sign-in, and say nothing of how long a call takes, or of one that panics.
 - They don't show that a valid mutation is accepted. That's tested.
 - They can't stop someone from typing one farm's name into another's label or story, or a buyer from remembering what they saw while approved.
-- They go by accounts, and staff choose whose address signs in for a farm.
+- They go by accounts, and staff choose whose address signs in for a farm. The farm's page shows each address, so that its farmers can notice a stranger's.
 - A view has each farm's name and country, each lot's farm and label, and each product as they are now. Staff can correct those after a release.
 - Each lot is rounded by itself, so a pool can be several grams from its proportion, which hints at how many lots it has.
 
@@ -47,8 +48,9 @@ Where the proofs stop
 
 ## What's only tested
 - What staff, buyers and farmers are sent, against a plain model of three farms and two buyers. It's compared after each blend, deletion, release, approval, withdrawal, correction, move of a lot and restart. That covers the names and stories that are shown, the farmers' figures, and which calls are accepted.
+- That a farm's page shows each person and each choice with the right address, against a model of two farms whose people all have one name.
 - Which share wins a tie, against a model and answers worked out by hand, and that the order of a recipe changes no weight and no refusal.
-- That no other route tells a buyer, another farmer or a visitor a farm's secrets or a blend's name, and that none tells a pool of one lot from a pool of three that weighs the same. Each plays a scene twice with different secrets.
+- That no other route tells a buyer, another farmer or a visitor a farm's secrets, a farmer's address or a blend's name, and that none tells a pool of one lot from a pool of three that weighs the same. Each plays a scene twice with different secrets.
 - The limits and the dates, that no two names or labels read the same, and that each screen tells apart buyers or farms that share a name. Letters that look alike in two alphabets count as different.
 - Everything that's drawn: the diagram, the tables, the percentages, the searches and the forms, that a half-filled blend is kept, and that staff are asked before a blended lot moves.
 - Accounts and roles, stale screens, races, lost replies, crashes and restarts.

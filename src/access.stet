@@ -2,8 +2,9 @@
 // user themselves.
 import calls
 import server/backend { Staff, User }
+import server/members { Members }
 import server/private_rows { Private }
-import ./state { Blend, Buyer, Farm, FarmIdentity, Lot, LotLabel, State, Story }
+import ./state { Blend, Buyer, Farm, FarmIdentity, Lot, LotLabel, Seat, State, Story }
 
 // ## Who is looking
 
@@ -140,10 +141,26 @@ pub fn blend(db: State, _: Staff, number: Int) -> Blend {
     else fail calls.not_found("There's no such blend. It may have been deleted.")
 }
 
-// The names of those who sign in for a farm or a buyer. A farmer sees only their own farm's.
-pub fn people_of(db: State, viewer: Viewer, id: Str) -> List<Text> {
+// ## People
+
+// The ids of those who sign in for a farm or a buyer. A farmer sees only their own farm's.
+pub fn user_ids_of(db: State, viewer: Viewer, id: Str) -> List<Text> {
   if viewer.audience != :staff and viewer.audience != :farm(id) { return [] }
   user_ids = db.seats.all_with_key(it => it.party, id).keys()
-  enabled = user_ids.filter(user_id => not db.disabled_at.has(user_id))
-  enabled.filter_map(user_id => db.names.get(user_id))
+  user_ids.filter(user_id => not db.disabled_at.has(user_id))
+}
+
+// Their names.
+pub fn people_of(db: State, viewer: Viewer, id: Str) -> List<Text> {
+  user_ids_of(db, viewer, id).filter_map(user_id => db.names.get(user_id))
+}
+
+// A farmer may know the email address of anyone at their own farm, even one who is disabled.
+pub fn address_of(db: State, accounts: Members, user: User, farmer_id: Str) -> Text? {
+  claim if succeeds and result is not none {
+    db.seats.row(user.id) is some(:farm(own)) and db.seats.row(farmer_id) == Seat.farm(own)
+  }
+
+  if db.seats.get(farmer_id) != Seat.farm(own_farm_id(db, user)) { return none }
+  accounts.get(farmer_id)?.name
 }

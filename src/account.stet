@@ -1,7 +1,9 @@
 // Joining, signing in, and a user's own account.
 import calls
 import server/backend { Password, Session, User }
+import server/members { Members }
 import ../share/joining { anyone_may_join }
+import ./access
 import ./account_mail
 import ./roles
 import ./state { database, State }
@@ -9,6 +11,14 @@ import ./state { database, State }
 pub type UserName = state.UserName
 
 pub fn name_of(db: State, user_id: Str) -> Text { db.names.get(user_id) else "" }
+
+// How a farmer is shown to `user`, who is at the same farm. Two people can share a name, but not an
+// address. The accounts are read apart from the State, so they may lack someone who has just come.
+pub fn with_address(db: State, accounts: Members, user: User, farmer_id: Str) -> Text {
+  name = name_of(db, farmer_id)
+  address = access.address_of(db, accounts, user, farmer_id) else return name
+  "{name} ({address})"
+}
 
 // Someone who is no longer staff is `unassigned`, and can see nothing.
 pub type AccountKind = admin | staff | farmer | buyer | unassigned

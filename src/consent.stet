@@ -1,11 +1,12 @@
 // A farmer's choice of the buyers that may see their farm's name.
 import calls { Seen }
-import server/backend { Tx, User }
+import server/backend { Request, Tx, User }
+import server/members { Members }
 import ../share/names { name_key, with_place }
 import ./access
 import ./account
 import ./buyers { BuyerDetails }
-import ./state { Approval, Choice, State }
+import ./state { Approval, Choice, database, State }
 
 // `batch_count` is how many of this buyer's batches have the farm's cocoa in them.
 pub data OfferedBuyer { key id: Text, details: BuyerDetails, is_approved: Bool, batch_count: Int }
@@ -39,13 +40,18 @@ fn batch_counts(db: State, farm_id: Str) -> Map<Text, Int> {
 }
 
 // Gives the latest choices first.
-export query history(user: User, db: State) -> List<PastChoice> {
+export query history(request: Request, user: User) -> List<PastChoice> {
+  accounts = database.members()
+  database.read(request, db => history_of(db, accounts, user))
+}
+
+fn history_of(db: State, accounts: Members, user: User) -> List<PastChoice> {
   rows = db.choices.all().under(access.own_farm_id(db, user)).reversed().to_list()
   rows.map((((_, id), choice)) => PastChoice {
     id,
     buyer: buyer_in(choice),
     is_approved: choice.is_approved,
-    made_by: account.name_of(db, choice.user_id),
+    made_by: account.with_address(db, accounts, user, choice.user_id),
     made_at: choice.made_at,
   })
 }

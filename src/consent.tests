@@ -94,7 +94,11 @@ test "if two of a farm's people choose at once, the record ends with the choice 
     expect past.first()?.is_approved == rosa.send(Server.consent.offered())[0].is_approved
     for at, choice in past.reversed() {
       expect (choice.is_approved, choice.made_by)
-        == if at % 2 == 0 { (true, "rosa") } else { (false, "ines") }
+        == if at % 2 == 0 {
+          (true, "rosa (rosa@example.com)")
+        } else {
+          (false, "ines (ines@example.com)")
+        }
     }
   })
 }

@@ -2,11 +2,13 @@
 import calls { Edit }
 import fields
 import time
-import server/backend { User }
+import server/backend { Request, User }
+import server/members { Members }
 import server/private_rows { Private }
 import ../share/countries { Country }
 import ./access
-import ./state { State }
+import ./account
+import ./state { database, State }
 
 pub type Story = state.Story
 
@@ -23,7 +25,12 @@ pub data OwnFarm {
   lots: List<OwnLot>,
 }
 
-export query overview(user: User, db: State) -> OwnFarm {
+export query overview(request: Request, user: User) -> OwnFarm {
+  accounts = database.members()
+  database.read(request, db => overview_of(db, accounts, user))
+}
+
+fn overview_of(db: State, accounts: Members, user: User) -> OwnFarm {
   (farm_id, viewer) = (access.own_farm_id(db, user), access.as_farmer(db, user))
   identity = access.identity(db, viewer, farm_id) else panic("a farmer may see their own farm")
   OwnFarm {
@@ -31,7 +38,8 @@ export query overview(user: User, db: State) -> OwnFarm {
     region: identity.region,
     country: db.farms.get(farm_id)?.country else panic("farms aren't deleted"),
     story: access.story(db, viewer, farm_id) else "",
-    people: access.people_of(db, viewer, farm_id),
+    people: access.user_ids_of(db, viewer, farm_id)
+      .map(id => account.with_address(db, accounts, user, id)),
     lots: db.lots.all_with_key(it => it.farm, farm_id).to_list().map(((id, lot)) => OwnLot {
       label: access.label(db, viewer, id) else panic("a farmer may see their own labels"),
       received_on: lot.received_on,

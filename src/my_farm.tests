@@ -64,10 +64,10 @@ test "a farmer sees who else can choose for the farm, until that account is disa
     it = small_factory()
     ivo = seated(it.staff, "ivo", :farm(it.luz))
     tab = it.rosa.open_tab("/")
-    expect tab.is_visible("Who can choose: rosa, ivo.")
+    expect tab.is_visible("Who can choose: rosa (rosa@example.com), ivo (ivo@example.com).")
     it.staff.send(Server.people.set_disabled(id_of(it.staff, "ivo"), true))
     wait(10s)
-    expect tab.is_visible("Who can choose: rosa.")
+    expect tab.is_visible("Who can choose: rosa (rosa@example.com).")
     expect ivo.send(Server.consent.withdraw(it.aare)) fails e and e.kind is :signed_out
   })
 }
@@ -103,8 +103,10 @@ test "a farm's page tells two people with one name apart, even once one is disab
 
     for i, outsider in [it.kofi, it.urs, it.zoe] {
       theirs = outsider.open_tab("/", browser: "outsider {i}")
-      for address in ["/my-farm", "/batches/2", "/people", "/account"] { theirs.visit(address) }
-      for secret in ["rosa@", "other@"] { expect not theirs.received_text().contains(secret) }
+      for screen in ["/my-farm", "/batches", "/batches/2", "/people"] {
+        theirs.visit(screen)
+        for secret in ["rosa@", "other@"] { expect not theirs.received_text().contains(secret) }
+      }
     }
   })
 }

@@ -11,6 +11,7 @@ import ./lots { LotDetails, add_lot, listed_lot }
 import ./main { play }
 import ./my_farm
 import ./people { seated }
+import ./account
 
 // Puts `text` in each place where someone could type Finca Luz's name.
 fn write_secrets(it: Factory, text: Str) -> Reply {
@@ -52,9 +53,11 @@ fn join_and_choose(it: MixUp, mailbox: Str) -> Reply {
   farmer.post_call(Server.consent.withdraw(it.aare))
 }
 
+// The outsiders try the scene's own passwords, and so would sign in as the farmer. That route is
+// left out of their tries, and they send it a wrong password here instead.
 test "a farmer's address reaches no buyer, visitor or other farm" with scenarios {
   set_time_limit(5m)
-  two_worlds.run(play, worlds => {
+  two_worlds.run(play, except: ["POST /_calls/account/sign_in"], worlds => {
     it = mix_up()
     reply = worlds.secretly_either(
       owner: it.rosa,
@@ -64,6 +67,8 @@ test "a farmer's address reaches no buyer, visitor or other farm" with scenarios
     )
 
     expect reply.status() == 200
+    expect anonymous().send(Server.account.sign_in("ann@example.com", "a-wrong-one")) fails e
+      and e.message == "Those details don't match an account."
   })
 }
 

@@ -81,7 +81,7 @@ pub view ChoiceHistory(choices: [PastChoice]) {
               "Hidden from {choice.buyer}"
             }
           </p>
-          <small>"{choice.made_by} · {locale.date_time(choice.made_at)}"</small>
+          <small class="made-by">"{choice.made_by} · {locale.date_time(choice.made_at)}"</small>
         </div>
       </li>
     }

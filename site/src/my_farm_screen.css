@@ -1,1 +1,2 @@
 .story { min-height: 8rem }
+.choosers { overflow-wrap: anywhere }

@@ -38,7 +38,7 @@ view MyFarmScreen() at "/my-farm" in Shell {
     </section>
     <section>
       <h2>"Your farm's choices"</h2>
-      <p class="muted">"Who can choose: {@farm.people.join(", ")}."</p>
+      <p class="muted choosers">"Who can choose: {@farm.people.join(", ")}."</p>
       <ChoiceHistory choices={@choices}/>
     </section>
   </div>
