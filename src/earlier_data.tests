@@ -4,9 +4,14 @@
 // - B-0001, which is 500 g of OLD-1 with that same date, and is released to Aare.
 // - Two farmers called Rosa. The one at rosa@example.com approved Aare, and then the one at
 //   other@example.com hid the farm again, and was disabled.
+import calls { Edit }
 import test_tabs { css }
 import server/scenarios { TestClient, anonymous, checkpoint }
 import ./account { mailed_code, signed_in }
+import ./blends { BlendDetails, blending, of_blend, of_lot }
+import ./dates { too_early }
+import ./farms { add_farm }
+import ./lots { LotDetails, day, listed_lot }
 import ./main { play_with_files }
 import ./my_farm { choosers }
 import ./reset
@@ -35,6 +40,46 @@ test "lots and blends from the year 27 still open with that date" {
       == ["OLD-1", "Finca Luz (Piura)", "Peru", "Jan 8, 27", "1’000 g", "500 g"]
     tab.visit("/blends/1")
     expect tab.is_visible("B-0001 · Bean blend · made Jan 8, 27")
+  })
+}
+
+test "such a lot can be corrected and blended, but no new date can be that early" {
+  play_on_earlier_data(() => {
+    staff = returning("admin")
+    ama = add_farm(staff, "Ama Farm", :ghana)
+    lot = copy staff.send(Server.lots.list())[1]
+    corrected = LotDetails { ..lot.details, label: "AMA-1", farm_id: ama }
+    _ = staff.send(Server.lots.update(lot.id, Edit.of(lot.details, corrected)))
+    expect listed_lot(staff, lot.id).details == corrected
+    expect corrected.received_on == day("0027-01-08")
+
+    blend = BlendDetails { name: "Old blend", product: :beans }
+    _ = staff.send(Server.blends.update(1, Edit.of(blend, BlendDetails { ..blend, name: "Ama" })))
+
+    recipe = [of_lot(lot.id, 500), of_blend(1, 100)]
+    expect staff.send(blending(recipe, on: "0027-01-09")) fails e and e.message == too_early
+    expect staff.send(blending(recipe, on: "2027-03-01")) == 2
+  })
+}
+
+test "an unused one keeps its date through a correction, or gets one from 2000 on" {
+  play_on_earlier_data(() => {
+    staff = returning("admin")
+    tab = staff.open_tab("/lots")
+    tab.click("Manage OLD-2")
+    tab.click("Edit")
+    tab.type("Weight in grams", "250")
+    tab.click("Save")
+    expect tab.texts(css("tbody td"))[3..5] == ["Jan 8, 27", "250 g"]
+
+    tab.click("Manage OLD-2")
+    tab.click("Edit")
+    tab.type("Received on", "0027-01-09")
+    tab.click("Save")
+    expect tab.is_visible(too_early)
+    tab.type("Received on", "2027-01-08")
+    tab.click("Save")
+    expect tab.texts(css("tbody td"))[3..5] == ["Jan 8, 2027", "250 g"]
   })
 }
 
