@@ -90,6 +90,16 @@ inline fn used_lots_stay(before: State, after: State) -> Bool {
   })
 }
 
+// An earlier build saved some dates from before 2000, and those may stay.
+inline fn new_dates_are_recent(before: State, after: State) -> Bool {
+  after.lots.all_new_values(before.lots, lot => lot.received_on, date => date.year >= 2000)
+    and after.blends.all_new_values(
+      before.blends,
+      blend => blend.made_on,
+      date => date.year >= 2000,
+    )
+}
+
 // ## Consent
 
 inline fn speaks_for_own_farm(before: State, after: State, user_id: Str) -> Bool {

@@ -113,6 +113,9 @@ pub State is saved_state.Stored {
       tx.keeps_rule("a lot that's in a blend keeps its date", used_lots_stay(before, after))
     proved require kept_lots
 
+    kept_dates = tx.keeps_rule("no new date is before 2000", new_dates_are_recent(before, after))
+    proved require kept_dates
+
     kept_voice = tx.keeps_rule(
       "only a farm's own farmers speak for it",
       speaks_for_own_farm(before, after, tx.user_id),

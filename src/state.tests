@@ -135,6 +135,21 @@ test "a blend keeps its date, and so does a lot that's in one" {
     == broken_rule("ann", staff, db => db.lots.remove("lot"))
 }
 
+test "no new date is before 2000" {
+  (date, is_recent) = each((day("1999-12-31"), false), (day("2000-01-01"), true))
+  expect is_recent == is_allowed("ann", staff, db => {
+    db.lots.put("new", Lot { farm_id: "luz", received_on: date, grams: 1 })
+    db.labels.put("new", Private("luz", LotLabel("NEW-1")))
+  })
+
+  expect is_recent == is_allowed("ann", staff, db => {
+    add_blend(edit db, :lot("lot"), 10)
+    _ = db.blends.update(2, blend => { blend.made_on = date })
+    db.portions.put("second", Portion { blend: 2, lot_id: "lot", grams: 10, left: 10 })
+    _ = db.lots.update("lot", lot => { lot.used += 10 })
+  })
+}
+
 const shares_rule = "a blend's recorded shares never change"
 
 test "a recorded share keeps its blend, lot, parent, route and weight" {
