@@ -46,6 +46,6 @@ Who may see and do what
 - Staff can move a lot to another farm at any time, and everything then reads as if it had always been that farm's. If it's in a blend, the page first asks them to confirm, naming both farms and saying that released batches will change too. If it went into one since their screen last showed it, the move is refused, and the next Save asks.
 - A blend that's half filled in stays on that device, for that account and even through a sign-out, until it's recorded or canceled.
 - A blend can be deleted, which puts its cocoa back, unless it's released or is in another blend. Its number is never used again.
-- A date can't be after today in Zurich, and a blend can't be older than what went into it.
+- A date can't be before 1 January 2000 or after today in Zurich, and a blend can't be older than what went into it. An earlier date that's already saved stays, and doesn't stop its lot or blend from being blended or corrected in other ways.
 - A lot or a blend weighs from 1 g to 1,000 tonnes. A blend has up to 100 ingredients. Its cocoa can have come by up to 2,000 routes, each through up to 24 blends.
 - Percentages are rounded to a tenth, so they may not add up to 100. Grams always add up.

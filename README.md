@@ -31,6 +31,7 @@ Names
 
 Records
 - **Only staff change farms, buyers, lots, blends and releases,** or who signs in for whom. Farms and buyers aren't deleted, every lot has its farm, and every release its blend and its buyer.
+- **No lot or blend is given a date before 2000.** One that already had such a date may keep it.
 
 Where the proofs stop
 - They trust Stet's store and sign-in, and say nothing of how long a call takes, or of one that panics.
@@ -51,9 +52,10 @@ Where the proofs stop
 - That a farm's page shows each person and each choice with the right address, against a model of two farms whose people all have one name.
 - Which share wins a tie, against a model and answers worked out by hand, and that the order of a recipe changes no weight and no refusal.
 - That no other route tells a buyer, another farmer or a visitor a farm's secrets, a farmer's address or a blend's name, and that none tells a pool of one lot from a pool of three that weighs the same. Each plays a scene twice with different secrets.
-- The limits and the dates, that no two names or labels read the same, and that each screen tells apart buyers or farms that share a name. Letters that look alike in two alphabets count as different.
+- The limits, the other rules for dates, that no two names or labels read the same, and that each screen tells apart buyers or farms that share a name. Letters that look alike in two alphabets count as different.
 - Everything that's drawn: the diagram, the tables, the percentages, the searches and the forms, that a half-filled blend is kept, and that staff are asked before a blended lot moves.
 - Accounts and roles, stale screens, races, lost replies, crashes and restarts.
+- A store that an earlier build saved, with old choices and dates in the year 27. It's in src/earlier_data/.
 - A factory of 2,000 lots and 500 blends, on the built server. Each list is sent whole, so one many times larger would need paging.
 
 ## Where things are

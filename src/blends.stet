@@ -128,7 +128,7 @@ export mutation add(staff: Staff, edit db: State, edit tx: Tx, blend: NewBlend) 
   claim if succeeds and (old db).is_balanced() { db.is_balanced() }
 
   NewBlend { details, made_on, recipe } = blend
-  dates.check_has_come(made_on, tx.now)
+  dates.check_new(made_on, tx.now)
   check_recipe(db, staff, recipe, made_on)
   grams = Grams.of(recipe.sum(ingredient => Int(ingredient.grams)))
     else fail calls.invalid("A blend can weigh at most a billion grams.")

@@ -2,12 +2,15 @@
 import calls
 import time
 import tzdata
+import ../share/years { year_problem }
 
 pub fn today(now: Moment) -> time.Date {
   tzdata.load("Europe/Zurich")?.to_local(now).date else panic("the zone is built in")
 }
 
-pub fn check_has_come(date: time.Date, now: Moment) {
+// This is for a date that's being entered. One that's already saved may be earlier, and stays.
+pub fn check_new(date: time.Date, now: Moment) {
+  if year_problem(date) is some(problem) { fail calls.invalid(problem) }
   if date > today(now) {
     fail calls.invalid("That date is still in the future in Zurich.")
   }

@@ -115,7 +115,9 @@ export mutation delete(staff: Staff, edit db: State, id: Text, seen: Seen<LotDet
 
 fn check_details(db: State, staff: Staff, id: Str, details: LotDetails, now: Moment) {
   if not db.farms.has(details.farm_id) { fail calls.invalid("Choose a farm.", field: "farm_id") }
-  dates.check_has_come(details.received_on, now)
+  if db.lots.get(id)?.received_on != details.received_on {
+    dates.check_new(details.received_on, now)
+  }
 
   // An index would be quicker, but its keys wouldn't be private.
   wanted = name_key(details.label)

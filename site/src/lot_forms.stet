@@ -4,13 +4,14 @@ import editing { Draft }
 import form_state
 import locale
 import text_search
+import time
 import widgets/combobox { Option }
 import widgets/dialog
 import ../../share/names { with_place }
 import ../../share/weights { in_kilos }
 import ../../src/farms { ListedFarm }
 import ../../src/lots { ListedLot, LotDetails }
-import ./forms { Field, FormButtons, FormDialog }
+import ./forms { DateField, Field, FormButtons, FormDialog }
 
 fn name_of(farm: ListedFarm) -> Text { with_place(farm.details.name, farm.details.region) }
 
@@ -60,13 +61,13 @@ pub view LotEditor(lot: ListedLot, all_farms: [ListedFarm], on.close) {
       if @is_blended {
         <p class="muted">"This lot is in a blend, so its date can't change."</p>
       }
-      <LotFields lot={edit @draft} all_farms={all_farms}/>
+      <LotFields lot={edit @draft} all_farms={all_farms} saved_date={lot.details.received_on}/>
       <FormButtons submit="Save" on.cancel={on.close()}/>
     </form>
   </FormDialog>
 }
 
-view LotFields(edit lot: Draft<LotDetails>, all_farms: [ListedFarm]) {
+view LotFields(edit lot: Draft<LotDetails>, all_farms: [ListedFarm], saved_date: time.Date? = none) {
   var search = ""
   live options = all_farms.map(farm => Option { value: farm.id, label: name_of(farm) })
 
@@ -94,6 +95,6 @@ view LotFields(edit lot: Draft<LotDetails>, all_farms: [ListedFarm]) {
       value={edit @lot.grams}
       required
     />
-    <Field label="Received on" type="date" value={edit @lot.received_on} required/>
+    <DateField label="Received on" date={edit @lot.received_on} saved={saved_date}/>
   </div>
 }

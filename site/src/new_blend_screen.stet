@@ -9,7 +9,7 @@ import widgets/combobox { Combobox }
 import ../../share/products { Product }
 import ../../share/weights { Grams, in_grams }
 import ../../src/blends { NewBlend, Stock }
-import ./forms { Field }
+import ./forms { DateField, Field }
 import ./layout { Shell }
 
 view NewBlendScreen() at "/blends/new" in Shell {
@@ -48,7 +48,7 @@ view NewBlendScreen() at "/blends/new" in Shell {
           "Product" <select value={edit @draft.details.product}><ProductOptions/></select>
         </label>
       </div>
-      <Field label="Made on" type="date" value={edit @draft.made_on} required/>
+      <DateField label="Made on" date={edit @draft.made_on}/>
     </div>
     <h2>"What went in"</h2>
     <div form-part={edit @draft.recipe}>
