@@ -52,6 +52,9 @@ export mutation join(
 ) by anyone {
   safe to repeat
 
+  // Everyone is invited here, so `anyone_may_join` has to stay off.
+  claim backend.sign_up_with_code never called
+
   if not anyone_may_join { fail calls.forbidden("You need an invitation to join.") }
   account_mail.check_can_send()
   backend.sign_up_with_code(edit session, email, password, code, database, (draft, user) => {

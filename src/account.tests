@@ -1,7 +1,7 @@
 // Scenes get their users from `joined` and `signed_in`, and from people.tests.
 import test_tabs { BrowserTab, open_tab }
 import server/scenarios {
-  Checkpoint, Reply, TestClient, anonymous, as_user, becomes_true, checkpoint, last_as_reply,
+  Checkpoint, Reply, TestClient, anonymous, as_user, becomes_true, checkpoint, last_as_reply, wait,
 }
 import ./main { play }
 import ./people { invited }
@@ -62,5 +62,25 @@ test "nobody joins without the code that was mailed to their address" with scena
     refusal = if anyone_may_join { "That code is wrong" } else { "You need an invitation" }
     expect post_join("bo", code).contains(refusal)
     expect anonymous().send(Server.account.sign_in("bo@example.com", "a-password")) fails _
+  })
+}
+
+// The helpers and the test above follow `anyone_may_join`. This one says what it has to be.
+test "a visitor with no invitation can't join" with scenarios, test_tabs {
+  play(() => {
+    admin = signed_in("admin")
+    (everyone, since) = (admin.send(Server.people.list()), checkpoint())
+    joining =
+      Server.account.join("New", "new@example.com", "a-password", each<Text?>(none, "123456"))
+    expect anonymous().send(joining) fails e
+      and e.kind is :forbidden
+      and e.message == "You need an invitation to join."
+
+    wait(1m)
+    expect since.outgoing_calls("MAIL").is_empty()
+    expect admin.send(Server.people.list()) == everyone
+
+    tab = open_tab("/")
+    expect tab.is_visible("Sign in") and not tab.is_visible("Create an account")
   })
 }
