@@ -32,6 +32,7 @@ Names
 Records
 - **Only staff change farms, buyers, lots, blends and releases,** or who signs in for whom. Farms and buyers aren't deleted, every lot has its farm, and every release its blend and its buyer.
 - **Asking to join never starts a sign-up.** That the visitor is refused, and that no mail is sent, is tested.
+- **Withdrawing an invitation removes that person's name, and their place at a farm or a buyer.** That their link stops working is only tested.
 - **No lot or blend is given a date before 2000.** One that already had such a date may keep it.
 
 Where the proofs stop

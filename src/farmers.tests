@@ -49,9 +49,10 @@ fn Roster.new() -> Roster {
 fn Roster.take_step(edit self, edit dice: random.Rng, mailbox: Str) {
   at = dice.below(@farmers.size)
   farmer = copy @farmers[at]
-  match dice.below(4) {
+  match dice.below(5) {
     0 => @invite(mailbox, dice.below(2))
     1 if at >= 2 => @set_disabled(at, not farmer.is_disabled)
+    2 if farmer.client is none => @withdraw(at)
     _ if farmer.is_disabled => {}
     _ if farmer.client is some(client) => @choose(farmer, client)
     else => @accept(at)
@@ -62,6 +63,11 @@ fn Roster.invite(edit self, mailbox: Str, farm: Int) {
   since = checkpoint()
   @staff.send(Server.people.invite_to(:farm(@farm_ids[farm]), "Rosa", "{mailbox}@example.com"))
   @farmers.push(Farmer { mailbox, farm, code: mailed_code(mailbox, since), client: none })
+}
+
+fn Roster.withdraw(edit self, at: Int) {
+  farmer = @farmers.remove(at)
+  @staff.send(Server.people.withdraw(id_of(@staff, farmer.mailbox)))
 }
 
 fn Roster.accept(edit self, at: Int) {

@@ -129,6 +129,11 @@ SeatInvitation is backend.Change {
 
 // Removes someone who hasn't accepted, which ends their link and frees their address.
 export mutation withdraw(staff: Staff, edit db: State, edit tx: Tx, id: Text) {
+  // Otherwise their farm would still be told that they can choose for it.
+  claim if succeeds {
+    db.seats.row(id) is none and db.names.row(id) is none and db.disabled_at.row(id) is none
+  }
+
   members.withdraw_invitation(edit tx, id, members.as_staff(staff), database)
   db.names.remove(id)
   db.seats.remove(id)

@@ -2,11 +2,13 @@ import test_tabs { css, open_tab }
 import server/scenarios { TestClient, anonymous, checkpoint }
 import ./account { mailed_code, signed_in }
 import ./buyers { add_buyer }
+import ./factory { mix_up }
 import ./farms { add_farm }
 import ./main { play }
 import ./people
 import ./reset
 import ./roles { Role }
+import ./my_farm
 
 // Returns someone whom the admin has invited, and their account's id.
 pub fn invited(name: Str, role: Role = :member) -> (TestClient, Text) {
@@ -106,5 +108,26 @@ test "a buyer's account can't be made staff, or moved to a farm" with scenarios 
       and e.kind is :invalid
     expect admin.send(Server.people.invite_to(:farm(luz), "urs", "urs@example.com")) fails e
       and e.kind is :invalid
+  })
+}
+
+test "a withdrawn invitation leaves nobody behind" with scenarios, test_tabs {
+  play(() => {
+    (it, since) = (mix_up(), checkpoint())
+    it.staff.send(Server.people.invite_to(:farm(it.luz), "Ines", "typo@example.com"))
+    code = mailed_code("typo", since)
+    office = it.staff.open_tab("/people", browser: "office")
+    office.click("Manage typo@example.com")
+    office.click("Withdraw invitation")
+
+    expect anonymous().send(Server.reset.set_password(code, "a-password")) fails e
+      and e.kind is :invalid
+    expect it.rosa.open_tab("/").is_visible("Who can choose: Rosa (rosa@example.com).")
+    office.click("Farms")
+    expect office.texts(css("tbody .people")) == ["Kofi", "Rosa"]
+
+    ines = seated(it.staff, "typo", :farm(it.ama), called: "Ines")
+    expect ines.send(Server.my_farm.overview()).people
+      == ["Kofi (kofi@example.com)", "Ines (typo@example.com)"]
   })
 }
