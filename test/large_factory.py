@@ -70,6 +70,16 @@ def check():
     shown = {strand["origin"]["lot"]["label"]: strand["grams"] for strand in strands}
     assert shown == {f"L-{n}": 1 for n in range(1000)}
 
+    # A move changes whose that lot is, and nothing else in the largest blend.
+    before = call("releases/preview", number=largest, buyer_id=None)["strands"]
+    was = call("lots/list")[-1]["details"]
+    call("lots/update", id=lots[0], change={"was": was, "now": was | {"farm_id": farms[1]}})
+    for strand in before:
+        if strand["origin"]["lot"]["label"] == "L-0":
+            strand["origin"]["lot"]["farm_id"] = farms[1]
+    after = call("releases/preview", number=largest, buyer_id=None)["strands"]
+    assert sorted(map(json.dumps, after)) == sorted(map(json.dumps, before))
+
     for export, count in [("farms/list", 200), ("lots/list", 2000), ("blends/list", 522)]:
         assert len(call(export)) == count
 
