@@ -53,11 +53,7 @@ pub view LotEditor(lot: ListedLot, all_farms: [ListedFarm], on.close) {
   }
 
   <FormDialog title="Edit lot" on.close={on.close()}>
-    <form
-      edits={edit @draft}
-      key={lot.id}
-      on.submit={await save(form)}
-    >
+    <form edits={edit @draft} key={lot.id} on.submit={await save(form)}>
       if @is_blended {
         <p class="muted">"This lot is in a blend, so its date can't change."</p>
       }
@@ -67,7 +63,11 @@ pub view LotEditor(lot: ListedLot, all_farms: [ListedFarm], on.close) {
   </FormDialog>
 }
 
-view LotFields(edit lot: Draft<LotDetails>, all_farms: [ListedFarm], saved_date: time.Date? = none) {
+view LotFields(
+  edit lot: Draft<LotDetails>,
+  all_farms: [ListedFarm],
+  saved_date: time.Date? = none,
+) {
   var search = ""
   live options = all_farms.map(farm => Option { value: farm.id, label: name_of(farm) })
 
