@@ -73,9 +73,10 @@ export mutation update(
   claim db.lots.differs_only_at((old db).lots, id)
     and db.labels.differs_only_at((old db).labels, id)
   claim if succeeds {
-    db.lots.row(id) is some(lot)
-      and lot.farm_id == result.farm_id
-      and lot.grams == result.grams
+    change.over(details_of(old db, staff, id)) returns entered
+      and db.lots.row(id) is some(lot)
+      and lot.farm_id == entered.farm_id
+      and lot.grams == entered.grams
       and lot.used == (old db).lots.row(id)?.used
   }
 
