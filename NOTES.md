@@ -6,15 +6,18 @@ None.
 ## Rules that must always hold
 Weights
 - The weights in every buyer's view add up exactly to the batch's total.
-- No lot supplies more than it weighs, even across many batches and after rounding. Every gram of a lot is in exactly one place: still in the lot, or in one blend.
-- No blend supplies more than it weighs.
+- No lot supplies more than it weighs, even across many batches and after rounding. Every gram of a lot is in exactly one place: still in the lot, in one blend, or in one delivery.
+- No blend supplies more than it weighs, to later blends and deliveries together.
+- A delivery's grams never change, and its number is never used again.
+- A statement's farms and pools add up exactly to its deliveries, each with just its own grams.
 - What went into a blend never changes once it's recorded, and nor do the weights of its shares, however they were rounded.
 - Moving a lot to another farm changes no weight, and no blend number, release, approval or farm's record.
 - The order in which ingredients are listed never changes a weight, or whether a blend is accepted, then or later.
 - When part of a blend is taken, no share is rounded up while one with a larger fraction is rounded down.
 
 Names
-- A farm's name and lot labels never reach a buyer it hasn't approved, even in older batches. Nor do its region and its story.
+- A farm's name and lot labels never reach a buyer it doesn't approve now, even in older batches and statements. Nor do its region and its story.
+- A buyer is never sent another buyer's delivery.
 - Outside the staff, a lot's label reaches only its present farm and the buyers that this farm approves now, even in older batches.
 - Buyers never see the name that staff typed for a blend, since it could give a farm away. They see its product, number and date.
 - A farmer's email address reaches only staff and the farmers of the same farm.
@@ -23,15 +26,22 @@ Names
 
 Who may see and do what
 - **A visitor** can only sign in. Everyone is invited.
-- **A buyer** opens only the batches that were released to their company, and changes nothing.
-- **A farmer** sees their own farm and its lots, every buyer's name, and how many of each buyer's batches have their cocoa. They choose who sees the farm's name, and write its story.
-- **Staff** see everything. Only they record farms, buyers, lots and blends, release batches, and invite farmers and buyers. They can preview any blend as any buyer.
+- **A buyer** opens only the batches that were released to their company, and its own deliveries and statement. They aren't told what's left of a batch, and change nothing.
+- **A farmer** sees their own farm and its lots, every buyer's name, how many of each buyer's batches have their cocoa, and how many grams of it each buyer has been delivered in all, whether approved or not. They see nothing else of a delivery. They choose who sees the farm's name, and write its story.
+- **Staff** see everything. Only they record farms, buyers, lots, blends and deliveries, cancel deliveries, release batches, and invite farmers and buyers. They can preview any blend as any buyer, and any buyer's statement, and get just what that buyer gets.
 - **An admin** is staff who can also invite staff and give roles.
 
 ## Other rules
 - Unnamed farms are pooled by country. A pool shows its country, but no count of farms or lots.
 - When a farm hides its name, it leaves a buyer's open screen within seconds. A tab that's offline keeps what it had, and for five minutes, Back shows a batch as it was until the server answers.
-- A release has no weight and uses no stock, so a blend can go to several buyers, and still be blended further.
+- A release by itself has no weight and uses no stock, so a blend can be shown to several buyers, and still be blended further.
+- A delivery is from 1 g to all that's left of one blend, and is divided among the shares just as a later blend would take it. The limits on routes and depth never stop one. Deliveries are numbered from D-0001.
+- A delivery releases its batch to its buyer, and that can't be taken back while they have a delivery of it.
+- A delivery can't be edited. Staff can cancel it after confirming, and just its grams go back to the shares that they came from, even if the blend has been drawn on since. It then leaves every list and total, and the release stays. Canceling it again is refused.
+- Deliveries are listed newest first, which means the latest date and then the highest number.
+- A statement covers a first and a last day, both included, and opens on this calendar year in Zurich. The last can't be before the first, but either may be in the future. Its total may pass 1,000 tonnes. It follows approvals, moves and corrections as they are now, as a batch does.
+- A lot's page shows what's still in the lot, what's left of it in each blend, and what's in each delivery. A blend that has none of it left isn't listed.
+- The diagram opens with readable text and the batch in sight, however large it is, and people move along it from there.
 - Weights are grams of cocoa as it was received, with no sugar, milk or roasting losses. So a blend weighs exactly what went into it.
 - Staff vouch for a farmer, by inviting an address. The farm's page shows everyone who can sign in for it or has been invited to, and who made each choice, each with their email address. A disabled account leaves the first list, and its choices keep their address.
 - A buyer is a company. Several people can sign in for one buyer or one farm, but an account is for only one, and can't be moved to another or made staff.
@@ -46,6 +56,6 @@ Who may see and do what
 - Staff can move a lot to another farm at any time, and everything then reads as if it had always been that farm's. If it's in a blend, the page first asks them to confirm, naming both farms and saying that released batches will change too. If it went into one since their screen last showed it, the move is refused, and the next Save asks.
 - A blend that's half filled in stays on that device, for that account and even through a sign-out, until it's recorded or canceled.
 - A blend can be deleted, which puts its cocoa back, unless it's released or is in another blend. Its number is never used again.
-- A date can't be before 1 January 2000 or after today in Zurich, and a blend can't be older than what went into it. An earlier date that's already saved stays, and doesn't stop its lot or blend from being blended or corrected in other ways.
+- A date can't be before 1 January 2000 or after today in Zurich, a blend can't be older than what went into it, and a delivery can't be older than its blend. An earlier date that's already saved stays, and doesn't stop its lot or blend from being blended, delivered or corrected in other ways.
 - A lot or a blend weighs from 1 g to 1,000 tonnes. A blend has up to 100 ingredients. Its cocoa can have come by up to 2,000 routes, each through up to 24 blends.
 - Percentages are rounded to a tenth, so they may not add up to 100. Grams always add up.
