@@ -8,6 +8,7 @@ import ./account { signed_in }
 import ./blends { blending, of_blend, of_lot }
 import ./buyers { add_buyer }
 import ./consent { approve_buyer }
+import ./deliveries { delivering }
 import ./factory { small_factory }
 import ./farms { add_farm }
 import ./lots { add_lot, listed_lot }
@@ -84,6 +85,7 @@ fn set_up_users(name: Str) -> Customer {
   first = admin.send(blending([of_lot(lot_id, 4)], "{name} blend"))
   batch = admin.send(blending([of_lot(lot_id, 1), of_blend(first, 2)], "{name} batch"))
   admin.send(Server.releases.release(batch, buyer_id))
+  _ = admin.send(delivering(batch, buyer_id, 1))
   _ = buyer.send(Server.batches.open(batch))
 
   (signed_out, _) = invited("old-{name}")
@@ -103,7 +105,7 @@ fn set_up_users(name: Str) -> Customer {
     staff: [copy admin, copy clerk],  // They may see every user's data.
     staff_only: [
       "/_calls/people/*", "/_calls/buyers/*", "/_calls/farms/*", "/_calls/lots/*",
-      "/_calls/blends/*", "/_calls/releases/*",
+      "/_calls/blends/*", "/_calls/releases/*", "/_calls/deliveries/*",
     ],
     refused: [
       (signed_out, "/_calls/account/me"),

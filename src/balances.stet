@@ -14,9 +14,24 @@ pub spec fn State.poured_into(self, number: Int) -> Int {
   @portions.sum(it => if it.blend == number { Int(it.grams) } else { 0 })
 }
 
+// What all of a delivery's parcels weigh.
+pub spec fn State.packed_into(self, number: Int) -> Int {
+  @parcels.sum(it => if it.delivery == number { Int(it.grams) } else { 0 })
+}
+
 // How much of a lot's cocoa is in blends, counting each gram in the last one that it reached.
 spec fn State.blended_of(self, lot_id: Text) -> Int {
   @portions.sum(it => if it.lot_id == lot_id { Int(it.left) } else { 0 })
+}
+
+// How much of a lot's cocoa is in deliveries.
+spec fn State.delivered_of(self, lot_id: Text) -> Int {
+  @parcels.sum(it => if it.lot_id == lot_id { Int(it.grams) } else { 0 })
+}
+
+// What deliveries have taken from a portion.
+spec fn State.packed_from(self, portion_id: Text) -> Int {
+  @parcels.sum(it => if it.portion_id == portion_id { Int(it.grams) } else { 0 })
 }
 
 // What later blends have taken from a portion.
@@ -24,19 +39,23 @@ spec fn State.drawn_from(self, portion_id: Text) -> Int {
   @portions.sum(it => if it.parent_id == portion_id { Int(it.grams) } else { 0 })
 }
 
-// Whether all that lots and portions have lost is in blends, and nothing else is.
+// Whether all that lots and portions have lost is in blends and deliveries, and nothing else is.
 pub spec fn State.accounts_for_losses(self) -> Bool {
   every id: Text {
-    @blended_of(id) == (@lots.row(id)?.used else 0)
-      and @drawn_from(id) == if @portions.row(id) is some(it) { it.grams - it.left } else { 0 }
+    lost = if @portions.row(id) is some(it) { it.grams - it.left } else { 0 }
+    @blended_of(id) + @delivered_of(id) == (@lots.row(id)?.used else 0)
+      and @drawn_from(id) + @packed_from(id) == lost
+      and @packed_from(id) == (@portions.row(id)?.delivered else 0)
   }
 }
 
-// `State.rules` proves that every change keeps this true. `State.invariants` tests the same three
+// `State.rules` proves that every change keeps this true. `State.invariants` tests the same
 // sums, which covers the rows that another build saved.
 pub spec fn State.is_balanced(self) -> Bool {
-  @accounts_for_losses()
-    and every number: Int { @poured_into(number) == (@blends.row(number)?.grams else 0) }
+  @accounts_for_losses() and every number: Int {
+    @poured_into(number) == (@blends.row(number)?.grams else 0)
+      and @packed_into(number) == (@deliveries.row(number)?.grams else 0)
+  }
 }
 
 pub proof fn new_state_is_balanced() { claim State {}.is_balanced() }
@@ -44,8 +63,8 @@ pub proof fn new_state_is_balanced() { claim State {}.is_balanced() }
 // No lot, blend or part of a blend has supplied more than it weighs.
 pub proof fn nothing_is_overdrawn(db: State, id: Text, number: Int) {
   require db.is_balanced()
-  claim db.blended_of(id) <= (db.lots.row(id)?.grams else 0)
-  claim db.drawn_from(id) <= (db.portions.row(id)?.grams else 0)
+  claim db.blended_of(id) + db.delivered_of(id) <= (db.lots.row(id)?.grams else 0)
+  claim db.drawn_from(id) + db.packed_from(id) <= (db.portions.row(id)?.grams else 0)
   claim 0 <= db.left_in(:blend(number)) <= (db.blends.row(number)?.grams else 0)
 
   sum_le(

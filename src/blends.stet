@@ -203,6 +203,10 @@ export mutation update(
 export mutation delete(staff: Staff, edit db: State, number: Int) {
   claim if (old db).is_balanced() { db.is_balanced() }
 
+  if db.deliveries.count_by(it => it.blend, number) > 0 {
+    fail calls.invalid("Some of this blend has been delivered, so it can't be deleted.")
+  }
+
   if db.left_of_blend(number) < access.blend(db, staff, number).grams {
     fail calls.invalid("This blend is in a later one, so it can't be deleted.")
   }

@@ -1,4 +1,4 @@
-// Lots and blends are dated by the factory's calendar.
+// Lots, blends and deliveries are dated by the factory's calendar.
 import calls
 import time
 import tzdata

@@ -10,6 +10,7 @@ import ./account { signed_in }
 import ./blends { blending, of_blend, of_lot }
 import ./buyers { add_buyer }
 import ./consent { approve_buyer }
+import ./deliveries { delivering }
 import ./farms { add_farm }
 import ./lots { add_lot }
 import ./people { seated }
@@ -83,4 +84,50 @@ pub fn mix_up() -> MixUp {
   approve_buyer(kofi, zeller)
   (urs, zoe) = (seated(staff, "urs", :buyer(aare)), seated(staff, "zoe", :buyer(zeller)))
   MixUp { staff, rosa, kofi, urs, zoe, aare, luz, ama, ama_7 }
+}
+
+// A factory that has sold some of its cocoa. The lots were received on 1 October 2026.
+//
+//     B-0001, 90,000 g, 2 November: LUZ-1 40,000 of 50,000, SOL-1 20,000 and AMA-1 30,000
+//     B-0002, 19,000 g, 1 December: 9,000 of B-0001, and RIO-1 10,000
+//     D-0001, 10,000 g of B-0001 to Aare, 10 November
+//     D-0002,  9,500 g of B-0002 to Aare, 31 December
+//     D-0003,  9,500 g of B-0002 to Zeller, 1 January 2027
+//
+// Rosa, of Finca Luz, approves only Aare, and Kofi, of Ama Farm in Ghana, only Zeller. The other
+// farms are in Peru. Urs signs in for Aare, and Zoe for Zeller. The Texts are ids.
+pub data Sales {
+  staff: TestClient,
+  rosa: TestClient,
+  kofi: TestClient,
+  urs: TestClient,
+  zoe: TestClient,
+  aare: Text,
+  zeller: Text,
+  ama: Text,
+  luz_1: Text,
+  rio_1: Text,
+}
+
+pub fn three_sales() -> Sales {
+  staff = signed_in("admin")
+  (aare, zeller) = (add_buyer(staff, "Aare"), add_buyer(staff, "Zeller"))
+  luz = add_farm(staff, "Finca Luz", :peru, "Piura")
+  ama = add_farm(staff, "Ama Farm", :ghana, "Ashanti")
+  luz_1 = add_lot(staff, luz, "LUZ-1", 50_000, on: "2026-10-01")
+  sol_1 = add_lot(staff, add_farm(staff, "El Sol", :peru), "SOL-1", 20_000, on: "2026-10-01")
+  rio_1 = add_lot(staff, add_farm(staff, "Rio Verde", :peru), "RIO-1", 10_000, on: "2026-10-01")
+  ama_1 = add_lot(staff, ama, "AMA-1", 30_000, on: "2026-10-01")
+  beans = [of_lot(luz_1, 40_000), of_lot(sol_1, 20_000), of_lot(ama_1, 30_000)]
+  _ = staff.send(blending(beans, on: "2026-11-02"))
+  _ = staff.send(blending([of_blend(1, 9_000), of_lot(rio_1, 10_000)], on: "2026-12-01"))
+  _ = staff.send(delivering(1, aare, 10_000, on: "2026-11-10"))
+  _ = staff.send(delivering(2, aare, 9_500, on: "2026-12-31"))
+  _ = staff.send(delivering(2, zeller, 9_500, on: "2027-01-01"))
+
+  (rosa, kofi) = (seated(staff, "rosa", :farm(luz)), seated(staff, "kofi", :farm(ama)))
+  approve_buyer(rosa, aare)
+  approve_buyer(kofi, zeller)
+  (urs, zoe) = (seated(staff, "urs", :buyer(aare)), seated(staff, "zoe", :buyer(zeller)))
+  Sales { staff, rosa, kofi, urs, zoe, aare, zeller, ama, luz_1, rio_1 }
 }

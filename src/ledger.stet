@@ -1,4 +1,4 @@
-// Moves cocoa into a blend, and back out if that's deleted.
+// Moves cocoa into a blend or a delivery, and back out if that's deleted or canceled.
 //
 // Which lots a blend holds is settled to the gram when it's recorded. If it were worked out for
 // each view, two batches could both round the same lot up, and together show more than it weighs.
@@ -6,10 +6,12 @@ import calls
 import server/saved_state { Tx }
 import ../share/weights { Grams, Part }
 import ./shares
-import ./state { Ingredient, Portion, Route, Source, State }
+import ./state { Ingredient, Parcel, Portion, Route, Source, State }
 
 // So it has to be proved that no write here breaks the `where` of a Lot or a Portion.
 must only panic explicitly
+
+// ## Blends
 
 // Whether `grams` have gone from `source` to the blend `number`, and no other stock has changed.
 pub spec fn has_moved(was: State, now: State, source: Source, number: Int, grams: Int) -> Bool {
@@ -105,6 +107,41 @@ fn draw(db: State, source: Int, wanted: Grams, number: Int) -> List<Portion> {
     }
   }
 
+  cuts = divide(db, source, wanted)
+  var drawn = List<Portion>()
+  for Cut { portion_id, portion, grams } in cuts {
+    route = Route.of([source] + portion.route)
+      else fail calls.invalid("Some of that cocoa has been through too many blends to trace.")
+    drawn.push(Portion {
+      blend: number,
+      lot_id: portion.lot_id,
+      parent_id: portion_id,
+      route,
+      grams,
+      left: grams,
+      delivered: 0,
+    })
+  }
+
+  drawn
+}
+
+// So many grams to take from one portion.
+data Cut { portion_id: Text, portion: Portion, grams: Grams }
+
+// Returns where `wanted` grams of the blend `source` come from, for a later blend or a delivery.
+fn divide(db: State, source: Int, wanted: Grams) -> List<Cut> {
+  claim succeeds == (wanted <= db.left_in(:blend(source)))
+  claim if succeeds { result.sum(cut => Int(cut.grams)) == wanted }
+  claim if succeeds { result.all_distinct(cut => cut.portion_id) }
+  claim if succeeds {
+    every cut in result {
+      identical(db.portions.row(cut.portion_id), some(cut.portion))
+        and cut.portion.blend == source
+        and cut.grams <= cut.portion.left
+    }
+  }
+
   // This order settles ties. No two portions of a blend have the same lot and route, so it doesn't
   // depend on how any recipe was listed. Lot ids sort in the order that the lots were recorded.
   var held = db.portions_of(source)
@@ -114,28 +151,19 @@ fn draw(db: State, source: Int, wanted: Grams, number: Int) -> List<Portion> {
   whole = stocks.sum(stock => Int(stock))
   if wanted > whole { fail calls.invalid(too_little) }
 
-  var drawn = List<Portion>()
+  var cuts = List<Cut>()
   for at, grams in shares.split(wanted, stocks, whole) {
-    // No parent is drawn on twice.
-    invariant every portion in drawn {
-      every i in at..held.size { portion.parent_id != held[i].0 }
+    // No portion is drawn on twice.
+    invariant every cut in cuts {
+      every i in at..held.size { cut.portion_id != held[i].0 }
     }
 
     if grams == 0 { continue }
-    (parent_id, parent) = held[at]
-    route = Route.of([source] + parent.route)
-      else fail calls.invalid("Some of that cocoa has been through too many blends to trace.")
-    drawn.push(Portion {
-      blend: number,
-      lot_id: parent.lot_id,
-      parent_id,
-      route,
-      grams,
-      left: grams,
-    })
+    (portion_id, portion) = held[at]
+    cuts.push(Cut { portion_id, portion, grams })
   }
 
-  drawn
+  cuts
 }
 
 fn add_portion(edit db: State, id: Str, portion: Portion) {
@@ -151,7 +179,7 @@ fn add_portion(edit db: State, id: Str, portion: Portion) {
   db.portions.insert(id, portion)
 }
 
-// Puts all of a blend's cocoa back where it came from. None of it may be in another blend.
+// Puts all of a blend's cocoa back where it came from. None of it may have gone further.
 pub fn empty(edit db: State, number: Int) {
   claim has_grown(old db, db, number, -(old db).poured_into(number))
 
@@ -171,7 +199,7 @@ fn remove_portion(edit db: State, id: Str) {
   claim (old db).portions.row(id) is some(it) and has_grown(old db, db, it.blend, -it.grams)
 
   portion = db.portions.get(id) else panic("the index has just given its id")
-  if portion.left != portion.grams { panic("part of it is in another blend") }
+  if portion.left != portion.grams { panic("part of it is in another blend or a delivery") }
   db.portions.remove(id)
   is_found = match portion.parent_id {
     none => db.lots.update(portion.lot_id, lot => {
@@ -180,10 +208,66 @@ fn remove_portion(edit db: State, id: Str) {
     })
     some(parent_id) => db.portions.update(parent_id, parent => {
       if parent.lot_id != portion.lot_id { panic("cocoa never changes its lot") }
-      if parent.grams - parent.left < portion.grams { panic("a blend gets back only what it gave") }
+      given = parent.grams - parent.left - parent.delivered
+      if given < portion.grams { panic("a blend gets back only what it gave") }
       parent.left += portion.grams
     })
   }
 
   if not is_found { panic("every portion comes from somewhere") }
+}
+
+// ## Deliveries
+
+// Whether the parcels of the delivery `number` alone weigh `grams` more, and the books have
+// followed.
+pub spec fn has_packed(was: State, now: State, number: Int, grams: Int) -> Bool {
+  (now.accounts_for_losses() or not was.accounts_for_losses()) and every other: Int {
+    now.packed_into(other) == was.packed_into(other) + (if other == number { grams } else { 0 })
+      and now.poured_into(other) == was.poured_into(other)
+  }
+}
+
+// Whether the blend `number` has `grams` less left, and no other stock has changed.
+pub spec fn has_lost(was: State, now: State, number: Int, grams: Int) -> Bool {
+  every source: Source {
+    now.left_in(source) == was.left_in(source) - if source == :blend(number) { grams } else { 0 }
+  }
+}
+
+// Fills the delivery `number` from the blend `source`. It refuses too much, as `pour` does.
+pub fn pack(edit db: State, edit tx: Tx, number: Int, source: Int, wanted: Grams) {
+  claim succeeds == (wanted <= (old db).left_in(:blend(source)))
+  claim if succeeds {
+    has_packed(old db, db, number, wanted) and has_lost(old db, db, source, wanted)
+  }
+
+  cuts = divide(db, source, wanted)
+  for at, Cut { portion_id, portion, grams } in cuts {
+    invariant every i in at..cuts.size {
+      identical(db.portions.row(cuts[i].portion_id), some(cuts[i].portion))
+    }
+
+    invariant has_packed(old db, db, number, cuts[..at].sum(cut => Int(cut.grams)))
+    invariant has_lost(old db, db, source, cuts[..at].sum(cut => Int(cut.grams)))
+
+    parcel = Parcel { delivery: number, portion_id, lot_id: portion.lot_id, grams }
+    add_parcel(edit db, tx.new_id(), parcel)
+  }
+}
+
+fn add_parcel(edit db: State, id: Str, parcel: Parcel) {
+  proved require db.portions.row(parcel.portion_id) is some(it)
+    and it.lot_id == parcel.lot_id
+    and parcel.grams <= it.left
+  claim has_packed(old db, db, parcel.delivery, parcel.grams)
+  claim (old db).portions.row(parcel.portion_id) is some(it)
+    and has_lost(old db, db, it.blend, parcel.grams)
+
+  _ = db.portions.update(parcel.portion_id, portion => {
+    portion.left -= parcel.grams
+    portion.delivered += parcel.grams
+  })
+
+  db.parcels.insert(id, parcel)
 }

@@ -45,7 +45,7 @@ pub data Choice {
 pub type LotLabel = Text
   where not it.is_blank() and it.char_count() <= 30, "Enter a label of up to 30 characters."
 
-// One delivery from a farm. `used` is how much of it has gone into blends.
+// Cocoa that a farm sent in one go. `used` is how much of it has gone into blends.
 pub data Lot { farm_id: Text, received_on: time.Date, grams: Grams, used: Part = 0 }
   where used <= grams
 
@@ -86,7 +86,8 @@ pub data Blend { name: Name, product: Product, made_on: time.Date, recipe: Recip
 pub type Route = List<Int> where it.size <= 24
 
 // The cocoa that a blend got from one lot by one route. It was taken from the portion `parent_id`
-// of an earlier blend, or else straight from the lot. `left` is what later blends haven't taken.
+// of an earlier blend, or else straight from the lot. `delivered` is how much of it buyers have,
+// and `left` is what neither they nor later blends have taken.
 pub data Portion {
   blend: Int,
   lot_id: Text,
@@ -94,7 +95,8 @@ pub data Portion {
   route: Route = [],
   grams: Grams,
   left: Part,
-} where left <= grams
+  delivered: Part = 0,
+} where left + delivered <= grams
 
 pub data PortionIndexes { blend: store.Index<Int>, lot: store.Index<Text> }
 
@@ -112,4 +114,35 @@ pub data ReleaseIndexes { buyer: store.Index<Text> }
 
 pub ReleaseIndexes is store.Indexes<(Int, Text), Release> {
   fn add_keys(edit self, blend_and_buyer: (Int, Text), _: Release) { @buyer.add(blend_and_buyer.1) }
+}
+
+// Part of a blend that has gone to a buyer.
+pub data Delivery { blend: Int, buyer_id: Text, delivered_on: time.Date, grams: Grams }
+
+// `release` has the key of the release that a delivery needs.
+pub data DeliveryIndexes {
+  blend: store.Index<Int>,
+  buyer: store.Index<Text>,
+  release: store.Index<(Int, Text)>,
+}
+
+pub DeliveryIndexes is store.Indexes<Int, Delivery> {
+  fn add_keys(edit self, _number: Int, delivery: Delivery) {
+    @blend.add(delivery.blend)
+    @buyer.add(delivery.buyer_id)
+    @release.add((delivery.blend, copy delivery.buyer_id))
+  }
+}
+
+// The cocoa that a delivery took from one portion of its blend. It has no route, so no limit on
+// routes can stop a delivery.
+pub data Parcel { delivery: Int, portion_id: Text, lot_id: Text, grams: Grams }
+
+pub data ParcelIndexes { delivery: store.Index<Int>, lot: store.Index<Text> }
+
+pub ParcelIndexes is store.Indexes<Text, Parcel> {
+  fn add_keys(edit self, _id: Text, parcel: Parcel) {
+    @delivery.add(parcel.delivery)
+    @lot.add(parcel.lot_id)
+  }
 }

@@ -1,4 +1,5 @@
 // Staff preview a blend as a buyer would see it, and release it to them.
+import calls
 import server/backend { Staff }
 import ../share/traces { Trace }
 import ./access
@@ -27,5 +28,9 @@ export mutation release(staff: Staff, edit db: State, number: Int, buyer_id: Tex
 }
 
 export mutation take_back(_: Staff, edit db: State, number: Int, buyer_id: Text) {
+  if db.has_delivered(number, buyer_id) {
+    fail calls.invalid("This buyer has a delivery of this batch, so it can't be taken back.")
+  }
+
   db.releases.remove((number, buyer_id))
 }

@@ -7,6 +7,7 @@ import ./batches
 import ./blends
 import ./buyers
 import ./consent
+import ./deliveries
 import ./farms
 import ./lots
 import ./my_farm
@@ -29,6 +30,7 @@ pub fn add(edit router: backend.Router) {
   blends.add_routes(edit router)
   buyers.add_routes(edit router)
   consent.add_routes(edit router)
+  deliveries.add_routes(edit router)
   farms.add_routes(edit router)
   lots.add_routes(edit router)
   my_farm.add_routes(edit router)

@@ -22,6 +22,9 @@ inline fn records_stay(before: State, after: State) -> Bool {
     portions,
     releases,
     last_blend_number,
+    deliveries,
+    last_delivery_number,
+    parcels,
     names: _,
     stories: _,
     approvals: _,
@@ -39,6 +42,9 @@ inline fn records_stay(before: State, after: State) -> Bool {
     and portions.all_changes(before.portions, (_, _, _) => false)
     and releases.all_changes(before.releases, (_, _, _) => false)
     and last_blend_number == before.last_blend_number
+    and deliveries.all_changes(before.deliveries, (_, _, _) => false)
+    and last_delivery_number == before.last_delivery_number
+    and parcels.all_changes(before.parcels, (_, _, _) => false)
 }
 
 inline fn companies_stay(before: State, after: State) -> Bool {
@@ -66,12 +72,13 @@ inline fn recipes_stay(before: State, after: State) -> Bool {
 }
 
 // A portion comes and goes only with its whole blend. In between, all that changes is how much of
-// it is left.
+// it is left, or delivered.
 inline fn portions_stay(before: State, after: State) -> Bool {
   after.portions.all_changes(before.portions, (_, was, now) => match (was, now) {
     (none, some(added)) => not before.blends.has(added.blend)
     (some(removed), none) => not after.blends.has(removed.blend)
-    (some(saved), some(edited)) => Portion { ..saved, left: 0 } == Portion { ..edited, left: 0 }
+    (some(saved), some(edited)) => Portion { ..saved, left: 0, delivered: 0 }
+      == Portion { ..edited, left: 0, delivered: 0 }
     (none, none) => true
   })
 }
@@ -98,6 +105,41 @@ inline fn new_dates_are_recent(before: State, after: State) -> Bool {
       blend => blend.made_on,
       date => date.year >= 2000,
     )
+    and after.deliveries.all_new_values(
+      before.deliveries,
+      delivery => delivery.delivered_on,
+      date => date.year >= 2000,
+    )
+}
+
+// ## Deliveries
+
+// A parcel comes and goes only with its whole delivery, and neither is ever edited.
+inline fn deliveries_stay(before: State, after: State) -> Bool {
+  after.deliveries.all_changes(before.deliveries, (_, was, now) => was is none or now is none)
+    and after.parcels.all_changes(before.parcels, (_, was, now) => match (was, now) {
+      (none, some(added)) => not before.deliveries.has(added.delivery)
+      (some(removed), none) => not after.deliveries.has(removed.delivery)
+      else => was == now
+    })
+}
+
+inline fn delivery_numbers_are_new(before: State, after: State) -> Bool {
+  before.last_delivery_number <= after.last_delivery_number
+    and after.deliveries.all_changes(before.deliveries, (number, was, _) => {
+      was is not none or before.last_delivery_number < number <= after.last_delivery_number
+    })
+}
+
+// A release needs its blend and its buyer, so this keeps a delivery's too.
+inline fn deliveries_are_released(before: State, after: State) -> Bool {
+  after.deliveries.all_changes(before.deliveries, (_, _, now) => {
+    delivery = now else return true
+    after.releases.has((delivery.blend, delivery.buyer_id))
+  })
+    and after.releases.all_changes(before.releases, (key, _, now) => {
+      now is not none or after.deliveries.count_by(it => it.release, key) == 0
+    })
 }
 
 // ## Consent
@@ -172,7 +214,7 @@ inline fn lots_add_up(before: State, after: State) -> Bool {
   after.portions.totals_match(
     before.portions,
     key: portion => portion.lot_id,
-    amount: portion => portion.left,
+    amount: portion => portion.left + portion.delivered,
     totals: after.lots,
     totals_before: before.lots,
     total: lot => lot.used,
@@ -197,6 +239,33 @@ inline fn draws_add_up(before: State, after: State) -> Bool {
     amount: portion => if portion.parent_id is none { 0 } else { Int(portion.grams) },
     totals: after.portions,
     totals_before: before.portions,
-    total: portion => portion.grams - portion.left,
+    total: portion => portion.grams - portion.left - portion.delivered,
+  )
+}
+
+// A parcel is of the same lot as the portion that it came from.
+inline fn parcels_add_up(before: State, after: State) -> Bool {
+  after.parcels.all_changes(before.parcels, (_, _, now) => {
+    parcel = now else return true
+    after.portions.get(parcel.portion_id)?.lot_id == parcel.lot_id
+  })
+    and after.parcels.totals_match(
+      before.parcels,
+      key: parcel => parcel.portion_id,
+      amount: parcel => parcel.grams,
+      totals: after.portions,
+      totals_before: before.portions,
+      total: portion => portion.delivered,
+    )
+}
+
+inline fn deliveries_add_up(before: State, after: State) -> Bool {
+  after.parcels.totals_match(
+    before.parcels,
+    key: parcel => parcel.delivery,
+    amount: parcel => parcel.grams,
+    totals: after.deliveries,
+    totals_before: before.deliveries,
+    total: delivery => delivery.grams,
   )
 }

@@ -46,15 +46,26 @@ pub type State {
 
   // By portion id.
   pub portions: store.Table<Text, Portion, store.InMemory, PortionIndexes> = store.Table(),
+
+  // By delivery number.
+  pub deliveries: store.Table<Int, Delivery, store.InMemory, DeliveryIndexes> = store.Table(),
+  pub last_delivery_number: Int = 0,
+
+  // By parcel id.
+  pub parcels: store.Table<Text, Parcel, store.InMemory, ParcelIndexes> = store.Table(),
 }
 
 pub State is store.Tables
 
-// How much of a blend hasn't gone into later ones.
+// How much of a blend hasn't gone into later ones, or been delivered.
 pub fn State.left_of_blend(self, number: Int) -> Int { @portions.sum_by(it => it.blend, number) }
 
 pub fn State.recipients_of(self, number: Int) -> List<Text> {
   @releases.all().under(number).keys().map(((_, buyer_id)) => buyer_id)
+}
+
+pub fn State.has_delivered(self, number: Int, buyer_id: Str) -> Bool {
+  @deliveries.count_by(it => it.release, (number, Text(buyer_id))) > 0
 }
 
 pub const database = saved_state.Database<State>.new()
@@ -109,6 +120,15 @@ pub State is saved_state.Stored {
       tx.keeps_rule("a blend's number is never used again", numbers_are_new(before, after))
     proved require kept_numbers
 
+    kept_deliveries = tx.keeps_rule("a delivery never changes", deliveries_stay(before, after))
+    proved require kept_deliveries
+
+    kept_delivery_numbers = tx.keeps_rule(
+      "a delivery's number is never used again",
+      delivery_numbers_are_new(before, after),
+    )
+    proved require kept_delivery_numbers
+
     kept_lots =
       tx.keeps_rule("a lot that's in a blend keeps its date", used_lots_stay(before, after))
     proved require kept_lots
@@ -150,6 +170,12 @@ pub State is saved_state.Stored {
     )
     proved require kept_references
 
+    kept_releases = checks.keeps_rule(
+      "a buyer can open each batch that they have a delivery of",
+      deliveries_are_released(before, after),
+    )
+    proved require kept_releases
+
     kept_names = checks.keeps_rule(
       "what names a farm is private to that farm",
       farms_own_their_names(before, after),
@@ -163,7 +189,7 @@ pub State is saved_state.Stored {
     proved require kept_labels
 
     kept_lots = checks.keeps_rule(
-      "each gram that has left a lot is in exactly one blend",
+      "each gram that has left a lot is in exactly one blend or delivery",
       lots_add_up(before, after),
     )
     proved require kept_lots
@@ -172,8 +198,15 @@ pub State is saved_state.Stored {
       checks.keeps_rule("a blend has lost just what later blends took", draws_add_up(before, after))
     proved require kept_draws
 
-    // `rules` proves this one, as part of `is_balanced`, since a deletion only keeps it if it was
-    // true before.
+    kept_parcels = checks.keeps_rule(
+      "deliveries hold just what their blends gave them",
+      parcels_add_up(before, after),
+    )
+    proved require kept_parcels
+
+    // `rules` proves these two, as part of `is_balanced`, since a deletion only keeps them if they
+    // were true before.
     checks.guard_rule("a blend's portions add up to its weight", blends_add_up(before, after))
+    checks.guard_rule("a delivery's parcels add up to its weight", deliveries_add_up(before, after))
   }
 }

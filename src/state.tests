@@ -40,7 +40,10 @@ fn add_blend(edit db: State, source: Source, grams: Grams) {
 
 // Returns the name of the first rule that `user_id` would break by this edit.
 fn broken_rule(user_id: Str, role: Int = 0, make_edit: fn(edit State)) -> Text? {
-  before = sample_state()
+  broken_from(sample_state(), user_id, role, make_edit)
+}
+
+fn broken_from(before: State, user_id: Str, role: Int, make_edit: fn(edit State)) -> Text? {
   var after = copy before, tx = saved_state.fake_tx(user_id, Moment.epoch(), role)
   make_edit(edit after)
   saved_state.run_rules(before, after, edit tx)
@@ -64,7 +67,7 @@ test "only staff keep the records" {
 }
 
 test "that covers each of the staff's tables" {
-  which = each(0..10)
+  which = each(0..13)
   expect "only staff keep the records" == broken_rule("rosa", db => match which {
     0 => db.seats.remove("rosa")
     1 => db.disabled_at.put("urs", Moment.epoch())
@@ -75,6 +78,9 @@ test "that covers each of the staff's tables" {
     6 => db.blends.remove(1)
     7 => db.portions.remove("first")
     8 => db.releases.put((1, "zeller"), Release {})
+    9 => db.deliveries.put(1, delivery_of(1))
+    10 => db.parcels.put("new", parcel_of(1))
+    11 => db.last_delivery_number += 1
     else => db.last_blend_number += 1
   })
 }
@@ -233,6 +239,75 @@ test "a blend has lost just what later blends took" {
 
     _ = db.portions.update("first", portion => { portion.left -= 10 })
   })
+}
+
+fn delivery_of(grams: Grams) -> Delivery {
+  Delivery { blend: 1, buyer_id: "aare", delivered_on: day("2027-02-03"), grams }
+}
+
+fn parcel_of(grams: Grams) -> Parcel {
+  Parcel { delivery: 1, portion_id: "first", lot_id: "lot", grams }
+}
+
+// Delivers 10 g of blend 1 to Aare.
+fn deliver(edit db: State) {
+  db.last_delivery_number = 1
+  db.deliveries.put(1, delivery_of(10))
+  db.parcels.put("parcel", parcel_of(10))
+  db.portions.put("first", Portion { blend: 1, lot_id: "lot", grams: 60, left: 50, delivered: 10 })
+}
+
+// Returns the rule that staff would break by this edit, as they record that delivery.
+fn broken_with_delivery(make_edit: fn(edit State)) -> Text? {
+  broken_rule("ann", staff, db => {
+    deliver(edit db)
+    make_edit(edit db)
+  })
+}
+
+// The same for an edit that comes later.
+fn broken_after_delivery(make_edit: fn(edit State)) -> Text? {
+  var before = sample_state()
+  deliver(edit before)
+  broken_from(before, "ann", staff, make_edit)
+}
+
+test "a delivery holds just what it weighs, and what its blend has lost" {
+  expect broken_with_delivery(_ => {}) is none
+  expect broken_with_delivery(db => db.deliveries.put(1, delivery_of(11)))
+    == "a delivery's parcels add up to its weight"
+
+  for wrong in [parcel_of(11), Parcel { ..parcel_of(10), lot_id: "another" }] {
+    expect broken_with_delivery(db => db.parcels.put("parcel", wrong))
+      == "deliveries hold just what their blends gave them"
+  }
+
+  expect broken_with_delivery(db => {
+    _ = db.portions.update("first", it => { it.left -= 1 })
+  }) == "each gram that has left a lot is in exactly one blend or delivery"
+}
+
+test "a delivery never changes" {
+  rule = "a delivery never changes"
+  later = Delivery { ..delivery_of(10), delivered_on: day("2027-02-04") }
+  expect broken_after_delivery(db => db.deliveries.put(1, later)) == rule
+  expect broken_after_delivery(db => db.parcels.put("parcel", parcel_of(9))) == rule
+  expect broken_after_delivery(db => db.parcels.put("extra", parcel_of(1))) == rule
+  expect broken_after_delivery(db => db.parcels.remove("parcel")) == rule
+}
+
+test "a delivery has a new number, a date from 2000 on, and a release that stays" {
+  numbers = "a delivery's number is never used again"
+  expect broken_with_delivery(db => { db.last_delivery_number = 0 }) == numbers
+  expect broken_after_delivery(db => { db.last_delivery_number = 0 }) == numbers
+
+  early = Delivery { ..delivery_of(10), delivered_on: day("1999-12-31") }
+  expect broken_with_delivery(db => db.deliveries.put(1, early)) == "no new date is before 2000"
+
+  releases = "a buyer can open each batch that they have a delivery of"
+  unreleased = Delivery { ..delivery_of(10), buyer_id: "zeller" }
+  expect broken_with_delivery(db => db.deliveries.put(1, unreleased)) == releases
+  expect broken_after_delivery(db => db.releases.remove((1, "aare"))) == releases
 }
 
 // What the record should say when Rosa withdraws Aare's approval.

@@ -1,0 +1,52 @@
+// The staff's record of the cocoa that has gone to buyers.
+import calls
+import time
+import server/backend { Staff, Tx }
+import ../share/products { blend_code }
+import ../share/weights { Grams, in_grams }
+import ./access
+import ./dates
+import ./ledger
+import ./state { Delivery, Release, State }
+
+pub data NewDelivery { blend: Int, buyer_id: Text, delivered_on: time.Date, grams: Grams }
+
+// Returns the new delivery's number.
+export mutation add(staff: Staff, edit db: State, edit tx: Tx, delivery: NewDelivery) -> Int {
+  claim if succeeds {
+    delivery.grams <= (old db).left_in(:blend(delivery.blend))
+      and ledger.has_lost(old db, db, delivery.blend, delivery.grams)
+  }
+
+  claim if succeeds {
+    db.deliveries.row(result) is some(saved)
+      and (saved.blend, saved.buyer_id) == (delivery.blend, delivery.buyer_id)
+      and (saved.delivered_on, saved.grams) == (delivery.delivered_on, delivery.grams)
+  }
+
+  claim if succeeds and (old db).is_balanced() { db.is_balanced() }
+
+  check_delivery(db, staff, delivery, tx.now)
+  NewDelivery { blend, buyer_id, delivered_on, grams } = delivery
+  db.last_delivery_number += 1
+  number = db.last_delivery_number
+  db.deliveries.insert(number, Delivery { blend, buyer_id, delivered_on, grams })
+  db.releases.put((blend, buyer_id), Release {})
+  ledger.pack(edit db, edit tx, number, blend, grams)
+  number
+}
+
+fn check_delivery(db: State, staff: Staff, delivery: NewDelivery, now: Moment) {
+  made_on = access.blend(db, staff, delivery.blend).made_on
+  _ = access.buyer(db, staff, delivery.buyer_id)
+  dates.check_new(delivery.delivered_on, now)
+
+  (code, left) = (blend_code(delivery.blend), db.left_of_blend(delivery.blend))
+  if delivery.delivered_on < made_on {
+    fail calls.invalid("This delivery can't be older than {code}, which is from {made_on}.")
+  }
+
+  if delivery.grams > left {
+    fail calls.invalid("Only {in_grams(left)} of {code} is left.", field: "grams")
+  }
+}

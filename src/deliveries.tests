@@ -1,0 +1,106 @@
+import calls { ExportCall }
+import tasks
+import server/scenarios { TestClient, kill, start }
+import ./batches
+import ./blends { blending, of_blend }
+import ./dates { too_early }
+import ./factory { three_sales }
+import ./lots { day }
+import ./main { play }
+import ./releases
+
+with scenarios
+
+pub fn delivering(
+  blend: Int,
+  buyer_id: Str,
+  grams: Int,
+  on: Str = "2027-02-20",
+) -> ExportCall<Int> {
+  Server.deliveries.add(NewDelivery { blend, buyer_id, delivered_on: day(on), grams })
+}
+
+// What's left of each blend, from the first on.
+pub fn left_of_blends(staff: TestClient) -> List<Int> {
+  staff.send(Server.blends.list()).reversed().map(blend => blend.left)
+}
+
+test "a delivery uses stock, and releases its batch to its buyer alone" {
+  play(() => {
+    it = three_sales()
+    expect left_of_blends(it.staff) == [71_000, 0]
+    expect it.urs.send(Server.batches.open(1)).grams == 90_000
+    expect it.zoe.send(Server.batches.open(2)).grams == 19_000
+    expect it.zoe.send(Server.batches.open(1)) fails e and e.kind is :not_found
+  })
+}
+
+test "a delivery that's too light, too heavy or wrongly dated is refused, and changes nothing" {
+  play(() => {
+    it = three_sales()
+    for (call, reason) in [
+      (delivering(1, it.zeller, 71_001), "Only 71’000 g of B-0001 is left."),
+      (delivering(2, it.zeller, 1), "Only 0 g of B-0002 is left."),
+      (blending([of_blend(2, 1)]), "Only 0 g of B-0002 is left."),
+      (delivering(1, it.zeller, 1, on: "2026-11-01"), "can't be older than B-0001"),
+      (delivering(1, it.zeller, 1, on: "2027-03-02"), "in the future"),
+      (delivering(1, it.zeller, 1, on: "1999-12-31"), too_early),
+      (delivering(3, it.zeller, 1), "no such blend"),
+      (delivering(1, "nobody", 1), "no such buyer"),
+    ] {
+      expect it.staff.send(call) fails e and e.message.contains(reason)
+    }
+
+    // The type of a call can't hold 0 g, so this one is written out.
+    valid = it.staff.new_call(delivering(1, it.zeller, 7))
+    expect it.staff.post(valid.path, valid.body.replace("\"grams\":7", "\"grams\":0")).status()
+      == 400
+
+    for outsider in [it.zoe, it.rosa] {
+      expect outsider.send(delivering(1, it.zeller, 1)) fails e and e.kind is :forbidden
+    }
+
+    expect left_of_blends(it.staff) == [71_000, 0]
+    expect it.staff.send(Server.releases.recipients(1)) == [copy it.aare]
+    expect it.staff.send(delivering(1, it.zeller, 1, on: "2026-11-02")) == 4
+    expect it.staff.send(delivering(1, it.zeller, 70_999, on: "2027-03-01")) == 5
+  })
+}
+
+test "a batch that was delivered can't be deleted, or taken back from that buyer" {
+  play(() => {
+    it = three_sales()
+    expect it.staff.send(Server.releases.take_back(2, it.zeller)) fails e
+      and e.message.contains("has a delivery")
+    expect it.staff.send(Server.blends.delete(2)) fails e and e.message.contains("delivered")
+    expect it.zoe.send(Server.batches.open(2)).grams == 19_000
+
+    // Aare's delivery of this batch, and Zeller's of another, don't count.
+    it.staff.send(Server.releases.release(1, it.zeller))
+    it.staff.send(Server.releases.take_back(1, it.zeller))
+    expect left_of_blends(it.staff) == [71_000, 0]
+  })
+}
+
+test "two of the staff race to deliver more than half of a blend, and one is accepted" {
+  play(() => {
+    it = three_sales()
+    simulate(only: [], () => {
+      replies = tasks.map_index(2, _ => it.staff.post_call(delivering(1, it.zeller, 40_000)))
+      expect replies.filter(reply => reply.status() == 200).map(reply => reply.int_at("")) == [4]
+      expect left_of_blends(it.staff) == [31_000, 0]
+    })
+  })
+}
+
+test "a delivery takes its cocoa once, through crashes, disk faults and a restart" {
+  play(() => {
+    it = three_sales()
+    same_call = it.staff.with_header("idempotency-key", "fourth-delivery")
+    _ = simulate(() => same_call.post_call(delivering(1, it.zeller, 1_000)))
+    expect same_call.send(delivering(1, it.zeller, 1_000)) == 4
+    kill()
+    start([])
+    expect left_of_blends(it.staff) == [70_000, 0]
+  })
+}
