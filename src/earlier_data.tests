@@ -8,12 +8,17 @@ import calls { Edit }
 import test_tabs { css }
 import server/scenarios { TestClient, anonymous, checkpoint }
 import ./account { mailed_code, signed_in }
+import ./batches
 import ./blends { BlendDetails, blending, of_blend, of_lot }
+import ./buyers
 import ./dates { too_early }
+import ./deliveries { delivering, left_of_blends }
 import ./farms { add_farm }
 import ./lots { LotDetails, day, listed_lot }
 import ./main { play_with_files }
 import ./my_farm { choosers }
+import ./people { seated }
+import ./releases
 import ./reset
 
 with scenarios, test_tabs
@@ -88,5 +93,37 @@ test "choices that were saved with no address show it too" {
     tab = returning("rosa").open_tab("/")
     expect choosers(tab) == ["Rosa (other@example.com)", "Rosa (rosa@example.com)"]
     expect tab.is_visible("Who can choose: Rosa (rosa@example.com).")
+  })
+}
+
+test "a blend from the year 27 can be delivered, with a date from 2000 on" {
+  play_on_earlier_data(() => {
+    staff = returning("admin")
+    aare = copy staff.send(Server.buyers.list())[0].id
+    expect staff.send(delivering(1, aare, 100, on: "0027-01-09")) fails e and e.message == too_early
+    expect staff.send(delivering(1, aare, 100, on: "2000-01-01")) == 1
+  })
+}
+
+// The build at commit 4296549, which had no deliveries, saved this second store. B-0001 has 600 g
+// from Peru and 200 g from Ghana, and is released to Aare and to Zeller.
+const released_first: [u8] = embed "earlier_data/released/state.0"
+const released_second: [u8] = embed "earlier_data/released/state.1"
+
+test "releases that were saved before deliveries still open, and have used no stock" {
+  play_with_files([("data/state.0", released_first), ("data/state.1", released_second)], () => {
+    staff = returning("admin")
+    ids = staff.send(Server.buyers.list()).map(buyer => buyer.id)
+    (aare, zeller) = (copy ids[0], copy ids[1])
+    for buyer in [seated(staff, "urs", :buyer(aare)), seated(staff, "zoe", :buyer(zeller))] {
+      expect buyer.send(Server.batches.open(1)).strands.map(it => it.grams) == [600, 200]
+    }
+
+    expect left_of_blends(staff) == [800]
+    expect staff.send(delivering(1, aare, 300)) == 1
+    expect left_of_blends(staff) == [500]
+    staff.send(Server.releases.take_back(1, zeller))
+    expect staff.send(Server.releases.take_back(1, aare)) fails e and e.kind is :invalid
+    expect staff.send(Server.releases.recipients(1)) == [aare]
   })
 }
