@@ -4,7 +4,7 @@ import calls
 import server/backend { Staff, User }
 import server/members { Members }
 import server/private_rows { Private }
-import ./state { Blend, Buyer, Farm, FarmIdentity, Lot, LotLabel, Seat, State, Story }
+import ./state { Blend, Buyer, Delivery, Farm, FarmIdentity, Lot, LotLabel, Seat, State, Story }
 
 // ## Who is looking
 
@@ -139,6 +139,11 @@ pub fn lot(db: State, staff: Staff, id: Str) -> (Lot, LotLabel) {
 pub fn blend(db: State, _: Staff, number: Int) -> Blend {
   db.blends.get(number)
     else fail calls.not_found("There's no such blend. It may have been deleted.")
+}
+
+pub fn delivery(db: State, _: Staff, number: Int) -> Delivery {
+  db.deliveries.get(number)
+    else fail calls.not_found("There's no such delivery. It may have been canceled already.")
 }
 
 // ## People

@@ -95,6 +95,7 @@ fn set_up_users(name: Str) -> Customer {
   (leaver, leaver_id) = invited("left-{name}", :staff)
 
   // These only work once, so they come last.
+  admin.send(Server.deliveries.cancel(admin.send(delivering(batch, buyer_id, 1))))
   spare = listed_lot(admin, add_lot(admin, farm_id, "{name} spare", 1))
   admin.send(Server.lots.delete(spare.id, Seen.of(spare.details)))
   admin.send(Server.people.invite_to(:farm(farm_id), name, "typo-{name}@example.com"))

@@ -96,16 +96,31 @@ pub fn State.portions_of(self, number: Int) -> List<(Text, Portion)> {
   rows
 }
 
+// Returns a delivery's parcels, each with its id.
+pub fn State.parcels_of(self, number: Int) -> List<(Text, Parcel)> {
+  claim every (id, parcel) in result {
+    identical(@parcels.row(id), some(parcel)) and parcel.delivery == number
+  }
+
+  claim every id, parcel in @parcels.contents() {
+    parcel.delivery != number or any row in result { row.0 == id }
+  }
+
+  claim result.all_distinct(row => row.0)
+  claim result.sum(row => Int(row.1.grams)) == @packed_into(number)
+
+  rows = @parcels.all_with_key(it => it.delivery, number).to_list()
+  spec all = @parcels.contents()
+  proof sum_of_listed(all, rows, it => if it.delivery == number { Int(it.grams) } else { 0 })
+  rows
+}
+
 // A sum over a whole table needs only the rows that add something to it.
-proof fn sum_of_listed(
-  all: SpecMap<Text, Portion>,
-  listed: [(Text, Portion)],
-  amount: fn(Portion) -> Int,
-) {
+proof fn sum_of_listed<V>(all: SpecMap<Text, V>, listed: [(Text, V)], amount: fn(V) -> Int) {
   require listed.all_distinct(row => row.0)
-  require every (id, portion) in listed { identical(all.get(id), some(portion)) }
-  require every id, portion in all {
-    amount(portion) == 0 or any row in listed { row.0 == id }
+  require every (id, value) in listed { identical(all.get(id), some(value)) }
+  require every id, value in all {
+    amount(value) == 0 or any row in listed { row.0 == id }
   }
 
   claim all.entry_list().sum(row => amount(row.value)) == listed.sum(row => amount(row.1))

@@ -50,3 +50,15 @@ fn check_delivery(db: State, staff: Staff, delivery: NewDelivery, now: Moment) {
     fail calls.invalid("Only {in_grams(left)} of {code} is left.", field: "grams")
   }
 }
+
+// A delivery never changes and a number is never reused, so the number says just what will go.
+export mutation cancel(staff: Staff, edit db: State, number: Int) {
+  claim succeeds == ((old db).deliveries.row(number) is not none)
+  claim db.deliveries.row(number) is none and identical(db.releases, (old db).releases)
+  claim if succeeds { ledger.has_returned(old db, db, (old db).parcels_of(number)) }
+  claim if (old db).is_balanced() { db.is_balanced() }
+
+  _ = access.delivery(db, staff, number)
+  ledger.unpack(edit db, number)
+  db.deliveries.remove(number)
+}

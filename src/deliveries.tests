@@ -5,6 +5,7 @@ import ./batches
 import ./blends { blending, of_blend }
 import ./dates { too_early }
 import ./factory { three_sales }
+import ./ledger { take_part }
 import ./lots { day }
 import ./main { play }
 import ./releases
@@ -58,6 +59,7 @@ test "a delivery that's too light, too heavy or wrongly dated is refused, and ch
 
     for outsider in [it.zoe, it.rosa] {
       expect outsider.send(delivering(1, it.zeller, 1)) fails e and e.kind is :forbidden
+      expect outsider.send(Server.deliveries.cancel(3)) fails e and e.kind is :forbidden
     }
 
     expect left_of_blends(it.staff) == [71_000, 0]
@@ -102,5 +104,50 @@ test "a delivery takes its cocoa once, through crashes, disk faults and a restar
     kill()
     start([])
     expect left_of_blends(it.staff) == [70_000, 0]
+  })
+}
+
+// ## Canceling
+
+test "canceling puts back just that delivery's grams, though its blend has been used up since" {
+  play(() => {
+    it = three_sales()
+    third = it.staff.send(blending([of_blend(1, 71_000)]))
+    before = it.staff.send(Server.releases.preview(third, none))
+    it.staff.send(Server.deliveries.cancel(1))
+    expect it.staff.send(Server.deliveries.cancel(1)) fails e and e.kind is :not_found
+    expect left_of_blends(it.staff) == [10_000, 0, 71_000]
+    expect it.staff.send(Server.releases.preview(third, none)) == before
+
+    expect it.urs.send(Server.batches.open(1)).grams == 90_000
+    it.staff.send(Server.releases.take_back(1, it.aare))
+    expect it.urs.send(Server.batches.open(1)) fails e and e.kind is :not_found
+
+    expect it.staff.send(delivering(third, it.aare, 1)) == 4
+    expect take_part(it.staff, 1, 10_000) == "LUZ-1 4445, AMA-1 3333, SOL-1 2222"
+  })
+}
+
+test "the latest number isn't used again, and a blend with no deliveries left can be deleted" {
+  play(() => {
+    it = three_sales()
+    for number in [3, 2] { it.staff.send(Server.deliveries.cancel(number)) }
+    for id in [copy it.aare, copy it.zeller] { it.staff.send(Server.releases.take_back(2, id)) }
+    it.staff.send(Server.blends.delete(2))
+    kill()
+    start([])
+    expect left_of_blends(it.staff) == [80_000]
+    expect it.staff.send(delivering(1, it.aare, 80_000)) == 4
+  })
+}
+
+test "two of the staff race to cancel a delivery, and its grams go back once" {
+  play(() => {
+    it = three_sales()
+    simulate(only: [], () => {
+      replies = tasks.map_index(2, _ => it.staff.post_call(Server.deliveries.cancel(1)))
+      expect replies.map(reply => reply.status() == 404).sorted() == [false, true]
+      expect left_of_blends(it.staff) == [81_000, 0]
+    })
   })
 }

@@ -271,3 +271,46 @@ fn add_parcel(edit db: State, id: Str, parcel: Parcel) {
 
   db.parcels.insert(id, parcel)
 }
+
+// Whether each portion has got back just what `parcels` took from it, and is otherwise as it was.
+pub spec fn has_returned(was: State, now: State, parcels: [(Text, Parcel)]) -> Bool {
+  every id: Text {
+    grams = parcels.sum(((_, it)) => if it.portion_id == id { Int(it.grams) } else { 0 })
+    match (was.portions.row(id), now.portions.row(id)) {
+      (some(saved), some(edited)) => edited.left == saved.left + grams
+        and edited.delivered == saved.delivered - grams
+        and edited.grams == saved.grams
+      (saved, edited) => saved is none and edited is none
+    }
+  }
+}
+
+// Puts a delivery's cocoa back in the portions that it came from.
+pub fn unpack(edit db: State, number: Int) {
+  claim has_packed(old db, db, number, -(old db).packed_into(number))
+  claim has_returned(old db, db, (old db).parcels_of(number))
+
+  held = db.parcels_of(number)
+  for at, (id, _) in held {
+    invariant every i in at..held.size { identical(db.parcels.row(held[i].0), some(held[i].1)) }
+    invariant has_packed(old db, db, number, -held[..at].sum(row => Int(row.1.grams)))
+    invariant has_returned(old db, db, held[..at])
+
+    remove_parcel(edit db, id)
+  }
+}
+
+fn remove_parcel(edit db: State, id: Str) {
+  claim (old db).parcels.row(id) is some(it) and has_packed(old db, db, it.delivery, -it.grams)
+
+  parcel = db.parcels.get(id) else panic("the index has just given its id")
+  db.parcels.remove(id)
+  is_found = db.portions.update(parcel.portion_id, portion => {
+    if portion.lot_id != parcel.lot_id { panic("cocoa never changes its lot") }
+    if portion.delivered < parcel.grams { panic("a blend gets back only what it gave") }
+    portion.delivered -= parcel.grams
+    portion.left += parcel.grams
+  })
+
+  if not is_found { panic("a blend that has been delivered isn't deleted") }
+}

@@ -22,7 +22,7 @@ fn contents(staff: TestClient, number: Int) -> Text {
 }
 
 // Makes a blend of part of another, and returns its contents.
-fn take_part(staff: TestClient, number: Int, grams: Int) -> Text {
+pub fn take_part(staff: TestClient, number: Int, grams: Int) -> Text {
   contents(staff, staff.send(blending([of_blend(number, grams)])))
 }
 

@@ -294,6 +294,11 @@ test "a delivery never changes" {
   expect broken_after_delivery(db => db.parcels.put("parcel", parcel_of(9))) == rule
   expect broken_after_delivery(db => db.parcels.put("extra", parcel_of(1))) == rule
   expect broken_after_delivery(db => db.parcels.remove("parcel")) == rule
+  expect broken_after_delivery(db => {
+    db.deliveries.remove(1)
+    db.parcels.remove("parcel")
+    db.portions.put("first", Portion { blend: 1, lot_id: "lot", grams: 60, left: 60 })
+  }) is none
 }
 
 test "a delivery has a new number, a date from 2000 on, and a release that stays" {
