@@ -1,13 +1,53 @@
 // The staff's record of the cocoa that has gone to buyers.
 import calls
+import fields
 import time
 import server/backend { Staff, Tx }
-import ../share/products { blend_code }
+import ../share/products { blend_code, delivery_code }
 import ../share/weights { Grams, in_grams }
 import ./access
+import ./buyers
 import ./dates
 import ./ledger
 import ./state { Delivery, Release, State }
+
+pub data ListedDelivery {
+  key number: Int,
+  code: Text,
+  blend: Int,
+  blend_code: Text,
+  buyer_id: Text,
+  buyer_name: Text,
+  delivered_on: time.Date,
+  grams: Int,
+}
+
+pub ListedDelivery is fields.Fields
+
+pub fn listed(db: State, staff: Staff, number: Int) -> ListedDelivery {
+  Delivery { blend, buyer_id, delivered_on, grams } = access.delivery(db, staff, number)
+  ListedDelivery {
+    number,
+    code: delivery_code(number),
+    blend,
+    blend_code: blend_code(blend),
+    buyer_id,
+    buyer_name: buyers.name_of(db, staff, buyer_id),
+    delivered_on,
+    grams,
+  }
+}
+
+// Gives one blend's deliveries, or else all of them, with the newest first.
+export query list(staff: Staff, db: State, blend: Int?) -> List<ListedDelivery> {
+  rows = if blend is some(number) {
+    db.deliveries.all_with_key(it => it.blend, number).to_list()
+  } else {
+    db.deliveries.all().to_list()
+  }
+
+  state.newest_first(rows).map(((number, _)) => listed(db, staff, number))
+}
 
 pub data NewDelivery { blend: Int, buyer_id: Text, delivered_on: time.Date, grams: Grams }
 

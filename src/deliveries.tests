@@ -1,5 +1,6 @@
 import calls { ExportCall }
 import tasks
+import test_tabs { css }
 import server/scenarios { TestClient, kill, start }
 import ./batches
 import ./blends { blending, of_blend }
@@ -149,5 +150,45 @@ test "two of the staff race to cancel a delivery, and its grams go back once" {
       expect replies.map(reply => reply.status() == 404).sorted() == [false, true]
       expect left_of_blends(it.staff) == [81_000, 0]
     })
+  })
+}
+
+// ## Through the page
+
+test "staff see the latest date first and then the highest number, and filter by buyer"
+    with test_tabs {
+  play(() => {
+    it = three_sales()
+    _ = it.staff.send(delivering(1, it.zeller, 40, on: "2026-11-10"))
+    _ = it.staff.send(delivering(1, it.aare, 50, on: "2026-11-09"))
+    tab = it.staff.open_tab("/")
+    tab.click("Deliveries")
+    expect tab.texts(css("tbody strong")) == ["D-0003", "D-0002", "D-0004", "D-0001", "D-0005"]
+    expect tab.texts(css("tbody td"))[..5]
+      == ["D-0003", "Jan 1, 2027", "Zeller (Bern)", "B-0002", "9’500 g"]
+
+    tab.click(css("button:not(th *)", showing: "Buyer"))
+    tab.click(css("label", showing: "Zeller (Bern)"))
+    expect tab.texts(css("tbody strong")) == ["D-0003", "D-0004"]
+  })
+}
+
+test "a blend's page lists its own deliveries, and asks before it cancels one" with test_tabs {
+  play(() => {
+    tab = three_sales().staff.open_tab("/blends/2")
+    expect tab.texts(css("#deliveries tbody strong")) == ["D-0003", "D-0002"]
+    expect tab.count(css("#released-to button")) == 0
+
+    tab.click("Cancel D-0003")
+    expect tab.is_visible("Cancel D-0003 to Zeller (Bern)?")
+    tab.click("Keep it")
+    expect tab.texts(css("#left")) == ["0 g of this blend is left."]
+
+    tab.click("Cancel D-0003")
+    tab.click("Cancel delivery")
+    expect tab.texts(css("#deliveries tbody strong")) == ["D-0002"]
+    expect tab.texts(css("#left")) == ["9’500 g of this blend is left."]
+    tab.click("Take back from Zeller (Bern)")
+    expect tab.texts(css("#released-to a")) == ["Aare"]
   })
 }

@@ -134,6 +134,11 @@ pub DeliveryIndexes is store.Indexes<Int, Delivery> {
   }
 }
 
+// Orders deliveries, each with its number, by the latest date and then the highest number.
+pub fn newest_first(rows: [(Int, Delivery)]) -> List<(Int, Delivery)> {
+  rows.sorted_by(((number, it)) => (it.delivered_on, number)).reversed()
+}
+
 // The cocoa that a delivery took from one portion of its blend. It has no route, so no limit on
 // routes can stop a delivery.
 pub data Parcel { delivery: Int, portion_id: Text, lot_id: Text, grams: Grams }

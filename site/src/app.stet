@@ -8,6 +8,7 @@ import ./batch_screens
 import ./blend_screen
 import ./blends_screen
 import ./buyers_screen
+import ./deliveries_screen
 import ./farms_screen
 import ./home_screen
 import ./lots_screen

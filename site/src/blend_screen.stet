@@ -8,8 +8,10 @@ import widgets/dialog
 import ../../share/weights { in_grams }
 import ../../src/blends { ListedBlend, Transfer }
 import ../../src/buyers
+import ../../src/deliveries
 import ../../src/releases
 import ./batch_screens { BatchHeading }
+import ./deliveries_screen { DeliveryTable }
 import ./forms { Field, FormButtons, FormDialog }
 import ./layout { Shell }
 import ./new_blend_screen { ProductOptions }
@@ -20,6 +22,7 @@ view BlendScreen(number: Int, buyer: Text? = none) at "/blends/{number}" in Shel
   live record = await Server.blends.one(number)
   live shown = await Server.releases.preview(number, buyer)
   live recipients = await Server.releases.recipients(number)
+  live delivered = await Server.deliveries.list(number)
   live all_buyers = await Server.buyers.list()
 
   if buyer is none {
@@ -36,8 +39,17 @@ view BlendScreen(number: Int, buyer: Text? = none) at "/blends/{number}" in Shel
     <div class="columns">
       <Transfers id="made-from" heading="Made from" transfers={@record.made_from}/>
       <Transfers id="used-in" heading="Used in" transfers={@record.used_in}/>
-      <Recipients number={number} recipients={@all_buyers.filter(it => @recipients.has(it.id))}/>
+      <Recipients
+        number={number}
+        recipients={@all_buyers.filter(it => @recipients.has(it.id))}
+        delivered_to={@delivered.map(it => it.buyer_id)}
+      />
     </div>
+    <section>
+      <h2>"Deliveries"</h2>
+      <p id="left" class="muted">"{in_grams(@record.blend.left)} of this blend is left."</p>
+      if not @delivered.is_empty() { <DeliveryTable listed={@delivered}/> }
+    </section>
   }
 }
 

@@ -16,7 +16,7 @@ view BlendsScreen() at "/blends" in Shell {
     product_column("details.product"),
     data_table.column("made_on", "Made"),
     data_table.column("grams", "Weight"),
-    data_table.column("left", "Left to blend"),
+    data_table.column("left", "Left"),
     data_table.column("released_to", "Released to", cell_class: "wrap recipients"),
   ]
   live table = data_table.table(@listed, blend => blend.code, @columns)

@@ -50,6 +50,7 @@ pub view Shell(children: view()) in Layout {
 view StaffNav() {
   <nav>
     <NavLink section="blends"><Icon name={icons.blend}/>"Blends"</NavLink>
+    <NavLink section="deliveries"><Icon name={icons.truck}/>"Deliveries"</NavLink>
     <NavLink section="lots"><Icon name={icons.package}/>"Lots"</NavLink>
     <NavLink section="farms"><Icon name={icons.sprout}/>"Farms"</NavLink>
     <NavLink section="buyers"><Icon name={icons.store}/>"Buyers"</NavLink>

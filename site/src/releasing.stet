@@ -53,7 +53,7 @@ pub view PreviewBar(number: Int, all_buyers: [ListedBuyer], shown_id: Text?, rec
   </div>
 }
 
-pub view Recipients(number: Int, recipients: [ListedBuyer]) {
+pub view Recipients(number: Int, recipients: [ListedBuyer], delivered_to: [Text]) {
   <section id="released-to">
     <h2>"Released to"</h2>
     if recipients.is_empty() { <p class="muted">"No buyer yet."</p> }
@@ -64,13 +64,17 @@ pub view Recipients(number: Int, recipients: [ListedBuyer]) {
             <a href="/blends/{number}?buyer={buyer.id}">{buyer.details.name}</a>
             <small>{buyer.details.town}</small>
           </div>
-          <button
-            class="ghost small"
-            aria-label="Take back from {name_of(buyer)}"
-            on.click={await Server.releases.take_back(number, buyer.id)}
-          >
-            "Take back"
-          </button>
+          if delivered_to.has(buyer.id) {
+            <span class="badge">"Has a delivery"</span>
+          } else {
+            <button
+              class="ghost small"
+              aria-label="Take back from {name_of(buyer)}"
+              on.click={await Server.releases.take_back(number, buyer.id)}
+            >
+              "Take back"
+            </button>
+          }
         </li>
       }
     </ul>
