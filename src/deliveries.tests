@@ -192,3 +192,51 @@ test "a blend's page lists its own deliveries, and asks before it cancels one" w
     expect tab.texts(css("#released-to a")) == ["Aare"]
   })
 }
+
+test "staff record a delivery from its blend's page, and are told what's wrong with one"
+    with test_tabs {
+  play(() => {
+    it = three_sales()
+    tab = it.staff.open_tab("/blends/1")
+    tab.click("Record a delivery")
+    tab.type("To buyer", "Zeller (Bern)")
+    for (grams, date, reason) in [
+      ("0", "2026-11-02", "Enter a whole number of grams, from 1 to a billion."),
+      ("71001", "2026-11-02", "Only 71’000 g of B-0001 is left."),
+      ("500", "2026-11-01", "This delivery can't be older than B-0001, which is from 2026-11-02."),
+      ("500", "2027-03-02", "That date is still in the future in Zurich."),
+      ("500", "0027-01-08", too_early),
+    ] {
+      tab.type("Grams of cocoa", grams)
+      tab.type("Delivered on", date)
+      tab.click("Record delivery")
+      expect tab.is_visible(reason)
+    }
+
+    tab.type("Delivered on", "2026-11-02")
+    tab.click("Record delivery")
+    expect tab.is_visible("Recorded as D-0004.")
+    expect tab.texts(css("#deliveries tbody strong")) == ["D-0001", "D-0004"]
+    expect tab.texts(css("#left")) == ["70’500 g of this blend is left."]
+    expect tab.texts(css("#released-to a")) == ["Aare", "Zeller"]
+  })
+}
+
+test "from the list, they choose among the blends that have cocoa left" with test_tabs {
+  play(() => {
+    it = three_sales()
+    _ = it.staff.send(blending([of_blend(1, 1_000)], "Sample"))
+    tab = it.staff.open_tab("/deliveries")
+    tab.click("Record a delivery")
+    expect tab.count(css("option", showing: "B-000")) == 2
+    tab.type("From blend", "B-0003 · 1’000 g left · Sample")
+    tab.type("Grams of cocoa", "1000")
+    tab.click("Record delivery")
+    expect left_of_blends(it.staff) == [70_000, 0, 1_000]
+
+    tab.type("To buyer", "Aare (Bern)")
+    tab.click("Record delivery")
+    expect tab.texts(css("tbody td"))[..5]
+      == ["D-0004", "Mar 1, 2027", "Aare (Bern)", "B-0003", "1’000 g"]
+  })
+}

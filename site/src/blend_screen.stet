@@ -12,6 +12,7 @@ import ../../src/deliveries
 import ../../src/releases
 import ./batch_screens { BatchHeading }
 import ./deliveries_screen { DeliveryTable }
+import ./delivery_form { RecordDelivery }
 import ./forms { Field, FormButtons, FormDialog }
 import ./layout { Shell }
 import ./new_blend_screen { ProductOptions }
@@ -29,7 +30,9 @@ view BlendScreen(number: Int, buyer: Text? = none) at "/blends/{number}" in Shel
     <StaffHeader
       blend={@record.blend}
       may_delete={@record.used_in.is_empty() and @recipients.is_empty()}
-    />
+    >
+      <RecordDelivery offered={[@record.blend]} all_buyers={@all_buyers}/>
+    </StaffHeader>
   } else {
     <header><BatchHeading batch={@shown.batch}/></header>
   }
@@ -53,7 +56,7 @@ view BlendScreen(number: Int, buyer: Text? = none) at "/blends/{number}" in Shel
   }
 }
 
-view StaffHeader(blend: ListedBlend, may_delete: Bool) {
+view StaffHeader(blend: ListedBlend, may_delete: Bool, children: view()) {
   var is_editing = false
 
   <title>"{blend.code} {blend.details.name}"</title>
@@ -64,6 +67,7 @@ view StaffHeader(blend: ListedBlend, may_delete: Bool) {
     </hgroup>
     <button class="ghost" on.click={@is_editing = true}><Icon name={icons.pencil}/>"Edit"</button>
     if may_delete { <DeleteButton blend={blend}/> }
+    children()
   </header>
   if @is_editing {
     <BlendEditor blend={blend} on.close={@is_editing = false}/>

@@ -3,15 +3,21 @@ import locale
 import extra/data_table { DataTable }
 import widgets/dialog
 import ../../share/weights { in_grams }
+import ../../src/blends
+import ../../src/buyers
 import ../../src/deliveries { ListedDelivery }
+import ./delivery_form { RecordDelivery }
 import ./layout { Shell }
 
 view DeliveriesScreen() at "/deliveries" in Shell {
   live listed = await Server.deliveries.list(none)
+  live all_blends = await Server.blends.list()
+  live all_buyers = await Server.buyers.list()
 
   <title>"Deliveries"</title>
   <header>
     <hgroup><h1>"Deliveries"</h1><p>"What has gone to each buyer, newest first."</p></hgroup>
+    <RecordDelivery offered={@all_blends} all_buyers={@all_buyers}/>
   </header>
   <DeliveryTable listed={@listed}/>
 }
