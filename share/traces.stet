@@ -7,6 +7,9 @@ import ./products { Product }
 // All that a buyer is told about a blend. None of it is text that someone typed.
 pub data BlendTag { key number: Int, product: Product, made_on: time.Date }
 
+// All that a buyer is told about a delivery of their own.
+pub data DeliveryNote { key number: Int, blend: Int, delivered_on: time.Date, grams: Int }
+
 pub data NamedFarm { key id: Text, name: Text, region: Text, story: Text }
 pub data NamedLot { farm_id: Text, label: Text }
 
@@ -16,12 +19,14 @@ pub data Origin { country: Country, lot: NamedLot? = none }
 // The cocoa that reached the batch from one origin through the blends in `route`, nearest first.
 pub data Strand { origin: Origin, route: List<Int>, grams: Int }
 
+// `deliveries` has just those of the buyer who is looking, with the newest first.
 pub data Trace {
   batch: BlendTag,
   grams: Int,
   strands: List<Strand>,
   blends: List<BlendTag>,
   farms: List<NamedFarm>,
+  deliveries: List<DeliveryNote> = [],
 } where weight_of(strands) == grams
 
 pub fn weight_of(strands: [Strand]) -> Int { strands.sum(strand => strand.grams) }

@@ -4,6 +4,7 @@ import calls
 import server/backend { Staff, User }
 import server/members { Members }
 import server/private_rows { Private }
+import ../share/traces { DeliveryNote }
 import ./state { Blend, Buyer, Delivery, Farm, FarmIdentity, Lot, LotLabel, Seat, State, Story }
 
 // ## Who is looking
@@ -116,6 +117,45 @@ pub fn story(db: State, viewer: Viewer, farm_id: Str) -> Story? {
 pub fn label(db: State, viewer: Viewer, lot_id: Str) -> LotLabel? {
   stored = try db.labels.get(lot_id)
   unseal(db, viewer, stored)
+}
+
+// ## What's private to a buyer
+
+// Whether this is a true account of a delivery, which went to that audience.
+pub spec fn is_own_note(db: State, audience: Audience, note: DeliveryNote) -> Bool {
+  db.deliveries.row(note.number) is some(it)
+    and audience == :buyer(it.buyer_id)
+    and (note.blend, note.delivered_on, note.grams) == (it.blend, it.delivered_on, Int(it.grams))
+}
+
+// Returns a buyer's deliveries of one blend, or else all of theirs, with the newest first. Nobody
+// else has any.
+pub fn deliveries_to(db: State, viewer: Viewer, blend: Int?) -> List<DeliveryNote> {
+  claim every note in result {
+    is_own_note(db, viewer.audience, note) and (blend is none or blend == note.blend)
+  }
+
+  claim every number, it in db.deliveries.contents() {
+    if viewer.audience == :buyer(it.buyer_id) and (blend is none or blend == it.blend) {
+      any note in result { note.number == number }
+    }
+  }
+
+  claim result.all_distinct(note => note.number)
+
+  :buyer(id) = viewer.audience else return []
+  rows = if blend is some(number) {
+    db.deliveries.all_with_key(it => it.release, (number, id)).to_list()
+  } else {
+    db.deliveries.all_with_key(it => it.buyer, id).to_list()
+  }
+
+  state.newest_first(rows).map(((number, it)) => DeliveryNote {
+    number,
+    blend: it.blend,
+    delivered_on: it.delivered_on,
+    grams: it.grams,
+  })
 }
 
 // ## Rows for staff, who may see them all

@@ -9,7 +9,9 @@ import ./tracing
 export query list(user: User, db: State) -> List<Trace> {
   claim succeeds == (db.seats.row(user.id) is some(:buyer(_)))
   claim if succeeds {
-    every brief in result { access.has_batch(db, user, brief.batch.number) }
+    every brief in result {
+      access.has_batch(db, user, brief.batch.number) and brief.deliveries.is_empty()
+    }
   }
 
   claim if succeeds {
@@ -46,7 +48,7 @@ spec fn is_brief_of(db: State, viewer: Viewer, number: Int, brief: Trace) -> Boo
     and identical(brief, in_brief(tracing.trace_of(db, viewer, number)))
 }
 
-// A list has no use for the routes and the stories, which are most of a Trace's size.
+// A list has no use for the routes, stories and deliveries, which are most of a Trace's size.
 fn in_brief(whole: Trace) -> Trace {
   claim result.batch == whole.batch and result.grams == whole.grams
   claim traces.are_in_order(result.strands)
@@ -60,6 +62,7 @@ fn in_brief(whole: Trace) -> Trace {
     strands: traces.fold(whole.strands.map(strand => Strand { ..strand, route: [] })),
     blends: [],
     farms: whole.farms.map(farm => NamedFarm { ..farm, story: "" }),
+    deliveries: [],
   }
 }
 
@@ -74,6 +77,18 @@ export query open(user: User, db: State, number: Int) -> Trace {
   claim if succeeds {
     db.seats.row(user.id) is some(:buyer(id))
       and tracing.shows(db, :buyer(id), db.portions_of(number), result.strands)
+  }
+
+  // It lists all of this buyer's deliveries of the batch, once each, and nobody else's.
+  claim if succeeds {
+    db.seats.row(user.id) is some(:buyer(id))
+      and result.deliveries.all(it => access.is_own_note(db, :buyer(id), it) and it.blend == number)
+      and result.deliveries.all_distinct(note => note.number)
+      and every delivery_number, it in db.deliveries.contents() {
+        if it.buyer_id == id and it.blend == number {
+          any note in result.deliveries { note.number == delivery_number }
+        }
+      }
   }
 
   tracing.trace_of(db, access.as_buyer_of(db, user, number), number)

@@ -4,7 +4,7 @@ import ../share/traces { Strand }
 import ./account { signed_in }
 import ./blends { blending, of_blend, of_lot }
 import ./consent
-import ./factory { small_factory }
+import ./factory { small_factory, three_sales }
 import ./farms { add_farm }
 import ./lots { add_lot }
 import ./main { play }
@@ -177,6 +177,28 @@ test "where a pool comes in a view doesn't say when its lots were recorded" {
       it.staff.send(Server.releases.release(batch, it.aare))
       expect it.urs.send(Server.batches.open(batch)).strands.map(describe)
         == ["LUZ-3 50 via {mixed}", "Peru pool 50 via {mixed}"]
+    }
+  })
+}
+
+test "a batch keeps its whole total, and lists just that buyer's deliveries of it" with test_tabs {
+  play(() => {
+    it = three_sales()
+    for (buyer, buyer_id, number, total, listed) in [
+      (copy it.urs, copy it.aare, 1, "90’000 g", "D-0001|Nov 10, 2026|10’000 g"),
+      (copy it.urs, copy it.aare, 2, "19’000 g", "D-0002|Dec 31, 2026|9’500 g"),
+      (copy it.zoe, copy it.zeller, 2, "19’000 g", "D-0003|Jan 1, 2027|9’500 g"),
+    ] {
+      preview = it.staff.open_tab("/blends/{number}?buyer={buyer_id}")
+      for tab in [buyer.open_tab("/batches/{number}"), preview] {
+        expect tab.texts(css(".stats dd"))[0] == total
+        expect tab.texts(css("#your-deliveries td")).join("|") == listed
+        expect tab.screen().split_text("D-000").list().size == 2
+        expect not tab.screen().contains("left") and not tab.screen().contains("71’000")
+      }
+
+      expect it.staff.send(Server.releases.preview(number, buyer_id))
+        == buyer.send(Server.batches.open(number))
     }
   })
 }

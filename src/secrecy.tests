@@ -5,6 +5,7 @@ import server/scenarios { Reply, anonymous }
 import server/two_worlds
 import ./blends { BlendDetails, Ingredient, blending, of_blend, of_lot }
 import ./consent
+import ./deliveries { delivering }
 import ./factory { Factory, MixUp, mix_up, small_factory }
 import ./farms { FarmDetails, add_farm }
 import ./lots { LotDetails, add_lot, listed_lot }
@@ -90,5 +91,23 @@ test "a buyer can't tell how many farms or lots are in a pool" with scenarios {
     batch = it.staff.send(blending([of_blend(3, 50), of_lot(it.luz_1, 20)]))
     for number in [3, batch] { it.staff.send(Server.releases.release(number, it.aare)) }
     expect it.urs.send(Server.batches.open(batch)).strands.map(strand => strand.grams) == [50, 20]
+  })
+}
+
+// The two deliveries also leave different weights of a batch that Aare can open.
+test "no route tells a buyer another's delivery, or what's left of a batch" with scenarios {
+  set_time_limit(5m)
+  two_worlds.run(play, worlds => {
+    it = small_factory()
+    _ = it.staff.send(delivering(2, it.aare, 100))
+    reply = worlds.secretly_either(
+      owner: it.staff,
+      outsiders: [it.urs, anonymous()],
+      () => it.staff.post_call(delivering(2, it.zeller, 200, on: "2027-02-11")),
+      () => it.staff.post_call(delivering(1, it.zeller, 300, on: "2027-02-12")),
+    )
+
+    expect reply.status() == 200
+    expect it.urs.send(Server.batches.open(2)).deliveries.map(note => note.number) == [1]
   })
 }

@@ -67,6 +67,7 @@ pub fn trace_of(db: State, viewer: Viewer, number: Int) -> Trace {
     strands,
     blends: numbers.map(earlier => tag_of(db, earlier)),
     farms: farm_ids.map(id => named_farm(db, viewer, id)),
+    deliveries: access.deliveries_to(db, viewer, number),
   }
 }
 

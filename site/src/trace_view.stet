@@ -6,6 +6,7 @@ import ../../share/countries { Country }
 import ../../share/names { with_place }
 import ../../share/traces { NamedFarm, Trace }
 import ../../share/weights { in_grams, percent }
+import ./delivery_notes { DeliveryNotes }
 import ./diagram { Diagram, Outline }
 import ./figures { CountryName, OriginBar }
 import ./supply { Supply }
@@ -56,6 +57,7 @@ pub view TraceView(batch: Trace) {
     <h2>"Farms and pools"</h2>
     <SupplierTable batch={batch}/>
   </section>
+  if not batch.deliveries.is_empty() { <DeliveryNotes notes={batch.deliveries}/> }
   <Stories farms={batch.farms.filter(farm => not farm.story.is_blank())}/>
 }
 

@@ -3,6 +3,7 @@ part of tracing
 
 pub spec fn look_alike(one: State, other: State, viewer: Viewer) -> Bool {
   identical(one.portions, other.portions)
+    and identical(one.deliveries, other.deliveries)
     and identical(one.lots, other.lots)
     and identical(one.farms, other.farms)
     and (every number: Int {

@@ -1,0 +1,49 @@
+// A buyer's own deliveries, as their batch and their statement list them.
+import fields
+import locale
+import time
+import extra/data_table
+import ../../share/products { blend_code, delivery_code }
+import ../../share/traces { DeliveryNote }
+import ../../share/weights { in_grams }
+
+data NoteRow { code: Text, delivered_on: time.Date, batch: Text, grams: Int }
+
+NoteRow is fields.Fields
+
+pub view DeliveryNotes(notes: [DeliveryNote], names_batches: Bool = false) {
+  live rows = notes.map(note => NoteRow {
+    code: delivery_code(note.number),
+    delivered_on: note.delivered_on,
+    batch: blend_code(note.blend),
+    grams: note.grams,
+  })
+
+  live columns = [
+    data_table.column("code", "Delivery"),
+    data_table.column("delivered_on", "Date"),
+    data_table.column("batch", "Batch", hidden: not names_batches),
+    data_table.column("grams", "Weight"),
+  ]
+
+  // The rows are all on one page, so that those in view add up to the total, even on paper.
+  var query = data_table.Query { page_size: 1_000_000_000 }
+  live table = data_table.table(@rows, row => row.code, @columns, @query, on.query: @query = value)
+
+  <section id="your-deliveries">
+    <h2>"Your deliveries"</h2>
+    <data_table.Table table={@table} label="Your deliveries">
+      view cell(row, field) {
+        match field {
+          "code" => <strong>{row.code}</strong>
+          "delivered_on" => "{locale.date(row.delivered_on)}"
+          "batch" => "{row.batch}"
+          else => "{in_grams(row.grams)}"
+        }
+      }
+    </data_table.Table>
+    <div class="total">
+      "Delivered to you" <output>{in_grams(notes.sum(note => note.grams))}</output>
+    </div>
+  </section>
+}
