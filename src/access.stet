@@ -34,13 +34,17 @@ pub fn own_buyer_id(db: State, user: User) -> Text {
   claim if succeeds { db.seats.row(user.id) is some(:buyer(id)) and id == result }
 
   some(:buyer(buyer_id)) =
-    db.seats.get(user.id) else fail calls.forbidden("Only a buyer can open batches.")
+    db.seats.get(user.id) else fail calls.forbidden("Only a buyer can open batches and statements.")
   buyer_id
 }
 
 // Whether the user signs in for a buyer that this blend is released to.
 pub spec fn has_batch(db: State, user: User, number: Int) -> Bool {
   db.seats.row(user.id) is some(:buyer(id)) and db.releases.row((number, id)) is not none
+}
+
+pub fn as_buyer(db: State, user: User) -> Viewer {
+  Viewer { audience: :buyer(own_buyer_id(db, user)) }
 }
 
 pub fn as_buyer_of(db: State, user: User, number: Int) -> Viewer {
@@ -120,6 +124,11 @@ pub fn label(db: State, viewer: Viewer, lot_id: Str) -> LotLabel? {
 }
 
 // ## What's private to a buyer
+
+pub fn own_company(db: State, viewer: Viewer) -> Buyer {
+  :buyer(id) = viewer.audience else panic("only a buyer has one")
+  db.buyers.get(id) else panic("buyers aren't deleted")
+}
 
 // Whether this is a true account of a delivery, which went to that audience.
 pub spec fn is_own_note(db: State, audience: Audience, note: DeliveryNote) -> Bool {

@@ -16,6 +16,7 @@ import ./main { play }
 import ./people { id_of, invited, seated }
 import ./releases
 import ./batches
+import ./statements
 
 // This fails if a user can see or change what's another's, or use what's only for staff. It finds
 // each export by itself.
@@ -87,6 +88,7 @@ fn set_up_users(name: Str) -> Customer {
   admin.send(Server.releases.release(batch, buyer_id))
   _ = admin.send(delivering(batch, buyer_id, 1))
   _ = buyer.send(Server.batches.open(batch))
+  _ = buyer.send(Server.statements.open(none, none))
 
   (signed_out, _) = invited("old-{name}")
   expect signed_out.post("/_calls/sign_out", "").status() == 204
@@ -107,11 +109,12 @@ fn set_up_users(name: Str) -> Customer {
     staff_only: [
       "/_calls/people/*", "/_calls/buyers/*", "/_calls/farms/*", "/_calls/lots/*",
       "/_calls/blends/*", "/_calls/releases/*", "/_calls/deliveries/*",
+      "/_calls/statements/preview",
     ],
     refused: [
       (signed_out, "/_calls/account/me"),
       (clerk, only_for_admins),
-      (buyer, "/_calls/* except /_calls/batches/* {for_everyone}"),
+      (buyer, "/_calls/* except /_calls/batches/* /_calls/statements/open {for_everyone}"),
     ],
     leavers: [(leaver, admin.new_call(Server.people.set_disabled(leaver_id, true)))],
   }

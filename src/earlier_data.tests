@@ -20,6 +20,7 @@ import ./my_farm { choosers }
 import ./people { seated }
 import ./releases
 import ./reset
+import ./statements
 
 with scenarios, test_tabs
 
@@ -117,11 +118,14 @@ test "releases that were saved before deliveries still open, and have used no st
     (aare, zeller) = (copy ids[0], copy ids[1])
     for buyer in [seated(staff, "urs", :buyer(aare)), seated(staff, "zoe", :buyer(zeller))] {
       expect buyer.send(Server.batches.open(1)).strands.map(it => it.grams) == [600, 200]
+      expect buyer.send(Server.statements.open(day("2000-01-01"), none)).deliveries.is_empty()
     }
 
     expect left_of_blends(staff) == [800]
     expect staff.send(delivering(1, aare, 300)) == 1
     expect left_of_blends(staff) == [500]
+    expect staff.send(Server.statements.preview(aare, none, none)).strands.map(it => it.grams)
+      == [225, 75]
     staff.send(Server.releases.take_back(1, zeller))
     expect staff.send(Server.releases.take_back(1, aare)) fails e and e.kind is :invalid
     expect staff.send(Server.releases.recipients(1)) == [aare]

@@ -14,6 +14,7 @@ import ./my_farm
 import ./people
 import ./releases
 import ./reset
+import ./statements
 import ./state { database }
 
 // To keep one user from filling the server, add `calls_per_tenant` (`stet doc OVERLOAD`).
@@ -37,6 +38,7 @@ pub fn add(edit router: backend.Router) {
   people.add_routes(edit router)
   releases.add_routes(edit router)
   reset.add_routes(edit router)
+  statements.add_routes(edit router)
   backend.add_sign_out(edit router, database)
   router.background(() => account_mail.send_codes(database))
   router.background(() => account_mail.send_links(database))

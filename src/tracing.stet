@@ -1,11 +1,11 @@
-// Traces a blend back to its farms. A buyer's view and the staff's preview both come from here.
+// Traces cocoa back to its farms. A buyer's view and the staff's preview both come from here.
 part proofs/tracing
 
 import server/private_rows
 import ../share/countries { Country }
-import ../share/traces { BlendTag, NamedFarm, NamedLot, Origin, Strand, Trace }
+import ../share/traces { BlendTag, DeliveryNote, NamedFarm, NamedLot, Origin, Strand, Trace }
 import ./access { Audience, Viewer }
-import ./state { Portion, State }
+import ./state { Parcel, Portion, State }
 
 spec fn country_of(db: State, lot_id: Text) -> Country? {
   db.farms.row(try db.lots.row(lot_id)?.farm_id)?.country
@@ -60,13 +60,12 @@ pub fn trace_of(db: State, viewer: Viewer, number: Int) -> Trace {
   blend = db.blends.get(number) else panic("the caller has found it")
   strands = strands_of(db, viewer, number)
   numbers = without_repeats(strands.flat_map(strand => strand.route))
-  farm_ids = without_repeats(strands.filter_map(strand => strand.origin.lot?.farm_id))
   Trace {
     batch: tag_of(db, number),
     grams: blend.grams,
     strands,
     blends: numbers.map(earlier => tag_of(db, earlier)),
-    farms: farm_ids.map(id => named_farm(db, viewer, id)),
+    farms: farms_in(db, viewer, strands),
     deliveries: access.deliveries_to(db, viewer, number),
   }
 }
@@ -95,6 +94,54 @@ fn as_strands(db: State, viewer: Viewer, held: [(Text, Portion)]) -> List<Strand
   })
 }
 
+// What some deliveries hold of the lots that `counts` picks.
+spec fn delivered_weight(db: State, notes: [DeliveryNote], counts: fn(Text) -> Bool) -> Int {
+  notes.sum(note => parcel_weight(db.parcels_of(note.number), counts))
+}
+
+spec fn parcel_weight(held: [(Text, Parcel)], counts: fn(Text) -> Bool) -> Int {
+  held.sum(((_, it)) => if counts(it.lot_id) { Int(it.grams) } else { 0 })
+}
+
+// Whether each country, named lot and pool has just the grams that these deliveries have for it.
+pub spec fn shows_delivered(
+  db: State,
+  audience: Audience,
+  notes: [DeliveryNote],
+  strands: [Strand],
+) -> Bool {
+  countries_agree = every country: Country {
+    traces.country_weight(strands, country)
+      == delivered_weight(db, notes, id => country_of(db, id) == country)
+  }
+
+  countries_agree and every origin: Origin {
+    traces.origin_weight(strands, origin)
+      == delivered_weight(db, notes, id => is_shown_as(db, audience, id, origin))
+  }
+}
+
+// Returns one strand, with no route, for each named lot and pool in these deliveries.
+pub fn strands_delivered(db: State, viewer: Viewer, notes: [DeliveryNote]) -> List<Strand> {
+  claim result.sum(it => it.grams) == notes.sum(note => db.packed_into(note.number))
+  claim shows_delivered(db, viewer.audience, notes, result)
+  claim traces.are_in_order(result)
+
+  // A lot can be in many deliveries, so it's added up first and looked up once.
+  var by_lot = Map<Text, Int>()
+  for note in notes {
+    for (_, parcel) in db.parcels_of(note.number) {
+      by_lot.get_or_insert(parcel.lot_id, 0) += parcel.grams
+    }
+  }
+
+  traces.fold(by_lot.map((id, grams) => Strand {
+    origin: origin_of(db, viewer, id),
+    route: [],
+    grams,
+  }))
+}
+
 fn origin_of(db: State, viewer: Viewer, lot_id: Str) -> Origin {
   claim country_of(db, lot_id) == result.country
   claim every origin: Origin {
@@ -105,6 +152,12 @@ fn origin_of(db: State, viewer: Viewer, lot_id: Str) -> Origin {
   country = db.farms.get(farm_id)?.country else panic("farms aren't deleted")
   label = access.label(db, viewer, lot_id) else return Origin { country }
   Origin { country, lot: NamedLot { farm_id, label } }
+}
+
+// Returns the farms that these strands name.
+pub fn farms_in(db: State, viewer: Viewer, strands: [Strand]) -> List<NamedFarm> {
+  ids = without_repeats(strands.filter_map(strand => strand.origin.lot?.farm_id))
+  ids.map(id => named_farm(db, viewer, id))
 }
 
 fn named_farm(db: State, viewer: Viewer, id: Str) -> NamedFarm {
