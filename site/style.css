@@ -14,6 +14,8 @@
 .form-dialog [role=combobox] { width: 100% }
 .form-dialog h2 { margin-block-end: 1rem }
 
+@media print { .screen-only { display: none !important } }
+
 .sign-in { width: 100%; max-width: 24rem; margin-inline: auto }
 .signed-out { visibility: hidden }
 .sign-in-again { width: 26rem; border: 0; background: none; box-shadow: none }

@@ -1,13 +1,15 @@
-import server/scenarios { TestClient, kill, start }
+import calls { Edit }
+import test_tabs { BrowserTab, css }
+import server/scenarios { TestClient, becomes_true, kill, start }
 import ./account { signed_in }
 import ./blends { blending, of_blend, of_lot }
 import ./buyers { add_buyer }
+import ./consent { approve_buyer }
 import ./deliveries { delivering }
 import ./factory { three_sales }
 import ./farms { add_farm }
-import ./lots { add_lot, day }
+import ./lots { LotDetails, add_lot, day, listed_lot }
 import ./main { play }
-import ./consent { approve_buyer }
 import ./people { seated }
 
 with scenarios
@@ -116,5 +118,101 @@ test "a blend that's too deep to blend again can be delivered" {
     _ = staff.send(delivering(last, aare, 1_000))
     expect summary(staff.send(Server.statements.preview(aare, none, none)))
       == "D 1: 1000 g: Peru pool 1000"
+  })
+}
+
+// ## Through the page
+
+fn show_period(tab: BrowserTab, first: Str, last: Str) {
+  tab.type("First day", first)
+  tab.type("Last day", last)
+  tab.click("Show")
+}
+
+fn suppliers(tab: BrowserTab) -> Text { tab.texts(css("#suppliers td")).join("|") }
+
+test "a buyer and the staff read the same statement, and choose its period" with test_tabs {
+  play(() => {
+    it = three_sales()
+    (own, preview) = (it.urs.open_tab("/"), it.staff.open_tab("/buyers"))
+    own.click("Statement")
+    preview.click("Statement for Aare (Bern)")
+    for tab in [own, preview] {
+      expect tab.texts(css("h1")) == ["Statement for Aare (Bern)"]
+      expect (tab.value("First day"), tab.value("Last day")) == ("2027-01-01", "2027-12-31")
+      expect tab.is_visible("There were no deliveries in this period.")
+
+      show_period(tab, "2026-12-31", "2026-01-01")
+      expect tab.is_visible("The last day can't be before the first.")
+      show_period(tab, "2026-01-01", "2026-12-31")
+      expect not tab.is_visible("The last day can't be before the first.")
+      tab.reload()
+      expect tab.is_visible("Cocoa delivered from January 1, 2026 to December 31, 2026")
+      expect tab.texts(css(".stats dd")) == ["19’500 g", "2", "33.1%"]
+      expect tab.texts(css("#countries li > *")).join("|")
+        == "Peru|14’667 g|75.2%|Ghana|4’833 g|24.8%"
+      expect suppliers(tab)
+        == "Unnamed farms|Peru|Not shared|8’222 g|42.2%|"
+          + "Finca Luz (Piura)|Peru|LUZ-1 (6’445 g)|6’445 g|33.1%|"
+          + "Unnamed farms|Ghana|Not shared|4’833 g|24.8%"
+      expect tab.texts(css("#your-deliveries td")).join("|")
+        == "D-0002|Dec 31, 2026|B-0002|9’500 g|D-0001|Nov 10, 2026|B-0001|10’000 g"
+      expect tab.texts(css("output")) == ["19’500 g", "19’500 g"]
+    }
+  })
+}
+
+const all_of_2026 = "/statement?first=2026-01-01&last=2026-12-31"
+
+test "an open statement follows a farm that hides its name, and a lot that moves" with test_tabs {
+  play(() => {
+    it = three_sales()
+    tab = it.urs.open_tab(all_of_2026)
+    expect tab.screen().contains("LUZ-1")
+    it.rosa.send(Server.consent.withdraw(it.aare))
+    expect becomes_true(5s, () => not tab.screen().lower_ascii().contains("luz"))
+    expect suppliers(tab)
+      == "Unnamed farms|Peru|Not shared|14’667 g|75.2%|Unnamed farms|Ghana|Not shared|4’833 g|24.8%"
+
+    // Another browser has received only what's sent from now on.
+    for address in [all_of_2026, "/batches", "/batches/1", "/batches/2"] {
+      received = it.urs.open_tab(address, browser: "later").received_text()
+      expect not received.contains("Finca Luz") and not received.contains("LUZ-1")
+    }
+
+    lot = listed_lot(it.staff, it.rio_1).details
+    _ = it.staff.send(Server.lots.update(it.rio_1, Edit.of(lot, LotDetails {
+      ..lot,
+      farm_id: it.ama,
+    })))
+
+    moved =
+      "Unnamed farms|Ghana|Not shared|9’833 g|50.4%|Unnamed farms|Peru|Not shared|9’667 g|49.6%"
+    expect becomes_true(5s, () => suppliers(tab) == moved)
+    expect suppliers(it.zoe.open_tab("/statement"))
+      == "Ama Farm (Ashanti)|Ghana|RIO-1 (5’000 g) AMA-1 (1’500 g)|6’500 g|68.4%|"
+        + "Unnamed farms|Peru|Not shared|3’000 g|31.6%"
+  })
+}
+
+test "it prints the buyer, the period and every row, even past 1,000 tonnes" with test_tabs {
+  play(() => {
+    staff = signed_in("admin")
+    (luz, aare) = (add_farm(staff, "Finca Luz", :peru), add_buyer(staff, "Aare"))
+    for label in ["A", "B", "C"] {
+      blend =
+        staff.send(blending([of_lot(add_lot(staff, luz, label, 1_000_000_000), 1_000_000_000)]))
+      for _ in 0..10 { _ = staff.send(delivering(blend, aare, 100_000_000)) }
+    }
+
+    tab = staff.open_tab("/buyers/{aare}/statement")
+    tab.set_printing(true)
+    expect tab.is_visible("Statement for Aare (Bern)")
+    expect tab.is_visible("Cocoa delivered from January 1, 2027 to December 31, 2027")
+    expect tab.count(css("#your-deliveries tbody tr")) == 30
+    expect tab.texts(css("output")) == ["3’000’000’000 g", "3’000’000’000 g"]
+    for control in ["Print", "Show", "First day", "Sign out", "This is what Aare (Bern) sees."] {
+      expect not tab.is_visible(control)
+    }
   })
 }

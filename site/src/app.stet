@@ -16,6 +16,7 @@ import ./my_farm_screen
 import ./new_blend_screen
 import ./people_screen
 import ./reset_screens
+import ./statement_screens
 import ./welcome { Welcome }
 
 // The page's settings, which an ordinary app leaves as they are.

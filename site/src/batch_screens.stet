@@ -37,7 +37,7 @@ view BatchesScreen(edit search: Text = "") at "/batches" in Shell {
 }
 
 fn words_of(brief: Trace) -> Text {
-  countries = supply.by_country(brief).map(share => Text(share.country.label))
+  countries = supply.by_country(brief.strands).map(share => Text(share.country.label))
   "{title_of(brief.batch)} {farms_in(brief)} {countries.join(" ")}"
 }
 
@@ -46,7 +46,7 @@ fn farms_in(brief: Trace) -> Text {
 }
 
 view BatchCard(brief: Trace) {
-  live countries = supply.by_country(brief)
+  live countries = supply.by_country(brief.strands)
 
   <article class="card stack batch-card">
     <hgroup>

@@ -41,6 +41,13 @@ view BuyersScreen() at "/buyers" in Shell {
           on.invite={@inviting = Invitee { seat: :buyer(buyer.id), company: name }}
         />
         "actions" => {
+          <a
+            class="button ghost small"
+            href="/buyers/{buyer.id}/statement"
+            aria-label="Statement for {name}"
+          >
+            "Statement"
+          </a>
           <button
             class="ghost icon small"
             aria-label="Edit {name}"

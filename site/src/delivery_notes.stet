@@ -6,6 +6,7 @@ import extra/data_table
 import ../../share/products { blend_code, delivery_code }
 import ../../share/traces { DeliveryNote }
 import ../../share/weights { in_grams }
+import ./figures { one_page }
 
 data NoteRow { code: Text, delivered_on: time.Date, batch: Text, grams: Int }
 
@@ -25,9 +26,7 @@ pub view DeliveryNotes(notes: [DeliveryNote], names_batches: Bool = false) {
     data_table.column("batch", "Batch", hidden: not names_batches),
     data_table.column("grams", "Weight"),
   ]
-
-  // The rows are all on one page, so that those in view add up to the total, even on paper.
-  var query = data_table.Query { page_size: 1_000_000_000 }
+  var query = one_page
   live table = data_table.table(@rows, row => row.code, @columns, @query, on.query: @query = value)
 
   <section id="your-deliveries">

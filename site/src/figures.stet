@@ -1,7 +1,11 @@
 // Small things that several screens show.
+import extra/data_table
 import ../../share/countries { Country }
 import ../../share/weights { in_grams, percent }
 import ./supply { CountryShare }
+
+// A table with a total has all its rows on one page, so that they add up to it, even on paper.
+pub const one_page = data_table.Query { page_size: 1_000_000_000 }
 
 pub view CountryName(country: Country) {
   <span class="country tinted" style.--hue="{country.hue}">{country.label}</span>
@@ -15,7 +19,7 @@ pub view StockLeft(left: Int, whole: Int) {
   </span>
 }
 
-// A batch's countries, as one bar and its key.
+// The countries of a batch or a statement, as one bar and its key.
 pub view OriginBar(countries: [CountryShare]) {
   whole = countries.sum(share => share.grams)
 

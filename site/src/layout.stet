@@ -35,7 +35,8 @@ pub view Shell(children: view()) in Layout {
     <header>
       <a class="brand" href="/"><Icon name={icons.bean}/>"Cocoa Origin"</a>
       if @me.kind is :staff | :admin { <StaffNav/> }
-      <div class="row end">
+      if @me.kind is :buyer { <BuyerNav/> }
+      <div class="row end screen-only">
         <a class="account" href="/account" aria-label="Your account">
           <Avatar name={@me.name}/>
           <span class="wide-only">{@me.name}</span>
@@ -55,6 +56,13 @@ view StaffNav() {
     <NavLink section="farms"><Icon name={icons.sprout}/>"Farms"</NavLink>
     <NavLink section="buyers"><Icon name={icons.store}/>"Buyers"</NavLink>
     <NavLink section="people"><Icon name={icons.users}/>"People"</NavLink>
+  </nav>
+}
+
+view BuyerNav() {
+  <nav>
+    <NavLink section="batches"><Icon name={icons.blend}/>"Batches"</NavLink>
+    <NavLink section="statement"><Icon name={icons.file_text}/>"Statement"</NavLink>
   </nav>
 }
 

@@ -1,7 +1,7 @@
-// Adds up a Trace in the ways that the page shows it: by country, by farm or pool, and as a tree.
-// Each is proved to come to the batch's total.
+// Adds up the strands of a batch or a statement in the ways that the page shows them: by country,
+// by farm or pool, and as a tree. Each is proved to come to the total.
 import ../../share/countries { Country }
-import ../../share/traces { BlendTag, Strand, Trace, weight_of }
+import ../../share/traces { BlendTag, NamedFarm, Strand, Trace, weight_of }
 
 // A named farm, or with no `farm_id`, a country's pool.
 pub data Supplier { country: Country, farm_id: Text? }
@@ -32,25 +32,23 @@ pub type Branch {
 }
   claim if @node is :blend(_) { @children.sum(child => child.grams) == @grams }
 
-pub fn by_country(batch: Trace) -> List<CountryShare> {
-  claim result.sum(share => share.grams) == batch.grams
+pub fn by_country(strands: [Strand]) -> List<CountryShare> {
+  claim result.sum(share => share.grams) == strands.sum(strand => strand.grams)
   claim result.all_distinct(share => share.country)
-  claim every share in result {
-    share.grams == traces.country_weight(batch.strands, share.country)
-  }
+  claim every share in result { share.grams == traces.country_weight(strands, share.country) }
 
-  group_by(batch.strands, strand => strand.origin.country).map(group => CountryShare {
+  group_by(strands, strand => strand.origin.country).map(group => CountryShare {
     country: group[0].origin.country,
     grams: weight_of(group),
     named_grams: weight_of(group.filter(strand => strand.origin.lot is not none)),
   })
 }
 
-pub fn by_supplier(batch: Trace) -> List<Supply> {
-  claim result.sum(supply => supply.grams) == batch.grams
+pub fn by_supplier(strands: [Strand], farms: [NamedFarm]) -> List<Supply> {
+  claim result.sum(supply => supply.grams) == strands.sum(strand => strand.grams)
   claim result.all_distinct(supply => supply.supplier)
   claim every supply in result {
-    supply.grams == batch.strands.sum(it => {
+    supply.grams == strands.sum(it => {
       if it.origin.country == supply.supplier.country
           and it.origin.lot?.farm_id == supply.supplier.farm_id {
         it.grams
@@ -60,7 +58,7 @@ pub fn by_supplier(batch: Trace) -> List<Supply> {
     })
   }
 
-  group_by(batch.strands, supplier_of).map(group => supply_of(batch, group))
+  group_by(strands, supplier_of).map(group => supply_of(farms, group))
 }
 
 pub fn tree_of(batch: Trace) -> Branch {
@@ -81,7 +79,7 @@ fn blend_branch(batch: Trace, tag: BlendTag, strands: [Strand], depth: Int) -> B
 
     children.push(match step_back(group[0], depth) {
       :blend(number) => blend_branch(batch, tag_of(batch, number), group, depth + 1)
-      :supplier(_) => leaf(supply_of(batch, group))
+      :supplier(_) => leaf(supply_of(batch.farms, group))
     })
   }
 
@@ -107,12 +105,12 @@ fn supplier_of(strand: Strand) -> Supplier {
 }
 
 // `strands` are all from one supplier.
-fn supply_of(batch: Trace, strands: [Strand]) -> Supply {
+fn supply_of(farms: [NamedFarm], strands: [Strand]) -> Supply {
   claim strands.size > 0 and result.supplier == supplier_of(strands[0])
   claim result.grams == strands.sum(strand => strand.grams)
 
   (supplier, grams) = (supplier_of(strands[0]), weight_of(strands))
-  farm = batch.farms.first_where(it => it.id == supplier.farm_id)
+  farm = farms.first_where(it => it.id == supplier.farm_id)
     else return Supply { supplier, name: "Unnamed farms", region: none, lots: [], grams }
   lots = group_by(strands, label_of)
     .map(group => LotShare { label: label_of(group[0]), grams: weight_of(group) })

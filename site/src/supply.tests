@@ -41,10 +41,11 @@ expect describe(tree_of(sample_trace()))
   == "#3 1000 (#2 700 (#1 400 (luz 300, peru 100), luz 300), #1 200 (luz 150, peru 50), ghana 100)"
 
 test "a farm's total has all its lots, by every route" {
-  supplies = by_supplier(sample_trace())
+  supplies = by_supplier(sample_trace().strands, sample_trace().farms)
   expect supplies.map(it => "{it.name}, {it.place()}: {it.grams}")
     == ["Finca Luz, Piura, Peru: 750", "Unnamed farms, Peru: 150", "Unnamed farms, Ghana: 100"]
   expect supplies[0].lots.map(lot => "{lot.label} {lot.grams}") == ["LUZ-1 450", "LUZ-2 300"]
 }
 
-expect by_country(sample_trace()).map(it => (it.grams, it.named_grams)) == [(900, 750), (100, 0)]
+expect by_country(sample_trace().strands).map(it => (it.grams, it.named_grams))
+  == [(900, 750), (100, 0)]

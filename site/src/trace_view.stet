@@ -4,11 +4,11 @@ import extra/data_table
 import widgets/tabs
 import ../../share/countries { Country }
 import ../../share/names { with_place }
-import ../../share/traces { NamedFarm, Trace }
+import ../../share/traces { NamedFarm, Strand, Trace }
 import ../../share/weights { in_grams, percent }
 import ./delivery_notes { DeliveryNotes }
 import ./diagram { Diagram, Outline }
-import ./figures { CountryName, OriginBar }
+import ./figures { CountryName, OriginBar, one_page }
 import ./supply { Supply }
 
 table Form | label: Str {
@@ -18,7 +18,7 @@ table Form | label: Str {
 
 pub view TraceView(batch: Trace) {
   live tree = supply.tree_of(batch)
-  live countries = supply.by_country(batch)
+  live countries = supply.by_country(batch.strands)
 
   // On a phone, the diagram is too small to read without zooming.
   var shown: Form = if Window.matches_media("(max-width: 640px)") { :outline } else { :diagram }
@@ -55,7 +55,7 @@ pub view TraceView(batch: Trace) {
   </div>
   <section>
     <h2>"Farms and pools"</h2>
-    <SupplierTable batch={batch}/>
+    <SupplierTable strands={batch.strands} farms={batch.farms}/>
   </section>
   if not batch.deliveries.is_empty() { <DeliveryNotes notes={batch.deliveries}/> }
   <Stories farms={batch.farms.filter(farm => not farm.story.is_blank())}/>
@@ -83,8 +83,9 @@ fn SupplierRow.new(given: Supply) -> SupplierRow {
   }
 }
 
-view SupplierTable(batch: Trace) {
-  live rows = supply.by_supplier(batch).map(it => SupplierRow(it))
+pub view SupplierTable(strands: [Strand], farms: [NamedFarm]) {
+  live rows = supply.by_supplier(strands, farms).map(it => SupplierRow(it))
+  live total = @rows.sum(row => row.grams)
   live columns = [
     data_table.column("name", "Farm"),
     data_table.column("country", "Country"),
@@ -92,9 +93,7 @@ view SupplierTable(batch: Trace) {
     data_table.column("grams", "Weight"),
     data_table.column("share", "Share", numeric: true, has_data: false),
   ]
-
-  // The rows are all on one page, so that those in view add up to the total, even on paper.
-  var query = data_table.Query { page_size: 10_000 }
+  var query = one_page
   live table = data_table.table(@rows, row => row.id, @columns, @query, on.query: @query = value)
 
   <data_table.Table table={@table} label="Farms and pools">
@@ -103,7 +102,7 @@ view SupplierTable(batch: Trace) {
         "name" => if row.is_pool { <em>{row.name}</em> } else { <strong>{row.name}</strong> }
         "country" => <CountryName country={row.country}/>
         "grams" => "{in_grams(row.grams)}"
-        "share" => "{percent(row.grams, batch.grams)}"
+        "share" => "{percent(row.grams, @total)}"
         else => {
           if row.is_pool { <span class="muted">"Not shared"</span> }
           for lot in row.lots { <div class="muted">{lot}</div> }
@@ -111,7 +110,7 @@ view SupplierTable(batch: Trace) {
       }
     }
   </data_table.Table>
-  <div class="total">"Total" <output>{in_grams(@rows.sum(row => row.grams))}</output></div>
+  <div class="total">"Total" <output>{in_grams(@total)}</output></div>
 }
 
 view Stories(farms: [NamedFarm]) {

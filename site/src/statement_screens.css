@@ -1,0 +1,2 @@
+.period { display: flex; flex-wrap: wrap; align-items: end; gap: .75rem }
+.share { min-width: 3.5rem; text-align: end }
