@@ -14,6 +14,11 @@
 .form-dialog [role=combobox] { width: 100% }
 .form-dialog h2 { margin-block-end: 1rem }
 
+/* The staff's six links need the room. */
+@media screen and (641px <= width <= 1000px) {
+  .shell > header nav svg, .shell > header .wide-only { display: none }
+}
+
 @media print { .screen-only { display: none !important } }
 
 .sign-in { width: 100%; max-width: 24rem; margin-inline: auto }

@@ -136,7 +136,7 @@ test "a buyer and the staff read the same statement, and choose its period" with
     it = three_sales()
     (own, preview) = (it.urs.open_tab("/"), it.staff.open_tab("/buyers"))
     own.click("Statement")
-    preview.click("Statement for Aare (Bern)")
+    preview.click("Preview the statement for Aare (Bern)")
     for tab in [own, preview] {
       expect tab.texts(css("h1")) == ["Statement for Aare (Bern)"]
       expect (tab.value("First day"), tab.value("Last day")) == ("2027-01-01", "2027-12-31")

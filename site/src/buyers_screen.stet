@@ -16,6 +16,7 @@ view BuyersScreen() at "/buyers" in Shell {
     data_table.column("people", "Who signs in", cell_class: "wrap"),
     data_table.column("batch_count", "Batches", cell_class: "count"),
     data_table.column("approval_count", "Farms that approve", cell_class: "count"),
+    data_table.column("statement", "Statement", has_data: false),
     data_table.actions_column("Actions"),
   ]
   live table = data_table.table(@listed, buyer => buyer.id, @columns)
@@ -40,14 +41,12 @@ view BuyersScreen() at "/buyers" in Shell {
           company={name}
           on.invite={@inviting = Invitee { seat: :buyer(buyer.id), company: name }}
         />
-        "actions" => {
-          <a
-            class="button ghost small"
-            href="/buyers/{buyer.id}/statement"
-            aria-label="Statement for {name}"
-          >
-            "Statement"
+        "statement" => {
+          <a href="/buyers/{buyer.id}/statement" aria-label="Preview the statement for {name}">
+            "Preview"
           </a>
+        }
+        "actions" => {
           <button
             class="ghost icon small"
             aria-label="Edit {name}"

@@ -29,7 +29,7 @@ pub view DeliveryTable(listed: List<ListedDelivery>) {
     data_table.column("buyer_name", "Buyer", filter: true),
     data_table.column("blend_code", "Blend"),
     data_table.column("grams", "Weight"),
-    data_table.actions_column("Actions"),
+    data_table.actions_column("Actions", width: 88),
   ]
   live table = data_table.table(listed, delivery => delivery.code, @columns)
 

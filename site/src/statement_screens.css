@@ -1,2 +1,3 @@
 .period { display: flex; flex-wrap: wrap; align-items: end; gap: .75rem }
+.period > button { align-self: end }
 .share { min-width: 3.5rem; text-align: end }
