@@ -51,7 +51,7 @@ fn listed(db: State, staff: Staff, number: Int) -> ListedBlend {
   }
 }
 
-fn stock_of(db: State, staff: Staff, source: Source) -> Stock {
+pub fn stock_of(db: State, staff: Staff, source: Source) -> Stock {
   match source {
     :lot(id) => {
       lot = lots.listed(db, staff, id)

@@ -11,6 +11,7 @@ import ./buyers_screen
 import ./deliveries_screen
 import ./farms_screen
 import ./home_screen
+import ./lot_screen
 import ./lots_screen
 import ./my_farm_screen
 import ./new_blend_screen

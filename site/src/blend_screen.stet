@@ -74,10 +74,10 @@ view StaffHeader(blend: ListedBlend, may_delete: Bool, children: view()) {
   }
 }
 
-view Transfers(heading: Str, transfers: [Transfer], ...section) {
+pub view Transfers(heading: Str, transfers: [Transfer], empty: Str = "Nothing yet.", ...section) {
   <section ...>
     <h2>{heading}</h2>
-    if transfers.is_empty() { <p class="muted">"Nothing yet."</p> }
+    if transfers.is_empty() { <p class="muted">{empty}</p> }
     <ul class="list">
       for transfer in transfers key transfer.other.source {
         other = transfer.other

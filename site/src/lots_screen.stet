@@ -42,7 +42,7 @@ view LotsScreen() at "/lots" in Shell {
   <DataTable table={@table} label="Lots" empty="No lots yet. Record one when a farm delivers.">
     view cell(lot, field) {
       match field {
-        "details.label" => <strong>{lot.details.label}</strong>
+        "details.label" => <a href="/lots/{lot.id}"><strong>{lot.details.label}</strong></a>
         "country" => <CountryName country={lot.country}/>
         "details.received_on" => "{locale.date(lot.details.received_on)}"
         "details.grams" => "{in_grams(lot.details.grams)}"
