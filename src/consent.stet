@@ -8,19 +8,27 @@ import ./account
 import ./buyers { BuyerDetails }
 import ./state { Approval, Choice, database, State }
 
-// `batch_count` is how many of this buyer's batches have the farm's cocoa in them.
-pub data OfferedBuyer { key id: Text, details: BuyerDetails, is_approved: Bool, batch_count: Int }
+// `batch_count` is how many of this buyer's batches have the farm's cocoa in them, and
+// `delivered_grams` how much of that cocoa they've been delivered.
+pub data OfferedBuyer {
+  key id: Text,
+  details: BuyerDetails,
+  is_approved: Bool,
+  batch_count: Int,
+  delivered_grams: Int,
+}
 
 pub data PastChoice { key id: Text, buyer: Text, is_approved: Bool, made_by: Text, made_at: Moment }
 
 export query offered(user: User, db: State) -> List<OfferedBuyer> {
   farm_id = access.own_farm_id(db, user)
-  counts = batch_counts(db, farm_id)
+  (counts, delivered) = (batch_counts(db, farm_id), delivered_weights(db, farm_id))
   everyone = db.buyers.all().map(row => OfferedBuyer {
     id: row.key(),
     details: BuyerDetails(row.value()),
     is_approved: db.approvals.has((farm_id, row.key())),
     batch_count: counts.get(row.key()) else 0,
+    delivered_grams: delivered.get(row.key()) else 0,
   })
 
   everyone.sorted_by(buyer => name_key(buyer.details.name))
@@ -37,6 +45,19 @@ fn batch_counts(db: State, farm_id: Str) -> Map<Text, Int> {
   }
 
   counts
+}
+
+// By buyer id.
+fn delivered_weights(db: State, farm_id: Str) -> Map<Text, Int> {
+  var weights = Map<Text, Int>()
+  for lot_id in db.lots.all_with_key(it => it.farm, farm_id).keys() {
+    for parcel in db.parcels.all_with_key(it => it.lot, lot_id).values() {
+      delivery = db.deliveries.get(parcel.delivery) else panic("a parcel goes with its delivery")
+      weights.get_or_insert(delivery.buyer_id, 0) += parcel.grams
+    }
+  }
+
+  weights
 }
 
 // Gives the latest choices first.

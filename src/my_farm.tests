@@ -3,7 +3,7 @@ import server/scenarios { wait }
 import ./batches
 import ./blends { blending, of_lot }
 import ./buyers { add_buyer }
-import ./factory { mix_up, small_factory }
+import ./factory { mix_up, small_factory, three_sales }
 import ./farms { add_farm }
 import ./lots { add_lot }
 import ./main { play }
@@ -117,5 +117,17 @@ test "a farmer sees where an invitation went, before it's accepted" {
     it.staff.send(Server.people.invite_to(:farm(it.luz), "Ines", "stranger@example.com"))
     tab = it.rosa.open_tab("/")
     expect tab.is_visible("Who can choose: Rosa (rosa@example.com), Ines (stranger@example.com).")
+  })
+}
+
+test "a farmer sees how much of their own cocoa each buyer was delivered, approved or not" {
+  play(() => {
+    it = three_sales()
+    tab = it.rosa.open_tab("/")
+    expect tab.texts(css("#buyers strong")) == ["Aare", "Zeller"]
+    expect tab.texts(css("#buyers .delivered"))
+      == ["6’445 g of your cocoa delivered", "2’000 g of your cocoa delivered"]
+    expect it.kofi.send(Server.consent.offered()).map(buyer => buyer.delivered_grams)
+      == [4_833, 1_500]
   })
 }

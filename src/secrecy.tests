@@ -111,3 +111,22 @@ test "no route tells a buyer another's delivery, or what's left of a batch" with
     expect it.urs.send(Server.batches.open(2)).deliveries.map(note => note.number) == [1]
   })
 }
+
+// Either way, Zeller gets 500 g of Finca Luz's cocoa, in deliveries of different sizes and dates.
+test "no route tells a farmer more of the deliveries than each buyer's total" with scenarios {
+  set_time_limit(5m)
+  two_worlds.run(play, worlds => {
+    it = small_factory()
+    _ = worlds.secretly_either(
+      owner: it.staff,
+      outsiders: [it.rosa],
+      () => it.staff.post_call(delivering(2, it.zeller, 800, on: "2027-02-11")),
+      () => {
+        _ = it.staff.send(delivering(2, it.zeller, 80, on: "2027-02-12"))
+        it.staff.post_call(delivering(2, it.zeller, 720, on: "2027-02-13"))
+      },
+    )
+
+    expect it.rosa.send(Server.consent.offered()).map(buyer => buyer.delivered_grams) == [0, 500]
+  })
+}

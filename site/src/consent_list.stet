@@ -5,6 +5,7 @@ import locale
 import text_search
 import widgets/dialog
 import ../../share/names { with_place }
+import ../../share/weights { in_grams }
 import ../../src/consent { OfferedBuyer, PastChoice }
 
 const short_list = 8
@@ -39,6 +40,7 @@ view BuyerRow(buyer: OfferedBuyer) {
           "has your cocoa in {buyer.batch_count.with_noun("batch", "batches")}"
         }
       </small>
+      <p class="delivered">"{in_grams(buyer.delivered_grams)} of your cocoa delivered"</p>
     </div>
     if buyer.is_approved {
       <span class="badge success"><Icon name={icons.eye}/>"Sees your name"</span>
