@@ -2,21 +2,24 @@
 // all that staff, buyers and farmers are sent is compared. The vats are those of ledger.tests.
 import calls { Edit, ExportCall }
 import random
+import time
 import server/scenarios { TestClient, kill, start }
 import ../share/countries { Country }
-import ../share/traces { NamedFarm, NamedLot, Origin, Strand, Trace }
+import ../share/traces { DeliveryNote, NamedFarm, NamedLot, Origin, Strand, Trace }
 import ./account { signed_in }
 import ./batches
 import ./blends { Ingredient, blending }
 import ./buyers { add_buyer }
 import ./consent { approve_buyer }
+import ./deliveries { delivering }
 import ./farms { FarmDetails, add_farm }
-import ./ledger { Scoop, Share, Vat, put_back, roll }
+import ./ledger { Scoop, Sevenths, Share, Vat, put_back, roll }
 import ./lots { LotDetails, add_lot, day }
 import ./main { play }
 import ./my_farm { Story }
 import ./people { seated }
 import ./releases
+import ./statements
 
 // Farms, lots and buyers refer to each other by their positions.
 data ModelFarm {
@@ -30,6 +33,8 @@ data ModelFarm {
 data ModelLot { id: Text, farm: Int, label: Text, grams: Int }
 data ModelBuyer { id: Text, name: Text, client: TestClient, numbers: Set<Int> = Set() }
 
+data ModelDelivery { note: DeliveryNote, buyer: Int, shares: List<Share> }
+
 data Model {
   staff: TestClient,
   farms: List<ModelFarm> = [],
@@ -38,6 +43,8 @@ data Model {
   vats: List<Vat> = [],
   recorded: Map<Int, List<Share>> = Map(),  // what went into each blend
   last_number: Int = 0,
+  deliveries: List<ModelDelivery> = [],  // with the newest first
+  last_delivery: Int = 0,
 }
 
 // Two farms share a country, and one pool can have up to four lots.
@@ -75,12 +82,19 @@ type BuyerAt = Int where 0 <= it < 2
 // How much of a lot is left once it has been weighed again. Less than none is refused.
 type Left = Int where -1 <= it <= 2
 
-// A blend is counted back from the last number, so it may have been deleted.
+// A day of February. The blends are made on the 10th, so the 9th is refused.
+type Day = Int where 9 <= it <= 12
+
+fn february(date: Int) -> time.Date { day("2027-02-{date.zero_pad(2)}") }
+
+// A blend or a delivery is counted back from the last number, so it may have gone.
 type Step =
   | mix(Scoop, Scoop, Scoop)
   | delete(blend: u8)
   | release(blend: u8, buyer: BuyerAt)
   | take_back(blend: u8, buyer: BuyerAt)
+  | deliver(blend: u8, buyer: BuyerAt, sevenths: Sevenths, on: Day)
+  | cancel(delivery: u8)
   | choose(farm: FarmAt, buyer: BuyerAt, is_approved: Bool)
   | correct_lot(lot: LotAt, farm: FarmAt?, left: Left?)
   | correct_farm(farm: FarmAt, is_in_peru: Bool)
@@ -100,9 +114,13 @@ fn Model.take_step(edit self, step: Step, mark: Int) {
     }
     :take_back(blend, buyer) => {
       number = @number_of(blend)
-      @staff.send(Server.releases.take_back(number, @buyers[buyer].id))
-      _ = @buyers[buyer].numbers.swap_remove(number)
+      call = Server.releases.take_back(number, @buyers[buyer].id)
+      if @send_if(@notes_for(buyer).all(note => note.blend != number), call) {
+        _ = @buyers[buyer].numbers.swap_remove(number)
+      }
     }
+    :deliver(blend, buyer, sevenths, on) => @deliver(@number_of(blend), buyer, sevenths, on)
+    :cancel(delivery) => @cancel(@last_delivery - Int(delivery) % max(1, @last_delivery))
     :choose(farm, buyer, is_approved) => @choose(farm, buyer, is_approved)
     :correct_lot(lot, farm, left) => @correct_lot(lot, farm, left, mark)
     :correct_farm(farm, is_in_peru) =>
@@ -156,6 +174,33 @@ fn Model.delete(edit self, number: Int) {
   _ = @recorded.swap_remove(number)
 }
 
+fn Model.deliver(edit self, blend: Int, buyer: Int, sevenths: Int, on: Day) {
+  at = @vats.find_where(vat => vat.source == :blend(blend))
+  left = if at is some(found) { @vats[found].left() } else { 0 }
+  grams = max(1, left * sevenths / 7)
+  call = delivering(blend, @buyers[buyer].id, grams, on: "{february(on)}")
+  if not @send_if(grams <= left and on >= 10, call) { return }
+
+  @last_delivery += 1
+  note = DeliveryNote { number: @last_delivery, blend, delivered_on: february(on), grams }
+  shares = @vats[at else never].take_out(grams)
+  later = @deliveries.count(it => it.note.delivered_on > note.delivered_on)
+  @deliveries.insert(later, ModelDelivery { note, buyer, shares })
+  @buyers[buyer].numbers.add(blend)
+}
+
+fn Model.cancel(edit self, number: Int) {
+  at = @deliveries.find_where(it => it.note.number == number)
+  if not @send_if(at is not none, Server.deliveries.cancel(number)) { return }
+
+  canceled = @deliveries.remove(at else never)
+  put_back(edit @vats, canceled.shares)
+}
+
+fn Model.notes_for(self, buyer: Int) -> List<DeliveryNote> {
+  @deliveries.filter(it => it.buyer == buyer).map(it => it.note)
+}
+
 fn ModelFarm.approves(self, buyer: Int) -> Bool {
   @choices.last_where(it => it.0 == buyer)?.1 == true
 }
@@ -207,10 +252,16 @@ fn Model.correct_farm(edit self, at: Int, country: Country, mark: Int) {
 
 // ## What each person should be sent
 
-// With no buyer, this is for staff. A list of batches is brief, and has no routes or stories.
-fn Model.check_view(self, shown: Trace, number: Int, buyer: Int?, is_brief: Bool = false) {
-  var strands = List<Strand>(), named = List<NamedFarm>(), earlier = Set<Int>()
-  for share in @recorded[number] {
+// With no buyer, this is for staff. A list of batches and a statement are brief, and have no routes
+// or stories.
+fn Model.origins(
+  self,
+  shares: [Share],
+  buyer: Int?,
+  is_brief: Bool,
+) -> (List<Strand>, List<NamedFarm>) {
+  var strands = List<Strand>(), named = List<NamedFarm>()
+  for share in shares {
     lot = @lots[share.lot]
     farm = @farms[lot.farm]
     var origin = Origin { country: farm.details.country }
@@ -222,17 +273,36 @@ fn Model.check_view(self, shown: Trace, number: Int, buyer: Int?, is_brief: Bool
     }
 
     route: List<Int> = if is_brief { [] } else { share.route }
-    for step in route { earlier.add(step) }
     match strands.find_where(it => it.origin == origin and it.route == route) {
       some(at) => strands[at].grams += share.grams
       none => strands.push(Strand { origin, route, grams: share.grams })
     }
   }
 
+  (in_order(strands), named.sorted_by(it => it.id[..]))
+}
+
+fn Model.check_view(self, shown: Trace, number: Int, buyer: Int?, is_brief: Bool = false) {
+  (strands, named) = @origins(@recorded[number], buyer, is_brief)
+  earlier = Set.of(strands.flat_map(strand => strand.route))
   expect shown.batch.number == number and shown.grams == strands.sum(it => it.grams)
-  expect in_order(shown.strands) == in_order(strands)
-  expect shown.farms.sorted_by(it => it.id[..]) == named.sorted_by(it => it.id[..])
+  expect in_order(shown.strands) == strands
+  expect shown.farms.sorted_by(it => it.id[..]) == named
   expect shown.blends.map(it => it.number).sorted() == earlier.keys().sorted()
+
+  own = @deliveries.filter(it => it.buyer == buyer and it.note.blend == number and not is_brief)
+  expect shown.deliveries == own.map(it => it.note)
+}
+
+fn Model.check_statement(self, buyer: Int, first: time.Date, last: time.Date) {
+  shown = @buyers[buyer].client.send(Server.statements.open(first, last))
+  expect @staff.send(Server.statements.preview(@buyers[buyer].id, first, last)) == shown
+
+  own = @deliveries.filter(it => it.buyer == buyer and first <= it.note.delivered_on <= last)
+  (strands, named) = @origins(own.flat_map(it => it.shares), buyer, true)
+  expect shown.deliveries == own.map(it => it.note) and shown.grams == strands.sum(it => it.grams)
+  expect in_order(shown.strands) == strands
+  expect shown.farms.sorted_by(it => it.id[..]) == named
 }
 
 fn in_order(strands: [Strand]) -> List<Strand> {
@@ -258,6 +328,9 @@ fn Model.check_buyer(self, at: Int) {
   listed = client.send(Server.batches.list())
   expect listed.map(it => it.batch.number) == numbers.keys().sorted().reversed()
   for brief in listed { @check_view(brief, brief.batch.number, at, is_brief: true) }
+
+  @check_statement(at, february(10), february(12))
+  @check_statement(at, february(11), february(11))
 }
 
 fn Model.check_farmer(self, at: Int) {
@@ -279,6 +352,10 @@ fn Model.check_farmer(self, at: Int) {
   for i, buyer in @buyers {
     count = buyer.numbers.count(number => @recorded[number].any(it => @lots[it.lot].farm == at))
     expect offered[i].is_approved == farm.approves(i) and offered[i].batch_count == count
+
+    delivered = @deliveries.filter(it => it.buyer == i).flat_map(it => it.shares)
+    expect offered[i].delivered_grams
+      == delivered.filter(it => @lots[it.lot].farm == at).sum(it => it.grams)
   }
 }
 
@@ -295,7 +372,25 @@ fn Model.check_staff(self) {
   for at, lot in @lots {
     FarmDetails { name, region, country } = @farms[lot.farm].details
     expect listed[at].farm_name == "{name} ({region})" and listed[at].country == country
+    @check_whereabouts(at)
   }
+
+  expect @staff.send(Server.deliveries.list(none)).map(it => (it.number, it.buyer_id, it.grams))
+    == @deliveries.map(it => (it.note.number, @buyers[it.buyer].id, it.note.grams))
+}
+
+fn weight_of_lot(shares: [Share], lot: Int) -> Int {
+  shares.filter(share => share.lot == lot).sum(share => share.grams)
+}
+
+fn Model.check_whereabouts(self, lot: Int) {
+  blended = @vats[@lots.size..].reversed().map(it => (it.source, weight_of_lot(it.shares, lot)))
+  delivered = @deliveries.map(it => (it.note.number, weight_of_lot(it.shares, lot)))
+  found = @staff.send(Server.lots.whereabouts(@lots[lot].id))
+  expect found.in_blends.map(it => (it.other.source, it.grams)) == blended.filter(it => it.1 > 0)
+  expect found.in_deliveries.map(it => (it.delivery.number, it.grams))
+    == delivered.filter(it => it.1 > 0)
+  expect found.lot.left + blended.sum(it => it.1) + delivered.sum(it => it.1) == @lots[lot].grams
 }
 
 fn compare_with_model(steps: [Step]) {
@@ -320,16 +415,16 @@ test "everyone is sent just what the model says, after each step" (steps: Steps)
 }
 
 // Generated steps are too few to blend a blend, release it, and then change what's behind it.
-test "the same holds through forty steps" with scenarios {
+test "the same holds through fifty-four steps" with scenarios {
   set_time_limit(5m)
   var dice = random.new(each(0..16)), steps = List<Step>()
-  for _ in 0..40 { steps.push(roll_step(edit dice)) }
+  for _ in 0..54 { steps.push(roll_step(edit dice)) }
   compare_with_model(steps)
 }
 
 fn roll_step(edit dice: random.Rng) -> Step {
   (blend, farm, lot, buyer) = (u8(dice.below(256)), dice.below(3), dice.below(5), dice.below(2))
-  match dice.below(20) {
+  match dice.below(27) {
     0..=4 => :mix(roll(edit dice), roll(edit dice), roll(edit dice))
     5 => :delete(blend)
     6 => :delete(0)
@@ -339,6 +434,8 @@ fn roll_step(edit dice: random.Rng) -> Step {
     16 => :correct_lot(lot, none, Left(dice.below(4) - 1))
     17 => :correct_lot(lot, FarmAt(farm), none)
     18 => :correct_farm(farm, dice.below(2) == 0)
+    19..=23 => :deliver(blend, buyer, Sevenths(dice.below(8) + 1), Day(dice.below(4) + 9))
+    24 | 25 => :cancel(u8(dice.below(256)))
     else => :restart
   }
 }
