@@ -41,7 +41,7 @@ Who may see and do what
 - Deliveries are listed newest first, which means the latest date and then the highest number.
 - A statement covers a first and a last day, both included, and opens on this calendar year in Zurich. The last can't be before the first, but either may be in the future. Its total may pass 1,000 tonnes. It follows approvals, moves and corrections as they are now, as a batch does.
 - A lot's page shows what's still in the lot, what's left of it in each blend, and what's in each delivery. A blend that has none of it left isn't listed.
-- The diagram opens with readable text and the batch in sight, however large it is, and people move along it from there.
+- The diagram opens with readable text and the batch in sight, however large it is, and people move along it from there. A printout has all of it. A phone opens on the outline instead, unless some cocoa has come through more than four earlier blends.
 - Weights are grams of cocoa as it was received, with no sugar, milk or roasting losses. So a blend weighs exactly what went into it.
 - Staff vouch for a farmer, by inviting an address. The farm's page shows everyone who can sign in for it or has been invited to, and who made each choice, each with their email address. A disabled account leaves the first list, and its choices keep their address.
 - A buyer is a company. Several people can sign in for one buyer or one farm, but an account is for only one, and can't be moved to another or made staff.

@@ -15,11 +15,14 @@
 .form-dialog h2 { margin-block-end: 1rem }
 
 /* The staff's six links need the room. */
-@media screen and (641px <= width <= 1000px) {
+@media screen and (48rem < width <= 1000px) {
   .shell > header nav svg, .shell > header .wide-only { display: none }
 }
 
-@media print { .screen-only { display: none !important } }
+@media print {
+  .screen-only { display: none !important }
+  .zoomable-picture { width: 100% !important; scale: none !important; translate: none !important }
+}
 
 .sign-in { width: 100%; max-width: 24rem; margin-inline: auto }
 .signed-out { visibility: hidden }

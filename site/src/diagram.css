@@ -1,5 +1,12 @@
-/* The padding keeps the zoom buttons off the batch. */
-svg { display: block; width: 100%; height: auto; padding-block-end: 2.5rem }
+svg { display: block }
+
+/* A tall diagram moves inside its frame, so that the batch is in sight. Paper gets all of it. */
+@media screen { .diagram { height: var(--height); max-height: max(18rem, 65svh) } }
+@media print {
+  .diagram { aspect-ratio: var(--shape) }
+  svg { width: 100%; height: auto }
+}
+
 text { font-size: 13px; fill: var(--foreground); font-variant-numeric: tabular-nums }
 .lead { font-weight: 600 }
 .minor { font-size: 11.5px; fill: var(--muted-foreground) }

@@ -1,51 +1,92 @@
 // Draws a supply tree, as a picture and as an outline.
+import browser
 import locale
 import extra/tree_view { Item }
-import extra/zoomable { Zoomable }
+import extra/zoomable { Zoom, Zoomable }
 import ../../share/products { blend_code }
 import ../../share/traces { BlendTag }
 import ../../share/weights { in_grams, percent }
-import ./diagram_layout { Card, Drawing }
+import ./diagram_framing { Area, Framing, side_margin }
+import ./diagram_layout { Card, Drawing, usual_width }
 import ./supply { Branch, Supplier, Supply }
 
 pub view Diagram(tree: Branch) {
-  live drawing = Drawing(tree)
+  var frame = Area { width: usual_width, height: 300.0 }
+  live drawing = Drawing(tree, @frame.width)
+  live framing = Framing(@drawing, @frame)
+  var zoom = Zoom()
+
+  // It opens afresh in a frame of another size, or if the tree takes another shape.
+  task open_at_batch {
+    restart on @framing
+
+    @zoom = Zoom(@framing.scale, @framing.x, @framing.y)
+  }
+
+  fn measure(element: HTMLElement) {
+    ResizeObserver(_ => {
+      box = element.get_bounding_client_rect()
+      if box.width > 0.0 and box.height > 0.0 {
+        @frame = Area { width: box.width, height: box.height }
+      }
+    }).observe(element)
+  }
+
+  <div
+    class="diagram"
+    style.--height="{diagram_framing.readable_size(@drawing, @frame.width).height.ceil()}px"
+    style.--shape="{@framing.whole.width / @framing.whole.height}"
+    on.mount={measure(element)}
+  >
+    <Zoomable label="Supply diagram" fills zoom={edit @zoom} most={max(8.0, 4.0 * @framing.scale)}>
+      <Picture drawing={@drawing} tree={tree} whole={@framing.whole}/>
+    </Zoomable>
+  </div>
+  if @framing.scale > 1.0 {
+    <p class="muted screen-only">
+      "There's more. Drag the diagram, or use the arrow keys, to move along it."
+    </p>
+  }
+}
+
+view Picture(drawing: Drawing, tree: Branch, whole: Area) {
+  live size = diagram_framing.with_margins(drawing)
   var followed: Supplier? = none
 
-  <Zoomable label="Supply diagram" most={max(8.0, @drawing.width / 200.0)}>
-    <svg
-      viewBox="-2 0 {@drawing.width + 4.0} {@drawing.height}"
-      role="img"
-      aria-label="The farms and blends behind this batch. The outline has the same as text."
-    >
-      for i, ribbon in @drawing.ribbons key i {
-        <path
-          class="ribbon tinted"
-          class.pooled={ribbon.supplier.is_pool()}
-          class.followed={@followed == ribbon.supplier}
-          style.--hue="{ribbon.supplier.country.hue}"
-          d={ribbon.outline()}
-          on.pointerenter={@followed = ribbon.supplier}
-          on.pointerleave={@followed = none}
-        />
-      }
-      for i, card in @drawing.cards key i {
-        match card.node {
-          :blend(tag) => <BlendCard card={card} tag={tag} is_batch={card.node == tree.node}/>
-          :supply(supply) => {
-            <SupplyCard
-              card={card}
-              supply={supply}
-              whole={tree.grams}
-              class.followed={@followed == supply.supplier}
-              on.pointerenter={@followed = supply.supplier}
-              on.pointerleave={@followed = none}
-            />
-          }
+  <svg
+    width={whole.width}
+    height={whole.height}
+    viewBox="{-side_margin} 0 {@size.width} {@size.height}"
+    role="img"
+    aria-label="The farms and blends behind this batch. The outline has the same as text."
+  >
+    for i, ribbon in drawing.ribbons key i {
+      <path
+        class="ribbon tinted"
+        class.pooled={ribbon.supplier.is_pool()}
+        class.followed={@followed == ribbon.supplier}
+        style.--hue="{ribbon.supplier.country.hue}"
+        d={ribbon.outline()}
+        on.pointerenter={@followed = ribbon.supplier}
+        on.pointerleave={@followed = none}
+      />
+    }
+    for i, card in drawing.cards key i {
+      match card.node {
+        :blend(tag) => <BlendCard card={card} tag={tag} is_batch={card.node == tree.node}/>
+        :supply(supply) => {
+          <SupplyCard
+            card={card}
+            supply={supply}
+            whole={tree.grams}
+            class.followed={@followed == supply.supplier}
+            on.pointerenter={@followed = supply.supplier}
+            on.pointerleave={@followed = none}
+          />
         }
       }
-    </svg>
-  </Zoomable>
+    }
+  </svg>
 }
 
 view SupplyCard(card: Card, supply: Supply, whole: Int, ...g) {

@@ -8,7 +8,7 @@ const blend_width = 150.0
 const least_height = 50.0
 const least_gap = 60.0
 const row_gap = 8.0
-const usual_width = 1_040.0
+pub const usual_width = 1_040.0
 const batch_thickness = 220.0
 
 pub data Card { node: Node, grams: Int, x: F64, y: F64, width: F64, height: F64 }
@@ -46,9 +46,10 @@ pub data Drawing {
   ribbons: List<Ribbon> = [],
 }
 
-pub fn Drawing.new(tree: Branch) -> Drawing {
+// The gaps close up to fit in `room`, as far as they can.
+pub fn Drawing.new(tree: Branch, room: F64 = usual_width) -> Drawing {
   stages = F64(stages_in(tree))
-  gap = max(least_gap, (usual_width - supplier_width) / stages - blend_width)
+  gap = max(least_gap, (min(room, usual_width) - supplier_width) / stages - blend_width)
   scale = Scale { gap, per_gram: batch_thickness / F64(tree.grams) }
   width = supplier_width + stages * (gap + blend_width)
   var drawing = Drawing { width }

@@ -20,8 +20,13 @@ pub view TraceView(batch: Trace) {
   live tree = supply.tree_of(batch)
   live countries = supply.by_country(batch.strands)
 
-  // On a phone, the diagram is too small to read without zooming.
-  var shown: Form = if Window.matches_media("(max-width: 640px)") { :outline } else { :diagram }
+  // A phone has room for more of the outline than of the diagram, unless its indents fill the line.
+  live is_shallow = batch.strands.all(strand => strand.route.size <= 4)
+  var shown: Form = if @is_shallow and Window.matches_media("(max-width: 640px)") {
+    :outline
+  } else {
+    :diagram
+  }
 
   <dl class="stats">
     <div><dt>"Cocoa in this batch"</dt><dd>{in_grams(batch.grams)}</dd></div>

@@ -1,0 +1,38 @@
+// Works out how a drawing opens in its frame: with its text at full size, and the batch in sight.
+import ./diagram_layout { Drawing }
+
+// These leave room for the cards' outlines, and keep the zoom buttons off the batch.
+pub const side_margin = 2.0
+const bottom_margin = 40.0
+
+// A drawing that needs no more zoom than this can be read as it is, and is shown whole.
+const slight_zoom = 1.05
+
+pub data Area { width: F64, height: F64 }
+
+pub fn with_margins(drawing: Drawing) -> Area {
+  Area { width: drawing.width + 2.0 * side_margin, height: drawing.height + bottom_margin }
+}
+
+// The size in pixels to read it at. It grows to fill a wide frame, but never shrinks.
+pub fn readable_size(drawing: Drawing, frame_width: F64) -> Area {
+  Area { width, height } = with_margins(drawing)
+  growth = max(1.0, frame_width / width)
+  Area { width: width * growth, height: height * growth }
+}
+
+// `whole` is the picture's size when it's zoomed all the way out. It opens `scale` times as large,
+// and `x` and `y` say which point is in the middle of the frame, from 0 to 1.
+pub data Framing { whole: Area, scale: F64, x: F64, y: F64 }
+
+pub fn Framing.new(drawing: Drawing, frame: Area) -> Framing {
+  Area { width, height } = readable_size(drawing, frame.width)
+  scale = max(width / frame.width, height / frame.height)
+  whole = Area { width: width / scale, height: height / scale }
+  if scale <= slight_zoom { return Framing { whole, scale: 1.0, x: 0.5, y: 0.5 } }
+
+  batch = drawing.cards.last() else panic("the batch is placed last")
+  reach = min(0.5, frame.height / height / 2.0)
+  y = (batch.middle() / with_margins(drawing).height).clamp(reach, 1.0 - reach)
+  Framing { whole, scale, x: 1.0 - frame.width / width / 2.0, y }
+}

@@ -1,0 +1,127 @@
+import test_tabs { BoundingBox, BrowserTab, css }
+import server/scenarios { TestClient }
+import ./account { signed_in }
+import ./blends { blending, of_blend, of_lot }
+import ./factory { small_factory }
+import ./farms { add_farm }
+import ./lots { add_lot }
+import ./main { play }
+
+with scenarios, test_tabs
+
+// Blend 25 is as deep as a blend can be.
+fn deep_line() -> TestClient {
+  staff = signed_in("admin")
+  lot = add_lot(staff, add_farm(staff, "Finca Luz", :peru), "LUZ-1", 1_000)
+  _ = staff.send(blending([of_lot(lot, 1_000)]))
+  for number in 1..=24 { _ = staff.send(blending([of_blend(number, 1_000)])) }
+  staff
+}
+
+// Blend 1 has a hundred farms, one above another.
+fn hundred_farms() -> TestClient {
+  staff = signed_in("admin")
+  lots = List.filled_by(100, n => add_lot(staff, add_farm(staff, "Farm {n}", :peru), "L-{n}", 10))
+  _ = staff.send(blending(lots.map(id => of_lot(id, 10))))
+  staff
+}
+
+// Each of 20 blends has 30% rework from the one before.
+fn rework_line() -> TestClient {
+  staff = signed_in("admin")
+  luz = add_farm(staff, "Finca Luz", :peru)
+  _ = staff.send(blending([of_lot(add_lot(staff, luz, "R-1", 500_000), 500_000)]))
+  for n in 2..=20 {
+    fresh = of_lot(add_lot(staff, luz, "R-{n}", 350_000), 350_000)
+    _ = staff.send(blending([fresh, of_blend(n - 1, 150_000)]))
+  }
+
+  staff
+}
+
+const laptop = (1280, 800)
+const phone = (390, 800)
+
+fn open_at(staff: TestClient, number: Int, size: (Int, Int)) -> BrowserTab {
+  tab = staff.open_tab("/blends")
+  tab.resize(size.0, size.1)
+  tab.visit("/blends/{number}")
+  tab
+}
+
+fn is_in_frame(tab: BrowserTab, box: BoundingBox) -> Bool {
+  frame = tab.bounding_box(css(".diagram"))
+  frame.x - 1.0 <= box.x
+    and box.x + box.width <= frame.x + frame.width + 1.0
+    and frame.y - 1.0 <= box.y
+    and box.y + box.height <= frame.y + frame.height + 1.0
+}
+
+fn shows_batch(tab: BrowserTab) -> Bool { is_in_frame(tab, tab.bounding_box(css(".batch rect"))) }
+
+// How many of the farms' cards are wholly in the frame.
+fn farms_in_frame(tab: BrowserTab) -> Int {
+  tab.bounding_boxes(css(".supply rect")).count(box => is_in_frame(tab, box))
+}
+
+// At full size, the smallest text is 11.5 pixels and a blend's card is 150 wide. The card is what's
+// measured, since a line's height depends on the machine's fonts.
+fn is_readable(tab: BrowserTab) -> Bool {
+  149.0 <= tab.bounding_box(css(".batch rect")).width <= 170.0
+}
+
+test "the deepest diagram opens readable at its batch, and can be followed to its farm" {
+  set_time_limit(3m)
+  size = each(laptop, phone)
+  play(() => {
+    tab = open_at(deep_line(), 25, size)
+    expect is_readable(tab) and shows_batch(tab) and farms_in_frame(tab) == 0
+    expect not tab.overflows_horizontally(css("html"))
+
+    tab.focus(css(".zoomable-frame"))
+    for _ in 0..200 { tab.press("arrowleft") }
+    expect is_readable(tab) and not shows_batch(tab) and farms_in_frame(tab) == 1
+  })
+}
+
+test "so does one with 30% rework, which can be dragged, and is printed whole" {
+  set_time_limit(3m)
+  size = each(laptop, phone)
+  play(() => {
+    tab = open_at(rework_line(), 20, size)
+    expect is_readable(tab) and shows_batch(tab)
+
+    before = tab.bounding_box(css(".batch rect")).x
+    tab.point_at(css(".diagram"), 50.0, 20.0)
+    tab.pointer_down()
+    tab.point_at(css(".diagram"), 250.0, 20.0)
+    tab.pointer_up()
+    expect tab.bounding_box(css(".batch rect")).x > before + 150.0
+
+    tab.set_printing(true)
+    expect shows_batch(tab) and farms_in_frame(tab) == 12
+  })
+}
+
+test "so does a tall one, whose batch is far from its top" {
+  set_time_limit(3m)
+  play(() => {
+    tab = open_at(hundred_farms(), 1, laptop)
+    expect is_readable(tab) and shows_batch(tab)
+    expect tab.bounding_box(css(".batch .minor")).y < 780.0
+  })
+}
+
+test "a small one is shown whole, and a phone still opens on its outline" {
+  set_time_limit(3m)
+  play(() => {
+    staff = small_factory().staff
+    tab = open_at(staff, 2, laptop)
+    expect is_readable(tab) and shows_batch(tab) and farms_in_frame(tab) == 5
+
+    on_phone = open_at(staff, 2, phone)
+    expect on_phone.count(css(".diagram")) == 0
+    on_phone.click("Diagram")
+    expect is_readable(on_phone) and shows_batch(on_phone)
+  })
+}
