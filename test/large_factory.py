@@ -1,5 +1,5 @@
 #!/usr/bin/env python3
-"""Runs the built server with years of records, and traces the largest blend that it allows."""
+"""Runs the built server with years of records, and traces and delivers the largest blend."""
 import http.client
 import json
 import os
@@ -46,6 +46,35 @@ def add_blend(kind, sources, grams):
     return call("blends/add", blend=blend)
 
 
+def deliver(blend, buyer_id, grams):
+    delivery = {"blend": blend, "buyer_id": buyer_id, "delivered_on": "2020-01-03", "grams": grams}
+    return call("deliveries/add", delivery=delivery)
+
+
+def check_deliveries(largest, buyer, lot):
+    """Sells all that's left of the largest blend in 100 parts, and the 500 small ones in 2,000."""
+    for _ in range(100):
+        last = deliver(largest, buyer, 9_999_990)
+    for blend in range(1, 501):
+        for _ in range(4):
+            deliver(blend, buyer, 1000)
+
+    period = {"buyer_id": buyer, "first": "2020-01-01", "last": "2020-12-31"}
+    statement = call("statements/preview", **period)
+    assert [note["number"] for note in statement["deliveries"]] == list(range(2100, 0, -1))
+    assert [strand["grams"] for strand in statement["strands"]] == [1_001_999_000]
+    assert len(call("deliveries/list", blend=None)) == 2100
+    assert len(call("releases/preview", number=largest, buyer_id=buyer)["deliveries"]) == 100
+
+    found = call("lots/whereabouts", id=lot)
+    elsewhere = sum(part["grams"] for part in found["in_blends"] + found["in_deliveries"])
+    assert found["lot"]["left"] + elsewhere == 640_000 and len(found["in_deliveries"]) == 104
+
+    call("deliveries/cancel", number=last)
+    assert call("blends/one", number=largest)["blend"]["left"] == 9_999_990
+    assert call("statements/preview", **period)["grams"] == 1_001_999_000 - 9_999_990
+
+
 def check():
     sign_in()
     farms = [
@@ -82,6 +111,8 @@ def check():
 
     for export, count in [("farms/list", 200), ("lots/list", 2000), ("blends/list", 522)]:
         assert len(call(export)) == count
+
+    check_deliveries(largest, buyer, lots[0])
 
 
 settings = {"ADMIN_EMAIL": ADMIN["email"], "ADMIN_PASSWORD": ADMIN["password"]}
