@@ -109,7 +109,7 @@ fn set_up_users(name: Str) -> Customer {
     staff_only: [
       "/_calls/people/*", "/_calls/buyers/*", "/_calls/farms/*", "/_calls/lots/*",
       "/_calls/blends/*", "/_calls/releases/*", "/_calls/deliveries/*",
-      "/_calls/statements/preview",
+      "/_calls/statements/preview", "/_calls/whereabouts/*",
     ],
     refused: [
       (signed_out, "/_calls/account/me"),

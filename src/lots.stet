@@ -8,9 +8,7 @@ import ../share/countries { Country }
 import ../share/names { name_key }
 import ../share/weights { Grams, Part, in_grams }
 import ./access
-import ./blends { Transfer }
 import ./dates
-import ./deliveries { ListedDelivery }
 import ./farms
 import ./state { Lot, LotLabel, State }
 
@@ -50,37 +48,6 @@ pub fn listed(db: State, staff: Staff, id: Str) -> ListedLot {
 // Gives the lots that were recorded last first.
 export query list(staff: Staff, db: State) -> List<ListedLot> {
   db.lots.all().reversed().keys().map(id => listed(db, staff, id))
-}
-
-// So many grams of a lot that are in one delivery.
-pub data Delivered { delivery: ListedDelivery, grams: Int }
-
-// Where all of a lot is now. Each of the lists has the newest first.
-pub data Whereabouts { lot: ListedLot, in_blends: List<Transfer>, in_deliveries: List<Delivered> }
-
-export query whereabouts(staff: Staff, db: State, id: Text) -> Whereabouts {
-  var blended = Map<Int, Int>(), delivered = Map<Int, Int>()
-  for portion in db.portions.all_with_key(it => it.lot, id).values() {
-    if portion.left > 0 { blended.get_or_insert(portion.blend, 0) += portion.left }
-  }
-
-  for parcel in db.parcels.all_with_key(it => it.lot, id).values() {
-    delivered.get_or_insert(parcel.delivery, 0) += parcel.grams
-  }
-
-  blend_numbers = blended.keys().sorted_by(it => (access.blend(db, staff, it).made_on, it))
-  rows = delivered.keys().map(number => (number, access.delivery(db, staff, number)))
-  Whereabouts {
-    lot: listed(db, staff, id),
-    in_blends: blend_numbers.reversed().map(number => Transfer {
-      other: blends.stock_of(db, staff, :blend(number)),
-      grams: blended.get(number) else panic("it's one of the keys"),
-    }),
-    in_deliveries: state.newest_first(rows).map(((number, _)) => Delivered {
-      delivery: deliveries.listed(db, staff, number),
-      grams: delivered.get(number) else panic("it's one of the keys"),
-    }),
-  }
 }
 
 export mutation add(staff: Staff, edit db: State, edit tx: Tx, details: LotDetails) -> Text {

@@ -20,6 +20,7 @@ import ./my_farm { Story }
 import ./people { seated }
 import ./releases
 import ./statements
+import ./whereabouts
 
 // Farms, lots and buyers refer to each other by their positions.
 data ModelFarm {
@@ -386,7 +387,7 @@ fn weight_of_lot(shares: [Share], lot: Int) -> Int {
 fn Model.check_whereabouts(self, lot: Int) {
   blended = @vats[@lots.size..].reversed().map(it => (it.source, weight_of_lot(it.shares, lot)))
   delivered = @deliveries.map(it => (it.note.number, weight_of_lot(it.shares, lot)))
-  found = @staff.send(Server.lots.whereabouts(@lots[lot].id))
+  found = @staff.send(Server.whereabouts.find(@lots[lot].id))
   expect found.in_blends.map(it => (it.other.source, it.grams)) == blended.filter(it => it.1 > 0)
   expect found.in_deliveries.map(it => (it.delivery.number, it.grams))
     == delivered.filter(it => it.1 > 0)

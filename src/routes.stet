@@ -16,6 +16,7 @@ import ./releases
 import ./reset
 import ./statements
 import ./state { database }
+import ./whereabouts
 
 // To keep one user from filling the server, add `calls_per_tenant` (`stet doc OVERLOAD`).
 pub fn config() -> http.Config {
@@ -39,6 +40,7 @@ pub fn add(edit router: backend.Router) {
   releases.add_routes(edit router)
   reset.add_routes(edit router)
   statements.add_routes(edit router)
+  whereabouts.add_routes(edit router)
   backend.add_sign_out(edit router, database)
   router.background(() => account_mail.send_codes(database))
   router.background(() => account_mail.send_links(database))

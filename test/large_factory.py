@@ -66,7 +66,7 @@ def check_deliveries(largest, buyer, lot):
     assert len(call("deliveries/list", blend=None)) == 2100
     assert len(call("releases/preview", number=largest, buyer_id=buyer)["deliveries"]) == 100
 
-    found = call("lots/whereabouts", id=lot)
+    found = call("whereabouts/find", id=lot)
     elsewhere = sum(part["grams"] for part in found["in_blends"] + found["in_deliveries"])
     assert found["lot"]["left"] + elsewhere == 640_000 and len(found["in_deliveries"]) == 104
 

@@ -1,12 +1,12 @@
 // Where all of one lot is now, for staff.
 import locale
 import ../../share/weights { in_grams }
-import ../../src/lots { Delivered }
+import ../../src/whereabouts { Delivered }
 import ./blend_screen { Transfers }
 import ./layout { Shell }
 
 view LotScreen(id: Text) at "/lots/{id}" in Shell {
-  live found = await Server.lots.whereabouts(id)
+  live found = await Server.whereabouts.find(id)
   live lot = @found.lot
   live blended = @found.in_blends.sum(it => it.grams)
   live delivered = @found.in_deliveries.sum(it => it.grams)
