@@ -159,7 +159,28 @@ pub fn deliveries_to(db: State, viewer: Viewer, blend: Int?) -> List<DeliveryNot
     db.deliveries.all_with_key(it => it.buyer, id).to_list()
   }
 
-  state.newest_first(rows).map(((number, it)) => DeliveryNote {
+  sorted = state.newest_first(rows)
+  prove every (number, it) in rows {
+    identical(db.deliveries.row(number), some(it))
+      and it.buyer_id == id
+      and (blend is none or blend == it.blend)
+  }
+
+  prove every (number, it) in sorted {
+    identical(db.deliveries.row(number), some(it))
+      and it.buyer_id == id
+      and (blend is none or blend == it.blend)
+  }
+
+  prove rows.all_distinct(row => row.0)
+  prove sorted.all_distinct(row => row.0)
+  prove every number, it in db.deliveries.contents() {
+    if it.buyer_id == id and (blend is none or blend == it.blend) {
+      any row in sorted { row.0 == number }
+    }
+  }
+
+  sorted.map(((number, it)) => DeliveryNote {
     number,
     blend: it.blend,
     delivered_on: it.delivered_on,

@@ -136,6 +136,11 @@ pub DeliveryIndexes is store.Indexes<Int, Delivery> {
 
 // Orders deliveries, each with its number, by the latest date and then the highest number.
 pub fn newest_first(rows: [(Int, Delivery)]) -> List<(Int, Delivery)> {
+  claim is_permutation(result, rows)
+  claim every i in 1..result.size {
+    (result[i - 1].1.delivered_on, result[i - 1].0) >= (result[i].1.delivered_on, result[i].0)
+  }
+
   rows.sorted_by(((number, it)) => (it.delivered_on, number)).reversed()
 }
 

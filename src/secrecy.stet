@@ -1,11 +1,13 @@
 // Proofs that what a buyer is sent doesn't depend on what's hidden from them. Nothing calls these.
 // Each makes the same call on two stores, which may differ in any number of secrets.
-import server/backend { Staff, User }
+import time
+import server/backend { Now, Staff, User }
 import server/private_rows { Private }
 import ./access { Viewer }
 import ./batches
 import ./releases
 import ./state { Blend, FarmIdentity, LotLabel, Name, State, Story }
+import ./statements
 import ./tracing
 
 // ## What may differ
@@ -143,6 +145,59 @@ pub fn a_preview_is_the_buyers_view(
   if not db.buyers.has(buyer_id) { return proof_only(true) }
   opened = batches.open(user, db, number) catch _ { return proof_only(true) }
   previewed = releases.preview(staff, db, number, buyer_id) catch _ { return proof_only(false) }
+  proof_only(identical(opened, previewed))
+}
+
+// ## The two ways to a statement
+
+pub fn a_statement_hides_secrets(
+  one: State,
+  other: State,
+  user: User,
+  now: Now,
+  from: time.Date?,
+  to: time.Date?,
+) -> ProofOnly<Bool> fails nothing {
+  proved require same_but_for_secrets(one, other) and same_for_user(one, other, user)
+  claim result
+
+  first = outcome(() => statements.open(user, one, now, from, to))
+  second = outcome(() => statements.open(user, other, now, from, to))
+  proof {
+    if access.as_buyer(one, user) returns viewer
+        and first is :replied(shown)
+        and second is :replied(again) {
+      prove tracing.look_alike(one, other, viewer)
+      prove identical(
+        access.deliveries_to(one, viewer, none),
+        access.deliveries_to(other, viewer, none),
+      )
+      prove identical(shown.deliveries, again.deliveries)
+      tracing.delivered_strands_agree(one, other, viewer, shown.deliveries)
+      prove identical(shown.strands, again.strands)
+      tracing.farms_agree(one, other, viewer, shown.strands)
+      prove identical(shown.farms, again.farms)
+    }
+  }
+
+  proof_only(identical(first, second))
+}
+
+// Staff get just what the buyer does, refusals included, so the preview hides the same secrets.
+pub fn a_preview_is_the_buyers_statement(
+  db: State,
+  staff: Staff,
+  user: User,
+  now: Now,
+  from: time.Date?,
+  to: time.Date?,
+) -> ProofOnly<Bool> fails nothing {
+  claim result
+
+  some(:buyer(buyer_id)) = db.seats.get(user.id) else return proof_only(true)
+  if not db.buyers.has(buyer_id) { return proof_only(true) }
+  opened = outcome(() => statements.open(user, db, now, from, to))
+  previewed = outcome(() => statements.preview(staff, db, now, buyer_id, from, to))
   proof_only(identical(opened, previewed))
 }
 

@@ -5,7 +5,7 @@ import server/private_rows
 import ../share/countries { Country }
 import ../share/traces { BlendTag, DeliveryNote, NamedFarm, NamedLot, Origin, Strand, Trace }
 import ./access { Audience, Viewer }
-import ./state { Parcel, Portion, State }
+import ./state { Portion, State }
 
 spec fn country_of(db: State, lot_id: Text) -> Country? {
   db.farms.row(try db.lots.row(lot_id)?.farm_id)?.country
@@ -94,13 +94,18 @@ fn as_strands(db: State, viewer: Viewer, held: [(Text, Portion)]) -> List<Strand
   })
 }
 
+// So many grams of one lot, in some delivery.
+data Share { lot_id: Text, grams: Int }
+
 // What some deliveries hold of the lots that `counts` picks.
 spec fn delivered_weight(db: State, notes: [DeliveryNote], counts: fn(Text) -> Bool) -> Int {
-  notes.sum(note => parcel_weight(db.parcels_of(note.number), counts))
+  notes.sum(note => {
+    db.parcels_of(note.number).sum(((_, it)) => if counts(it.lot_id) { Int(it.grams) } else { 0 })
+  })
 }
 
-spec fn parcel_weight(held: [(Text, Parcel)], counts: fn(Text) -> Bool) -> Int {
-  held.sum(((_, it)) => if counts(it.lot_id) { Int(it.grams) } else { 0 })
+spec fn share_weight(held: [Share], counts: fn(Text) -> Bool) -> Int {
+  held.sum(it => if counts(it.lot_id) { it.grams } else { 0 })
 }
 
 // Whether each country, named lot and pool has just the grams that these deliveries have for it.
@@ -124,22 +129,70 @@ pub spec fn shows_delivered(
 // Returns one strand, with no route, for each named lot and pool in these deliveries.
 pub fn strands_delivered(db: State, viewer: Viewer, notes: [DeliveryNote]) -> List<Strand> {
   claim result.sum(it => it.grams) == notes.sum(note => db.packed_into(note.number))
+
+  // So the `where` on a Statement never has to stop one.
+  claim if db.is_balanced() and notes.all(note => access.is_own_note(db, viewer.audience, note)) {
+    result.sum(it => it.grams) == notes.sum(note => note.grams)
+  }
+
   claim shows_delivered(db, viewer.audience, notes, result)
   claim traces.are_in_order(result)
 
-  // A lot can be in many deliveries, so it's added up first and looked up once.
-  var by_lot = Map<Text, Int>()
-  for note in notes {
-    for (_, parcel) in db.parcels_of(note.number) {
-      by_lot.get_or_insert(parcel.lot_id, 0) += parcel.grams
-    }
+  held = shares_in(db, notes)
+  prove every country: Country {
+    share_weight(held, id => country_of(db, id) == country)
+      == delivered_weight(db, notes, id => country_of(db, id) == country)
   }
 
-  traces.fold(by_lot.map((id, grams) => Strand {
-    origin: origin_of(db, viewer, id),
-    route: [],
-    grams,
-  }))
+  prove every origin: Origin {
+    share_weight(held, id => is_shown_as(db, viewer.audience, id, origin))
+      == delivered_weight(db, notes, id => is_shown_as(db, viewer.audience, id, origin))
+  }
+
+  traces.fold(lot_strands(db, viewer, held))
+}
+
+fn shares_in(db: State, notes: [DeliveryNote]) -> List<Share> {
+  claim result.sum(it => it.grams) == notes.sum(note => db.packed_into(note.number))
+
+  notes.flat_map(note => {
+    db.parcels_of(note.number).map(((_, it)) => Share { lot_id: it.lot_id, grams: it.grams })
+  })
+}
+
+fn lot_strands(db: State, viewer: Viewer, held: [Share]) -> List<Strand> {
+  claim result.sum(it => it.grams) == held.sum(it => it.grams)
+  claim every country: Country {
+    traces.country_weight(result, country)
+      == share_weight(held, id => country_of(db, id) == country)
+  }
+
+  claim every origin: Origin {
+    traces.origin_weight(result, origin)
+      == share_weight(held, id => is_shown_as(db, viewer.audience, id, origin))
+  }
+
+  // A lot can be in many deliveries, so it's added up first and looked up once.
+  groups = held.group_by(it => it.lot_id)
+  totals = groups.map((lot_id, group) => Share { lot_id, grams: group.sum(it => it.grams) })
+  prove adds_up_by_lot(held, groups, totals)
+  proof totals_keep_weights(held, groups, totals, _ => true)
+  prove totals.sum(it => it.grams) == held.sum(it => it.grams)
+  prove every country: Country {
+    share_weight(totals, id => country_of(db, id) == country)
+      == share_weight(held, id => country_of(db, id) == country)
+  } by {
+    totals_keep_weights(held, groups, totals, id => country_of(db, id) == country)
+  }
+
+  prove every origin: Origin {
+    share_weight(totals, id => is_shown_as(db, viewer.audience, id, origin))
+      == share_weight(held, id => is_shown_as(db, viewer.audience, id, origin))
+  } by {
+    totals_keep_weights(held, groups, totals, id => is_shown_as(db, viewer.audience, id, origin))
+  }
+
+  totals.map(it => Strand { origin: origin_of(db, viewer, it.lot_id), route: [], grams: it.grams })
 }
 
 fn origin_of(db: State, viewer: Viewer, lot_id: Str) -> Origin {
