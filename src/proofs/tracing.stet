@@ -88,7 +88,6 @@ pub proof fn delivered_strands_agree(
 
   if strands_delivered(one, viewer, notes) returns _
       and strands_delivered(other, viewer, notes) returns _ {
-    prove identical(shares_in(one, notes), shares_in(other, notes))
     lot_strands_agree(one, other, viewer, shares_in(one, notes))
   }
 }
