@@ -167,7 +167,7 @@ test "staff see the latest date first and then the highest number, and filter by
     expect tab.texts(css("tbody td"))[..5]
       == ["D-0003", "Jan 1, 2027", "Zeller (Bern)", "B-0002", "9’500 g"]
 
-    tab.click(css("button:not(th *)", showing: "Buyer"))
+    tab.click("Filter by Buyer")
     tab.click(css("label", showing: "Zeller (Bern)"))
     expect tab.texts(css("tbody strong")) == ["D-0003", "D-0004"]
   })

@@ -6,6 +6,7 @@ import ./account { signed_in }
 import ./blends { blending, of_lot }
 import ./buyers { add_buyer }
 import ./consent { approve_buyer }
+import ./deliveries { delivering }
 import ./farms { add_farm }
 import ./lots { add_lot }
 import ./main { play }
@@ -29,7 +30,7 @@ fn check_screen(tab: BrowserTab) {
 }
 
 test "no screen names a buyer or a farm without its place" {
-  set_time_limit(2m)
+  set_time_limit(3m)
   play(() => {
     staff = signed_in("admin")
     buyer_ids = ["Bern", "Zug"].map(town => add_buyer(staff, "Aare", town))
@@ -38,6 +39,8 @@ test "no screen names a buyer or a farm without its place" {
     recipe = List.filled_by(2, at => of_lot(add_lot(staff, farm_ids[at], "L-{at}", 9), 5))
     batch = staff.send(blending(recipe))
     staff.send(Server.releases.release(batch, buyer_ids[0]))
+    _ = staff.send(delivering(batch, buyer_ids[0], 4))
+    :lot(lot_id) = recipe[0].source else never
     for farmer in farmers { approve_buyer(farmer, buyer_ids[0]) }
     buyer = seated(staff, "urs", :buyer(buyer_ids[0]))
 
@@ -49,11 +52,16 @@ test "no screen names a buyer or a farm without its place" {
       (copy staff, "/blends/1?buyer={buyer_ids[1]}", css(".preview-bar button")),
       (copy staff, "/blends/new", "Add a lot or a blend"),
       (copy staff, "/lots", "Filter by Farm"),
+      (copy staff, "/lots/{lot_id}", none),
+      (copy staff, "/deliveries", "Filter by Buyer"),
+      (copy staff, "/deliveries", "Cancel D-0001"),
+      (copy staff, "/buyers/{buyer_ids[0]}/statement", none),
       (copy staff, "/farms", css("tbody tr:first-child .people button")),
       (copy staff, "/buyers", css("tbody tr:first-child .people button")),
       (copy staff, "/people", none),
       (copy farmers[0], "/my-farm", css(".buyer:last-child button")),
       (copy buyer, "/batches", none),
+      (copy buyer, "/statement", none),
       (copy buyer, "/batches/1", "Outline"),
     )
 

@@ -12,6 +12,7 @@ import ./lots { LotDetails, add_lot, listed_lot }
 import ./main { play }
 import ./my_farm
 import ./people { seated }
+import ./statements
 import ./account
 
 // Puts `text` in each place where someone could type Finca Luz's name.
@@ -35,6 +36,7 @@ test "nothing that names a farm reaches another farmer, or a buyer who isn't app
     it = small_factory()
     zoe = seated(it.staff, "zoe", :buyer(it.zeller))
     neighbor = seated(it.staff, "ines", :farm(add_farm(it.staff, "Las Lomas", :peru)))
+    for id in [copy it.aare, copy it.zeller] { _ = it.staff.send(delivering(2, id, 80)) }
     it.rosa.send(Server.consent.withdraw(it.aare))
     reply = worlds.secretly_either(
       owner: it.staff,
@@ -44,7 +46,10 @@ test "nothing that names a farm reaches another farmer, or a buyer who isn't app
     )
 
     expect reply.status() == 200
-    for buyer in [it.urs, zoe] { expect buyer.send(Server.batches.open(2)).grams == 800 }
+    for buyer in [it.urs, zoe] {
+      expect buyer.send(Server.batches.open(2)).grams == 800
+      expect buyer.send(Server.statements.open(none, none)).grams == 80
+    }
   })
 }
 
@@ -91,6 +96,10 @@ test "a buyer can't tell how many farms or lots are in a pool" with scenarios {
     batch = it.staff.send(blending([of_blend(3, 50), of_lot(it.luz_1, 20)]))
     for number in [3, batch] { it.staff.send(Server.releases.release(number, it.aare)) }
     expect it.urs.send(Server.batches.open(batch)).strands.map(strand => strand.grams) == [50, 20]
+
+    _ = it.staff.send(delivering(3, it.aare, 31))
+    expect it.urs.send(Server.statements.open(none, none)).strands.map(strand => strand.grams)
+      == [31]
   })
 }
 
@@ -109,6 +118,7 @@ test "no route tells a buyer another's delivery, or what's left of a batch" with
 
     expect reply.status() == 200
     expect it.urs.send(Server.batches.open(2)).deliveries.map(note => note.number) == [1]
+    expect it.urs.send(Server.statements.open(none, none)).grams == 100
   })
 }
 
