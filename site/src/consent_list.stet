@@ -55,7 +55,7 @@ view BuyerRow(buyer: OfferedBuyer) {
       <button
         aria-label="Show my name to {@name}"
         on.click={
-          detail = "They'll see your farm's name, region, story and lot labels in all their batches, old and new. You can hide these again, but they may remember what they saw."
+          detail = "They'll see your farm's name, region, story and lot labels in all their batches and statements, old and new. You can hide these again, but they may remember what they saw."
           if await dialog.confirm("Show your farm to {@name}?", detail, accept: "Yes, show it") {
             await Server.consent.approve(buyer.id, @decision.seen)
           }
