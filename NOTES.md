@@ -1,7 +1,7 @@
 # Notes
 
 ## Open questions for the owner
-None.
+- The ticket says that in every list, newest means the latest date and then the highest number. Is that meant for the older lists too? It's applied to every list of deliveries, and to the blends on a lot's page. The staff's list of blends and a buyer's list of batches still go by number alone, which differs only when a blend is recorded with an earlier date than the one before it.
 
 ## Rules that must always hold
 Weights
@@ -55,7 +55,7 @@ Who may see and do what
 - Once a lot is in a blend, its date is fixed and it can't be deleted. Its label can be corrected, and so can its weight, down to what has been used.
 - Staff can move a lot to another farm at any time, and everything then reads as if it had always been that farm's. If it's in a blend, the page first asks them to confirm, naming both farms and saying that released batches will change too. If it went into one since their screen last showed it, the move is refused, and the next Save asks.
 - A blend that's half filled in stays on that device, for that account and even through a sign-out, until it's recorded or canceled.
-- A blend can be deleted, which puts its cocoa back, unless it's released or is in another blend. Its number is never used again.
+- A blend can be deleted, which puts its cocoa back, unless it's released, has a delivery or is in another blend. Its number is never used again.
 - A date can't be before 1 January 2000 or after today in Zurich, a blend can't be older than what went into it, and a delivery can't be older than its blend. An earlier date that's already saved stays, and doesn't stop its lot or blend from being blended, delivered or corrected in other ways.
 - A lot or a blend weighs from 1 g to 1,000 tonnes. A blend has up to 100 ingredients. Its cocoa can have come by up to 2,000 routes, each through up to 24 blends.
 - Percentages are rounded to a tenth, so they may not add up to 100. Grams always add up.
