@@ -5,7 +5,7 @@ import server/private_rows
 import ../share/countries { Country }
 import ../share/traces { BlendTag, DeliveryNote, NamedFarm, NamedLot, Origin, Strand, Trace }
 import ./access { Audience, Viewer }
-import ./state { Portion, State }
+import ./state { Parcel, Portion, State }
 
 spec fn country_of(db: State, lot_id: Text) -> Country? {
   db.farms.row(try db.lots.row(lot_id)?.farm_id)?.country
@@ -94,18 +94,17 @@ fn as_strands(db: State, viewer: Viewer, held: [(Text, Portion)]) -> List<Strand
   })
 }
 
-// So many grams of one lot, in some delivery.
-data Share { lot_id: Text, grams: Int }
-
 // What some deliveries hold of the lots that `counts` picks.
 spec fn delivered_weight(db: State, notes: [DeliveryNote], counts: fn(Text) -> Bool) -> Int {
-  notes.sum(note => {
-    db.parcels_of(note.number).sum(((_, it)) => if counts(it.lot_id) { Int(it.grams) } else { 0 })
-  })
+  notes.sum(note => parcel_weight(db.parcels_of(note.number), counts))
 }
 
-spec fn share_weight(held: [Share], counts: fn(Text) -> Bool) -> Int {
-  held.sum(it => if counts(it.lot_id) { it.grams } else { 0 })
+spec fn parcel_weight(held: [(Text, Parcel)], counts: fn(Text) -> Bool) -> Int {
+  held.sum(((_, it)) => if counts(it.lot_id) { Int(it.grams) } else { 0 })
+}
+
+spec fn lot_weight(by_lot: Map<Text, Int>, counts: fn(Text) -> Bool) -> Int {
+  by_lot.entry_list().sum(it => if counts(it.key) { it.value } else { 0 })
 }
 
 // Whether each country, named lot and pool has just the grams that these deliveries have for it.
@@ -138,61 +137,73 @@ pub fn strands_delivered(db: State, viewer: Viewer, notes: [DeliveryNote]) -> Li
   claim shows_delivered(db, viewer.audience, notes, result)
   claim traces.are_in_order(result)
 
-  held = shares_in(db, notes)
-  prove every country: Country {
-    share_weight(held, id => country_of(db, id) == country)
+  traces.fold(lot_strands(db, viewer, weights_by_lot(db, viewer, notes)))
+}
+
+// A lot can be in many deliveries, so it's added up first and looked up once. Only the claims
+// use `viewer`.
+fn weights_by_lot(db: State, viewer: Viewer, notes: [DeliveryNote]) -> Map<Text, Int> {
+  claim result.values().sum() == notes.sum(it => db.packed_into(it.number))
+  claim every country: Country {
+    lot_weight(result, id => country_of(db, id) == country)
       == delivered_weight(db, notes, id => country_of(db, id) == country)
   }
 
-  prove every origin: Origin {
-    share_weight(held, id => is_shown_as(db, viewer.audience, id, origin))
+  claim every origin: Origin {
+    lot_weight(result, id => is_shown_as(db, viewer.audience, id, origin))
       == delivered_weight(db, notes, id => is_shown_as(db, viewer.audience, id, origin))
   }
 
-  traces.fold(lot_strands(db, viewer, held))
+  var by_lot = Map<Text, Int>()
+  for at, note in notes {
+    invariant by_lot.values().sum() == notes[..at].sum(it => db.packed_into(it.number))
+    invariant every country: Country {
+      lot_weight(by_lot, id => country_of(db, id) == country)
+        == delivered_weight(db, notes[..at], id => country_of(db, id) == country)
+    }
+
+    invariant every origin: Origin {
+      lot_weight(by_lot, id => is_shown_as(db, viewer.audience, id, origin))
+        == delivered_weight(db, notes[..at], id => is_shown_as(db, viewer.audience, id, origin))
+    }
+
+    held = db.parcels_of(note.number)
+    spec before = by_lot
+    for done, (_, parcel) in held {
+      invariant by_lot.values().sum()
+        == before.values().sum() + held[..done].sum(row => Int(row.1.grams))
+      invariant every country: Country {
+        lot_weight(by_lot, id => country_of(db, id) == country)
+          == lot_weight(before, id => country_of(db, id) == country)
+            + parcel_weight(held[..done], id => country_of(db, id) == country)
+      }
+
+      invariant every origin: Origin {
+        lot_weight(by_lot, id => is_shown_as(db, viewer.audience, id, origin))
+          == lot_weight(before, id => is_shown_as(db, viewer.audience, id, origin))
+            + parcel_weight(held[..done], id => is_shown_as(db, viewer.audience, id, origin))
+      }
+
+      by_lot.get_or_insert(parcel.lot_id, 0) += parcel.grams
+    }
+  }
+
+  by_lot
 }
 
-fn shares_in(db: State, notes: [DeliveryNote]) -> List<Share> {
-  claim result.sum(it => it.grams) == notes.sum(note => db.packed_into(note.number))
-
-  notes.flat_map(note => {
-    db.parcels_of(note.number).map(((_, it)) => Share { lot_id: it.lot_id, grams: it.grams })
-  })
-}
-
-fn lot_strands(db: State, viewer: Viewer, held: [Share]) -> List<Strand> {
-  claim result.sum(it => it.grams) == held.sum(it => it.grams)
+fn lot_strands(db: State, viewer: Viewer, by_lot: Map<Text, Int>) -> List<Strand> {
+  claim result.sum(it => it.grams) == by_lot.values().sum()
   claim every country: Country {
     traces.country_weight(result, country)
-      == share_weight(held, id => country_of(db, id) == country)
+      == lot_weight(by_lot, id => country_of(db, id) == country)
   }
 
   claim every origin: Origin {
     traces.origin_weight(result, origin)
-      == share_weight(held, id => is_shown_as(db, viewer.audience, id, origin))
+      == lot_weight(by_lot, id => is_shown_as(db, viewer.audience, id, origin))
   }
 
-  // A lot can be in many deliveries, so it's added up first and looked up once.
-  groups = held.group_by(it => it.lot_id)
-  totals = groups.map((lot_id, group) => Share { lot_id, grams: group.sum(it => it.grams) })
-  prove adds_up_by_lot(held, groups, totals)
-  proof totals_keep_weights(held, groups, totals, _ => true)
-  prove totals.sum(it => it.grams) == held.sum(it => it.grams)
-  prove every country: Country {
-    share_weight(totals, id => country_of(db, id) == country)
-      == share_weight(held, id => country_of(db, id) == country)
-  } by {
-    totals_keep_weights(held, groups, totals, id => country_of(db, id) == country)
-  }
-
-  prove every origin: Origin {
-    share_weight(totals, id => is_shown_as(db, viewer.audience, id, origin))
-      == share_weight(held, id => is_shown_as(db, viewer.audience, id, origin))
-  } by {
-    totals_keep_weights(held, groups, totals, id => is_shown_as(db, viewer.audience, id, origin))
-  }
-
-  totals.map(it => Strand { origin: origin_of(db, viewer, it.lot_id), route: [], grams: it.grams })
+  by_lot.map((id, grams) => Strand { origin: origin_of(db, viewer, id), route: [], grams })
 }
 
 fn origin_of(db: State, viewer: Viewer, lot_id: Str) -> Origin {

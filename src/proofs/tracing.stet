@@ -44,36 +44,6 @@ proof fn strands_agree(one: State, other: State, viewer: Viewer, held: [(Text, P
   }
 }
 
-// Whether `totals` has one share for each lot in `held`, which weighs all of that lot's together.
-spec fn adds_up_by_lot(held: [Share], groups: Map<Text, List<Share>>, totals: [Share]) -> Bool {
-  (every share in held { groups.has(share.lot_id) })
-    and (every id, group in groups { identical(group, held.filter(it => it.lot_id == id)) })
-    and totals.size == groups.size
-    and every i in 0..totals.size {
-      totals[i].lot_id == groups.entry_list()[i].key
-        and totals[i].grams == groups.entry_list()[i].value.sum(it => it.grams)
-    }
-}
-
-proof fn totals_keep_weights(
-  held: [Share],
-  groups: Map<Text, List<Share>>,
-  totals: [Share],
-  counts: fn(Text) -> Bool,
-) {
-  require adds_up_by_lot(held, groups, totals)
-  claim share_weight(totals, counts) == share_weight(held, counts)
-
-  sum_by_groups(held, it => it.lot_id, groups, it => if counts(it.lot_id) { it.grams } else { 0 })
-  prove every entry in groups.entry_list() {
-    share_weight(entry.value, counts)
-      == if counts(entry.key) { entry.value.sum(it => it.grams) } else { 0 }
-  }
-
-  prove share_weight(totals, counts)
-    == groups.entry_list().sum(it => share_weight(it.value, counts))
-}
-
 pub proof fn delivered_strands_agree(
   one: State,
   other: State,
@@ -88,14 +58,15 @@ pub proof fn delivered_strands_agree(
 
   if strands_delivered(one, viewer, notes) returns _
       and strands_delivered(other, viewer, notes) returns _ {
-    lot_strands_agree(one, other, viewer, shares_in(one, notes))
+    prove identical(weights_by_lot(one, viewer, notes), weights_by_lot(other, viewer, notes))
+    lot_strands_agree(one, other, viewer, weights_by_lot(one, viewer, notes))
   }
 }
 
-proof fn lot_strands_agree(one: State, other: State, viewer: Viewer, held: [Share]) {
+proof fn lot_strands_agree(one: State, other: State, viewer: Viewer, by_lot: Map<Text, Int>) {
   require look_alike(one, other, viewer)
-  claim if lot_strands(one, viewer, held) returns first
-      and lot_strands(other, viewer, held) returns second {
+  claim if lot_strands(one, viewer, by_lot) returns first
+      and lot_strands(other, viewer, by_lot) returns second {
     identical(first, second)
   }
 }
