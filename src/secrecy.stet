@@ -168,10 +168,6 @@ pub fn a_statement_hides_secrets(
         and first is :replied(shown)
         and second is :replied(again) {
       prove tracing.look_alike(one, other, viewer)
-      prove identical(
-        access.deliveries_to(one, viewer, none),
-        access.deliveries_to(other, viewer, none),
-      )
       prove identical(shown.deliveries, again.deliveries)
       tracing.delivered_strands_agree(one, other, viewer, shown.deliveries)
       prove identical(shown.strands, again.strands)

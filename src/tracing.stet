@@ -156,6 +156,7 @@ fn weights_by_lot(db: State, viewer: Viewer, notes: [DeliveryNote]) -> Map<Text,
 
   var by_lot = Map<Text, Int>()
   for at, note in notes {
+    // The prover can guess these, but they tell a reader what the inner loop's build on.
     invariant by_lot.values().sum() == notes[..at].sum(it => db.packed_into(it.number))
     invariant every country: Country {
       lot_weight(by_lot, id => country_of(db, id) == country)
