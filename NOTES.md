@@ -1,7 +1,8 @@
 # Notes
 
 ## Open questions for the owner
-- The ticket says that in every list, newest means the latest date and then the highest number. Is that meant for the older lists too? It's applied to every list of deliveries, and to the blends on a lot's page. The staff's list of blends and a buyer's list of batches still go by number alone, which differs only when a blend is recorded with an earlier date than the one before it.
+- Should a statement's kilograms add up, as its grams must? The ticket doesn't say, so that rule is kept. The price is that a row isn't always its nearest kilogram: three deliveries of 1,400 g read 2 kg, 1 kg and 1 kg, to make 4 kg.
+- Is "no lot supplies more than it weighs, even after rounding" only about grams? It's taken so, since the ticket's own case shows 499,900 g as 500 kg. A lot can therefore read up to 999 g more than it weighs, in each statement that has it.
 
 ## Rules that must always hold
 Weights
@@ -10,6 +11,9 @@ Weights
 - No blend supplies more than it weighs, to later blends and deliveries together.
 - A delivery's grams never change, and its number is never used again.
 - A statement's farms and pools add up exactly to its deliveries, each with just its own grams.
+- In kilograms it adds up too: a farm's lots to the farm, a country's farms and pool to the country, and the countries and the deliveries each to the total.
+- A statement's total in kilograms is the nearest, and a half goes up. No other weight is as much as a kilogram from its true one.
+- The same statement always shows the same kilograms, to the buyer, in the staff's preview and on paper. Choosing a unit changes no saved weight.
 - What went into a blend never changes once it's recorded, and nor do the weights of its shares, however they were rounded.
 - Moving a lot to another farm changes no weight, and no blend number, release, approval or farm's record.
 - The order in which ingredients are listed never changes a weight, or whether a blend is accepted, then or later.
@@ -38,10 +42,12 @@ Who may see and do what
 - A delivery is from 1 g to all that's left of one blend, and is divided among the shares just as a later blend would take it. The limits on routes and depth never stop one. Deliveries are numbered from D-0001.
 - A delivery releases its batch to its buyer, and that can't be taken back while they have a delivery of it.
 - A delivery can't be edited. Staff can cancel it after confirming, and just its grams go back to the shares that they came from, even if the blend has been drawn on since. It then leaves every list and total, and the release stays. Canceling it again is refused.
-- Deliveries are listed newest first, which means the latest date and then the highest number.
+- Deliveries are listed newest first, which means the latest date and then the highest number. So are the blends on a lot's page. The staff's list of blends and a buyer's list of batches go by number alone.
 - A statement covers a first and a last day, both included, and opens on this calendar year in Zurich. The last can't be before the first, but either may be in the future. Its total may pass 1,000 tonnes. It follows approvals, moves and corrections as they are now, as a batch does.
+- A statement opens in grams, and can be read in whole kilograms, as can its preview. The choice is in its address, so it lasts through a change of period and a reload, and a printout uses it. Percentages and the order of the rows still go by grams, and a row that comes to nothing reads 0 kg. Every other screen is in grams.
+- Kilograms are shared out from the top: the total's among the countries and among the deliveries, a country's among its farms and its pool, and a farm's among its lots. Each row gets its whole kilograms, and the spare ones go to the largest fractions. A tie goes to the row that's first before anyone sorts the table. So a farm can read a kilogram less than a slightly lighter one in another country.
 - A lot's page shows what's still in the lot, what's left of it in each blend, and what's in each delivery. A blend that has none of it left isn't listed.
-- The diagram opens with readable text and the batch in sight, however large it is, and people move along it from there. A printout has all of it. A phone opens on the outline instead, unless some cocoa has come through more than four earlier blends.
+- The diagram draws each farm or pool next to the blend that it went straight into, the heaviest first, and the earlier blends below them. It opens with readable text and the batch in sight, however large it is, beside as many of the batch's own farms and pools as fit. People move along it from there. A printout has all of it. A phone opens on the outline instead, unless some cocoa has come through more than four earlier blends.
 - Weights are grams of cocoa as it was received, with no sugar, milk or roasting losses. So a blend weighs exactly what went into it.
 - Staff vouch for a farmer, by inviting an address. The farm's page shows everyone who can sign in for it or has been invited to, and who made each choice, each with their email address. A disabled account leaves the first list, and its choices keep their address.
 - A buyer is a company. Several people can sign in for one buyer or one farm, but an account is for only one, and can't be moved to another or made staff.
@@ -58,4 +64,4 @@ Who may see and do what
 - A blend can be deleted, which puts its cocoa back, unless it's released, has a delivery or is in another blend. Its number is never used again.
 - A date can't be before 1 January 2000 or after today in Zurich, a blend can't be older than what went into it, and a delivery can't be older than its blend. An earlier date that's already saved stays, and doesn't stop its lot or blend from being blended, delivered or corrected in other ways.
 - A lot or a blend weighs from 1 g to 1,000 tonnes. A blend has up to 100 ingredients. Its cocoa can have come by up to 2,000 routes, each through up to 24 blends.
-- Percentages are rounded to a tenth, so they may not add up to 100. Grams always add up.
+- Percentages are rounded to a tenth, so they may not add up to 100. Weights always add up.
