@@ -10,14 +10,18 @@ pub type Grams = Int
 pub type Part = Int where 0 <= it <= max_grams
 
 // Digits are grouped in the Swiss way, since many farmers would read a comma as a decimal point.
-pub fn in_grams(grams: Int) -> Text { "{grams.with_commas().replace(",", "’")} g" }
+fn grouped(number: Int) -> Text { number.with_commas().replace(",", "’") }
+
+pub fn in_grams(grams: Int) -> Text { "{grouped(grams)} g" }
 
 expect in_grams(1_250_000) == "1’250’000 g"
 expect in_grams(0) == "0 g"
 
+pub fn in_whole_kilos(kilos: Int) -> Text { "{grouped(kilos)} kg" }
+
 pub fn in_kilos(grams: Grams) -> Text {
-  whole = (grams / 1000).with_commas().replace(",", "’")
-  if grams % 1000 == 0 { "{whole} kg" } else { "{whole}.{(grams % 1000).zero_pad(3)} kg" }
+  (whole, rest) = (grams / 1000, grams % 1000)
+  if rest == 0 { in_whole_kilos(whole) } else { "{grouped(whole)}.{rest.zero_pad(3)} kg" }
 }
 
 expect in_kilos(1_250_000) == "1’250 kg"

@@ -123,13 +123,13 @@ test "a blend that's too deep to blend again can be delivered" {
 
 // ## Through the page
 
-fn show_period(tab: BrowserTab, first: Str, last: Str) {
+pub fn show_period(tab: BrowserTab, first: Str, last: Str) {
   tab.type("First day", first)
   tab.type("Last day", last)
   tab.click("Show")
 }
 
-fn suppliers(tab: BrowserTab) -> Text { tab.texts(css("#suppliers td")).join("|") }
+pub fn suppliers(tab: BrowserTab) -> Text { tab.texts(css("#suppliers td")).join("|") }
 
 test "a buyer and the staff read the same statement, and choose its period" with test_tabs {
   play(() => {
@@ -162,7 +162,7 @@ test "a buyer and the staff read the same statement, and choose its period" with
   })
 }
 
-const all_of_2026 = "/statement?first=2026-01-01&last=2026-12-31"
+pub const all_of_2026 = "/statement?first=2026-01-01&last=2026-12-31"
 
 test "an open statement follows a farm that hides its name, and a lot that moves" with test_tabs {
   play(() => {

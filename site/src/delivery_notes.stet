@@ -5,19 +5,22 @@ import time
 import extra/data_table
 import ../../share/products { blend_code, delivery_code }
 import ../../share/traces { DeliveryNote }
-import ../../share/weights { in_grams }
 import ./figures { one_page }
+import ./kilos { Unit }
 
-data NoteRow { code: Text, delivered_on: time.Date, batch: Text, grams: Int }
+// The weights sort by `grams`, whichever unit they're shown in.
+data NoteRow { code: Text, delivered_on: time.Date, batch: Text, grams: Int, weight: Text }
 
 NoteRow is fields.Fields
 
-pub view DeliveryNotes(notes: [DeliveryNote], names_batches: Bool = false) {
-  live rows = notes.map(note => NoteRow {
-    code: delivery_code(note.number),
-    delivered_on: note.delivered_on,
-    batch: blend_code(note.blend),
-    grams: note.grams,
+pub view DeliveryNotes(notes: [DeliveryNote], names_batches: Bool = false, unit: Unit = :grams) {
+  live weights = kilos.of_deliveries(notes)
+  live rows = List.filled_by(notes.size, at => NoteRow {
+    code: delivery_code(notes[at].number),
+    delivered_on: notes[at].delivered_on,
+    batch: blend_code(notes[at].blend),
+    grams: notes[at].grams,
+    weight: @weights[at].shown_in(unit),
   })
 
   live columns = [
@@ -37,12 +40,13 @@ pub view DeliveryNotes(notes: [DeliveryNote], names_batches: Bool = false) {
           "code" => <strong>{row.code}</strong>
           "delivered_on" => "{locale.date(row.delivered_on)}"
           "batch" => "{row.batch}"
-          else => "{in_grams(row.grams)}"
+          else => "{row.weight}"
         }
       }
     </data_table.Table>
     <div class="total">
-      "Delivered to you" <output>{in_grams(notes.sum(note => note.grams))}</output>
+      "Delivered to you"
+      <output>{kilos.total(notes.sum(note => note.grams)).shown_in(unit)}</output>
     </div>
   </section>
 }

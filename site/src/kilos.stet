@@ -2,11 +2,24 @@
 // don't add up, so the total is rounded first, and then divided among what it's made of. This sees
 // only what the buyer does, so a pool's kilograms say nothing of the lots in it.
 import ../../share/traces { DeliveryNote, NamedFarm, Strand, weight_of }
+import ../../share/weights { in_grams, in_whole_kilos }
 import ./supply { CountryShare, Supply }
 
 // A true weight, and the kilograms that stand for it. They're less than a kilogram apart.
 pub type Weight { pub readonly grams: Int, pub readonly kilos: Int }
   claim -1000 < @kilos * 1000 - @grams < 1000
+
+pub table Unit | label: Str {
+  grams        | "Grams"
+  kilograms    | "Kilograms"
+}
+
+pub fn Weight.shown_in(self, unit: Unit) -> Text {
+  match unit {
+    :grams => in_grams(@grams)
+    :kilograms => in_whole_kilos(@kilos)
+  }
+}
 
 // The nearest kilogram, and a half goes up.
 pub fn total(grams: Int) -> Weight {
@@ -23,15 +36,15 @@ fn divide(whole: Weight, parts: [Int]) -> List<Weight> {
   claim every i in 0..parts.size { result[i].grams == parts[i] }
   claim result.sum(it => it.kilos) == whole.kilos
 
-  var weights = parts.map(grams => Weight { grams, kilos: grams.floor_div(1000) })
+  var divided = parts.map(grams => Weight { grams, kilos: grams.floor_div(1000) })
   fractions = parts.map(grams => grams.floor_mod(1000))
-  spare = whole.kilos - weights.sum(it => it.kilos)
+  spare = whole.kilos - divided.sum(it => it.kilos)
   ranked = List.filled_by(parts.size, at => at).sorted_by(at => (-fractions[at], at))
   for at in ranked[..spare] {
-    weights[at] = Weight { grams: parts[at], kilos: parts[at].floor_div(1000) + 1 }
+    divided[at] = Weight { grams: parts[at], kilos: parts[at].floor_div(1000) + 1 }
   }
 
-  weights
+  divided
 }
 
 // Returns a weight for each of `notes`.
@@ -54,8 +67,8 @@ pub fn by_country(strands: [Strand]) -> List<CountryLine> {
   claim result.sum(line => line.weight.kilos) == total(weight_of(strands)).kilos
 
   shares = supply.by_country(strands)
-  weights = divide(total(weight_of(strands)), shares.map(share => share.grams))
-  List.filled_by(shares.size, at => CountryLine { share: shares[at], weight: weights[at] })
+  divided = divide(total(weight_of(strands)), shares.map(share => share.grams))
+  List.filled_by(shares.size, at => CountryLine { share: shares[at], weight: divided[at] })
 }
 
 // `lots` has a weight for each of the supply's lots.
@@ -74,8 +87,8 @@ pub fn by_supplier(strands: [Strand], farms: [NamedFarm]) -> List<SupplyLine> {
 }
 
 fn lines_of(country: Weight, supplies: [Supply]) -> List<SupplyLine> {
-  weights = divide(country, supplies.map(it => it.grams))
-  List.filled_by(supplies.size, at => line_of(supplies[at], weights[at]))
+  divided = divide(country, supplies.map(it => it.grams))
+  List.filled_by(supplies.size, at => line_of(supplies[at], divided[at]))
 }
 
 fn line_of(given: Supply, weight: Weight) -> SupplyLine {

@@ -1,19 +1,22 @@
 import ../../share/countries { Country }
 import ../../share/traces { NamedLot, Origin }
 
-fn divided(parts: [Int]) -> List<Int> { divide(total(parts.sum()), parts).map(it => it.kilos) }
+fn kilos_of(parts: [Int]) -> List<Int> { divide(total(parts.sum()), parts).map(it => it.kilos) }
 
 expect [0, 499, 500, 2_499, 2_500].map(grams => total(grams).kilos) == [0, 0, 1, 2, 3]
 expect total(3_000_000_000).kilos == 3_000_000
 
-expect divided([]) == []
-expect divided([10_000, 120]) == [10, 0]
-expect divided([1_200, 1_900, 1_300]) == [1, 2, 1]
-expect divided([1_400, 1_400, 1_400]) == [2, 1, 1]
-expect divided([1_500, 1_500]) == [2, 1]
+expect total(8_766_462).shown_in(:kilograms) == "8’766 kg"
+expect total(8_766_462).shown_in(:grams) == "8’766’462 g"
+
+expect kilos_of([]) == []
+expect kilos_of([10_000, 120]) == [10, 0]
+expect kilos_of([1_200, 1_900, 1_300]) == [1, 2, 1]
+expect kilos_of([1_400, 1_400, 1_400]) == [2, 1, 1]
+expect kilos_of([1_500, 1_500]) == [2, 1]
 
 // A part that's already whole never takes a spare kilogram, however large it is.
-expect divided([900_000, 300, 300]) == [900, 1, 0]
+expect kilos_of([900_000, 300, 300]) == [900, 1, 0]
 
 const farms: List<NamedFarm> = [
   NamedFarm { id: "luz", name: "Luz", region: "", story: "" },

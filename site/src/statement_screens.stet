@@ -2,44 +2,50 @@
 import calls
 import icons { Icon }
 import locale
-import router
 import time
 import ../../share/periods { period_problem }
-import ../../share/weights { in_grams, percent }
+import ../../share/weights { percent }
 import ../../src/statements { Statement }
 import ./delivery_notes { DeliveryNotes }
 import ./figures { CountryName }
 import ./forms { Field }
+import ./kilos { CountryLine, Unit }
 import ./layout { Shell }
-import ./supply
 import ./trace_view { SupplierTable }
 
-view StatementScreen(first: time.Date? = none, last: time.Date? = none) at "/statement" in Shell {
-  live statement = await Server.statements.open(first, last)
+view StatementScreen(
+  edit first: time.Date? = none,
+  edit last: time.Date? = none,
+  edit unit: Unit = :grams,
+) at "/statement" in Shell {
+  live statement = await Server.statements.open(@first, @last)
 
   <StatementView
     statement={@statement}
-    on.choose={router.replace("/statement?first={value.first}&last={value.last}")}
+    unit={edit @unit}
+    on.choose={(@first, @last) = (value.first, value.last)}
   />
 }
 
 view StatementPreview(
   id: Text,
-  first: time.Date? = none,
-  last: time.Date? = none,
+  edit first: time.Date? = none,
+  edit last: time.Date? = none,
+  edit unit: Unit = :grams,
 ) at "/buyers/{id}/statement" in Shell {
-  live statement = await Server.statements.preview(id, first, last)
+  live statement = await Server.statements.preview(id, @first, @last)
 
   <p class="alert screen-only" role="status">"This is what {@statement.buyer_name} sees."</p>
   <StatementView
     statement={@statement}
-    on.choose={router.replace("/buyers/{id}/statement?first={value.first}&last={value.last}")}
+    unit={edit @unit}
+    on.choose={(@first, @last) = (value.first, value.last)}
   />
 }
 
 data Period { first: time.Date, last: time.Date }
 
-view StatementView(statement: Statement, on.choose: Period) {
+view StatementView(statement: Statement, edit unit: Unit, on.choose: Period) {
   live period = "{locale.date(statement.first, :long)} to {locale.date(statement.last, :long)}"
 
   // The server would refuse it too, but by replacing the whole screen.
@@ -59,37 +65,49 @@ view StatementView(statement: Statement, on.choose: Period) {
     </button>
   </header>
 
-  // allow(unchecked-edit): it only chooses what to show, and saves nothing.
-  <form class="period screen-only" data-never-store="" on.submit={choose(form)}>
-    <Field label="First day" name="first" type="date" value="{statement.first}" required/>
-    <Field label="Last day" name="last" type="date" value="{statement.last}" required/>
-    <button>"Show"</button>
-  </form>
+  <div class="choices screen-only">
+    // allow(unchecked-edit): it only chooses what to show, and saves nothing.
+    <form class="period" data-never-store="" on.submit={choose(form)}>
+      <Field label="First day" name="first" type="date" value="{statement.first}" required/>
+      <Field label="Last day" name="last" type="date" value="{statement.last}" required/>
+      <button>"Show"</button>
+    </form>
+    <div class="segmented" role="group" aria-label="Unit">
+      for choice in Unit.all {
+        <button type="button" aria-pressed={choice == @unit} on.click={@unit = choice}>
+          {choice.label}
+        </button>
+      }
+    </div>
+  </div>
   if statement.deliveries.is_empty() {
     <p class="empty">"There were no deliveries in this period."</p>
   } else {
-    <Figures statement={statement}/>
+    <Figures statement={statement} unit={@unit}/>
   }
 }
 
-view Figures(statement: Statement) {
-  live countries = supply.by_country(statement.strands)
+view Figures(statement: Statement, unit: Unit) {
+  live countries = kilos.by_country(statement.strands)
 
   <dl class="stats">
-    <div><dt>"Cocoa delivered"</dt><dd>{in_grams(statement.grams)}</dd></div>
+    <div><dt>"Cocoa delivered"</dt><dd>{kilos.total(statement.grams).shown_in(unit)}</dd></div>
     <div><dt>"Deliveries"</dt><dd>"{statement.deliveries.size}"</dd></div>
     <div>
       <dt>"From named farms"</dt>
-      <dd>{percent(@countries.sum(it => it.named_grams), statement.grams)}</dd>
+      <dd>{percent(@countries.sum(it => it.share.named_grams), statement.grams)}</dd>
     </div>
   </dl>
+  if unit is :kilograms {
+    <p class="muted">"Each weight is rounded up or down, so that the rows add up to the total."</p>
+  }
   <section id="countries">
     <h2>"Countries"</h2>
     <ul class="list">
-      for share in @countries {
+      for CountryLine { share, weight } in @countries key share.country {
         <li>
           <div><CountryName country={share.country}/></div>
-          <span class="number">{in_grams(share.grams)}</span>
+          <span class="number">{weight.shown_in(unit)}</span>
           <span class="number muted share">{percent(share.grams, statement.grams)}</span>
         </li>
       }
@@ -98,7 +116,7 @@ view Figures(statement: Statement) {
   <section id="suppliers">
     <h2>"Farms and pools"</h2>
     <p class="muted">"Farms choose who sees their name, and the rest are pooled by country."</p>
-    <SupplierTable strands={statement.strands} farms={statement.farms}/>
+    <SupplierTable strands={statement.strands} farms={statement.farms} unit={unit}/>
   </section>
-  <DeliveryNotes notes={statement.deliveries} names_batches/>
+  <DeliveryNotes notes={statement.deliveries} names_batches unit={unit}/>
 }

@@ -9,7 +9,8 @@ import ../../share/weights { in_grams, percent }
 import ./delivery_notes { DeliveryNotes }
 import ./diagram { Diagram, Outline }
 import ./figures { CountryName, OriginBar, one_page }
-import ./supply { Supply }
+import ./kilos { SupplyLine, Unit }
+import ./supply
 
 table Form | label: Str {
   diagram  | "Diagram"
@@ -66,6 +67,7 @@ pub view TraceView(batch: Trace) {
   <Stories farms={batch.farms.filter(farm => not farm.story.is_blank())}/>
 }
 
+// The weights sort by `grams`, whichever unit they're shown in.
 data SupplierRow {
   id: Text,
   name: Text,
@@ -73,23 +75,29 @@ data SupplierRow {
   country: Country,
   lots: List<Text>,
   grams: Int,
+  weight: Text,
 }
 
 SupplierRow is fields.Fields
 
-fn SupplierRow.new(given: Supply) -> SupplierRow {
+fn SupplierRow.new(line: SupplyLine, unit: Unit) -> SupplierRow {
+  given = line.supply
   SupplierRow {
     id: given.supplier.id(),
     name: if given.region is some(region) { with_place(given.name, region) } else { given.name },
     is_pool: given.supplier.is_pool(),
     country: given.supplier.country,
-    lots: given.lots.map(lot => "{lot.label} ({in_grams(lot.grams)})"),
+    lots: List.filled_by(
+      given.lots.size,
+      at => "{given.lots[at].label} ({line.lots[at].shown_in(unit)})",
+    ),
     grams: given.grams,
+    weight: line.weight.shown_in(unit),
   }
 }
 
-pub view SupplierTable(strands: [Strand], farms: [NamedFarm]) {
-  live rows = supply.by_supplier(strands, farms).map(it => SupplierRow(it))
+pub view SupplierTable(strands: [Strand], farms: [NamedFarm], unit: Unit = :grams) {
+  live rows = kilos.by_supplier(strands, farms).map(line => SupplierRow(line, unit))
   live total = @rows.sum(row => row.grams)
   live columns = [
     data_table.column("name", "Farm"),
@@ -106,7 +114,7 @@ pub view SupplierTable(strands: [Strand], farms: [NamedFarm]) {
       match field {
         "name" => if row.is_pool { <em>{row.name}</em> } else { <strong>{row.name}</strong> }
         "country" => <CountryName country={row.country}/>
-        "grams" => "{in_grams(row.grams)}"
+        "grams" => "{row.weight}"
         "share" => "{percent(row.grams, @total)}"
         else => {
           if row.is_pool { <span class="muted">"Not shared"</span> }
@@ -115,7 +123,7 @@ pub view SupplierTable(strands: [Strand], farms: [NamedFarm]) {
       }
     }
   </data_table.Table>
-  <div class="total">"Total" <output>{in_grams(@total)}</output></div>
+  <div class="total">"Total" <output>{kilos.total(@total).shown_in(unit)}</output></div>
 }
 
 view Stories(farms: [NamedFarm]) {
