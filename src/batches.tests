@@ -100,9 +100,8 @@ test "a buyer's figures, diagram, outline and table all match the batch" with te
     expect tab.texts(css(".stats dd")) == ["800 g", "62.5%", "1", "2"]
     expect tab.texts(css(".origins li")) == ["Peru 87.5%", "Ghana 12.5%"]
     expect tab.texts(css(".supply text")).join("|")
-      == "Finca Luz|200 g|Piura, Peru|25%|"
-        + "Unnamed farms|200 g|Peru|25%|Unnamed farms|100 g|Ghana|12.5%|"
-        + "Finca Luz|300 g|Piura, Peru|37.5%"
+      == "Finca Luz|300 g|Piura, Peru|37.5%|Finca Luz|200 g|Piura, Peru|25%|"
+        + "Unnamed farms|200 g|Peru|25%|Unnamed farms|100 g|Ghana|12.5%"
     expect tab.texts(css(".blend text"))
       == ["Bean blend", "B-0001 · 500 g", "Dark couverture", "B-0002 · 800 g"]
     expect tab.count(css(".ribbon")) == 7 and tab.count(css(".ribbon.pooled")) == 4

@@ -2,10 +2,14 @@ import test_tabs { BoundingBox, BrowserTab, css }
 import server/scenarios { TestClient }
 import ./account { signed_in }
 import ./blends { blending, of_blend, of_lot }
+import ./buyers { add_buyer }
+import ./consent { approve_buyer }
 import ./factory { small_factory }
 import ./farms { add_farm }
 import ./lots { add_lot }
 import ./main { play }
+import ./people { seated }
+import ./releases
 
 with scenarios, test_tabs
 
@@ -26,17 +30,17 @@ fn hundred_farms() -> TestClient {
   staff
 }
 
-// Each of 20 blends has 30% rework from the one before.
-fn rework_line() -> TestClient {
-  staff = signed_in("admin")
+// Each blend weighs 500,000 g, of which `rework` are from the one before, and the rest from a new
+// lot of Finca Luz's. Returns that farm's id.
+fn add_rework_line(staff: TestClient, blends: Int, rework: Int) -> Text {
   luz = add_farm(staff, "Finca Luz", :peru)
   _ = staff.send(blending([of_lot(add_lot(staff, luz, "R-1", 500_000), 500_000)]))
-  for n in 2..=20 {
-    fresh = of_lot(add_lot(staff, luz, "R-{n}", 350_000), 350_000)
-    _ = staff.send(blending([fresh, of_blend(n - 1, 150_000)]))
+  for n in 2..=blends {
+    fresh = of_lot(add_lot(staff, luz, "R-{n}", 500_000 - rework), 500_000 - rework)
+    _ = staff.send(blending([fresh, of_blend(n - 1, rework)]))
   }
 
-  staff
+  luz
 }
 
 const laptop = (1280, 800)
@@ -70,6 +74,15 @@ fn is_readable(tab: BrowserTab) -> Bool {
   149.0 <= tab.bounding_box(css(".batch rect")).width <= 170.0
 }
 
+// Whether the card of the farm that gave `weight` is in the frame, with its name and that weight.
+fn shows_farm(tab: BrowserTab, name: Str, weight: Str) -> Bool {
+  at = tab.texts(css(".supply .weight")).find(weight) else return false
+  tab.texts(css(".supply .lead"))[at] == name
+    and [".supply rect", ".supply .lead", ".supply .weight"].all(
+      part => is_in_frame(tab, tab.bounding_boxes(css(part))[at])
+    )
+}
+
 test "the deepest diagram opens readable at its batch, and can be followed to its farm" {
   set_time_limit(3m)
   size = each(laptop, phone)
@@ -88,7 +101,9 @@ test "so does one with 30% rework, which can be dragged, and is printed whole" {
   set_time_limit(3m)
   size = each(laptop, phone)
   play(() => {
-    tab = open_at(rework_line(), 20, size)
+    staff = signed_in("admin")
+    _ = add_rework_line(staff, 20, 150_000)
+    tab = open_at(staff, 20, size)
     expect is_readable(tab) and shows_batch(tab)
 
     before = tab.bounding_box(css(".batch rect")).x
@@ -103,12 +118,40 @@ test "so does one with 30% rework, which can be dragged, and is printed whole" {
   })
 }
 
-test "so does a tall one, whose batch is far from its top" {
+test "so does a tall one, beside the first of its farms" {
   set_time_limit(3m)
   play(() => {
     tab = open_at(hundred_farms(), 1, laptop)
     expect is_readable(tab) and shows_batch(tab)
     expect tab.bounding_box(css(".batch .minor")).y < 780.0
+    expect shows_farm(tab, "Farm 0", "10 g")
+  })
+}
+
+test "a buyer's batch opens beside its own farm, however much of it is rework" {
+  set_time_limit(3m)
+  (number, rework, fresh) =
+    each((25, 25_000, "475’000 g"), (15, 150_000, "350’000 g"), (25, 450_000, "50’000 g"))
+  play(() => {
+    staff = signed_in("admin")
+    (luz, aare) = (add_rework_line(staff, number, rework), add_buyer(staff, "Aare"))
+    approve_buyer(seated(staff, "rosa", :farm(luz)), aare)
+    staff.send(Server.releases.release(number, aare))
+
+    tab = seated(staff, "urs", :buyer(aare)).open_tab("/batches")
+    tab.resize(laptop.0, laptop.1)
+    tab.visit("/batches/{number}")
+    expect is_readable(tab) and shows_batch(tab) and shows_farm(tab, "Finca Luz", fresh)
+  })
+}
+
+test "a light farm is beside the batch too, when the rest is a tall blend" {
+  set_time_limit(3m)
+  play(() => {
+    staff = hundred_farms()
+    lot = add_lot(staff, add_farm(staff, "Ama Farm", :ghana), "AMA-1", 7)
+    tab = open_at(staff, staff.send(blending([of_blend(1, 1_000), of_lot(lot, 7)])), laptop)
+    expect is_readable(tab) and shows_batch(tab) and shows_farm(tab, "Ama Farm", "7 g")
   })
 }
 

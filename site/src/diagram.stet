@@ -90,7 +90,8 @@ view Picture(drawing: Drawing, tree: Branch, whole: Area) {
 }
 
 view SupplyCard(card: Card, supply: Supply, whole: Int, ...g) {
-  (upper, lower, end) = (card.middle() - 3.0, card.middle() + 14.0, card.width - 12.0)
+  (upper, lower) = (card.middle() - 3.0, card.middle() + 14.0)
+  (start, end) = (card.x + 12.0, card.x + card.width - 12.0)
   <g
     class="supply tinted"
     class.pooled={supply.supplier.is_pool()}
@@ -99,9 +100,9 @@ view SupplyCard(card: Card, supply: Supply, whole: Int, ...g) {
   >
     <title>"{supply.name}, {supply.place()}"</title>
     <rect x={card.x} y={card.y} width={card.width} height={card.height} rx="5"/>
-    <text class="lead" x="12" y={upper}>{shortened(supply.name, 22)}</text>
+    <text class="lead" x={start} y={upper}>{shortened(supply.name, 22)}</text>
     <text class="weight" x={end} y={upper} text-anchor="end">{in_grams(supply.grams)}</text>
-    <text class="minor" x="12" y={lower}>{shortened(supply.place(), 34)}</text>
+    <text class="minor" x={start} y={lower}>{shortened(supply.place(), 34)}</text>
     <text class="minor" x={end} y={lower} text-anchor="end">{percent(supply.grams, whole)}</text>
   </g>
 }

@@ -31,8 +31,7 @@ pub fn Framing.new(drawing: Drawing, frame: Area) -> Framing {
   whole = Area { width: width / scale, height: height / scale }
   if scale <= slight_zoom { return Framing { whole, scale: 1.0, x: 0.5, y: 0.5 } }
 
-  batch = drawing.cards.last() else panic("the batch is placed last")
-  reach = min(0.5, frame.height / height / 2.0)
-  y = (batch.middle() / with_margins(drawing).height).clamp(reach, 1.0 - reach)
+  // The batch is at the top right, with its own farms and pools beside it.
+  y = min(0.5, frame.height / height / 2.0)
   Framing { whole, scale, x: 1.0 - frame.width / width / 2.0, y }
 }

@@ -1,6 +1,7 @@
-// Places a supply tree for drawing, with its farms and pools down the left and the batch on the
-// right. Each supplier's cocoa is a stream that runs through every blend on its way, and is as
-// thick as its share of the batch. Each branch has rows of its own, so no two streams cross.
+// Places a supply tree for drawing, with the batch at the top right, and each farm or pool next to
+// the blend that it went straight into. Each supplier's cocoa is a stream that runs through every
+// blend on its way, and is as thick as its share of the batch. Each branch has rows of its own, so
+// no two streams cross.
 import ./supply { Branch, Node, Supplier }
 
 const supplier_width = 280.0
@@ -11,30 +12,32 @@ const row_gap = 8.0
 pub const usual_width = 1_040.0
 const batch_thickness = 220.0
 
+// A blend is centered on no more of its rows than this, which even the lowest frame can show.
+const most_beside = 280.0
+
 pub data Card { node: Node, grams: Int, x: F64, y: F64, width: F64, height: F64 }
 
 pub fn Card.middle(self) -> F64 { @y + @height / 2.0 }
 
-// One stream between two cards. It's level from `from_x` to `bend_x`, and each y is its top edge's.
+// One stream between two cards. Each y is its top edge's.
 pub data Ribbon {
   supplier: Supplier,
   thickness: F64,
   from_x: F64,
   from_y: F64,
-  bend_x: F64,
   to_x: F64,
   to_y: F64,
 }
 
 // The ribbon's outline, as an SVG path.
 pub fn Ribbon.outline(self) -> Text {
-  (start, bend, end) = (@from_x, @bend_x, @to_x)
-  turn = (bend + end) / 2.0
+  (start, end) = (@from_x, @to_x)
+  turn = (start + end) / 2.0
   (from_low, to_low) = (@from_y + @thickness, @to_y + @thickness)
-  top = "M{point(start, @from_y)} L{point(bend, @from_y)} C{point(turn, @from_y)} {point(turn, @to_y)} {point(end, @to_y)}"
+  top = "M{point(start, @from_y)} C{point(turn, @from_y)} {point(turn, @to_y)} {point(end, @to_y)}"
   bottom =
-    "L{point(end, to_low)} C{point(turn, to_low)} {point(turn, from_low)} {point(bend, from_low)}"
-  "{top} {bottom} L{point(start, from_low)} Z"
+    "L{point(end, to_low)} C{point(turn, to_low)} {point(turn, from_low)} {point(start, from_low)}"
+  "{top} {bottom} Z"
 }
 
 fn point(x: F64, y: F64) -> Text { "{x.to_fixed(1)},{y.to_fixed(1)}" }
@@ -46,14 +49,14 @@ pub data Drawing {
   ribbons: List<Ribbon> = [],
 }
 
-// The gaps close up to fit in `room`, as far as they can.
+// The gaps close up to fit in `room`, as far as they can. They're whole, so they add up exactly.
 pub fn Drawing.new(tree: Branch, room: F64 = usual_width) -> Drawing {
   stages = F64(stages_in(tree))
-  gap = max(least_gap, (min(room, usual_width) - supplier_width) / stages - blend_width)
+  gap = max(least_gap, ((min(room, usual_width) - supplier_width) / stages - blend_width).floor())
   scale = Scale { gap, per_gram: batch_thickness / F64(tree.grams) }
   width = supplier_width + stages * (gap + blend_width)
   var drawing = Drawing { width }
-  _ = drawing.place(tree, width - blend_width, scale)
+  _ = drawing.place(tree, width, scale)
   drawing
 }
 
@@ -67,12 +70,13 @@ fn stages_in(branch: Branch) -> Int {
   branch.children.map(child => stages_in(child) + 1).max() else 0
 }
 
-// Adds a branch below what's drawn so far. If it's a blend, its card goes at `x`.
-fn Drawing.place(edit self, branch: Branch, x: F64, scale: Scale) -> Placed {
+// Adds a branch below what's drawn so far. Its card's right edge goes at `right`.
+fn Drawing.place(edit self, branch: Branch, right: F64, scale: Scale) -> Placed {
   (node, grams, top) = (branch.node, branch.grams, @height)
   height = max(least_height, F64(grams) * scale.per_gram)
   if node is :supply(supply) {
-    card = Card { node, grams, x: 0.0, y: top + row_gap / 2.0, width: supplier_width, height }
+    (x, y) = (right - supplier_width, top + row_gap / 2.0)
+    card = Card { node, grams, x, y, width: supplier_width, height }
     @height += height + row_gap
     @cards.push(card)
     return Placed {
@@ -81,12 +85,15 @@ fn Drawing.place(edit self, branch: Branch, x: F64, scale: Scale) -> Placed {
     }
   }
 
+  // Its own farms and pools come first, so that no tall branch stands between them and it.
+  x = right - blend_width
   var children = List<Placed>()
-  for child in branch.children {
-    children.push(@place(child, x - scale.gap - blend_width, scale))
+  for child in branch.children.sorted_by(it => it.node is :blend(_)) {
+    children.push(@place(child, x - scale.gap, scale))
   }
 
-  card = Card { node, grams, x, y: (top + @height - height) / 2.0, width: blend_width, height }
+  y = top + (min(@height - top, most_beside) - height) / 2.0
+  card = Card { node, grams, x, y, width: blend_width, height }
   @cards.push(card)
   @connect(children, card, scale)
   Placed { card, streams: children.flat_map(child => child.streams) }
@@ -98,15 +105,7 @@ fn Drawing.connect(edit self, children: [Placed], parent: Card, scale: Scale) {
     var from_y = top_of_streams(child.card, scale)
     for Stream { supplier, thickness } in child.streams {
       from_x = child.card.x + child.card.width
-      @ribbons.push(Ribbon {
-        supplier,
-        thickness,
-        from_x,
-        from_y,
-        bend_x: parent.x - scale.gap,
-        to_x: parent.x,
-        to_y,
-      })
+      @ribbons.push(Ribbon { supplier, thickness, from_x, from_y, to_x: parent.x, to_y })
 
       from_y += thickness
       to_y += thickness

@@ -11,10 +11,10 @@ test "the streams fill the batch, each as thick as its share" {
   batch = drawing.cards.last() else never
   arriving = drawing.ribbons.filter(ribbon => is_near(ribbon.to_x, batch.x))
   expect arriving.map(it => (it.thickness / batch.height).to_fixed(2))
-    == ["0.30", "0.10", "0.30", "0.15", "0.05", "0.10"]
+    == ["0.10", "0.30", "0.30", "0.10", "0.15", "0.05"]
   expect arriving.map(it => ((it.to_y - batch.y) / batch.height).abs().to_fixed(2))
-    == ["0.00", "0.30", "0.40", "0.70", "0.85", "0.90"]
-  expect arriving.map(it => it.supplier.id()) == ["luz", "peru", "luz", "luz", "peru", "ghana"]
+    == ["0.00", "0.10", "0.40", "0.70", "0.80", "0.95"]
+  expect arriving.map(it => it.supplier.id()) == ["ghana", "luz", "luz", "peru", "luz", "peru"]
 }
 
 test "each ribbon runs from one card's edge to another's" {
@@ -26,6 +26,16 @@ test "each ribbon runs from one card's edge to another's" {
     )
     expect cards.any(card => is_near(card.x, it.to_x) and card.spans(it.to_y, it.thickness))
   }
+}
+
+test "each card is just one gap from the blend that it went straight into" {
+  Drawing { cards, ribbons, .. } = Drawing(tree_of(sample_trace()))
+  expect ribbons.all(it => is_near(it.to_x - it.from_x, ribbons[0].to_x - ribbons[0].from_x))
+
+  // The batch has 100 g of its own, blend 2 has 300 g, and blend 1 has the rest.
+  supplies = cards.filter(card => card.node is :supply(_))
+  expect supplies.map(card => (card.grams, card.x.to_fixed(0)))
+    == [(100, "506"), (300, "253"), (300, "0"), (100, "0"), (150, "253"), (50, "253")]
 }
 
 test "the cards are all in the picture, and none covers another" {
@@ -46,13 +56,11 @@ test "a ribbon is drawn equally thick at both ends" {
   ribbon = Ribbon {
     supplier: Supplier { country: :peru, farm_id: none },
     thickness: 5.0,
-    from_x: 0.0,
+    from_x: 2.0,
     from_y: 1.0,
-    bend_x: 2.0,
     to_x: 8.0,
     to_y: 4.0,
   }
 
-  expect ribbon.outline()
-    == "M0.0,1.0 L2.0,1.0 C5.0,1.0 5.0,4.0 8.0,4.0 L8.0,9.0 C5.0,9.0 5.0,6.0 2.0,6.0 L0.0,6.0 Z"
+  expect ribbon.outline() == "M2.0,1.0 C5.0,1.0 5.0,4.0 8.0,4.0 L8.0,9.0 C5.0,9.0 5.0,6.0 2.0,6.0 Z"
 }
