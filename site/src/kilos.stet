@@ -1,6 +1,7 @@
 // Works out a statement's weights in whole kilograms. Rounding each by itself would leave rows that
 // don't add up, so the total is rounded first, and then divided among what it's made of. This sees
 // only what the buyer does, so a pool's kilograms say nothing of the lots in it.
+import ../../share/countries { Country }
 import ../../share/traces { DeliveryNote, NamedFarm, Strand, weight_of }
 import ../../share/weights { in_grams, in_whole_kilos }
 import ./supply { CountryShare, Supply }
@@ -36,11 +37,33 @@ fn divide(whole: Weight, parts: [Int]) -> List<Weight> {
   claim every i in 0..parts.size { result[i].grams == parts[i] }
   claim result.sum(it => it.kilos) == whole.kilos
 
+  // A heavier part never reads less than a lighter one.
+  claim every a in result {
+    every b in result { a.grams <= b.grams or a.kilos >= b.kilos }
+  }
+
   var divided = parts.map(grams => Weight { grams, kilos: grams.floor_div(1000) })
   fractions = parts.map(grams => grams.floor_mod(1000))
   spare = whole.kilos - divided.sum(it => it.kilos)
+  prove divided.sum(it => it.kilos) * 1000 + fractions.sum() == whole.grams
+
+  // No fraction makes a kilogram, so there are enough parts for each spare one to go to its own.
+  proof sum_bounds(fractions, fraction => fraction, 0, 999)
+  prove 0 <= spare <= parts.size
+
   ranked = List.filled_by(parts.size, at => at).sorted_by(at => (-fractions[at], at))
-  for at in ranked[..spare] {
+  for given, at in ranked[..spare] {
+    invariant divided.size == parts.size
+    invariant every i in 0..parts.size { divided[i].grams == parts[i] }
+    invariant every k in 0..ranked.size {
+      divided[ranked[k]].kilos == parts[ranked[k]].floor_div(1000) + Int(k < given)
+    }
+
+    invariant divided.sum(it => it.kilos) == whole.kilos - spare + given
+    invariant ranked[given..].sum(it => fractions[it]) > (spare - given - 1) * 1000
+
+    // The fractions that are left still call for a kilogram, so this one, the largest, isn't zero.
+    proof sum_bounds(ranked[given..], it => fractions[it], 0, fractions[at])
     divided[at] = Weight { grams: parts[at], kilos: parts[at].floor_div(1000) + 1 }
   }
 
@@ -64,6 +87,7 @@ pub fn by_country(strands: [Strand]) -> List<CountryLine> {
     line.weight.grams == traces.country_weight(strands, line.share.country)
   }
 
+  claim result.sum(line => line.weight.grams) == weight_of(strands)
   claim result.sum(line => line.weight.kilos) == total(weight_of(strands)).kilos
 
   shares = supply.by_country(strands)
@@ -72,26 +96,72 @@ pub fn by_country(strands: [Strand]) -> List<CountryLine> {
 }
 
 // `lots` has a weight for each of the supply's lots.
-pub data SupplyLine { supply: Supply, weight: Weight, lots: List<Weight> }
+pub type SupplyLine {
+  pub readonly supply: Supply,
+  pub readonly weight: Weight,
+  pub readonly lots: List<Weight>,
+}
+  claim @weight.grams == @supply.grams and @lots.size == @supply.lots.size
+  claim every i in 0..@lots.size { @lots[i].grams == @supply.lots[i].grams }
+  claim @lots.is_empty() or @lots.sum(lot => lot.kilos) == @weight.kilos
+
+spec fn kilos_from(lines: [SupplyLine], country: Country) -> Int {
+  lines.sum(it => if it.supply.supplier.country == country { it.weight.kilos } else { 0 })
+}
 
 // The lines are in the same order as `supply.by_supplier` gives.
 pub fn by_supplier(strands: [Strand], farms: [NamedFarm]) -> List<SupplyLine> {
+  claim every line in result { supply.by_supplier(strands, farms).has(line.supply) }
+  claim result.all_distinct(line => line.supply.supplier)
+  claim result.sum(line => line.weight.grams) == weight_of(strands)
+  claim result.sum(line => line.weight.kilos) == total(weight_of(strands)).kilos
+  claim every it in by_country(strands) { kilos_from(result, it.share.country) == it.weight.kilos }
+
   supplies = supply.by_supplier(strands, farms)
   places = Map.of(List.filled_by(supplies.size, at => at), at => (supplies[at].supplier, at))
   var lines = List<SupplyLine>()
-  for CountryLine { share, weight } in by_country(strands) {
-    lines.append(lines_of(weight, supplies.filter(it => it.supplier.country == share.country)))
+  countries = by_country(strands)
+  for at, CountryLine { share, weight } in countries {
+    invariant every line in lines { supplies.has(line.supply) }
+    invariant lines.all_distinct(line => line.supply.supplier)
+    invariant every line in lines {
+      every i in at..countries.size { line.supply.supplier.country != countries[i].share.country }
+    }
+
+    invariant lines.sum(line => line.weight.grams) == countries[..at].sum(it => it.weight.grams)
+    invariant lines.sum(line => line.weight.kilos) == countries[..at].sum(it => it.weight.kilos)
+    invariant every i in 0..countries.size {
+      kilos_from(lines, countries[i].share.country)
+        == if i < at { countries[i].weight.kilos } else { 0 }
+    }
+
+    within = lines_of(weight, supplies.filter(it => it.supplier.country == share.country))
+    prove every line in within { line.supply.supplier.country == share.country }
+    prove every country: Country {
+      kilos_from(within, country) == if country == share.country { weight.kilos } else { 0 }
+    }
+
+    lines.append(within)
   }
 
   lines.sorted_by(line => places[line.supply.supplier])
 }
 
 fn lines_of(country: Weight, supplies: [Supply]) -> List<SupplyLine> {
+  proved require supplies.sum(it => it.grams) == country.grams
+  proved require every it in supplies { it.has_all_its_lots() }
+  claim result.size == supplies.size
+  claim every i in 0..supplies.size { identical(result[i].supply, supplies[i]) }
+  claim result.sum(line => line.weight.grams) == country.grams
+  claim result.sum(line => line.weight.kilos) == country.kilos
+
   divided = divide(country, supplies.map(it => it.grams))
   List.filled_by(supplies.size, at => line_of(supplies[at], divided[at]))
 }
 
 fn line_of(given: Supply, weight: Weight) -> SupplyLine {
+  proved require weight.grams == given.grams and given.has_all_its_lots()
+
   if given.lots.is_empty() { return SupplyLine { supply: given, weight, lots: [] } }
   SupplyLine { supply: given, weight, lots: divide(weight, given.lots.map(lot => lot.grams)) }
 }

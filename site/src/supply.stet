@@ -20,6 +20,18 @@ pub fn Supply.place(self) -> Text {
   if @region is some(region) { "{region}, {country}" } else { country }
 }
 
+pub spec fn Supply.has_all_its_lots(self) -> Bool {
+  @lots.is_empty() or @lots.sum(lot => lot.grams) == @grams
+}
+
+// Whether each of `lots` has just the grams that one supplier's strands have under its label.
+spec fn are_own_lots(lots: [LotShare], strands: [Strand]) -> Bool {
+  every lot in lots {
+    lot.grams
+      == strands.sum(it => if (it.origin.lot?.label else "") == lot.label { it.grams } else { 0 })
+  }
+}
+
 pub data CountryShare { key country: Country, grams: Int, named_grams: Int }
 
 pub type Node = blend(BlendTag) | supply(Supply)
@@ -58,7 +70,30 @@ pub fn by_supplier(strands: [Strand], farms: [NamedFarm]) -> List<Supply> {
     })
   }
 
-  group_by(strands, supplier_of).map(group => supply_of(farms, group))
+  claim every country: Country {
+    result.sum(it => if it.supplier.country == country { it.grams } else { 0 })
+      == traces.country_weight(strands, country)
+  }
+
+  claim every supply in result { supply.has_all_its_lots() }
+  claim every supply in result {
+    are_own_lots(supply.lots, strands.filter(it => supplier_of(it) == supply.supplier))
+  }
+
+  groups = group_by(strands, supplier_of)
+  supplies = groups.map(group => supply_of(farms, group))
+  prove every i in 0..groups.size {
+    identical(groups[i], strands.filter(it => supplier_of(it) == supplies[i].supplier))
+  }
+
+  prove every country: Country {
+    every i in 0..groups.size {
+      traces.country_weight(groups[i], country)
+        == if supplies[i].supplier.country == country { supplies[i].grams } else { 0 }
+    }
+  }
+
+  supplies
 }
 
 pub fn tree_of(batch: Trace) -> Branch {
@@ -108,12 +143,18 @@ fn supplier_of(strand: Strand) -> Supplier {
 fn supply_of(farms: [NamedFarm], strands: [Strand]) -> Supply {
   claim strands.size > 0 and result.supplier == supplier_of(strands[0])
   claim result.grams == strands.sum(strand => strand.grams)
+  claim result.has_all_its_lots()
+  claim are_own_lots(result.lots, strands)
 
   (supplier, grams) = (supplier_of(strands[0]), weight_of(strands))
   farm = farms.first_where(it => it.id == supplier.farm_id)
     else return Supply { supplier, name: "Unnamed farms", region: none, lots: [], grams }
   lots = group_by(strands, label_of)
     .map(group => LotShare { label: label_of(group[0]), grams: weight_of(group) })
+  prove every lot in lots {
+    lot.grams == strands.sum(it => if label_of(it) == lot.label { it.grams } else { 0 })
+  }
+
   Supply { supplier, name: farm.name, region: farm.region, lots, grams }
 }
 
@@ -130,6 +171,11 @@ fn group_by<K: Key + Copy + Owned>(
 ) -> List<List<Strand>> {
   claim result.sum(group => group.sum(strand => strand.grams))
     == strands.sum(strand => strand.grams)
+  claim every country: Country {
+    result.sum(group => traces.country_weight(group, country))
+      == traces.country_weight(strands, country)
+  }
+
   claim every group in result {
     group.size > 0 and identical(group, strands.filter(it => key_of(it) == key_of(group[0])))
   }
@@ -139,6 +185,17 @@ fn group_by<K: Key + Copy + Owned>(
   groups = strands.group_by(key_of)
   proof sum_by_groups(strands, key_of, groups, it => it.grams)
   unsorted = groups.values()
+  prove every country: Country {
+    unsorted.sum(group => traces.country_weight(group, country))
+      == traces.country_weight(strands, country)
+  } by {
+    sum_by_groups(strands, key_of, groups, it => if it.origin.country == country {
+      it.grams
+    } else {
+      0
+    })
+  }
+
   prove every group in unsorted {
     group.size > 0 and identical(group, strands.filter(it => key_of(it) == key_of(group[0])))
   }
