@@ -1,6 +1,6 @@
 # Cocoa Origin Views
 
-A chocolate maker's supply tree. Staff record cocoa lots and the blends made from them, preview a blend as any buyer, release it as a batch, and deliver it in parts. Each farmer chooses which buyers may see the farm's name. A buyer opens a batch and sees the blends and farms behind it, with the unnamed farms pooled by country. Their statement says the same of all that they were delivered in a period. NOTES.md has the rules.
+A chocolate maker's supply tree. Staff record cocoa lots and the blends made from them, preview a blend as any buyer, release it as a batch, and deliver it in parts. Each farmer chooses which buyers may see the farm's name. A buyer opens a batch and sees the blends and farms behind it, with the unnamed farms pooled by country. Their statement says the same of all that they were delivered in a period, in grams or in whole kilograms. NOTES.md has the rules.
 
     ADMIN_EMAIL=you@example.com ADMIN_PASSWORD=… stet run   # then open http://127.0.0.1:8080
     stet prove --thorough && stet test --thorough --scripts  # needs Node 22.15, Python 3 and Chromium
@@ -23,7 +23,8 @@ Views
 - **A buyer's batch lists all their deliveries of it, and their statement all those from its first day to its last.** Each comes once, with its true date and weight, and none is another buyer's. That the newest comes first on each screen, and that no other route sends one, is only tested.
 - **In a statement, each country, named lot and pool has just its own grams in those deliveries.** They add up to the deliveries' weights, as long as the books balance. A period that a buyer chooses is refused just when it ends before it begins.
 - **The order of the lots and pools in a batch or a statement gives nothing away.** It follows only from the weights, countries, labels and routes that the buyer sees.
-- **The page's sums agree with the total of a batch or a statement:** by country, by farm or pool, and at each blend in the tree. Each country, farm and pool is listed once, with its own grams. Which branch of the tree gets which grams is only tested.
+- **The page's sums agree with the total of a batch or a statement:** by country, by farm or pool, and at each blend in the tree. Each country, farm and pool is listed once, with its own grams, and each lot that's listed under a farm has its own too. Which branch of the tree gets which grams is only tested.
+- **A statement's kilograms add up.** The total is the nearest kilogram, and a half goes up. The deliveries add up to it, and so do the countries. Each country's farms and pool add up to the country, and the lots that a farm lists to the farm. Every one of those is less than a kilogram from its grams. Which row gets a spare kilogram, and that the screen draws these figures, is only tested.
 - **A buyer opens and lists all the batches that are released to their company, and no others.** Nobody else can do either.
 - **Whatever a buyer opens, staff get just that when they preview it as that buyer,** whether it's a batch or a statement.
 
@@ -60,7 +61,8 @@ Where the proofs stop
 - Which share wins a tie, against a model and answers worked out by hand, and that the order of a recipe changes no weight and no refusal.
 - That no other route tells a buyer, another farmer or a visitor a farm's secrets, a farmer's address or a blend's name, and that none tells a pool of one lot from a pool of three that weighs the same. Nor does any tell a buyer what's left of a batch, or a farmer more of the deliveries than each buyer's total. Each plays a scene twice with different secrets.
 - The limits, the other rules for dates, that no two names or labels read the same, and that each screen tells apart buyers or farms that share a name. Letters that look alike in two alphabets count as different.
-- Everything that's drawn: the diagram, the tables, the percentages, the searches and the forms, that a half-filled blend is kept, and that staff are asked before a blended lot moves or a delivery is canceled. In Chromium, a deep diagram is measured at a laptop's size and a phone's, a tall one at a laptop's, and a statement is read back in its print styles.
+- That a statement has the same rows, order and percentages in either unit, that its kilograms are the same in the preview, on paper and in a sorted table, and that the unit lasts through a new period and a reload.
+- Everything that's drawn: the diagram, the tables, the percentages, the searches and the forms, that a half-filled blend is kept, and that staff are asked before a blended lot moves or a delivery is canceled. In Chromium, a deep diagram is measured at a laptop's size and a phone's, a tall one and three lines of rework at a laptop's, and a statement is read back in its print styles.
 - Accounts and roles, stale screens, races, lost replies, crashes and restarts.
 - Two stores that earlier builds saved, with old choices, dates in the year 27, and releases from before deliveries. They're in src/earlier_data/.
 - A factory of 2,000 lots, 500 blends and 2,100 deliveries, on the built server. Each list is sent whole, so one many times larger would need paging.
@@ -69,9 +71,9 @@ Where the proofs stop
 - src/state.stet has the tables and their rules, and src/access.stet says who may see what.
 - src/ledger.stet moves cocoa into blends and deliveries, and src/balances.stet says what it means for the books to balance.
 - src/tracing.stet makes a buyer's view, src/statements.stet their statement, src/secrecy.stet proves what those hide, and src/model.tests has the model of the factory.
-- site/src/supply.stet adds a view up, and diagram_layout.stet, diagram_framing.stet and diagram.stet draw it. share/ has what both sides use.
+- site/src/supply.stet adds a view up, and diagram_layout.stet, diagram_framing.stet and diagram.stet draw it. kilos.stet rounds a statement, in the page and from just what its buyer is sent. share/ has what both sides use.
 
-The page uses Stet's look, data_table, tree_view, zoomable, combobox, dialog, menus, tabs, toasts, drafts and icons. Stet has no part for charts, so the diagram is SVG of its own. The form for a delivery has plain selects and no combobox, as the choice of a buyer to preview does.
+The page uses Stet's look, data_table, tree_view, zoomable, combobox, dialog, menus, tabs, toasts, drafts and icons. Stet has no part for charts, so the diagram is SVG of its own. The form for a delivery has plain selects and no combobox, as the choice of a buyer to preview does. A statement's unit is chosen with the look's segmented buttons.
 
 ## Putting it online
 Stet's pages are experimental, and `stet doc KNOWN.pages` lists their known bugs.
