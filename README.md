@@ -8,31 +8,34 @@ A chocolate maker's supply tree. Staff record cocoa lots and the blends made fro
 Sign in as that admin, add farms and buyers, and invite their people from each row. With no mail settings, `stet run` prints the invitations. Any admin can demote or disable another.
 
 ## What's proved
+A *share* is the cocoa that a blend has from one lot by one *route*, which is the chain of blends that it came through. Weights are in grams, unless a rule says kilograms.
+
 Weights
-- **The books balance,** in a new store and after every mutation. A blend's shares add up to its weight, and so do a delivery's. Each gram that has left a lot is in exactly one blend or one delivery, and a blend has lost just what later blends and deliveries took.
-- **No lot or blend supplies more than it weighs.** A blend is only recorded if each source has what the recipe asks of it. Each loses just that, and no other loses anything. A share keeps the lot that it came from, and adds one blend to its route. No correction takes a lot's weight below what it has supplied.
+- **The books balance,** at the start and after every change. A blend's shares add up to its weight, and so do a delivery's. Each gram that has left a lot is in exactly one blend or one delivery, and a blend has lost just what later blends and deliveries took.
+- **No lot or blend supplies more than it weighs.** A blend is only recorded if each ingredient has what the recipe asks of it. Each loses just that, and nothing else loses any. A share keeps the lot that it came from, and adds one blend to its route. No correction takes a lot's weight below what it has supplied.
 - **What went into a blend never changes:** not its recipe or date, nor any share's lot, route or weight. Shares come and go only with their whole blend, and its number isn't used again. A lot that's in a blend keeps its date, and isn't deleted.
 - **A delivery takes just its weight from what's left of its blend,** and from no other stock. It's saved with the blend, buyer, date and weight that were entered. It then never changes, its number isn't used again, and its batch stays released to its buyer for as long as it's there.
 - **Canceling a delivery gives each share back just what that delivery took from it,** and changes no release. It's accepted just when the delivery is still there.
 - **Moving a lot to another farm changes no weight.** A correction changes only that lot and its label, which then belongs to its new farm. The lot weighs what staff entered, and has supplied what it had before.
-- **Dividing a weight loses nothing.** The shares add up to what was asked for, each is less than a gram from its proportion, and none is more than there was. None is rounded up while one with a larger fraction is rounded down. Later blends and deliveries use the same code for it. That the ledger saves just these shares is only tested.
+- **Dividing a weight loses nothing.** The shares add up to what was asked for, each is less than a gram from its proportion, and none is more than there was. None is rounded up while one with a larger fraction is rounded down. That a later blend or a delivery is saved with just these shares is only tested.
 
 Views
 - **Every view adds up to the batch's total,** as long as the books balance.
-- **In a batch that a buyer opens, each country, named lot and pool has just its own grams in the ledger.** A lot is named just when its farm approves that buyer, and a pool comes as one strand for each route. Shortening a view for the buyer's list moves no grams between named lots and pools.
-- **A buyer's batch lists all their deliveries of it, and their statement all those from its first day to its last.** Each comes once, with its true date and weight, and none is another buyer's. That the newest comes first on each screen, and that no other route sends one, is only tested.
+- **In a batch that a buyer opens, each country, named lot and pool has just the grams that were recorded for it.** A lot is named just when its farm approves that buyer. A pool comes as one weight for each route, however many lots are in it. The summary in the buyer's list moves no grams between named lots and pools.
+- **A buyer's batch lists all their deliveries of it, and their statement all those from its first day to its last.** Each comes once, with its true date and weight, and none is another buyer's. That the newest comes first on each screen is only tested.
 - **In a statement, each country, named lot and pool has just its own grams in those deliveries.** They add up to the deliveries' weights, as long as the books balance. A period that a buyer chooses is refused just when it ends before it begins.
 - **The order of the lots and pools in a batch or a statement gives nothing away.** It follows only from the weights, countries, labels and routes that the buyer sees.
 - **The page's sums agree with the total of a batch or a statement:** by country, by farm or pool, and at each blend in the tree. Each country, farm and pool is listed once, with its own grams, and each lot that's listed under a farm has its own too. Which branch of the tree gets which grams is only tested.
-- **A statement's kilograms add up.** The total is the nearest kilogram, and a half goes up. The deliveries add up to it, and so do the countries. Each country's farms and pool add up to the country, and the lots that a farm lists to the farm. Every one of those is less than a kilogram from its grams. Which row gets a spare kilogram, and that the screen draws these figures, is only tested.
-- **A buyer opens and lists all the batches that are released to their company, and no others.** Nobody else can do either.
+- **A statement's kilograms add up.** The total is the nearest kilogram, and a half goes up. The deliveries add up to it, and so do the countries. Each country's farms and pool add up to the country, and the lots that a farm lists to the farm. Every one of those is less than a kilogram from its grams, so a lot can read more than it weighs. Which row gets a spare kilogram is only tested.
+- **A buyer opens and lists all the batches that are released to their company, and no others.** Nobody else can do either, apart from the staff's preview.
 - **Whatever a buyer opens, staff get just that when they preview it as that buyer,** whether it's a batch or a statement.
 
 Names
-- **A buyer's batch, their list, their statement and the staff's preview of a batch as that buyer are the same, refusals included,** whatever the unapproving farms' names, regions, stories and lot labels are, and whatever the blends are called. A farm's secrets are always in rows that it owns. In the whole server, one function can read those, and it does so only for staff, that farm, or a buyer that the farm approves now. That the other queries ask it on behalf of the right person is only tested.
+- **A buyer's batches, list and statement give away no name, region, story or lot label of a farm that doesn't approve them now,** and no blend's name. Change any of those, and the buyer gets the very same answer or refusal. So does the staff's preview of a batch as that buyer.
+- **One function in the whole server can read a farm's name, region, story and labels.** It does so only for staff, that farm, or a buyer that the farm approves now.
 - **Only an account that signs in for a farm changes its approvals, its record or its story.** An approved buyer's details don't change.
 - **A farm's record says just what happened.** Each change of an approval adds one row, with that buyer's name and town, that choice, who made it and when. No other row is added, and none is edited or removed.
-- **The function that finds an email address for a farm's page gives one only to a farmer of the same farm.** That no other route sends one is only tested.
+- **A farm's page can look up an email address only for someone at the same farm.** That the lookup gives that person's own address is only tested.
 
 Records
 - **Only staff change farms, buyers, lots, blends, deliveries and releases,** or who signs in for whom. Farms and buyers aren't deleted, every lot has its farm, and every release its blend and its buyer.
@@ -42,7 +45,9 @@ Records
 
 Where the proofs stop
 - They trust Stet's store and sign-in, and say nothing of how long a call takes, or of one that panics.
-- Except where they say so, they don't show that a valid mutation is accepted. That's tested.
+- Except where they say so, they don't show that a valid change is accepted, or that it does what was asked. So it's only tested that "Hide my name" ends that approval, that "Show my name" approves just that buyer, and that "Take back" ends a release.
+- What's hidden is proved of a buyer's batches, list and statement. That no other answer carries a farm's secrets, a farmer's address or a buyer's deliveries to the wrong person is only tested.
+- They cover the figures, and not the screens that draw them. That a named lot is shown under its own farm's name, region and story is only tested too.
 - They can't stop someone from typing one farm's name into another's label or story, or a buyer from remembering what they saw while approved.
 - They go by accounts, and staff choose whose address signs in for a farm. The farm's page shows each address, so that its farmers can notice a stranger's.
 - A view has each farm's name and country, each lot's farm and label, and each product as they are now. Staff can correct those after a release.
@@ -59,7 +64,7 @@ Where the proofs stop
 - What staff, buyers and farmers are sent, against a plain model of three farms and two buyers. It's compared after each blend, deletion, delivery, cancellation, release, approval, withdrawal, correction, move of a lot and restart. That covers the names and stories that are shown, the farmers' figures, where each lot is now, the order of deliveries, and which calls are accepted.
 - That a farm's page shows each person and each choice with the right address, against a model of two farms whose people all have one name.
 - Which share wins a tie, against a model and answers worked out by hand, and that the order of a recipe changes no weight and no refusal.
-- That no other route tells a buyer, another farmer or a visitor a farm's secrets, a farmer's address or a blend's name, and that none tells a pool of one lot from a pool of three that weighs the same. Nor does any tell a buyer what's left of a batch, or a farmer more of the deliveries than each buyer's total. Each plays a scene twice with different secrets.
+- That no other answer tells a buyer, another farmer or a visitor a farm's secrets, a farmer's address or a blend's name, and that none tells a pool of one lot from a pool of three that weighs the same. Nor does any tell a buyer what's left of a batch, or a farmer more of the deliveries than each buyer's total. Each plays a scene twice with different secrets.
 - The limits, the other rules for dates, that no two names or labels read the same, and that each screen tells apart buyers or farms that share a name. Letters that look alike in two alphabets count as different.
 - That a statement has the same rows, order and percentages in either unit, that its kilograms are the same in the preview, on paper and in a sorted table, and that the unit lasts through a new period and a reload.
 - Everything that's drawn: the diagram, the tables, the percentages, the searches and the forms, that a half-filled blend is kept, and that staff are asked before a blended lot moves or a delivery is canceled. In Chromium, a deep diagram is measured at a laptop's size and a phone's, a tall one and three lines of rework at a laptop's, and a statement is read back in its print styles.
