@@ -1,8 +1,9 @@
 // What Enter takes, once something has been typed to find a lot, a blend or a farm.
 import test_tabs { BrowserTab, css }
+import text_search
 import server/scenarios { TestClient }
 import ./account { signed_in }
-import ./blends { blending, of_lot }
+import ./blends { blending, of_blend, of_lot }
 import ./farms { add_farm }
 import ./lots { add_lot }
 import ./main { play }
@@ -104,5 +105,135 @@ test "a farm's whole name comes first in a lot's form, whether it's new or edite
     tab.type("Weight in grams", "500")
     tab.click(if is_new { "Record lot" } else { "Save" })
     expect tab.texts(css("tbody td"))[..2] == ["SOL-1", "El Sol (Piura)"]
+  })
+}
+
+// ## Any stock, in any order
+// Each of these names is inside another, and a lot may be labeled with a farm's name.
+
+table Label  | text: Str {
+  one        | "LUZ-1"
+  ten        | "LUZ-10"
+  prefixed   | "OLD LUZ-1"
+  like_farm  | "El Sol"
+  like_blend | "B-0001 rest"
+}
+
+table Grower  | called: Str          | region: Str {
+  cooperative | "Cooperativa El Sol" | "Piura"
+  piura       | "El Sol"             | "Piura"
+  cusco       | "El Sol"             | "Cusco"
+  like_lot    | "LUZ-10"             | "Junin"
+}
+
+fn Grower.shown(self) -> Text { "{@called} ({@region})" }
+
+type Standing = free | in_recipe | used_up
+
+data Recorded { label: Label, grower: Grower, standing: Standing }
+
+type Typing = as_written | small_letters | spaced
+
+fn Typing.of(self, name: Str) -> Text {
+  match self {
+    :as_written => name
+    :small_letters => name.lower_ascii()
+    :spaced => " {name.replace(" ", "  ")} "
+  }
+}
+
+// A lot or a blend as staff know it. `farm` has its farm's name, with and without the region.
+data Known { code: Text, name: Text, farm: List<Text>, standing: Standing }
+
+// Records the lots, and B-0001 after them. Returns those, and a form that has its recipe.
+fn stocked(drawn: [Recorded], blend: Standing) -> (List<Known>, BrowserTab) {
+  staff = signed_in("admin")
+  farm_ids = Grower.all.map(it => add_farm(staff, it.called, :peru, it.region))
+  spent = add_lot(staff, add_farm(staff, "Other", :ghana), "X", 9)
+  _ = staff.send(blending([of_lot(spent, 9)]))
+  var known = List<Known>(), using = List<blends.Ingredient>()
+  for Recorded { label, grower, standing } in drawn {
+    if known.any(it => it.code == label.text) { continue }
+    id = add_lot(staff, farm_ids[Int(grower)], label.text, 9)
+    if standing is :used_up { using.push(of_lot(id, 9)) }
+    farm = [Text(grower.called), grower.shown()]
+    known.push(Known { code: label.text, name: grower.shown(), farm, standing })
+  }
+
+  known.push(Known { code: "B-0001", name: "House blend", farm: [], standing: blend })
+  if blend is :used_up { using.push(of_blend(1, 9)) }
+  if not using.is_empty() { _ = staff.send(blending(using)) }
+
+  tab = staff.open_tab("/blends/new")
+  for it in known {
+    if it.standing is not :in_recipe { continue }
+    tab.type(picker, it.code)
+    tab.click(css("[role=option] strong", text: it.code))
+  }
+
+  (known, tab)
+}
+
+test "in a blend, Enter adds just what was named in full, or says why it can't" (
+  drawn: List<Recorded>,
+  blend: Standing,
+  typing: Typing,
+) {
+  set_time_limit(2m)
+  play(() => {
+    (known, tab) = stocked(drawn, blend)
+    before = recipe(tab)
+    of_farms = Grower.all.flat_map(it => [Text(it.called), it.shown()])
+    for name in known.map(it => it.code) + of_farms {
+      labeled = known.filter(it => it.code == name)
+      grown = known.filter(it => it.code != name and it.farm.has(name))
+      others = known.filter(it => {
+        it.code != name
+          and not it.farm.has(name)
+          and text_search.contains("{it.code} {it.name}", typing.of(name))
+      })
+
+      tab.type(picker, typing.of(name))
+      expect listed(tab)
+        == (labeled + grown + others).filter(it => it.standing is :free).map(it => it.code)
+
+      tab.press("enter")
+      meant = if labeled.is_empty() { grown } else { labeled }
+      if meant.first_where(it => it.standing is :free) is some(added) {
+        expect recipe(tab) == before + [copy added.code]
+        tab.click("Remove {added.code}")
+      } else {
+        is_there = meant.any(it => it.standing is :in_recipe)
+        expect recipe(tab) == before
+        expect tab.has_text(css("form [role=status]"), if is_there { "already" } else { "None" })
+      }
+    }
+  })
+}
+
+test "in a lot's form, Enter chooses the first farm that has just the name that was typed" (
+  drawn: List<Grower>,
+  typing: Typing,
+) {
+  set_time_limit(2m)
+  play(() => {
+    staff = signed_in("admin")
+    var growers = List<Grower>()
+    for it in drawn {
+      if growers.has(it) { continue }
+      _ = add_farm(staff, it.called, :peru, it.region)
+      growers.push(it)
+    }
+
+    if growers.is_empty() { return }
+    tab = staff.open_tab("/lots")
+    tab.click("Record a lot")
+    for grower in growers {
+      enter(tab, "From farm", typing.of(grower.shown()))
+      expect tab.value("From farm") == grower.shown()
+      enter(tab, "From farm", typing.of(grower.called))
+      expect tab.value("From farm")
+        == growers.first_where(it => it.called == grower.called)?.shown()
+    }
   })
 }
