@@ -32,8 +32,15 @@ pub data ListedBlend {
 pub BlendDetails is fields.Fields
 pub ListedBlend is fields.Fields
 
-// A lot or a blend, as something to make a blend from.
-pub data Stock { source: Source, code: Text, name: Text, since: time.Date, left: Int }
+// A lot or a blend, as something to make a blend from. Only a lot has a `farm_id`.
+pub data Stock {
+  source: Source,
+  code: Text,
+  name: Text,
+  farm_id: Text?,
+  since: time.Date,
+  left: Int,
+}
 
 // Blending the same cocoa again and again can double its routes each time, so they're limited.
 const max_routes = 2_000
@@ -59,6 +66,7 @@ pub fn stock_of(db: State, staff: Staff, source: Source) -> Stock {
         source,
         code: lot.details.label,
         name: lot.farm_name,
+        farm_id: lot.details.farm_id,
         since: lot.details.received_on,
         left: lot.left,
       }
@@ -69,6 +77,7 @@ pub fn stock_of(db: State, staff: Staff, source: Source) -> Stock {
         source,
         code: blend.code,
         name: blend.details.name,
+        farm_id: none,
         since: blend.made_on,
         left: blend.left,
       }

@@ -1,5 +1,6 @@
 // What Enter takes, once something has been typed to find a lot, a blend or a farm.
-import test_tabs { BrowserTab, css }
+import random
+import test_tabs { BrowserTab, becomes_true, css }
 import text_search
 import server/scenarios { TestClient }
 import ./account { signed_in }
@@ -56,9 +57,11 @@ test "Enter on a label that's in the recipe adds nothing, and doesn't record the
     expect recipe(tab) == ["LUZ-1", "LUZ-10"]
     expect not tab.is_visible("LUZ-1 is already in the recipe.")
 
-    // This time the list is empty.
+    // This time the list is empty, and has been closed.
     tab.click("Use all of LUZ-10")
-    enter(tab, picker, "LUZ-10")
+    tab.type(picker, "LUZ-10")
+    tab.press("escape")
+    tab.press("enter")
     expect tab.address() == "/blends/new" and tab.is_visible("LUZ-10 is already in the recipe.")
   })
 }
@@ -79,6 +82,41 @@ test "Enter on a label that's used up adds nothing, and the others can still be 
     }
 
     expect recipe(tab) == ["LUZ-10"]
+  })
+}
+
+test "Enter doesn't fall to another lot when a colleague has just used up the one that's typed" {
+  play(() => {
+    (staff, luz_1) = two_lots()
+    tab = staff.open_tab("/blends/new")
+    tab.type(picker, "LUZ-1")
+    _ = staff.send(blending([of_lot(luz_1, 1_000)]))
+    expect becomes_true(10s, () => tab.is_visible("None of LUZ-1 is left."))
+    tab.press("enter")
+    expect recipe(tab) == []
+  })
+}
+
+test "a farm's whole name stands for its own lots, unless it's also a lot's label" {
+  play(() => {
+    staff = signed_in("admin")
+    cooperative = add_farm(staff, "Cooperativa El Sol", :peru)
+    el_sol = add_farm(staff, "El Sol", :peru)
+    _ = add_lot(staff, cooperative, "COO-1", 9)
+    tab = staff.open_tab("/blends/new")
+    enter(tab, picker, "El Sol")
+    expect recipe(tab) == [] and tab.is_visible("None of El Sol's cocoa is left.")
+
+    for label in ["SOL-1", "SOL-2"] { _ = add_lot(staff, el_sol, label, 9) }
+    expect becomes_true(10s, () => listed(tab) == ["SOL-1", "SOL-2", "COO-1"])
+    enter(tab, picker, "el sol")
+    expect recipe(tab) == ["SOL-1"]
+
+    _ = add_lot(staff, cooperative, "El Sol", 9)
+    tab.type(picker, "El Sol")
+    expect becomes_true(10s, () => listed(tab) == ["El Sol", "SOL-2", "COO-1"])
+    for _ in 0..2 { enter(tab, picker, "El Sol") }
+    expect recipe(tab) == ["SOL-1", "El Sol"]
   })
 }
 
@@ -109,7 +147,8 @@ test "a farm's whole name comes first in a lot's form, whether it's new or edite
 }
 
 // ## Any stock, in any order
-// Each of these names is inside another, and a lot may be labeled with a farm's name.
+// Each of these names is inside another, and a lot may be labeled with a farm's name. A scene takes
+// some seconds, so the stock is drawn from a few seeds.
 
 table Label  | text: Str {
   one        | "LUZ-1"
@@ -130,8 +169,6 @@ fn Grower.shown(self) -> Text { "{@called} ({@region})" }
 
 type Standing = free | in_recipe | used_up
 
-data Recorded { label: Label, grower: Grower, standing: Standing }
-
 type Typing = as_written | small_letters | spaced
 
 fn Typing.of(self, name: Str) -> Text {
@@ -145,21 +182,25 @@ fn Typing.of(self, name: Str) -> Text {
 // A lot or a blend as staff know it. `farm` has its farm's name, with and without the region.
 data Known { code: Text, name: Text, farm: List<Text>, standing: Standing }
 
-// Records the lots, and B-0001 after them. Returns those, and a form that has its recipe.
-fn stocked(drawn: [Recorded], blend: Standing) -> (List<Known>, BrowserTab) {
+fn any_of<T: Copy>(edit rng: random.Rng, choices: [T]) -> T { rng.choice(choices) else never }
+
+// Records some lots, and B-0001 after them. Returns those, and a form that has its recipe.
+fn stocked(seed: Int) -> (List<Known>, BrowserTab) {
+  var rng = random.new(seed)
   staff = signed_in("admin")
   farm_ids = Grower.all.map(it => add_farm(staff, it.called, :peru, it.region))
   spent = add_lot(staff, add_farm(staff, "Other", :ghana), "X", 9)
   _ = staff.send(blending([of_lot(spent, 9)]))
   var known = List<Known>(), using = List<blends.Ingredient>()
-  for Recorded { label, grower, standing } in drawn {
-    if known.any(it => it.code == label.text) { continue }
+  for label in rng.sample(Label.all, 4) {
+    (grower, standing) = (any_of(edit rng, Grower.all), any_of(edit rng, Standing.all))
     id = add_lot(staff, farm_ids[Int(grower)], label.text, 9)
     if standing is :used_up { using.push(of_lot(id, 9)) }
     farm = [Text(grower.called), grower.shown()]
     known.push(Known { code: label.text, name: grower.shown(), farm, standing })
   }
 
+  blend = any_of(edit rng, Standing.all)
   known.push(Known { code: "B-0001", name: "House blend", farm: [], standing: blend })
   if blend is :used_up { using.push(of_blend(1, 9)) }
   if not using.is_empty() { _ = staff.send(blending(using)) }
@@ -174,14 +215,11 @@ fn stocked(drawn: [Recorded], blend: Standing) -> (List<Known>, BrowserTab) {
   (known, tab)
 }
 
-test "in a blend, Enter adds just what was named in full, or says why it can't" (
-  drawn: List<Recorded>,
-  blend: Standing,
-  typing: Typing,
-) {
+test "in a blend, Enter adds just what was named in full, or says why it can't" {
   set_time_limit(2m)
+  (seed, typing) = (each(0..6), each(Typing.all))
   play(() => {
-    (known, tab) = stocked(drawn, blend)
+    (known, tab) = stocked(seed)
     before = recipe(tab)
     of_farms = Grower.all.flat_map(it => [Text(it.called), it.shown()])
     for name in known.map(it => it.code) + of_farms {
@@ -205,27 +243,21 @@ test "in a blend, Enter adds just what was named in full, or says why it can't" 
       } else {
         is_there = meant.any(it => it.standing is :in_recipe)
         expect recipe(tab) == before
-        expect tab.has_text(css("form [role=status]"), if is_there { "already" } else { "None" })
+        expect tab.screen()
+          .contains(if is_there { "is already in the recipe." } else { "is left." })
       }
     }
   })
 }
 
-test "in a lot's form, Enter chooses the first farm that has just the name that was typed" (
-  drawn: List<Grower>,
-  typing: Typing,
-) {
+test "in a lot's form, Enter chooses the first farm that has just the name that was typed" {
   set_time_limit(2m)
+  (seed, typing) = (each(0..3), each(Typing.all))
   play(() => {
     staff = signed_in("admin")
-    var growers = List<Grower>()
-    for it in drawn {
-      if growers.has(it) { continue }
-      _ = add_farm(staff, it.called, :peru, it.region)
-      growers.push(it)
-    }
-
-    if growers.is_empty() { return }
+    var rng = random.new(seed)
+    growers = rng.sample(Grower.all, 4)
+    for it in growers { _ = add_farm(staff, it.called, :peru, it.region) }
     tab = staff.open_tab("/lots")
     tab.click("Record a lot")
     for grower in growers {

@@ -3,17 +3,16 @@ import calls { Edit }
 import editing { Draft }
 import form_state
 import locale
-import text_search
 import time
 import widgets/combobox { Option }
 import widgets/dialog
-import ../../share/names { with_place }
 import ../../share/weights { in_kilos }
 import ../../src/farms { ListedFarm }
 import ../../src/lots { ListedLot, LotDetails }
 import ./forms { DateField, Field, FormButtons, FormDialog }
+import ./picking { name_of }
 
-fn name_of(farm: ListedFarm) -> Text { with_place(farm.details.name, farm.details.region) }
+fn option_of(farm: ListedFarm) -> Option { Option { value: farm.id, label: name_of(farm) } }
 
 pub view NewLot(all_farms: [ListedFarm], on.close) {
   var today = locale.local_date(Clock.now())
@@ -69,15 +68,14 @@ view LotFields(
   saved_date: time.Date? = none,
 ) {
   var search = ""
-  live options = all_farms.map(farm => Option { value: farm.id, label: name_of(farm) })
 
   <div>
     <label>
       "From farm"
       <combobox.SelectField
         value={edit @lot.farm_id}
-        options={@options.filter(it => text_search.contains(it.label, @search))}
-        saved={@options.first_where(it => it.value == @lot.farm_id.value())}
+        options={picking.farms_for(all_farms, @search).map(option_of)}
+        saved={all_farms.first_where(it => it.id == @lot.farm_id.value()).map(option_of)}
         placeholder="Type a farm's name"
         mode={:auto_highlight}
         no_options="No farm matches. Add it under Farms."

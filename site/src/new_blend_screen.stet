@@ -4,16 +4,18 @@ import editing { Draft }
 import icons { Icon }
 import locale
 import router
-import text_search
-import widgets/combobox { Combobox }
+import widgets/combobox
 import ../../share/products { Product }
 import ../../share/weights { Grams, in_grams }
-import ../../src/blends { NewBlend, Stock }
+import ../../src/blends { NewBlend, Source, Stock }
+import ../../src/farms { ListedFarm }
 import ./forms { DateField, Field }
 import ./layout { Shell }
+import ./picking
 
 view NewBlendScreen() at "/blends/new" in Shell {
   live stocks = await Server.blends.stocks()
+  live all_farms = await Server.farms.list()
   var today = locale.local_date(Clock.now())
   var draft = Draft<NewBlend>.blank().preset((edit blend) => {
     blend.details.product.set(:beans)
@@ -21,7 +23,6 @@ view NewBlendScreen() at "/blends/new" in Shell {
   })
 
   live chosen = @draft.recipe.filter_map(line => line.source.value())
-  live unused = @stocks.filter(stock => stock.left > 0 and not @chosen.has(stock.source))
 
   <title>"New blend"</title>
   <h1>"New blend"</h1>
@@ -52,7 +53,12 @@ view NewBlendScreen() at "/blends/new" in Shell {
     </div>
     <h2>"What went in"</h2>
     <div form-part={edit @draft.recipe}>
-      <StockPicker offered={@unused} on.pick={@draft.recipe.add().source.set(value.source)}/>
+      <StockPicker
+        stocks={@stocks}
+        all_farms={@all_farms}
+        chosen={@chosen}
+        on.pick={@draft.recipe.add().source.set(value.source)}
+      />
     </div>
     for i, line in @draft.recipe {
       <LineFields
@@ -84,28 +90,62 @@ pub view ProductOptions() {
   for product in Product.all { <option value={product.name}>{product.label}</option> }
 }
 
-view StockPicker(offered: [Stock], on.pick: Stock) {
+// This has a field of its own, since a Combobox with no option active lets Enter send the form.
+view StockPicker(stocks: [Stock], all_farms: [ListedFarm], chosen: [Source], on.pick: Stock) {
   var search = ""
+  live offer = picking.stock_for(stocks, all_farms, chosen, @search)
+  live mode: combobox.Mode = if @offer.refusal is none { :auto_highlight } else { :suggest }
+  live list = combobox.choices(@offer.options, mode: @mode, on.pick: add(value))
 
-  <Combobox
+  fn add(stock: Stock) {
+    @search = ""
+    on.pick(stock)
+  }
+
+  <input
+    role="combobox"
     aria-label="Add a lot or a blend"
     placeholder="Add a lot or a blend, by its label, farm or name"
-    text={@search}
-    options={offered.filter(stock => text_search.contains("{stock.code} {stock.name}", @search))}
-    mode={:auto_highlight}
-    no_options="Nothing in stock matches."
-    on.input={@search = value}
-    on.pick={
-      @search = ""
-      on.pick(value)
+    autocomplete="off"
+    aria-autocomplete="list"
+    aria-expanded={@list.is_showing}
+    aria-controls={@list.id}
+    aria-activedescendant={@list.active_id}
+    value={@search}
+    on.input={
+      @search = value
+      @list.start_over()
+    }
+    on.keydown={
+      if event.key == "Enter" and @offer.refusal is not none and @list.active_id is none {
+        event.prevent_default()
+        @list.open()
+      } else {
+        _ = @list.press(event)
+      }
+    }
+    on.click={@list.open()}
+    on.blur={@list.close()}
+  />
+
+  // The reason is in the list, which may cover what's above the field or what's below it.
+  <combobox.Listbox
+    list={@list}
+    no_options={
+      @offer.refusal else if @search.is_empty() { "" } else { "Nothing in stock matches." }
     }
   >
+    view heading(_, at) {
+      if at == 0 and @offer.refusal is some(reason) {
+        <p class="refusal danger" role="alert">{reason}</p>
+      }
+    }
     view row(stock) {
       <strong>{stock.code}</strong>
       <span class="grow">{stock.name}</span>
       <span class="muted number">{in_grams(stock.left)}</span>
     }
-  </Combobox>
+  </combobox.Listbox>
 }
 
 // `stock` follows the server, and is none if a colleague has deleted it meanwhile.
