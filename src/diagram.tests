@@ -1,5 +1,6 @@
 import test_tabs { BoundingBox, BrowserTab, css }
 import server/scenarios { TestClient }
+import ../share/products { Product }
 import ./account { signed_in }
 import ./blends { blending, of_blend, of_lot }
 import ./buyers { add_buyer }
@@ -43,6 +44,21 @@ fn add_rework_line(staff: TestClient, blends: Int, rework: Int) -> Text {
   luz
 }
 
+// `farms` farms give 50,000 g each to a bean blend, and all of it goes into each of `later` in
+// turn. Returns the last blend's number.
+fn add_stages(staff: TestClient, farms: Int, later: [Product]) -> Int {
+  recipe = List.filled_by(farms, n => {
+    of_lot(add_lot(staff, add_farm(staff, "Farm {n + 1}", :peru), "L-{n + 1}", 50_000), 50_000)
+  })
+
+  var number = staff.send(blending(recipe))
+  for product in later {
+    number = staff.send(blending([of_blend(number, farms * 50_000)], product: product))
+  }
+
+  number
+}
+
 const laptop = (1280, 800)
 const phone = (390, 800)
 
@@ -72,6 +88,12 @@ fn farms_in_frame(tab: BrowserTab) -> Int {
 // measured, since a line's height depends on the machine's fonts.
 fn is_readable(tab: BrowserTab) -> Bool {
   149.0 <= tab.bounding_box(css(".batch rect")).width <= 170.0
+}
+
+fn is_whole_across(tab: BrowserTab) -> Bool {
+  frame = tab.bounding_box(css(".diagram"))
+  tab.bounding_boxes(css(".diagram rect"))
+    .all(card => frame.x <= card.x and card.x + card.width <= frame.x + frame.width)
 }
 
 // Whether the card of the farm that gave `weight` is in the frame, with its name and that weight.
@@ -166,5 +188,15 @@ test "a small one is shown whole, and a phone still opens on its outline" {
     expect on_phone.count(css(".diagram")) == 0
     on_phone.click("Diagram")
     expect is_readable(on_phone) and shows_batch(on_phone)
+  })
+}
+
+test "beans, nibs, mass and couverture open with no card cut at either side" {
+  set_time_limit(3m)
+  play(() => {
+    staff = signed_in("admin")
+    tab = open_at(staff, add_stages(staff, 12, [:nibs, :mass, :dark]), laptop)
+    expect is_whole_across(tab) and is_readable(tab)
+    expect shows_batch(tab) and shows_farm(tab, "Farm 1", "50’000 g")
   })
 }
