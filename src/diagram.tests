@@ -90,6 +90,10 @@ fn is_readable(tab: BrowserTab) -> Bool {
   149.0 <= tab.bounding_box(css(".batch rect")).width <= 170.0
 }
 
+fn smallest_text(tab: BrowserTab) -> F64 {
+  11.5 * tab.bounding_box(css(".batch rect")).width / 150.0
+}
+
 fn is_whole_across(tab: BrowserTab) -> Bool {
   frame = tab.bounding_box(css(".diagram"))
   tab.bounding_boxes(css(".diagram rect"))
@@ -198,5 +202,18 @@ test "beans, nibs, mass and couverture open with no card cut at either side" {
     tab = open_at(staff, add_stages(staff, 12, [:nibs, :mass, :dark]), laptop)
     expect is_whole_across(tab) and is_readable(tab)
     expect shows_batch(tab) and shows_farm(tab, "Farm 1", "50’000 g")
+  })
+}
+
+test "so does any batch of up to four stages, whether it's low, barely fits or is tall" {
+  set_time_limit(3m)
+  farms = each(1, 8, 9, 100)
+  play(() => {
+    staff = signed_in("admin")
+    for number in 1..=add_stages(staff, farms, [:nibs, :mass, :dark]) {
+      tab = open_at(staff, number, laptop)
+      expect is_whole_across(tab) and smallest_text(tab) >= 11.0 and shows_batch(tab)
+      tab.close()
+    }
   })
 }

@@ -26,6 +26,44 @@ pub fn sample_trace() -> Trace {
   }
 }
 
+// Each of these is a farm of its own, whose cocoa came through `depth` blends before the batch.
+// Farms that are on the same `line` share those blends.
+pub data DrawnFarm { line: Bool, depth: u8, grams: u16 }
+
+// A batch of just `stages` stages, with `repeats` times as many farms as are drawn, and one more.
+pub fn drawn_trace(stages: Int, drawn: [DrawnFarm], repeats: Int = 1) -> Trace {
+  var all = [DrawnFarm { line: true, depth: u8(stages - 1), grams: 1 }].list()
+  for _ in 0..repeats { all.extend(drawn) }
+  strands = List.filled_by(all.size, n => Strand {
+    origin: Origin { country: :peru, lot: NamedLot { farm_id: "{n}", label: "L-{n}" } },
+    route: List.filled_by(Int(all[n].depth) % stages, step => if all[n].line {
+      99 - step
+    } else {
+      49 - step
+    }),
+    grams: Int(all[n].grams) + 1,
+  })
+
+  tags = List.filled_by(101, number => BlendTag {
+    number,
+    product: :beans,
+    made_on: time.date(Moment.epoch()),
+  })
+
+  Trace {
+    batch: tags[100],
+    grams: weight_of(strands),
+    strands,
+    blends: tags[..100],
+    farms: List.filled_by(all.size, n => NamedFarm {
+      id: "{n}",
+      name: "Farm {n}",
+      region: "Piura",
+      story: "",
+    }),
+  }
+}
+
 fn luz_lot(label: Str) -> Origin {
   Origin { country: :peru, lot: NamedLot { farm_id: "luz", label } }
 }
