@@ -7,7 +7,8 @@ import ./supply { Branch, Node, Supplier }
 const supplier_width = 280.0
 const blend_width = 150.0
 const least_height = 50.0
-const least_gap = 60.0
+const usual_gap = 60.0
+const least_gap = 24.0
 const row_gap = 8.0
 pub const usual_width = 1_040.0
 const batch_thickness = 220.0
@@ -49,10 +50,12 @@ pub data Drawing {
   ribbons: List<Ribbon> = [],
 }
 
-// The gaps close up to fit in `room`, as far as they can. They're whole, so they add up exactly.
+// The gaps close up if the tree then fits in `room`, as up to four stages do in the usual width.
+// They're whole, so they add up exactly.
 pub fn Drawing.new(tree: Branch, room: F64 = usual_width) -> Drawing {
   stages = F64(stages_in(tree))
-  gap = max(least_gap, ((min(room, usual_width) - supplier_width) / stages - blend_width).floor())
+  fitting = ((min(room, usual_width) - supplier_width) / stages - blend_width).floor()
+  gap = if fitting >= least_gap { fitting } else { usual_gap }
   scale = Scale { gap, per_gram: batch_thickness / F64(tree.grams) }
   width = supplier_width + stages * (gap + blend_width)
   var drawing = Drawing { width }
