@@ -59,10 +59,10 @@ fn add_stages(staff: TestClient, farms: Int, later: [Product]) -> Int {
   number
 }
 
-const laptop = (1280, 800)
-const phone = (390, 800)
+pub const laptop = (1280, 800)
+pub const phone = (390, 800)
 
-fn open_at(staff: TestClient, number: Int, size: (Int, Int)) -> BrowserTab {
+pub fn open_at(staff: TestClient, number: Int, size: (Int, Int)) -> BrowserTab {
   tab = staff.open_tab("/blends")
   tab.resize(size.0, size.1)
   tab.visit("/blends/{number}")

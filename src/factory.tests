@@ -5,6 +5,7 @@
 //     B-0002,   800 g: half of B-0001, and LUZ-2 300
 //
 // Aare and Zeller both have B-0002. Rosa, of Finca Luz, has approved Aare, and that's all.
+import test_tabs { BrowserTab }
 import server/scenarios { TestClient }
 import ./account { signed_in }
 import ./blends { blending, of_blend, of_lot }
@@ -131,3 +132,39 @@ pub fn three_sales() -> Sales {
   (urs, zoe) = (seated(staff, "urs", :buyer(aare)), seated(staff, "zoe", :buyer(zeller)))
   Sales { staff, rosa, kofi, urs, zoe, aare, zeller, ama, luz_1, rio_1 }
 }
+
+// One blend of as much from each of some farms, which all approve Aare. It's released to Aare, for
+// whom Urs signs in. `farmers` are in the farms' order.
+pub data OneBlend { staff: TestClient, farmers: List<TestClient>, urs: TestClient, aare: Text }
+
+pub fn one_blend(names: [Text], grams: Int, region: Str = "San Martín") -> OneBlend {
+  staff = signed_in("admin")
+  aare = add_buyer(staff, "Aare")
+  var farmers = List<TestClient>(), recipe = List<blends.Ingredient>()
+  for at, name in names {
+    farm_id = add_farm(staff, name, :peru, region)
+    recipe.push(of_lot(add_lot(staff, farm_id, "L-{at}", grams), grams))
+    farmers.push(seated(staff, "farmer-{at}", :farm(farm_id)))
+    approve_buyer(farmers[at], aare)
+  }
+
+  staff.send(Server.releases.release(staff.send(blending(recipe)), aare))
+  urs = seated(staff, "urs", :buyer(aare))
+  OneBlend { staff, farmers, urs, aare }
+}
+
+// Opens B-0001 as Urs, in a window of this size.
+pub fn OneBlend.open(self, size: (Int, Int)) -> BrowserTab {
+  tab = @urs.open_tab("/batches")
+  tab.resize(size.0, size.1)
+  tab.visit("/batches/1")
+  tab
+}
+
+pub const long_names: List<Text> = [
+  "WOMEN COCOA GROWERS OF WASSA",
+  "KUAPA KOKOO FARMERS UNION",
+  "Cooperativa Agraria Cacaotera Acopagro",
+  "Cooperativa Agraria Cacaotera Oro Verde",
+  "Finca Luz",
+]
