@@ -1,8 +1,15 @@
 // That the words in a diagram and an outline are whole, and clear of each other.
+import random
 import test_tabs { BoundingBox, BrowserTab, css }
-import server/scenarios
-import ./diagram { laptop, phone }
+import server/scenarios { TestClient }
+import ../share/countries { Country }
+import ../share/products { Product }
+import ./account { signed_in }
+import ./blends { blending, of_blend, of_lot }
+import ./diagram { laptop, open_at, phone }
 import ./factory { long_names, one_blend }
+import ./farms { add_farm }
+import ./lots { add_lot }
 import ./main { play }
 
 with scenarios, test_tabs
@@ -49,5 +56,65 @@ test "the widest name, region and weight are all inside their card" {
     check_cards(tab)
     expect without_spaces(tab.texts(css(".supply text")))
       == without_spaces([copy wide, "1’000’000’000 g", "{wide}, Peru", "100%"])
+  })
+}
+
+// ## Any name, region and weight
+
+// Narrow, wide, tall, joined and unseen characters, and digits, which a font may set in two widths.
+const alphabets: List<Text> = [
+  "Cooperativa Agraria ",
+  "WM@Œ ",
+  "W",
+  "il.' ",
+  "1",
+  "可可农场",
+  "مزرعة الكاكاو ",
+  "🌱👩‍🌾🇵🇪",
+  "\u{fdfd}\u{2e3b}\u{1c4}",
+  "Ễ\u{301}\u{302}\u{323}\u{324}",
+  "ab\n\t\u{a0}\u{2003}\u{200b}\u{ad}\u{202e}",
+]
+
+// Up to 60 characters, and half of the time all 60. It begins with `number`, so no two are alike.
+fn drawn_name(edit rng: random.Rng, number: Int) -> Text {
+  letters = (rng.choice(alphabets) else never).chars.list()
+  var name = number.zero_pad(2)
+  for _ in 0..min(58, rng.below(116)) { name.push_char(rng.choice(letters) else never) }
+  name
+}
+
+// Records thirty farms, and blends a lot from each. They come to nearly 1,000 tonnes, and that
+// goes into each other product in turn. Returns each farm's name and place.
+fn add_drawn_farms(staff: TestClient, seed: Int) -> List<(Text, Text)> {
+  var rng = random.new(seed), farms = List<(Text, Text)>(), recipe = List<blends.Ingredient>()
+  for number in 0..30 {
+    (name, region) = (drawn_name(edit rng, number), drawn_name(edit rng, number))
+    country = rng.choice(Country.all) else never
+    grams = if number == 0 { 700_000_000 } else { 10.pow(rng.below(8)) }
+    recipe.push(
+      of_lot(add_lot(staff, add_farm(staff, name, country, region), "L-{number}", grams), grams)
+    )
+    farms.push((name, "{region}, {country.label}"))
+  }
+
+  var number = staff.send(blending(recipe))
+  for product in Product.all[1..] {
+    number =
+      staff.send(blending([of_blend(number, recipe.sum(it => Int(it.grams)))], product: product))
+  }
+
+  farms
+}
+
+test "no text touches other text or leaves its card, for any name, region and weight" {
+  set_time_limit(2m)
+  seed = each(0..4)
+  play(() => {
+    staff = signed_in("admin")
+    _ = add_drawn_farms(staff, seed)
+    for (number, size) in [(1, laptop), (6, laptop), (6, phone)] {
+      check_cards(open_at(staff, number, size))
+    }
   })
 }
