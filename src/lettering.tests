@@ -36,6 +36,20 @@ pub fn check_cards(tab: BrowserTab) {
   check_apart(lines)
 }
 
+// Each row of the outline has all of its label in sight, and its weight beside that.
+fn check_outline(tab: BrowserTab) {
+  rows = tab.bounding_boxes(css("[role=treeitem]"))
+  (labels, weights) =
+    (tab.bounding_boxes(css(".tree-label")), tab.bounding_boxes(css(".tree-detail")))
+  for at, row in rows {
+    expect is_within(labels[at], row) and is_within(weights[at], row)
+  }
+
+  check_apart(labels + weights)
+  expect labels.all(label => label.width >= 60.0)
+  expect not tab.overflows_horizontally(css("html, [role=tree], .tree-label, .tree-detail"))
+}
+
 // Where a line ends, a word may have been broken.
 pub fn without_spaces(texts: [Text]) -> List<Text> { texts.map(text => text.replace(" ", "")) }
 
@@ -56,6 +70,23 @@ test "the widest name, region and weight are all inside their card" {
     check_cards(tab)
     expect without_spaces(tab.texts(css(".supply text")))
       == without_spaces([copy wide, "1’000’000’000 g", "{wide}, Peru", "100%"])
+  })
+}
+
+test "farms whose names begin alike have their whole names, in the diagram and a phone's outline" {
+  set_time_limit(2m)
+  play(() => {
+    it = one_blend(long_names, 12_500_000)
+    if each(true, false) {
+      tab = it.open(laptop)
+      expect tab.texts(css(".supply .lead")) == long_names
+      expect tab.texts(css(".supply .minor")).count(text => text == "San Martín, Peru") == 5
+    } else {
+      tab = it.open(phone)
+      expect tab.texts(css("[role=treeitem]"))[1..]
+        == long_names.map(name => Text("{name}, San Martín, Peru 12’500’000 g"))
+      check_outline(tab)
+    }
   })
 }
 
