@@ -3,6 +3,7 @@ import random
 import test_tabs { BoundingBox, BrowserTab, css }
 import server/scenarios { TestClient }
 import ../share/countries { Country }
+import ../share/names { name_key }
 import ../share/products { Product }
 import ./account { signed_in }
 import ./blends { blending, of_blend, of_lot }
@@ -147,5 +148,31 @@ test "no text touches other text or leaves its card, for any name, region and we
     for (number, size) in [(1, laptop), (6, laptop), (6, phone)] {
       check_cards(open_at(staff, number, size))
     }
+  })
+}
+
+// Keeps just what's drawn of each text.
+fn inked(texts: [Text]) -> List<Text> { texts.map(text => name_key(text).replace(" ", "")) }
+
+test "the diagram and the outline have any farm's whole name and region, at any depth" {
+  set_time_limit(3m)
+  (seed, number) = each((0, 1), (1, 5), (2, 25))
+  play(() => {
+    staff = signed_in("admin")
+    farms = add_drawn_farms(staff, seed)
+    grams = staff.send(Server.blends.one(1)).blend.grams
+    for earlier in 6..number { _ = staff.send(blending([of_blend(earlier, grams)])) }
+
+    // This is as wide as a phone, and so tall that every row of the outline is drawn.
+    tab = open_at(staff, number, (phone.0, 16_000))
+    tab.click("Diagram")
+    expect inked(tab.texts(css(".supply .lead"))).sorted() == inked(farms.map(it => it.0))
+    places = inked(tab.texts(css(".supply .minor")))
+    expect inked(farms.map(it => it.1)).all(place => places.has(place))
+
+    tab.click("Outline")
+    expect inked(tab.texts(css(".tree-label"))[number..]).sorted()
+      == inked(farms.map(it => Text("{it.0}, {it.1}")))
+    check_outline(tab)
   })
 }
