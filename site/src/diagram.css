@@ -7,9 +7,10 @@ svg { display: block }
   svg { width: 100%; height: auto }
 }
 
-text { font-size: 13px; fill: var(--foreground); font-variant-numeric: tabular-nums }
-.lead { font-weight: 600 }
-.minor { font-size: 11.5px; fill: var(--muted-foreground) }
+/* Each line has to be drawn as it was measured, at any zoom. Its font is in diagram_lettering.stet. */
+text { fill: var(--foreground); text-rendering: geometricPrecision }
+tspan { unicode-bidi: isolate }
+.minor { fill: var(--muted-foreground) }
 
 /* The stroke keeps the thinnest stream in sight. */
 .ribbon { fill: var(--ink); stroke: var(--ink); stroke-width: .6; fill-opacity: .55; transition: fill-opacity .15s }
@@ -18,10 +19,9 @@ text { font-size: 13px; fill: var(--foreground); font-variant-numeric: tabular-n
 
 .supply rect { fill: var(--wash); stroke: var(--ink) }
 .supply.pooled rect { fill: var(--card); stroke-dasharray: 4 3 }
-.supply.pooled .lead { font-weight: 400; font-style: italic }
 .supply.followed rect { stroke-width: 2.5 }
 
 .blend rect { fill: light-dark(#f3e8dd, #382a21); stroke: light-dark(#b99b82, #7d614c) }
 .batch rect { fill: light-dark(#452617, #7a4222); stroke: light-dark(#452617, #7a4222) }
-.batch .lead { font-size: 14px; fill: white }
+.batch .lead { fill: white }
 .batch .minor { fill: #f6dfc8 }

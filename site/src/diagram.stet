@@ -8,9 +8,40 @@ import ../../share/traces { BlendTag }
 import ../../share/weights { in_grams, percent }
 import ./diagram_framing { Area, Framing, side_margin }
 import ./diagram_layout { Card, Drawing, usual_width }
+import ./diagram_lettering { Extent, Face, Lettered, Paragraph, supplier_inset }
 import ./supply { Branch, Supplier, Supply }
 
 pub view Diagram(tree: Branch) {
+  var lettered: Lettered? = none
+
+  // This is a task since a live value can't ask the browser to measure.
+  task letter_cards {
+    restart on tree
+
+    @lettered = in_page_font(tree)
+  }
+
+  if @lettered is some(cards) { <Framed tree={cards}/> }
+}
+
+fn in_page_font(tree: Branch) -> Lettered {
+  family = window.get_computed_style(document.body).font_family
+  pen = OffscreenCanvas(1, 1).get_context("2d") else panic("a new canvas has a 2D context")
+  pen.text_rendering = :geometric_precision
+  diagram_lettering.letter(tree, (text, face) => {
+    pen.font = "{face.slant} {face.weight} {face.size}px {family}"
+    size = pen.measure_text(text)
+
+    // Stacked accents can reach past the font's own line.
+    Extent {
+      width: size.width,
+      ascent: max(size.font_bounding_box_ascent, size.actual_bounding_box_ascent),
+      descent: max(size.font_bounding_box_descent, size.actual_bounding_box_descent),
+    }
+  })
+}
+
+view Framed(tree: Lettered) {
   var frame = Area { width: usual_width, height: 300.0 }
   live drawing = Drawing(tree, @frame.width)
   live framing = Framing(@drawing, @frame)
@@ -49,7 +80,7 @@ pub view Diagram(tree: Branch) {
   }
 }
 
-view Picture(drawing: Drawing, tree: Branch, whole: Area) {
+view Picture(drawing: Drawing, tree: Lettered, whole: Area) {
   live size = diagram_framing.with_margins(drawing)
   var followed: Supplier? = none
 
@@ -90,8 +121,8 @@ view Picture(drawing: Drawing, tree: Branch, whole: Area) {
 }
 
 view SupplyCard(card: Card, supply: Supply, whole: Int, ...g) {
-  (upper, lower) = (card.middle() - 3.0, card.middle() + 14.0)
-  (start, end) = (card.x + 12.0, card.x + card.width - 12.0)
+  (lead, minor, top) = (card.lettering.lead, card.lettering.minor, card.top_of_text())
+  (start, end) = (card.x + supplier_inset, card.x + card.width - supplier_inset)
   <g
     class="supply tinted"
     class.pooled={supply.supplier.is_pool()}
@@ -100,10 +131,10 @@ view SupplyCard(card: Card, supply: Supply, whole: Int, ...g) {
   >
     <title>"{supply.name}, {supply.place()}"</title>
     <rect x={card.x} y={card.y} width={card.width} height={card.height} rx="5"/>
-    <text class="lead" x={start} y={upper}>{shortened(supply.name, 22)}</text>
-    <text class="weight" x={end} y={upper} text-anchor="end">{in_grams(supply.grams)}</text>
-    <text class="minor" x={start} y={lower}>{shortened(supply.place(), 34)}</text>
-    <text class="minor" x={end} y={lower} text-anchor="end">{percent(supply.grams, whole)}</text>
+    <Lines class="lead" paragraph={lead} x={start} top={top}/>
+    <Figure class="weight" face={:plain} x={end} y={top + lead.lines[0].baseline}>{in_grams(supply.grams)}</Figure>
+    <Lines class="minor" paragraph={minor} x={start} top={top}/>
+    <Figure class="minor" face={:minor} x={end} y={top + minor.lines[0].baseline}>{percent(supply.grams, whole)}</Figure>
   </g>
 }
 
@@ -113,26 +144,22 @@ view BlendCard(card: Card, tag: BlendTag, is_batch: Bool) {
   <g class="blend" class.batch={is_batch} text-anchor="middle">
     <title>"Made {locale.date(tag.made_on)}"</title>
     <rect x={card.x} y={card.y} width={card.width} height={card.height} rx="5"/>
-    <text class="lead" x={center} y={card.middle() - 3.0}>{tag.product.label}</text>
-    <text class="minor" x={center} y={card.middle() + 14.0}>
-      "{blend_code(tag.number)} · {in_grams(card.grams)}"
-    </text>
+    <Lines class="lead" paragraph={card.lettering.lead} x={center} top={card.top_of_text()}/>
+    <Lines class="minor" paragraph={card.lettering.minor} x={center} top={card.top_of_text()}/>
   </g>
 }
 
-// SVG can't cut text short by itself.
-fn shortened(text: Str, room: Int) -> Text {
-  if text.char_count() <= room { return text }
-  var start = ""
-  for character in text.chars {
-    if start.char_count() == room - 1 { break }
-    start.push_char(character)
-  }
+view Lines(paragraph: Paragraph, x: F64, top: F64, ...text) {
+  face = paragraph.face
 
-  "{start.trim()}…"
+  <text font-size={face.size} font-weight={face.weight} font-style={face.slant} ...>
+    for i, line in paragraph.lines key i { <tspan x={x} y={top + line.baseline}>{line.text}</tspan> }
+  </text>
 }
 
-expect shortened("São Tomé", 8) == "São Tomé" and shortened("São Tomé", 7) == "São To…"
+view Figure(face: Face, children: view(), ...text) {
+  <text font-size={face.size} text-anchor="end" ...>children()</text>
+}
 
 pub view Outline(tree: Branch) {
   <tree_view.Tree items={[item_of(tree, "")]} label="Supply outline"/>

@@ -1,4 +1,5 @@
-import ./supply { DrawnFarm, drawn_trace, tree_of }
+import ./diagram_layout { lettered }
+import ./supply { DrawnFarm, drawn_trace }
 
 // The frame's width in a window of 1,280 by 800, with a scroll bar and with none.
 const laptop_widths = [1_094.0, 1_096.0]
@@ -22,7 +23,7 @@ test "on a laptop, any batch of up to four stages opens whole across, with text 
 ) {
   for stages in 1..=4 {
     for repeats in [1, 10] {
-      tree = tree_of(drawn_trace(stages, farms, repeats))
+      tree = lettered(drawn_trace(stages, farms, repeats))
       for width in laptop_widths {
         drawing = Drawing(tree, width)
         (pixels, left, right) = opening(drawing, width)
@@ -35,7 +36,7 @@ test "on a laptop, any batch of up to four stages opens whole across, with text 
 
 test "a deeper one opens at full size and at the batch, with 60 pixels between its stages" {
   stages = each(5..=25)
-  drawing = Drawing(tree_of(drawn_trace(stages, [])), 1_094.0)
+  drawing = Drawing(lettered(drawn_trace(stages, [])), 1_094.0)
   (pixels, _, right) = opening(drawing, 1_094.0)
   expect drawing.width == 280.0 + F64(stages) * 210.0
   expect (pixels - 1.0).abs() < 0.001 and (right - drawing.width - side_margin).abs() < 0.01

@@ -2,11 +2,11 @@
 // the blend that it went straight into. Each supplier's cocoa is a stream that runs through every
 // blend on its way, and is as thick as its share of the batch. Each branch has rows of its own, so
 // no two streams cross.
-import ./supply { Branch, Node, Supplier }
+import ./diagram_lettering { Lettered, Lettering, blend_width, supplier_width }
+import ./supply { Node, Supplier }
 
-const supplier_width = 280.0
-const blend_width = 150.0
 const least_height = 50.0
+const text_margin = 7.0
 const usual_gap = 60.0
 const least_gap = 24.0
 const row_gap = 8.0
@@ -16,9 +16,19 @@ const batch_thickness = 220.0
 // A blend is centered on no more of its rows than this, which even the lowest frame can show.
 const most_beside = 280.0
 
-pub data Card { node: Node, grams: Int, x: F64, y: F64, width: F64, height: F64 }
+pub data Card {
+  node: Node,
+  grams: Int,
+  lettering: Lettering,
+  x: F64,
+  y: F64,
+  width: F64,
+  height: F64,
+}
 
 pub fn Card.middle(self) -> F64 { @y + @height / 2.0 }
+
+pub fn Card.top_of_text(self) -> F64 { @middle() - @lettering.height / 2.0 }
 
 // One stream between two cards. Each y is its top edge's.
 pub data Ribbon {
@@ -52,7 +62,7 @@ pub data Drawing {
 
 // The gaps close up if the tree then fits in `room`, as up to four stages do in the usual width.
 // They're whole, so they add up exactly.
-pub fn Drawing.new(tree: Branch, room: F64 = usual_width) -> Drawing {
+pub fn Drawing.new(tree: Lettered, room: F64 = usual_width) -> Drawing {
   stages = F64(stages_in(tree))
   fitting = ((min(room, usual_width) - supplier_width) / stages - blend_width).floor()
   gap = if fitting >= least_gap { fitting } else { usual_gap }
@@ -69,17 +79,17 @@ data Stream { supplier: Supplier, thickness: F64 }
 // A card, and the streams that leave it, from the top down.
 data Placed { card: Card, streams: List<Stream> }
 
-fn stages_in(branch: Branch) -> Int {
+fn stages_in(branch: Lettered) -> Int {
   branch.children.map(child => stages_in(child) + 1).max() else 0
 }
 
 // Adds a branch below what's drawn so far. Its card's right edge goes at `right`.
-fn Drawing.place(edit self, branch: Branch, right: F64, scale: Scale) -> Placed {
-  (node, grams, top) = (branch.node, branch.grams, @height)
-  height = max(least_height, F64(grams) * scale.per_gram)
+fn Drawing.place(edit self, branch: Lettered, right: F64, scale: Scale) -> Placed {
+  (node, grams, lettering, top) = (branch.node, branch.grams, branch.lettering, @height)
+  height = max(max(least_height, lettering.height + 2.0 * text_margin), F64(grams) * scale.per_gram)
   if node is :supply(supply) {
     (x, y) = (right - supplier_width, top + row_gap / 2.0)
-    card = Card { node, grams, x, y, width: supplier_width, height }
+    card = Card { node, grams, lettering, x, y, width: supplier_width, height }
     @height += height + row_gap
     @cards.push(card)
     return Placed {
@@ -95,8 +105,10 @@ fn Drawing.place(edit self, branch: Branch, right: F64, scale: Scale) -> Placed 
     children.push(@place(child, x - scale.gap, scale))
   }
 
+  // Its own words may need more room than all that went into it.
+  @height = max(@height, top + height + row_gap)
   y = top + (min(@height - top, most_beside) - height) / 2.0
-  card = Card { node, grams, x, y, width: blend_width, height }
+  card = Card { node, grams, lettering, x, y, width: blend_width, height }
   @cards.push(card)
   @connect(children, card, scale)
   Placed { card, streams: children.flat_map(child => child.streams) }

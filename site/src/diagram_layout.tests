@@ -1,4 +1,14 @@
-import ./supply { sample_trace, tree_of }
+import ../../share/traces { Trace }
+import ./diagram_lettering { Extent, letter, square_font }
+import ./supply { DrawnFarm, drawn_trace, sample_trace, tree_of }
+
+// In a font that's about as wide as most.
+pub fn lettered(batch: Trace) -> Lettered {
+  letter(tree_of(batch), (text, face) => {
+    square = square_font(text, face)
+    Extent { ..square, width: square.width / 2.0 }
+  })
+}
 
 fn is_near(a: F64, b: F64) -> Bool { (a - b).abs() < 0.01 }
 
@@ -7,7 +17,7 @@ fn Card.spans(self, top: F64, thickness: F64) -> Bool {
 }
 
 test "the streams fill the batch, each as thick as its share" {
-  drawing = Drawing(tree_of(sample_trace()))
+  drawing = Drawing(lettered(sample_trace()))
   batch = drawing.cards.last() else never
   arriving = drawing.ribbons.filter(ribbon => is_near(ribbon.to_x, batch.x))
   expect arriving.map(it => (it.thickness / batch.height).to_fixed(2))
@@ -18,7 +28,7 @@ test "the streams fill the batch, each as thick as its share" {
 }
 
 test "each ribbon runs from one card's edge to another's" {
-  Drawing { cards, ribbons, .. } = Drawing(tree_of(sample_trace()))
+  Drawing { cards, ribbons, .. } = Drawing(lettered(sample_trace()))
   expect ribbons.size == 13
   for it in ribbons {
     expect cards.any(
@@ -29,7 +39,7 @@ test "each ribbon runs from one card's edge to another's" {
 }
 
 test "each card is just one gap from the blend that it went straight into" {
-  Drawing { cards, ribbons, .. } = Drawing(tree_of(sample_trace()))
+  Drawing { cards, ribbons, .. } = Drawing(lettered(sample_trace()))
   expect ribbons.all(it => is_near(it.to_x - it.from_x, ribbons[0].to_x - ribbons[0].from_x))
 
   // The batch has 100 g of its own, blend 2 has 300 g, and blend 1 has the rest.
@@ -39,8 +49,20 @@ test "each card is just one gap from the blend that it went straight into" {
 }
 
 test "the cards are all in the picture, and none covers another" {
-  drawing = Drawing(tree_of(sample_trace()))
+  check_apart(Drawing(lettered(sample_trace())))
+}
+
+test "that holds for any tree, in a font so wide that its cards need more lines" (
+  farms: List<DrawnFarm>,
+) {
+  for stages in [1, 3, 25] {
+    check_apart(Drawing(letter(tree_of(drawn_trace(stages, farms)), square_font)))
+  }
+}
+
+fn check_apart(drawing: Drawing) {
   for i, a in drawing.cards {
+    expect a.top_of_text() > a.y
     expect a.x >= 0.0 and a.x + a.width <= drawing.width + 0.01
     expect a.y >= 0.0 and a.y + a.height <= drawing.height
     for b in drawing.cards[..i] {
