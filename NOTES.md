@@ -51,7 +51,7 @@ Who may see and do what
 - Kilograms are shared out from the top: the total's among the countries and among the deliveries, a country's among its farms and its pool, and a farm's among its lots. Each row gets its whole kilograms, and the spare ones go to the largest fractions. A tie goes to the row that's first before anyone sorts the table. So a farm can read a kilogram less than a slightly lighter one in another country.
 - A lot's page shows what's still in the lot, what's left of it in each blend, and what's in each delivery. A blend that has none of it left isn't listed.
 - The diagram draws each farm or pool next to the blend that it went straight into, the heaviest first, and the earlier blends below them. It opens with readable text and the batch in sight, however large it is, beside as many of the batch's own farms and pools as fit. In a window of 1,280 by 800, a batch of up to four stages opens with its whole width in the frame, and no text under 11 pixels. People move along it from there, as they must on a phone to read a farm's name. A printout has all of it. A phone opens on the outline instead, unless some cocoa has come through more than four earlier blends.
-- A card in the diagram has a named farm's whole name and region, on more lines if need be, and grows to hold them. A word that's too long for a line is broken. No text on a card touches other text or leaves the card.
+- The diagram and the outline have a named farm's whole name and region, on more lines if need be, so a deep outline's indents close up in a narrow window. A word that's too long for a line is broken. No text on a card touches other text or leaves the card.
 - Weights are grams of cocoa as it was received, with no sugar, milk or roasting losses. So a blend weighs exactly what went into it.
 - Staff vouch for a farmer, by inviting an address. The farm's page shows everyone who can sign in for it or has been invited to, and who made each choice, each with their email address. A disabled account leaves the first list, and its choices keep their address.
 - A buyer is a company. Several people can sign in for one buyer or one farm, but an account is for only one, and can't be moved to another or made staff.

@@ -19,6 +19,13 @@
   .shell > header nav svg, .shell > header .wide-only { display: none }
 }
 
+/* A name takes as many lines as it needs, and a deep outline's indents leave room for it. */
+.supply-outline .tree-row { height: auto }
+.supply-outline .tree-arrow { align-self: start; height: 28px; padding-inline-start: calc(6px + var(--depth) * min(16px, 25vw / var(--levels))) }
+.supply-outline .tree-text { align-items: baseline; gap: .5rem; padding-block: 4px }
+.supply-outline .tree-label { white-space: normal; overflow-wrap: anywhere }
+.supply-outline .tree-detail { flex: none }
+
 @media print {
   .screen-only { display: none !important }
   .zoomable-picture { width: 100% !important; scale: none !important; translate: none !important }

@@ -151,8 +151,14 @@ test "no text touches other text or leaves its card, for any name, region and we
   })
 }
 
-// Keeps just what's drawn of each text.
-fn inked(texts: [Text]) -> List<Text> { texts.map(text => name_key(text).replace(" ", "")) }
+// Keeps just the letters of each text. The outline spells out a character that has no shape, as in
+// "<U+200B>", and the diagram draws nothing for it.
+fn inked(texts: [Text]) -> List<Text> {
+  texts.map(text => {
+    unspelled = text.split_text("<U+").list().map(part => part.cut('>').1 else part)
+    name_key(unspelled.join("")).replace(" ", "")
+  })
+}
 
 test "the diagram and the outline have any farm's whole name and region, at any depth" {
   set_time_limit(3m)

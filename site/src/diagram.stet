@@ -162,8 +162,17 @@ view Figure(face: Face, children: view(), ...text) {
 }
 
 pub view Outline(tree: Branch) {
-  <tree_view.Tree items={[item_of(tree, "")]} label="Supply outline"/>
+  live batch = item_of(tree, "")
+
+  <tree_view.Tree
+    class="supply-outline"
+    style.--levels="{levels_below(@batch)}"
+    items={[@batch]}
+    label="Supply outline"
+  />
 }
+
+fn levels_below(item: Item) -> Int { item.children.map(child => levels_below(child) + 1).max() else 0 }
 
 // A blend can be in the tree twice, so an item's id is its whole path.
 fn item_of(branch: Branch, parent_id: Str) -> Item {
