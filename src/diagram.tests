@@ -33,7 +33,7 @@ fn hundred_farms() -> TestClient {
 
 // Each blend weighs 500,000 g, of which `rework` are from the one before, and the rest from a new
 // lot of Finca Luz's. Returns that farm's id.
-fn add_rework_line(staff: TestClient, blends: Int, rework: Int) -> Text {
+pub fn add_rework_line(staff: TestClient, blends: Int, rework: Int) -> Text {
   luz = add_farm(staff, "Finca Luz", :peru)
   _ = staff.send(blending([of_lot(add_lot(staff, luz, "R-1", 500_000), 500_000)]))
   for n in 2..=blends {

@@ -1,0 +1,112 @@
+// A batch in its print styles. test/printouts.py puts some on sheets of A4.
+import test_tabs { BrowserTab, becomes_true, css }
+import server/scenarios
+import ./account { signed_in }
+import ./diagram { add_rework_line, laptop, open_at, phone }
+import ./factory { long_names, one_blend, small_factory }
+import ./lettering { check_cards }
+import ./main { play }
+import ./consent
+
+with scenarios, test_tabs
+
+fn farms(count: Int) -> List<Text> { List.filled_by(count, n => "Farm {n + 1}") }
+
+fn cards(tab: BrowserTab) -> List<Text> { tab.texts(css("svg[role=img] text")) }
+
+fn rows(tab: BrowserTab) -> List<Text> { tab.texts(css(".paper-outline p")) }
+
+fn start_printing(tab: BrowserTab) {
+  tab.set_printing(true)
+  expect tab.texts(css("[role=tab], [role=treeitem]")) == []
+  expect not tab.is_visible("Zoom in") and not tab.is_visible(css(".diagram"))
+}
+
+test "33 farms are printed as an outline, for the buyer and in the preview" {
+  set_time_limit(3m)
+  play(() => {
+    it = one_blend(farms(33), 50_000)
+    for tab in [it.open(laptop), it.staff.open_tab("/blends/1?buyer={it.aare}")] {
+      start_printing(tab)
+      expect cards(tab) == [] and rows(tab)[0] == "Bean blend B-0001 1’650’000 g"
+      expect rows(tab)[1..].sorted()
+        == farms(33).map(name => Text("{name}, San Martín, Peru 50’000 g")).sorted()
+    }
+  })
+}
+
+test "three are printed as a diagram however it's zoomed, and the screen is then as it was left" {
+  set_time_limit(3m)
+  play(() => {
+    tab = one_blend(farms(3), 50_000).open(laptop)
+    tab.click("Zoom in")
+    (shown, batch) = (cards(tab), tab.bounding_box(css(".batch rect")))
+    start_printing(tab)
+    expect cards(tab) == shown and rows(tab) == []
+    expect (tab.bounding_box(css(".batch rect")).width - 150.0).abs() < 1.0
+
+    tab.set_printing(false)
+    expect tab.bounding_box(css(".batch rect")) == batch
+  })
+}
+
+test "a line of rework is printed with all that the screen's outline has" {
+  set_time_limit(3m)
+  play(() => {
+    staff = signed_in("admin")
+    _ = add_rework_line(staff, 15, 150_000)
+    tab = open_at(staff, 15, laptop)
+    start_printing(tab)
+    printed = rows(tab)
+    tab.set_printing(false)
+    tab.click("Outline")
+    tab.resize(laptop.0, 2_000)
+    expect printed == tab.texts(css("[role=treeitem]"))
+
+    weights =
+      printed.filter_map(row => row.strip_prefix("Finca Luz, Lowlands, Peru ").map(it => Text(it)))
+    expect weights[..3] == ["350’000 g", "105’000 g", "31’500 g"] and weights.last() == "1 g"
+    expect weights.sum(it => it.replace("’", "").replace(" g", "").to_int() else never) == 500_000
+  })
+}
+
+test "an outline is printed with every blend open, and those that were closed stay closed" {
+  set_time_limit(3m)
+  play(() => {
+    tab = small_factory().urs.open_tab("/batches/2")
+    tab.click("Outline")
+    whole = tab.texts(css("[role=treeitem]"))
+    tab.click(css("[role=treeitem]", showing: "B-0001"))
+    start_printing(tab)
+    expect rows(tab) == whole and whole.size == 6 and cards(tab) == []
+    tab.set_printing(false)
+    expect tab.count(css("[role=treeitem]")) == 3
+  })
+}
+
+test "long names are printed whole, until a farm hides its own" {
+  set_time_limit(3m)
+  play(() => {
+    it = one_blend(long_names, 12_500_000)
+    (tab, on_phone) = (it.open(laptop), it.open(phone))
+    start_printing(tab)
+    expect tab.texts(css(".supply .lead")) == long_names
+    check_cards(tab)
+    tab.set_printing(false)
+
+    it.farmers[3].send(Server.consent.withdraw(it.aare))
+    expect becomes_true(
+      5s,
+      () => [tab, on_phone].all(one => not one.screen().contains("Oro Verde")),
+    )
+    shown = cards(tab)
+    expect shown[16..].join("|")
+      == "Unnamed farms|12’500’000 g|Peru|20%|Bean blend|B-0001 · 62’500’000 g"
+    for printed in [tab, on_phone] {
+      start_printing(printed)
+      expect not printed.screen().contains("Oro Verde")
+    }
+
+    expect cards(tab) == shown and rows(on_phone).last() == "Unnamed farms, Peru 12’500’000 g"
+  })
+}
