@@ -2,6 +2,7 @@
 """Prints batches on A4 from the built server, which a scene can't, and reads the sheets back."""
 import itertools
 import os
+import random
 
 import paper
 from built_server import call, headers, running
@@ -93,6 +94,45 @@ def check_ordinary_batches(tab):
     assert not check_printout(tab, reworked)
 
 
+def drawn_batch(draw, stages, farms):
+    """Its farms go in at any stage, and have names of up to the 60 characters that are allowed."""
+    recipes = [[] for _ in range(stages)]
+    for at in range(farms):
+        letters = draw.choice(["Cacaotera ", "W", "WM "])
+        name, region = ("".join(draw.choices(letters, k=draw.choice([5, 5, 55]))) for _ in range(2))
+        grower = farm(f"#{next(serial):03} {name}", f"R{region}")
+        recipes[draw.randrange(stages) if at else 0].append(lot(grower, 7 ** draw.randrange(9)))
+
+    before = []
+    for recipe in recipes:
+        number = blend(before + recipe)
+        before = [part(number, sum(it["grams"] for it in before + recipe))]
+    return number
+
+
+def check_drawn_batches(tab):
+    """Whatever the batch, the window and the way up, with Chromium's margins or half an inch."""
+    draw, diagrams = random.Random(1), 0
+    wide_margins = {f"margin{side}": 0.5 for side in ("Top", "Right", "Bottom", "Left")}
+    for stages, farms in itertools.product([1, 2, 3, 4, 25], [1, 4, 8, 60]):
+        number = drawn_batch(draw, stages, farms)
+        open_batch(tab, number, draw.choice([LAPTOP, PHONE, (700, 400), (2560, 1440)]))
+        options = draw.choice([{}, wide_margins, wide_margins | {"landscape": True}])
+        diagrams += check_printout(tab, number, **options)
+    assert diagrams >= 3, diagrams
+
+
+def check_limit(tab):
+    """README.md gives these as the most stages and farms that are printed as a diagram."""
+    growers = [farm(f"Farm {n}", "Junin") for n in range(15)]
+    for stages, farms, is_diagram in [(3, 14, True), (3, 15, False), (4, 1, False)]:
+        number = blend([lot(grower, 10) for grower in growers[:farms]])
+        for _ in range(1, stages):
+            number = blend([part(number, 10 * farms)])
+        open_batch(tab, number, LAPTOP)
+        assert check_printout(tab, number) == is_diagram, (stages, farms)
+
+
 if not paper.CHROMIUM:
     with open(os.environ["SKIP_FILE"], "w") as reason:
         reason.write("Chromium isn't installed.")
@@ -101,4 +141,6 @@ if not paper.CHROMIUM:
 with running(), paper.browser_tab() as tab:
     name, value = headers["cookie"].split("=", 1)
     tab.send("Network.setCookie", name=name, value=value, url=os.environ["URL"])
+    check_drawn_batches(tab)
     check_ordinary_batches(tab)
+    check_limit(tab)
