@@ -7,6 +7,9 @@ A chocolate maker's supply tree. Staff record cocoa lots and the blends made fro
 
 Sign in as that admin, add farms and buyers, and invite their people from each row. With no mail settings, `stet run` prints the invitations. Any admin can demote or disable another.
 
+## Printing a batch
+A batch is printed as a diagram if that fits in 176 by 180 mm with no text under 7 points. That allows up to three stages, counting the batch itself, and up to 14 cards of farms and pools, or fewer if their names take more lines or one of them is much of the batch. Any other batch is printed as its outline, and so is one whose outline is on the screen. This takes A4, either way up, with margins of up to half an inch, and a scale of 100%.
+
 ## What's proved
 A *share* is the cocoa that a blend has from one lot by one *route*, which is the chain of blends that it came through. Weights are in grams, unless a rule says kilograms.
 

@@ -28,7 +28,10 @@
 
 @media print {
   .screen-only { display: none !important }
-  .zoomable-picture { width: 100% !important; scale: none !important; translate: none !important }
+  tr { break-inside: avoid }
+
+  /* For what someone typed. One word that's too wide for the sheet would shrink the whole printout. */
+  .typed { display: block; min-width: 7.5rem; overflow-wrap: anywhere }
 }
 
 .sign-in { width: 100%; max-width: 24rem; margin-inline: auto }

@@ -104,7 +104,8 @@ test "a buyer's figures, diagram, outline and table all match the batch" with te
         + "Unnamed farms|200 g|Peru|25%|Unnamed farms|100 g|Ghana|12.5%"
     expect tab.texts(css(".blend text"))
       == ["Bean blend", "B-0001 · 500 g", "Dark couverture", "B-0002 · 800 g"]
-    expect tab.count(css(".ribbon")) == 7 and tab.count(css(".ribbon.pooled")) == 4
+    expect tab.count(css(".diagram .ribbon")) == 7
+      and tab.count(css(".diagram .ribbon.pooled")) == 4
     expect tab.texts(css("tbody td")).join("|")
       == "Finca Luz (Piura)|Peru|LUZ-2 (300 g) LUZ-1 (200 g)|500 g|62.5%|"
         + "Unnamed farms|Peru|Not shared|200 g|25%|Unnamed farms|Ghana|Not shared|100 g|12.5%"

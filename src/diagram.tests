@@ -140,7 +140,7 @@ test "so does one with 30% rework, which can be dragged, and is printed whole" {
     expect tab.bounding_box(css(".batch rect")).x > before + 150.0
 
     tab.set_printing(true)
-    expect shows_batch(tab) and farms_in_frame(tab) == 12
+    expect tab.count(css(".paper-outline p"), showing: "Finca Luz") == 12
   })
 }
 

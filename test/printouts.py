@@ -21,7 +21,8 @@ def farm(name, region):
 
 
 def lot(grower, grams):
-    details = {"farm_id": grower["id"], "label": f"L-{next(serial)}", "received_on": "2020-01-01"}
+    label = f"{next(serial)}-{grower['name']}"[:30]
+    details = {"farm_id": grower["id"], "label": label, "received_on": "2020-01-01"}
     return {"source": {"lot": call("lots/add", details=details | {"grams": grams})}, "grams": grams}
 
 
@@ -30,13 +31,12 @@ def part(number, grams):
 
 
 def blend(recipe):
-    details = {"name": "House", "product": "beans"}
+    details = {"name": "W" * 60, "product": "beans"}
     return call("blends/add", blend={"details": details, "made_on": "2020-01-02", "recipe": recipe})
 
 
-def rows_of(number):
+def rows_of(number, trace):
     """Each farm and blend in a batch's tree, as an outline prints it and as a card does."""
-    trace = call("releases/preview", number=number, buyer_id=None)
     farms, weights = {it["id"]: it for it in trace["farms"]}, {}
     for strand in trace["strands"]:
         path = (number, *strand["route"], strand["origin"]["lot"]["farm_id"])
@@ -63,7 +63,12 @@ def check_printout(tab, number, **options):
     assert all(sheets) and not any("DiagramOutline" in sheet for sheet in sheets), number
 
     # A row or a card that a sheet's edge has split is whole on neither sheet.
-    rows, cards = zip(*rows_of(number))
+    trace = call("releases/preview", number=number, buyer_id=None)
+    for grower in trace["farms"]:
+        in_table = "".join(f"{grower['name']}({grower['region']})Peru".split())
+        assert any(in_table in sheet for sheet in sheets), (number, in_table)
+
+    rows, cards = zip(*rows_of(number, trace))
     is_diagram = any(cards[0] in sheet for sheet in sheets)
     expected = cards if is_diagram else rows
     for text in set(expected):
@@ -114,8 +119,11 @@ def check_drawn_batches(tab):
     """Whatever the batch, the window and the way up, with Chromium's margins or half an inch."""
     draw, diagrams = random.Random(1), 0
     wide_margins = {f"margin{side}": 0.5 for side in ("Top", "Right", "Bottom", "Left")}
+    buyer = call("buyers/add", details={"name": "W" * 60, "town": "W" * 60})
     for stages, farms in itertools.product([1, 2, 3, 4, 25], [1, 4, 8, 60]):
         number = drawn_batch(draw, stages, farms)
+        delivery = {"blend": number, "buyer_id": buyer, "delivered_on": "2020-01-03", "grams": 1}
+        call("deliveries/add", delivery=delivery)
         open_batch(tab, number, draw.choice([LAPTOP, PHONE, (700, 400), (2560, 1440)]))
         options = draw.choice([{}, wide_margins, wide_margins | {"landscape": True}])
         diagrams += check_printout(tab, number, **options)

@@ -1,11 +1,15 @@
 svg { display: block }
 
-/* A tall diagram moves inside its frame, so that the batch is in sight. Paper gets all of it. */
-@media screen { .diagram { height: var(--height); max-height: max(18rem, 65svh) } }
-@media print {
-  .diagram { aspect-ratio: var(--shape) }
-  svg { width: 100%; height: auto }
-}
+/* A tall diagram moves inside its frame, so that the batch is in sight. */
+.diagram { height: var(--height); max-height: max(18rem, 65svh) }
+
+@media not print { .paper-diagram, .paper-outline { display: none } }
+.paper-diagram, .paper-outline { margin-block-end: 1rem }
+.paper-diagram { break-inside: avoid }
+.paper-outline div { margin-inline-start: 3px; padding-inline-start: 10px; border-inline-start: 1px solid var(--border) }
+.paper-outline p { display: flex; gap: 1rem; max-width: none; margin: 0; padding-block: 2px; border-block-end: 1px dotted var(--border); white-space: nowrap; break-inside: avoid }
+.paper-outline span { flex: 1; white-space: normal; overflow-wrap: anywhere }
+.paper-outline .made { font-weight: 600; break-after: avoid }
 
 /* Each line has to be drawn as it was measured, at any zoom. Its font is in diagram_lettering.stet. */
 text { fill: var(--foreground); text-rendering: geometricPrecision }

@@ -1,4 +1,5 @@
-// Draws a supply tree, as a picture and as an outline.
+// Draws a supply tree, as a picture and as an outline. Each has a copy for paper, which owes nothing
+// to the window, the zoom or the branches that are closed, so printing changes none of those.
 import browser
 import locale
 import extra/tree_view { Item }
@@ -6,7 +7,7 @@ import extra/zoomable { Zoom, Zoomable }
 import ../../share/products { blend_code }
 import ../../share/traces { BlendTag }
 import ../../share/weights { in_grams, percent }
-import ./diagram_framing { Area, Framing, side_margin }
+import ./diagram_framing { Area, Framing, Printed, side_margin }
 import ./diagram_layout { Card, Drawing, usual_width }
 import ./diagram_lettering { Extent, Face, Lettered, Paragraph, supplier_inset }
 import ./supply { Branch, Supplier, Supply }
@@ -21,7 +22,16 @@ pub view Diagram(tree: Branch) {
     @lettered = in_page_font(tree)
   }
 
+  live printed = diagram_framing.on_paper(try @lettered)
+
   if @lettered is some(cards) { <Framed tree={cards}/> }
+  if @printed is some(Printed { drawing, size, scale }) {
+    <div class="paper-diagram">
+      <Picture drawing={drawing} size={size} whole={Area { width: size.width * scale, height: size.height * scale }}/>
+    </div>
+  } else {
+    <PaperOutline tree={tree}/>
+  }
 }
 
 fn in_page_font(tree: Branch) -> Lettered {
@@ -64,13 +74,12 @@ view Framed(tree: Lettered) {
   }
 
   <div
-    class="diagram"
+    class="diagram screen-only"
     style.--height="{diagram_framing.readable_size(@drawing, @frame.width).height.ceil()}px"
-    style.--shape="{@framing.whole.width / @framing.whole.height}"
     on.mount={measure(element)}
   >
     <Zoomable label="Supply diagram" fills zoom={edit @zoom} most={max(8.0, 4.0 * @framing.scale)}>
-      <Picture drawing={@drawing} tree={tree} whole={@framing.whole}/>
+      <Picture drawing={@drawing} size={diagram_framing.with_margins(@drawing)} whole={@framing.whole}/>
     </Zoomable>
   </div>
   if @framing.scale > 1.0 {
@@ -80,14 +89,15 @@ view Framed(tree: Lettered) {
   }
 }
 
-view Picture(drawing: Drawing, tree: Lettered, whole: Area) {
-  live size = diagram_framing.with_margins(drawing)
+// `size` is in the drawing's own units, and `whole` in pixels.
+view Picture(drawing: Drawing, size: Area, whole: Area) {
+  live batch = drawing.cards.last() else panic("the batch's card is placed last")
   var followed: Supplier? = none
 
   <svg
     width={whole.width}
     height={whole.height}
-    viewBox="{-side_margin} 0 {@size.width} {@size.height}"
+    viewBox="{-side_margin} 0 {size.width} {size.height}"
     role="img"
     aria-label="The farms and blends behind this batch. The outline has the same as text."
   >
@@ -104,12 +114,12 @@ view Picture(drawing: Drawing, tree: Lettered, whole: Area) {
     }
     for i, card in drawing.cards key i {
       match card.node {
-        :blend(tag) => <BlendCard card={card} tag={tag} is_batch={card.node == tree.node}/>
+        :blend(tag) => <BlendCard card={card} tag={tag} is_batch={card.node == @batch.node}/>
         :supply(supply) => {
           <SupplyCard
             card={card}
             supply={supply}
-            whole={tree.grams}
+            whole={@batch.grams}
             class.followed={@followed == supply.supplier}
             on.pointerenter={@followed = supply.supplier}
             on.pointerleave={@followed = none}
@@ -165,29 +175,24 @@ pub view Outline(tree: Branch) {
   live batch = item_of(tree, "")
 
   <tree_view.Tree
-    class="supply-outline"
+    class="supply-outline screen-only"
     style.--levels="{levels_below(@batch)}"
     items={[@batch]}
     label="Supply outline"
   />
+  <PaperOutline tree={tree}/>
 }
 
 fn levels_below(item: Item) -> Int { item.children.map(child => levels_below(child) + 1).max() else 0 }
 
 // A blend can be in the tree twice, so an item's id is its whole path.
 fn item_of(branch: Branch, parent_id: Str) -> Item {
-  detail = in_grams(branch.grams)
+  (label, detail) = (label_of(branch), in_grams(branch.grams))
   match branch.node {
     :blend(tag) => {
       id: Text = "{parent_id}/{tag.number}"
       children = branch.children.map(child => item_of(child, id))
-      Item {
-        id,
-        label: "{tag.product.label} {blend_code(tag.number)}",
-        detail,
-        children,
-        starts_open: true,
-      }
+      Item { id, label, detail, children, starts_open: true }
     }
     :supply(supply) => {
       id: Text = "{parent_id}/{supply.supplier.id()}"
@@ -197,7 +202,26 @@ fn item_of(branch: Branch, parent_id: Str) -> Item {
         detail: in_grams(lot.grams),
       })
 
-      Item { id, label: "{supply.name}, {supply.place()}", detail, children }
+      Item { id, label, detail, children }
     }
+  }
+}
+
+fn label_of(branch: Branch) -> Text {
+  match branch.node {
+    :blend(tag) => "{tag.product.label} {blend_code(tag.number)}"
+    :supply(supply) => "{supply.name}, {supply.place()}"
+  }
+}
+
+// A tree_view prints only 10,000 rows, and a tree can have five times that.
+view PaperOutline(tree: Branch) {
+  <div class="paper-outline"><PaperBranch branch={tree}/></div>
+}
+
+view PaperBranch(branch: Branch) {
+  <p class.made={branch.node is :blend(_)}><span>{label_of(branch)}</span>" {in_grams(branch.grams)}"</p>
+  if branch.node is :blend(_) {
+    <div>for i, child in branch.children key i { <PaperBranch branch={child}/> }</div>
   }
 }

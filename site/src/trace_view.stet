@@ -39,9 +39,10 @@ pub view TraceView(batch: Trace) {
     <div><dt>"Countries"</dt><dd>"{@countries.size}"</dd></div>
   </dl>
   <OriginBar countries={@countries}/>
-  <div class="card stack">
+  <div class="card stack supply-tree">
     <tabs.Tabs
       id="tree"
+      class="screen-only"
       aria-label="Supply tree"
       items={Form.all}
       selected={@shown}
@@ -112,13 +113,13 @@ pub view SupplierTable(strands: [Strand], farms: [NamedFarm], unit: Unit = :gram
   <data_table.Table table={@table} label="Farms and pools">
     view cell(row, field) {
       match field {
-        "name" => if row.is_pool { <em>{row.name}</em> } else { <strong>{row.name}</strong> }
+        "name" => if row.is_pool { <em>{row.name}</em> } else { <strong class="typed">{row.name}</strong> }
         "country" => <CountryName country={row.country}/>
         "grams" => "{row.weight}"
         "share" => "{percent(row.grams, @total)}"
         else => {
           if row.is_pool { <span class="muted">"Not shared"</span> }
-          for lot in row.lots { <div class="muted">{lot}</div> }
+          for lot in row.lots { <div class="muted typed">{lot}</div> }
         }
       }
     }
@@ -134,7 +135,7 @@ view Stories(farms: [NamedFarm]) {
         for farm in farms {
           <figure class="card">
             <p>{farm.story}</p>
-            <figcaption class="muted">"{farm.name}, {farm.region}"</figcaption>
+            <figcaption class="muted typed">"{farm.name}, {farm.region}"</figcaption>
           </figure>
         }
       </div>
