@@ -6,8 +6,10 @@ svg { display: block }
 @media not print { .paper-diagram, .paper-outline { display: none } }
 .paper-diagram, .paper-outline { margin-block-end: 1rem }
 .paper-diagram { break-inside: avoid }
-.paper-outline div { margin-inline-start: 3px; padding-inline-start: 10px; border-inline-start: 1px solid var(--border) }
-.paper-outline p { display: flex; gap: 1rem; max-width: none; margin: 0; padding-block: 2px; border-block-end: 1px dotted var(--border); white-space: nowrap; break-inside: avoid }
+.paper-outline p {
+  display: flex; gap: 1rem; max-width: none; margin: 0; margin-inline-start: calc(var(--depth) * 14px); padding-block: 2px;
+  border-block-end: 1px dotted var(--border); white-space: nowrap; break-inside: avoid;
+}
 .paper-outline span { flex: 1; white-space: normal; overflow-wrap: anywhere }
 .paper-outline .made { font-weight: 600; break-after: avoid }
 

@@ -160,10 +160,15 @@ view BlendCard(card: Card, tag: BlendTag, is_batch: Bool) {
 }
 
 view Lines(paragraph: Paragraph, x: F64, top: F64, ...text) {
-  face = paragraph.face
+  Paragraph { face, lines } = paragraph
 
-  <text font-size={face.size} font-weight={face.weight} font-style={face.slant} ...>
-    for i, line in paragraph.lines key i { <tspan x={x} y={top + line.baseline}>{line.text}</tspan> }
+  <text x={x} y={top + lines[0].baseline} font-size={face.size} font-weight={face.weight} font-style={face.slant} ...>
+    // Most have one line, and a tree of thousands of cards opens sooner with no <tspan> for it.
+    if lines is [line] {
+      {line.text}
+    } else {
+      for i, line in lines key i { <tspan x={x} y={top + line.baseline}>{line.text}</tspan> }
+    }
   </text>
 }
 
@@ -216,12 +221,17 @@ fn label_of(branch: Branch) -> Text {
 
 // A tree_view prints only 10,000 rows, and a tree can have five times that.
 view PaperOutline(tree: Branch) {
-  <div class="paper-outline"><PaperBranch branch={tree}/></div>
+  <div class="paper-outline">
+    for i, row in rows_of(tree, 0) key i {
+      <p class.made={row.is_blend} style.--depth="{row.depth}"><span>{row.label}</span>" {row.weight}"</p>
+    }
+  </div>
 }
 
-view PaperBranch(branch: Branch) {
-  <p class.made={branch.node is :blend(_)}><span>{label_of(branch)}</span>" {in_grams(branch.grams)}"</p>
-  if branch.node is :blend(_) {
-    <div>for i, child in branch.children key i { <PaperBranch branch={child}/> }</div>
-  }
+data PaperRow { depth: Int, label: Text, weight: Text, is_blend: Bool }
+
+fn rows_of(branch: Branch, depth: Int) -> List<PaperRow> {
+  (label, weight) = (label_of(branch), in_grams(branch.grams))
+  row = PaperRow { depth, label, weight, is_blend: branch.node is :blend(_) }
+  [row] + branch.children.flat_map(child => rows_of(child, depth + 1))
 }
