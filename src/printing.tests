@@ -110,3 +110,21 @@ test "long names are printed whole, until a farm hides its own" {
     expect cards(tab) == shown and rows(on_phone).last() == "Unnamed farms, Peru 12’500’000 g"
   })
 }
+
+// The browser would shrink a printout that's wider than its sheet.
+test "the widest name fits A4 wherever a buyer's printout has it" {
+  set_time_limit(3m)
+  play(() => {
+    wide = "W".repeat(60)
+    it = one_blend([copy wide], 1_000_000_000, region: wide)
+    farmer = it.farmers[0].open_tab("/")
+    farmer.type("A few words about your farm", wide)
+    farmer.click("Save story")
+
+    tab = it.open((718, 1_047))
+    start_printing(tab)
+    expect tab.texts(css("figcaption")) == ["{wide}, {wide}"]
+    expect not tab.overflows_horizontally(css("html, figure"))
+    check_cards(tab)
+  })
+}

@@ -1,5 +1,6 @@
-// Draws a supply tree, as a picture and as an outline. Each has a copy for paper, which owes nothing
-// to the window, the zoom or the branches that are closed, so printing changes none of those.
+// Draws a supply tree, as a picture and as an outline. Each has a copy for paper, which owes
+// nothing to the window, the zoom or the branches that are closed, so printing changes none of
+// those.
 import browser
 import locale
 import extra/tree_view { Item }
@@ -27,7 +28,11 @@ pub view Diagram(tree: Branch) {
   if @lettered is some(cards) { <Framed tree={cards}/> }
   if @printed is some(Printed { drawing, size, scale }) {
     <div class="paper-diagram">
-      <Picture drawing={drawing} size={size} whole={Area { width: size.width * scale, height: size.height * scale }}/>
+      <Picture
+        drawing={drawing}
+        size={size}
+        whole={Area { width: size.width * scale, height: size.height * scale }}
+      />
     </div>
   } else {
     <PaperOutline tree={tree}/>
@@ -79,7 +84,11 @@ view Framed(tree: Lettered) {
     on.mount={measure(element)}
   >
     <Zoomable label="Supply diagram" fills zoom={edit @zoom} most={max(8.0, 4.0 * @framing.scale)}>
-      <Picture drawing={@drawing} size={diagram_framing.with_margins(@drawing)} whole={@framing.whole}/>
+      <Picture
+        drawing={@drawing}
+        size={diagram_framing.with_margins(@drawing)}
+        whole={@framing.whole}
+      />
     </Zoomable>
   </div>
   if @framing.scale > 1.0 {
@@ -142,9 +151,13 @@ view SupplyCard(card: Card, supply: Supply, whole: Int, ...g) {
     <title>"{supply.name}, {supply.place()}"</title>
     <rect x={card.x} y={card.y} width={card.width} height={card.height} rx="5"/>
     <Lines class="lead" paragraph={lead} x={start} top={top}/>
-    <Figure class="weight" face={:plain} x={end} y={top + lead.lines[0].baseline}>{in_grams(supply.grams)}</Figure>
+    <Figure class="weight" face={:plain} x={end} y={top + lead.lines[0].baseline}>
+      {in_grams(supply.grams)}
+    </Figure>
     <Lines class="minor" paragraph={minor} x={start} top={top}/>
-    <Figure class="minor" face={:minor} x={end} y={top + minor.lines[0].baseline}>{percent(supply.grams, whole)}</Figure>
+    <Figure class="minor" face={:minor} x={end} y={top + minor.lines[0].baseline}>
+      {percent(supply.grams, whole)}
+    </Figure>
   </g>
 }
 
@@ -162,12 +175,21 @@ view BlendCard(card: Card, tag: BlendTag, is_batch: Bool) {
 view Lines(paragraph: Paragraph, x: F64, top: F64, ...text) {
   Paragraph { face, lines } = paragraph
 
-  <text x={x} y={top + lines[0].baseline} font-size={face.size} font-weight={face.weight} font-style={face.slant} ...>
+  <text
+    x={x}
+    y={top + lines[0].baseline}
+    font-size={face.size}
+    font-weight={face.weight}
+    font-style={face.slant}
+    ...
+  >
     // Most have one line, and a tree of thousands of cards opens sooner with no <tspan> for it.
     if lines is [line] {
       {line.text}
     } else {
-      for i, line in lines key i { <tspan x={x} y={top + line.baseline}>{line.text}</tspan> }
+      for i, line in lines key i {
+        <tspan x={x} y={top + line.baseline}>{line.text}</tspan>
+      }
     }
   </text>
 }
@@ -188,7 +210,9 @@ pub view Outline(tree: Branch) {
   <PaperOutline tree={tree}/>
 }
 
-fn levels_below(item: Item) -> Int { item.children.map(child => levels_below(child) + 1).max() else 0 }
+fn levels_below(item: Item) -> Int {
+  item.children.map(child => levels_below(child) + 1).max() else 0
+}
 
 // A blend can be in the tree twice, so an item's id is its whole path.
 fn item_of(branch: Branch, parent_id: Str) -> Item {
@@ -223,7 +247,9 @@ fn label_of(branch: Branch) -> Text {
 view PaperOutline(tree: Branch) {
   <div class="paper-outline">
     for i, row in rows_of(tree, 0) key i {
-      <p class.made={row.is_blend} style.--depth="{row.depth}"><span>{row.label}</span>" {row.weight}"</p>
+      <p class.made={row.is_blend} style.--depth="{row.depth}">
+        <span>{row.label}</span>" {row.weight}"
+      </p>
     }
   </div>
 }

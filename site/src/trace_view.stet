@@ -113,7 +113,11 @@ pub view SupplierTable(strands: [Strand], farms: [NamedFarm], unit: Unit = :gram
   <data_table.Table table={@table} label="Farms and pools">
     view cell(row, field) {
       match field {
-        "name" => if row.is_pool { <em>{row.name}</em> } else { <strong class="typed">{row.name}</strong> }
+        "name" => if row.is_pool {
+          <em>{row.name}</em>
+        } else {
+          <strong class="typed">{row.name}</strong>
+        }
         "country" => <CountryName country={row.country}/>
         "grams" => "{row.weight}"
         "share" => "{percent(row.grams, @total)}"
