@@ -1,8 +1,7 @@
 # Notes
 
 ## Open questions for the owner
-- Should a statement's kilograms add up, as its grams must? The ticket doesn't say, so that rule is kept. The price is that a row isn't always its nearest kilogram: three deliveries of 1,400 g read 2 kg, 1 kg and 1 kg, to make 4 kg.
-- Is "no lot supplies more than it weighs, even after rounding" only about grams? It's taken so, since the ticket's own case shows 499,900 g as 500 kg. A lot can therefore read up to 999 g more than it weighs, in each statement that has it.
+- If a lot's label is also a farm's name, which comes first in a new blend? The ticket has several whole matches keep their order, but also says that a whole label never adds a lot with another. That rule is kept, so the labeled lot comes before the farm's lots.
 
 ## Rules that must always hold
 Weights
@@ -49,7 +48,7 @@ Who may see and do what
 - Deliveries are listed newest first, which means the latest date and then the highest number. So are the blends on a lot's page. The staff's list of blends and a buyer's list of batches go by number alone.
 - A statement covers a first and a last day, both included, and opens on this calendar year in Zurich. The last can't be before the first, but either may be in the future. Its total may pass 1,000 tonnes. It follows approvals, moves and corrections as they are now, as a batch does.
 - A statement opens in grams, and can be read in whole kilograms, as can its preview. The choice is in its address, so it lasts through a change of period and a reload, and a printout uses it. Percentages and the order of the rows still go by grams, and a row that comes to nothing reads 0 kg. Every other screen is in grams.
-- Kilograms are shared out from the top: the total's among the countries and among the deliveries, a country's among its farms and its pool, and a farm's among its lots. Each row gets its whole kilograms, and the spare ones go to the largest fractions. A tie goes to the row that's first before anyone sorts the table. So a farm can read a kilogram less than a slightly lighter one in another country.
+- Kilograms are shared out from the top: the total's among the countries and among the deliveries, a country's among its farms and its pool, and a farm's among its lots. Each row gets its whole kilograms, and the spare ones go to the largest fractions. A tie goes to the row that's first before anyone sorts the table. So a row isn't always its nearest kilogram, a farm can read a kilogram less than a slightly lighter one in another country, and a lot can read up to 999 g more than it weighs.
 - A lot's page shows what's still in the lot, what's left of it in each blend, and what's in each delivery. A blend that has none of it left isn't listed.
 - The diagram draws each farm or pool next to the blend that it went straight into, the heaviest first, and the earlier blends below them. It opens with readable text and the batch in sight, however large it is, beside as many of the batch's own farms and pools as fit. In a window of 1,280 by 800, a batch of up to four stages opens with its whole width in the frame, and no text under 11 pixels. People move along it from there, as they must on a phone to read a farm's name. A phone opens on the outline instead, unless some cocoa has come through more than four earlier blends.
 - On A4, no text in a batch's printout is under 7 points, whatever the window or the zoom, and no farm, pool or blend is split by a sheet's edge. It has the diagram if that's on the screen and within README.md's limit, and otherwise the outline, with every blend open. A farm's lots are printed in the table alone. The tabs and the zoom buttons aren't printed, and the screen stays as it was. The staff's preview prints in the same way.
