@@ -146,6 +146,121 @@ test "a farm's whole name comes first in a lot's form, whether it's new or edite
   })
 }
 
+// ## Enter in a blend's search, when the form could be sent
+
+const no_match = "Nothing in stock matches."
+
+data HalfBlend { staff: TestClient, luz: Text, tab: BrowserTab }
+
+// Grand cru has all of LUZ-1 in its recipe, and LUZ-2 is still to come.
+fn half_a_blend() -> HalfBlend {
+  staff = signed_in("admin")
+  luz = add_farm(staff, "Finca Luz", :peru)
+  for (label, grams) in [("LUZ-1", 60_000), ("LUZ-2", 40_000)] {
+    _ = add_lot(staff, luz, label, grams)
+  }
+
+  tab = staff.open_tab("/blends/new")
+  tab.type("Name", "Grand cru")
+  enter(tab, picker, "LUZ-1")
+  tab.click("Use all of LUZ-1")
+  HalfBlend { staff, luz, tab }
+}
+
+// Each blend's number and weight.
+fn HalfBlend.recorded(self) -> List<(Text, Int)> {
+  @staff.send(Server.blends.list()).map(blend => (blend.code, Int(blend.grams)))
+}
+
+fn HalfBlend.check_untouched(self, typed: Str) {
+  expect @recorded() == []
+  expect @staff.send(Server.blends.stocks()).first_where(it => it.code == "LUZ-1")?.left == 60_000
+  expect @tab.value("Name") == "Grand cru" and @tab.value(picker) == typed
+  expect recipe(@tab) == ["LUZ-1"] and @tab.value("Grams of LUZ-1") == "60000"
+}
+
+test "Enter on a mistyped label records nothing, and it can be corrected" {
+  play(() => {
+    it = half_a_blend()
+    enter(it.tab, picker, "LZU-2")
+    it.tab.press("enter")
+    it.check_untouched("LZU-2")
+    expect it.tab.is_visible(no_match)
+
+    enter(it.tab, picker, "LUZ-2")
+    it.tab.click("Use all of LUZ-2")
+    it.tab.click("Record blend")
+    expect it.recorded() == [("B-0001", 100_000)]
+  })
+}
+
+test "after Escape, Enter says again that nothing matches" {
+  play(() => {
+    it = half_a_blend()
+    it.tab.type(picker, "LZU-2")
+    it.tab.press("escape")
+    expect not it.tab.is_visible(no_match)
+    it.tab.press("enter")
+    it.check_untouched("LZU-2")
+    expect it.tab.is_visible(no_match)
+  })
+}
+
+test "after Escape, Enter opens the list again, and a second Enter adds from it" {
+  play(() => {
+    it = half_a_blend()
+    it.tab.type(picker, "LUZ-2")
+    it.tab.press("escape")
+    expect listed(it.tab) == []
+    it.tab.press("enter")
+    it.check_untouched("LUZ-2")
+    expect listed(it.tab) == ["LUZ-2"]
+
+    it.tab.press("enter")
+    expect recipe(it.tab) == ["LUZ-1", "LUZ-2"] and it.recorded() == []
+  })
+}
+
+test "Enter adds and records nothing while the search is empty, or holds two spaces" {
+  play(() => {
+    it = half_a_blend()
+    for _ in 0..3 {
+      it.tab.press_in(picker, "enter")
+      it.check_untouched("")
+      expect listed(it.tab) == []
+    }
+
+    it.tab.type(picker, "  ")
+    if each(true, false) { it.tab.press("escape") }
+    for _ in 0..3 { it.tab.press("enter") }
+    it.check_untouched("  ")
+  })
+}
+
+test "Enter on a label that isn't recorded yet leaves the list open for it" {
+  play(() => {
+    it = half_a_blend()
+    enter(it.tab, picker, "LUZ-3")
+    it.check_untouched("LUZ-3")
+
+    _ = add_lot(it.staff, it.luz, "LUZ-3", 1_000)
+    expect becomes_true(5s, () => listed(it.tab) == ["LUZ-3"])
+    it.tab.click(css("[role=option]", showing: "LUZ-3"))
+    expect recipe(it.tab) == ["LUZ-1", "LUZ-3"]
+  })
+}
+
+test "Enter adds a lot by part of its label, and in another field records the blend" {
+  play(() => {
+    it = half_a_blend()
+    enter(it.tab, picker, "UZ-2")
+    expect recipe(it.tab) == ["LUZ-1", "LUZ-2"]
+    it.tab.type("Grams of LUZ-2", "40000")
+    it.tab.press_in(each("Grams of LUZ-2", "Name"), "enter")
+    expect it.recorded() == [("B-0001", 100_000)]
+  })
+}
+
 // ## Any stock, in any order
 // Each of these names is inside another, and a lot may be labeled with a farm's name. A scene takes
 // some seconds, so the stock is drawn from a few seeds.
