@@ -261,6 +261,90 @@ test "Enter adds a lot by part of its label, and in another field records the bl
   })
 }
 
+// What the search may hold. With the list open, Enter adds LUZ-2 unless there's a `reason`.
+table Search | text: Str   | reason: Str? {
+  empty      | ""          | none
+  one_space  | " "         | none
+  two_spaces | "  "        | no_match
+  mistyped   | "LZU-2"     | no_match
+  label      | "LUZ-2"     | none
+  part       | "UZ-2"      | none
+  farm       | "Finca Luz" | none
+  in_recipe  | "LUZ-1"     | "LUZ-1 is already in the recipe."
+}
+
+// What happens between the typing and Enter, and whether the list is then open.
+table Detour      | is_open: Bool {
+  straight_on     | true
+  escape          | false
+  down_and_escape | false
+  away_and_back   | false
+  away_and_click  | true
+}
+
+fn Detour.make(self, tab: BrowserTab) {
+  match self {
+    :straight_on => {}
+    :escape => tab.press("escape")
+    :down_and_escape => for key in ["down", "escape"] { tab.press(key) }
+    :away_and_back => for field in ["Name", picker] { tab.focus(field) }
+    :away_and_click => for field in ["Name", picker] { tab.click(field) }
+  }
+}
+
+// Shift is easily still down after a label in capitals.
+type Press = plain | held | with_shift
+
+fn Press.make(self, tab: BrowserTab) {
+  match self {
+    :plain => tab.press("enter")
+    :with_shift => tab.press("shift+enter")
+    :held => {
+      tab.key_down("enter")
+      tab.key_repeat("enter")
+      tab.key_up("enter")
+    }
+  }
+}
+
+test "Enter in the search only adds from an open list, or opens it, whatever came before" {
+  set_time_limit(3m)
+  (search, press) = (each(Search.all), each(Press.all))
+  play(() => {
+    it = half_a_blend()
+    _ = add_lot(it.staff, it.luz, "LUZ-20", 1_000)
+    it.tab.type(picker, "LUZ-20")
+    expect becomes_true(5s, () => listed(it.tab) == ["LUZ-20"])
+
+    for detour in Detour.all {
+      // Typing "" in an empty field wouldn't open the list.
+      for text in ["x", search.text] { it.tab.type(picker, text) }
+      detour.make(it.tab)
+      press.make(it.tab)
+      expect it.recorded() == []
+      if search.reason is some(reason) {
+        expect it.tab.is_visible(reason)
+      } else if detour.is_open and press is not :with_shift {
+        expect recipe(it.tab) == ["LUZ-1", "LUZ-2"] and it.tab.value(picker) == ""
+        it.tab.click("Remove LUZ-2")
+        continue
+      } else if detour.is_open or search is not :empty {
+        expect listed(it.tab) == ["LUZ-2", "LUZ-20"]
+        expect it.tab.texts(css("[role=option][aria-selected=true] strong")) == ["LUZ-2"]
+      } else {
+        expect listed(it.tab) == []
+      }
+
+      it.check_untouched(search.text)
+    }
+
+    // So the form could have been sent all along, and no number has been used.
+    it.tab.press("escape")
+    it.tab.click("Record blend")
+    expect it.recorded() == [("B-0001", 60_000)]
+  })
+}
+
 // ## Any stock, in any order
 // Each of these names is inside another, and a lot may be labeled with a farm's name. A scene takes
 // some seconds, so the stock is drawn from a few seeds.
