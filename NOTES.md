@@ -29,6 +29,7 @@ Names
 - Each of those choices is recorded once, with its buyer, who made it and when. Nothing else is added to the record, and it's never changed.
 
 Forms
+- Pressing Enter while searching for an ingredient never records a blend, uses stock or uses a number.
 - Typing a whole label and pressing Enter never adds a lot with another label.
 
 Who may see and do what
@@ -66,7 +67,8 @@ Who may see and do what
 - Once a lot is in a blend, its date is fixed and it can't be deleted. Its label can be corrected, and so can its weight, down to what has been used.
 - Staff can move a lot to another farm at any time, and everything then reads as if it had always been that farm's. If it's in a blend, the page first asks them to confirm, naming both farms and saying that released batches will change too. If it went into one since their screen last showed it, the move is refused, and the next Save asks.
 - In a new blend and in a lot's form, whatever is typed in full comes first, and Enter takes it: a lot's label, a blend's number such as B-0001, or a farm's name, with or without its region in brackets. It's compared as namesakes are, so accents count. In a blend, a farm's name stands for its lots, and they come after a lot that has that name as its label. Otherwise the list keeps its order.
-- If all that was typed in full is used up or in the recipe, or is a farm with no lots, the list says so. Enter then neither adds anything nor records the blend, and the other matches can be chosen by a click or the arrows.
+- If all that was typed in full is used up or in the recipe, or is a farm with no lots, the list says so. Enter then adds nothing, and the other matches can be chosen by a click or the arrows.
+- If nothing matches a new blend's search, Enter adds nothing, what was typed stays, and the list says "Nothing in stock matches." If the list is closed, Enter only opens it, or does nothing if the search is empty. Holding Enter down counts as one press, and Shift+Enter adds nothing. Enter in the form's other fields records the blend.
 - A blend that's half filled in stays on that device, for that account and even through a sign-out, until it's recorded or canceled.
 - A blend can be deleted, which puts its cocoa back, unless it's released, has a delivery or is in another blend. Its number is never used again.
 - A date can't be before 1 January 2000 or after today in Zurich, a blend can't be older than what went into it, and a delivery can't be older than its blend. An earlier date that's already saved stays, and doesn't stop its lot or blend from being blended, delivered or corrected in other ways.

@@ -1,6 +1,6 @@
 // What Enter takes, once something has been typed to find a lot, a blend or a farm.
 import random
-import test_tabs { BrowserTab, becomes_true, css }
+import test_tabs { BrowserTab, becomes_true, css, wait }
 import text_search
 import server/scenarios { TestClient }
 import ./account { signed_in }
@@ -245,6 +245,9 @@ test "Enter on a label that isn't recorded yet leaves the list open for it" {
 
     _ = add_lot(it.staff, it.luz, "LUZ-3", 1_000)
     expect becomes_true(5s, () => listed(it.tab) == ["LUZ-3"])
+
+    // Stet drops a click on what a colleague's change put there less than 0.7 seconds ago.
+    wait(1s)
     it.tab.click(css("[role=option]", showing: "LUZ-3"))
     expect recipe(it.tab) == ["LUZ-1", "LUZ-3"]
   })

@@ -102,6 +102,19 @@ view StockPicker(stocks: [Stock], all_farms: [ListedFarm], chosen: [Source], on.
     on.pick(stock)
   }
 
+  fn enter(key: KeyEvent) {
+    // The browser would send the form, and so record the blend.
+    key.prevent_default()
+
+    // A key that's held down mustn't add from the list that it has just opened.
+    if key.repeat { return }
+    if @list.active_id is not none {
+      _ = @list.press(key)
+    } else if not @search.is_empty() {
+      @list.open()
+    }
+  }
+
   <input
     role="combobox"
     aria-label="Add a lot or a blend"
@@ -116,14 +129,7 @@ view StockPicker(stocks: [Stock], all_farms: [ListedFarm], chosen: [Source], on.
       @search = value
       @list.start_over()
     }
-    on.keydown={
-      if event.key == "Enter" and @offer.refusal is not none and @list.active_id is none {
-        event.prevent_default()
-        @list.open()
-      } else {
-        _ = @list.press(event)
-      }
-    }
+    on.keydown={if event.key == "Enter" { enter(event) } else { _ = @list.press(event) }}
     on.click={@list.open()}
     on.blur={@list.close()}
   />
