@@ -1,8 +1,9 @@
-"""Starts the built server for a script, and calls it as the admin."""
+"""Starts the built server for a script, and calls it as the admin, or as someone they invite."""
 import contextlib
 import http.client
 import json
 import os
+import re
 import subprocess
 import time
 
@@ -34,9 +35,30 @@ def sign_in():
     raise SystemExit("The server didn't start.")
 
 
+def mailed_code(email):
+    for _ in range(300):
+        with open("server.log") as log:
+            if found := re.search(re.escape(email) + r".*?/reset\S*?#([\w.-]+)", log.read(), re.S):
+                return found[1]
+        time.sleep(0.1)
+    raise SystemExit(f"{email} got no mail.")
+
+
+@contextlib.contextmanager
+def seated(kind, party_id):
+    """Invites someone for a farm or a buyer, and makes the calls inside as them."""
+    login = {"email": f"{party_id}@example.com", "password": ADMIN["password"]}
+    call("people/invite_to", seat={kind: party_id}, name="Someone", email=login["email"])
+    admin = headers.pop("cookie")
+    call("reset/set_password", code=mailed_code(login["email"]), password=login["password"])
+    call("account/sign_in", **login)
+    yield
+    headers["cookie"] = admin
+
+
 @contextlib.contextmanager
 def running():
-    settings = {"ADMIN_EMAIL": ADMIN["email"], "ADMIN_PASSWORD": ADMIN["password"]}
+    settings = {"ADMIN_EMAIL": ADMIN["email"], "ADMIN_PASSWORD": ADMIN["password"], "SMTP": "log"}
     with open("server.log", "w") as log:
         server = subprocess.Popen([os.environ["PROGRAM"]], env=os.environ | settings, stderr=log)
     try:

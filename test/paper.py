@@ -51,7 +51,7 @@ class Tab:
         exit(f"{address} didn't open.")
 
     def print_a4(self, **options):
-        """Returns each sheet's text with no spaces, and the size of the smallest text in points."""
+        """Returns each sheet's lines with no spaces, and the size of the smallest text in points."""
         reply = self.send("Page.printToPDF", paperWidth=8.27, paperHeight=11.69, **options)
         self.settle()
         return read_pdf(base64.b64decode(reply["data"]))
@@ -83,7 +83,7 @@ def read_pdf(pdf):
             name.decode(): characters_of(stream(objects[number], b"/ToUnicode"))
             for name, number in re.findall(rb"/(F\d+) (\d+) 0 R", page)
         }
-        scales, text = [1.0], ""
+        scales, lines, baseline = [1.0], [], None
         for *operands, operator in filter(None, map(str.split, stream(page, b"/Contents").splitlines())):
             if operator == "q":
                 scales.append(scales[-1])
@@ -94,9 +94,12 @@ def read_pdf(pdf):
             elif operator == "Tf":
                 font = fonts[operands[0][1:]]
                 smallest = min(smallest, float(operands[1]) * scales[-1])
+            elif operator == "Tm" and operands[5] != baseline:
+                baseline = operands[5]
+                lines.append("")
             elif operator == "Tj":
-                text += "".join(font[int(code, 16)] for code in re.findall(r"\w{4}", operands[-1]))
-        sheets.append("".join(text.split()))
+                lines[-1] += "".join(font[int(code, 16)] for code in re.findall(r"\w{4}", operands[-1]))
+        sheets.append(["".join(line.split()) for line in lines])
     return sheets, smallest
 
 

@@ -1,13 +1,21 @@
 #!/usr/bin/env python3
-"""Prints batches on A4 from the built server, which a scene can't, and reads the sheets back."""
+"""Prints batches and statements on A4 from the built server, which a scene can't, and reads the sheets back."""
 import itertools
 import os
 import random
 
 import paper
-from built_server import call, headers, running
+from built_server import call, headers, running, seated
 
 LAPTOP, PHONE = (1280, 800), (390, 800)
+PERIOD = "first=2020-01-01&last=2020-12-31"
+LONG_NAMES = [
+    "WOMEN COCOA GROWERS OF WASSA",
+    "KUAPA KOKOO FARMERS UNION",
+    "Cooperativa Agraria Cacaotera Acopagro",
+    "Cooperativa Agraria Cacaotera Oro Verde",
+    "Finca Luz",
+]
 serial = itertools.count(1)
 
 
@@ -20,8 +28,8 @@ def farm(name, region):
     return details | {"id": call("farms/add", details=details)}
 
 
-def lot(grower, grams):
-    label = f"{next(serial)}-{grower['name']}"[:30]
+def lot(grower, grams, label=None):
+    label = label or f"{next(serial)}-{grower['name']}"[:30]
     details = {"farm_id": grower["id"], "label": label, "received_on": "2020-01-01"}
     return {"source": {"lot": call("lots/add", details=details | {"grams": grams})}, "grams": grams}
 
@@ -33,6 +41,17 @@ def part(number, grams):
 def blend(recipe):
     details = {"name": "W" * 60, "product": "beans"}
     return call("blends/add", blend={"details": details, "made_on": "2020-01-02", "recipe": recipe})
+
+
+def deliver(number, buyer, grams):
+    delivery = {"blend": number, "buyer_id": buyer, "delivered_on": "2020-01-03", "grams": grams}
+    call("deliveries/add", delivery=delivery)
+
+
+def approve(grower, buyer):
+    with seated("farm", grower["id"]):
+        offered = next(it for it in call("consent/offered") if it["id"] == buyer)
+        call("consent/approve", buyer_id=buyer, seen=offered["details"])
 
 
 def rows_of(number, trace):
@@ -52,13 +71,19 @@ def rows_of(number, trace):
         yield ["".join(form.split()) for form in forms]
 
 
+def share_session(tab):
+    name, value = headers["cookie"].split("=", 1)
+    tab.send("Network.setCookie", name=name, value=value, url=os.environ["URL"])
+
+
 def open_batch(tab, number, window):
     tab.open(f"{os.environ['URL']}/blends/{number}", *window, ready=".diagram svg, [role=treeitem]")
 
 
 def check_printout(tab, number, **options):
     """Returns whether the open batch is printed as a diagram."""
-    sheets, smallest = tab.print_a4(**options)
+    lines, smallest = tab.print_a4(**options)
+    sheets = ["".join(sheet) for sheet in lines]
     assert 7 <= smallest < 12, (number, smallest)
     assert all(sheets) and not any("DiagramOutline" in sheet for sheet in sheets), number
 
@@ -122,8 +147,7 @@ def check_drawn_batches(tab):
     buyer = call("buyers/add", details={"name": "W" * 60, "town": "W" * 60})
     for stages, farms in itertools.product([1, 2, 3, 4, 25], [1, 4, 8, 60]):
         number = drawn_batch(draw, stages, farms)
-        delivery = {"blend": number, "buyer_id": buyer, "delivered_on": "2020-01-03", "grams": 1}
-        call("deliveries/add", delivery=delivery)
+        deliver(number, buyer, 1)
         open_batch(tab, number, draw.choice([LAPTOP, PHONE, (700, 400), (2560, 1440)]))
         options = draw.choice([{}, wide_margins, wide_margins | {"landscape": True}])
         diagrams += check_printout(tab, number, **options)
@@ -141,14 +165,38 @@ def check_limit(tab):
         assert check_printout(tab, number) == is_diagram, (stages, farms)
 
 
+def check_lots_beside_long_names(tab):
+    aare = call("buyers/add", details={"name": "Aare", "town": "Bern"})
+    growers = [farm(name, "San Martín") for name in LONG_NAMES]
+    number = blend([lot(grower, 12_500_000, f"L-{60 + at}") for at, grower in enumerate(growers)])
+    deliver(number, aare, 62_500_000)
+    for grower in growers:
+        approve(grower, aare)
+
+    with seated("buyer", aare):
+        share_session(tab)
+        for path, weight in [
+            (f"/batches/{number}", "(12’500’000g)"),
+            (f"/statement?{PERIOD}", "(12’500’000g)"),
+            (f"/statement?{PERIOD}&unit=kilograms", "(12’500kg)"),
+        ]:
+            tab.open(os.environ["URL"] + path, *LAPTOP, ready="td")
+            sheets, smallest = tab.print_a4()
+            lines = sum(sheets, [])
+            assert sum(line.count(weight) for line in lines) == 5, (path, lines)
+            assert all(f"L-{n}{weight}" in "".join(lines) for n in range(60, 65)), path
+            assert smallest >= 7, (path, smallest)
+    share_session(tab)
+
+
 if not paper.CHROMIUM:
     with open(os.environ["SKIP_FILE"], "w") as reason:
         reason.write("Chromium isn't installed.")
     exit()
 
 with running(), paper.browser_tab() as tab:
-    name, value = headers["cookie"].split("=", 1)
-    tab.send("Network.setCookie", name=name, value=value, url=os.environ["URL"])
+    share_session(tab)
+    check_lots_beside_long_names(tab)
     check_drawn_batches(tab)
     check_ordinary_batches(tab)
     check_limit(tab)
