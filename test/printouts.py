@@ -3,11 +3,14 @@
 import itertools
 import os
 import random
+import re
 
 import paper
 from built_server import call, headers, running, seated
 
 LAPTOP, PHONE = (1280, 800), (390, 800)
+WIDE_MARGINS = {f"margin{side}": 0.5 for side in ("Top", "Right", "Bottom", "Left")}
+LAYOUTS = [{}, WIDE_MARGINS, WIDE_MARGINS | {"landscape": True}]
 PERIOD = "first=2020-01-01&last=2020-12-31"
 LONG_NAMES = [
     "WOMEN COCOA GROWERS OF WASSA",
@@ -23,8 +26,8 @@ def in_grams(grams):
     return f"{grams:,}g".replace(",", "’")
 
 
-def farm(name, region):
-    details = {"name": name, "region": region, "country": "peru"}
+def farm(name, region, country="peru"):
+    details = {"name": name, "region": region, "country": country}
     return details | {"id": call("farms/add", details=details)}
 
 
@@ -80,11 +83,23 @@ def open_batch(tab, number, window):
     tab.open(f"{os.environ['URL']}/blends/{number}", *window, ready=".diagram svg, [role=treeitem]")
 
 
+def printed(tab, **options):
+    """Returns each sheet's text. Each weight on the screen has to be there, and never on two lines."""
+    shown = re.findall(r"\(?\d[\d’]*\sk?g\)?", tab.run("document.querySelector('main').innerText"))
+    sheets, smallest = tab.print_a4(**options)
+    where, lines = tab.run("location.href"), sum(sheets, [])
+    assert shown and 7 <= smallest < 12, (where, smallest)
+
+    by_line, run_on = "\n".join(lines), "".join(lines)
+    weights = {"".join(weight.split()) for weight in shown}
+    parted = sorted(it for it in weights if not 0 < by_line.count(it) == run_on.count(it))
+    assert not parted, (where, parted)
+    return ["".join(sheet) for sheet in sheets]
+
+
 def check_printout(tab, number, **options):
     """Returns whether the open batch is printed as a diagram."""
-    lines, smallest = tab.print_a4(**options)
-    sheets = ["".join(sheet) for sheet in lines]
-    assert 7 <= smallest < 12, (number, smallest)
+    sheets = printed(tab, **options)
     assert all(sheets) and not any("DiagramOutline" in sheet for sheet in sheets), number
 
     # A row or a card that a sheet's edge has split is whole on neither sheet.
@@ -143,14 +158,12 @@ def drawn_batch(draw, stages, farms):
 def check_drawn_batches(tab):
     """Whatever the batch, the window and the way up, with Chromium's margins or half an inch."""
     draw, diagrams = random.Random(1), 0
-    wide_margins = {f"margin{side}": 0.5 for side in ("Top", "Right", "Bottom", "Left")}
     buyer = call("buyers/add", details={"name": "W" * 60, "town": "W" * 60})
     for stages, farms in itertools.product([1, 2, 3, 4, 25], [1, 4, 8, 60]):
         number = drawn_batch(draw, stages, farms)
         deliver(number, buyer, 1)
         open_batch(tab, number, draw.choice([LAPTOP, PHONE, (700, 400), (2560, 1440)]))
-        options = draw.choice([{}, wide_margins, wide_margins | {"landscape": True}])
-        diagrams += check_printout(tab, number, **options)
+        diagrams += check_printout(tab, number, **draw.choice(LAYOUTS))
     assert diagrams >= 3, diagrams
 
 
@@ -189,6 +202,31 @@ def check_lots_beside_long_names(tab):
     share_session(tab)
 
 
+def check_drawn_statements(tab):
+    """Whatever the names, labels and weights, up to the widest country and 12,000 tonnes."""
+    draw = random.Random(2)
+    for digits, country in [(3, "peru"), (7, "papua_new_guinea"), (9, "sao_tome_and_principe")]:
+        buyer = call("buyers/add", details={"name": f"Buyer {digits}", "town": "Bern"})
+        labels = []
+        for letters in ["Cacaotera ", "W", "WM "]:
+            name, region = ("".join(draw.choices(letters, k=draw.choice([5, 55]))) for _ in range(2))
+            grower = farm(f"#{next(serial):03} {name}", f"R{region}", country)
+            approve(grower, buyer)
+            for length in [0, 6, 12, 26]:
+                labels.append(f"{next(serial):03}-{''.join(draw.choices(letters, k=length))}")
+                grams = 10**digits - draw.choice([0, draw.randrange(10**digits)])
+                number = blend([lot(grower, grams, labels[-1])])
+                deliver(number, buyer, grams)
+
+        for unit in ["grams", "kilograms"]:
+            tab.open(f"{os.environ['URL']}/buyers/{buyer}/statement?{PERIOD}&unit={unit}", *LAPTOP, ready="td")
+            text = "".join(printed(tab, **draw.choice(LAYOUTS[:2])))
+            assert all("".join(label.split()) + "(" in text for label in labels), (digits, unit)
+
+        open_batch(tab, number, LAPTOP)
+        printed(tab, **WIDE_MARGINS)
+
+
 if not paper.CHROMIUM:
     with open(os.environ["SKIP_FILE"], "w") as reason:
         reason.write("Chromium isn't installed.")
@@ -197,6 +235,7 @@ if not paper.CHROMIUM:
 with running(), paper.browser_tab() as tab:
     share_session(tab)
     check_lots_beside_long_names(tab)
+    check_drawn_statements(tab)
     check_drawn_batches(tab)
     check_ordinary_batches(tab)
     check_limit(tab)
