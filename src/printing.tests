@@ -1,12 +1,18 @@
-// A batch in its print styles. test/printouts.py puts some on sheets of A4.
+// A batch or a statement in its print styles. test/printouts.py puts some on sheets of A4.
 import test_tabs { BrowserTab, becomes_true, css }
 import server/scenarios
 import ./account { signed_in }
+import ./blends { blending, of_lot }
+import ./buyers { add_buyer }
+import ./consent { approve_buyer }
+import ./deliveries { delivering }
 import ./diagram { add_rework_line, laptop, open_at, phone }
 import ./factory { long_names, one_blend, small_factory }
+import ./farms { add_farm }
 import ./lettering { check_cards }
+import ./lots { add_lot }
 import ./main { play }
-import ./consent
+import ./people { seated }
 
 with scenarios, test_tabs
 
@@ -126,5 +132,30 @@ test "the widest name fits A4 wherever a buyer's printout has it" {
     expect tab.texts(css("figcaption")) == ["{wide}, {wide}"]
     expect not tab.overflows_horizontally(css("html, figure"))
     check_cards(tab)
+  })
+}
+
+test "the widest row of farms fits A4 with its lots' weights, in a batch and a statement" {
+  set_time_limit(3m)
+  play(() => {
+    (staff, wide, grams) = (signed_in("admin"), "W".repeat(60), 1_000_000_000)
+    (farm_id, aare) =
+      (add_farm(staff, wide, :sao_tome_and_principe, wide), add_buyer(staff, "Aare"))
+    approve_buyer(seated(staff, "rosa", :farm(farm_id)), aare)
+    for n in 10..22 {
+      lot = add_lot(staff, farm_id, "{n}{"W".repeat(28)}", grams)
+      _ = staff.send(delivering(staff.send(blending([of_lot(lot, grams)])), aare, grams))
+    }
+
+    // This is A4's width inside margins of half an inch.
+    tab = seated(staff, "urs", :buyer(aare)).open_tab("/batches")
+    tab.resize(698, 1_026)
+    for address in ["/batches/1", "/statement"] {
+      tab.visit(address)
+      tab.set_printing(true)
+      expect tab.texts(css("td div"))[0] == "10{"W".repeat(28)} (1’000’000’000 g)"
+      expect not tab.overflows_horizontally(css("html, :has(> table), td"))
+      tab.set_printing(false)
+    }
   })
 }

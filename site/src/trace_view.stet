@@ -68,13 +68,17 @@ pub view TraceView(batch: Trace) {
   <Stories farms={batch.farms.filter(farm => not farm.story.is_blank())}/>
 }
 
+data LotLine { key label: Text, weight: Text }
+
+LotLine is fields.Fields
+
 // The weights sort by `grams`, whichever unit they're shown in.
 data SupplierRow {
   id: Text,
   name: Text,
   is_pool: Bool,
   country: Country,
-  lots: List<Text>,
+  lots: List<LotLine>,
   grams: Int,
   weight: Text,
 }
@@ -88,10 +92,10 @@ fn SupplierRow.new(line: SupplyLine, unit: Unit) -> SupplierRow {
     name: if given.region is some(region) { with_place(given.name, region) } else { given.name },
     is_pool: given.supplier.is_pool(),
     country: given.supplier.country,
-    lots: List.filled_by(
-      given.lots.size,
-      at => "{given.lots[at].label} ({line.lots[at].shown_in(unit)})",
-    ),
+    lots: List.filled_by(given.lots.size, at => LotLine {
+      label: given.lots[at].label,
+      weight: line.lots[at].shown_in(unit),
+    }),
     grams: given.grams,
     weight: line.weight.shown_in(unit),
   }
@@ -123,7 +127,11 @@ pub view SupplierTable(strands: [Strand], farms: [NamedFarm], unit: Unit = :gram
         "share" => "{percent(row.grams, @total)}"
         else => {
           if row.is_pool { <span class="muted">"Not shared"</span> }
-          for lot in row.lots { <div class="muted typed">{lot}</div> }
+          for lot in row.lots {
+            <div class="muted typed">
+              "{lot.label} " <span class="lot-weight">"({lot.weight})"</span>
+            </div>
+          }
         }
       }
     }
