@@ -11,7 +11,7 @@ from built_server import call, headers, running, seated
 LAPTOP, PHONE = (1280, 800), (390, 800)
 WIDE_MARGINS = {f"margin{side}": 0.5 for side in ("Top", "Right", "Bottom", "Left")}
 LAYOUTS = [{}, WIDE_MARGINS, WIDE_MARGINS | {"landscape": True}]
-PERIOD = "first=2020-01-01&last=2020-12-31"
+PERIOD, UNITS = "first=2020-01-01&last=2020-12-31", ["grams", "kilograms"]
 LONG_NAMES = [
     "WOMEN COCOA GROWERS OF WASSA",
     "KUAPA KOKOO FARMERS UNION",
@@ -81,6 +81,10 @@ def share_session(tab):
 
 def open_batch(tab, number, window):
     tab.open(f"{os.environ['URL']}/blends/{number}", *window, ready=".diagram svg, [role=treeitem]")
+
+
+def open_statement(tab, buyer, unit):
+    tab.open(f"{os.environ['URL']}/buyers/{buyer}/statement?{PERIOD}&unit={unit}", *LAPTOP, ready="td")
 
 
 def printed(tab, **options):
@@ -202,8 +206,22 @@ def check_lots_beside_long_names(tab):
     share_session(tab)
 
 
+def check_largest_totals(tab):
+    """The heaviest batch, and a statement of a hundred such."""
+    buyer, grower = call("buyers/add", details={"name": "Zeller", "town": "Bern"}), farm("El Sol", "Piura")
+    for _ in range(100):
+        number = blend([lot(grower, 10**9)])
+        deliver(number, buyer, 10**9)
+
+    open_batch(tab, number, LAPTOP)
+    printed(tab, **WIDE_MARGINS)
+    for unit in UNITS:
+        open_statement(tab, buyer, unit)
+        printed(tab, **WIDE_MARGINS)
+
+
 def check_drawn_statements(tab):
-    """Whatever the names, labels and weights, up to the widest country and 12,000 tonnes."""
+    """Whatever the names, labels and weights, and beside the widest country."""
     draw = random.Random(2)
     for digits, country in [(3, "peru"), (7, "papua_new_guinea"), (9, "sao_tome_and_principe")]:
         buyer = call("buyers/add", details={"name": f"Buyer {digits}", "town": "Bern"})
@@ -218,8 +236,8 @@ def check_drawn_statements(tab):
                 number = blend([lot(grower, grams, labels[-1])])
                 deliver(number, buyer, grams)
 
-        for unit in ["grams", "kilograms"]:
-            tab.open(f"{os.environ['URL']}/buyers/{buyer}/statement?{PERIOD}&unit={unit}", *LAPTOP, ready="td")
+        for unit in UNITS:
+            open_statement(tab, buyer, unit)
             text = "".join(printed(tab, **draw.choice(LAYOUTS[:2])))
             assert all("".join(label.split()) + "(" in text for label in labels), (digits, unit)
 
@@ -235,6 +253,7 @@ if not paper.CHROMIUM:
 with running(), paper.browser_tab() as tab:
     share_session(tab)
     check_lots_beside_long_names(tab)
+    check_largest_totals(tab)
     check_drawn_statements(tab)
     check_drawn_batches(tab)
     check_ordinary_batches(tab)
