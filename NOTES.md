@@ -53,7 +53,7 @@ Who may see and do what
 - A lot's page shows what's still in the lot, what's left of it in each blend, and what's in each delivery. A blend that has none of it left isn't listed.
 - The diagram draws each farm or pool next to the blend that it went straight into, the heaviest first, and the earlier blends below them. It opens with readable text and the batch in sight, however large it is, beside as many of the batch's own farms and pools as fit. In a window of 1,280 by 800, a batch of up to four stages opens with its whole width in the frame, and no text under 11 pixels. People move along it from there, as they must on a phone to read a farm's name. A phone opens on the outline instead, unless some cocoa has come through more than four earlier blends.
 - On A4, no text in a batch's printout is under 7 points, whatever the window or the zoom, and no farm, pool or blend is split by a sheet's edge. It has the diagram if that's on the screen and within README.md's limit, and otherwise the outline, with every blend open. A farm's lots are printed in the table alone. The tabs and the zoom buttons aren't printed, and the screen stays as it was. The staff's preview prints in the same way.
-- In a printed batch or statement, a lot's weight is on one line with its unit and its brackets. Its label may be on the line above.
+- In a printed batch or statement, each weight is on one line with its unit, and a lot's with its brackets too. The lot's label may be on the line above.
 - The diagram and the outline have a named farm's whole name and region, on more lines if need be, so a deep outline's indents close up in a narrow window. A word that's too long for a line is broken. No text on a card touches other text or leaves the card.
 - Weights are grams of cocoa as it was received, with no sugar, milk or roasting losses. So a blend weighs exactly what went into it.
 - Staff vouch for a farmer, by inviting an address. The farm's page shows everyone who can sign in for it or has been invited to, and who made each choice, each with their email address. A disabled account leaves the first list, and its choices keep their address.

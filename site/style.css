@@ -30,6 +30,9 @@
   .screen-only { display: none !important }
   tr { break-inside: avoid }
 
+  /* A large total runs into the gap beside it, and so keeps its unit. */
+  .stats dd { white-space: nowrap }
+
   /* For what someone typed. One word that's too wide for the sheet would shrink the whole printout. */
   .typed { display: block; min-width: 7.5rem; overflow-wrap: anywhere }
 }
