@@ -206,6 +206,14 @@ def check_lots_beside_long_names(tab):
     share_session(tab)
 
 
+def check_labels_from_right_to_left(tab):
+    """Arabic, Hebrew or a mark that turns the text round mustn't reorder the weight beside it."""
+    grower, labels = farm("Rio Verde", "Piura"), ["مزرعة", "مزرعة 7", "חווה", "RIO\u202e-1"]
+    number = blend([lot(grower, 12_345_678 + at, label) for at, label in enumerate(labels)])
+    open_batch(tab, number, LAPTOP)
+    printed(tab)
+
+
 def check_largest_totals(tab):
     """The heaviest batch, and a statement of a hundred such."""
     buyer, grower = call("buyers/add", details={"name": "Zeller", "town": "Bern"}), farm("El Sol", "Piura")
@@ -253,6 +261,7 @@ if not paper.CHROMIUM:
 with running(), paper.browser_tab() as tab:
     share_session(tab)
     check_lots_beside_long_names(tab)
+    check_labels_from_right_to_left(tab)
     check_largest_totals(tab)
     check_drawn_statements(tab)
     check_drawn_batches(tab)
