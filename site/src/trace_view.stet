@@ -129,7 +129,8 @@ pub view SupplierTable(strands: [Strand], farms: [NamedFarm], unit: Unit = :gram
           if row.is_pool { <span class="muted">"Not shared"</span> }
           for lot in row.lots {
             <div class="muted typed">
-              "{lot.label} " <span class="lot-weight">"({lot.weight})"</span>
+              // Without <bdi>, a label in Arabic would reverse the weight's groups of digits.
+              <bdi>{lot.label}</bdi>" " <span class="lot-weight">"({lot.weight})"</span>
             </div>
           }
         }
