@@ -1,7 +1,7 @@
 # Notes
 
 ## Open questions for the owner
-- If a lot's label is also a farm's name, which comes first in a new blend? The ticket has several whole matches keep their order, but also says that a whole label never adds a lot with another. That rule is kept, so the labeled lot comes before the farm's lots.
+None.
 
 ## Rules that must always hold
 Weights
@@ -32,6 +32,9 @@ Forms
 - Pressing Enter while searching for an ingredient never records a blend, uses stock or uses a number.
 - Typing a whole label and pressing Enter never adds a lot with another label.
 
+Printouts
+- No text in a batch's A4 printout is under 7 points, whatever the window or the zoom.
+
 Who may see and do what
 - **A visitor** can only sign in. Everyone is invited.
 - **A buyer** opens only the batches that were released to their company, and its own deliveries and statement. They aren't told what's left of a batch, and change nothing.
@@ -52,7 +55,7 @@ Who may see and do what
 - Kilograms are shared out from the top: the total's among the countries and among the deliveries, a country's among its farms and its pool, and a farm's among its lots. Each row gets its whole kilograms, and the spare ones go to the largest fractions. A tie goes to the row that's first before anyone sorts the table. So a row isn't always its nearest kilogram, a farm can read a kilogram less than a slightly lighter one in another country, and a lot can read up to 999 g more than it weighs.
 - A lot's page shows what's still in the lot, what's left of it in each blend, and what's in each delivery. A blend that has none of it left isn't listed.
 - The diagram draws each farm or pool next to the blend that it went straight into, the heaviest first, and the earlier blends below them. It opens with readable text and the batch in sight, however large it is, beside as many of the batch's own farms and pools as fit. In a window of 1,280 by 800, a batch of up to four stages opens with its whole width in the frame, and no text under 11 pixels. People move along it from there, as they must on a phone to read a farm's name. A phone opens on the outline instead, unless some cocoa has come through more than four earlier blends.
-- On A4, no text in a batch's printout is under 7 points, whatever the window or the zoom, and no farm, pool or blend is split by a sheet's edge. It has the diagram if that's on the screen and within README.md's limit, and otherwise the outline, with every blend open. A farm's lots are printed in the table alone. The tabs and the zoom buttons aren't printed, and the screen stays as it was. The staff's preview prints in the same way.
+- In a batch's A4 printout, no farm, pool or blend is split by a sheet's edge. It has the diagram if that's on the screen and within README.md's limit, and otherwise the outline, with every blend open. A farm's lots are printed in the table alone. The tabs and the zoom buttons aren't printed, and the screen stays as it was. The staff's preview prints in the same way.
 - In a printed batch or statement, each weight is on one line with its unit, and a lot's with its brackets too. The lot's label may be on the line above.
 - The diagram and the outline have a named farm's whole name and region, on more lines if need be, so a deep outline's indents close up in a narrow window. A word that's too long for a line is broken. No text on a card touches other text or leaves the card.
 - Weights are grams of cocoa as it was received, with no sugar, milk or roasting losses. So a blend weighs exactly what went into it.

@@ -47,7 +47,7 @@ Records
 - **No lot, blend or delivery is given a date before 2000.** One that already had such a date may keep it.
 
 Forms
-- **When a whole label or blend number is typed in a new blend, the list begins with what has that label,** or else there's a refusal, which comes just when all that has it is used up or in the recipe. That Enter takes the first in the list, and nothing after a refusal, is only tested. So is the same for a farm's name, and that capitals and extra spaces don't count.
+- **When a whole label or blend number is typed in a new blend, the list begins with what has that label,** or else there's a refusal, which comes just when all that has it is used up or in the recipe. That Enter takes the first in the list, takes nothing after a refusal, and never records the blend is only tested. So is the same for a farm's name, and that capitals and extra spaces don't count.
 
 Where the proofs stop
 - They trust Stet's store and sign-in, and say nothing of how long a call takes, or of one that panics.
@@ -74,7 +74,8 @@ Where the proofs stop
 - The limits, the other rules for dates, that no two names or labels read the same, and that each screen tells apart buyers or farms that share a name. Letters that look alike in two alphabets count as different.
 - That a statement has the same rows, order and percentages in either unit, that its kilograms are the same in the preview, on paper and in a sorted table, and that the unit lasts through a new period and a reload.
 - Everything that's drawn: the diagram, the tables, the percentages, the searches and the forms, that a half-filled blend is kept, and that staff are asked before a blended lot moves or a delivery is canceled. In Chromium, a deep diagram is measured at a laptop's size and a phone's, and a tall one, batches of up to four stages and three lines of rework at a laptop's. So is the text of each card, and of each row of a phone's outline, for drawn names in several scripts. A batch and a statement are read back in their print styles.
-- Printouts, as A4 PDFs that Chromium makes of the staff's view of some twenty batches: the size of their text, and that each farm and blend is whole on one sheet. No other browser is tried.
+- What Enter does in a new blend's search, and that it uses no stock and no number: for eight kinds of text, with the list open or closed, and with the key pressed, held down or pressed with Shift.
+- Printouts, as A4 PDFs that Chromium makes of some thirty batches and five statements, nearly all in the staff's view or preview: the size of their text, and that each weight is on one line with its unit, even beside a label in Arabic or Hebrew. For most of the batches, also that each farm and blend is whole on one sheet. No other browser is tried.
 - Accounts and roles, stale screens, races, lost replies, crashes and restarts.
 - Two stores that earlier builds saved, with old choices, dates in the year 27, and releases from before deliveries. They're in src/earlier_data/.
 - A factory of 2,000 lots, 500 blends and 2,100 deliveries, on the built server. Each list is sent whole, so one many times larger would need paging.
@@ -85,7 +86,7 @@ Where the proofs stop
 - src/tracing.stet makes a buyer's view, src/statements.stet their statement, src/secrecy.stet proves what those hide, and src/model.tests has the model of the factory.
 - site/src/supply.stet adds a view up, and diagram_lettering.stet, diagram_layout.stet, diagram_framing.stet and diagram.stet draw it. picking.stet orders what the forms list for a search. kilos.stet rounds a statement, in the page and from just what its buyer is sent. share/ has what both sides use.
 
-The page uses Stet's look, data_table, tree_view, zoomable, combobox, dialog, menus, tabs, toasts, drafts and icons. Stet has no part for charts, so the diagram is SVG of its own. The printed outline is a plain list, since tree_view prints at most 10,000 rows. A new blend has combobox's list under a field of its own, so that Enter can be refused. The form for a delivery has plain selects and no combobox, as the choice of a buyer to preview does. A statement's unit is chosen with the look's segmented buttons.
+The page uses Stet's look, data_table, tree_view, zoomable, combobox, dialog, menus, tabs, toasts, drafts and icons. Stet has no part for charts, so the diagram is SVG of its own. The printed outline is a plain list, since tree_view prints at most 10,000 rows. A new blend has combobox's list under a field of its own, so that Enter never sends the form. The form for a delivery has plain selects and no combobox, as the choice of a buyer to preview does. A statement's unit is chosen with the look's segmented buttons.
 
 ## Putting it online
 Stet's pages are experimental, and `stet doc KNOWN.pages` lists their known bugs.
