@@ -4,18 +4,17 @@ import server/access_test { Customer }
 import server/request_search
 import server/scenarios { anonymous }
 import server/two_worlds
-import ./account { signed_in }
-import ./blends { blending, of_blend, of_lot }
-import ./buyers { add_buyer }
-import ./consent { approve_buyer }
-import ./deliveries { delivering }
-import ./factory { small_factory }
-import ./farms { add_farm }
-import ./lots { add_lot, listed_lot }
-import ./main { play }
-import ./people { id_of, invited, seated }
-import ./releases
 import ./batches
+import ./deliveries
+import ./helpers/accounts { id_of, invited, seated, signed_in }
+import ./helpers/factories { small_factory }
+import ./helpers/records {
+  add_buyer, add_farm, add_lot, approve_buyer, blending, delivering, listed_lot, of_blend, of_lot,
+}
+import ./lots
+import ./main { play }
+import ./people
+import ./releases
 import ./statements
 
 // This fails if a user can see or change what's another's, or use what's only for staff. It finds

@@ -1,13 +1,9 @@
-// Scenes get their users from `joined` and `signed_in`, and from people.tests.
-import test_tabs { BrowserTab, open_tab }
-import server/scenarios {
-  Checkpoint, Reply, TestClient, anonymous, as_user, becomes_true, checkpoint, last_as_reply, wait,
-}
+import test_tabs { open_tab }
+import server/scenarios { Reply, TestClient, anonymous, as_user, checkpoint, wait }
+import ./helpers/accounts { invited, mailed_code, sign_in_by_form, signed_in }
 import ./main { play }
-import ./people { invited }
+import ./people
 
-// `Server.FILE.NAME(…)` makes the call that the page would. A client's `send` sends it and returns
-// the result, or fails as it would on the page. `post_call` returns the whole reply.
 pub fn joined(name: Str) -> TestClient {
   if not anyone_may_join { return invited(name).0 }
   since = checkpoint()
@@ -17,27 +13,6 @@ pub fn joined(name: Str) -> TestClient {
 
 fn post_join(name: Str, code: Text?) -> Reply {
   anonymous().post_call(Server.account.join(name, "{name}@example.com", "a-password", code))
-}
-
-// Returns the code in the newest mail to them, which starts with that or with a link that ends in
-// it.
-pub fn mailed_code(name: Str, since: Checkpoint) -> Text {
-  to_them: Text = "MAIL {name.lower_ascii()}@example.com"
-  expect becomes_true(20s, () => not since.outgoing_calls(to_them).is_empty())
-  line = copy last_as_reply(since.outgoing_calls(to_them)).body.lines()[0]
-  Text(line.cut('#').1 else line)
-}
-
-// The settings in `play` add an admin, who is `signed_in("admin")`.
-pub fn signed_in(name: Str) -> TestClient {
-  signing_in = Server.account.sign_in("{name}@example.com", "a-password")
-  as_user(name).with_login(anonymous().post_call(signing_in))
-}
-
-pub fn sign_in_by_form(tab: BrowserTab, name: Str, password: Str) {
-  tab.type("Email", "{name}@example.com")
-  tab.type("Password", password)
-  tab.click("Sign in")
 }
 
 test "signing in takes the right password, which its owner can change" with scenarios, test_tabs {

@@ -1,14 +1,12 @@
 import test_tabs { css }
 import server/scenarios { anonymous, becomes_true, kill, start }
 import ../share/traces { Strand }
-import ./account { signed_in }
-import ./blends { blending, of_blend, of_lot }
+import ./blends
 import ./consent
-import ./factory { small_factory, three_sales }
-import ./farms { add_farm }
-import ./lots { add_lot }
+import ./helpers/accounts { seated, signed_in }
+import ./helpers/factories { small_factory, three_sales }
+import ./helpers/records { add_farm, add_lot, blending, of_blend, of_lot }
 import ./main { play }
-import ./people { seated }
 import ./releases
 
 with scenarios

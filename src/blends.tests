@@ -1,29 +1,15 @@
-import calls { ExportCall, Seen }
+import calls { Seen }
 import tasks
 import test_tabs { BrowserTab, css }
 import server/scenarios { TestClient, kill, start, wait }
-import ./account { signed_in }
-import ./factory { small_factory }
-import ./farms { FarmDetails, add_farm }
-import ./lots { LotDetails, add_lot, day, listed_lot }
+import ./farms { FarmDetails }
+import ./helpers/accounts { signed_in }
+import ./helpers/factories { small_factory }
+import ./helpers/records { add_farm, add_lot, blending, day, listed_lot, of_blend, of_lot }
+import ./lots { LotDetails }
 import ./main { play }
 
 with scenarios
-
-pub fn of_lot(id: Str, grams: Int) -> Ingredient { Ingredient { source: :lot(id), grams } }
-
-pub fn of_blend(number: Int, grams: Int) -> Ingredient {
-  Ingredient { source: :blend(number), grams }
-}
-
-pub fn blending(
-  recipe: List<Ingredient>,
-  name: Str = "House blend",
-  product: Product = :beans,
-  on: Str = "2027-02-10",
-) -> ExportCall<Int> {
-  Server.blends.add(NewBlend { details: BlendDetails { name, product }, made_on: day(on), recipe })
-}
 
 // Returns a member of staff, and the id of the lot LUZ-1, which weighs 1,000 g.
 fn staff_and_lot() -> (TestClient, Text) {

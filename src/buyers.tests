@@ -1,11 +1,7 @@
 import test_tabs { css }
-import server/scenarios { TestClient }
-import ./account { signed_in }
+import server/scenarios
+import ./helpers/accounts { signed_in }
 import ./main { play }
-
-pub fn add_buyer(staff: TestClient, name: Str, town: Str = "Bern") -> Text {
-  staff.send(Server.buyers.add(BuyerDetails { name, town }))
-}
 
 test "staff add a buyer and correct it, but can't add it twice" with scenarios, test_tabs {
   play(() => {

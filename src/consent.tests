@@ -1,19 +1,11 @@
 import calls { Edit }
 import tasks
 import server/scenarios { TestClient }
-import ./account { signed_in }
-import ./buyers { add_buyer }
-import ./farms { add_farm }
+import ./helpers/accounts { seated, signed_in }
+import ./helpers/records { add_buyer, add_farm, approve_buyer }
 import ./main { play }
-import ./people { seated }
 
 with scenarios
-
-pub fn approve_buyer(farmer: TestClient, buyer_id: Str) {
-  everyone = farmer.send(Server.consent.offered())
-  seen = everyone.first_where(it => it.id == buyer_id) else panic("not offered")
-  farmer.send(Server.consent.approve(buyer_id, Seen.of(seen.details)))
-}
 
 const aare = BuyerDetails { name: "Aare", town: "Bern" }
 

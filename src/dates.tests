@@ -1,15 +1,12 @@
 import calls { Edit }
 import test_tabs
 import server/scenarios
-import ./account { signed_in }
-import ./blends { blending, of_lot }
-import ./farms { add_farm }
-import ./lots { LotDetails, add_lot, day, listed_lot }
+import ./helpers/accounts { signed_in }
+import ./helpers/records { add_farm, add_lot, blending, day, listed_lot, of_lot, too_early }
+import ./lots { LotDetails }
 import ./main { play }
 
 with scenarios, test_tabs
-
-pub const too_early = "Enter the year in four digits. It can't be before 2000."
 
 test "a lot or a blend is dated from 1 January 2000 on" {
   play(() => {

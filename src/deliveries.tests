@@ -1,31 +1,15 @@
-import calls { ExportCall }
 import tasks
 import test_tabs { css }
-import server/scenarios { TestClient, kill, start }
+import server/scenarios { kill, start }
 import ./batches
-import ./blends { blending, of_blend }
-import ./dates { too_early }
-import ./factory { three_sales }
-import ./ledger { take_part }
-import ./lots { day }
+import ./blends
+import ./helpers/factories { three_sales }
+import ./helpers/records { blending, delivering, left_of_blends, of_blend, too_early }
+import ./helpers/strands { take_part }
 import ./main { play }
 import ./releases
 
 with scenarios
-
-pub fn delivering(
-  blend: Int,
-  buyer_id: Str,
-  grams: Int,
-  on: Str = "2027-02-20",
-) -> ExportCall<Int> {
-  Server.deliveries.add(NewDelivery { blend, buyer_id, delivered_on: day(on), grams })
-}
-
-// What's left of each blend, from the first on.
-pub fn left_of_blends(staff: TestClient) -> List<Int> {
-  staff.send(Server.blends.list()).reversed().map(blend => blend.left)
-}
 
 test "a delivery uses stock, and releases its batch to its buyer alone" {
   play(() => {

@@ -1,15 +1,13 @@
 import test_tabs { BoundingBox, BrowserTab, css }
 import server/scenarios { TestClient }
 import ../share/products { Product }
-import ./account { signed_in }
-import ./blends { blending, of_blend, of_lot }
-import ./buyers { add_buyer }
-import ./consent { approve_buyer }
-import ./factory { small_factory }
-import ./farms { add_farm }
-import ./lots { add_lot }
+import ./helpers/accounts { seated, signed_in }
+import ./helpers/factories { small_factory }
+import ./helpers/records {
+  add_buyer, add_farm, add_lot, add_rework_line, approve_buyer, blending, of_blend, of_lot,
+}
+import ./helpers/screens { laptop, open_at, phone }
 import ./main { play }
-import ./people { seated }
 import ./releases
 
 with scenarios, test_tabs
@@ -31,19 +29,6 @@ fn hundred_farms() -> TestClient {
   staff
 }
 
-// Each blend weighs 500,000 g, of which `rework` are from the one before, and the rest from a new
-// lot of Finca Luz's. Returns that farm's id.
-pub fn add_rework_line(staff: TestClient, blends: Int, rework: Int) -> Text {
-  luz = add_farm(staff, "Finca Luz", :peru)
-  _ = staff.send(blending([of_lot(add_lot(staff, luz, "R-1", 500_000), 500_000)]))
-  for n in 2..=blends {
-    fresh = of_lot(add_lot(staff, luz, "R-{n}", 500_000 - rework), 500_000 - rework)
-    _ = staff.send(blending([fresh, of_blend(n - 1, rework)]))
-  }
-
-  luz
-}
-
 // `farms` farms give 50,000 g each to a bean blend, and all of it goes into each of `later` in
 // turn. Returns the last blend's number.
 fn add_stages(staff: TestClient, farms: Int, later: [Product]) -> Int {
@@ -57,16 +42,6 @@ fn add_stages(staff: TestClient, farms: Int, later: [Product]) -> Int {
   }
 
   number
-}
-
-pub const laptop = (1280, 800)
-pub const phone = (390, 800)
-
-pub fn open_at(staff: TestClient, number: Int, size: (Int, Int)) -> BrowserTab {
-  tab = staff.open_tab("/blends")
-  tab.resize(size.0, size.1)
-  tab.visit("/blends/{number}")
-  tab
 }
 
 fn is_in_frame(tab: BrowserTab, box: BoundingBox) -> Bool {

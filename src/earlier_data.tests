@@ -7,17 +7,16 @@
 import calls { Edit }
 import test_tabs { css }
 import server/scenarios { TestClient, anonymous, checkpoint }
-import ./account { mailed_code, signed_in }
 import ./batches
-import ./blends { BlendDetails, blending, of_blend, of_lot }
+import ./blends { BlendDetails }
 import ./buyers
-import ./dates { too_early }
-import ./deliveries { delivering, left_of_blends }
-import ./farms { add_farm }
-import ./lots { LotDetails, day, listed_lot }
+import ./helpers/accounts { mailed_code, seated, signed_in }
+import ./helpers/records {
+  add_farm, blending, day, delivering, left_of_blends, listed_lot, of_blend, of_lot, too_early,
+}
+import ./helpers/screens { choosers }
+import ./lots { LotDetails }
 import ./main { play_with_files }
-import ./my_farm { choosers }
-import ./people { seated }
 import ./releases
 import ./reset
 import ./statements

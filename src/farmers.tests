@@ -2,13 +2,13 @@
 // called Rosa, so only their addresses tell them apart.
 import random
 import server/scenarios { TestClient, anonymous, checkpoint }
-import ./account { mailed_code, signed_in }
-import ./buyers { add_buyer }
-import ./consent { approve_buyer }
-import ./farms { add_farm }
+import ./consent
+import ./farms
+import ./helpers/accounts { id_of, mailed_code, seated, signed_in }
+import ./helpers/records { add_buyer, add_farm, approve_buyer }
 import ./main { play }
 import ./my_farm
-import ./people { id_of, seated }
+import ./people
 import ./reset
 
 with scenarios

@@ -1,11 +1,8 @@
 import test_tabs { css }
-import server/scenarios { TestClient }
-import ./account { signed_in }
+import server/scenarios
+import ./helpers/accounts { signed_in }
+import ./helpers/records { add_farm }
 import ./main { play }
-
-pub fn add_farm(staff: TestClient, name: Str, country: Country, region: Str = "Lowlands") -> Text {
-  staff.send(Server.farms.add(FarmDetails { name, region, country }))
-}
 
 test "staff add a farm and correct it" with scenarios, test_tabs {
   play(() => {

@@ -1,15 +1,13 @@
 import test_tabs { BrowserTab, css }
 import server/scenarios { TestClient, becomes_true, wait }
-import ./account { signed_in }
-import ./blends { blending, of_lot }
-import ./buyers { add_buyer }
-import ./consent { approve_buyer }
-import ./deliveries { delivering }
-import ./farms { add_farm }
-import ./lots { add_lot }
+import ./consent
+import ./deliveries
+import ./helpers/accounts { seated, signed_in }
+import ./helpers/records {
+  add_buyer, add_farm, add_lot, approve_buyer, blending, delivering, of_lot,
+}
+import ./helpers/screens { all_of_2026, show_period, suppliers }
 import ./main { play }
-import ./people { seated }
-import ./statements { all_of_2026, show_period, suppliers }
 
 with scenarios, test_tabs
 

@@ -1,30 +1,16 @@
 import random
 import test_tabs { css }
 import server/scenarios { TestClient }
-import ../share/traces { Strand }
-import ./account { signed_in }
-import ./blends { blending, of_blend, of_lot }
-import ./farms { add_farm }
-import ./lots { add_lot, day, listed_lot }
+import ./blends
+import ./helpers/accounts { signed_in }
+import ./helpers/records { add_farm, add_lot, blending, day, listed_lot, of_blend, of_lot }
+import ./helpers/strands { contents, label_of, take_part }
+import ./helpers/vats { Scoop, Share, Vat, put_back, roll }
 import ./main { play }
 import ./releases
-import ./state { Lot, Source }
+import ./state { Lot }
 
 // ## Answers that were worked out by hand
-
-fn label_of(strand: Strand) -> Text { strand.origin.lot?.label else panic("staff see every label") }
-
-// What staff see in a blend, with the heaviest share first.
-fn contents(staff: TestClient, number: Int) -> Text {
-  strands = staff.send(Server.releases.preview(number, none)).strands
-  named = strands.map(it => (label_of(it), it.grams))
-  named.sorted().sorted_by(it => -it.1).map(((label, grams)) => "{label} {grams}").join(", ")
-}
-
-// Makes a blend of part of another, and returns its contents.
-pub fn take_part(staff: TestClient, number: Int, grams: Int) -> Text {
-  contents(staff, staff.send(blending([of_blend(number, grams)])))
-}
 
 // Records the lots A, B and so on, and blends them whole, listed in `order`.
 fn blend_whole(staff: TestClient, weights: [Int], order: [Int]) -> Int {
@@ -185,58 +171,10 @@ test "the order of ingredients never changes a weight, or whether a blend is acc
   expect made.size >= 25  // No route can be too long before that.
 }
 
-// ## Against a plain model, which hands out the spare grams one at a time
+// ## Against the plain model in helpers/vats.tests
 
 const labels: List<Text> = ["A", "B", "C"]
 
-// The cocoa from one lot by one route. The lots are numbered in the order that they're recorded.
-pub data Share { lot: Int, route: List<Int>, grams: Int }
-
-// A lot or a blend, with the shares that are left in it.
-pub data Vat { source: Source, shares: List<Share> }
-
-pub fn Vat.left(self) -> Int { @shares.sum(share => share.grams) }
-
-// Takes cocoa out, and returns it as the next blend holds it.
-pub fn Vat.take_out(edit self, wanted: Int) -> List<Share> {
-  whole = @left()
-  var taken = @shares.map(share => Share { ..share, grams: wanted * share.grams / whole })
-  var fractions = @shares.map(share => wanted * share.grams % whole)
-  while taken.sum(share => share.grams) < wanted {
-    var best = 0
-    for at, fraction in fractions {
-      if fraction > fractions[best]
-          or (fraction == fractions[best] and wins_tie(taken[at], taken[best])) {
-        best = at
-      }
-    }
-
-    taken[best].grams += 1
-    fractions[best] = 0
-  }
-
-  for at in 0..taken.size {
-    @shares[at].grams -= taken[at].grams
-    if @source is :blend(number) { taken[at].route.insert(0, number) }
-  }
-
-  taken.filter(share => share.grams > 0)
-}
-
-fn wins_tie(share: Share, other: Share) -> Bool {
-  if share.route.size != other.route.size { return share.route.size < other.route.size }
-  if share.lot != other.lot { return share.lot < other.lot }
-  for at, number in share.route {
-    if number != other.route[at] { return number < other.route[at] }
-  }
-
-  false
-}
-
-// How many sevenths to take of what's left in a vat. Eight is too many.
-pub type Sevenths = Int where 1 <= it <= 8
-
-pub data Scoop { vat: u8, sevenths: Sevenths }
 type Step = mix(Scoop, Scoop) | delete_last
 type Steps = List<Step> where it.size <= 10
 
@@ -267,23 +205,6 @@ fn delete_last(staff: TestClient, edit vats: List<Vat>) {
   put_back(edit vats, deleted.shares)
 }
 
-// The lots' vats have to come first.
-pub fn put_back(edit vats: List<Vat>, mixture: [Share]) {
-  for returned in mixture {
-    nearest = returned.route.first() else {
-      vats[returned.lot].shares[0].grams += returned.grams
-      continue
-    }
-
-    at = vats.find_where(vat => vat.source == :blend(nearest)) else panic("it's an earlier blend")
-    for edit share in vats[at].shares {
-      if share.lot == returned.lot and share.route == returned.route[1..] {
-        share.grams += returned.grams
-      }
-    }
-  }
-}
-
 fn shown_in(staff: TestClient, number: Int) -> List<Share> {
   staff.send(Server.releases.preview(number, none)).strands.map(strand => Share {
     lot: labels.find(label_of(strand)) else panic("no such lot"),
@@ -308,10 +229,6 @@ test "the same holds after ten blends in a row" with scenarios {
   var dice = random.new(each(0..15)), steps = List<Step>()
   for _ in 0..10 { steps.push(:mix(roll(edit dice), roll(edit dice))) }
   compare_with_model(steps, each(true, false))
-}
-
-pub fn roll(edit dice: random.Rng) -> Scoop {
-  Scoop { vat: u8(dice.below(256)), sevenths: dice.below(6) + 1 }
 }
 
 fn compare_with_model(steps: [Step], is_tiny: Bool) {

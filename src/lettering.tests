@@ -1,41 +1,18 @@
 // That the words in a diagram and an outline are whole, and clear of each other.
 import random
-import test_tabs { BoundingBox, BrowserTab, css }
+import test_tabs { BrowserTab, css }
 import server/scenarios { TestClient }
 import ../share/countries { Country }
 import ../share/names { name_key }
 import ../share/products { Product }
-import ./account { signed_in }
-import ./blends { blending, of_blend, of_lot }
-import ./diagram { laptop, open_at, phone }
-import ./factory { long_names, one_blend }
-import ./farms { add_farm }
-import ./lots { add_lot }
+import ./blends
+import ./helpers/accounts { signed_in }
+import ./helpers/factories { long_names, one_blend }
+import ./helpers/records { add_farm, add_lot, blending, of_blend, of_lot }
+import ./helpers/screens { check_apart, check_cards, is_within, laptop, open_at, phone }
 import ./main { play }
 
 with scenarios, test_tabs
-
-pub fn is_within(inner: BoundingBox, outer: BoundingBox) -> Bool {
-  outer.x <= inner.x
-    and inner.x + inner.width <= outer.x + outer.width
-    and outer.y <= inner.y
-    and inner.y + inner.height <= outer.y + outer.height
-}
-
-fn check_apart(boxes: [BoundingBox]) {
-  for at, box in boxes {
-    expect boxes[..at].filter(other => other.overlaps(box)) == []
-  }
-}
-
-// No card covers another, and each line of text is inside one, clear of every other line.
-pub fn check_cards(tab: BrowserTab) {
-  cards = tab.bounding_boxes(css("svg[role=img] rect"))
-  lines = tab.bounding_boxes(css("svg[role=img] :is(text, tspan):not(:has(tspan))"))
-  expect lines.filter(line => not cards.any(card => is_within(line, card))) == []
-  check_apart(cards)
-  check_apart(lines)
-}
 
 // Each row of the outline has all of its label in sight, and its weight beside that.
 fn check_outline(tab: BrowserTab) {
@@ -52,7 +29,7 @@ fn check_outline(tab: BrowserTab) {
 }
 
 // Where a line ends, a word may have been broken.
-pub fn without_spaces(texts: [Text]) -> List<Text> { texts.map(text => text.replace(" ", "")) }
+fn without_spaces(texts: [Text]) -> List<Text> { texts.map(text => text.replace(" ", "")) }
 
 test "a name in capitals is clear of its weight" {
   set_time_limit(2m)

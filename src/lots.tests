@@ -1,24 +1,8 @@
 import test_tabs { css }
-import server/scenarios { TestClient }
-import ./account { signed_in }
-import ./farms { add_farm }
+import server/scenarios
+import ./helpers/accounts { signed_in }
+import ./helpers/records { add_farm, add_lot, listed_lot }
 import ./main { play }
-
-pub fn day(text: Str) -> time.Date { time.Date.parse(text) else panic("not a date") }
-
-pub fn add_lot(
-  staff: TestClient,
-  farm_id: Str,
-  label: Str,
-  grams: Int,
-  on: Str = "2027-02-01",
-) -> Text {
-  staff.send(Server.lots.add(LotDetails { farm_id, label, grams, received_on: day(on) }))
-}
-
-pub fn listed_lot(staff: TestClient, id: Str) -> ListedLot {
-  copy (staff.send(Server.lots.list()).first_where(lot => lot.id == id) else panic("not listed"))
-}
 
 test "staff record a lot, correct its weight and delete it" with scenarios, test_tabs {
   play(() => {

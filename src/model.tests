@@ -1,23 +1,22 @@
 // A plain model of the whole factory. Each step is taken in the model and on the server, and then
-// all that staff, buyers and farmers are sent is compared. The vats are those of ledger.tests.
+// all that staff, buyers and farmers are sent is compared. The vats are in helpers/vats.tests.
 import calls { Edit, ExportCall }
 import random
 import time
 import server/scenarios { TestClient, kill, start }
 import ../share/countries { Country }
 import ../share/traces { DeliveryNote, NamedFarm, NamedLot, Origin, Strand, Trace }
-import ./account { signed_in }
 import ./batches
-import ./blends { Ingredient, blending }
-import ./buyers { add_buyer }
-import ./consent { approve_buyer }
-import ./deliveries { delivering }
-import ./farms { FarmDetails, add_farm }
-import ./ledger { Scoop, Sevenths, Share, Vat, put_back, roll }
-import ./lots { LotDetails, add_lot, day }
+import ./blends { Ingredient }
+import ./consent
+import ./deliveries
+import ./farms { FarmDetails }
+import ./helpers/accounts { seated, signed_in }
+import ./helpers/records { add_buyer, add_farm, add_lot, approve_buyer, blending, day, delivering }
+import ./helpers/vats { Scoop, Sevenths, Share, Vat, put_back, roll }
+import ./lots { LotDetails }
 import ./main { play }
 import ./my_farm { Story }
-import ./people { seated }
 import ./releases
 import ./statements
 import ./whereabouts

@@ -3,12 +3,12 @@ import calls { Edit, ExportCall }
 import tasks
 import test_tabs { BrowserTab, css }
 import server/scenarios { TestClient, becomes_true, kill, start, wait }
-import ./factory { MixUp, mix_up }
-import ./farms { add_farm }
-import ./lots { LotDetails, add_lot, day, listed_lot }
-import ./main { play }
 import ./batches
-import ./blends { blending, of_lot }
+import ./blends
+import ./helpers/factories { mix_up }
+import ./helpers/records { add_farm, add_lot, blending, day, listed_lot, of_lot }
+import ./lots { LotDetails }
+import ./main { play }
 
 with scenarios, test_tabs
 

@@ -1,15 +1,14 @@
-import test_tabs { BrowserTab, css }
+import test_tabs { css }
 import server/scenarios { wait }
 import ./batches
-import ./blends { blending, of_lot }
-import ./buyers { add_buyer }
-import ./factory { mix_up, small_factory, three_sales }
-import ./farms { add_farm }
-import ./lots { add_lot }
+import ./consent
+import ./helpers/accounts { id_of, seated }
+import ./helpers/factories { mix_up, small_factory, three_sales }
+import ./helpers/records { add_buyer, add_farm, add_lot, approve_buyer, blending, of_lot }
+import ./helpers/screens { choosers }
 import ./main { play }
-import ./people { id_of, seated }
+import ./people
 import ./releases
-import ./consent { approve_buyer }
 
 with scenarios, test_tabs
 
@@ -80,11 +79,6 @@ test "a farm's record says which of two buyers with one name each choice was abo
     expect it.rosa.open_tab("/").texts(css("#history p"))
       == ["Hidden from Aare (Bern)", "Shown to Aare (Zug)", "Shown to Aare (Bern)"]
   })
-}
-
-// Returns who made each choice, without its time.
-pub fn choosers(tab: BrowserTab) -> List<Text> {
-  tab.texts(css("#history small")).map(line => Text(line.cut_text(" · ").0))
 }
 
 test "a farm's page tells two people with one name apart, even once one is disabled" {

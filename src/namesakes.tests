@@ -2,15 +2,11 @@
 // region has to follow, and the two together have to look different from any other's.
 import test_tabs { BrowserTab, css }
 import server/scenarios { TestClient }
-import ./account { signed_in }
-import ./blends { blending, of_lot }
-import ./buyers { add_buyer }
-import ./consent { approve_buyer }
-import ./deliveries { delivering }
-import ./farms { add_farm }
-import ./lots { add_lot }
+import ./helpers/accounts { seated, signed_in }
+import ./helpers/records {
+  add_buyer, add_farm, add_lot, approve_buyer, blending, delivering, of_lot,
+}
 import ./main { play }
-import ./people { seated }
 import ./releases
 
 with scenarios, test_tabs

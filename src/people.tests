@@ -1,36 +1,12 @@
 import test_tabs { css, open_tab }
-import server/scenarios { TestClient, anonymous, checkpoint }
-import ./account { mailed_code, signed_in }
-import ./buyers { add_buyer }
-import ./factory { mix_up }
-import ./farms { add_farm }
+import server/scenarios { anonymous, checkpoint }
+import ./helpers/accounts { id_of, invited, mailed_code, seated, signed_in }
+import ./helpers/factories { mix_up }
+import ./helpers/records { add_buyer, add_farm }
 import ./main { play }
+import ./my_farm
 import ./people
 import ./reset
-import ./roles { Role }
-import ./my_farm
-
-// Returns someone whom the admin has invited, and their account's id.
-pub fn invited(name: Str, role: Role = :member) -> (TestClient, Text) {
-  (admin, since) = (signed_in("admin"), checkpoint())
-  admin.send(Server.people.invite(name, "{name}@example.com", role))
-  anonymous().send(Server.reset.set_password(mailed_code(name, since), "a-password"))
-  (signed_in(name), id_of(admin, name))
-}
-
-// Returns someone whom staff have invited to sign in for a farm or a buyer. `name` begins their
-// address, and is also what they're called unless `called` says otherwise.
-pub fn seated(staff: TestClient, name: Str, seat: Seat, called: Str? = none) -> TestClient {
-  since = checkpoint()
-  staff.send(Server.people.invite_to(seat, called else name, "{name}@example.com"))
-  anonymous().send(Server.reset.set_password(mailed_code(name, since), "a-password"))
-  signed_in(name)
-}
-
-pub fn id_of(staff: TestClient, name: Str) -> Text {
-  everyone = staff.send(Server.people.list())
-  copy (everyone.first_where(it => it.email == "{name}@example.com") else panic("not listed")).id
-}
 
 test "an admin invites someone as staff, demotes them, and disables them"
     with scenarios, test_tabs {

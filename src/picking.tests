@@ -3,10 +3,9 @@ import random
 import test_tabs { BrowserTab, becomes_true, css, wait }
 import text_search
 import server/scenarios { TestClient }
-import ./account { signed_in }
-import ./blends { blending, of_blend, of_lot }
-import ./farms { add_farm }
-import ./lots { add_lot }
+import ./blends
+import ./helpers/accounts { signed_in }
+import ./helpers/records { add_farm, add_lot, blending, of_blend, of_lot }
 import ./main { play }
 
 with scenarios, test_tabs

@@ -1,18 +1,14 @@
 // A batch or a statement in its print styles. test/printouts.py puts some on sheets of A4.
 import test_tabs { BrowserTab, becomes_true, css }
 import server/scenarios
-import ./account { signed_in }
-import ./blends { blending, of_lot }
-import ./buyers { add_buyer }
-import ./consent { approve_buyer }
-import ./deliveries { delivering }
-import ./diagram { add_rework_line, laptop, open_at, phone }
-import ./factory { long_names, one_blend, small_factory }
-import ./farms { add_farm }
-import ./lettering { check_cards }
-import ./lots { add_lot }
+import ./consent
+import ./helpers/accounts { seated, signed_in }
+import ./helpers/factories { long_names, one_blend, small_factory }
+import ./helpers/records {
+  add_buyer, add_farm, add_lot, add_rework_line, approve_buyer, blending, delivering, of_lot,
+}
+import ./helpers/screens { check_cards, laptop, open_at, phone }
 import ./main { play }
-import ./people { seated }
 
 with scenarios, test_tabs
 

@@ -1,7 +1,7 @@
 import test_tabs { css }
 import server/scenarios
 import ./batches
-import ./factory { small_factory }
+import ./helpers/factories { small_factory }
 import ./main { play }
 
 with scenarios, test_tabs

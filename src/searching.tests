@@ -3,10 +3,8 @@ import test_tabs { BrowserTab, css }
 import server/scenarios { wait }
 import ../share/countries { Country }
 import ../share/products { Product }
-import ./account { signed_in }
-import ./blends { blending, of_lot }
-import ./farms { add_farm }
-import ./lots { add_lot }
+import ./helpers/accounts { signed_in }
+import ./helpers/records { add_farm, add_lot, blending, of_lot }
 import ./main { play }
 
 with scenarios, test_tabs

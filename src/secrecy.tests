@@ -3,17 +3,17 @@
 import calls { Edit }
 import server/scenarios { Reply, anonymous }
 import server/two_worlds
-import ./blends { BlendDetails, Ingredient, blending, of_blend, of_lot }
+import ./account
+import ./blends { BlendDetails }
 import ./consent
-import ./deliveries { delivering }
-import ./factory { Factory, MixUp, mix_up, small_factory }
-import ./farms { FarmDetails, add_farm }
-import ./lots { LotDetails, add_lot, listed_lot }
+import ./farms { FarmDetails }
+import ./helpers/accounts { seated }
+import ./helpers/factories { Factory, MixUp, mix_up, small_factory }
+import ./helpers/records { add_farm, add_lot, blending, delivering, listed_lot, of_blend, of_lot }
+import ./lots { LotDetails }
 import ./main { play }
 import ./my_farm
-import ./people { seated }
 import ./statements
-import ./account
 
 // Puts `text` in each place where someone could type Finca Luz's name.
 fn write_secrets(it: Factory, text: Str) -> Reply {

@@ -1,6 +1,6 @@
 // These tests break each rule in `State.rules` on purpose. The mutations never do, so nothing else
 // would notice if a rule were weakened or removed.
-import ./lots { day }
+import ./helpers/records { day }
 
 const staff = Role.staff.rank()
 

@@ -1,21 +1,22 @@
 import calls { Edit }
-import test_tabs { BrowserTab, css }
+import test_tabs { css }
 import server/scenarios { TestClient, becomes_true, kill, start }
-import ./account { signed_in }
-import ./blends { blending, of_blend, of_lot }
-import ./buyers { add_buyer }
-import ./consent { approve_buyer }
-import ./deliveries { delivering }
-import ./factory { three_sales }
-import ./farms { add_farm }
-import ./lots { LotDetails, add_lot, day, listed_lot }
+import ./consent
+import ./deliveries
+import ./helpers/accounts { seated, signed_in }
+import ./helpers/factories { three_sales }
+import ./helpers/records {
+  add_buyer, add_farm, add_lot, approve_buyer, blending, day, delivering, listed_lot, of_blend,
+  of_lot,
+}
+import ./helpers/screens { all_of_2026, show_period, suppliers }
+import ./lots { LotDetails }
 import ./main { play }
-import ./people { seated }
 
 with scenarios
 
 // Such as "D 2, 1: 30 g: LUZ-1 20, Peru pool 10".
-pub fn summary(statement: Statement) -> Text {
+fn summary(statement: Statement) -> Text {
   numbers = statement.deliveries.map(note => "{note.number}").join(", ")
   origins = statement.strands.map(it => {
     "{it.origin.lot?.label else "{it.origin.country.label} pool"} {it.grams}"
@@ -123,14 +124,6 @@ test "a blend that's too deep to blend again can be delivered" {
 
 // ## Through the page
 
-pub fn show_period(tab: BrowserTab, first: Str, last: Str) {
-  tab.type("First day", first)
-  tab.type("Last day", last)
-  tab.click("Show")
-}
-
-pub fn suppliers(tab: BrowserTab) -> Text { tab.texts(css("#suppliers td")).join("|") }
-
 test "a buyer and the staff read the same statement, and choose its period" with test_tabs {
   play(() => {
     it = three_sales()
@@ -161,8 +154,6 @@ test "a buyer and the staff read the same statement, and choose its period" with
     }
   })
 }
-
-pub const all_of_2026 = "/statement?first=2026-01-01&last=2026-12-31"
 
 test "an open statement follows a farm that hides its name, and a lot that moves" with test_tabs {
   play(() => {

@@ -1,8 +1,7 @@
 import test_tabs { css }
 import server/scenarios
-import ./blends { blending, of_blend, of_lot }
-import ./deliveries { delivering }
-import ./factory { three_sales }
+import ./helpers/factories { three_sales }
+import ./helpers/records { blending, delivering, of_blend, of_lot }
 import ./main { play }
 
 test "staff see where all of a lot is now" with scenarios, test_tabs {

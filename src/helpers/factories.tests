@@ -7,15 +7,12 @@
 // Aare and Zeller both have B-0002. Rosa, of Finca Luz, has approved Aare, and that's all.
 import test_tabs { BrowserTab }
 import server/scenarios { TestClient }
-import ./account { signed_in }
-import ./blends { blending, of_blend, of_lot }
-import ./buyers { add_buyer }
-import ./consent { approve_buyer }
-import ./deliveries { delivering }
-import ./farms { add_farm }
-import ./lots { add_lot }
-import ./people { seated }
-import ./releases
+import ../blends
+import ../releases
+import ./accounts { seated, signed_in }
+import ./records {
+  add_buyer, add_farm, add_lot, approve_buyer, blending, delivering, of_blend, of_lot,
+}
 
 // Urs signs in for Aare. The Texts are ids.
 pub data Factory {

@@ -1,0 +1,93 @@
+// Keeps the records for a scene. A helper whose name ends in -ing only makes a call, for the scene
+// to send as whoever it likes.
+import calls { ExportCall, Seen }
+import time
+import server/scenarios { TestClient }
+import ../../share/countries { Country }
+import ../../share/products { Product }
+import ../blends { BlendDetails, Ingredient, NewBlend }
+import ../buyers { BuyerDetails }
+import ../consent
+import ../deliveries { NewDelivery }
+import ../farms { FarmDetails }
+import ../lots { ListedLot, LotDetails }
+
+pub fn day(text: Str) -> time.Date { time.Date.parse(text) else panic("not a date") }
+
+pub const too_early = "Enter the year in four digits. It can't be before 2000."
+
+// ## Buyers and farms
+
+pub fn add_buyer(staff: TestClient, name: Str, town: Str = "Bern") -> Text {
+  staff.send(Server.buyers.add(BuyerDetails { name, town }))
+}
+
+pub fn add_farm(staff: TestClient, name: Str, country: Country, region: Str = "Lowlands") -> Text {
+  staff.send(Server.farms.add(FarmDetails { name, region, country }))
+}
+
+pub fn approve_buyer(farmer: TestClient, buyer_id: Str) {
+  everyone = farmer.send(Server.consent.offered())
+  seen = everyone.first_where(it => it.id == buyer_id) else panic("not offered")
+  farmer.send(Server.consent.approve(buyer_id, Seen.of(seen.details)))
+}
+
+// ## Lots
+
+pub fn add_lot(
+  staff: TestClient,
+  farm_id: Str,
+  label: Str,
+  grams: Int,
+  on: Str = "2027-02-01",
+) -> Text {
+  staff.send(Server.lots.add(LotDetails { farm_id, label, grams, received_on: day(on) }))
+}
+
+pub fn listed_lot(staff: TestClient, id: Str) -> ListedLot {
+  copy (staff.send(Server.lots.list()).first_where(lot => lot.id == id) else panic("not listed"))
+}
+
+// ## Blends and deliveries
+
+pub fn of_lot(id: Str, grams: Int) -> Ingredient { Ingredient { source: :lot(id), grams } }
+
+pub fn of_blend(number: Int, grams: Int) -> Ingredient {
+  Ingredient { source: :blend(number), grams }
+}
+
+pub fn blending(
+  recipe: List<Ingredient>,
+  name: Str = "House blend",
+  product: Product = :beans,
+  on: Str = "2027-02-10",
+) -> ExportCall<Int> {
+  Server.blends.add(NewBlend { details: BlendDetails { name, product }, made_on: day(on), recipe })
+}
+
+// Each blend weighs 500,000 g, of which `rework` are from the one before, and the rest from a new
+// lot of Finca Luz's. Returns that farm's id.
+pub fn add_rework_line(staff: TestClient, blends: Int, rework: Int) -> Text {
+  luz = add_farm(staff, "Finca Luz", :peru)
+  _ = staff.send(blending([of_lot(add_lot(staff, luz, "R-1", 500_000), 500_000)]))
+  for n in 2..=blends {
+    fresh = of_lot(add_lot(staff, luz, "R-{n}", 500_000 - rework), 500_000 - rework)
+    _ = staff.send(blending([fresh, of_blend(n - 1, rework)]))
+  }
+
+  luz
+}
+
+pub fn delivering(
+  blend: Int,
+  buyer_id: Str,
+  grams: Int,
+  on: Str = "2027-02-20",
+) -> ExportCall<Int> {
+  Server.deliveries.add(NewDelivery { blend, buyer_id, delivered_on: day(on), grams })
+}
+
+// What's left of each blend, from the first on.
+pub fn left_of_blends(staff: TestClient) -> List<Int> {
+  staff.send(Server.blends.list()).reversed().map(blend => blend.left)
+}
