@@ -3,7 +3,7 @@ import server/scenarios { anonymous, becomes_true, kill, start }
 import ../share/traces { Strand }
 import ./blends
 import ./consent
-import ./helpers/accounts { seated, signed_in }
+import ./helpers/accounts { signed_in }
 import ./helpers/factories { small_factory, three_sales }
 import ./helpers/records { add_farm, add_lot, blending, of_blend, of_lot }
 import ./main { play }
@@ -50,12 +50,12 @@ test "withdrawing an approval hides the farm in older batches, and lasts through
 test "a preview is just what that buyer is sent" {
   play(() => {
     it = small_factory()
-    zoe = seated(it.staff, "zoe", :buyer(it.zeller))
     expect it.staff.send(Server.releases.preview(2, it.aare)) == it.urs.send(Server.batches.open(2))
-    expect it.staff.send(Server.releases.preview(2, it.zeller)) == zoe.send(Server.batches.open(2))
-    expect zoe.send(Server.batches.open(2)).farms.is_empty()
+    expect it.staff.send(Server.releases.preview(2, it.zeller))
+      == it.zoe.send(Server.batches.open(2))
+    expect it.zoe.send(Server.batches.open(2)).farms.is_empty()
     expect it.staff.send(Server.releases.preview(2, none)).farms.size == 4
-    expect zoe.send(Server.releases.preview(2, it.aare)) fails e and e.kind is :forbidden
+    expect it.zoe.send(Server.releases.preview(2, it.aare)) fails e and e.kind is :forbidden
   })
 }
 
@@ -142,7 +142,7 @@ test "a buyer's list has just their own batches, and searches only what they may
   play(() => {
     it = small_factory()
     it.staff.send(
-      Server.releases.release(it.staff.send(blending([of_lot(it.luz_1, 5)])), it.zeller)
+      Server.releases.release(it.staff.send(blending([of_lot(it.lot("LUZ-1").id, 5)])), it.zeller)
     )
     it.staff.send(Server.releases.release(1, it.aare))
     tab = it.urs.open_tab("/")

@@ -268,7 +268,7 @@ test "a line of the form says so if its lot is used up or deleted" with test_tab
     it = small_factory()
     spare = listed_lot(it.staff, add_lot(it.staff, it.luz, "LUZ-3", 70))
     tab = filled_form(it.staff)
-    _ = it.staff.send(blending([of_lot(it.luz_1, 600)]))
+    _ = it.staff.send(blending([of_lot(it.lot("LUZ-1").id, 600)]))
     it.staff.send(Server.lots.delete(spare.id, Seen.of(spare.details)))
     wait(10s)
     expect tab.texts(css(".line strong")) == ["LUZ-1", "Deleted ingredient", "B-0001"]

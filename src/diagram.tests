@@ -1,11 +1,9 @@
 import test_tabs { BoundingBox, BrowserTab, css }
 import server/scenarios { TestClient }
 import ../share/products { Product }
-import ./helpers/accounts { seated, signed_in }
-import ./helpers/factories { small_factory }
-import ./helpers/records {
-  add_buyer, add_farm, add_lot, add_rework_line, approve_buyer, blending, of_blend, of_lot,
-}
+import ./helpers/accounts { signed_in }
+import ./helpers/factories { empty_factory, small_factory }
+import ./helpers/records { add_farm, add_lot, add_rework_line, blending, of_blend, of_lot }
 import ./helpers/screens { laptop, open_at, phone }
 import ./main { play }
 import ./releases
@@ -88,7 +86,7 @@ test "the deepest diagram opens readable at its batch, and can be followed to it
   set_time_limit(3m)
   size = each(laptop, phone)
   play(() => {
-    tab = open_at(deep_line(), 25, size)
+    tab = open_at(deep_line(), "/blends/25", size)
     expect is_readable(tab) and shows_batch(tab) and farms_in_frame(tab) == 0
     expect not tab.overflows_horizontally(css("html"))
 
@@ -103,8 +101,8 @@ test "so does one with 30% rework, which can be dragged, and is printed whole" {
   size = each(laptop, phone)
   play(() => {
     staff = signed_in("admin")
-    _ = add_rework_line(staff, 20, 150_000)
-    tab = open_at(staff, 20, size)
+    add_rework_line(staff, add_farm(staff, "Finca Luz", :peru), 20, 150_000)
+    tab = open_at(staff, "/blends/20", size)
     expect is_readable(tab) and shows_batch(tab)
 
     before = tab.bounding_box(css(".batch rect")).x
@@ -122,7 +120,7 @@ test "so does one with 30% rework, which can be dragged, and is printed whole" {
 test "so does a tall one, beside the first of its farms" {
   set_time_limit(3m)
   play(() => {
-    tab = open_at(hundred_farms(), 1, laptop)
+    tab = open_at(hundred_farms(), "/blends/1", laptop)
     expect is_readable(tab) and shows_batch(tab)
     expect tab.bounding_box(css(".batch .minor")).y < 780.0
     expect shows_farm(tab, "Farm 0", "10 g")
@@ -134,14 +132,10 @@ test "a buyer's batch opens beside its own farm, however much of it is rework" {
   (number, rework, fresh) =
     each((25, 25_000, "475’000 g"), (15, 150_000, "350’000 g"), (25, 450_000, "50’000 g"))
   play(() => {
-    staff = signed_in("admin")
-    (luz, aare) = (add_rework_line(staff, number, rework), add_buyer(staff, "Aare"))
-    approve_buyer(seated(staff, "rosa", :farm(luz)), aare)
-    staff.send(Server.releases.release(number, aare))
-
-    tab = seated(staff, "urs", :buyer(aare)).open_tab("/batches")
-    tab.resize(laptop.0, laptop.1)
-    tab.visit("/batches/{number}")
+    it = empty_factory()
+    add_rework_line(it.staff, it.luz, number, rework)
+    it.staff.send(Server.releases.release(number, it.aare))
+    tab = open_at(it.urs, "/batches/{number}", laptop)
     expect is_readable(tab) and shows_batch(tab) and shows_farm(tab, "Finca Luz", fresh)
   })
 }
@@ -151,7 +145,8 @@ test "a light farm is beside the batch too, when the rest is a tall blend" {
   play(() => {
     staff = hundred_farms()
     lot = add_lot(staff, add_farm(staff, "Ama Farm", :ghana), "AMA-1", 7)
-    tab = open_at(staff, staff.send(blending([of_blend(1, 1_000), of_lot(lot, 7)])), laptop)
+    _ = staff.send(blending([of_blend(1, 1_000), of_lot(lot, 7)]))
+    tab = open_at(staff, "/blends/2", laptop)
     expect is_readable(tab) and shows_batch(tab) and shows_farm(tab, "Ama Farm", "7 g")
   })
 }
@@ -160,10 +155,10 @@ test "a small one is shown whole, and a phone still opens on its outline" {
   set_time_limit(3m)
   play(() => {
     staff = small_factory().staff
-    tab = open_at(staff, 2, laptop)
+    tab = open_at(staff, "/blends/2", laptop)
     expect is_readable(tab) and shows_batch(tab) and farms_in_frame(tab) == 5
 
-    on_phone = open_at(staff, 2, phone)
+    on_phone = open_at(staff, "/blends/2", phone)
     expect on_phone.count(css(".diagram")) == 0
     on_phone.click("Diagram")
     expect is_readable(on_phone) and shows_batch(on_phone)
@@ -174,7 +169,8 @@ test "beans, nibs, mass and couverture open with no card cut at either side" {
   set_time_limit(3m)
   play(() => {
     staff = signed_in("admin")
-    tab = open_at(staff, add_stages(staff, 12, [:nibs, :mass, :dark]), laptop)
+    number = add_stages(staff, 12, [:nibs, :mass, :dark])
+    tab = open_at(staff, "/blends/{number}", laptop)
     expect is_whole_across(tab) and is_readable(tab)
     expect shows_batch(tab) and shows_farm(tab, "Farm 1", "50’000 g")
   })
@@ -186,7 +182,7 @@ test "so does any batch of up to four stages, whether it's low, barely fits or i
   play(() => {
     staff = signed_in("admin")
     for number in 1..=add_stages(staff, farms, [:nibs, :mass, :dark]) {
-      tab = open_at(staff, number, laptop)
+      tab = open_at(staff, "/blends/{number}", laptop)
       expect is_whole_across(tab) and smallest_text(tab) >= 11.0 and shows_batch(tab)
       tab.close()
     }

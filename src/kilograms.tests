@@ -1,50 +1,23 @@
 import test_tabs { BrowserTab, css }
-import server/scenarios { TestClient, becomes_true, wait }
+import server/scenarios { becomes_true, wait }
 import ./consent
 import ./deliveries
-import ./helpers/accounts { seated, signed_in }
-import ./helpers/records {
-  add_buyer, add_farm, add_lot, approve_buyer, blending, delivering, of_lot,
-}
+import ./helpers/factories { Factory, empty_factory }
+import ./helpers/records { add_farm, delivering }
 import ./helpers/screens { all_of_2026, show_period, suppliers }
 import ./main { play }
 
 with scenarios, test_tabs
 
-// Rosa, of Finca Luz, approves Aare, for whom Urs signs in. The Texts are ids.
-data Trade { staff: TestClient, rosa: TestClient, urs: TestClient, aare: Text, luz: Text }
-
-fn nothing_sold() -> Trade {
-  staff = signed_in("admin")
-  (luz, aare) = (add_farm(staff, "Finca Luz", :peru, "Piura"), add_buyer(staff, "Aare"))
-  (rosa, urs) = (seated(staff, "rosa", :farm(luz)), seated(staff, "urs", :buyer(aare)))
-  approve_buyer(rosa, aare)
-  Trade { staff, rosa, urs, aare, luz }
-}
-
-// Records a blend of some new lots, each given as its farm's id, its label and its grams.
-fn Trade.blend(self, lots: [(Text, Text, Int)]) -> Int {
-  recipe = lots.map(((farm_id, label, grams)) => {
-    of_lot(add_lot(@staff, farm_id, label, grams, on: "2026-10-01"), grams)
-  })
-
-  @staff.send(blending(recipe, on: "2026-11-01"))
-}
-
-// Delivers the whole of such a blend to Aare.
-fn Trade.sell(self, date: Str, lots: [(Text, Text, Int)]) {
-  _ = @staff.send(delivering(@blend(lots), @aare, lots.sum(lot => lot.2), on: date))
-}
-
-fn two_sales() -> Trade {
-  it = nothing_sold()
-  (sol, ama) = (add_farm(it.staff, "El Sol", :peru), add_farm(it.staff, "Ama Farm", :ghana))
+fn two_sales() -> Factory {
+  it = empty_factory()
+  sol = add_farm(it.staff, "El Sol", :peru)
   it.sell("2026-11-10", [
     (it.luz, "LUZ-1", 1_200_100),
     (it.luz, "LUZ-2", 300_200),
     (sol, "SOL-1", 499_900),
   ])
-  it.sell("2026-12-01", [(ama, "AMA-1", 750_000)])
+  it.sell("2026-12-01", [(it.ama, "AMA-1", 750_000)])
   it
 }
 
@@ -183,8 +156,8 @@ test "a lot that comes to nothing keeps its row" {
 
 test "a half goes up, and a gram less goes down" {
   play(() => {
-    it = nothing_sold()
-    blend = it.blend([(it.luz, "LUZ-1", 4_999)])
+    it = empty_factory()
+    blend = it.add_batch([(it.luz, "LUZ-1", 4_999)])
     tab = in_kilograms(it.urs.open_tab("/statement"))
     for (date, grams, code, shown) in [
       ("2026-11-10", 2_499, "D-0001", "2 kg"),
@@ -204,7 +177,7 @@ test "a half goes up, and a gram less goes down" {
 
 test "three blends of 1,000 tonnes make three million kilograms" {
   play(() => {
-    it = nothing_sold()
+    it = empty_factory()
     for label in ["A", "B", "C"] { it.sell("2026-11-10", [(it.luz, label, 1_000_000_000)]) }
     shown = figures(in_kilograms(it.urs.open_tab(all_of_2026)))
     expect shown[0] == "3’000’000 kg|3’000’000 kg|3’000’000 kg"
@@ -214,11 +187,11 @@ test "three blends of 1,000 tonnes make three million kilograms" {
 
 test "rows that would each round down still add up, and sorting them moves no kilogram" {
   play(() => {
-    it = nothing_sold()
-    (sol, ama) = (add_farm(it.staff, "El Sol", :peru), add_farm(it.staff, "Ama Farm", :ghana))
+    it = empty_factory()
+    sol = add_farm(it.staff, "El Sol", :peru)
     it.sell("2026-11-10", [(it.luz, "LUZ-1", 700), (it.luz, "LUZ-2", 700)])
     it.sell("2026-11-11", [(sol, "SOL-1", 1_400)])
-    it.sell("2026-11-12", [(ama, "AMA-1", 1_450)])
+    it.sell("2026-11-12", [(it.ama, "AMA-1", 1_450)])
     it.sell("2026-11-13", [(add_farm(it.staff, "Rio Verde", :ecuador), "RIO-1", 300)])
     tab = in_kilograms(it.urs.open_tab(all_of_2026))
     expect figures(tab) == [

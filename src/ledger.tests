@@ -3,7 +3,9 @@ import test_tabs { css }
 import server/scenarios { TestClient }
 import ./blends
 import ./helpers/accounts { signed_in }
-import ./helpers/records { add_farm, add_lot, blending, day, listed_lot, of_blend, of_lot }
+import ./helpers/records {
+  add_farm, add_lot, add_rework_line, blending, day, listed_lot, of_blend, of_lot,
+}
 import ./helpers/strands { contents, label_of, take_part }
 import ./helpers/vats { Scoop, Share, Vat, put_back, roll }
 import ./main { play }
@@ -82,15 +84,7 @@ test "a line that uses rework records 100 batches, wherever it's listed" with sc
   is_rework_first = each(false, true)
   play(() => {
     staff = signed_in("admin")
-    farm_id = add_farm(staff, "Finca Luz", :peru)
-    _ = staff.send(blending([of_lot(add_lot(staff, farm_id, "R-1", 500_000), 500_000)]))
-    for n in 2..=100 {
-      fresh = of_lot(add_lot(staff, farm_id, "R-{n}", 475_000), 475_000)
-      rework = of_blend(n - 1, 25_000)
-      expect staff.send(blending(if is_rework_first { [rework, fresh] } else { [fresh, rework] }))
-        == n
-    }
-
+    add_rework_line(staff, add_farm(staff, "Finca Luz", :peru), 100, 25_000, is_rework_first)
     expect contents(staff, 1) == "R-1 500000"
     expect contents(staff, 2) == "R-2 475000, R-1 25000"
     expect contents(staff, 3) == "R-3 475000, R-2 23750, R-1 1250"

@@ -34,7 +34,7 @@ fn without_spaces(texts: [Text]) -> List<Text> { texts.map(text => text.replace(
 test "a name in capitals is clear of its weight" {
   set_time_limit(2m)
   play(() => {
-    tab = one_blend(long_names, 12_500_000).open(laptop)
+    tab = open_at(one_blend(long_names, 12_500_000).urs, "/batches/1", laptop)
     expect tab.texts(css(".supply .weight")) == List.filled(5, Text("12’500’000 g"))
     check_cards(tab)
   })
@@ -44,7 +44,7 @@ test "the widest name, region and weight are all inside their card" {
   set_time_limit(2m)
   play(() => {
     wide = "W".repeat(60)
-    tab = one_blend([copy wide], 1_000_000_000, region: wide).open(laptop)
+    tab = open_at(one_blend([copy wide], 1_000_000_000, region: wide).urs, "/batches/1", laptop)
     check_cards(tab)
     expect without_spaces(tab.texts(css(".supply text")))
       == without_spaces([copy wide, "1’000’000’000 g", "{wide}, Peru", "100%"])
@@ -56,11 +56,11 @@ test "farms whose names begin alike have their whole names, in the diagram and a
   play(() => {
     it = one_blend(long_names, 12_500_000)
     if each(true, false) {
-      tab = it.open(laptop)
+      tab = open_at(it.urs, "/batches/1", laptop)
       expect tab.texts(css(".supply .lead")) == long_names
       expect tab.texts(css(".supply .minor")).count(text => text == "San Martín, Peru") == 5
     } else {
-      tab = it.open(phone)
+      tab = open_at(it.urs, "/batches/1", phone)
       expect tab.texts(css("[role=treeitem]"))[1..]
         == long_names.map(name => Text("{name}, San Martín, Peru 12’500’000 g"))
       check_outline(tab)
@@ -123,7 +123,7 @@ test "no text touches other text or leaves its card, for any name, region and we
     staff = signed_in("admin")
     _ = add_drawn_farms(staff, seed)
     for (number, size) in [(1, laptop), (6, laptop), (6, phone)] {
-      check_cards(open_at(staff, number, size))
+      check_cards(open_at(staff, "/blends/{number}", size))
     }
   })
 }
@@ -147,7 +147,7 @@ test "the diagram and the outline have any farm's whole name and region, at any 
     for earlier in 6..number { _ = staff.send(blending([of_blend(earlier, grams)])) }
 
     // This is as wide as a phone, and so tall that every row of the outline is drawn.
-    tab = open_at(staff, number, (phone.0, 16_000))
+    tab = open_at(staff, "/blends/{number}", (phone.0, 16_000))
     tab.click("Diagram")
     expect inked(tab.texts(css(".supply .lead"))).sorted() == inked(farms.map(it => it.0))
     places = inked(tab.texts(css(".supply .minor")))

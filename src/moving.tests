@@ -30,7 +30,7 @@ fn batch_of(buyer: TestClient) -> List<Text> {
 test "a released batch shows a moved lot as its true farm's, even after a restart" {
   play(() => {
     it = mix_up()
-    _ = it.staff.send(moving(it.staff, it.ama_7, it.ama))
+    _ = it.staff.send(moving(it.staff, it.lot("AMA-7").id, it.ama))
     if each(false, true) {
       kill()
       start([])
@@ -52,7 +52,7 @@ test "a buyer's open screen follows a move" {
     it = mix_up()
     tab = it.urs.open_tab("/batches/2")
     expect tab.screen().contains("AMA-7") and not tab.screen().contains("Ghana")
-    _ = it.staff.send(moving(it.staff, it.ama_7, it.ama))
+    _ = it.staff.send(moving(it.staff, it.lot("AMA-7").id, it.ama))
     expect becomes_true(3s, () => tab.screen().contains("Ghana"))
     expect not tab.screen().contains("AMA-7") and not tab.screen().contains("Ama Farm")
   })
@@ -64,7 +64,7 @@ test "both farms' pages follow a move, and the lot can be moved back" {
     (rosa, kofi) = (it.rosa.open_tab("/", browser: "rosa"), it.kofi.open_tab("/", browser: "kofi"))
     expect kofi.texts(css("#buyers small")) == List.filled(2, "Bern · has none of your cocoa")
 
-    _ = it.staff.send(moving(it.staff, it.ama_7, it.ama))
+    _ = it.staff.send(moving(it.staff, it.lot("AMA-7").id, it.ama))
     expect becomes_true(3s, () => kofi.is_visible("AMA-7") and not rosa.is_visible("AMA-7"))
     expect rosa.texts(css("tbody td")) == ["LUZ-1", "Feb 1, 2027", "40’000 g", "40’000 g"]
     expect kofi.texts(css("tbody td")) == ["AMA-7", "Feb 1, 2027", "60’000 g", "60’000 g"]
@@ -72,7 +72,7 @@ test "both farms' pages follow a move, and the lot can be moved back" {
     expect rosa.texts(css("#history p")) == ["Shown to Aare (Bern)"]
     expect kofi.texts(css("#history p")) == ["Shown to Zeller (Bern)"]
 
-    _ = it.staff.send(moving(it.staff, it.ama_7, it.luz))
+    _ = it.staff.send(moving(it.staff, it.lot("AMA-7").id, it.luz))
     expect batch_of(it.urs) == ["Finca Luz AMA-7 6000", "Finca Luz LUZ-1 4000"]
     expect batch_of(it.zoe) == ["Peru pool 10000"]
   })
@@ -81,19 +81,20 @@ test "both farms' pages follow a move, and the lot can be moved back" {
 test "a move is refused whole with a new date or too low a weight, or if it isn't by staff" {
   play(() => {
     it = mix_up()
-    seen = listed_lot(it.staff, it.ama_7).details
+    seen = it.lot("AMA-7").details
     moved = LotDetails { ..seen, farm_id: it.ama }
     redated = LotDetails { ..moved, received_on: day("2027-01-31") }
-    expect it.staff.send(Server.lots.update(it.ama_7, Edit.of(seen, redated))) fails e
+    expect it.staff.send(Server.lots.update(it.lot("AMA-7").id, Edit.of(seen, redated))) fails e
       and e.message == "This lot is in a blend, so its date can't change."
     lighter = LotDetails { ..moved, grams: 59_999 }
-    expect it.staff.send(Server.lots.update(it.ama_7, Edit.of(seen, lighter))) fails e
+    expect it.staff.send(Server.lots.update(it.lot("AMA-7").id, Edit.of(seen, lighter))) fails e
       and e.message == "Blends have already taken 60’000 g of this lot."
     for outsider in [it.rosa, it.kofi, it.urs] {
-      expect outsider.send(moving(it.staff, it.ama_7, it.ama)) fails e and e.kind is :forbidden
+      expect outsider.send(moving(it.staff, it.lot("AMA-7").id, it.ama)) fails e
+        and e.kind is :forbidden
     }
 
-    expect listed_lot(it.staff, it.ama_7).details == seen
+    expect it.lot("AMA-7").details == seen
   })
 }
 
@@ -131,14 +132,14 @@ fn choosing_ama(staff: TestClient, label: Str) -> BrowserTab {
 test "staff are asked before a blended lot moves, and nothing is saved unless they agree" {
   play(() => {
     it = mix_up()
-    seen = listed_lot(it.staff, it.ama_7).details
+    seen = it.lot("AMA-7").details
     tab = choosing_ama(it.staff, "AMA-7")
     tab.type("Lot label", "AMA-8")
     tab.click("Save")
     expect tab.is_visible("Move AMA-7 from Finca Luz (Piura) to Ama Farm (Ashanti)?")
     expect tab.screen().contains("released batches will change too")
     if each(true, false) { tab.click("Cancel") } else { tab.press("escape") }
-    expect listed_lot(it.staff, it.ama_7).details == seen
+    expect it.lot("AMA-7").details == seen
 
     tab.click("Save")
     tab.click("Move lot")
@@ -156,11 +157,12 @@ test "they aren't asked if the lot is unused, or keeps its farm" {
     tab.click("Save")
     expect listed_lot(it.staff, spare).details.farm_id == it.ama
 
+    ama_7 = it.lot("AMA-7").id
     tab.click("Manage AMA-7")
     tab.click("Edit")
     tab.type("Lot label", "AMA-8")
     tab.click("Save")
-    expect listed_lot(it.staff, it.ama_7).details.label == "AMA-8"
+    expect listed_lot(it.staff, ama_7).details.label == "AMA-8"
   })
 }
 
@@ -173,7 +175,7 @@ test "a move that's confirmed and then refused says why, and the form stays" {
     tab.click("Move lot")
     expect tab.is_visible("Blends have already taken 60’000 g of this lot.")
     expect tab.value("Weight in grams") == "59999"
-    expect listed_lot(it.staff, it.ama_7).details.farm_id == it.luz
+    expect it.lot("AMA-7").details.farm_id == it.luz
   })
 }
 
@@ -183,10 +185,10 @@ test "a yes doesn't cover a lot that a colleague has moved since the question wa
     tab = choosing_ama(it.staff, "AMA-7")
     tab.click("Save")
     alba = add_farm(it.staff, "Alba", :togo)
-    _ = it.staff.send(moving(it.staff, it.ama_7, alba))
+    _ = it.staff.send(moving(it.staff, it.lot("AMA-7").id, alba))
     wait(5s)
     tab.click("Move lot")
-    expect listed_lot(it.staff, it.ama_7).details.farm_id == alba
+    expect it.lot("AMA-7").details.farm_id == alba
   })
 }
 

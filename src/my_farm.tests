@@ -63,10 +63,10 @@ test "a farmer sees who else can choose for the farm, until that account is disa
     it = small_factory()
     ivo = seated(it.staff, "ivo", :farm(it.luz))
     tab = it.rosa.open_tab("/")
-    expect tab.is_visible("Who can choose: rosa (rosa@example.com), ivo (ivo@example.com).")
+    expect tab.is_visible("Who can choose: Rosa (rosa@example.com), ivo (ivo@example.com).")
     it.staff.send(Server.people.set_disabled(id_of(it.staff, "ivo"), true))
     wait(10s)
-    expect tab.is_visible("Who can choose: rosa (rosa@example.com).")
+    expect tab.is_visible("Who can choose: Rosa (rosa@example.com).")
     expect ivo.send(Server.consent.withdraw(it.aare)) fails e and e.kind is :signed_out
   })
 }

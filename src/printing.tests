@@ -2,11 +2,9 @@
 import test_tabs { BrowserTab, becomes_true, css }
 import server/scenarios
 import ./consent
-import ./helpers/accounts { seated, signed_in }
-import ./helpers/factories { long_names, one_blend, small_factory }
-import ./helpers/records {
-  add_buyer, add_farm, add_lot, add_rework_line, approve_buyer, blending, delivering, of_lot,
-}
+import ./helpers/accounts { signed_in }
+import ./helpers/factories { empty_factory, long_names, one_blend, small_factory }
+import ./helpers/records { add_farm, add_rework_line }
 import ./helpers/screens { check_cards, laptop, open_at, phone }
 import ./main { play }
 
@@ -28,7 +26,10 @@ test "33 farms are printed as an outline, for the buyer and in the preview" {
   set_time_limit(3m)
   play(() => {
     it = one_blend(farms(33), 50_000)
-    for tab in [it.open(laptop), it.staff.open_tab("/blends/1?buyer={it.aare}")] {
+    for tab in [
+      open_at(it.urs, "/batches/1", laptop),
+      it.staff.open_tab("/blends/1?buyer={it.aare}"),
+    ] {
       start_printing(tab)
       expect cards(tab) == [] and rows(tab)[0] == "Bean blend B-0001 1’650’000 g"
       expect rows(tab)[1..].sorted()
@@ -40,7 +41,7 @@ test "33 farms are printed as an outline, for the buyer and in the preview" {
 test "three are printed as a diagram however it's zoomed, and the screen is then as it was left" {
   set_time_limit(3m)
   play(() => {
-    tab = one_blend(farms(3), 50_000).open(laptop)
+    tab = open_at(one_blend(farms(3), 50_000).urs, "/batches/1", laptop)
     tab.click("Zoom in")
     (shown, batch) = (cards(tab), tab.bounding_box(css(".batch rect")))
     start_printing(tab)
@@ -56,8 +57,8 @@ test "a line of rework is printed with all that the screen's outline has" {
   set_time_limit(3m)
   play(() => {
     staff = signed_in("admin")
-    _ = add_rework_line(staff, 15, 150_000)
-    tab = open_at(staff, 15, laptop)
+    add_rework_line(staff, add_farm(staff, "Finca Luz", :peru), 15, 150_000)
+    tab = open_at(staff, "/blends/15", laptop)
     start_printing(tab)
     printed = rows(tab)
     tab.set_printing(false)
@@ -90,13 +91,13 @@ test "long names are printed whole, until a farm hides its own" {
   set_time_limit(3m)
   play(() => {
     it = one_blend(long_names, 12_500_000)
-    (tab, on_phone) = (it.open(laptop), it.open(phone))
+    (tab, on_phone) = (open_at(it.urs, "/batches/1", laptop), open_at(it.urs, "/batches/1", phone))
     start_printing(tab)
     expect tab.texts(css(".supply .lead")) == long_names
     check_cards(tab)
     tab.set_printing(false)
 
-    it.farmers[3].send(Server.consent.withdraw(it.aare))
+    signed_in("farmer-3").send(Server.consent.withdraw(it.aare))
     expect becomes_true(
       5s,
       () => [tab, on_phone].all(one => not one.screen().contains("Oro Verde")),
@@ -119,11 +120,11 @@ test "the widest name fits A4 wherever a buyer's printout has it" {
   play(() => {
     wide = "W".repeat(60)
     it = one_blend([copy wide], 1_000_000_000, region: wide)
-    farmer = it.farmers[0].open_tab("/")
+    farmer = signed_in("farmer-0").open_tab("/")
     farmer.type("A few words about your farm", wide)
     farmer.click("Save story")
 
-    tab = it.open((718, 1_047))
+    tab = open_at(it.urs, "/batches/1", (718, 1_047))
     start_printing(tab)
     expect tab.texts(css("figcaption")) == ["{wide}, {wide}"]
     expect not tab.overflows_horizontally(css("html, figure"))
@@ -134,18 +135,14 @@ test "the widest name fits A4 wherever a buyer's printout has it" {
 test "the widest row of farms fits A4 with its lots' weights, in a batch and a statement" {
   set_time_limit(3m)
   play(() => {
-    (staff, wide, grams) = (signed_in("admin"), "W".repeat(60), 1_000_000_000)
-    (farm_id, aare) =
-      (add_farm(staff, wide, :sao_tome_and_principe, wide), add_buyer(staff, "Aare"))
-    approve_buyer(seated(staff, "rosa", :farm(farm_id)), aare)
+    (it, wide) = (empty_factory(), "W".repeat(60))
+    farm_id = it.add_named_farm("ines", wide, :sao_tome_and_principe, wide)
     for n in 10..22 {
-      lot = add_lot(staff, farm_id, "{n}{"W".repeat(28)}", grams)
-      _ = staff.send(delivering(staff.send(blending([of_lot(lot, grams)])), aare, grams))
+      it.sell("2027-02-20", [(farm_id, "{n}{"W".repeat(28)}", 1_000_000_000)])
     }
 
     // This is A4's width inside margins of half an inch.
-    tab = seated(staff, "urs", :buyer(aare)).open_tab("/batches")
-    tab.resize(698, 1_026)
+    tab = open_at(it.urs, "/batches", (698, 1_026))
     for address in ["/batches/1", "/statement"] {
       tab.visit(address)
       tab.set_printing(true)

@@ -45,7 +45,8 @@ test "the staff's lists say who has each blend, and who has approved whom" {
     tab.click("Buyers")
     expect tab.texts(css("td.count")) == ["1", "1", "2", "0"]
     tab.click("Farms")
-    expect tab.texts(css("tbody strong")) == ["El Sol", "Finca Luz", "Kofi's Grove", "Rio Verde"]
-    expect tab.texts(css("td .named-to")) == ["Nobody", "Aare (Bern)", "Nobody", "Nobody"]
+    expect tab.texts(css("tbody strong"))
+      == ["Ama Farm", "El Sol", "Finca Luz", "Kofi's Grove", "Rio Verde"]
+    expect tab.texts(css("td .named-to")) == ["Nobody", "Nobody", "Aare (Bern)", "Nobody", "Nobody"]
   })
 }

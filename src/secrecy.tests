@@ -8,8 +8,8 @@ import ./blends { BlendDetails }
 import ./consent
 import ./farms { FarmDetails }
 import ./helpers/accounts { seated }
-import ./helpers/factories { Factory, MixUp, mix_up, small_factory }
-import ./helpers/records { add_farm, add_lot, blending, delivering, listed_lot, of_blend, of_lot }
+import ./helpers/factories { Factory, mix_up, small_factory }
+import ./helpers/records { add_farm, add_lot, blending, delivering, of_blend, of_lot }
 import ./lots { LotDetails }
 import ./main { play }
 import ./my_farm
@@ -22,8 +22,11 @@ fn write_secrets(it: Factory, text: Str) -> Reply {
   _ = it.staff.send(Server.farms.update(it.luz, Edit.of(farm, renamed)))
   _ = it.rosa.send(Server.my_farm.set_story(Edit.of(Story(""), Story(text))))
 
-  lot = listed_lot(it.staff, it.luz_1).details
-  _ = it.staff.send(Server.lots.update(it.luz_1, Edit.of(lot, LotDetails { ..lot, label: text })))
+  lot = it.lot("LUZ-1").details
+  _ = it.staff.send(Server.lots.update(it.lot("LUZ-1").id, Edit.of(lot, LotDetails {
+    ..lot,
+    label: text,
+  })))
 
   blend = BlendDetails { name: "Finca Luz 70%", product: :dark }
   it.staff.post_call(Server.blends.update(2, Edit.of(blend, BlendDetails { ..blend, name: text })))
@@ -34,19 +37,18 @@ test "nothing that names a farm reaches another farmer, or a buyer who isn't app
   set_time_limit(5m)
   two_worlds.run(play, worlds => {
     it = small_factory()
-    zoe = seated(it.staff, "zoe", :buyer(it.zeller))
     neighbor = seated(it.staff, "ines", :farm(add_farm(it.staff, "Las Lomas", :peru)))
     for id in [copy it.aare, copy it.zeller] { _ = it.staff.send(delivering(2, id, 80)) }
     it.rosa.send(Server.consent.withdraw(it.aare))
     reply = worlds.secretly_either(
       owner: it.staff,
-      outsiders: [it.urs, zoe, neighbor, anonymous()],
+      outsiders: [it.urs, it.zoe, neighbor, anonymous()],
       () => write_secrets(it, "Alba"),
       () => write_secrets(it, "Zarzamora"),
     )
 
     expect reply.status() == 200
-    for buyer in [it.urs, zoe] {
+    for buyer in [it.urs, it.zoe] {
       expect buyer.send(Server.batches.open(2)).grams == 800
       expect buyer.send(Server.statements.open(none, none)).grams == 80
     }
@@ -54,7 +56,7 @@ test "nothing that names a farm reaches another farmer, or a buyer who isn't app
 }
 
 // A farmer at this address joins Finca Luz, and makes a choice.
-fn join_and_choose(it: MixUp, mailbox: Str) -> Reply {
+fn join_and_choose(it: Factory, mailbox: Str) -> Reply {
   farmer = seated(it.staff, mailbox, :farm(it.luz), called: "Rosa")
   farmer.post_call(Server.consent.withdraw(it.aare))
 }
@@ -93,7 +95,7 @@ test "a buyer can't tell how many farms or lots are in a pool" with scenarios {
       () => it.staff.post_call(blending(lots.map(id => of_lot(id, 30)))),
     )
 
-    batch = it.staff.send(blending([of_blend(3, 50), of_lot(it.luz_1, 20)]))
+    batch = it.staff.send(blending([of_blend(3, 50), of_lot(it.lot("LUZ-1").id, 20)]))
     for number in [3, batch] { it.staff.send(Server.releases.release(number, it.aare)) }
     expect it.urs.send(Server.batches.open(batch)).strands.map(strand => strand.grams) == [50, 20]
 

@@ -3,11 +3,10 @@ import test_tabs { css }
 import server/scenarios { TestClient, becomes_true, kill, start }
 import ./consent
 import ./deliveries
-import ./helpers/accounts { seated, signed_in }
-import ./helpers/factories { three_sales }
+import ./helpers/accounts { signed_in }
+import ./helpers/factories { Factory, empty_factory, three_sales }
 import ./helpers/records {
-  add_buyer, add_farm, add_lot, approve_buyer, blending, day, delivering, listed_lot, of_blend,
-  of_lot,
+  add_buyer, add_farm, add_lot, blending, day, delivering, of_blend, of_lot,
 }
 import ./helpers/screens { all_of_2026, show_period, suppliers }
 import ./lots { LotDetails }
@@ -91,10 +90,7 @@ test "a canceled delivery leaves the statement" {
 
 test "single grams are delivered in the order that their lots were recorded, until none is left" {
   play(() => {
-    staff = signed_in("admin")
-    (luz, aare) = (add_farm(staff, "Finca Luz", :peru), add_buyer(staff, "Aare"))
-    approve_buyer(seated(staff, "rosa", :farm(luz)), aare)
-    urs = seated(staff, "urs", :buyer(aare))
+    Factory { staff, urs, luz, aare, .. } = empty_factory()
     recipe = ["A", "B", "C"].map(label => of_lot(add_lot(staff, luz, label, 1), 1))
     blend = staff.send(blending(recipe.reversed()))
     for at, label in ["A", "B", "C"] {
@@ -171,8 +167,8 @@ test "an open statement follows a farm that hides its name, and a lot that moves
       expect not received.contains("Finca Luz") and not received.contains("LUZ-1")
     }
 
-    lot = listed_lot(it.staff, it.rio_1).details
-    _ = it.staff.send(Server.lots.update(it.rio_1, Edit.of(lot, LotDetails {
+    lot = it.lot("RIO-1").details
+    _ = it.staff.send(Server.lots.update(it.lot("RIO-1").id, Edit.of(lot, LotDetails {
       ..lot,
       farm_id: it.ama,
     })))

@@ -21,10 +21,10 @@ test "staff see where all of a lot is now" with scenarios, test_tabs {
 test "a lot that came by two routes is listed once for each blend and delivery" with scenarios {
   play(() => {
     it = three_sales()
-    third = it.staff.send(blending([of_blend(1, 71_000), of_lot(it.luz_1, 1_000)]))
+    third = it.staff.send(blending([of_blend(1, 71_000), of_lot(it.lot("LUZ-1").id, 1_000)]))
     _ = it.staff.send(delivering(third, it.aare, 36_000))
-    _ = it.staff.send(blending([of_lot(it.luz_1, 5)], on: "2026-10-01"))
-    found = it.staff.send(Server.whereabouts.find(it.luz_1))
+    _ = it.staff.send(blending([of_lot(it.lot("LUZ-1").id, 5)], on: "2026-10-01"))
+    found = it.staff.send(Server.whereabouts.find(it.lot("LUZ-1").id))
     expect found.lot.left == 8_995
     expect found.in_blends.map(part => "{part.other.code} {part.grams}")
       == ["B-0003 16277", "B-0004 5"]

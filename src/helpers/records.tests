@@ -65,17 +65,22 @@ pub fn blending(
   Server.blends.add(NewBlend { details: BlendDetails { name, product }, made_on: day(on), recipe })
 }
 
-// Each blend weighs 500,000 g, of which `rework` are from the one before, and the rest from a new
-// lot of Finca Luz's. Returns that farm's id.
-pub fn add_rework_line(staff: TestClient, blends: Int, rework: Int) -> Text {
-  luz = add_farm(staff, "Finca Luz", :peru)
-  _ = staff.send(blending([of_lot(add_lot(staff, luz, "R-1", 500_000), 500_000)]))
-  for n in 2..=blends {
-    fresh = of_lot(add_lot(staff, luz, "R-{n}", 500_000 - rework), 500_000 - rework)
-    _ = staff.send(blending([fresh, of_blend(n - 1, rework)]))
+// Records the first blends, B-0001 and on. Each weighs 500,000 g, of which `rework` are from the
+// one before, and the rest from a new lot of that farm's: R-1, R-2 and so on.
+pub fn add_rework_line(
+  staff: TestClient,
+  farm_id: Str,
+  count: Int,
+  rework: Int,
+  is_rework_first: Bool = false,
+) {
+  _ = staff.send(blending([of_lot(add_lot(staff, farm_id, "R-1", 500_000), 500_000)]))
+  for n in 2..=count {
+    fresh = of_lot(add_lot(staff, farm_id, "R-{n}", 500_000 - rework), 500_000 - rework)
+    earlier = of_blend(n - 1, rework)
+    recipe: List<Ingredient> = if is_rework_first { [earlier, fresh] } else { [fresh, earlier] }
+    expect staff.send(blending(recipe)) == n
   }
-
-  luz
 }
 
 pub fn delivering(

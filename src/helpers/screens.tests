@@ -5,10 +5,11 @@ import server/scenarios { TestClient }
 pub const laptop = (1280, 800)
 pub const phone = (390, 800)
 
-pub fn open_at(staff: TestClient, number: Int, size: (Int, Int)) -> BrowserTab {
-  tab = staff.open_tab("/blends")
+// Opens a screen in a window that already has this width and height, since some open by it.
+pub fn open_at(person: TestClient, address: Str, size: (Int, Int)) -> BrowserTab {
+  tab = person.open_tab("/account")
   tab.resize(size.0, size.1)
-  tab.visit("/blends/{number}")
+  tab.visit(address)
   tab
 }
 
