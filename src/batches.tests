@@ -1,26 +1,21 @@
 import test_tabs { css }
 import server/scenarios { anonymous, becomes_true, kill, start }
-import ../share/traces { Strand }
 import ./blends
 import ./consent
 import ./helpers/accounts { signed_in }
 import ./helpers/factories { small_factory, three_sales }
 import ./helpers/records { add_farm, add_lot, blending, of_blend, of_lot }
+import ./helpers/strands { describe }
 import ./main { play }
 import ./releases
 
 with scenarios
 
-fn describe(strand: Strand) -> Text {
-  origin = strand.origin.lot?.label else "{strand.origin.country.label} pool"
-  "{origin} {strand.grams}" + strand.route.map(number => " via {number}").join("")
-}
-
 test "a buyer sees the farms that approved them, and one pool for each country's others" {
   play(() => {
     batch = small_factory().urs.send(Server.batches.open(2))
     expect batch.grams == 800 and batch.farms.map(farm => farm.name) == ["Finca Luz"]
-    expect batch.strands.map(describe)
+    expect describe(batch.strands)
       == ["LUZ-2 300", "LUZ-1 200 via 1", "Peru pool 200 via 1", "Ghana pool 100 via 1"]
   })
 }
@@ -29,7 +24,7 @@ test "a route lists the blends from the batch back to the farm" {
   play(() => {
     it = small_factory()
     third = it.staff.send(blending([of_blend(2, 80)]))
-    expect it.staff.send(Server.releases.preview(third, it.zeller)).strands.map(describe)
+    expect describe(it.staff.send(Server.releases.preview(third, it.zeller)).strands)
       == ["Peru pool 40 via 2 via 1", "Peru pool 30 via 2", "Ghana pool 10 via 2 via 1"]
   })
 }
@@ -42,7 +37,7 @@ test "withdrawing an approval hides the farm in older batches, and lasts through
     start([])
     batch = it.urs.send(Server.batches.open(2))
     expect batch.farms.is_empty()
-    expect batch.strands.map(describe)
+    expect describe(batch.strands)
       == ["Peru pool 400 via 1", "Peru pool 300", "Ghana pool 100 via 1"]
   })
 }
@@ -173,7 +168,7 @@ test "where a pool comes in a view doesn't say when its lots were recorded" {
       mixed = it.staff.send(blending([of_lot(named, 50), of_lot(hidden, 50)]))
       batch = it.staff.send(blending([of_blend(mixed, 100)]))
       it.staff.send(Server.releases.release(batch, it.aare))
-      expect it.urs.send(Server.batches.open(batch)).strands.map(describe)
+      expect describe(it.urs.send(Server.batches.open(batch)).strands)
         == ["LUZ-3 50 via {mixed}", "Peru pool 50 via {mixed}"]
     }
   })

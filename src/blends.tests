@@ -5,8 +5,10 @@ import server/scenarios { TestClient, kill, start, wait }
 import ./farms { FarmDetails }
 import ./helpers/accounts { signed_in }
 import ./helpers/factories { small_factory }
-import ./helpers/records { add_farm, add_lot, blending, day, listed_lot, of_blend, of_lot }
-import ./lots { LotDetails }
+import ./helpers/records {
+  add_farm, add_line_of_blends, add_lot, blending, correcting, day, listed_lot, of_blend, of_lot,
+}
+import ./lots
 import ./main { play }
 
 with scenarios
@@ -61,17 +63,13 @@ test "a lot that's in a blend keeps its date, and can't shrink below what was ta
   play(() => {
     (staff, lot) = staff_and_lot()
     _ = staff.send(blending([of_lot(lot, 600)]))
-    seen = listed_lot(staff, lot).details
-    for changed in [
-      LotDetails { ..seen, grams: 599 },
-      LotDetails { ..seen, received_on: day("2027-02-20") },
-    ] {
-      expect staff.send(Server.lots.update(lot, Edit.of(seen, changed))) fails e
-        and e.kind is :invalid
+    seen = listed_lot(staff, lot)
+    for correction in [correcting(seen, grams: 599), correcting(seen, on: "2027-02-20")] {
+      expect staff.send(correction) fails e and e.kind is :invalid
     }
 
-    expect staff.send(Server.lots.delete(lot, Seen.of(seen))) fails e and e.kind is :invalid
-    _ = staff.send(Server.lots.update(lot, Edit.of(seen, LotDetails { ..seen, grams: 600 })))
+    expect staff.send(Server.lots.delete(lot, Seen.of(seen.details))) fails e and e.kind is :invalid
+    _ = staff.send(correcting(seen, grams: 600))
     expect listed_lot(staff, lot).left == 0
   })
 }
@@ -84,8 +82,7 @@ test "a blend that's too heavy, too deep or too tangled is refused in words" {
     expect staff.send(blending([of_lot(lot, 1), of_lot(huge, 1_000_000_000)])) fails e
       and e.message.contains("at most")
 
-    var deepest = staff.send(blending([of_lot(lot, 1)]))
-    for _ in 0..24 { deepest = staff.send(blending([of_blend(deepest, 1)])) }
+    deepest = add_line_of_blends(staff, lot, 1, count: 25)
     expect staff.send(blending([of_blend(deepest, 1)])) fails e
       and e.message.contains("too many blends")
 
@@ -207,9 +204,8 @@ test "the form for a blend shows a lot as it is now, once a colleague has correc
     tab.type("Add a lot or a blend", "luz")
     tab.press("enter")
 
-    seen = listed_lot(staff, lot).details
-    corrected = LotDetails { ..seen, label: "KOF-1", farm_id: add_farm(staff, "Kofi", :ghana) }
-    _ = staff.send(Server.lots.update(lot, Edit.of(seen, corrected)))
+    kofi = add_farm(staff, "Kofi", :ghana)
+    _ = staff.send(correcting(listed_lot(staff, lot), farm_id: kofi, label: "KOF-1"))
     wait(10s)
     expect tab.texts(css(".line p")) == ["KOF-1 Kofi (Lowlands)"]
   })
@@ -233,16 +229,13 @@ test "after any correction, an open form for a blend reads just as a new one doe
     tab = filled_form(it.staff)
     before = tab.texts(css(".line"))
 
-    lot = listed_lot(it.staff, spare).details
+    lot = listed_lot(it.staff, spare)
     farm = FarmDetails { name: "Finca Luz", region: "Piura", country: :peru }
     blend = BlendDetails { name: "El Sol and friends", product: :beans }
     match each("weight", "label", "farm", "farm's name", "blend's name") {
-      "weight" => correct_lot(it.staff, spare, LotDetails { ..lot, grams: 60 })
-      "label" => correct_lot(it.staff, spare, LotDetails { ..lot, label: "LUZ-9" })
-      "farm" => correct_lot(it.staff, spare, LotDetails {
-        ..lot,
-        farm_id: add_farm(it.staff, "Alba", :peru),
-      })
+      "weight" => _ = it.staff.send(correcting(lot, grams: 60))
+      "label" => _ = it.staff.send(correcting(lot, label: "LUZ-9"))
+      "farm" => _ = it.staff.send(correcting(lot, farm_id: it.ama))
       "farm's name" => _ = it.staff.send(Server.farms.update(it.luz, Edit.of(farm, FarmDetails {
         ..farm,
         name: "Alba",
@@ -257,10 +250,6 @@ test "after any correction, an open form for a blend reads just as a new one doe
     expect tab.texts(css(".line")) != before
     expect tab.texts(css(".line")) == filled_form(signed_in("admin")).texts(css(".line"))
   })
-}
-
-fn correct_lot(staff: TestClient, id: Str, details: LotDetails) {
-  _ = staff.send(Server.lots.update(id, Edit.of(listed_lot(staff, id).details, details)))
 }
 
 test "a line of the form says so if its lot is used up or deleted" with test_tabs {

@@ -1,9 +1,8 @@
-import calls { Edit }
 import test_tabs
 import server/scenarios
 import ./helpers/accounts { signed_in }
-import ./helpers/records { add_farm, add_lot, blending, day, listed_lot, of_lot, too_early }
-import ./lots { LotDetails }
+import ./helpers/records { add_farm, add_lot, blending, correcting, listed_lot, of_lot, too_early }
+import ./lots
 import ./main { play }
 
 with scenarios, test_tabs
@@ -13,17 +12,15 @@ test "a lot or a blend is dated from 1 January 2000 on" {
     staff = signed_in("admin")
     luz = add_farm(staff, "Finca Luz", :peru)
     id = add_lot(staff, luz, "LUZ-1", 500, on: "2000-01-01")
-    seen = listed_lot(staff, id).details
+    seen = listed_lot(staff, id)
     for date in ["0027-01-08", "1999-12-31"] {
       expect add_lot(staff, luz, "LUZ-2", 500, on: date) fails e and e.message == too_early
-      correction =
-        Server.lots.update(id, Edit.of(seen, LotDetails { ..seen, received_on: day(date) }))
-      expect staff.send(correction) fails e and e.message == too_early
+      expect staff.send(correcting(seen, on: date)) fails e and e.message == too_early
       expect staff.send(blending([of_lot(id, 100)], on: date)) fails e and e.message == too_early
     }
 
     expect staff.send(blending([of_lot(id, 100)], on: "2000-01-01")) == 1
-    expect staff.send(Server.lots.list()).map(it => it.details) == [seen]
+    expect staff.send(Server.lots.list()).map(it => it.details) == [seen.details]
   })
 }
 

@@ -3,8 +3,10 @@ import server/scenarios { TestClient }
 import ../share/products { Product }
 import ./helpers/accounts { signed_in }
 import ./helpers/factories { empty_factory, small_factory }
-import ./helpers/records { add_farm, add_lot, add_rework_line, blending, of_blend, of_lot }
-import ./helpers/screens { laptop, open_at, phone }
+import ./helpers/records {
+  add_farm, add_line_of_blends, add_lot, add_rework_line, blending, of_blend, of_lot,
+}
+import ./helpers/screens { is_within, laptop, open_at, phone }
 import ./main { play }
 import ./releases
 
@@ -14,8 +16,7 @@ with scenarios, test_tabs
 fn deep_line() -> TestClient {
   staff = signed_in("admin")
   lot = add_lot(staff, add_farm(staff, "Finca Luz", :peru), "LUZ-1", 1_000)
-  _ = staff.send(blending([of_lot(lot, 1_000)]))
-  for number in 1..=24 { _ = staff.send(blending([of_blend(number, 1_000)])) }
+  _ = add_line_of_blends(staff, lot, 1_000, count: 25)
   staff
 }
 
@@ -43,11 +44,7 @@ fn add_stages(staff: TestClient, farms: Int, later: [Product]) -> Int {
 }
 
 fn is_in_frame(tab: BrowserTab, box: BoundingBox) -> Bool {
-  frame = tab.bounding_box(css(".diagram"))
-  frame.x - 1.0 <= box.x
-    and box.x + box.width <= frame.x + frame.width + 1.0
-    and frame.y - 1.0 <= box.y
-    and box.y + box.height <= frame.y + frame.height + 1.0
+  is_within(box, tab.bounding_box(css(".diagram")), slack: 1.0)
 }
 
 fn shows_batch(tab: BrowserTab) -> Bool { is_in_frame(tab, tab.bounding_box(css(".batch rect"))) }

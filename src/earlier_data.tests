@@ -10,7 +10,7 @@ import server/scenarios { TestClient, anonymous, checkpoint }
 import ./batches
 import ./blends { BlendDetails }
 import ./buyers
-import ./helpers/accounts { mailed_code, seated, signed_in }
+import ./helpers/accounts { follow_link, seated }
 import ./helpers/records {
   add_farm, blending, day, delivering, left_of_blends, listed_lot, of_blend, of_lot, too_early,
 }
@@ -34,8 +34,7 @@ fn play_on_earlier_data(scene: fn()) {
 fn returning(name: Str) -> TestClient {
   since = checkpoint()
   anonymous().send(Server.reset.send_link("{name}@example.com"))
-  anonymous().send(Server.reset.set_password(mailed_code(name, since), "a-password"))
-  signed_in(name)
+  follow_link(name, since)
 }
 
 test "lots and blends from the year 27 still open with that date" {

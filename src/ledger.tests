@@ -6,7 +6,7 @@ import ./helpers/accounts { signed_in }
 import ./helpers/records {
   add_farm, add_lot, add_rework_line, blending, day, listed_lot, of_blend, of_lot,
 }
-import ./helpers/strands { contents, label_of, take_part }
+import ./helpers/strands { contents, describe, take_part }
 import ./helpers/vats { Scoop, Share, Vat, put_back, roll }
 import ./main { play }
 import ./releases
@@ -70,11 +70,15 @@ test "a tie goes to fewer blends, then the lot recorded first, then the lower ne
       of_blend(2, 1),
     ]
     mixed = staff.send(blending(if is_reversed { recipe.reversed() } else { recipe }))
-    for expected in ["A via 6", "Z via 6 2", "A via 6 1", "Z via 6 4 3", "Z via 6 5 2"] {
+    for expected in [
+      "A 1 via 6",
+      "Z 1 via 6 via 2",
+      "A 1 via 6 via 1",
+      "Z 1 via 6 via 4 via 3",
+      "Z 1 via 6 via 5 via 2",
+    ] {
       gram = staff.send(blending([of_blend(mixed, 1)]))
-      strand = copy staff.send(Server.releases.preview(gram, none)).strands[0]
-      route = strand.route.map(number => "{number}").join(" ")
-      expect "{label_of(strand)} via {route}" == expected
+      expect describe(staff.send(Server.releases.preview(gram, none)).strands) == [expected]
     }
   })
 }
@@ -201,7 +205,7 @@ fn delete_last(staff: TestClient, edit vats: List<Vat>) {
 
 fn shown_in(staff: TestClient, number: Int) -> List<Share> {
   staff.send(Server.releases.preview(number, none)).strands.map(strand => Share {
-    lot: labels.find(label_of(strand)) else panic("no such lot"),
+    lot: labels.find_where(it => it == strand.origin.lot?.label) else panic("no such lot"),
     route: strand.route,
     grams: strand.grams,
   })

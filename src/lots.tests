@@ -1,7 +1,7 @@
 import test_tabs { css }
 import server/scenarios
 import ./helpers/accounts { signed_in }
-import ./helpers/records { add_farm, add_lot, listed_lot }
+import ./helpers/records { add_farm, add_lot, correcting, listed_lot }
 import ./main { play }
 
 test "staff record a lot, correct its weight and delete it" with scenarios, test_tabs {
@@ -50,11 +50,10 @@ test "a lot isn't edited or deleted from a screen that's out of date" with scena
   play(() => {
     staff = signed_in("admin")
     id = add_lot(staff, add_farm(staff, "Finca Luz", :peru), "LUZ-1", 500)
-    seen = listed_lot(staff, id).details
-    _ = staff.send(Server.lots.update(id, Edit.of(seen, LotDetails { ..seen, grams: 600 })))
-    relabeling = Server.lots.update(id, Edit.of(seen, LotDetails { ..seen, label: "LUZ-9" }))
-    expect staff.send(relabeling) fails e and e.code == "changed_elsewhere"
-    expect staff.send(Server.lots.delete(id, Seen.of(seen))) fails e
+    seen = listed_lot(staff, id)
+    _ = staff.send(correcting(seen, grams: 600))
+    expect staff.send(correcting(seen, label: "LUZ-9")) fails e and e.code == "changed_elsewhere"
+    expect staff.send(Server.lots.delete(id, Seen.of(seen.details))) fails e
       and e.code == "changed_elsewhere"
   })
 }

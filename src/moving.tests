@@ -1,43 +1,33 @@
 // Moving a lot to its true farm, after it has been blended and released.
-import calls { Edit, ExportCall }
 import tasks
 import test_tabs { BrowserTab, css }
 import server/scenarios { TestClient, becomes_true, kill, start, wait }
 import ./batches
 import ./blends
 import ./helpers/factories { mix_up }
-import ./helpers/records { add_farm, add_lot, blending, day, listed_lot, of_lot }
-import ./lots { LotDetails }
+import ./helpers/records { add_farm, add_lot, blending, correcting, listed_lot, of_lot }
+import ./helpers/strands { describe }
 import ./main { play }
 
 with scenarios, test_tabs
 
-fn moving(staff: TestClient, lot_id: Str, farm_id: Str) -> ExportCall<LotDetails> {
-  seen = listed_lot(staff, lot_id).details
-  Server.lots.update(lot_id, Edit.of(seen, LotDetails { ..seen, farm_id }))
-}
-
 // Returns a line for each lot or pool that a buyer sees in B-0002.
 fn batch_of(buyer: TestClient) -> List<Text> {
   batch = buyer.send(Server.batches.open(2))
-  batch.strands.map(strand => {
-    lot = strand.origin.lot else return Text("{strand.origin.country.label} pool {strand.grams}")
-    farm = batch.farms.first_where(it => it.id == lot.farm_id) else panic("not listed")
-    Text("{farm.name} {lot.label} {strand.grams}")
-  })
+  describe(batch.strands, batch.farms)
 }
 
 test "a released batch shows a moved lot as its true farm's, even after a restart" {
   play(() => {
     it = mix_up()
-    _ = it.staff.send(moving(it.staff, it.lot("AMA-7").id, it.ama))
+    _ = it.staff.send(correcting(it.lot("AMA-7"), farm_id: it.ama))
     if each(false, true) {
       kill()
       start([])
     }
 
-    expect batch_of(it.urs) == ["Ghana pool 6000", "Finca Luz LUZ-1 4000"]
-    expect batch_of(it.zoe) == ["Ama Farm AMA-7 6000", "Peru pool 4000"]
+    expect batch_of(it.urs) == ["Ghana pool 6000 via 1", "Finca Luz LUZ-1 4000 via 1"]
+    expect batch_of(it.zoe) == ["Ama Farm AMA-7 6000 via 1", "Peru pool 4000 via 1"]
     expect it.staff.send(Server.blends.one(1)).blend.left == 90_000
 
     tab = it.urs.open_tab("/batches")
@@ -52,7 +42,7 @@ test "a buyer's open screen follows a move" {
     it = mix_up()
     tab = it.urs.open_tab("/batches/2")
     expect tab.screen().contains("AMA-7") and not tab.screen().contains("Ghana")
-    _ = it.staff.send(moving(it.staff, it.lot("AMA-7").id, it.ama))
+    _ = it.staff.send(correcting(it.lot("AMA-7"), farm_id: it.ama))
     expect becomes_true(3s, () => tab.screen().contains("Ghana"))
     expect not tab.screen().contains("AMA-7") and not tab.screen().contains("Ama Farm")
   })
@@ -64,7 +54,7 @@ test "both farms' pages follow a move, and the lot can be moved back" {
     (rosa, kofi) = (it.rosa.open_tab("/", browser: "rosa"), it.kofi.open_tab("/", browser: "kofi"))
     expect kofi.texts(css("#buyers small")) == List.filled(2, "Bern · has none of your cocoa")
 
-    _ = it.staff.send(moving(it.staff, it.lot("AMA-7").id, it.ama))
+    _ = it.staff.send(correcting(it.lot("AMA-7"), farm_id: it.ama))
     expect becomes_true(3s, () => kofi.is_visible("AMA-7") and not rosa.is_visible("AMA-7"))
     expect rosa.texts(css("tbody td")) == ["LUZ-1", "Feb 1, 2027", "40’000 g", "40’000 g"]
     expect kofi.texts(css("tbody td")) == ["AMA-7", "Feb 1, 2027", "60’000 g", "60’000 g"]
@@ -72,29 +62,25 @@ test "both farms' pages follow a move, and the lot can be moved back" {
     expect rosa.texts(css("#history p")) == ["Shown to Aare (Bern)"]
     expect kofi.texts(css("#history p")) == ["Shown to Zeller (Bern)"]
 
-    _ = it.staff.send(moving(it.staff, it.lot("AMA-7").id, it.luz))
-    expect batch_of(it.urs) == ["Finca Luz AMA-7 6000", "Finca Luz LUZ-1 4000"]
-    expect batch_of(it.zoe) == ["Peru pool 10000"]
+    _ = it.staff.send(correcting(it.lot("AMA-7"), farm_id: it.luz))
+    expect batch_of(it.urs) == ["Finca Luz AMA-7 6000 via 1", "Finca Luz LUZ-1 4000 via 1"]
+    expect batch_of(it.zoe) == ["Peru pool 10000 via 1"]
   })
 }
 
 test "a move is refused whole with a new date or too low a weight, or if it isn't by staff" {
   play(() => {
     it = mix_up()
-    seen = it.lot("AMA-7").details
-    moved = LotDetails { ..seen, farm_id: it.ama }
-    redated = LotDetails { ..moved, received_on: day("2027-01-31") }
-    expect it.staff.send(Server.lots.update(it.lot("AMA-7").id, Edit.of(seen, redated))) fails e
+    seen = it.lot("AMA-7")
+    expect it.staff.send(correcting(seen, farm_id: it.ama, on: "2027-01-31")) fails e
       and e.message == "This lot is in a blend, so its date can't change."
-    lighter = LotDetails { ..moved, grams: 59_999 }
-    expect it.staff.send(Server.lots.update(it.lot("AMA-7").id, Edit.of(seen, lighter))) fails e
+    expect it.staff.send(correcting(seen, farm_id: it.ama, grams: 59_999)) fails e
       and e.message == "Blends have already taken 60’000 g of this lot."
     for outsider in [it.rosa, it.kofi, it.urs] {
-      expect outsider.send(moving(it.staff, it.lot("AMA-7").id, it.ama)) fails e
-        and e.kind is :forbidden
+      expect outsider.send(correcting(seen, farm_id: it.ama)) fails e and e.kind is :forbidden
     }
 
-    expect it.lot("AMA-7").details == seen
+    expect it.lot("AMA-7") == seen
   })
 }
 
@@ -103,7 +89,7 @@ test "if two staff move a lot while a third blends it, one move wins and the ble
     it = mix_up()
     (spare, alba) = (add_lot(it.staff, it.luz, "AMA-9", 500), add_farm(it.staff, "Alba", :togo))
     _ = it.staff.send(blending([of_lot(spare, 100)]))
-    moves = [moving(it.staff, spare, it.ama), moving(it.staff, spare, alba)]
+    moves = [copy it.ama, copy alba].map(id => correcting(it.lot("AMA-9"), farm_id: id))
     replies = simulate(only: [], () => tasks.map_index(3, i => if i < 2 {
       it.staff.post_call(moves[i])
     } else {
@@ -144,7 +130,7 @@ test "staff are asked before a blended lot moves, and nothing is saved unless th
     tab.click("Save")
     tab.click("Move lot")
     expect tab.texts(css("tbody tr:last-child td"))[..3] == ["AMA-8", "Ama Farm (Ashanti)", "Ghana"]
-    expect batch_of(it.zoe) == ["Ama Farm AMA-8 6000", "Peru pool 4000"]
+    expect batch_of(it.zoe) == ["Ama Farm AMA-8 6000 via 1", "Peru pool 4000 via 1"]
     expect not tab.is_visible("Edit lot")
   })
 }
@@ -185,7 +171,7 @@ test "a yes doesn't cover a lot that a colleague has moved since the question wa
     tab = choosing_ama(it.staff, "AMA-7")
     tab.click("Save")
     alba = add_farm(it.staff, "Alba", :togo)
-    _ = it.staff.send(moving(it.staff, it.lot("AMA-7").id, alba))
+    _ = it.staff.send(correcting(it.lot("AMA-7"), farm_id: alba))
     wait(5s)
     tab.click("Move lot")
     expect it.lot("AMA-7").details.farm_id == alba

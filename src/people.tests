@@ -1,6 +1,6 @@
 import test_tabs { css, open_tab }
 import server/scenarios { anonymous, checkpoint }
-import ./helpers/accounts { id_of, invited, mailed_code, seated, signed_in }
+import ./helpers/accounts { follow_link, id_of, invited, mailed_code, seated, signed_in }
 import ./helpers/factories { mix_up }
 import ./helpers/records { add_buyer, add_farm }
 import ./main { play }
@@ -18,9 +18,8 @@ test "an admin invites someone as staff, demotes them, and disables them"
     office.type("Their email", "ann@example.com")
     office.type("Their role", "staff")
     office.click("Send invitation")
-    anonymous().send(Server.reset.set_password(mailed_code("ann", since), "a-password"))
 
-    ann = signed_in("ann")
+    ann = follow_link("ann", since)
     expect ann.send(Server.people.list()).size == 2
     office.click("Manage ann@example.com")
     office.click("Take away staff rights")
@@ -60,8 +59,7 @@ test "staff invite a farmer from the farm's row" with scenarios, test_tabs {
     tab.type("Their name", "Rosa")
     tab.type("Their email", "rosa@example.com")
     tab.click("Send invitation")
-    anonymous().send(Server.reset.set_password(mailed_code("rosa", since), "a-password"))
-    expect signed_in("rosa").send(Server.account.me()).kind is :farmer
+    expect follow_link("rosa", since).send(Server.account.me()).kind is :farmer
     expect tab.texts(css("tbody td")).has("Rosa")
     tab.click("People")
     expect tab.has_text(css("tbody tr", showing: "rosa@example.com"), "Finca Luz")

@@ -9,8 +9,7 @@ import ./consent
 import ./farms { FarmDetails }
 import ./helpers/accounts { seated }
 import ./helpers/factories { Factory, mix_up, small_factory }
-import ./helpers/records { add_farm, add_lot, blending, delivering, of_blend, of_lot }
-import ./lots { LotDetails }
+import ./helpers/records { add_farm, add_lot, blending, correcting, delivering, of_blend, of_lot }
 import ./main { play }
 import ./my_farm
 import ./statements
@@ -21,12 +20,7 @@ fn write_secrets(it: Factory, text: Str) -> Reply {
   renamed = FarmDetails { ..farm, name: text, region: text }
   _ = it.staff.send(Server.farms.update(it.luz, Edit.of(farm, renamed)))
   _ = it.rosa.send(Server.my_farm.set_story(Edit.of(Story(""), Story(text))))
-
-  lot = it.lot("LUZ-1").details
-  _ = it.staff.send(Server.lots.update(it.lot("LUZ-1").id, Edit.of(lot, LotDetails {
-    ..lot,
-    label: text,
-  })))
+  _ = it.staff.send(correcting(it.lot("LUZ-1"), label: text))
 
   blend = BlendDetails { name: "Finca Luz 70%", product: :dark }
   it.staff.post_call(Server.blends.update(2, Edit.of(blend, BlendDetails { ..blend, name: text })))

@@ -1,4 +1,3 @@
-import calls { Edit }
 import test_tabs { css }
 import server/scenarios { TestClient, becomes_true, kill, start }
 import ./consent
@@ -6,10 +5,11 @@ import ./deliveries
 import ./helpers/accounts { signed_in }
 import ./helpers/factories { Factory, empty_factory, three_sales }
 import ./helpers/records {
-  add_buyer, add_farm, add_lot, blending, day, delivering, of_blend, of_lot,
+  add_buyer, add_farm, add_line_of_blends, add_lot, blending, correcting, day, delivering, of_blend,
+  of_lot,
 }
 import ./helpers/screens { all_of_2026, show_period, suppliers }
-import ./lots { LotDetails }
+import ./helpers/strands { describe }
 import ./main { play }
 
 with scenarios
@@ -17,11 +17,7 @@ with scenarios
 // Such as "D 2, 1: 30 g: LUZ-1 20, Peru pool 10".
 fn summary(statement: Statement) -> Text {
   numbers = statement.deliveries.map(note => "{note.number}").join(", ")
-  origins = statement.strands.map(it => {
-    "{it.origin.lot?.label else "{it.origin.country.label} pool"} {it.grams}"
-  })
-
-  "D {numbers}: {statement.grams} g: {origins.join(", ")}"
+  "D {numbers}: {statement.grams} g: {describe(statement.strands).join(", ")}"
 }
 
 const nothing = "D : 0 g: "
@@ -107,8 +103,7 @@ test "a blend that's too deep to blend again can be delivered" {
   play(() => {
     staff = signed_in("admin")
     (luz, aare) = (add_farm(staff, "Finca Luz", :peru), add_buyer(staff, "Aare"))
-    var last = staff.send(blending([of_lot(add_lot(staff, luz, "LUZ-1", 1_000), 1_000)]))
-    for _ in 0..24 { last = staff.send(blending([of_blend(last, 1_000)])) }
+    last = add_line_of_blends(staff, add_lot(staff, luz, "LUZ-1", 1_000), 1_000, count: 25)
     expect staff.send(blending([of_blend(last, 1_000)])) fails e
       and e.message.contains("too many blends")
 
@@ -167,12 +162,7 @@ test "an open statement follows a farm that hides its name, and a lot that moves
       expect not received.contains("Finca Luz") and not received.contains("LUZ-1")
     }
 
-    lot = it.lot("RIO-1").details
-    _ = it.staff.send(Server.lots.update(it.lot("RIO-1").id, Edit.of(lot, LotDetails {
-      ..lot,
-      farm_id: it.ama,
-    })))
-
+    _ = it.staff.send(correcting(it.lot("RIO-1"), farm_id: it.ama))
     moved =
       "Unnamed farms|Ghana|Not shared|9’833 g|50.4%|Unnamed farms|Peru|Not shared|9’667 g|49.6%"
     expect becomes_true(5s, () => suppliers(tab) == moved)

@@ -19,8 +19,7 @@ pub fn signed_in(name: Str) -> TestClient {
 pub fn invited(name: Str, role: Role = :member) -> (TestClient, Text) {
   (admin, since) = (signed_in("admin"), checkpoint())
   admin.send(Server.people.invite(name, "{name}@example.com", role))
-  anonymous().send(Server.reset.set_password(mailed_code(name, since), "a-password"))
-  (signed_in(name), id_of(admin, name))
+  (follow_link(name, since), id_of(admin, name))
 }
 
 // Returns someone whom staff have invited to sign in for a farm or a buyer. `name` begins their
@@ -28,6 +27,11 @@ pub fn invited(name: Str, role: Role = :member) -> (TestClient, Text) {
 pub fn seated(staff: TestClient, name: Str, seat: Seat, called: Str? = none) -> TestClient {
   since = checkpoint()
   staff.send(Server.people.invite_to(seat, called else name, "{name}@example.com"))
+  follow_link(name, since)
+}
+
+// Chooses a password by the link that they've been mailed, and signs in with it.
+pub fn follow_link(name: Str, since: Checkpoint) -> TestClient {
   anonymous().send(Server.reset.set_password(mailed_code(name, since), "a-password"))
   signed_in(name)
 }

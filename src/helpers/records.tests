@@ -1,6 +1,6 @@
 // Keeps the records for a scene. A helper whose name ends in -ing only makes a call, for the scene
 // to send as whoever it likes.
-import calls { ExportCall, Seen }
+import calls { Edit, ExportCall, Seen }
 import time
 import server/scenarios { TestClient }
 import ../../share/countries { Country }
@@ -48,6 +48,23 @@ pub fn listed_lot(staff: TestClient, id: Str) -> ListedLot {
   copy (staff.send(Server.lots.list()).first_where(lot => lot.id == id) else panic("not listed"))
 }
 
+// Changes whichever details are given. It's refused if the lot is no longer as it was `seen`.
+pub fn correcting(
+  seen: ListedLot,
+  farm_id: Str? = none,
+  label: Str? = none,
+  grams: Int? = none,
+  on: Str? = none,
+) -> ExportCall<LotDetails> {
+  was = seen.details
+  Server.lots.update(seen.id, Edit.of(was, LotDetails {
+    farm_id: farm_id else was.farm_id,
+    label: label else was.label,
+    grams: grams else was.grams,
+    received_on: on.map(day) else was.received_on,
+  }))
+}
+
 // ## Blends and deliveries
 
 pub fn of_lot(id: Str, grams: Int) -> Ingredient { Ingredient { source: :lot(id), grams } }
@@ -63,6 +80,13 @@ pub fn blending(
   on: Str = "2027-02-10",
 ) -> ExportCall<Int> {
   Server.blends.add(NewBlend { details: BlendDetails { name, product }, made_on: day(on), recipe })
+}
+
+// Passes so many grams of a lot through `count` blends in turn, and returns the last one's number.
+pub fn add_line_of_blends(staff: TestClient, lot_id: Str, grams: Int, count: Int) -> Int {
+  var number = staff.send(blending([of_lot(lot_id, grams)]))
+  for _ in 1..count { number = staff.send(blending([of_blend(number, grams)])) }
+  number
 }
 
 // Records the first blends, B-0001 and on. Each weighs 500,000 g, of which `rework` are from the

@@ -15,11 +15,12 @@ pub fn open_at(person: TestClient, address: Str, size: (Int, Int)) -> BrowserTab
 
 // ## Where things are drawn
 
-pub fn is_within(inner: BoundingBox, outer: BoundingBox) -> Bool {
-  outer.x <= inner.x
-    and inner.x + inner.width <= outer.x + outer.width
-    and outer.y <= inner.y
-    and inner.y + inner.height <= outer.y + outer.height
+// `inner` may stick out by `slack` pixels.
+pub fn is_within(inner: BoundingBox, outer: BoundingBox, slack: F64 = 0.0) -> Bool {
+  outer.x - slack <= inner.x
+    and inner.x + inner.width <= outer.x + outer.width + slack
+    and outer.y - slack <= inner.y
+    and inner.y + inner.height <= outer.y + outer.height + slack
 }
 
 pub fn check_apart(boxes: [BoundingBox]) {
