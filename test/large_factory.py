@@ -3,23 +3,7 @@
 import json
 
 from built_server import call, running, slowest
-
-
-def add_lot(farm_id, label):
-    details = {"farm_id": farm_id, "label": label, "grams": 640_000, "received_on": "2020-01-01"}
-    return call("lots/add", details=details)
-
-
-def add_blend(kind, sources, grams):
-    recipe = [{"source": {kind: source}, "grams": grams} for source in sources]
-    details = {"name": "House", "product": "mass"}
-    blend = {"details": details, "made_on": "2020-01-02", "recipe": recipe}
-    return call("blends/add", blend=blend)
-
-
-def deliver(blend, buyer_id, grams):
-    delivery = {"blend": blend, "buyer_id": buyer_id, "delivered_on": "2020-01-03", "grams": grams}
-    return call("deliveries/add", delivery=delivery)
+from records import add_blend, add_buyer, add_farm, add_lot, deliver, of_blend, of_lot
 
 
 def check_deliveries(largest, buyer, lot):
@@ -47,24 +31,21 @@ def check_deliveries(largest, buyer, lot):
 
 
 def check():
-    farms = [
-        call("farms/add", details={"name": f"Farm {n}", "region": "Piura", "country": "peru"})
-        for n in range(200)
-    ]
-    lots = [add_lot(farms[n % 200], f"L-{n}") for n in range(2000)]
-    for n in range(500):
-        add_blend("lot", lots[n * 4 : n * 4 + 4], 1000)
+    farms = [add_farm(f"Farm {n}", "Piura") for n in range(200)]
+    lots = [add_lot(farms[n % 200], f"L-{n}", 640_000) for n in range(2000)]
+    for n in range(0, 2000, 4):
+        add_blend([of_lot(lot, 1000) for lot in lots[n : n + 4]])
 
-    bases = [add_blend("lot", lots[n : n + 100], 600_001) for n in range(0, 2000, 100)]
-    largest = add_blend("blend", bases, 50_000_000)
-    buyer = call("buyers/add", details={"name": "Aare", "town": "Bern"})
+    bases = [add_blend([of_lot(lot, 600_001) for lot in lots[n : n + 100]]) for n in range(0, 2000, 100)]
+    largest = add_blend([of_blend(base, 50_000_000) for base in bases])
+    buyer = add_buyer("Aare")
     for buyer_id, count in [(None, 2000), (buyer, 20)]:
         strands = call("releases/preview", number=largest, buyer_id=buyer_id)["strands"]
         assert len(strands) == count
         assert sum(strand["grams"] for strand in strands) == 1_000_000_000
 
     # Each of its 2,000 equal shares is due half a gram, so the lots recorded first get them all.
-    sample = add_blend("blend", [largest], 1000)
+    sample = add_blend([of_blend(largest, 1000)])
     strands = call("releases/preview", number=sample, buyer_id=None)["strands"]
     shown = {strand["origin"]["lot"]["label"]: strand["grams"] for strand in strands}
     assert shown == {f"L-{n}": 1 for n in range(1000)}

@@ -7,6 +7,7 @@ import re
 
 import paper
 from built_server import call, headers, running, seated
+from records import add_blend, add_buyer, add_farm, add_lot, approve, deliver, of_blend, of_lot
 
 LAPTOP, PHONE = (1280, 800), (390, 800)
 WIDE_MARGINS = {f"margin{side}": 0.5 for side in ("Top", "Right", "Bottom", "Left")}
@@ -26,35 +27,9 @@ def in_grams(grams):
     return f"{grams:,}g".replace(",", "’")
 
 
-def farm(name, region, country="peru"):
-    details = {"name": name, "region": region, "country": country}
-    return details | {"id": call("farms/add", details=details)}
-
-
-def lot(grower, grams, label=None):
-    label = label or f"{next(serial)}-{grower['name']}"[:30]
-    details = {"farm_id": grower["id"], "label": label, "received_on": "2020-01-01"}
-    return {"source": {"lot": call("lots/add", details=details | {"grams": grams})}, "grams": grams}
-
-
-def part(number, grams):
-    return {"source": {"blend": number}, "grams": grams}
-
-
-def blend(recipe):
-    details = {"name": "W" * 60, "product": "beans"}
-    return call("blends/add", blend={"details": details, "made_on": "2020-01-02", "recipe": recipe})
-
-
-def deliver(number, buyer, grams):
-    delivery = {"blend": number, "buyer_id": buyer, "delivered_on": "2020-01-03", "grams": grams}
-    call("deliveries/add", delivery=delivery)
-
-
-def approve(grower, buyer):
-    with seated("farm", grower["id"]):
-        offered = next(it for it in call("consent/offered") if it["id"] == buyer)
-        call("consent/approve", buyer_id=buyer, seen=offered["details"])
+def new_lot(farm_id, grams, label=None):
+    """The whole of a new lot, as an ingredient."""
+    return of_lot(add_lot(farm_id, label or f"{next(serial)}-Cacaotera", grams), grams)
 
 
 def rows_of(number, trace):
@@ -87,8 +62,9 @@ def open_statement(tab, buyer, unit):
     tab.open(f"{os.environ['URL']}/buyers/{buyer}/statement?{PERIOD}&unit={unit}", *LAPTOP, ready="td")
 
 
-def printed(tab, **options):
-    """Returns each sheet's text. Each weight on the screen has to be there, and never on two lines."""
+def print_legibly(tab, **options):
+    """Prints any screen, and returns each sheet's lines. Checks what goes for every printout: its
+    text is large enough, and it has each weight that's on the screen, never on two lines."""
     shown = re.findall(r"\(?\d[\d’]*\sk?g\)?", tab.run("document.querySelector('main').innerText"))
     sheets, smallest = tab.print_a4(**options)
     where, lines = tab.run("location.href"), sum(sheets, [])
@@ -98,12 +74,17 @@ def printed(tab, **options):
     weights = {"".join(weight.split()) for weight in shown}
     parted = sorted(it for it in weights if not 0 < by_line.count(it) == run_on.count(it))
     assert not parted, (where, parted)
-    return ["".join(sheet) for sheet in sheets]
+    return sheets
 
 
-def check_printout(tab, number, **options):
-    """Returns whether the open batch is printed as a diagram."""
-    sheets = printed(tab, **options)
+def text_of(sheets):
+    return "".join(sum(sheets, []))
+
+
+def print_whole_tree(tab, number, **options):
+    """Prints the open batch legibly, and also checks that each of its farms and blends is whole on
+    one sheet. Returns the form that they took, which is "diagram" or "outline"."""
+    sheets = ["".join(lines) for lines in print_legibly(tab, **options)]
     assert all(sheets) and not any("DiagramOutline" in sheet for sheet in sheets), number
 
     # A row or a card that a sheet's edge has split is whole on neither sheet.
@@ -118,29 +99,29 @@ def check_printout(tab, number, **options):
     for text in set(expected):
         assert sum(sheet.count(text) for sheet in sheets) == expected.count(text), (number, text)
     assert not is_diagram or any(all(card in sheet for card in cards) for sheet in sheets), number
-    return is_diagram
+    return "diagram" if is_diagram else "outline"
 
 
 def check_ordinary_batches(tab):
-    many = blend([lot(farm(f"Farm {n}", "Piura"), 50_000) for n in range(1, 34)])
+    many = add_blend([new_lot(add_farm(f"Farm {n}", "Piura"), 50_000) for n in range(1, 34)])
     open_batch(tab, many, LAPTOP)
-    assert not check_printout(tab, many)
+    assert print_whole_tree(tab, many) == "outline"
 
-    few = blend([lot(farm(f"Farm {n}", "Cusco"), 50_000) for n in range(1, 4)])
+    few = add_blend([new_lot(add_farm(f"Farm {n}", "Cusco"), 50_000) for n in range(1, 4)])
     open_batch(tab, few, LAPTOP)
-    assert check_printout(tab, few)
+    assert print_whole_tree(tab, few) == "diagram"
     tab.run("document.querySelector('[aria-label=\"Zoom in\"]').click(); scrollTo(0, 200)")
     tab.settle()
     where = "JSON.stringify(document.querySelector('.diagram .batch').getBoundingClientRect())"
     before = tab.run(where)
-    assert check_printout(tab, few) and tab.run(where) == before
+    assert print_whole_tree(tab, few) == "diagram" and tab.run(where) == before
 
-    luz = farm("Finca Luz", "Piura")
-    reworked = blend([lot(luz, 500_000)])
+    luz = add_farm("Finca Luz", "Piura")
+    reworked = add_blend([new_lot(luz, 500_000)])
     for _ in range(14):
-        reworked = blend([lot(luz, 350_000), part(reworked, 150_000)])
+        reworked = add_blend([new_lot(luz, 350_000), of_blend(reworked, 150_000)])
     open_batch(tab, reworked, LAPTOP)
-    assert not check_printout(tab, reworked)
+    assert print_whole_tree(tab, reworked) == "outline"
 
 
 def drawn_batch(draw, stages, farms):
@@ -149,43 +130,44 @@ def drawn_batch(draw, stages, farms):
     for at in range(farms):
         letters = draw.choice(["Cacaotera ", "W", "WM "])
         name, region = ("".join(draw.choices(letters, k=draw.choice([5, 5, 55]))) for _ in range(2))
-        grower = farm(f"#{next(serial):03} {name}", f"R{region}")
-        recipes[draw.randrange(stages) if at else 0].append(lot(grower, 7 ** draw.randrange(9)))
+        name = f"#{next(serial):03} {name}"
+        grower, label = add_farm(name, f"R{region}"), f"{next(serial)}-{name}"[:30]
+        recipes[draw.randrange(stages) if at else 0].append(new_lot(grower, 7 ** draw.randrange(9), label))
 
     before = []
     for recipe in recipes:
-        number = blend(before + recipe)
-        before = [part(number, sum(it["grams"] for it in before + recipe))]
+        number = add_blend(before + recipe)
+        before = [of_blend(number, sum(it["grams"] for it in before + recipe))]
     return number
 
 
 def check_drawn_batches(tab):
     """Whatever the batch, the window and the way up, with Chromium's margins or half an inch."""
     draw, diagrams = random.Random(1), 0
-    buyer = call("buyers/add", details={"name": "W" * 60, "town": "W" * 60})
+    buyer = add_buyer("W" * 60, "W" * 60)
     for stages, farms in itertools.product([1, 2, 3, 4, 25], [1, 4, 8, 60]):
         number = drawn_batch(draw, stages, farms)
         deliver(number, buyer, 1)
         open_batch(tab, number, draw.choice([LAPTOP, PHONE, (700, 400), (2560, 1440)]))
-        diagrams += check_printout(tab, number, **draw.choice(LAYOUTS))
+        diagrams += print_whole_tree(tab, number, **draw.choice(LAYOUTS)) == "diagram"
     assert diagrams >= 3, diagrams
 
 
 def check_limit(tab):
     """README.md gives these as the most stages and farms that are printed as a diagram."""
-    growers = [farm(f"Farm {n}", "Junin") for n in range(15)]
-    for stages, farms, is_diagram in [(3, 14, True), (3, 15, False), (4, 1, False)]:
-        number = blend([lot(grower, 10) for grower in growers[:farms]])
+    growers = [add_farm(f"Farm {n}", "Junin") for n in range(15)]
+    for stages, farms, form in [(3, 14, "diagram"), (3, 15, "outline"), (4, 1, "outline")]:
+        number = add_blend([new_lot(grower, 10) for grower in growers[:farms]])
         for _ in range(1, stages):
-            number = blend([part(number, 10 * farms)])
+            number = add_blend([of_blend(number, 10 * farms)])
         open_batch(tab, number, LAPTOP)
-        assert check_printout(tab, number) == is_diagram, (stages, farms)
+        assert print_whole_tree(tab, number) == form, (stages, farms)
 
 
 def check_lots_beside_long_names(tab):
-    aare = call("buyers/add", details={"name": "Aare", "town": "Bern"})
-    growers = [farm(name, "San Martín") for name in LONG_NAMES]
-    number = blend([lot(grower, 12_500_000, f"L-{60 + at}") for at, grower in enumerate(growers)])
+    aare = add_buyer("Aare")
+    growers = [add_farm(name, "San Martín") for name in LONG_NAMES]
+    number = add_blend([new_lot(grower, 12_500_000, f"L-{60 + at}") for at, grower in enumerate(growers)])
     deliver(number, aare, 62_500_000)
     for grower in growers:
         approve(grower, aare)
@@ -198,59 +180,57 @@ def check_lots_beside_long_names(tab):
             (f"/statement?{PERIOD}&unit=kilograms", "(12’500kg)"),
         ]:
             tab.open(os.environ["URL"] + path, *LAPTOP, ready="td")
-            sheets, smallest = tab.print_a4()
-            lines = sum(sheets, [])
-            assert sum(line.count(weight) for line in lines) == 5, (path, lines)
-            assert all(f"L-{n}{weight}" in "".join(lines) for n in range(60, 65)), path
-            assert smallest >= 7, (path, smallest)
+            sheets = print_legibly(tab)
+            assert text_of(sheets).count(weight) == 5, (path, sheets)
+            assert all(f"L-{n}{weight}" in text_of(sheets) for n in range(60, 65)), path
     share_session(tab)
 
 
 def check_labels_from_right_to_left(tab):
     """Arabic, Hebrew or a mark that turns the text round mustn't reorder the weight beside it."""
-    grower, labels = farm("Rio Verde", "Piura"), ["مزرعة", "مزرعة 7", "חווה", "RIO\u202e-1"]
-    number = blend([lot(grower, 12_345_678 + at, label) for at, label in enumerate(labels)])
+    grower, labels = add_farm("Rio Verde", "Piura"), ["مزرعة", "مزرعة 7", "חווה", "RIO\u202e-1"]
+    number = add_blend([new_lot(grower, 12_345_678 + at, label) for at, label in enumerate(labels)])
     open_batch(tab, number, LAPTOP)
-    printed(tab)
+    print_legibly(tab)
 
 
 def check_largest_totals(tab):
     """The heaviest batch, and a statement of a hundred such."""
-    buyer, grower = call("buyers/add", details={"name": "Zeller", "town": "Bern"}), farm("El Sol", "Piura")
+    buyer, grower = add_buyer("Zeller"), add_farm("El Sol", "Piura")
     for _ in range(100):
-        number = blend([lot(grower, 10**9)])
+        number = add_blend([new_lot(grower, 10**9)])
         deliver(number, buyer, 10**9)
 
     open_batch(tab, number, LAPTOP)
-    printed(tab, **WIDE_MARGINS)
+    print_legibly(tab, **WIDE_MARGINS)
     for unit in UNITS:
         open_statement(tab, buyer, unit)
-        printed(tab, **WIDE_MARGINS)
+        print_legibly(tab, **WIDE_MARGINS)
 
 
 def check_drawn_statements(tab):
     """Whatever the names, labels and weights, and beside the widest country."""
     draw = random.Random(2)
     for digits, country in [(3, "peru"), (7, "papua_new_guinea"), (9, "sao_tome_and_principe")]:
-        buyer = call("buyers/add", details={"name": f"Buyer {digits}", "town": "Bern"})
+        buyer = add_buyer(f"Buyer {digits}")
         labels = []
         for letters in ["Cacaotera ", "W", "WM "]:
             name, region = ("".join(draw.choices(letters, k=draw.choice([5, 55]))) for _ in range(2))
-            grower = farm(f"#{next(serial):03} {name}", f"R{region}", country)
+            grower = add_farm(f"#{next(serial):03} {name}", f"R{region}", country)
             approve(grower, buyer)
             for length in [0, 6, 12, 26]:
                 labels.append(f"{next(serial):03}-{''.join(draw.choices(letters, k=length))}")
                 grams = 10**digits - draw.choice([0, draw.randrange(10**digits)])
-                number = blend([lot(grower, grams, labels[-1])])
+                number = add_blend([new_lot(grower, grams, labels[-1])])
                 deliver(number, buyer, grams)
 
         for unit in UNITS:
             open_statement(tab, buyer, unit)
-            text = "".join(printed(tab, **draw.choice(LAYOUTS[:2])))
+            text = text_of(print_legibly(tab, **draw.choice(LAYOUTS[:2])))
             assert all("".join(label.split()) + "(" in text for label in labels), (digits, unit)
 
         open_batch(tab, number, LAPTOP)
-        printed(tab, **WIDE_MARGINS)
+        print_legibly(tab, **WIDE_MARGINS)
 
 
 if not paper.CHROMIUM:
