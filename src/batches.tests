@@ -3,7 +3,7 @@ import server/scenarios { anonymous, becomes_true, kill, start }
 import ./blends
 import ./consent
 import ./helpers/accounts { signed_in }
-import ./helpers/factories { small_factory, three_sales }
+import ./helpers/factories { empty_factory, small_factory, three_sales }
 import ./helpers/records { add_farm, add_lot, blending, of_blend, of_lot }
 import ./helpers/strands { describe }
 import ./main { play }
@@ -193,5 +193,22 @@ test "a batch keeps its whole total, and lists just that buyer's deliveries of i
       expect it.staff.send(Server.releases.preview(number, buyer_id))
         == buyer.send(Server.batches.open(number))
     }
+  })
+}
+
+test "a gram in a million is never shown as none of a batch, or the rest as all" with test_tabs {
+  play(() => {
+    it = empty_factory()
+    (grove, sol) = (add_farm(it.staff, "Kofi's Grove", :ghana), add_farm(it.staff, "El Sol", :peru))
+    _ = it.add_batch([(it.luz, "LUZ-1", 999_999), (grove, "KOF-1", 1)])
+    _ = it.add_batch([(sol, "SOL-1", 500)])
+    tab = it.urs.open_tab("/batches")
+    expect tab.texts(css("article small"))
+      == ["All from farms that stay unnamed", ">99.9% from Finca Luz (Piura)"]
+
+    tab.click("Bean blend B-0001")
+    expect tab.texts(css(".origins li")) == ["Peru >99.9%", "Ghana <0.1%"]
+    expect tab.texts(css(".supply .minor")) == ["Piura, Peru", ">99.9%", "Ghana", "<0.1%"]
+    expect tab.texts(css("td:last-child")) == [">99.9%", "<0.1%"]
   })
 }

@@ -162,6 +162,31 @@ test "staff record a blend, rename it and delete it" with test_tabs {
   })
 }
 
+test "a blend of 101 lots is refused, and one of 100 is recorded" with test_tabs {
+  set_time_limit(3m)
+  play(() => {
+    staff = signed_in("admin")
+    luz = add_farm(staff, "Finca Luz", :peru)
+    labels = List.filled_by(101, n => Text("L-{n}"))
+    for label in labels { _ = add_lot(staff, luz, label, 10) }
+    tab = staff.open_tab("/blends/new")
+    tab.type("Name", "Grand cru")
+    for label in labels {
+      tab.type("Add a lot or a blend", label)
+      tab.press("enter")
+      tab.click("Use all of {label}")
+    }
+
+    tab.click("Record blend")
+    expect tab.is_visible("A blend takes from 1 to 100 ingredients.")
+    expect staff.send(Server.blends.list()).is_empty()
+
+    tab.click("Remove L-100")
+    tab.click("Record blend")
+    expect staff.send(Server.blends.list()).map(blend => blend.grams) == [1_000]
+  })
+}
+
 test "whoever is overtaken for a lot is told what's left of it" with test_tabs {
   play(() => {
     (staff, lot) = staff_and_lot()

@@ -185,3 +185,16 @@ test "so does any batch of up to four stages, whether it's low, barely fits or i
     }
   })
 }
+
+test "a phone opens the fifth blend of a line on its outline, and the sixth on its diagram" {
+  set_time_limit(3m)
+  play(() => {
+    it = empty_factory()
+    _ = add_line_of_blends(it.staff, add_lot(it.staff, it.luz, "LUZ-1", 1_000), 1_000, count: 6)
+    for (number, shown) in [(5, "Outline"), (6, "Diagram")] {
+      it.staff.send(Server.releases.release(number, it.aare))
+      tab = open_at(it.urs, "/batches/{number}", phone)
+      expect tab.texts(css("[role=tab][aria-selected=true]")) == [shown]
+    }
+  })
+}

@@ -3,7 +3,7 @@ import server/scenarios { becomes_true, wait }
 import ./consent
 import ./deliveries
 import ./helpers/factories { Factory, empty_factory }
-import ./helpers/records { add_farm, delivering }
+import ./helpers/records { add_farm, approve_buyer, delivering }
 import ./helpers/screens { all_of_2026, show_period, suppliers }
 import ./main { play }
 
@@ -206,5 +206,29 @@ test "rows that would each round down still add up, and sorting them moves no ki
     // They sort by their grams, so the two that weigh the same stay as they were.
     tab.click(css("#your-deliveries th button", text: "Weight"))
     expect figures(tab)[3] == "D-0004|0 kg|D-0002|2 kg|D-0001|1 kg|D-0003|2 kg"
+  })
+}
+
+test "a farm can read less than a lighter one in another country, but its batch is in grams" {
+  play(() => {
+    it = empty_factory()
+    approve_buyer(it.kofi, it.aare)
+    grove = add_farm(it.staff, "Kofi's Grove", :ghana)
+    it.sell("2026-11-10", [
+      (it.luz, "LUZ-1", 1_450),
+      (it.ama, "AMA-1", 1_400),
+      (grove, "KOF-1", 300),
+    ])
+    tab = in_kilograms(it.urs.open_tab(all_of_2026))
+    expect figures(tab) == [
+      "3 kg|3 kg|3 kg",
+      "Ghana|2 kg|54%|Peru|1 kg|46%",
+      "Finca Luz (Piura)|Peru|LUZ-1 (1 kg)|1 kg|46%|"
+        + "Ama Farm (Ashanti)|Ghana|AMA-1 (2 kg)|2 kg|44.4%|Unnamed farms|Ghana|Not shared|0 kg|9.5%",
+      "D-0001|3 kg",
+    ]
+
+    tab.visit("/batches/1")
+    expect tab.texts(css("td:nth-child(4):not(:last-child)")) == ["1’450 g", "1’400 g", "300 g"]
   })
 }

@@ -3,7 +3,7 @@ import server/scenarios { wait }
 import ./batches
 import ./consent
 import ./helpers/accounts { id_of, seated }
-import ./helpers/factories { mix_up, small_factory, three_sales }
+import ./helpers/factories { empty_factory, mix_up, small_factory, three_sales }
 import ./helpers/records { add_buyer, add_farm, add_lot, approve_buyer, blending, of_lot }
 import ./helpers/screens { choosers }
 import ./main { play }
@@ -123,5 +123,42 @@ test "a farmer sees how much of their own cocoa each buyer was delivered, approv
       == ["6’445 g of your cocoa delivered", "2’000 g of your cocoa delivered"]
     expect it.kofi.send(Server.consent.offered()).map(buyer => buyer.delivered_grams)
       == [4_833, 1_500]
+  })
+}
+
+test "past eight buyers there's a search, and past eight choices the older ones are put away" {
+  play(() => {
+    it = empty_factory()
+    approve_buyer(it.rosa, it.zeller)
+    for n in 3..=8 { approve_buyer(it.rosa, add_buyer(it.staff, "Buyer {n}")) }
+    tab = it.rosa.open_tab("/")
+    eight = tab.texts(css("#history p"))
+    expect eight.size == 8 and eight.last() == "Shown to Aare (Bern)"
+    expect not tab.is_visible("Find a buyer") and not tab.is_visible("Show older choices")
+
+    approve_buyer(it.rosa, add_buyer(it.staff, "Buyer 9", "Zug"))
+    wait(10s)
+    tab.type("Find a buyer", "zug")
+    expect tab.texts(css("#buyers strong")) == ["Buyer 9"]
+
+    nine = [Text("Shown to Buyer 9 (Zug)")] + eight
+    expect tab.texts(css("#history p")) == nine[..8]
+    tab.click("Show older choices")
+    expect tab.texts(css("#history p")) == nine
+  })
+}
+
+test "a story has up to 600 characters, however many bytes they take" {
+  play(() => {
+    rosa = empty_factory().rosa
+    tab = rosa.open_tab("/")
+    tab.type("A few words about your farm", "é".repeat(601))
+    tab.click("Save story")
+    expect tab.is_visible("Keep your story to 600 characters.")
+    expect rosa.send(Server.my_farm.overview()).story == ""
+
+    tab.type("A few words about your farm", "é".repeat(600))
+    tab.click("Save story")
+    expect rosa.send(Server.my_farm.overview()).story == "é".repeat(600)
   })
 }

@@ -42,6 +42,20 @@ test "a whole label comes first, and Enter adds it" {
   })
 }
 
+test "two labels that differ by an accent are each taken as they're typed" {
+  play(() => {
+    staff = signed_in("admin")
+    luz = add_farm(staff, "Finca Luz", :peru)
+    for label in ["JUNÍN-1", "JUNIN-1"] { _ = add_lot(staff, luz, label, 1_000) }
+    tab = staff.open_tab("/blends/new")
+    tab.type(picker, "junin-1")
+    expect listed(tab) == ["JUNIN-1", "JUNÍN-1"]
+    tab.press("enter")
+    enter(tab, picker, "junín-1")
+    expect recipe(tab) == ["JUNIN-1", "JUNÍN-1"]
+  })
+}
+
 test "Enter on a label that's in the recipe adds nothing, and doesn't record the blend" {
   play(() => {
     tab = two_lots().0.open_tab("/blends/new")
@@ -260,6 +274,22 @@ test "Enter adds a lot by part of its label, and in another field records the bl
     it.tab.type("Grams of LUZ-2", "40000")
     it.tab.press_in(each("Grams of LUZ-2", "Name"), "enter")
     expect it.recorded() == [("B-0001", 100_000)]
+  })
+}
+
+test "with all the stock in the recipe, only a search that's typed is said to match nothing" {
+  play(() => {
+    it = half_a_blend()
+    enter(it.tab, picker, "LUZ-2")
+    for label in ["LUZ-1", "LUZ-2"] { it.tab.type("Grams of {label}", "400") }
+    it.tab.click(picker)
+    it.tab.press("enter")
+    expect listed(it.tab) == [] and not it.tab.is_visible(no_match)
+    expect recipe(it.tab) == ["LUZ-1", "LUZ-2"] and it.recorded() == []
+
+    enter(it.tab, picker, "LUZ")
+    expect it.tab.is_visible(no_match)
+    expect recipe(it.tab) == ["LUZ-1", "LUZ-2"] and it.recorded() == []
   })
 }
 

@@ -152,3 +152,22 @@ test "the widest row of farms fits A4 with its lots' weights, in a batch and a s
     }
   })
 }
+
+test "a farm's lots open under it in the outline, and are printed in the table alone" {
+  set_time_limit(3m)
+  play(() => {
+    it = empty_factory()
+    sol = add_farm(it.staff, "El Sol", :peru)
+    _ = it.add_batch([(it.luz, "LUZ-1", 300), (it.luz, "LUZ-2", 500), (sol, "SOL-1", 200)])
+    tab = it.urs.open_tab("/batches/1")
+    tab.click("Outline")
+    for name in ["Finca Luz", "Unnamed farms"] { tab.click(css("[role=treeitem]", showing: name)) }
+    (batch, farm, pool) =
+      ("Bean blend B-0001 1’000 g", "Finca Luz, Piura, Peru 800 g", "Unnamed farms, Peru 200 g")
+    expect tab.texts(css("[role=treeitem]")) == [batch, farm, "LUZ-2 500 g", "LUZ-1 300 g", pool]
+
+    start_printing(tab)
+    expect rows(tab) == [batch, farm, pool]
+    expect tab.texts(css("td div")) == ["LUZ-2 (500 g)", "LUZ-1 (300 g)"]
+  })
+}
