@@ -1,10 +1,8 @@
-// Joining, signing in, and a user's own account.
+// Signing in, and a user's own account. Accounts come from the invitations in people.stet.
 import calls
 import server/backend { Password, Session, User }
 import server/members { Members }
-import ../share/joining { anyone_may_join }
 import ./access
-import ./account_mail
 import ./roles
 import ./state { database, State }
 
@@ -39,10 +37,8 @@ export query me(user: User, db: State) -> Me {
   Me { name: name_of(db, user.id), kind: kind_of(db, user.id, user.role) }
 }
 
-// The page calls this twice: the first call mails a code, and the second brings it. Without that, a
-// stranger could take someone's address, and be given their records by staff who go by it. The
-// function that's passed last runs in the transaction that adds the user. It can refuse them or
-// save rows.
+// Everyone is invited, so this only refuses, and the page never calls it.
+// allow(unread): without these parameters, a request would be refused for its fields instead.
 export mutation join(
   edit session: Session,
   name: UserName,
@@ -52,14 +48,9 @@ export mutation join(
 ) by anyone {
   safe to repeat
 
-  // Everyone is invited here, so `anyone_may_join` has to stay off.
   claim backend.sign_up_with_code never called
 
-  if not anyone_may_join { fail calls.forbidden("You need an invitation to join.") }
-  account_mail.check_can_send()
-  backend.sign_up_with_code(edit session, email, password, code, database, (draft, user) => {
-    draft.state.names.insert(user.id, name)
-  })
+  fail calls.forbidden("You need an invitation to join.")
 }
 
 export mutation sign_in(edit session: Session, email: Text, password: Password) by anyone {

@@ -1,6 +1,6 @@
 // Scenes run the real main on a simulated network, disk and clock.
 import server/scenarios
-import ./account { joined }  // so that stet eval has it
+import ./helpers/factories { small_factory }  // so that stet eval has it
 
 // Starts the server and runs a scene. Put any settings that the server needs here, as in "LIMIT=5".
 pub fn play(scene: fn()) { play_with_files([], scene) }

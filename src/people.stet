@@ -19,8 +19,8 @@ import ./state { database, State }
 
 pub type Seat = state.Seat
 
-// If the role went to whoever joined first, a stranger could take over a new server. If no admin
-// can sign in, a new ADMIN_EMAIL adds another, who can then disable the old ones.
+// Everyone else is invited, so the first admin has to come from the settings. If no admin can sign
+// in, a new ADMIN_EMAIL adds another, who can then disable the old ones.
 pub fn add_first_admin() {
   members.add_admin_from_env_with(
     "ADMIN_EMAIL",

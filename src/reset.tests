@@ -1,12 +1,12 @@
 import test_tabs { open_tab }
 import server/scenarios { anonymous, checkpoint }
-import ./account { joined }
-import ./helpers/accounts { mailed_code, sign_in_by_form }
+import ./helpers/accounts { invited, mailed_code, sign_in_by_form }
 import ./main { play }
+import ./account
 
 test "a mailed link replaces a forgotten password, and works once" with scenarios, test_tabs {
   play(() => {
-    (old_session, tab, since) = (joined("ann"), open_tab("/"), checkpoint())
+    ((old_session, _), tab, since) = (invited("ann"), open_tab("/"), checkpoint())
     tab.click("Forgot your password?")
     tab.type("Email", "ann@example.com")
     tab.click("Send a link")

@@ -42,7 +42,6 @@ pub fn add(edit router: backend.Router) {
   statements.add_routes(edit router)
   whereabouts.add_routes(edit router)
   backend.add_sign_out(edit router, database)
-  router.background(() => account_mail.send_codes(database))
   router.background(() => account_mail.send_links(database))
 }
 

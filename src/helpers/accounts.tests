@@ -41,13 +41,12 @@ pub fn id_of(staff: TestClient, name: Str) -> Text {
   copy (everyone.first_where(it => it.email == "{name}@example.com") else panic("not listed")).id
 }
 
-// Returns the code in the newest mail to them, which starts with that or with a link that ends in
-// it.
+// Returns the code in the newest mail to them, which starts with a link that ends in it.
 pub fn mailed_code(name: Str, since: Checkpoint) -> Text {
   to_them: Text = "MAIL {name.lower_ascii()}@example.com"
   expect becomes_true(20s, () => not since.outgoing_calls(to_them).is_empty())
   line = copy last_as_reply(since.outgoing_calls(to_them)).body.lines()[0]
-  Text(line.cut('#').1 else line)
+  Text(line.cut('#').1 else panic("it has no link"))
 }
 
 pub fn sign_in_by_form(tab: BrowserTab, name: Str, password: Str) {
