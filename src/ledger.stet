@@ -107,7 +107,7 @@ fn draw(db: State, source: Int, wanted: Grams, number: Int) -> List<Portion> {
     }
   }
 
-  cuts = divide(db, source, wanted)
+  cuts = cuts_for(db, source, wanted)
   var drawn = List<Portion>()
   for Cut { portion_id, portion, grams } in cuts {
     route = Route.of([source] + portion.route)
@@ -130,7 +130,7 @@ fn draw(db: State, source: Int, wanted: Grams, number: Int) -> List<Portion> {
 data Cut { portion_id: Text, portion: Portion, grams: Grams }
 
 // Returns where `wanted` grams of the blend `source` come from, for a later blend or a delivery.
-fn divide(db: State, source: Int, wanted: Grams) -> List<Cut> {
+fn cuts_for(db: State, source: Int, wanted: Grams) -> List<Cut> {
   claim succeeds == (wanted <= db.left_in(:blend(source)))
   claim if succeeds { result.sum(cut => Int(cut.grams)) == wanted }
   claim if succeeds { result.all_distinct(cut => cut.portion_id) }
@@ -242,7 +242,7 @@ pub fn pack(edit db: State, edit tx: Tx, number: Int, source: Int, wanted: Grams
     has_packed(old db, db, number, wanted) and has_lost(old db, db, source, wanted)
   }
 
-  cuts = divide(db, source, wanted)
+  cuts = cuts_for(db, source, wanted)
   for at, Cut { portion_id, portion, grams } in cuts {
     invariant every i in at..cuts.size {
       identical(db.portions.row(cuts[i].portion_id), some(cuts[i].portion))

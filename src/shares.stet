@@ -1,4 +1,5 @@
 // Divides a weight into whole grams, without making or losing one.
+import ../share/rounding
 import ../share/weights { Grams, Part }
 
 must only panic explicitly
@@ -30,9 +31,9 @@ pub fn split(wanted: Grams, stocks: [Part], whole: Int) -> List<Part> {
   }
 
   // A fraction is counted in parts of a gram, of which `whole` make one.
-  var shares = List<Part>(), fractions = List<Int>()
+  var shares = List<Part>(), fractions = List<rounding.Fraction>()
   for at, stock in stocks {
-    invariant shares.sum(share => Int(share)) * whole + fractions.sum()
+    invariant shares.sum(share => Int(share)) * whole + fractions.sum(it => Int(it))
       == wanted * stocks[..at].sum(it => Int(it))
     invariant every i in 0..at { fractions[i] == wanted * stocks[i] % whole }
 
@@ -40,21 +41,17 @@ pub fn split(wanted: Grams, stocks: [Part], whole: Int) -> List<Part> {
     fractions.push(wanted * stock % whole)
   }
 
-  spare = wanted - shares.sum(share => Int(share))
-
-  // No fraction makes a gram, so there are enough shares for each spare gram to go to its own.
-  proof sum_bounds(fractions, fraction => fraction, 0, whole)
-  prove 0 <= spare <= stocks.size
-
-  ranked = List.filled_by(stocks.size, at => at).sorted_by(at => (-fractions[at], at))
+  extras = rounding.hand_out(wanted - shares.sum(share => Int(share)), fractions, whole)
   spec floors = shares
-  for given, at in ranked[..spare] {
-    invariant every k in 0..ranked.size { shares[ranked[k]] == floors[ranked[k]] + Int(k < given) }
-    invariant ranked[given..].sum(it => fractions[it]) >= (spare - given) * whole
+  for at, extra in extras {
+    invariant shares.size == floors.size
+    invariant every i in 0..shares.size {
+      shares[i] == floors[i] + if i < at { extras[i] } else { 0 }
+    }
 
-    // The fractions that are left make a gram or more, so this one, the largest, isn't zero.
-    proof sum_bounds(ranked[given..], it => fractions[it], 0, fractions[at])
-    shares[at] += 1
+    invariant shares.sum(it => Int(it)) == floors.sum(it => Int(it)) + extras[..at].sum()
+
+    shares[at] += extra
   }
 
   // How far each share has ended up from its exact proportion.

@@ -2,6 +2,7 @@
 // don't add up, so the total is rounded first, and then divided among what it's made of. This sees
 // only what the buyer does, so a pool's kilograms say nothing of the lots in it.
 import ../../share/countries { Country }
+import ../../share/rounding
 import ../../share/traces { DeliveryNote, NamedFarm, Strand, weight_of }
 import ../../share/weights { in_grams, in_whole_kilos }
 import ./supply { CountryShare, Supply }
@@ -42,32 +43,12 @@ fn divide(whole: Weight, parts: [Int]) -> List<Weight> {
     every b in result { a.grams <= b.grams or a.kilos >= b.kilos }
   }
 
-  var divided = parts.map(grams => Weight { grams, kilos: grams.floor_div(1000) })
-  fractions = parts.map(grams => grams.floor_mod(1000))
-  spare = whole.kilos - divided.sum(it => it.kilos)
-  prove divided.sum(it => it.kilos) * 1000 + fractions.sum() == whole.grams
+  floors = parts.map(grams => grams.floor_div(1000))
+  fractions = parts.map(grams => rounding.Fraction(grams.floor_mod(1000)))
+  prove floors.sum() * 1000 + fractions.sum(it => Int(it)) == whole.grams
 
-  // No fraction makes a kilogram, so there are enough parts for each spare one to go to its own.
-  proof sum_bounds(fractions, fraction => fraction, 0, 999)
-  prove 0 <= spare <= parts.size
-
-  ranked = List.filled_by(parts.size, at => at).sorted_by(at => (-fractions[at], at))
-  for given, at in ranked[..spare] {
-    invariant divided.size == parts.size
-    invariant every i in 0..parts.size { divided[i].grams == parts[i] }
-    invariant every k in 0..ranked.size {
-      divided[ranked[k]].kilos == parts[ranked[k]].floor_div(1000) + Int(k < given)
-    }
-
-    invariant divided.sum(it => it.kilos) == whole.kilos - spare + given
-    invariant ranked[given..].sum(it => fractions[it]) > (spare - given - 1) * 1000
-
-    // The fractions that are left still call for a kilogram, so this one, the largest, isn't zero.
-    proof sum_bounds(ranked[given..], it => fractions[it], 0, fractions[at])
-    divided[at] = Weight { grams: parts[at], kilos: parts[at].floor_div(1000) + 1 }
-  }
-
-  divided
+  extras = rounding.hand_out(whole.kilos - floors.sum(), fractions, 1000)
+  List.filled_by(parts.size, at => Weight { grams: parts[at], kilos: floors[at] + extras[at] })
 }
 
 // Returns a weight for each of `notes`.
