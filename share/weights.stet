@@ -1,4 +1,4 @@
-// Weights are whole grams throughout.
+// Weights are entered, saved and sent in whole grams. Kilograms are only ever shown.
 
 pub const max_grams = 1_000_000_000
 
@@ -17,15 +17,17 @@ pub fn in_grams(grams: Int) -> Text { "{grouped(grams)} g" }
 expect in_grams(1_250_000) == "1’250’000 g"
 expect in_grams(0) == "0 g"
 
+// For a statement, whose weights have already been rounded to kilograms.
 pub fn in_whole_kilos(kilos: Int) -> Text { "{grouped(kilos)} kg" }
 
-pub fn in_kilos(grams: Grams) -> Text {
+// For the hint under a field of grams, so it rounds nothing.
+pub fn grams_as_exact_kilos(grams: Grams) -> Text {
   (whole, rest) = (grams / 1000, grams % 1000)
   if rest == 0 { in_whole_kilos(whole) } else { "{grouped(whole)}.{rest.zero_pad(3)} kg" }
 }
 
-expect in_kilos(1_250_000) == "1’250 kg"
-expect in_kilos(62_050) == "62.050 kg"
+expect grams_as_exact_kilos(1_250_000) == "1’250 kg"
+expect grams_as_exact_kilos(62_050) == "62.050 kg"
 
 // Rounds to a tenth of a percent, but never shows some of a whole as none of it, or as all.
 pub fn percent(part: Int, whole: Int) -> Text {

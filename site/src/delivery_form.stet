@@ -5,7 +5,7 @@ import locale
 import widgets/toasts
 import ../../share/names { with_place }
 import ../../share/products { delivery_code }
-import ../../share/weights { in_grams, in_kilos }
+import ../../share/weights { in_grams, grams_as_exact_kilos }
 import ../../src/blends { ListedBlend }
 import ../../src/buyers { ListedBuyer }
 import ../../src/deliveries { NewDelivery }
@@ -68,7 +68,7 @@ view DeliveryForm(offered: [ListedBlend], all_buyers: [ListedBuyer], on.close) {
       <div class="field-pair">
         <Field
           label="Grams of cocoa"
-          hint={@draft.grams.value().map(in_kilos) else ""}
+          hint={@draft.grams.value().map(grams_as_exact_kilos) else ""}
           inputmode="numeric"
           value={edit @draft.grams}
           required

@@ -6,23 +6,23 @@ import extra/data_table
 import ../../share/products { blend_code, delivery_code }
 import ../../share/traces { DeliveryNote }
 import ./figures { one_page }
-import ./kilos { Unit }
 
 // The weights sort by `grams`, whichever unit they're shown in.
-data NoteRow { code: Text, delivered_on: time.Date, batch: Text, grams: Int, weight: Text }
+pub data NoteRow { code: Text, delivered_on: time.Date, batch: Text, grams: Int, weight: Text }
 
-NoteRow is fields.Fields
+pub NoteRow is fields.Fields
 
-pub view DeliveryNotes(notes: [DeliveryNote], names_batches: Bool = false, unit: Unit = :grams) {
-  live weights = kilos.of_deliveries(notes)
-  live rows = List.filled_by(notes.size, at => NoteRow {
-    code: delivery_code(notes[at].number),
-    delivered_on: notes[at].delivered_on,
-    batch: blend_code(notes[at].blend),
-    grams: notes[at].grams,
-    weight: @weights[at].shown_in(unit),
-  })
+pub fn NoteRow.new(note: DeliveryNote, weight: Str) -> NoteRow {
+  NoteRow {
+    code: delivery_code(note.number),
+    delivered_on: note.delivered_on,
+    batch: blend_code(note.blend),
+    grams: note.grams,
+    weight,
+  }
+}
 
+pub view DeliveryNotes(rows: [NoteRow], total: Str, names_batches: Bool = false) {
   live columns = [
     data_table.column("code", "Delivery"),
     data_table.column("delivered_on", "Date"),
@@ -30,7 +30,7 @@ pub view DeliveryNotes(notes: [DeliveryNote], names_batches: Bool = false, unit:
     data_table.column("grams", "Weight"),
   ]
   var query = one_page
-  live table = data_table.table(@rows, row => row.code, @columns, @query, on.query: @query = value)
+  live table = data_table.table(rows, row => row.code, @columns, @query, on.query: @query = value)
 
   <section id="your-deliveries">
     <h2>"Your deliveries"</h2>
@@ -44,9 +44,6 @@ pub view DeliveryNotes(notes: [DeliveryNote], names_batches: Bool = false, unit:
         }
       }
     </data_table.Table>
-    <div class="total">
-      "Delivered to you"
-      <output>{kilos.total(notes.sum(note => note.grams)).shown_in(unit)}</output>
-    </div>
+    <div class="total">"Delivered to you" <output>{total}</output></div>
   </section>
 }

@@ -5,7 +5,7 @@ import ../../share/countries { Country }
 import ../../share/rounding
 import ../../share/traces { DeliveryNote, NamedFarm, Strand, weight_of }
 import ../../share/weights { in_grams, in_whole_kilos }
-import ./supply { CountryShare, Supply }
+import ./supply { CountryShare, LotShare, Supply }
 
 // A true weight, and the kilograms that stand for it. They're less than a kilogram apart.
 pub type Weight { pub readonly grams: Int, pub readonly kilos: Int }
@@ -51,13 +51,19 @@ fn divide(whole: Weight, parts: [Int]) -> List<Weight> {
   List.filled_by(parts.size, at => Weight { grams: parts[at], kilos: floors[at] + extras[at] })
 }
 
-// Returns a weight for each of `notes`.
-pub fn of_deliveries(notes: [DeliveryNote]) -> List<Weight> {
-  claim result.size == notes.size
-  claim every i in 0..notes.size { result[i].grams == notes[i].grams }
-  claim result.sum(it => it.kilos) == total(notes.sum(note => note.grams)).kilos
+// Each kind of line is a row of the statement, and its weight.
+pub data DeliveryLine { note: DeliveryNote, weight: Weight }
 
-  divide(total(notes.sum(note => note.grams)), notes.map(note => note.grams))
+pub fn by_delivery(notes: [DeliveryNote]) -> List<DeliveryLine> {
+  claim result.size == notes.size
+  claim every i in 0..notes.size {
+    result[i].note == notes[i] and result[i].weight.grams == notes[i].grams
+  }
+
+  claim result.sum(line => line.weight.kilos) == total(notes.sum(note => note.grams)).kilos
+
+  divided = divide(total(notes.sum(note => note.grams)), notes.map(note => note.grams))
+  List.filled_by(notes.size, at => DeliveryLine { note: notes[at], weight: divided[at] })
 }
 
 pub data CountryLine { share: CountryShare, weight: Weight }
@@ -76,15 +82,16 @@ pub fn by_country(strands: [Strand]) -> List<CountryLine> {
   List.filled_by(shares.size, at => CountryLine { share: shares[at], weight: divided[at] })
 }
 
-// `lots` has a weight for each of the supply's lots.
+pub data LotLine { lot: LotShare, weight: Weight }
+
 pub type SupplyLine {
   pub readonly supply: Supply,
   pub readonly weight: Weight,
-  pub readonly lots: List<Weight>,
+  pub readonly lots: List<LotLine>,
 }
-  claim @weight.grams == @supply.grams and @lots.size == @supply.lots.size
-  claim every i in 0..@lots.size { @lots[i].grams == @supply.lots[i].grams }
-  claim @lots.is_empty() or @lots.sum(lot => lot.kilos) == @weight.kilos
+  claim @weight.grams == @supply.grams and @lots.map(line => line.lot) == @supply.lots
+  claim every line in @lots { line.weight.grams == line.lot.grams }
+  claim @lots.is_empty() or @lots.sum(line => line.weight.kilos) == @weight.kilos
 
 spec fn kilos_from(lines: [SupplyLine], country: Country) -> Int {
   lines.sum(it => if it.supply.supplier.country == country { it.weight.kilos } else { 0 })
@@ -144,5 +151,7 @@ fn line_of(given: Supply, weight: Weight) -> SupplyLine {
   proved require weight.grams == given.grams and given.has_all_its_lots()
 
   if given.lots.is_empty() { return SupplyLine { supply: given, weight, lots: [] } }
-  SupplyLine { supply: given, weight, lots: divide(weight, given.lots.map(lot => lot.grams)) }
+  divided = divide(weight, given.lots.map(lot => lot.grams))
+  lots = List.filled_by(given.lots.size, at => LotLine { lot: given.lots[at], weight: divided[at] })
+  SupplyLine { supply: given, weight, lots }
 }

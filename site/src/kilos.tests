@@ -33,7 +33,8 @@ fn pooled(country: Country, grams: Int) -> Strand {
 }
 
 fn describe(line: SupplyLine) -> Text {
-  "{line.supply.supplier.id()} {line.weight.kilos} ({line.lots.map(it => "{it.kilos}").join(" ")})"
+  lots = line.lots.map(it => "{it.weight.kilos}").join(" ")
+  "{line.supply.supplier.id()} {line.weight.kilos} ({lots})"
 }
 
 test "a farm's lots add up to what the farm was given, even where that isn't its nearest" {
@@ -90,7 +91,10 @@ test "every level adds up, and the rows stay as in grams" (given: [(Source, Hund
 
   for line in lines {
     expect line.weight.grams == line.supply.grams
-    expect line.lots.map(it => it.grams) == line.supply.lots.map(it => it.grams)
-    if not line.supply.supplier.is_pool() { expect_division(line.weight, line.lots) }
+    expect line.lots.map(it => (it.lot, it.weight.grams))
+      == line.supply.lots.map(lot => (lot, lot.grams))
+    if not line.supply.supplier.is_pool() {
+      expect_division(line.weight, line.lots.map(it => it.weight))
+    }
   }
 }

@@ -6,7 +6,7 @@ import locale
 import time
 import widgets/combobox { Option }
 import widgets/dialog
-import ../../share/weights { in_kilos }
+import ../../share/weights { grams_as_exact_kilos }
 import ../../src/farms { ListedFarm }
 import ../../src/lots { ListedLot, LotDetails }
 import ./forms { DateField, Field, FormButtons, FormDialog }
@@ -88,7 +88,7 @@ view LotFields(
   <div class="field-pair">
     <Field
       label="Weight in grams"
-      hint={@lot.grams.value().map(in_kilos) else ""}
+      hint={@lot.grams.value().map(grams_as_exact_kilos) else ""}
       inputmode="numeric"
       value={edit @lot.grams}
       required

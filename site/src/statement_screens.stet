@@ -6,12 +6,12 @@ import time
 import ../../share/periods { period_problem }
 import ../../share/weights { percent }
 import ../../src/statements { Statement }
-import ./delivery_notes { DeliveryNotes }
+import ./delivery_notes { DeliveryNotes, NoteRow }
 import ./figures { CountryName }
 import ./forms { Field }
-import ./kilos { CountryLine, Unit }
+import ./kilos { CountryLine, SupplyLine, Unit }
 import ./layout { Shell }
-import ./trace_view { SupplierTable }
+import ./supplier_table { LotRow, SupplierRow, SupplierTable }
 
 view StatementScreen(
   edit first: time.Date? = none,
@@ -88,10 +88,14 @@ view StatementView(statement: Statement, edit unit: Unit, on.choose: Period) {
 }
 
 view Figures(statement: Statement, unit: Unit) {
+  live total = kilos.total(statement.grams).shown_in(unit)
   live countries = kilos.by_country(statement.strands)
+  live suppliers = kilos.by_supplier(statement.strands, statement.farms).map(it => row_of(it, unit))
+  live notes =
+    kilos.by_delivery(statement.deliveries).map(it => NoteRow(it.note, it.weight.shown_in(unit)))
 
   <dl class="stats">
-    <div><dt>"Cocoa delivered"</dt><dd>{kilos.total(statement.grams).shown_in(unit)}</dd></div>
+    <div><dt>"Cocoa delivered"</dt><dd>{@total}</dd></div>
     <div><dt>"Deliveries"</dt><dd>"{statement.deliveries.size}"</dd></div>
     <div>
       <dt>"From named farms"</dt>
@@ -116,7 +120,12 @@ view Figures(statement: Statement, unit: Unit) {
   <section id="suppliers">
     <h2>"Farms and pools"</h2>
     <p class="muted">"Farms choose who sees their name, and the rest are pooled by country."</p>
-    <SupplierTable strands={statement.strands} farms={statement.farms} unit={unit}/>
+    <SupplierTable rows={@suppliers} total={@total}/>
   </section>
-  <DeliveryNotes notes={statement.deliveries} names_batches unit={unit}/>
+  <DeliveryNotes rows={@notes} total={@total} names_batches/>
+}
+
+fn row_of(line: SupplyLine, unit: Unit) -> SupplierRow {
+  lots = line.lots.map(it => LotRow { label: it.lot.label, weight: it.weight.shown_in(unit) })
+  SupplierRow(line.supply, line.weight.shown_in(unit), lots)
 }

@@ -1,16 +1,12 @@
 // All that's shown of a Trace. A buyer's screen and the staff's preview both draw this.
-import fields
-import extra/data_table
 import widgets/tabs
-import ../../share/countries { Country }
-import ../../share/names { with_place }
-import ../../share/traces { NamedFarm, Strand, Trace }
+import ../../share/traces { NamedFarm, Trace }
 import ../../share/weights { in_grams, percent }
-import ./delivery_notes { DeliveryNotes }
+import ./delivery_notes { DeliveryNotes, NoteRow }
 import ./diagram { Diagram, Outline }
-import ./figures { CountryName, OriginBar, one_page }
-import ./kilos { SupplyLine, Unit }
-import ./supply
+import ./figures { OriginBar }
+import ./supplier_table { LotRow, SupplierRow, SupplierTable }
+import ./supply { Supply }
 
 table Form | label: Str {
   diagram  | "Diagram"
@@ -20,6 +16,8 @@ table Form | label: Str {
 pub view TraceView(batch: Trace) {
   live tree = supply.tree_of(batch)
   live countries = supply.by_country(batch.strands)
+  live suppliers = supply.by_supplier(batch.strands, batch.farms).map(row_of)
+  live notes = batch.deliveries.map(note => NoteRow(note, in_grams(note.grams)))
 
   // A phone has room for more of the outline than of the diagram, unless its indents fill the line.
   live is_shallow = batch.strands.all(strand => strand.route.size <= 4)
@@ -62,82 +60,17 @@ pub view TraceView(batch: Trace) {
   </div>
   <section>
     <h2>"Farms and pools"</h2>
-    <SupplierTable strands={batch.strands} farms={batch.farms}/>
+    <SupplierTable rows={@suppliers} total={in_grams(batch.grams)}/>
   </section>
-  if not batch.deliveries.is_empty() { <DeliveryNotes notes={batch.deliveries}/> }
+  if not @notes.is_empty() {
+    <DeliveryNotes rows={@notes} total={in_grams(@notes.sum(note => note.grams))}/>
+  }
   <Stories farms={batch.farms.filter(farm => not farm.story.is_blank())}/>
 }
 
-data LotLine { key label: Text, weight: Text }
-
-LotLine is fields.Fields
-
-// The weights sort by `grams`, whichever unit they're shown in.
-data SupplierRow {
-  id: Text,
-  name: Text,
-  is_pool: Bool,
-  country: Country,
-  lots: List<LotLine>,
-  grams: Int,
-  weight: Text,
-}
-
-SupplierRow is fields.Fields
-
-fn SupplierRow.new(line: SupplyLine, unit: Unit) -> SupplierRow {
-  given = line.supply
-  SupplierRow {
-    id: given.supplier.id(),
-    name: if given.region is some(region) { with_place(given.name, region) } else { given.name },
-    is_pool: given.supplier.is_pool(),
-    country: given.supplier.country,
-    lots: List.filled_by(given.lots.size, at => LotLine {
-      label: given.lots[at].label,
-      weight: line.lots[at].shown_in(unit),
-    }),
-    grams: given.grams,
-    weight: line.weight.shown_in(unit),
-  }
-}
-
-pub view SupplierTable(strands: [Strand], farms: [NamedFarm], unit: Unit = :grams) {
-  live rows = kilos.by_supplier(strands, farms).map(line => SupplierRow(line, unit))
-  live total = @rows.sum(row => row.grams)
-  live columns = [
-    data_table.column("name", "Farm"),
-    data_table.column("country", "Country"),
-    data_table.column("lots", "Lots", has_data: false),
-    data_table.column("grams", "Weight"),
-    data_table.column("share", "Share", numeric: true, has_data: false),
-  ]
-  var query = one_page
-  live table = data_table.table(@rows, row => row.id, @columns, @query, on.query: @query = value)
-
-  <data_table.Table table={@table} label="Farms and pools">
-    view cell(row, field) {
-      match field {
-        "name" => if row.is_pool {
-          <em>{row.name}</em>
-        } else {
-          <strong class="typed">{row.name}</strong>
-        }
-        "country" => <CountryName country={row.country}/>
-        "grams" => "{row.weight}"
-        "share" => "{percent(row.grams, @total)}"
-        else => {
-          if row.is_pool { <span class="muted">"Not shared"</span> }
-          for lot in row.lots {
-            <div class="muted typed">
-              // Without <bdi>, a label in Arabic would reverse the weight's groups of digits.
-              <bdi>{lot.label}</bdi>" " <span class="lot-weight">"({lot.weight})"</span>
-            </div>
-          }
-        }
-      }
-    }
-  </data_table.Table>
-  <div class="total">"Total" <output>{kilos.total(@total).shown_in(unit)}</output></div>
+fn row_of(given: Supply) -> SupplierRow {
+  lots = given.lots.map(lot => LotRow { label: lot.label, weight: in_grams(lot.grams) })
+  SupplierRow(given, in_grams(given.grams), lots)
 }
 
 view Stories(farms: [NamedFarm]) {

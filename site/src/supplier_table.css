@@ -1,0 +1,1 @@
+.lot-weight { white-space: nowrap }
