@@ -2,10 +2,12 @@
 // works out every figure and drawing from that.
 import time
 import ./countries { Country }
-import ./products { Product }
+import ./products { Product, blend_code }
 
 // All that a buyer is told about a blend. None of it is text that someone typed.
 pub data BlendTag { key number: Int, product: Product, made_on: time.Date }
+
+pub fn BlendTag.title(self) -> Text { "{@product.label} {blend_code(@number)}" }
 
 // All that a buyer is told about a delivery of their own.
 pub data DeliveryNote { key number: Int, blend: Int, delivered_on: time.Date, grams: Int }

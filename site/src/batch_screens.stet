@@ -3,7 +3,6 @@ import icons { Icon }
 import locale
 import text_search
 import ../../share/names { with_place }
-import ../../share/products { blend_code }
 import ../../share/traces { BlendTag, Trace }
 import ../../share/weights { in_grams, percent }
 import ../../src/batches
@@ -38,7 +37,7 @@ view BatchesScreen(edit search: Text = "") at "/batches" in Shell {
 
 fn words_of(brief: Trace) -> Text {
   countries = supply.by_country(brief.strands).map(share => Text(share.country.label))
-  "{title_of(brief.batch)} {farms_in(brief)} {countries.join(" ")}"
+  "{brief.batch.title()} {farms_in(brief)} {countries.join(" ")}"
 }
 
 fn farms_in(brief: Trace) -> Text {
@@ -50,7 +49,7 @@ view BatchCard(brief: Trace) {
 
   <article class="card stack batch-card">
     <hgroup>
-      <h2><a href="/batches/{brief.batch.number}">{title_of(brief.batch)}</a></h2>
+      <h2><a href="/batches/{brief.batch.number}">{brief.batch.title()}</a></h2>
       <p>"{in_grams(brief.grams)} · made {locale.date(brief.batch.made_on)}"</p>
     </hgroup>
     <OriginBar countries={@countries}/>
@@ -77,8 +76,6 @@ view BatchScreen(number: Int) at "/batches/{number}" in Shell {
 }
 
 pub view BatchHeading(batch: BlendTag) {
-  <title>{title_of(batch)}</title>
-  <hgroup><h1>{title_of(batch)}</h1><p>"Made {locale.date(batch.made_on, :long)}"</p></hgroup>
+  <title>{batch.title()}</title>
+  <hgroup><h1>{batch.title()}</h1><p>"Made {locale.date(batch.made_on, :long)}"</p></hgroup>
 }
-
-fn title_of(batch: BlendTag) -> Text { "{batch.product.label} {blend_code(batch.number)}" }

@@ -3,6 +3,7 @@
 // blend on its way, and is as thick as its share of the batch. Each branch has rows of its own, so
 // no two streams cross.
 import ./diagram_lettering { Lettered, Lettering, blend_width, supplier_width }
+import ./levels { levels_below }
 import ./supply { Node, Supplier }
 
 const least_height = 50.0
@@ -63,7 +64,7 @@ pub data Drawing {
 // The gaps close up if the tree then fits in `room`, as up to four stages do in the usual width.
 // They're whole, so they add up exactly.
 pub fn Drawing.new(tree: Lettered, room: F64 = usual_width) -> Drawing {
-  stages = F64(stages_in(tree))
+  stages = F64(levels_below(tree, branch => branch.children[..]))
   fitting = ((min(room, usual_width) - supplier_width) / stages - blend_width).floor()
   gap = if fitting >= least_gap { fitting } else { usual_gap }
   scale = Scale { gap, per_gram: batch_thickness / F64(tree.grams) }
@@ -78,10 +79,6 @@ data Stream { supplier: Supplier, thickness: F64 }
 
 // A card, and the streams that leave it, from the top down.
 data Placed { card: Card, streams: List<Stream> }
-
-fn stages_in(branch: Lettered) -> Int {
-  branch.children.map(child => stages_in(child) + 1).max() else 0
-}
 
 // Adds a branch below what's drawn so far. Its card's right edge goes at `right`.
 fn Drawing.place(edit self, branch: Lettered, right: F64, scale: Scale) -> Placed {

@@ -20,6 +20,8 @@ pub fn Supply.place(self) -> Text {
   if @region is some(region) { "{region}, {country}" } else { country }
 }
 
+pub fn Supply.title(self) -> Text { "{@name}, {@place()}" }
+
 pub spec fn Supply.has_all_its_lots(self) -> Bool {
   @lots.is_empty() or @lots.sum(lot => lot.grams) == @grams
 }

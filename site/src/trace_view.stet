@@ -3,8 +3,9 @@ import widgets/tabs
 import ../../share/traces { NamedFarm, Trace }
 import ../../share/weights { in_grams, percent }
 import ./delivery_notes { DeliveryNotes, NoteRow }
-import ./diagram { Diagram, Outline }
+import ./diagram { Diagram }
 import ./figures { OriginBar }
+import ./outline { Outline }
 import ./supplier_table { LotRow, SupplierRow, SupplierTable }
 import ./supply { Supply }
 
@@ -19,9 +20,10 @@ pub view TraceView(batch: Trace) {
   live suppliers = supply.by_supplier(batch.strands, batch.farms).map(row_of)
   live notes = batch.deliveries.map(note => NoteRow(note, in_grams(note.grams)))
 
-  // A phone has room for more of the outline than of the diagram, unless its indents fill the line.
-  live is_shallow = batch.strands.all(strand => strand.route.size <= 4)
-  var shown: Form = if @is_shallow and Window.matches_media("(max-width: 640px)") {
+  // A phone has room for more of the outline than of the diagram. Past five stages, though, the
+  // outline's indents close up, which makes it harder to see what went into what.
+  live has_few_stages = batch.strands.all(strand => strand.route.size <= 4)
+  var shown: Form = if @has_few_stages and Window.matches_media("(max-width: 640px)") {
     :outline
   } else {
     :diagram
