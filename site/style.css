@@ -1,4 +1,5 @@
 @import "stet/look";
+@import "./print.css";
 
 @palette { color: #8a4420; gray: warm }
 
@@ -25,17 +26,6 @@
 .supply-outline .tree-text { align-items: baseline; gap: .5rem; padding-block: 4px }
 .supply-outline .tree-label { white-space: normal; overflow-wrap: anywhere }
 .supply-outline .tree-detail { flex: none }
-
-@media print {
-  .screen-only { display: none !important }
-  tr { break-inside: avoid }
-
-  /* A large total runs into the gap beside it, and so keeps its unit. */
-  .stats dd { white-space: nowrap }
-
-  /* For what someone typed. One word that's too wide for the sheet would shrink the whole printout. */
-  .typed { display: block; min-width: 7.5rem; overflow-wrap: anywhere }
-}
 
 .sign-in { width: 100%; max-width: 24rem; margin-inline: auto }
 .signed-out { visibility: hidden }

@@ -7,5 +7,3 @@ input[type=search] { flex: 0 1 20rem }
 
 /* The link covers its whole card. */
 .batch-card a::after { content: ""; position: absolute; inset: 0 }
-
-@media print { .ghost { display: none } }

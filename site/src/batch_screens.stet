@@ -69,8 +69,12 @@ view BatchScreen(number: Int) at "/batches/{number}" in Shell {
 
   <header>
     <BatchHeading batch={@opened.batch}/>
-    <a class="button ghost" href="/batches"><Icon name={icons.arrow_left}/>"All batches"</a>
-    <button class="ghost" on.click={Window.print()}><Icon name={icons.printer}/>"Print"</button>
+    <a class="button ghost screen-only" href="/batches">
+      <Icon name={icons.arrow_left}/>"All batches"
+    </a>
+    <button class="ghost screen-only" on.click={Window.print()}>
+      <Icon name={icons.printer}/>"Print"
+    </button>
   </header>
   <TraceView batch={@opened}/>
 }

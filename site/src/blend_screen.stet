@@ -62,7 +62,7 @@ view StaffHeader(blend: ListedBlend, may_delete: Bool, children: view()) {
   <title>"{blend.code} {blend.details.name}"</title>
   <header>
     <hgroup>
-      <h1 class="typed">{blend.details.name}</h1>
+      <h1 class="wraps-on-paper">{blend.details.name}</h1>
       <p>"{blend.code} · {blend.details.product.label} · made {locale.date(blend.made_on)}"</p>
     </hgroup>
     <button class="ghost" on.click={@is_editing = true}><Icon name={icons.pencil}/>"Edit"</button>

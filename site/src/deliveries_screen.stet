@@ -37,7 +37,7 @@ pub view DeliveryTable(listed: List<ListedDelivery>) {
     view cell(delivery, field) {
       match field {
         "code" => <strong>{delivery.code}</strong>
-        "buyer_name" => <span class="typed">{delivery.buyer_name}</span>
+        "buyer_name" => <span class="wraps-on-paper">{delivery.buyer_name}</span>
         "delivered_on" => "{locale.date(delivery.delivered_on)}"
         "blend_code" => <a href="/blends/{delivery.blend}">{delivery.blend_code}</a>
         "grams" => "{in_grams(delivery.grams)}"

@@ -1,5 +1,2 @@
 /* A tall diagram moves inside its frame, so that the batch is in sight. */
 .diagram { height: var(--height); max-height: max(18rem, 65svh) }
-
-@media not print { .paper-diagram { display: none } }
-.paper-diagram { margin-block-end: 1rem; break-inside: avoid }

@@ -27,7 +27,7 @@ pub view Diagram(tree: Branch) {
 
   if @lettered is some(cards) { <Framed tree={cards}/> }
   if @printed is some(Printed { drawing, size, scale }) {
-    <div class="paper-diagram">
+    <div class="paper-diagram paper-only">
       <Picture
         drawing={drawing}
         size={size}

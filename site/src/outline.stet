@@ -41,7 +41,7 @@ pub fn item_of(branch: Branch, parent_id: Str = "") -> Item {
 
 // A tree_view prints only 10,000 rows, and a tree can have five times that.
 pub view PaperOutline(batch: Item) {
-  <div class="paper-outline">
+  <div class="paper-outline paper-only">
     for i, row in rows_at_first(batch, 0) key i {
       <p class.made={row.is_open} style.--depth="{row.depth}">
         <span>{row.label}</span>" {row.detail}"

@@ -6,5 +6,3 @@
 label { display: flex; align-items: center; gap: .5rem; max-width: 100%; white-space: nowrap }
 select { width: 16rem; min-width: 0 }
 p { flex: 1 1 14rem; margin: 0 }
-
-@media print { .preview-bar { display: none } }

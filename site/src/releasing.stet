@@ -18,7 +18,7 @@ pub view PreviewBar(number: Int, all_buyers: [ListedBuyer], shown_id: Text?, rec
     }
   }
 
-  <div class="preview-bar" class.previewing={shown_id is not none}>
+  <div class="preview-bar screen-only" class.previewing={shown_id is not none}>
     <label>
       <Icon name={icons.eye}/>
       "View as"

@@ -55,7 +55,7 @@ pub view SupplierTable(rows: [SupplierRow], total: Str) {
         "name" => if row.is_pool {
           <em>{row.name}</em>
         } else {
-          <strong class="typed">{row.name}</strong>
+          <strong class="wraps-on-paper">{row.name}</strong>
         }
         "country" => <CountryName country={row.country}/>
         "grams" => "{row.weight}"
@@ -63,7 +63,7 @@ pub view SupplierTable(rows: [SupplierRow], total: Str) {
         else => {
           if row.is_pool { <span class="muted">"Not shared"</span> }
           for lot in row.lots {
-            <div class="muted typed">
+            <div class="muted wraps-on-paper">
               // Without <bdi>, a label in Arabic would reverse the weight's groups of digits.
               <bdi>{lot.label}</bdi>" " <span class="lot-weight">"({lot.weight})"</span>
             </div>

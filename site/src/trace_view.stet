@@ -83,7 +83,7 @@ view Stories(farms: [NamedFarm]) {
         for farm in farms {
           <figure class="card">
             <p>{farm.story}</p>
-            <figcaption class="muted typed">"{farm.name}, {farm.region}"</figcaption>
+            <figcaption class="muted wraps-on-paper">"{farm.name}, {farm.region}"</figcaption>
           </figure>
         }
       </div>
