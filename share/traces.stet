@@ -1,5 +1,6 @@
-// Where a batch's cocoa came from, as one person may see it. The server makes a Trace, and the page
-// works out every figure and drawing from that.
+// Where the cocoa in a batch or a statement came from, as one person may see it. The server sends
+// that as strands, in a batch's Trace or in a Statement, and the page works out every figure and
+// drawing from those.
 import time
 import ./countries { Country }
 import ./products { Product, blend_code }
@@ -18,10 +19,11 @@ pub data NamedLot { farm_id: Text, label: Text }
 // With no `lot`, this is the pool of that country's unnamed farms.
 pub data Origin { country: Country, lot: NamedLot? = none }
 
-// The cocoa that reached the batch from one origin through the blends in `route`, nearest first.
+// The cocoa from one origin, which stands for one or more of the saved portions or parcels. In a
+// batch, it came through the blends in `route`, nearest first. A statement's have no route.
 pub data Strand { origin: Origin, route: List<Int>, grams: Int }
 
-// `deliveries` has just those of the buyer who is looking, with the newest first.
+// One batch. `deliveries` has just those of the buyer who is looking, with the newest first.
 pub data Trace {
   batch: BlendTag,
   grams: Int,

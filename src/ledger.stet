@@ -5,7 +5,7 @@
 import calls
 import server/saved_state { Tx }
 import ../share/weights { Grams, Part }
-import ./shares
+import ./proportions
 import ./state { Ingredient, Parcel, Portion, Route, Source, State }
 
 // So it has to be proved that no write here breaks the `where` of a Lot or a Portion.
@@ -152,7 +152,7 @@ fn cuts_for(db: State, source: Int, wanted: Grams) -> List<Cut> {
   if wanted > whole { fail calls.invalid(too_little) }
 
   var cuts = List<Cut>()
-  for at, grams in shares.split(wanted, stocks, whole) {
+  for at, grams in proportions.split(wanted, stocks, whole) {
     // No portion is drawn on twice.
     invariant every cut in cuts {
       every i in at..held.size { cut.portion_id != held[i].0 }

@@ -7,7 +7,7 @@ import ./helpers/records {
   add_farm, add_lot, add_rework_line, blending, day, listed_lot, of_blend, of_lot,
 }
 import ./helpers/strands { contents, describe, take_part }
-import ./helpers/vats { Scoop, Share, Vat, put_back, roll }
+import ./helpers/vats { Scoop, ModelPortion, Vat, put_back, roll }
 import ./main { play }
 import ./releases
 import ./state { Lot }
@@ -29,7 +29,7 @@ test "the spare grams go to the largest fractions, in any order" with scenarios 
   })
 }
 
-test "a tiny share stays behind until its turn comes" with scenarios {
+test "a tiny portion stays behind until its turn comes" with scenarios {
   play(() => {
     staff = signed_in("admin")
     blend = blend_whole(staff, [999, 1], [0, 1])
@@ -188,30 +188,32 @@ fn mix(staff: TestClient, edit vats: List<Vat>, scoops: [Scoop]) {
     return
   }
 
-  var mixture = List<Share>()
+  var mixture = List<ModelPortion>()
   for i, at in chosen { mixture.append(vats[at].take_out(recipe[i].grams)) }
 
   number = staff.send(blending(recipe))
   expect in_order(shown_in(staff, number)) == in_order(mixture)
-  vats.push(Vat { source: :blend(number), shares: mixture })
+  vats.push(Vat { source: :blend(number), portions: mixture })
 }
 
 fn delete_last(staff: TestClient, edit vats: List<Vat>) {
   some(:blend(number)) = vats.last()?.source else return
   staff.send(Server.blends.delete(number))
   deleted = vats.pop() else never
-  put_back(edit vats, deleted.shares)
+  put_back(edit vats, deleted.portions)
 }
 
-fn shown_in(staff: TestClient, number: Int) -> List<Share> {
-  staff.send(Server.releases.preview(number, none)).strands.map(strand => Share {
+fn shown_in(staff: TestClient, number: Int) -> List<ModelPortion> {
+  staff.send(Server.releases.preview(number, none)).strands.map(strand => ModelPortion {
     lot: labels.find_where(it => it == strand.origin.lot?.label) else panic("no such lot"),
     route: strand.route,
     grams: strand.grams,
   })
 }
 
-fn in_order(mixture: [Share]) -> List<Share> { mixture.sorted_by(it => (it.lot, it.route[..])) }
+fn in_order(mixture: [ModelPortion]) -> List<ModelPortion> {
+  mixture.sorted_by(it => (it.lot, it.route[..]))
+}
 
 test "the last batches show each lot in proportion, and together exactly what it gave" (
   steps: Steps,
@@ -237,7 +239,7 @@ fn compare_with_model(steps: [Step], is_tiny: Bool) {
     ids = labels.map(label => add_lot(staff, farm_id, label, weight))
     var vats = List.filled_by(3, lot => Vat {
       source: :lot(ids[lot]),
-      shares: [Share { lot, route: [], grams: weight }],
+      portions: [ModelPortion { lot, route: [], grams: weight }],
     })
 
     for step in steps {
@@ -254,7 +256,7 @@ fn compare_with_model(steps: [Step], is_tiny: Bool) {
       if vat.left() == 0 { continue }
       batch = shown_in(staff, staff.send(blending([of_blend(number, vat.left())])))
       expect in_order(batch) == in_order(vat.take_out(vat.left()))
-      for share in batch { shown[share.lot] += share.grams }
+      for portion in batch { shown[portion.lot] += portion.grams }
     }
 
     for lot, id in ids {

@@ -1,4 +1,4 @@
-// The staff's record of the cocoa that farms have delivered.
+// The staff's record of the cocoa that has been received from farms.
 import calls { Edit, Seen }
 import fields
 import time
@@ -68,7 +68,7 @@ export mutation update(
   change: Edit<LotDetails>,
   seems_unused: Bool = false,
 ) -> LotDetails {
-  // No blend, share, release, approval or record changes, and no other lot.
+  // No blend, portion, release, approval or record changes, and no other lot.
   claim identical(db, State { ..old db, lots: db.lots, labels: db.labels })
   claim db.lots.differs_only_at((old db).lots, id)
     and db.labels.differs_only_at((old db).labels, id)

@@ -13,7 +13,7 @@ import ./deliveries
 import ./farms { FarmDetails }
 import ./helpers/accounts { seated, signed_in }
 import ./helpers/records { add_buyer, add_farm, add_lot, approve_buyer, blending, day, delivering }
-import ./helpers/vats { Scoop, Sevenths, Share, Vat, put_back, roll }
+import ./helpers/vats { Scoop, Sevenths, ModelPortion, Vat, put_back, roll }
 import ./lots { LotDetails }
 import ./main { play }
 import ./my_farm { Story }
@@ -33,7 +33,7 @@ data ModelFarm {
 data ModelLot { id: Text, farm: Int, label: Text, grams: Int }
 data ModelBuyer { id: Text, name: Text, client: TestClient, numbers: Set<Int> = Set() }
 
-data ModelDelivery { note: DeliveryNote, buyer: Int, shares: List<Share> }
+data ModelDelivery { note: DeliveryNote, buyer: Int, portions: List<ModelPortion> }
 
 data Model {
   staff: TestClient,
@@ -41,13 +41,13 @@ data Model {
   lots: List<ModelLot> = [],
   buyers: List<ModelBuyer> = [],
   vats: List<Vat> = [],
-  recorded: Map<Int, List<Share>> = Map(),  // what went into each blend
+  recorded: Map<Int, List<ModelPortion>> = Map(),  // what went into each blend
   last_number: Int = 0,
   deliveries: List<ModelDelivery> = [],  // with the newest first
   last_delivery: Int = 0,
 }
 
-// Two farms share a country, and one pool can have up to four lots.
+// Two farms portion a country, and one pool can have up to four lots.
 fn Model.new() -> Model {
   var model = Model { staff: signed_in("admin") }
   for (name, country) in [("luz", Country.peru), ("sol", :peru), ("kofi", :ghana)] {
@@ -62,7 +62,7 @@ fn Model.new() -> Model {
   for lot, (farm, grams) in [(0, 1_003), (0, 10), (1, 700), (1, 10), (2, 99)] {
     id = add_lot(model.staff, model.farms[farm].id, "L-{lot}", grams)
     model.lots.push(ModelLot { id, farm, label: "L-{lot}", grams })
-    model.vats.push(Vat { source: :lot(id), shares: [Share { lot, route: [], grams }] })
+    model.vats.push(Vat { source: :lot(id), portions: [ModelPortion { lot, route: [], grams }] })
   }
 
   for name in ["aare", "zeller"] {
@@ -155,22 +155,22 @@ fn Model.mix(edit self, scoops: [Scoop]) {
   recipe = wanted.map((at, grams) => Ingredient { source: @vats[at].source, grams })
   if not @send_if(wanted.all((at, grams) => grams <= @vats[at].left()), blending(recipe)) { return }
 
-  var mixture = List<Share>()
+  var mixture = List<ModelPortion>()
   for at, grams in wanted { mixture.append(@vats[at].take_out(grams)) }
 
   @last_number += 1
   @recorded[@last_number] = mixture
-  @vats.push(Vat { source: :blend(@last_number), shares: mixture })
+  @vats.push(Vat { source: :blend(@last_number), portions: mixture })
 }
 
 fn Model.delete(edit self, number: Int) {
   at = @vats.find_where(vat => vat.source == :blend(number))
-  is_untouched = at is some(found) and @recorded.get(number) == @vats[found].shares
+  is_untouched = at is some(found) and @recorded.get(number) == @vats[found].portions
   is_released = @buyers.any(buyer => buyer.numbers.has(number))
   if not @send_if(is_untouched and not is_released, Server.blends.delete(number)) { return }
 
   deleted = @vats.remove(at else never)
-  put_back(edit @vats, deleted.shares)
+  put_back(edit @vats, deleted.portions)
   _ = @recorded.swap_remove(number)
 }
 
@@ -183,9 +183,9 @@ fn Model.deliver(edit self, blend: Int, buyer: Int, sevenths: Int, on: Day) {
 
   @last_delivery += 1
   note = DeliveryNote { number: @last_delivery, blend, delivered_on: february(on), grams }
-  shares = @vats[at else never].take_out(grams)
+  portions = @vats[at else never].take_out(grams)
   later = @deliveries.count(it => it.note.delivered_on > note.delivered_on)
-  @deliveries.insert(later, ModelDelivery { note, buyer, shares })
+  @deliveries.insert(later, ModelDelivery { note, buyer, portions })
   @buyers[buyer].numbers.add(blend)
 }
 
@@ -194,7 +194,7 @@ fn Model.cancel(edit self, number: Int) {
   if not @send_if(at is not none, Server.deliveries.cancel(number)) { return }
 
   canceled = @deliveries.remove(at else never)
-  put_back(edit @vats, canceled.shares)
+  put_back(edit @vats, canceled.portions)
 }
 
 fn Model.notes_for(self, buyer: Int) -> List<DeliveryNote> {
@@ -236,7 +236,7 @@ fn Model.correct_lot(edit self, at: Int, farm: FarmAt?, left: Left?, mark: Int) 
   if not @send_if(grams >= used, call) { return }
 
   @lots[at] = now
-  @vats[at].shares[0].grams = grams - used
+  @vats[at].portions[0].grams = grams - used
 }
 
 fn Model.correct_farm(edit self, at: Int, country: Country, mark: Int) {
@@ -256,13 +256,13 @@ fn Model.correct_farm(edit self, at: Int, country: Country, mark: Int) {
 // or stories.
 fn Model.origins(
   self,
-  shares: [Share],
+  portions: [ModelPortion],
   buyer: Int?,
   is_brief: Bool,
 ) -> (List<Strand>, List<NamedFarm>) {
   var strands = List<Strand>(), named = List<NamedFarm>()
-  for share in shares {
-    lot = @lots[share.lot]
+  for portion in portions {
+    lot = @lots[portion.lot]
     farm = @farms[lot.farm]
     var origin = Origin { country: farm.details.country }
     if buyer is none or farm.approves(buyer else never) {
@@ -272,10 +272,10 @@ fn Model.origins(
       if not named.has(card) { named.push(card) }
     }
 
-    route: List<Int> = if is_brief { [] } else { share.route }
+    route: List<Int> = if is_brief { [] } else { portion.route }
     match strands.find_where(it => it.origin == origin and it.route == route) {
-      some(at) => strands[at].grams += share.grams
-      none => strands.push(Strand { origin, route, grams: share.grams })
+      some(at) => strands[at].grams += portion.grams
+      none => strands.push(Strand { origin, route, grams: portion.grams })
     }
   }
 
@@ -299,7 +299,7 @@ fn Model.check_statement(self, buyer: Int, first: time.Date, last: time.Date) {
   expect @staff.send(Server.statements.preview(@buyers[buyer].id, first, last)) == shown
 
   own = @deliveries.filter(it => it.buyer == buyer and first <= it.note.delivered_on <= last)
-  (strands, named) = @origins(own.flat_map(it => it.shares), buyer, true)
+  (strands, named) = @origins(own.flat_map(it => it.portions), buyer, true)
   expect shown.deliveries == own.map(it => it.note) and shown.grams == strands.sum(it => it.grams)
   expect in_order(shown.strands) == strands
   expect shown.farms.sorted_by(it => it.id[..]) == named
@@ -353,7 +353,7 @@ fn Model.check_farmer(self, at: Int) {
     count = buyer.numbers.count(number => @recorded[number].any(it => @lots[it.lot].farm == at))
     expect offered[i].is_approved == farm.approves(i) and offered[i].batch_count == count
 
-    delivered = @deliveries.filter(it => it.buyer == i).flat_map(it => it.shares)
+    delivered = @deliveries.filter(it => it.buyer == i).flat_map(it => it.portions)
     expect offered[i].delivered_grams
       == delivered.filter(it => @lots[it.lot].farm == at).sum(it => it.grams)
   }
@@ -379,13 +379,13 @@ fn Model.check_staff(self) {
     == @deliveries.map(it => (it.note.number, @buyers[it.buyer].id, it.note.grams))
 }
 
-fn weight_of_lot(shares: [Share], lot: Int) -> Int {
-  shares.filter(share => share.lot == lot).sum(share => share.grams)
+fn weight_of_lot(portions: [ModelPortion], lot: Int) -> Int {
+  portions.filter(portion => portion.lot == lot).sum(portion => portion.grams)
 }
 
 fn Model.check_whereabouts(self, lot: Int) {
-  blended = @vats[@lots.size..].reversed().map(it => (it.source, weight_of_lot(it.shares, lot)))
-  delivered = @deliveries.map(it => (it.note.number, weight_of_lot(it.shares, lot)))
+  blended = @vats[@lots.size..].reversed().map(it => (it.source, weight_of_lot(it.portions, lot)))
+  delivered = @deliveries.map(it => (it.note.number, weight_of_lot(it.portions, lot)))
   found = @staff.send(Server.whereabouts.find(@lots[lot].id))
   expect found.in_blends.map(it => (it.other.source, it.grams)) == blended.filter(it => it.1 > 0)
   expect found.in_deliveries.map(it => (it.delivery.number, it.grams))

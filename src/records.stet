@@ -1,4 +1,8 @@
-// The rows that the server saves.
+// The rows that the server saves. Three words stand for so many grams of cocoa from one source:
+// - A *portion* is what a blend got from one lot by one route.
+// - A *parcel* is what a delivery took from one portion.
+// - A *strand* is what someone is shown of portions or parcels, once the lots of unnamed farms have
+//   been pooled. Strands are never saved, and are in share/traces.stet.
 part of state
 
 // A form shows the message that follows each `where`.

@@ -113,7 +113,7 @@ pub State is saved_state.Stored {
     proved require kept_recipes
 
     kept_portions =
-      tx.keeps_rule("a blend's recorded shares never change", portions_stay(before, after))
+      tx.keeps_rule("a blend's recorded portions never change", portions_stay(before, after))
     proved require kept_portions
 
     kept_numbers =

@@ -4,7 +4,7 @@ import ./helpers/records { day }
 
 const staff = Role.staff.rank()
 
-// Rosa farms at Finca Luz, which has delivered a lot of 100 g. Blend 1 has 60 g of that.
+// Rosa farms at Finca Luz, which has sent a lot of 100 g. Blend 1 has 60 g of that.
 // She has approved the buyer Aare, which has that blend, but not Zeller.
 fn sample_state() -> State {
   var db = State {}
@@ -156,9 +156,9 @@ test "no new date is before 2000" {
   })
 }
 
-const shares_rule = "a blend's recorded shares never change"
+const portions_rule = "a blend's recorded portions never change"
 
-test "a recorded share keeps its blend, lot, parent, route and weight" {
+test "a recorded portion keeps its blend, lot, parent, route and weight" {
   saved = sample_state().portions.get("first") else panic("it's in the sample")
   changed = each(
     Portion { ..saved, blend: 2 },
@@ -167,13 +167,13 @@ test "a recorded share keeps its blend, lot, parent, route and weight" {
     Portion { ..saved, route: [7] },
     Portion { ..saved, grams: 61 },
   )
-  expect broken_rule("ann", staff, db => db.portions.put("first", changed)) == shares_rule
+  expect broken_rule("ann", staff, db => db.portions.put("first", changed)) == portions_rule
 }
 
-test "a share comes and goes only with its whole blend" {
+test "a portion comes and goes only with its whole blend" {
   extra = Portion { blend: 1, lot_id: "lot", grams: 1, left: 1 }
-  expect broken_rule("ann", staff, db => db.portions.put("extra", extra)) == shares_rule
-  expect broken_rule("ann", staff, db => db.portions.remove("first")) == shares_rule
+  expect broken_rule("ann", staff, db => db.portions.put("extra", extra)) == portions_rule
+  expect broken_rule("ann", staff, db => db.portions.remove("first")) == portions_rule
   expect is_allowed("ann", staff, db => delete_blend(edit db))
 }
 

@@ -44,7 +44,7 @@ def check():
         assert len(strands) == count
         assert sum(strand["grams"] for strand in strands) == 1_000_000_000
 
-    # Each of its 2,000 equal shares is due half a gram, so the lots recorded first get them all.
+    # Each of its 2,000 equal portions is due half a gram, so the lots recorded first get them all.
     sample = add_blend([of_blend(largest, 1000)])
     strands = call("releases/preview", number=sample, buyer_id=None)["strands"]
     shown = {strand["origin"]["lot"]["label"]: strand["grams"] for strand in strands}

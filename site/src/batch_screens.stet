@@ -36,7 +36,7 @@ view BatchesScreen(edit search: Text = "") at "/batches" in Shell {
 }
 
 fn words_of(brief: Trace) -> Text {
-  countries = supply.by_country(brief.strands).map(share => Text(share.country.label))
+  countries = supply.by_country(brief.strands).map(subtotal => Text(subtotal.country.label))
   "{brief.batch.title()} {farms_in(brief)} {countries.join(" ")}"
 }
 
@@ -57,7 +57,7 @@ view BatchCard(brief: Trace) {
       if brief.farms.is_empty() {
         "All from farms that stay unnamed"
       } else {
-        named = percent(@countries.sum(share => share.named_grams), brief.grams)
+        named = percent(@countries.sum(subtotal => subtotal.named_grams), brief.grams)
         "{named} from {farms_in(brief)}"
       }
     </small>

@@ -48,10 +48,10 @@ fn letter_branch(branch: Branch, batch: Branch, measure: fn(Str, Face) -> Extent
     :supply(supply) => {
       room = supplier_width - 2.0 * supplier_inset - column_gap
       by_weight = room - measure(in_grams(supply.grams), :plain).width
-      by_share = room - measure(percent(supply.grams, batch.grams), :minor).width
+      by_percent = room - measure(percent(supply.grams, batch.grams), :minor).width
       face: Face = if supply.supplier.is_pool() { :pool } else { :name }
       name = set(unicode.words(supply.name), face, by_weight, edit top, measure)
-      (name, set(unicode.words(supply.place()), :minor, by_share, edit top, measure))
+      (name, set(unicode.words(supply.place()), :minor, by_percent, edit top, measure))
     }
     :blend(tag) => {
       room = blend_width - 2.0 * blend_inset

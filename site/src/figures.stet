@@ -2,7 +2,7 @@
 import extra/data_table
 import ../../share/countries { Country }
 import ../../share/weights { in_grams, percent }
-import ./supply { CountryShare }
+import ./supply { CountrySubtotal }
 
 // A table with a total has all its rows on one page, so that they add up to it, even on paper.
 pub const one_page = data_table.Query { page_size: 1_000_000_000 }
@@ -19,25 +19,25 @@ pub view StockLeft(left: Int, whole: Int) {
   </span>
 }
 
-// The countries of a batch or a statement, as one bar and its key.
-pub view OriginBar(countries: [CountryShare]) {
-  whole = countries.sum(share => share.grams)
+// The countries of a batch, as one bar and its key.
+pub view OriginBar(countries: [CountrySubtotal]) {
+  whole = countries.sum(subtotal => subtotal.grams)
 
   <div class="origins">
     <div class="bar" aria-hidden="true">
-      for share in countries {
+      for subtotal in countries {
         <span
           class="tinted"
-          style.--hue="{share.country.hue}"
-          style.flex-grow="{share.grams}"
+          style.--hue="{subtotal.country.hue}"
+          style.flex-grow="{subtotal.grams}"
         ></span>
       }
     </div>
     <ul class="key">
-      for share in countries {
+      for subtotal in countries {
         <li>
-          <CountryName country={share.country}/>
-          <span class="muted">" {percent(share.grams, whole)}"</span>
+          <CountryName country={subtotal.country}/>
+          <span class="muted">" {percent(subtotal.grams, whole)}"</span>
         </li>
       }
     </ul>

@@ -5,7 +5,7 @@ import ../../share/countries { Country }
 import ../../share/rounding
 import ../../share/traces { DeliveryNote, NamedFarm, Strand, weight_of }
 import ../../share/weights { in_grams, in_whole_kilos }
-import ./supply { CountryShare, LotShare, Supply }
+import ./supply { CountrySubtotal, LotSubtotal, Supply }
 
 // A true weight, and the kilograms that stand for it. They're less than a kilogram apart.
 pub type Weight { pub readonly grams: Int, pub readonly kilos: Int }
@@ -66,23 +66,23 @@ pub fn by_delivery(notes: [DeliveryNote]) -> List<DeliveryLine> {
   List.filled_by(notes.size, at => DeliveryLine { note: notes[at], weight: divided[at] })
 }
 
-pub data CountryLine { share: CountryShare, weight: Weight }
+pub data CountryLine { subtotal: CountrySubtotal, weight: Weight }
 
 pub fn by_country(strands: [Strand]) -> List<CountryLine> {
-  claim result.all_distinct(line => line.share.country)
+  claim result.all_distinct(line => line.subtotal.country)
   claim every line in result {
-    line.weight.grams == traces.country_weight(strands, line.share.country)
+    line.weight.grams == traces.country_weight(strands, line.subtotal.country)
   }
 
   claim result.sum(line => line.weight.grams) == weight_of(strands)
   claim result.sum(line => line.weight.kilos) == total(weight_of(strands)).kilos
 
-  shares = supply.by_country(strands)
-  divided = divide(total(weight_of(strands)), shares.map(share => share.grams))
-  List.filled_by(shares.size, at => CountryLine { share: shares[at], weight: divided[at] })
+  subtotals = supply.by_country(strands)
+  divided = divide(total(weight_of(strands)), subtotals.map(subtotal => subtotal.grams))
+  List.filled_by(subtotals.size, at => CountryLine { subtotal: subtotals[at], weight: divided[at] })
 }
 
-pub data LotLine { lot: LotShare, weight: Weight }
+pub data LotLine { lot: LotSubtotal, weight: Weight }
 
 pub type SupplyLine {
   pub readonly supply: Supply,
@@ -103,30 +103,34 @@ pub fn by_supplier(strands: [Strand], farms: [NamedFarm]) -> List<SupplyLine> {
   claim result.all_distinct(line => line.supply.supplier)
   claim result.sum(line => line.weight.grams) == weight_of(strands)
   claim result.sum(line => line.weight.kilos) == total(weight_of(strands)).kilos
-  claim every it in by_country(strands) { kilos_from(result, it.share.country) == it.weight.kilos }
+  claim every it in by_country(strands) {
+    kilos_from(result, it.subtotal.country) == it.weight.kilos
+  }
 
   supplies = supply.by_supplier(strands, farms)
   places = Map.of(List.filled_by(supplies.size, at => at), at => (supplies[at].supplier, at))
   var lines = List<SupplyLine>()
   countries = by_country(strands)
-  for at, CountryLine { share, weight } in countries {
+  for at, CountryLine { subtotal, weight } in countries {
     invariant every line in lines { supplies.has(line.supply) }
     invariant lines.all_distinct(line => line.supply.supplier)
     invariant every line in lines {
-      every i in at..countries.size { line.supply.supplier.country != countries[i].share.country }
+      every i in at..countries.size {
+        line.supply.supplier.country != countries[i].subtotal.country
+      }
     }
 
     invariant lines.sum(line => line.weight.grams) == countries[..at].sum(it => it.weight.grams)
     invariant lines.sum(line => line.weight.kilos) == countries[..at].sum(it => it.weight.kilos)
     invariant every i in 0..countries.size {
-      kilos_from(lines, countries[i].share.country)
+      kilos_from(lines, countries[i].subtotal.country)
         == if i < at { countries[i].weight.kilos } else { 0 }
     }
 
-    within = lines_of(weight, supplies.filter(it => it.supplier.country == share.country))
-    prove every line in within { line.supply.supplier.country == share.country }
+    within = lines_of(weight, supplies.filter(it => it.supplier.country == subtotal.country))
+    prove every line in within { line.supply.supplier.country == subtotal.country }
     prove every country: Country {
-      kilos_from(within, country) == if country == share.country { weight.kilos } else { 0 }
+      kilos_from(within, country) == if country == subtotal.country { weight.kilos } else { 0 }
     }
 
     lines.append(within)

@@ -45,7 +45,7 @@ test "a farm's lots add up to what the farm was given, even where that isn't its
     pooled(:peru, 1_000),
   ]
 
-  expect by_country(strands).map(it => (it.share.country, it.weight.kilos))
+  expect by_country(strands).map(it => (it.subtotal.country, it.weight.kilos))
     == [(:peru, 4), (:ghana, 3)]
   expect by_supplier(strands, farms).map(describe) == ["luz 3 (2 1)", "ghana 3 ()", "peru 1 ()"]
 }
@@ -80,12 +80,12 @@ test "every level adds up, and the rows stay as in grams" (given: [(Source, Hund
   }
 
   (countries, lines) = (by_country(strands), by_supplier(strands, farms))
-  expect countries.map(it => it.share) == supply.by_country(strands)
+  expect countries.map(it => it.subtotal) == supply.by_country(strands)
   expect lines.map(it => it.supply) == supply.by_supplier(strands, farms)
 
   expect_division(total(weight_of(strands)), countries.map(it => it.weight))
-  for CountryLine { share, weight } in countries {
-    within = lines.filter(it => it.supply.supplier.country == share.country)
+  for CountryLine { subtotal, weight } in countries {
+    within = lines.filter(it => it.supply.supplier.country == subtotal.country)
     expect_division(weight, within.map(it => it.weight))
   }
 

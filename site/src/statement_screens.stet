@@ -99,7 +99,7 @@ view Figures(statement: Statement, unit: Unit) {
     <div><dt>"Deliveries"</dt><dd>"{statement.deliveries.size}"</dd></div>
     <div>
       <dt>"From named farms"</dt>
-      <dd>{percent(@countries.sum(it => it.share.named_grams), statement.grams)}</dd>
+      <dd>{percent(@countries.sum(it => it.subtotal.named_grams), statement.grams)}</dd>
     </div>
   </dl>
   if unit is :kilograms {
@@ -108,11 +108,11 @@ view Figures(statement: Statement, unit: Unit) {
   <section id="countries">
     <h2>"Countries"</h2>
     <ul class="list">
-      for CountryLine { share, weight } in @countries key share.country {
+      for CountryLine { subtotal, weight } in @countries key subtotal.country {
         <li>
-          <div><CountryName country={share.country}/></div>
+          <div><CountryName country={subtotal.country}/></div>
           <span class="number">{weight.shown_in(unit)}</span>
-          <span class="number muted share">{percent(share.grams, statement.grams)}</span>
+          <span class="number muted share">{percent(subtotal.grams, statement.grams)}</span>
         </li>
       }
     </ul>

@@ -10,10 +10,17 @@ pub fn Supplier.is_pool(self) -> Bool { @farm_id is none }
 
 pub fn Supplier.id(self) -> Text { @farm_id else @country.name }
 
-pub data LotShare { key label: Text, grams: Int }
+// What one named lot gave, by all routes.
+pub data LotSubtotal { key label: Text, grams: Int }
 
 // What one supplier gave. A pool has no `region` and no `lots`.
-pub data Supply { supplier: Supplier, name: Text, region: Text?, lots: List<LotShare>, grams: Int }
+pub data Supply {
+  supplier: Supplier,
+  name: Text,
+  region: Text?,
+  lots: List<LotSubtotal>,
+  grams: Int,
+}
 
 pub fn Supply.place(self) -> Text {
   country = @supplier.country.label
@@ -27,14 +34,15 @@ pub spec fn Supply.has_all_its_lots(self) -> Bool {
 }
 
 // Whether each of `lots` has just the grams that one supplier's strands have under its label.
-spec fn are_own_lots(lots: [LotShare], strands: [Strand]) -> Bool {
+spec fn are_own_lots(lots: [LotSubtotal], strands: [Strand]) -> Bool {
   every lot in lots {
     lot.grams
       == strands.sum(it => if (it.origin.lot?.label else "") == lot.label { it.grams } else { 0 })
   }
 }
 
-pub data CountryShare { key country: Country, grams: Int, named_grams: Int }
+// What one country gave, and how much of that is from named farms.
+pub data CountrySubtotal { key country: Country, grams: Int, named_grams: Int }
 
 pub type Node = blend(BlendTag) | supply(Supply)
 
@@ -46,12 +54,14 @@ pub type Branch {
 }
   claim if @node is :blend(_) { @children.sum(child => child.grams) == @grams }
 
-pub fn by_country(strands: [Strand]) -> List<CountryShare> {
-  claim result.sum(share => share.grams) == strands.sum(strand => strand.grams)
-  claim result.all_distinct(share => share.country)
-  claim every share in result { share.grams == traces.country_weight(strands, share.country) }
+pub fn by_country(strands: [Strand]) -> List<CountrySubtotal> {
+  claim result.sum(subtotal => subtotal.grams) == strands.sum(strand => strand.grams)
+  claim result.all_distinct(subtotal => subtotal.country)
+  claim every subtotal in result {
+    subtotal.grams == traces.country_weight(strands, subtotal.country)
+  }
 
-  group_by(strands, strand => strand.origin.country).map(group => CountryShare {
+  group_by(strands, strand => strand.origin.country).map(group => CountrySubtotal {
     country: group[0].origin.country,
     grams: weight_of(group),
     named_grams: weight_of(group.filter(strand => strand.origin.lot is not none)),
@@ -152,7 +162,7 @@ fn supply_of(farms: [NamedFarm], strands: [Strand]) -> Supply {
   farm = farms.first_where(it => it.id == supplier.farm_id)
     else return Supply { supplier, name: "Unnamed farms", region: none, lots: [], grams }
   lots = group_by(strands, label_of)
-    .map(group => LotShare { label: label_of(group[0]), grams: weight_of(group) })
+    .map(group => LotSubtotal { label: label_of(group[0]), grams: weight_of(group) })
   prove every lot in lots {
     lot.grams == strands.sum(it => if label_of(it) == lot.label { it.grams } else { 0 })
   }

@@ -4,19 +4,20 @@ import random
 import ../state { Source }
 
 // The cocoa from one lot by one route. The lots are numbered in the order that they're recorded.
-pub data Share { lot: Int, route: List<Int>, grams: Int }
+pub data ModelPortion { lot: Int, route: List<Int>, grams: Int }
 
-// A lot or a blend, with the shares that are left in it.
-pub data Vat { source: Source, shares: List<Share> }
+// A lot or a blend, with the portions that are left in it.
+pub data Vat { source: Source, portions: List<ModelPortion> }
 
-pub fn Vat.left(self) -> Int { @shares.sum(share => share.grams) }
+pub fn Vat.left(self) -> Int { @portions.sum(portion => portion.grams) }
 
 // Takes cocoa out, and returns it as the next blend holds it.
-pub fn Vat.take_out(edit self, wanted: Int) -> List<Share> {
+pub fn Vat.take_out(edit self, wanted: Int) -> List<ModelPortion> {
   whole = @left()
-  var taken = @shares.map(share => Share { ..share, grams: wanted * share.grams / whole })
-  var fractions = @shares.map(share => wanted * share.grams % whole)
-  while taken.sum(share => share.grams) < wanted {
+  var taken =
+    @portions.map(portion => ModelPortion { ..portion, grams: wanted * portion.grams / whole })
+  var fractions = @portions.map(portion => wanted * portion.grams % whole)
+  while taken.sum(portion => portion.grams) < wanted {
     var best = 0
     for at, fraction in fractions {
       if fraction > fractions[best]
@@ -30,17 +31,17 @@ pub fn Vat.take_out(edit self, wanted: Int) -> List<Share> {
   }
 
   for at in 0..taken.size {
-    @shares[at].grams -= taken[at].grams
+    @portions[at].grams -= taken[at].grams
     if @source is :blend(number) { taken[at].route.insert(0, number) }
   }
 
-  taken.filter(share => share.grams > 0)
+  taken.filter(portion => portion.grams > 0)
 }
 
-fn wins_tie(share: Share, other: Share) -> Bool {
-  if share.route.size != other.route.size { return share.route.size < other.route.size }
-  if share.lot != other.lot { return share.lot < other.lot }
-  for at, number in share.route {
+fn wins_tie(portion: ModelPortion, other: ModelPortion) -> Bool {
+  if portion.route.size != other.route.size { return portion.route.size < other.route.size }
+  if portion.lot != other.lot { return portion.lot < other.lot }
+  for at, number in portion.route {
     if number != other.route[at] { return number < other.route[at] }
   }
 
@@ -48,17 +49,17 @@ fn wins_tie(share: Share, other: Share) -> Bool {
 }
 
 // The lots' vats have to come first.
-pub fn put_back(edit vats: List<Vat>, mixture: [Share]) {
+pub fn put_back(edit vats: List<Vat>, mixture: [ModelPortion]) {
   for returned in mixture {
     nearest = returned.route.first() else {
-      vats[returned.lot].shares[0].grams += returned.grams
+      vats[returned.lot].portions[0].grams += returned.grams
       continue
     }
 
     at = vats.find_where(vat => vat.source == :blend(nearest)) else panic("it's an earlier blend")
-    for edit share in vats[at].shares {
-      if share.lot == returned.lot and share.route == returned.route[1..] {
-        share.grams += returned.grams
+    for edit portion in vats[at].portions {
+      if portion.lot == returned.lot and portion.route == returned.route[1..] {
+        portion.grams += returned.grams
       }
     }
   }

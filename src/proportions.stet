@@ -5,21 +5,21 @@ import ../share/weights { Grams, Part }
 must only panic explicitly
 
 // Returns how much to take from each of `stocks`, to get `wanted` grams of their mixture. Each
-// share gets the whole grams of its proportion, and the spare grams go to the largest fractions. A
+// part gets the whole grams of its proportion, and the spare grams go to the largest fractions. A
 // tie goes to the earlier stock.
 pub fn split(wanted: Grams, stocks: [Part], whole: Int) -> List<Part> {
   require wanted <= whole
   proved require whole == stocks.sum(stock => Int(stock))
   claim result.size == stocks.size
-  claim result.sum(share => Int(share)) == wanted
+  claim result.sum(part => Int(part)) == wanted
 
-  // Each share is less than a gram from its exact proportion.
+  // Each part is less than a gram from its exact proportion.
   claim every i in 0..stocks.size { -whole < result[i] * whole - wanted * stocks[i] < whole }
 
   // Rounding up never takes more than there is.
   claim every i in 0..stocks.size { result[i] <= stocks[i] }
 
-  // No share is rounded up while one with a larger fraction, or an earlier one with the same
+  // No part is rounded up while one with a larger fraction, or an earlier one with the same
   // fraction, is rounded down.
   claim every up in 0..stocks.size {
     every down in 0..stocks.size {
@@ -30,37 +30,37 @@ pub fn split(wanted: Grams, stocks: [Part], whole: Int) -> List<Part> {
     }
   }
 
-  // A fraction is counted in parts of a gram, of which `whole` make one.
-  var shares = List<Part>(), fractions = List<rounding.Fraction>()
+  // The fractions are counted so that `whole` of them make a gram.
+  var parts = List<Part>(), fractions = List<rounding.Fraction>()
   for at, stock in stocks {
-    invariant shares.sum(share => Int(share)) * whole + fractions.sum(it => Int(it))
+    invariant parts.sum(part => Int(part)) * whole + fractions.sum(it => Int(it))
       == wanted * stocks[..at].sum(it => Int(it))
     invariant every i in 0..at { fractions[i] == wanted * stocks[i] % whole }
 
-    shares.push(wanted * stock / whole)
+    parts.push(wanted * stock / whole)
     fractions.push(wanted * stock % whole)
   }
 
-  extras = rounding.hand_out(wanted - shares.sum(share => Int(share)), fractions, whole)
-  spec floors = shares
+  extras = rounding.hand_out(wanted - parts.sum(part => Int(part)), fractions, whole)
+  spec floors = parts
   for at, extra in extras {
-    invariant shares.size == floors.size
-    invariant every i in 0..shares.size {
-      shares[i] == floors[i] + if i < at { extras[i] } else { 0 }
+    invariant parts.size == floors.size
+    invariant every i in 0..parts.size {
+      parts[i] == floors[i] + if i < at { extras[i] } else { 0 }
     }
 
-    invariant shares.sum(it => Int(it)) == floors.sum(it => Int(it)) + extras[..at].sum()
+    invariant parts.sum(it => Int(it)) == floors.sum(it => Int(it)) + extras[..at].sum()
 
-    shares[at] += extra
+    parts[at] += extra
   }
 
-  // How far each share has ended up from its exact proportion.
+  // How far each part has ended up from its exact proportion.
   prove every i in 0..stocks.size {
-    shares[i] * whole - wanted * stocks[i]
-      == (if shares[i] > floors[i] { whole } else { 0 }) - fractions[i]
+    parts[i] * whole - wanted * stocks[i]
+      == (if parts[i] > floors[i] { whole } else { 0 }) - fractions[i]
   }
 
-  shares
+  parts
 }
 
 expect split(50, [60, 40], 100) == [30, 20]
