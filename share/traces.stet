@@ -2,8 +2,10 @@
 // that as strands, in a batch's Trace or in a Statement, and the page works out every figure and
 // drawing from those.
 import time
+import ./codes { blend_code }
 import ./countries { Country }
-import ./products { Product, blend_code }
+import ./names { with_place }
+import ./products { Product }
 
 // All that a buyer is told about a blend. None of it is text that someone typed.
 pub data BlendTag { key number: Int, product: Product, made_on: time.Date }
@@ -14,6 +16,9 @@ pub fn BlendTag.title(self) -> Text { "{@product.label} {blend_code(@number)}" }
 pub data DeliveryNote { key number: Int, blend: Int, delivered_on: time.Date, grams: Int }
 
 pub data NamedFarm { key id: Text, name: Text, region: Text, story: Text }
+
+pub fn NamedFarm.full_name(self) -> Text { with_place(@name, @region) }
+
 pub data NamedLot { farm_id: Text, label: Text }
 
 // With no `lot`, this is the pool of that country's unnamed farms.

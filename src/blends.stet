@@ -3,7 +3,8 @@ import calls { Edit }
 import fields
 import time
 import server/backend { Staff, Tx }
-import ../share/products { Product, blend_code }
+import ../share/codes { blend_code }
+import ../share/products { Product }
 import ../share/weights { Grams, in_grams }
 import ./access
 import ./buyers

@@ -3,7 +3,7 @@ import calls
 import fields
 import time
 import server/backend { Staff, Tx }
-import ../share/products { blend_code, delivery_code }
+import ../share/codes { blend_code, delivery_code }
 import ../share/weights { Grams, in_grams }
 import ./access
 import ./buyers

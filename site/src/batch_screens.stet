@@ -2,7 +2,6 @@
 import icons { Icon }
 import locale
 import text_search
-import ../../share/names { with_place }
 import ../../share/traces { BlendTag, Trace }
 import ../../share/weights { in_grams, percent }
 import ../../src/batches
@@ -40,9 +39,7 @@ fn words_of(brief: Trace) -> Text {
   "{brief.batch.title()} {farms_in(brief)} {countries.join(" ")}"
 }
 
-fn farms_in(brief: Trace) -> Text {
-  brief.farms.map(farm => with_place(farm.name, farm.region)).join(", ")
-}
+fn farms_in(brief: Trace) -> Text { brief.farms.map(farm => farm.full_name()).join(", ") }
 
 view BatchCard(brief: Trace) {
   live countries = supply.by_country(brief.strands)

@@ -2,9 +2,9 @@
 import editing { Draft }
 import icons { Icon }
 import extra/data_table { DataTable }
-import ../../share/names { with_place }
 import ../../src/buyers { BuyerDetails, ListedBuyer }
 import ./forms { Field, FormButtons, FormDialog }
+import ./full_names { buyer_name }
 import ./invitations { Invitee, InviteDialog, PeopleCell }
 import ./layout { Shell }
 
@@ -33,7 +33,7 @@ view BuyersScreen() at "/buyers" in Shell {
   </header>
   <DataTable table={@table} label="Buyers" empty="No buyers yet. Add the first one.">
     view cell(buyer, field) {
-      name = with_place(buyer.details.name, buyer.details.town)
+      name = buyer_name(buyer.details)
       match field {
         "details.name" => <strong>{buyer.details.name}</strong>
         "people" => <PeopleCell

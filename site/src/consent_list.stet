@@ -4,9 +4,9 @@ import icons { Icon }
 import locale
 import text_search
 import widgets/dialog
-import ../../share/names { with_place }
 import ../../share/weights { in_grams }
 import ../../src/consent { OfferedBuyer, PastChoice }
+import ./full_names { buyer_name }
 
 const short_list = 8
 
@@ -26,7 +26,7 @@ pub view BuyerChoices(offered: [OfferedBuyer]) {
 
 // Showing a name asks first, since it can't be unseen. Hiding one doesn't.
 view BuyerRow(buyer: OfferedBuyer) {
-  live name = with_place(buyer.details.name, buyer.details.town)
+  live name = buyer_name(buyer.details)
   live decision = calls.deciding_on(buyer.details)
 
   <li class="buyer">

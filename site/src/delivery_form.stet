@@ -3,13 +3,13 @@ import editing { Draft }
 import icons { Icon }
 import locale
 import widgets/toasts
-import ../../share/names { with_place }
-import ../../share/products { delivery_code }
+import ../../share/codes { delivery_code }
 import ../../share/weights { in_grams, grams_as_exact_kilos }
 import ../../src/blends { ListedBlend }
 import ../../src/buyers { ListedBuyer }
 import ../../src/deliveries { NewDelivery }
 import ./forms { DateField, Field, FormButtons, FormDialog }
+import ./full_names { buyer_name }
 
 // If there's just one blend to choose from, it starts out chosen.
 pub view RecordDelivery(offered: [ListedBlend], all_buyers: [ListedBuyer]) {
@@ -60,7 +60,7 @@ view DeliveryForm(offered: [ListedBlend], all_buyers: [ListedBuyer], on.close) {
           <select value={edit @draft.buyer_id} required>
             <option value="">"Choose a buyer"</option>
             for buyer in all_buyers {
-              <option value={buyer.id}>{with_place(buyer.details.name, buyer.details.town)}</option>
+              <option value={buyer.id}>{buyer_name(buyer.details)}</option>
             }
           </select>
         </label>

@@ -3,7 +3,7 @@ import fields
 import locale
 import time
 import extra/data_table
-import ../../share/products { blend_code, delivery_code }
+import ../../share/codes { blend_code, delivery_code }
 import ../../share/traces { DeliveryNote }
 import ./figures { one_page }
 

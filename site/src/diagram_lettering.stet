@@ -1,7 +1,7 @@
 // Sets the words of each card in lines that fit it. SVG can't wrap text by itself, and a count of
 // characters says little about their width, so each line is measured.
 import unicode
-import ../../share/products { blend_code }
+import ../../share/codes { blend_code }
 import ../../share/weights { in_grams, percent }
 import ./supply { Branch, Node }
 

@@ -3,10 +3,10 @@ import editing { Draft }
 import icons { Icon }
 import extra/data_table { DataTable }
 import ../../share/countries { Country }
-import ../../share/names { with_place }
 import ../../src/farms { FarmDetails, ListedFarm }
 import ./figures { CountryName }
 import ./forms { Field, FormButtons, FormDialog }
+import ./full_names { farm_name }
 import ./invitations { Invitee, InviteDialog, PeopleCell }
 import ./labeled_columns { country_column }
 import ./layout { Shell }
@@ -37,7 +37,7 @@ view FarmsScreen() at "/farms" in Shell {
   </header>
   <DataTable table={@table} label="Farms" empty="No farms yet. Add the first one.">
     view cell(farm, field) {
-      name = with_place(farm.details.name, farm.details.region)
+      name = farm_name(farm.details)
       match field {
         "details.name" => <strong>{farm.details.name}</strong>
         "details.country" => <CountryName country={farm.details.country}/>

@@ -10,9 +10,12 @@ import ../../share/weights { grams_as_exact_kilos }
 import ../../src/farms { ListedFarm }
 import ../../src/lots { ListedLot, LotDetails }
 import ./forms { DateField, Field, FormButtons, FormDialog }
-import ./picking { name_of }
+import ./full_names { farm_name }
+import ./picking
 
-fn option_of(farm: ListedFarm) -> Option { Option { value: farm.id, label: name_of(farm) } }
+fn option_of(farm: ListedFarm) -> Option {
+  Option { value: farm.id, label: farm_name(farm.details) }
+}
 
 pub view NewLot(all_farms: [ListedFarm], on.close) {
   var today = locale.local_date(Clock.now())
@@ -42,8 +45,8 @@ pub view LotEditor(lot: ListedLot, all_farms: [ListedFarm], on.close) {
     (farm_id, seems_unused) = (form_state.typed(change).farm_id, not @is_blended)
     if @is_blended and farm_id != lot.details.farm_id {
       farm = all_farms.first_where(it => it.id == farm_id) else fail calls.invalid("Choose a farm.")
-      question = "Move {lot.details.label} from {lot.farm_name} to {name_of(farm)}?"
-      detail = "This lot is in a blend, so released batches will change too. They'll read as if it had always come from {name_of(farm)}."
+      question = "Move {lot.details.label} from {lot.farm_name} to {farm_name(farm.details)}?"
+      detail = "This lot is in a blend, so released batches will change too. They'll read as if it had always come from {farm_name(farm.details)}."
       if not await dialog.confirm(question, detail, accept: "Move lot") { return }
     }
 

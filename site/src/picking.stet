@@ -1,20 +1,23 @@
 // What the forms list for the words that were typed. Enter takes the first in a list, so whatever
 // was named in full comes before what merely contains the words.
 import text_search
-import ../../share/names { name_key, with_place }
+import ../../share/names { name_key }
 import ../../src/blends { Source, Stock }
 import ../../src/farms { ListedFarm }
-
-pub fn name_of(farm: ListedFarm) -> Text { with_place(farm.details.name, farm.details.region) }
+import ./full_names { farm_name }
 
 // A farm's whole name may be typed with its region, or without.
 fn farms_called(farms: [ListedFarm], key: Str) -> List<ListedFarm> {
-  farms.filter(farm => name_key(farm.details.name) == key or name_key(name_of(farm)) == key)
+  farms.filter(
+    farm => name_key(farm.details.name) == key or name_key(farm_name(farm.details)) == key
+  )
 }
 
 pub fn farms_for(farms: [ListedFarm], typed: Str) -> List<ListedFarm> {
   called = farms_called(farms, name_key(typed))
-  called + farms.filter(farm => text_search.contains(name_of(farm), typed) and not called.has(farm))
+  called + farms.filter(
+    farm => text_search.contains(farm_name(farm.details), typed) and not called.has(farm)
+  )
 }
 
 // Enter takes the first of the `options`, unless there's a `refusal`, which says why it doesn't.

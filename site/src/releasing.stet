@@ -2,11 +2,9 @@
 import icons { Icon }
 import router
 import widgets/toasts
-import ../../share/names { with_place }
 import ../../src/buyers { ListedBuyer }
 import ../../src/releases
-
-fn name_of(buyer: ListedBuyer) -> Text { with_place(buyer.details.name, buyer.details.town) }
+import ./full_names { buyer_name }
 
 // A blend is released from its preview, so that staff have seen what the buyer will.
 pub view PreviewBar(number: Int, all_buyers: [ListedBuyer], shown_id: Text?, recipients: [Text]) {
@@ -25,12 +23,12 @@ pub view PreviewBar(number: Int, all_buyers: [ListedBuyer], shown_id: Text?, rec
       <select value={shown_id else ""} on.change={show_as(value)}>
         <option value="">"Staff"</option>
         for buyer in all_buyers {
-          <option value={buyer.id}>{name_of(buyer)}</option>
+          <option value={buyer.id}>{buyer_name(buyer.details)}</option>
         }
       </select>
     </label>
     if all_buyers.first_where(it => it.id == shown_id) is some(buyer) {
-      name = name_of(buyer)
+      name = buyer_name(buyer.details)
       if recipients.has(buyer.id) {
         <p role="status">"This is what {name} sees."</p>
       } else {
@@ -69,7 +67,7 @@ pub view Recipients(number: Int, recipients: [ListedBuyer], delivered_to: [Text]
           } else {
             <button
               class="ghost small"
-              aria-label="Take back from {name_of(buyer)}"
+              aria-label="Take back from {buyer_name(buyer.details)}"
               on.click={await Server.releases.take_back(number, buyer.id)}
             >
               "Take back"

@@ -3,7 +3,6 @@
 import fields
 import extra/data_table
 import ../../share/countries { Country }
-import ../../share/names { with_place }
 import ../../share/weights { percent }
 import ./figures { CountryName, one_page }
 import ./supply { Supply }
@@ -28,7 +27,7 @@ pub SupplierRow is fields.Fields
 pub fn SupplierRow.new(given: Supply, weight: Str, lots: List<LotRow>) -> SupplierRow {
   SupplierRow {
     id: given.supplier.id(),
-    name: if given.region is some(region) { with_place(given.name, region) } else { given.name },
+    name: given.full_name(),
     is_pool: given.supplier.is_pool(),
     country: given.supplier.country,
     lots,

@@ -1,6 +1,7 @@
 // Adds up the strands of a batch or a statement in the ways that the page shows them: by country,
 // by farm or pool, and as a tree. Each is proved to come to the total.
 import ../../share/countries { Country }
+import ../../share/names { with_place }
 import ../../share/traces { BlendTag, NamedFarm, Strand, Trace, weight_of }
 
 // A named farm, or with no `farm_id`, a country's pool.
@@ -27,6 +28,12 @@ pub fn Supply.place(self) -> Text {
   if @region is some(region) { "{region}, {country}" } else { country }
 }
 
+// As a table has it, where the country has a column of its own.
+pub fn Supply.full_name(self) -> Text {
+  if @region is some(region) { with_place(@name, region) } else { @name }
+}
+
+// As the diagram and the outline have it.
 pub fn Supply.title(self) -> Text { "{@name}, {@place()}" }
 
 pub spec fn Supply.has_all_its_lots(self) -> Bool {
